@@ -1,0 +1,136 @@
+// The pairs of pages, and what editors have decided about them. Every change to a pair goes through
+// this module, so its claims hold whatever the matching proposes.
+import json { Json }
+import ./history { History }
+import ./sides { Both, Side }
+
+// A page's path below its tree, such as news/fair.md.
+pub type PagePath = Text
+
+pub type Standing =
+  | confirmed  // by an editor
+  | matched    // by a survey, on good evidence
+  | uncertain  // a survey's best guess
+
+pub data Pair { pages: Both<PagePath>, standing: Standing, history: History }
+pub Pair is Json
+
+pub type Pairing {
+  pub readonly by_left: Map<PagePath, Pair> = Map(),
+  left_by_right: Map<PagePath, PagePath> = Map(),
+  pub readonly rejected: Set<Both<PagePath>> = Set(),
+}
+  claim every left, pair in @by_left {
+    pair.pages.left == left and @left_by_right.get(pair.pages.right) == left
+  }
+  claim every right, left in @left_by_right {
+    @by_left.get(left) is some(pair) and pair.pages.right == right
+  }
+  // Pages that an editor has kept apart aren't paired.
+  claim every _, pair in @by_left { not @rejected.has(pair.pages) }
+
+// Two pairs that share either page are the same pair.
+pub proof fn one_partner_each(pairing: Pairing) {
+  claim every _, first in pairing.by_left {
+    every _, second in pairing.by_left {
+      if first.pages.left == second.pages.left or first.pages.right == second.pages.right {
+        first == second
+      }
+    }
+  }
+}
+
+pub spec fn Pairing.is_confirmed(self, pages: Both<PagePath>) -> Bool {
+  @by_left.get(pages.left) is some(pair) and pair.pages == pages and pair.standing == :confirmed
+}
+
+pub spec fn Pairing.keeps_confirmed(self, earlier: Pairing) -> Bool {
+  every _, pair in earlier.by_left {
+    if pair.standing == :confirmed { @is_confirmed(pair.pages) }
+  }
+}
+
+pub fn Pairing.new() -> Pairing { Pairing {} }
+
+pub fn Pairing.pair_of(self, side: Side, page: Str) -> read Pair? {
+  match side {
+    :left => @by_left.get(page)
+    :right => @by_left.get(try @left_by_right.get(page))
+  }
+}
+
+// Returns the pair that has just these two pages.
+pub fn Pairing.get(self, pages: Both<PagePath>) -> read Pair? {
+  pair = try @by_left.get(pages.left)
+  if pair.pages == pages { pair } else { none }
+}
+
+// Returns false, and adds nothing, if either page has a partner or an editor has rejected the pair.
+pub fn Pairing.add(edit self, pair: Pair) -> Bool {
+  claim @keeps_confirmed(old self) and identical(@rejected, old @rejected)
+  claim if result { @by_left.get(pair.pages.left) == pair } else { identical(self, old self) }
+
+  if @by_left.has(pair.pages.left) or @left_by_right.has(pair.pages.right) { return false }
+  if @rejected.has(pair.pages) { return false }
+  @by_left[pair.pages.left] = pair
+  @left_by_right[pair.pages.right] = pair.pages.left
+  true
+}
+
+fn Pairing.remove(edit self, side: Side, page: Str) {
+  pages = copy (@pair_of(side, page) else return).pages
+  _ = @by_left.swap_remove(pages.left)
+  _ = @left_by_right.swap_remove(pages.right)
+}
+
+// Returns the editors' decisions, with as many of a survey's proposals as fit beside them.
+pub fn Pairing.renewed(self, proposals: [Pair]) -> Pairing {
+  claim result.keeps_confirmed(self) and identical(result.rejected, @rejected)
+
+  var renewed = copy self
+  for _, pair in @by_left {
+    invariant renewed.keeps_confirmed(self) and identical(renewed.rejected, @rejected)
+
+    if pair.standing != :confirmed { renewed.remove(:left, pair.pages.left) }
+  }
+
+  for pair in proposals {
+    invariant renewed.keeps_confirmed(self) and identical(renewed.rejected, @rejected)
+
+    _ = renewed.add(pair)
+  }
+
+  renewed
+}
+
+// One of the pages to be confirmed is already in this other confirmed pair.
+pub data AlreadyConfirmed { pages: Both<PagePath> }
+
+// Takes the pages from any partners that a survey gave them, and lifts an earlier rejection.
+pub fn Pairing.confirm(edit self, pages: Both<PagePath>, history: History) {
+  claim @keeps_confirmed(old self)
+  claim if succeeds { @is_confirmed(pages) } else { identical(self, old self) }
+
+  @check_free(:left, pages)
+  @check_free(:right, pages)
+  @remove(:left, pages.left)
+  @remove(:right, pages.right)
+  _ = @rejected.swap_remove(pages)
+  _ = @add(Pair { pages, standing: :confirmed, history })
+}
+
+fn Pairing.check_free(self, side: Side, pages: Both<PagePath>) {
+  pair = @pair_of(side, pages.on(side)) else return
+  if pair.standing == :confirmed and pair.pages != pages {
+    fail AlreadyConfirmed { pages: pair.pages }
+  }
+}
+
+// Parts the pages if they're a pair, and stops later surveys from pairing them.
+pub fn Pairing.reject(edit self, pages: Both<PagePath>) {
+  claim @rejected.has(pages)
+  claim every left, pair in old @by_left { pair.pages == pages or @by_left.get(left) == pair }
+
+  if @get(pages) is not none { @remove(:left, pages.left) }
+  @rejected.add(pages)
+}
