@@ -1,0 +1,154 @@
+// Reads an HTML page down to what a translator would deal with, apart from the menus, scripts and
+// footers that a site puts around every page.
+import html
+import unicode
+import html/appearance
+
+// A heading, or a run of text such as a paragraph, a list's item or a table's cell.
+pub data Block {
+  text: Text = "",
+  heading_level: Int? = none,
+  unlinked_text: Text = "",  // the part of the text that isn't in a link
+}
+
+pub data Document {
+  blocks: List<Block> = [],
+  details: List<Text> = [],  // contents outside the text, such as a title or a picture's alt text
+  pictures: List<Text> = [],
+  links: List<Text> = [],
+  outer_links: List<Text> = [],  // in the menus and the head, where language switches often are
+  redirect: Text? = none,
+}
+
+// Where in the page the reader has got to.
+type Position {
+  has_main: Bool,
+  unclosed: Set<Text>,  // Skipping one of these elements would skip the rest of the page.
+  depths: Map<Text, Int> = Map(),
+}
+
+const landmarks: List<Text> = [
+  "main", "article", "nav", "footer", "script", "style", "template", "title",
+]
+
+fn Position.start_of(tokens: [html.Token]) -> Position {
+  var balance = Map<Text, Int>()
+  for token in tokens {
+    if token is :start(tag) and landmarks.has(tag.name) { balance.increment(tag.name) }
+    if token is :end(name) and landmarks.has(name) { balance.get_or_insert(name, 0) -= 1 }
+  }
+
+  Position {
+    has_main: balance.has("main"),
+    unclosed: Set.of(balance.keys().filter(name => balance[name] > 0 and name != "main")),
+  }
+}
+
+fn Position.pass(edit self, token: html.Token) {
+  if token is :start(tag) and landmarks.has(tag.name) and not @unclosed.has(tag.name) {
+    @depths.increment(tag.name)
+  }
+
+  if token is :end(name) and @is_in(name) { @depths[name] -= 1 }
+}
+
+fn Position.is_in(self, element: Str) -> Bool { @depths.get(element) is some(depth) and depth > 0 }
+
+fn Position.is_in_contents(self) -> Bool {
+  if ["nav", "script", "style", "template", "title"].any(name => @is_in(name)) { return false }
+  if @has_main { @is_in("main") } else { @is_in("article") or not @is_in("footer") }
+}
+
+type Reader { document: Document = Document {}, block: Block = Block {}, is_in_link: Bool = false }
+
+pub fn from_html(source: Str) -> Document {
+  tokens = html.tokens(source)
+  var position = Position.start_of(tokens), reader = Reader {}
+  for token in tokens {
+    position.pass(token)
+    match token {
+      :start(tag) => reader.start(tag, position.is_in_contents())
+      :end(name) => reader.end(name)
+      :text(text) if position.is_in("title") => reader.add_detail(text)
+      :text(text) => if position.is_in_contents() { reader.add_text(text) }
+      :comment(_) => {}
+    }
+  }
+
+  reader.end_block()
+  reader.document
+}
+
+fn Reader.start(edit self, tag: html.Tag, is_in_contents: Bool) {
+  if redirect_of(tag) is some(address) { @document.redirect = address }
+  if tag.name == "link" and tag.get("hreflang") is none { return }
+  if tag.name is "a" | "link" and tag.get("href") is some(address) {
+    if tag.name == "a" and is_in_contents {
+      @document.links.push(address)
+      @is_in_link = true
+    } else {
+      @document.outer_links.push(address)
+    }
+  }
+
+  if not is_in_contents { return }
+  match tag.name {
+    "img" => {
+      if tag.get("src") is some(address) { @document.pictures.push(address) }
+      if tag.get("alt") is some(description) { @add_detail(description) }
+    }
+    "iframe" | "video" | "audio" | "source" | "embed" => {
+      if tag.get("src") is some(address) { @document.links.push(address) }
+    }
+    // Striking words out changes what they say, unlike other styles.
+    "del" | "s" | "strike" => @add_detail("struck out after {@block.text}")
+    "br" => @add_text(" ")
+    else => if appearance.separates_words(tag.name) {
+      @end_block()
+      if heading_level(tag.name) is some(level) { @block.heading_level = level }
+    }
+  }
+}
+
+fn Reader.end(edit self, name: Str) {
+  if name == "a" { @is_in_link = false }
+  if appearance.separates_words(name) { @end_block() }
+  if heading_level(name) is not none { @block.heading_level = none }
+}
+
+fn Reader.add_text(edit self, text: Str) {
+  @block.text.add(text)
+  if not @is_in_link { @block.unlinked_text.add(text) }
+}
+
+fn Reader.add_detail(edit self, text: Str) {
+  if not text.is_blank() { @document.details.push(tidy(text)) }
+}
+
+fn Reader.end_block(edit self) {
+  text = tidy(@block.text)
+  if text.is_empty() { return }
+  block = replace(edit @block, Block {})
+  @document.blocks.push(Block { ..block, text, unlinked_text: tidy(block.unlinked_text) })
+}
+
+// Evens out spacing, and the two ways that Unicode has to write a letter such as ŵ.
+pub fn tidy(text: Str) -> Text {
+  spaced = unicode.words(text).join(" ")
+  if spaced.is_ascii() { spaced } else { unicode.nfc(spaced) }
+}
+
+fn heading_level(element: Str) -> Int? {
+  level = try (try element.strip_prefix("h")).to_int()
+  if 1 <= level <= 6 { level } else { none }
+}
+
+// Reads a tag such as <meta http-equiv="refresh" content="0; url=/en/">.
+fn redirect_of(tag: html.Tag) -> Text? {
+  if tag.name != "meta" or not (try tag.get("http-equiv")).equals_no_case_ascii("refresh") {
+    return none
+  }
+
+  (_, address) = (try tag.get("content")).cut('=')
+  copy (try address).trim_chars(ascii_set(" '\""))
+}
