@@ -18,6 +18,8 @@ pub data Document {
   links: List<Text> = [],
   outer_links: List<Text> = [],  // in the menus and the head, where language switches often are
   redirect: Text? = none,
+  // from front matter. It helps to pair the page, but isn't part of its contents
+  date: Text? = none,
 }
 
 // Where in the page the reader has got to.
@@ -151,4 +153,10 @@ fn redirect_of(tag: html.Tag) -> Text? {
 
   (_, address) = (try tag.get("content")).cut('=')
   copy (try address).trim_chars(ascii_set(" '\""))
+}
+
+const picture_extensions: List<Text> = ["jpg", "jpeg", "png", "gif", "webp", "avif", "svg"]
+
+pub fn is_picture(name: Str) -> Bool {
+  name.cut_last('.').1 is some(extension) and picture_extensions.has(extension.lower_ascii())
 }

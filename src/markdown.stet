@@ -1,0 +1,217 @@
+// Reads a Markdown page, by turning it into rough HTML. That's only for comparing pages, so
+// emphasis and the like stay as they're written.
+import ./document { Document }
+
+pub fn read(source: Str) -> Document {
+  lines = source.trim_prefix("\u{feff}").lines()
+  body_start = front_matter_size(lines)
+  var page = document.from_html(to_html(lines[body_start..]))
+  if body_start >= 2 {
+    for line in lines[1..body_start - 1] { read_setting(edit page, line) }
+  }
+
+  page
+}
+
+// Returns the number of lines in the front matter, including the two around it.
+fn front_matter_size(lines: [Str]) -> Int {
+  fence = (lines.first() else return 0).trim_end()
+  if fence is not "---" | "+++" { return 0 }
+  (lines[1..].find_where(line => line.trim_end() == fence) else return 0) + 2
+}
+
+// Front matter that dates the page, in lower case and without _ or -.
+const date_keys: List<Text> = [
+  "date", "lastmod", "modified", "lastmodified", "lastmodifiedat", "datemodified", "modifieddate",
+  "updated", "updatedat", "lastupdate", "lastupdated", "pubdate", "publishdate", "dyddiad",
+  "diweddarwyd",
+]
+
+fn read_setting(edit page: Document, line: Str) {
+  if line.is_blank() { return }
+  at = line.find_in(ascii_set(":=")) else return page.details.push(document.tidy(line))
+  key = line[..at].trim().lower_ascii().replace("_", "").replace("-", "")
+  value = line[at + 1..].trim_chars(ascii_set(" \t'\""))
+  if date_keys.has(key) {
+    if key is "date" | "dyddiad" { page.date = copy value }
+  } else if key == "redirectto" {
+    page.redirect = copy value
+  } else if document.is_picture(value) {
+    page.pictures.push(value)
+  } else {
+    page.details.push(document.tidy("{key}: {value}"))
+  }
+}
+
+type Converter {
+  addresses: Map<Text, Text>,  // from lines such as "[map]: map.html"
+  html: Text = "",
+  paragraph: Text = "",
+}
+
+fn to_html(lines: [Str]) -> Text {
+  var converter = Converter { addresses: Map.of_pairs(lines.filter_map(definition)) }
+  var open_fence: Str? = none
+  for line in lines {
+    trimmed = line.trim()
+    if open_fence is some(fence) {
+      if trimmed.starts_with(fence) { open_fence = none } else { converter.add_code(line) }
+    } else if is_fence(trimmed) {
+      converter.end_block("p")
+      open_fence = trimmed[..3]
+    } else {
+      converter.add_line(line.trim_chars(ascii_set(" \t")))
+    }
+  }
+
+  converter.end_block("p")
+  converter.html
+}
+
+fn is_fence(line: Str) -> Bool {
+  line.starts_with("~~~") or (line.starts_with("```") and not line.trim_chars("`").has('`'))
+}
+
+// A footnote, such as "[^1]: Text", looks like a definition but isn't one.
+fn definition(line: Str) -> (Text, Text)? {
+  (label, rest) = (try line.trim().strip_prefix("[")).cut_text("]:")
+  target = (try rest).trim()
+  has_only_title = target.words().get(1) is none or target.ends_with("\"")
+  if label.starts_with("^") or label.has(']') or not has_only_title { return none }
+  (label.lower_ascii(), copy address_in(target))
+}
+
+fn Converter.add_code(edit self, line: Str) { @html.add("{escaped(line)}\n") }
+
+fn Converter.add_line(edit self, quoted_line: Str) {
+  line = quoted_line[quoted_line.skip(0, ascii_set("> "))..]
+  level = line.skip(0, "#")
+  if line.is_empty() or definition(line) is not none {
+    @end_block("p")
+  } else if line.trim_chars("=").is_empty() {
+    @end_block("h1")
+  } else if line.trim_chars("-").is_empty() {
+    @end_block("h2")
+  } else if 1 <= level <= 6 and line[level..].starts_with(" ") {
+    @end_block("p")
+    @paragraph = line[level..].trim_chars(ascii_set("# "))
+    @end_block("h{level}")
+  } else if list_item(line) is some(item) {
+    @end_block("p")
+    @paragraph = item
+  } else {
+    @paragraph.add("\n{line}")
+  }
+}
+
+// Returns what follows a marker such as "- " or "12. ".
+fn list_item(line: Str) -> Str? {
+  (marker, item) = line.cut(' ')
+  digits = marker.skip(0, ascii_set("0123456789"))
+  is_numbered = 1 <= digits <= 2 and marker[digits..] is "." | ")"
+  if is_numbered or marker is "-" | "*" | "+" { item } else { none }
+}
+
+fn Converter.end_block(edit self, element: Str) {
+  if @paragraph.is_empty() { return }
+  @html.add("<{element}>{inline_html(@paragraph, @addresses)}</{element}>")
+  @paragraph.clear()
+}
+
+const special = ascii_set("\\`<![]")
+
+fn inline_html(text: Str, addresses: Map<Text, Text>) -> Text {
+  var pieces = List<Text>(), open_brackets = List<Int>(), rest = text
+  while rest.find_in(special) is some(at) {
+    pieces.push(rest[..at])
+    rest = rest[at..]
+    if rest.starts_with("[") or rest.starts_with("![") { open_brackets.push(pieces.size) }
+    if rest.starts_with("]") and open_brackets.pop() is some(open) {
+      label = pieces[open + 1..].join("")
+      if link_target(rest[1..], label, addresses) is some((address, size)) {
+        is_picture = pieces[open] == "!["
+        pieces.truncate(open)
+        pieces.push(
+          if is_picture { picture_html(address, label) } else { link_html(address, label) }
+        )
+        rest = rest[1 + size..]
+        continue
+      }
+    }
+
+    (piece, size) = next_piece(rest)
+    pieces.push(piece)
+    rest = rest[size..]
+  }
+
+  pieces.join("") + rest
+}
+
+// Returns the address of the link whose label ends just before `rest`, and how much of `rest` it
+// takes up.
+fn link_target(rest: Str, label: Str, addresses: Map<Text, Text>) -> (Text, Int)? {
+  if rest.starts_with("(") {
+    end = try closing_parenthesis(rest)
+    return (copy address_in(rest[1..end]), end + 1)
+  }
+
+  end = if rest.starts_with("[") { try rest.find(']') } else { -1 }
+  name = if end > 1 { rest[1..end] } else { label }
+  (copy try addresses.get(name.lower_ascii()), end + 1)
+}
+
+fn closing_parenthesis(text: Str) -> Int? {
+  var depth = 0
+  for at, byte in text.bytes {
+    if byte == '(' { depth += 1 }
+    if byte == ')' { depth -= 1 }
+    if depth == 0 { return at }
+  }
+
+  none
+}
+
+// Leaves out any title, as in `map.html "The map"`.
+fn address_in(target: Str) -> Str { target.cut_text(" \"").0.trim_chars(ascii_set(" \n<>")) }
+
+// Returns the HTML for what a special character begins, and how much of `rest` that takes up.
+fn next_piece(rest: Str) -> (Text, Int) {
+  if rest.starts_with("![") { return ("![", 2) }
+  if rest[0] == '\\' and rest.get(1) is some(next) and special.has(next) {
+    return (escaped(rest[1..2]), 2)
+  }
+
+  if rest[0] == '`' {
+    ticks = rest.skip(0, "`")
+    size = rest[ticks..].find_bytes(rest[..ticks]) else return (copy rest[..ticks], ticks)
+    return (escaped(rest[ticks..ticks + size]), size + 2 * ticks)
+  }
+
+  if rest.starts_with("<!--") { return ("<!--", 4) }
+  if rest[0] == '<' and rest.find('>') is some(end) {
+    inside = rest[1..end]
+    if inside.contains("://") and not inside.has(' ') {
+      return (link_html(inside, inside), end + 1)
+    }
+
+    if is_tag(inside) { return (copy rest[..end + 1], end + 1) }
+  }
+
+  (escaped(rest[..1]), 1)
+}
+
+const name_bytes = ascii_set_where(c => c is 'a'..='z' | 'A'..='Z' | '0'..='9' | '-')
+
+fn is_tag(inside: Str) -> Bool {
+  name = inside.trim_prefix("/")
+  end = name.skip(0, name_bytes)
+  end > 0 and name[0].is_letter() and name.get(end) is none | some(' ' | '\n' | '/')
+}
+
+fn link_html(address: Str, label: Str) -> Text { "<a href=\"{escaped(address)}\">{label}</a>" }
+
+fn picture_html(address: Str, description: Str) -> Text {
+  "<img src=\"{escaped(address)}\" alt=\"{escaped(description)}\">"
+}
+
+fn escaped(text: Str) -> Text { text.replace("<", "&lt;").replace("\"", "&quot;") }
