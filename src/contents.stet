@@ -1,0 +1,54 @@
+// Says what counts as a page's contents, and so what counts as a change.
+import codec
+import sha256
+import ./document { Document }
+import ./history { Digest }
+import ./markdown
+import ./stamps
+
+pub type Format = html | markdown
+
+// Returns none if the file isn't a page.
+pub fn format_of(name: Str) -> Format? {
+  match (try name.cut_last('.').1).lower_ascii() {
+    "html" | "htm" => :html
+    "md" | "markdown" => :markdown
+    else => none
+  }
+}
+
+pub fn read(format: Format, bytes: [u8]) -> Document {
+  var page = match format {
+    :html => document.from_html(decode(bytes))
+    :markdown => markdown.read(decode(bytes))
+  }
+
+  for edit block in page.blocks { block.text = stamps.without_stamps(block.text) }
+  page.blocks.retain(block => not block.text.is_empty())
+  page
+}
+
+// Old pages are often in Latin-1. Replacing their bad bytes would hide a change from â to ê.
+fn decode(bytes: [u8]) -> Text {
+  if bytes.utf8() is some(text) { return text }
+  var text = ""
+  for byte in bytes { text.push_char(Char(byte)) }
+  text
+}
+
+pub fn digest(page: Document) -> Digest {
+  var hash = sha256.Sha256.new()
+  for block in page.blocks {
+    hash.add(
+      if block.heading_level is some(level) { "\n{level} {block.text}\n" } else { "{block.text} " }
+    )
+  }
+
+  for detail in page.details { hash.add("\ndetail {detail}") }
+  for link in page.links { hash.add("\nlink {link}") }
+
+  // Site generators add a query, such as ?v=20260503, at each build.
+  for picture in page.pictures { hash.add("\npicture {picture.cut('?').0}") }
+  if page.redirect is some(address) { hash.add("\nredirect {address}") }
+  codec.hex(hash.digest()[..16])
+}

@@ -1,0 +1,57 @@
+const markdown_page = """
+  ---
+  title: The fair
+  lastmod: 2026-05-01
+  ---
+  # The fair
+
+  Come to the [hall](hall.md) on 3 May.
+
+  ![A stall](stall.jpg?v=1)
+
+  Last updated 1 May 2026
+  """
+
+const html_page = """
+  <meta name=last-modified content=2026-05-01><!-- built at 09:00 -->
+  <nav>Home</nav><h1>The fair</h1><p class=a><b>Come</b> on 3 May.<footer>2026</footer>
+  """
+
+fn changes(format: Format, from: Str, to: Str) -> Bool {
+  source = if format == :html { html_page } else { markdown_page }
+  if not source.contains(from) { panic("the sample has no {from}") }
+  digest(read(format, source)) != digest(read(format, source.replace(from, to)))
+}
+
+test changes {
+  :markdown, "2026-05-01", "2027-01-09"     => false
+  :markdown, "1 May 2026", "9 January 2027" => false
+  :markdown, "Last updated 1 May 2026", ""  => false
+  :markdown, "v=1", "v=2"                   => false
+  :markdown, "\n", "\r\n"                   => false
+  :markdown, "Come to", "Come \n  to"       => false
+  :markdown, "3 May", "4 May"               => true
+  :markdown, "title: The", "title: A"       => true
+  :markdown, "# The", "## The"              => true
+  :markdown, "hall.md", "barn.md"           => true
+  :markdown, "stall.jpg", "cake.jpg"        => true
+  :markdown, "A stall", "A cake"            => true
+  :html, "2026", "2027"                     => false
+  :html, "09:00", "10:00"                   => false
+  :html, "Home", "Home News"                => false
+  :html, "class=a", "class=b"               => false
+  :html, "3 May", "4 May"                   => true
+  :html, "b>", "del>"                       => true
+}
+
+test "a Latin-1 page says the same as its UTF-8 copy" {
+  expect digest(read(:html, ['t', 0xe2, 'n'])) == digest(read(:html, "tân"))
+  expect digest(read(:html, ['t', 0xe2, 'n'])) != digest(read(:html, ['t', 0xf4, 'n']))
+}
+
+test format_of {
+  "a/b.HTM" => :html
+  "b.cy.md" => :markdown
+  "md"      => none
+  "b.md~"   => none
+}
