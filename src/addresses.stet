@@ -13,10 +13,19 @@ pub type PageId = Int
 
 pub data Target { side: Side, page: PageId }
 
-pub type Addresses { names: Both<Text>, routes: Both<Map<Text, PageId>> }
+pub type Addresses {
+  names: Both<Text>,
+  routes: Both<Map<Text, PageId>>,
+  pictures: Map<Place, Text>,
+}
 
-// `names` are the trees' paths from the folder that holds them both.
-pub fn Addresses.new(names: Both<Text>, pages: Both<List<PagePath>>) -> Addresses {
+// `names` are the trees' paths from the folder that holds them both. `pictures` has a text for each
+// picture file, which is the same for its copies.
+pub fn Addresses.new(
+  names: Both<Text>,
+  pages: Both<List<PagePath>>,
+  pictures: Map<Place, Text>,
+) -> Addresses {
   var routes = sides.both(_ => Map<Text, PageId>())
   for side in Side.all {
     for id, path in pages.on(side) { routes.on(side)[route(path)] = id }
@@ -25,7 +34,7 @@ pub fn Addresses.new(names: Both<Text>, pages: Both<List<PagePath>>) -> Addresse
     for id, path in pages.on(side) { routes.on(side)[unicode.nfc(path)] = id }
   }
 
-  Addresses { names, routes }
+  Addresses { names, routes, pictures }
 }
 
 pub fn Addresses.page(self, from: Place, address: Str) -> Target? {
@@ -39,6 +48,17 @@ pub fn Addresses.page(self, from: Place, address: Str) -> Target? {
   none
 }
 
+// Returns a text that's the same for every use of this picture, even under a translated name.
+pub fn Addresses.picture(self, from: Place, address: Str) -> Text {
+  for place in places(@names, from, address) {
+    if @pictures.get(place) is some(identity) { return identity }
+  }
+
+  // It's kept somewhere else, or it's written into the address itself.
+  written = path_in(address) else return address
+  path_from_top(@names, from, written)
+}
+
 // Gives one spelling to news, news.md, news.html and news/index.html.
 fn route(path: Str) -> Text {
   bare = if contents.format_of(path) is none { path } else { path.cut_last('.').0 }
@@ -46,16 +66,12 @@ fn route(path: Str) -> Text {
 }
 
 // Returns the places that an address on the page `from` could mean, likeliest first.
-pub fn places(names: Both<Text>, from: Place, address: Str) -> List<Place> {
+fn places(names: Both<Text>, from: Place, address: Str) -> List<Place> {
   written = path_in(address) else return []
   is_on_web = host_and_path(address) is not none
-  is_relative = not is_on_web and not written.starts_with("/")
-  path = normalize(
-    if is_relative { "{names.on(from.side)}/{folder_of(from.path)}/{written}" } else { written }
-  )
-
+  path = path_from_top(names, from, written)
   var found = place_by_tree_name(names, path).map(place => List.filled(1, place)) else []
-  if not is_relative { found.push(Place { side: from.side, path }) }
+  if written.starts_with("/") { found.push(Place { side: from.side, path }) }
   if is_on_web {
     found.push(Place { side: from.side.other(), path })
 
@@ -64,6 +80,12 @@ pub fn places(names: Both<Text>, from: Place, address: Str) -> List<Place> {
   }
 
   found
+}
+
+// A relative path becomes one from the folder that holds both trees.
+pub fn path_from_top(names: Both<Text>, from: Place, path: Str) -> Text {
+  if path.starts_with("/") { return normalize(path) }
+  normalize("{names.on(from.side)}/{folder_of(from.path)}/{path}")
 }
 
 // Finds the first tree that the path goes through, as in paper/en/news.
@@ -100,7 +122,7 @@ fn host_and_path(address: Str) -> Str? {
 }
 
 // Resolves . and .., and leaves no slash at either end.
-pub fn normalize(path: Str) -> Text {
+fn normalize(path: Str) -> Text {
   var names = List<Str>()
   for name in path.split('/') {
     if name == ".." { _ = names.pop() } else if name is not "" | "." { names.push(name) }

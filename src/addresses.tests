@@ -7,7 +7,7 @@ fn followed(address: Str) -> Text? {
   }
 
   from = Place { side: :left, path: "newyddion/ffair.md" }
-  target = try Addresses.new(names, pages).page(from, address)
+  target = try Addresses.new(names, pages, Map()).page(from, address)
   "{names.on(target.side)}/{pages.on(target.side)[target.page]}"
 }
 

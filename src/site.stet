@@ -1,17 +1,42 @@
 // What a survey knows about the two trees once it has read them.
+import ./addresses { Addresses, PageId, Place }
+import ./clues { Clue }
 import ./contents
 import ./document { Document }
 import ./history { Digest }
 import ./pairing { PagePath }
 import ./sides { Both }
 
-pub data Page { path: PagePath, digest: Digest }
+pub data Page { path: PagePath, digest: Digest, clues: List<Clue>, outline: Text, word_count: Int }
 
 // The pages are sorted by path, and a PageId is a position among them.
-pub data Tree { name: Text, pages: List<Page> }
+pub data Tree { name: Text, pages: List<Page>, ids: Map<PagePath, PageId> }
 
 pub type Site = Both<Tree>
 
-pub fn Page.of(path: PagePath, source: Document) -> Page {
-  Page { path, digest: contents.digest(source) }
+pub fn Tree.new(name: Str, take pages: List<Page>) -> Tree {
+  ids = Map.of_pairs(List.filled_by(pages.size, id => (copy pages[id].path, Int(id))))
+  Tree { name, pages, ids }
+}
+
+pub fn Tree.page(self, path: Str) -> read Page? { @pages[try @ids.get(path)] }
+
+pub fn Page.of(at: Place, source: Document, around: Addresses) -> Page {
+  pictures = source.pictures.map(address => around.picture(at, address))
+  Page {
+    path: at.path,
+    digest: contents.digest(source),
+    clues: clues.on_page(at.path, source, pictures),
+    outline: clues.outline(source),
+    word_count: source.blocks.sum(block => clues.words_in(block.text).size),
+  }
+}
+
+pub fn paths_of(site: Site, ids: Both<PageId>) -> Both<PagePath> {
+  sides.both(side => copy site.on(side).pages[ids.on(side)].path)
+}
+
+// Returns none unless both pages are there.
+pub fn ids_of(site: Site, paths: Both<PagePath>) -> Both<PageId>? {
+  Both { left: try site.left.ids.get(paths.left), right: try site.right.ids.get(paths.right) }
 }

@@ -2,10 +2,12 @@
 // page that was passed over would look untranslated.
 import cores
 import io
-import ./addresses
+import xxh
+import ./addresses { Addresses, Place }
 import ./contents { Format }
+import ./document
 import ./pairing { PagePath }
-import ./sides { Both }
+import ./sides { Both, Side }
 import ./site { Page, Site, Tree }
 
 // The trees are the same folder, or one is inside the other.
@@ -19,7 +21,7 @@ pub fn Roots.open(one: Path, other: Path) -> Roots {
   first = io.Folder.open_to_read(one)
   second = io.Folder.open_to_read(other)
   names = names_of(io.real_path(one), io.real_path(other)) else fail NotSeparate {}
-  side = if names.0 < names.1 { sides.Side.left } else { :right }
+  side = if names.0 < names.1 { Side.left } else { :right }
   Roots { folders: sides.facing(side, first, second), names: sides.facing(side, names.0, names.1) }
 }
 
@@ -42,18 +44,34 @@ test names_of {
 }
 
 data PageFile { path: PagePath, format: Format }
-data Listing { pages: List<PageFile> = [] }
+data Listing { pages: List<PageFile> = [], pictures: List<Text> = [] }
 
 pub fn Roots.read(self) -> Site {
   listings = sides.both(side => list(@folders.on(side)))
+  paths = sides.both(side => listings.on(side).pages.map(file => copy file.path))
+  around = Addresses.new(@names, paths, @identify_pictures(listings))
   sides.both(side => {
     folder = @folders.on(side)
     pages = cores.map(listings.on(side).pages, file => {
-      Page.of(file.path, contents.read(file.format, folder.read(file.path)))
+      source = contents.read(file.format, folder.read(file.path))
+      Page.of(Place { side, path: file.path }, source, around)
     })
 
-    Tree { name: @names.on(side), pages }
+    Tree.new(@names.on(side), pages)
   })
+}
+
+// A picture's size and its start tell it from others, without reading a whole photo archive.
+const picture_sample_size = 64 * 1024
+
+fn Roots.identify_pictures(self, listings: Both<Listing>) -> Map<Place, Text> {
+  places = Side.all.flat_map(side => listings.on(side).pictures.map(path => Place { side, path }))
+  Map.of_pairs(cores.map(places, place => {
+    file = @folders.on(place.side).open(place.path)
+    size = file.size()
+    sample = file.read_exact(0, min(size, picture_sample_size)) else fail file.error(:changed)
+    (copy place, "{size} {xxh.xxh64(sample)}")
+  }))
 }
 
 // Passes over pipes and devices, since opening one may wait forever.
@@ -63,6 +81,8 @@ fn list(folder: io.Folder) -> Listing {
     if is_hidden(entry.name) or entry.stat.kind != :file { continue }
     if contents.format_of(entry.name) is some(format) {
       listing.pages.push(PageFile { path: entry.name, format })
+    } else if document.is_picture(entry.name) {
+      listing.pictures.push(entry.name)
     }
   }
 
