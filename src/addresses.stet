@@ -31,7 +31,7 @@ pub fn Addresses.new(
     for id, path in pages.on(side) { routes.on(side)[route(path)] = id }
 
     // An exact name comes first, in case both fair.md and fair.html exist.
-    for id, path in pages.on(side) { routes.on(side)[unicode.nfc(path)] = id }
+    for id, path in pages.on(side) { routes.on(side)[path] = id }
   }
 
   Addresses { names, routes, pictures }
@@ -39,13 +39,16 @@ pub fn Addresses.new(
 
 pub fn Addresses.page(self, from: Place, address: Str) -> Target? {
   for place in places(@names, from, address) {
-    routes = @routes.on(place.side)
-    if (routes.get(place.path) else routes.get(route(place.path))) is some(page) {
-      return Target { side: place.side, page }
-    }
+    if @page_at(place) is some(target) { return target }
   }
 
   none
+}
+
+pub fn Addresses.page_at(self, place: Place) -> Target? {
+  routes = @routes.on(place.side)
+  page = try (routes.get(place.path) else routes.get(route(place.path)))
+  Target { side: place.side, page }
 }
 
 // Returns a text that's the same for every use of this picture, even under a translated name.

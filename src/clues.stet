@@ -13,6 +13,10 @@ pub table Kind | most: Int | doubt: Int {
   name         | 20        | 10
   outline      | 15        | 10  // the levels of the headings
   layout       | 15        | 0   // those, and the paragraphs between them
+  switch       | 60        | 15  // a link from one tree to the other
+  link         | 15        | 0   // a link to or from a page that has a partner
+  folder       | 10        | 0
+  file_name    | 35        | 0  // in corresponding folders
 }
 
 // `points` is what the clue is worth if just one page in each tree has it.

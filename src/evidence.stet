@@ -32,8 +32,10 @@ pub fn Evidence.gather(sizes: Both<Int>, clues_of: fn(Side, PageId) -> List<Clue
   var entries = List<Entry>()
   var entries_of = sides.both(side => List.filled(sizes.on(side), List<Int>()))
   for clue, holders in holders_of {
-    // A capitalized word that only one tree uses is just a word of that language.
-    if clue.kind == :name and (holders.left.is_empty() or holders.right.is_empty()) { continue }
+    // A capitalized word that only one tree uses is just a word of that language, and a switch that
+    // only one has is a page that nothing links to.
+    is_one_sided = holders.left.is_empty() or holders.right.is_empty()
+    if is_one_sided and clue.kind is :name | :switch { continue }
     for side in Side.all {
       for page in holders.on(side) { entries_of.on(side)[page].push(entries.size) }
     }

@@ -2,6 +2,7 @@
 import cores
 import ./addresses { PageId }
 import ./evidence { Evidence, point }
+import ./neighbors { Neighbors }
 import ./pairing { PagePath, Pairing }
 import ./sides { Both, Side }
 import ./site { Page, Site }
@@ -52,15 +53,19 @@ pub fn Matcher.plausible_pairs(self, known: Pairing) -> List<Both<PagePath>> {
 fn Matcher.candidates(self, known: Pairing) -> List<Candidate> {
   is_free =
     sides.both(side => @site.on(side).pages.map(page => known.pair_of(side, page.path) is none))
+  neighbors = Neighbors.new(@site, known, is_free)
   rejected = Set.of(known.rejected.filter_map(paths => site.ids_of(@site, paths)))
   free_on_left = List.filled_by(is_free.left.size, id => Int(id)).filter(id => is_free.left[id])
   by_page = cores.map(free_on_left, left => {
     var others = Set<PageId>()
     @evidence.add_candidates(left, edit others)
+    neighbors.evidence.add_candidates(left, edit others)
     others.filter_map(right => {
       pages = Both { left, right }
       if not is_free.right[right] or rejected.has(pages) { return none }
-      score = @evidence.score(pages) + shape_score(@site.left.pages[left], @site.right.pages[right])
+      score = @evidence.score(pages)
+        + neighbors.score(pages)
+        + shape_score(@site.left.pages[left], @site.right.pages[right])
       if score >= plausible_score { Candidate { pages, score } } else { none }
     })
   })

@@ -1,5 +1,5 @@
 // What a survey knows about the two trees once it has read them.
-import ./addresses { Addresses, PageId, Place }
+import ./addresses { Addresses, PageId, Place, Target }
 import ./clues { Clue }
 import ./contents
 import ./document { Document }
@@ -7,7 +7,14 @@ import ./history { Digest }
 import ./pairing { PagePath }
 import ./sides { Both }
 
-pub data Page { path: PagePath, digest: Digest, clues: List<Clue>, outline: Text, word_count: Int }
+pub data Page {
+  path: PagePath,
+  digest: Digest,
+  clues: List<Clue>,
+  outline: Text,
+  word_count: Int,
+  links: List<PageId>,  // the pages of its own tree that its text links to
+}
 
 // The pages are sorted by path, and a PageId is a position among them.
 pub data Tree { name: Text, pages: List<Page>, ids: Map<PagePath, PageId> }
@@ -23,13 +30,25 @@ pub fn Tree.page(self, path: Str) -> read Page? { @pages[try @ids.get(path)] }
 
 pub fn Page.of(at: Place, source: Document, around: Addresses) -> Page {
   pictures = source.pictures.map(address => around.picture(at, address))
+  in_text = targets_of(source.links, at, around)
+  outside_text = targets_of(source.outer_links, at, around)
+
+  // Both ends of a link between the trees have the clue for the page that it leads to.
+  var switches = Set.of((in_text + outside_text).filter(target => target.side != at.side))
+  switches.add(around.page_at(at) else panic("a page is in its own tree"))
   Page {
     path: at.path,
     digest: contents.digest(source),
-    clues: clues.on_page(at.path, source, pictures),
+    clues: clues.on_page(at.path, source, pictures)
+      + switches.map(target => Clue.of(:switch, "{target.side.name} {target.page}", 30)),
     outline: clues.outline(source),
     word_count: source.blocks.sum(block => clues.words_in(block.text).size),
+    links: in_text.filter(target => target.side == at.side).map(target => target.page),
   }
+}
+
+fn targets_of(links: [Text], from: Place, around: Addresses) -> List<Target> {
+  Set.of(links.filter_map(address => around.page(from, address))).keys()
 }
 
 pub fn paths_of(site: Site, ids: Both<PageId>) -> Both<PagePath> {

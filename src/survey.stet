@@ -10,7 +10,9 @@ pub fn run(site: Site, earlier: Pairing) -> Pairing {
 
   matcher = Matcher.new(site)
   var pairing = earlier.renewed([])
-  _ = add_all(edit pairing, site, matcher.sure_pairs(pairing), :matched)
+
+  // Each round's pairs are evidence about their neighbors in the next.
+  while add_all(edit pairing, site, matcher.sure_pairs(pairing), :matched) {}
   _ = add_all(edit pairing, site, matcher.plausible_pairs(pairing), :uncertain)
   pairing
 }

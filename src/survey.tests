@@ -52,3 +52,53 @@ test "a stock picture isn't enough if the numbers disagree" {
 test "a tree may be empty" {
   expect pairs_in("cy/un.md: # Un").is_empty() and pairs_in("").is_empty()
 }
+
+test "a folder that one pair has taught settles a tie elsewhere" {
+  expect pairs_in("""
+    cy/2026/chwaraeon/gol.md: # Gôl|![](/goal.jpg)
+    cy/2027/chwaraeon/cae.md: # Cae|![](/field.jpg) 1250 3400 5600 7800 9100 1234 2345
+    en/2026/sport/goal.md: # Goal|![](/goal.jpg)
+    en/2027/sport/pitch.md: # Pitch|![](/field.jpg) 1250 3400 5600 7800 9100 1234 2345
+    en/2027/farming/field.md: # Field|![](/field.jpg) 1250 3400 5600 7800 9100 1234 2345
+    """)
+    == ["2026/chwaraeon/gol.md = 2026/sport/goal.md", "2027/chwaraeon/cae.md = 2027/sport/pitch.md"]
+}
+
+test "the last two pages in corresponding folders are only a guess" {
+  expect pairs_in("""
+    cy/bro/index.md: # Bro|[Gôl](gol.md) [Cerdd](cerdd.md)
+    cy/bro/gol.md: # Gôl|![](/goal.jpg)
+    cy/bro/cerdd.md: # Cerdd|Pennill
+    en/local/index.md: # Local|[Goal](goal.md) [Letter](letter.md)
+    en/local/goal.md: # Goal|![](/goal.jpg)
+    en/local/letter.md: # Letter|Dear editor
+    """)
+    == [
+      "bro/cerdd.md ? local/letter.md",
+      "bro/gol.md = local/goal.md",
+      "bro/index.md = local/index.md",
+    ]
+}
+
+test "links to and from paired pages carry a pairing along" {
+  expect pairs_in("""
+    cy/index.md: # Hafan|[Nesaf](a/un.md)
+    cy/a/un.md: # Un|1250 3400 [Nesaf](../b/dau.md)
+    cy/b/dau.md: # Dau|5600 7800
+    en/index.md: # Home|[Next](c/one.md)
+    en/c/one.md: # One|1250 3400 [Next](../d/two.md)
+    en/d/two.md: # Two|5600 7800
+    """)
+    == ["a/un.md = c/one.md", "b/dau.md = d/two.md", "index.md = index.md"]
+}
+
+test "language switches pair pages, unless they all lead to the front page" {
+  expect pairs_in("""
+    cy/a/un.html: <nav><a href=/en/b/one>English</a></nav>Un
+    cy/c/dau.html: <nav><a href=/en/d/>English</a></nav>Dau
+    cy/e/tri.html: <nav><a href=/en/d/>English</a></nav>Tri
+    en/b/one.html: <nav><a href=/cy/a/un>Cymraeg</a></nav>One
+    en/d/index.html: Home
+    """)
+    == ["a/un.html = b/one.html"]
+}
