@@ -2,7 +2,10 @@
 import cli
 import io
 import system
+import ./findings
+import ./pairing { Pairing }
 import ./report
+import ./survey
 import ./trees { Roots }
 
 // Pairs the pages of a site's two language trees, and finds those that are missing or behind.
@@ -15,7 +18,10 @@ Options is cli.Cli { command as "COMMAND" }
 
 fn run(options: Options) -> Text {
   match options.command {
-    :survey(tree, other_tree) => report.of_survey(Roots.open(tree.path(), other_tree.path()).read())
+    :survey(tree, other_tree) => {
+      site = Roots.open(tree.path(), other_tree.path()).read()
+      report.of_survey(site, findings.of(site, survey.run(site, Pairing.new())))
+    }
   }
 }
 

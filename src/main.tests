@@ -10,6 +10,13 @@ fn with_paper(scene: fn()) {
   })
 }
 
+// Returns a survey's report, without its first line or its blank ones.
+fn surveyed(options: Str = "") -> List<Text> {
+  result = run_command("survey cy en {options}")
+  expect result.exit_code == 0 and result.stderr == ""
+  result.stdout.lines()[1..].filter(line => line != "").map(line => copy line.trim())
+}
+
 fn failure(exit_code: u8, message: Str) -> CommandResult {
   CommandResult { exit_code, stderr: "twinpages: {message}\n" }
 }
@@ -18,7 +25,10 @@ test "only pages are surveyed, whichever tree is named first" with scenarios {
   with_paper(() => {
     for path in ["cy/.git/a.md", "cy/._a.md", "cy/a.css", "cy/a.md/b.txt"] { write_file(path, "") }
     result = run_command("survey cy en")
-    expect result.stdout.starts_with("Surveyed cy (1 page) and en (1 page)")
+    expect result == CommandResult {
+      stdout: "Surveyed cy/ (1 page) and en/ (1 page).\nNothing needs attention.\n",
+    }
+
     expect run_command("survey ./en/ /here/cy") == result
   })
 }
@@ -31,5 +41,33 @@ test "a survey refuses trees that it can't read in full, or tell apart" with sce
 
     main_host().edit_disk(disk => disk.denied = ["en/news/fair.md"])
     expect run_command("survey cy en") == failure(2, "\"en/news\": access is denied")
+  })
+}
+
+test "editors are told of untranslated pages in both trees, and of uncertain pairs" with scenarios {
+  with_paper(() => {
+    write_file("cy/newyddion/cerdd.md", "# Cerdd")
+    write_file("cy/hanes/\u{1b}[2J.md", "# Hanes")
+    write_file("en/news/letter.md", "# Letter")
+    write_file("en/sport/goal.md", "# Goal")
+    expect surveyed() == [
+      "Untranslated pages (2)",
+      "cy/hanes/\u{fffd}[2J.md",
+      "en/sport/goal.md",
+      "Uncertain pairs (1)",
+      "cy/newyddion/cerdd.md and en/news/letter.md",
+    ]
+  })
+}
+
+test "a picture is recognized under a translated name" with scenarios {
+  with_paper(() => {
+    write_file("cy/hanes/neuadd.md", "# Neuadd\n![](../lluniau/neuadd.png)")
+    write_file("cy/lluniau/neuadd.png", "the same bytes")
+    write_file("en/history/hall.md", "# Hall\n![](hall.png)")
+    write_file("en/history/hall.png", "other bytes")
+    expect surveyed()[0] == "Untranslated pages (2)"
+    write_file("en/history/hall.png", "the same bytes")
+    expect surveyed() == ["Nothing needs attention."]
   })
 }

@@ -11,4 +11,4 @@ echo '# Y ffair' > "cy/$(printf 'caf\351').md"
 echo '# The fair' > en/fair.md
 mkfifo en/pipe.md
 "$PROGRAM" survey cy en > out
-expect_line 'cy (1 page) and en (1 page)'
+expect_line 'cy/ (1 page) and en/ (1 page)'
