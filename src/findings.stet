@@ -16,7 +16,7 @@ pub fn of(site: Site, pairing: Pairing) -> Findings {
     }
   }
 
-  for pair in pairing.by_left.values().sorted_by(pair => pair.pages.left[..]) {
+  for pair in pairing.sorted_pairs() {
     if pair.standing == :uncertain { found.uncertain.push(pair.pages) }
   }
 

@@ -3,26 +3,61 @@ import cli
 import io
 import system
 import ./findings
-import ./pairing { Pairing }
+import ./records { Records }
 import ./report
+import ./sides { Both }
 import ./survey
 import ./trees { Roots }
 
 // Pairs the pages of a site's two language trees, and finds those that are missing or behind.
-data Options { command: Command }
+data Options {
+  records: cli.File?,  // the folder for what surveys remember (default: .twinpages)
+  command: Command,
+}
 
 type Command =
-  | survey(tree: cli.File, other_tree: cli.File)  // report what needs an editor's attention
+  | survey(tree: cli.File, other_tree: cli.File, SurveyOptions)  // report what needs attention
 
-Options is cli.Cli { command as "COMMAND" }
+data SurveyOptions {
+  dry_run: Bool,  // remember nothing of this survey
+}
+
+Options is cli.Cli { records as "--records FOLDER", command as "COMMAND" }
+
+type Mistake = records_in_tree | other_trees(Both<Text>)
 
 fn run(options: Options) -> Text {
+  folder: Path = if options.records is some(named) { named.path() } else { ".twinpages" }
   match options.command {
-    :survey(tree, other_tree) => {
-      site = Roots.open(tree.path(), other_tree.path()).read()
-      report.of_survey(site, findings.of(site, survey.run(site, Pairing.new())))
-    }
+    :survey(tree, other_tree, how) =>
+      run_survey(tree.path(), other_tree.path(), folder, how.dry_run)
   }
+}
+
+fn run_survey(tree: Path, other_tree: Path, folder: Path, is_dry_run: Bool) -> Text {
+  roots = Roots.open(tree, other_tree)
+  if io.is_within(folder, tree) or io.is_within(folder, other_tree) { fail Mistake.records_in_tree }
+  if is_dry_run { return survey_from(records.load(folder), roots).1 }
+
+  var output = ""
+  io.make_folders(folder)
+  records.update(folder, saved => {
+    (next, text) = survey_from(saved, roots)
+    output = text
+    next
+  })
+
+  output
+}
+
+// Returns the new records, and the report.
+fn survey_from(saved: Records?, roots: Roots) -> (Records, Text) {
+  earlier = saved else Records.new(roots.names)
+  if earlier.trees != roots.names { fail Mistake.other_trees(earlier.trees) }
+  site = roots.read()
+  next = survey.run(site, earlier)
+  output = report.of_survey(site, findings.of(site, next.pairing))
+  (next, output)
 }
 
 fn complain(exit_code: u8, message: Str) -> u8 {
@@ -33,6 +68,14 @@ fn main() -> u8 {
   options = cli.read<Options>("twinpages") catch e { return cli.report(e) }
   output = run(options) catch failure {
     return match failure {
+      Mistake(:records_in_tree) =>
+        complain(2, "the records can't be inside a tree: choose another folder with --records")
+      Mistake(:other_trees(names)) => complain(
+        2,
+        "these records are for {names.left} and {names.right}: choose another folder with --records",
+      )
+      records.Damaged(e) =>
+        complain(2, "records.json is damaged, and was left as it is: {e.reason}")
       io.Error(e) => complain(2, "{e}")
       trees.NotSeparate(_) =>
         complain(2, "the trees have to be separate, with neither inside the other")

@@ -1,5 +1,7 @@
 // These tests run the real main on a simulated machine.
-import server/scenarios { CommandResult, main_host, run_command, write_file }
+import server/scenarios {
+  CommandResult, main_host, read_file, remove_file, run_command, write_file,
+}
 
 // Runs a scene on a small paper that has been translated in full.
 fn with_paper(scene: fn()) {
@@ -66,8 +68,53 @@ test "a picture is recognized under a translated name" with scenarios {
     write_file("cy/lluniau/neuadd.png", "the same bytes")
     write_file("en/history/hall.md", "# Hall\n![](hall.png)")
     write_file("en/history/hall.png", "other bytes")
-    expect surveyed()[0] == "Untranslated pages (2)"
+    expect surveyed("--dry-run")[0] == "Untranslated pages (2)"
     write_file("en/history/hall.png", "the same bytes")
     expect surveyed() == ["Nothing needs attention."]
+  })
+}
+
+test "a pair is remembered after its evidence has gone, unless it was a dry run" with scenarios {
+  with_paper(() => {
+    is_dry_run = each(false, true)
+    _ = surveyed(if is_dry_run { "--dry-run" } else { "" })
+    write_file("cy/newyddion/ffair.md", "# Wedi'i chanslo")
+    write_file("en/news/fair.md", "# Canceled")
+    expect surveyed()[0]
+      == if is_dry_run { "Untranslated pages (2)" } else { "Nothing needs attention." }
+  })
+}
+
+test "folder names are remembered after the pages that taught them have gone" with scenarios {
+  with_paper(() => {
+    _ = surveyed()
+    remove_file("cy/newyddion/ffair.md")
+    remove_file("en/news/fair.md")
+    _ = surveyed()
+    write_file("cy/newyddion/2027/index.md", "# Eleni")
+    write_file("en/news/2027/index.md", "# This year")
+    expect surveyed() == ["Nothing needs attention."]
+  })
+}
+
+test "records are never put in a tree, used for other trees, or replaced if damaged"
+    with scenarios {
+  with_paper(() => {
+    expect run_command("survey cy en --records en/new")
+      == failure(2, "the records can't be inside a tree: choose another folder with --records")
+
+    _ = surveyed()
+    write_file("fr/a.md", "")
+    expect run_command("survey cy fr")
+      == failure(2, "these records are for cy and en: choose another folder with --records")
+    expect run_command("survey cy fr --records french").exit_code == 0
+
+    saved = read_file(".twinpages/records.json") else panic("the survey saved its records")
+    conflict = `"rejected": [{"left": "newyddion/ffair.md", "right": "news/fair.md"}]`
+    damaged = each("", saved[..50], saved.replace(`"rejected": []`, conflict))
+    write_file(".twinpages/records.json", damaged)
+    result = run_command("survey cy en")
+    expect result.exit_code == 2 and result.stderr.contains("records.json is damaged")
+    expect read_file(".twinpages/records.json") == damaged
   })
 }

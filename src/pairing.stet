@@ -1,7 +1,7 @@
 // The pairs of pages, and what editors have decided about them. Every change to a pair goes through
 // this module, so its claims hold whatever the matching proposes.
 import json { Json }
-import ./history { History }
+import ./history { Digest, History }
 import ./sides { Both, Side }
 
 // A page's path below its tree, such as news/fair.md.
@@ -65,6 +65,10 @@ pub fn Pairing.get(self, pages: Both<PagePath>) -> read Pair? {
   if pair.pages == pages { pair } else { none }
 }
 
+pub fn Pairing.sorted_pairs(self) -> List<Pair> {
+  @by_left.values().sorted_by(pair => pair.pages.left[..])
+}
+
 // Returns false, and adds nothing, if either page has a partner or an editor has rejected the pair.
 pub fn Pairing.add(edit self, pair: Pair) -> Bool {
   claim @keeps_confirmed(old self) and identical(@rejected, old @rejected)
@@ -101,6 +105,17 @@ pub fn Pairing.renewed(self, proposals: [Pair]) -> Pairing {
   }
 
   renewed
+}
+
+// Takes in the contents of every page. One that's missing counts as unchanged.
+pub fn Pairing.observe(edit self, digests: Both<Map<PagePath, Digest>>) {
+  claim @keeps_confirmed(old self)
+
+  for _, edit pair in @by_left {
+    left = copy (digests.left.get(pair.pages.left) else pair.history.seen.left)
+    right = copy (digests.right.get(pair.pages.right) else pair.history.seen.right)
+    pair.history.observe(Both { left, right })
+  }
 }
 
 // One of the pages to be confirmed is already in this other confirmed pair.

@@ -13,7 +13,7 @@ import ./site { Page, Site, Tree }
 // The trees are the same folder, or one is inside the other.
 pub data NotSeparate {}
 
-pub type Roots { folders: Both<io.Folder>, names: Both<Text> }
+pub type Roots { folders: Both<io.Folder>, pub readonly names: Both<Text> }
 
 // The tree whose name sorts first becomes the left one, so the order of the arguments doesn't
 // matter.
