@@ -56,7 +56,7 @@ fn survey_from(saved: Records?, roots: Roots) -> (Records, Text) {
   if earlier.trees != roots.names { fail Mistake.other_trees(earlier.trees) }
   site = roots.read()
   next = survey.run(site, earlier)
-  output = report.of_survey(site, findings.of(site, next.pairing))
+  output = report.of_survey(site, findings.of(site, earlier, next.pairing))
   (next, output)
 }
 

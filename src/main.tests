@@ -1,13 +1,18 @@
 // These tests run the real main on a simulated machine.
+import tasks
 import server/scenarios {
   CommandResult, main_host, read_file, remove_file, run_command, write_file,
 }
 
+const welsh = "cy/newyddion/ffair.md"
+const english = "en/news/fair.md"
+const all_well: List<Text> = ["Nothing needs attention."]
+
 // Runs a scene on a small paper that has been translated in full.
 fn with_paper(scene: fn()) {
   scenarios.run(main, autostart: false, () => {
-    write_file("cy/newyddion/ffair.md", "# Y ffair\n\n![](/ffair.jpg) Daeth 250 o bobl.")
-    write_file("en/news/fair.md", "# The fair\n\n![](/ffair.jpg) There were 250 people.")
+    write_file(welsh, "# Y ffair\n\n![](/ffair.jpg) Daeth 250 o bobl.")
+    write_file(english, "# The fair\n\n![](/ffair.jpg) There were 250 people.")
     scene()
   })
 }
@@ -17,6 +22,18 @@ fn surveyed(options: Str = "") -> List<Text> {
   result = run_command("survey cy en {options}")
   expect result.exit_code == 0 and result.stderr == ""
   result.stdout.lines()[1..].filter(line => line != "").map(line => copy line.trim())
+}
+
+fn text_of(path: Str) -> Text { read_file(path) else panic("{path} exists") }
+fn append(path: Str, text: Str) { write_file(path, "{text_of(path)}\n\n{text}") }
+
+fn move_file(from: Str, to: Str) {
+  write_file(to, text_of(from))
+  remove_file(from)
+}
+
+fn behind(changed: Str, partner: Str, when: Str = "") -> List<Text> {
+  ["Changed on one side only (1)", "{changed} changed{when}, but {partner} hasn't"]
 }
 
 fn failure(exit_code: u8, message: Str) -> CommandResult {
@@ -70,7 +87,7 @@ test "a picture is recognized under a translated name" with scenarios {
     write_file("en/history/hall.png", "other bytes")
     expect surveyed("--dry-run")[0] == "Untranslated pages (2)"
     write_file("en/history/hall.png", "the same bytes")
-    expect surveyed() == ["Nothing needs attention."]
+    expect surveyed() == all_well
   })
 }
 
@@ -78,8 +95,8 @@ test "a pair is remembered after its evidence has gone, unless it was a dry run"
   with_paper(() => {
     is_dry_run = each(false, true)
     _ = surveyed(if is_dry_run { "--dry-run" } else { "" })
-    write_file("cy/newyddion/ffair.md", "# Wedi'i chanslo")
-    write_file("en/news/fair.md", "# Canceled")
+    write_file(welsh, "# Wedi'i chanslo")
+    write_file(english, "# Canceled")
     expect surveyed()[0]
       == if is_dry_run { "Untranslated pages (2)" } else { "Nothing needs attention." }
   })
@@ -88,12 +105,12 @@ test "a pair is remembered after its evidence has gone, unless it was a dry run"
 test "folder names are remembered after the pages that taught them have gone" with scenarios {
   with_paper(() => {
     _ = surveyed()
-    remove_file("cy/newyddion/ffair.md")
-    remove_file("en/news/fair.md")
+    remove_file(welsh)
+    remove_file(english)
     _ = surveyed()
     write_file("cy/newyddion/2027/index.md", "# Eleni")
     write_file("en/news/2027/index.md", "# This year")
-    expect surveyed() == ["Nothing needs attention."]
+    expect surveyed() == all_well
   })
 }
 
@@ -116,5 +133,52 @@ test "records are never put in a tree, used for other trees, or replaced if dama
     result = run_command("survey cy en")
     expect result.exit_code == 2 and result.stderr.contains("records.json is damaged")
     expect read_file(".twinpages/records.json") == damaged
+  })
+}
+
+test "a change on either side is reported until the partner follows" with scenarios {
+  with_paper(() => {
+    (first, second) = each((welsh, english), (english, welsh))
+    _ = surveyed()
+    write_file(first, "Rewritten, with nothing left in common.")
+    expect surveyed() == behind(first, second)
+    expect surveyed() == behind(first, second, " earlier")
+
+    append(second, "More.")
+    expect surveyed() == ["Back in step (1)", "{second} changed, and is taken to match {first}"]
+    expect surveyed() == all_well
+  })
+}
+
+test "a newer date on the same contents puts nothing out of date" with scenarios {
+  with_paper(() => {
+    _ = surveyed()
+    expect tasks.sleep(48h) is :woke
+    write_file(english, text_of(english))
+    write_file(
+      welsh,
+      "---\nlastmod: 2027-03-03\n---\n{text_of(welsh)}\n\nDiweddarwyd 3 Mawrth 2027",
+    )
+    expect surveyed() == all_well
+  })
+}
+
+test "a change isn't forgotten while a page is missing" with scenarios {
+  with_paper(() => {
+    _ = surveyed()
+    append(welsh, "Mwy.")
+    move_file(english, "aside")
+    expect surveyed() == ["Untranslated pages (1)", "{welsh}: its partner {english} has gone"]
+    move_file("aside", english)
+    expect surveyed() == behind(welsh, english, " earlier")
+  })
+}
+
+test "a page that's renamed and edited at once leaves its partner behind" with scenarios {
+  with_paper(() => {
+    _ = surveyed()
+    append(english, "More.")
+    move_file(english, "en/news/fete.md")
+    expect surveyed() == behind("en/news/fete.md", welsh)
   })
 }

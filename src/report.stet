@@ -1,7 +1,7 @@
 // Words a survey's findings for the editors.
 import printf
 import ./addresses { Place }
-import ./findings { Findings }
+import ./findings { Change, Findings, Untranslated }
 import ./pairing { PagePath }
 import ./sides { Both, Side }
 import ./site { Site }
@@ -25,11 +25,38 @@ pub fn of_survey(site: Site, found: Findings) -> Text {
   })
 
   sections = [
-    section("Untranslated pages", found.untranslated.map(page => names.page(page.side, page.path))),
+    section("Untranslated pages", found.untranslated.map(page => names.untranslated(page))),
     section("Uncertain pairs", found.uncertain.map(pages => names.pair(pages))),
+    section("Changed on one side only", found.behind.map(change => names.behind(change))),
+    section("Back in step", found.caught_up.map(change => names.caught_up(change))),
   ].join("")
 
   "Surveyed {sizes.join(" and ")}.\n{if sections.is_empty() { "Nothing needs attention.\n" } else { sections }}"
+}
+
+fn Names.place(self, place: Place) -> Text { @page(place.side, place.path) }
+
+fn Names.untranslated(self, found: Untranslated) -> Text {
+  page = @place(found.page)
+  match found.reason {
+    :no_partner => page
+    :partner_gone(partner) => "{page}: its partner {@place(partner)} has gone"
+  }
+}
+
+fn Names.behind(self, change: Change) -> Text {
+  (changed, partner) = @changed_and_partner(change)
+  "{changed} changed{if change.is_new { "" } else { " earlier" }}, but {partner} hasn't"
+}
+
+fn Names.caught_up(self, change: Change) -> Text {
+  (changed, partner) = @changed_and_partner(change)
+  "{changed} changed, and is taken to match {partner}"
+}
+
+fn Names.changed_and_partner(self, change: Change) -> (Text, Text) {
+  other = change.side.other()
+  (@page(change.side, change.pages.on(change.side)), @page(other, change.pages.on(other)))
 }
 
 fn section(title: Str, lines: [Text]) -> Text {

@@ -55,7 +55,7 @@ fn Survey.add_all(
 
 // Returns the history of these pages up to the last survey, even if they weren't a pair then.
 fn Survey.history_of(self, pages: Both<PagePath>) -> History {
-  if @earlier.history_of(pages) is some(history) { return history }
+  if @earlier.pairing.get(pages) is some(pair) { return pair.history }
 
   // A page that was renamed and edited at once takes over from the one that has gone.
   broken = Side.all
@@ -63,7 +63,7 @@ fn Survey.history_of(self, pages: Both<PagePath>) -> History {
     .filter(pair => pair.standing != :uncertain and @has_lost_one(pair))
   if broken is [pair] { return pair.history }
 
-  History.in_step(sides.both(side => {
+  @earlier.history_of(pages) else History.in_step(sides.both(side => {
     copy (@site.on(side).page(pages.on(side)) else panic("a new pair's pages exist")).digest
   }))
 }
