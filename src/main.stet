@@ -2,6 +2,7 @@
 import cli
 import io
 import system
+import ./editing { Decision, Refusal }
 import ./findings
 import ./records { Records }
 import ./report
@@ -17,6 +18,10 @@ data Options {
 
 type Command =
   | survey(tree: cli.File, other_tree: cli.File, SurveyOptions)  // report what needs attention
+  | pairs  // list the last survey's pairs, and the folder names that correspond
+  | confirm(page: Text, partner: Text)  // keep these two pages as a pair
+  | reject(page: Text, other_page: Text)  // never pair these two pages, even if they were confirmed
+  | settle(page: Text, partner: Text)  // this pair needs no translating, as last surveyed
 
 data SurveyOptions {
   dry_run: Bool,  // remember nothing of this survey
@@ -31,7 +36,22 @@ fn run(options: Options) -> Text {
   match options.command {
     :survey(tree, other_tree, how) =>
       run_survey(tree.path(), other_tree.path(), folder, how.dry_run)
+    :pairs => report.of_pairs(records.load(folder) else fail Refusal.no_survey)
+    :confirm(page, partner) => run_decision(:confirm, page, partner, folder)
+    :reject(page, other_page) => run_decision(:reject, page, other_page, folder)
+    :settle(page, partner) => run_decision(:settle, page, partner, folder)
   }
+}
+
+fn run_decision(decision: Decision, one: Str, other: Str, folder: Path) -> Text {
+  if not io.exists(folder) { fail Refusal.no_survey }
+  records.update(folder, saved => {
+    var next = saved else fail Refusal.no_survey
+    editing.decide(edit next, decision, one, other)
+    next
+  })
+
+  "{decision.done}.\n"
 }
 
 fn run_survey(tree: Path, other_tree: Path, folder: Path, is_dry_run: Bool) -> Text {
@@ -68,6 +88,7 @@ fn main() -> u8 {
   options = cli.read<Options>("twinpages") catch e { return cli.report(e) }
   output = run(options) catch failure {
     return match failure {
+      Refusal(refusal) => complain(1, refusal.message())
       Mistake(:records_in_tree) =>
         complain(2, "the records can't be inside a tree: choose another folder with --records")
       Mistake(:other_trees(names)) => complain(

@@ -7,10 +7,11 @@ import ./sides { Both, Side }
 // A page's path below its tree, such as news/fair.md.
 pub type PagePath = Text
 
-pub type Standing =
-  | confirmed  // by an editor
-  | matched    // by a survey, on good evidence
-  | uncertain  // a survey's best guess
+pub table Standing | title: Str {
+  confirmed        | "Confirmed"  // by an editor
+  matched          | "Matched"    // by a survey, on good evidence
+  uncertain        | "Uncertain"  // a survey's best guess
+}
 
 pub data Pair { pages: Both<PagePath>, standing: Standing, history: History }
 pub Pair is Json
@@ -148,4 +149,14 @@ pub fn Pairing.reject(edit self, pages: Both<PagePath>) {
 
   if @get(pages) is not none { @remove(:left, pages.left) }
   @rejected.add(pages)
+}
+
+// Takes the pages to be in step as they were last seen. Returns false if they aren't a pair.
+pub fn Pairing.settle(edit self, pages: Both<PagePath>) -> Bool {
+  claim @keeps_confirmed(old self)
+
+  edit pair = @by_left.get(pages.left) else return false
+  if pair.pages != pages { return false }
+  pair.history = History.in_step(pair.history.seen)
+  true
 }

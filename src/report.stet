@@ -2,7 +2,9 @@
 import printf
 import ./addresses { Place }
 import ./findings { Change, Findings, Untranslated }
-import ./pairing { PagePath }
+import ./folders { Folders }
+import ./pairing { PagePath, Standing }
+import ./records { Records }
 import ./sides { Both, Side }
 import ./site { Site }
 
@@ -32,6 +34,29 @@ pub fn of_survey(site: Site, found: Findings) -> Text {
   ].join("")
 
   "Surveyed {sizes.join(" and ")}.\n{if sections.is_empty() { "Nothing needs attention.\n" } else { sections }}"
+}
+
+pub fn of_pairs(records: Records) -> Text {
+  names = Names { trees: records.trees }
+  pairs = records.pairing.sorted_pairs()
+  by_standing = Standing.all.map(standing => {
+    lines = pairs.filter(pair => pair.standing == standing).filter_map(pair => {
+      missing = Side.all.count(side => not records.digests.on(side).has(pair.pages.on(side)))
+      if missing == 0 { return names.pair(pair.pages) }
+      if standing != :confirmed { return none }
+      "{names.pair(pair.pages)} ({missing.with_noun("page", "pages")} missing)"
+    })
+
+    section(standing.title, lines)
+  })
+
+  folder_names = Folders.learn(records.pairing).names.left.filter_map((left, right) => {
+    if left == right { none } else { printf.replace_control_chars("{left} and {right}") }
+  })
+
+  "Pairs in {names.pair(Both { left: "", right: "" })}.\n{by_standing.join("")}"
+    + section("Folder names", folder_names.sorted())
+    + section("Rejected", records.pairing.rejected.map(pages => names.pair(pages)))
 }
 
 fn Names.place(self, place: Place) -> Text { @page(place.side, place.path) }
