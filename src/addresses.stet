@@ -63,7 +63,7 @@ pub fn Addresses.picture(self, from: Place, address: Str) -> Text {
 }
 
 // Gives one spelling to news, news.md, news.html and news/index.html.
-fn route(path: Str) -> Text {
+pub fn route(path: Str) -> Text {
   bare = if contents.format_of(path) is none { path } else { path.cut_last('.').0 }
   unicode.nfc(if file_name(bare) is "index" | "_index" { folder_of(bare) } else { bare })
 }

@@ -81,8 +81,8 @@ fn Matcher.candidates(self, known: Pairing) -> List<Candidate> {
 // Even the plainest outline counts for something, and a translation is about as long as its
 // partner.
 fn shape_score(left: Page, right: Page) -> Int {
-  shorter = min(left.word_count, right.word_count)
-  longer = max(left.word_count, right.word_count)
+  shorter = min(left.wording.word_count, right.wording.word_count)
+  longer = max(left.wording.word_count, right.wording.word_count)
   for_outline = if left.outline == right.outline { 10 } else { 0 }
   for_length = if longer > 2 * shorter + 20 { -15 } else { 0 }
   (for_outline + for_length) * point

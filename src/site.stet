@@ -6,14 +6,17 @@ import ./document { Document }
 import ./history { Digest }
 import ./pairing { PagePath }
 import ./sides { Both }
+import ./wording { Wording }
 
 pub data Page {
   path: PagePath,
   digest: Digest,
   clues: List<Clue>,
   outline: Text,
-  word_count: Int,
-  links: List<PageId>,  // the pages of its own tree that its text links to
+  wording: Wording,
+  links: List<PageId>,         // the pages of its own tree that its text links to
+  links_across: List<PageId>,  // and those of the other tree
+  redirect: PageId?,           // a page of the other tree that readers are sent straight on to
 }
 
 // The pages are sorted by path, and a PageId is a position among them.
@@ -42,9 +45,16 @@ pub fn Page.of(at: Place, source: Document, around: Addresses) -> Page {
     clues: clues.on_page(at.path, source, pictures)
       + switches.map(target => Clue.of(:switch, "{target.side.name} {target.page}", 30)),
     outline: clues.outline(source),
-    word_count: source.blocks.sum(block => clues.words_in(block.text).size),
+    wording: Wording.of(source),
     links: in_text.filter(target => target.side == at.side).map(target => target.page),
+    links_across: in_text.filter(target => target.side != at.side).map(target => target.page),
+    redirect: redirect_across(source, at, around),
   }
+}
+
+fn redirect_across(source: Document, from: Place, around: Addresses) -> PageId? {
+  target = try around.page(from, try source.redirect)
+  if target.side == from.side { none } else { target.page }
 }
 
 fn targets_of(links: [Text], from: Place, around: Addresses) -> List<Target> {

@@ -1,0 +1,102 @@
+// Recognizes pages that only hold a translation's place.
+import ./addresses { PageId, Target }
+import ./sides { Both, Side }
+import ./site { Page, Site }
+import ./wording { Language }
+
+pub type Form =
+  | link
+  | placeholder  // it's empty, or only says that there's no translation
+  | copied
+  | same_text  // one page is a copy of the other, but there's no telling which
+  | wrong_language
+
+// A phrase on more pages than this is part of the site's template.
+const most_pages_with_phrase = 64
+
+pub type StandIns { site: read Site, languages: Both<Language>?, originals: Both<List<PageId?>> }
+
+pub fn StandIns.find(site: Site) -> StandIns {
+  judge = StandIns { site, languages: languages_of(site), originals: Both { left: [], right: [] } }
+  originals = sides.both(side => {
+    by_phrase = index_phrases(site.on(side.other()).pages)
+    site.on(side).pages.map(page => judge.find_original(side, page, by_phrase))
+  })
+
+  StandIns { ..judge, originals }
+}
+
+// The Welsh tree is the one with the greater share of Welsh pages, however many are copies.
+fn languages_of(site: Site) -> Both<Language>? {
+  welsh = sides.both(side => site.on(side).pages.count(page => page.wording.language == :welsh))
+  english = sides.both(side => site.on(side).pages.count(page => page.wording.language == :english))
+  lean = welsh.left * english.right - welsh.right * english.left
+  if lean == 0 { return none }
+  sides.facing(if lean > 0 { Side.left } else { :right }, Language.welsh, Language.english)
+}
+
+fn index_phrases(pages: [Page]) -> Map<u64, List<PageId>> {
+  var by_phrase = Map<u64, List<PageId>>()
+  for id, page in pages {
+    for phrase in page.wording.phrases { by_phrase.get_or_insert(phrase, []).push(id) }
+  }
+
+  by_phrase.retain((_, holders) => holders.size <= most_pages_with_phrase)
+  by_phrase
+}
+
+fn StandIns.find_original(
+  self,
+  side: Side,
+  page: Page,
+  by_phrase: Map<u64, List<PageId>>,
+) -> PageId? {
+  if page.redirect is some(original) { return original }
+
+  // A stub may also link to a front page, which has a shorter path than the page that it's for.
+  others = @site.on(side.other()).pages
+  linked = page.links_across.filter(id => @form(side, page, others[id]) == :link)
+  if linked.max_by(id => addresses.route(others[id].path).size) is some(id) { return id }
+
+  var votes = Map<PageId, Int>()
+  for phrase in page.wording.phrases {
+    for id in by_phrase.get(phrase) else continue { votes.increment(id) }
+  }
+
+  closest = (try votes.entry_list().max_by(entry => entry.value)).key
+  if @form(side, page, others[closest]) is some(:copied | :same_text) { closest } else { none }
+}
+
+// Returns the page in the other tree that this one links to or copies, in place of translating it.
+pub fn StandIns.original(self, page: Target) -> PageId? { @originals.on(page.side)[page.page] }
+
+// Says how `page`, which is on `side`, falls short of being a translation of `other`.
+pub fn StandIns.form(self, side: Side, page: Page, other: Page) -> Form? {
+  if page.redirect is not none { return :link }
+  if is_stub(page, other) and not is_stub(other, page) {
+    return if page.links_across.is_empty() { :placeholder } else { :link }
+  }
+
+  percent = page.wording.percent_shared(other.wording)
+  if @is_written_for(side.other(), page) {
+    return if percent >= 50 { :copied } else { :wrong_language }
+  }
+
+  // Lists of names are mostly the same in both languages, even once they're translated.
+  is_explained = @is_written_for(side, other)
+    or (@is_written_for(side, page) and @is_written_for(side.other(), other))
+  if percent >= 80 and not is_explained { :same_text } else { none }
+}
+
+fn StandIns.is_written_for(self, side: Side, page: Page) -> Bool {
+  @languages is some(languages) and page.wording.language == languages.on(side)
+}
+
+// A short page with a language switch isn't a stub if its partner is short too.
+fn is_stub(page: Page, other: Page) -> Bool {
+  words = page.wording.word_count
+  if words > wording.most_words_in_stub { return false }
+  page.wording.is_apology
+    or (page.wording.is_bare and page.links.is_empty())
+    or (not page.links_across.is_empty() and other.wording.word_count > 4 * words + 20)
+}

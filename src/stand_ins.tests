@@ -1,0 +1,75 @@
+import ./sample { site_of }
+
+const article = "The fair is in the hall on Saturday, and there will be stalls for all of us."
+
+// Says what cy/page is to en/fair.md, which has the article four times over.
+fn form_of(extension: Str, source: Str) -> Form? {
+  site = site_of("""
+    cy/page.{extension}: {source}
+    cy/z.md: Mae croeso i bawb yn y neuadd.
+    en/fair.md: # The fair|{article.repeat(4)}
+    """)
+
+  StandIns.find(site).form(:left, site.left.pages[0], site.right.pages[0])
+}
+
+test form_of {
+  "md", "# Y ffair|Mae'r ffair yn y neuadd."    => none
+  "md", "# Y ffair|[English](/en/fair)"         => :link
+  "md", "Darllenwch am y ffair [yma](../en/fair.md)." => :link
+  "html", "<meta http-equiv=refresh content='0;url=/en/fair'>" => :link
+  "html", "<nav><a href=/en/fair>English</a></nav>Mae'r ffair yn y neuadd." => none
+  "md", "{"Mae'r ffair yn y neuadd. ".repeat(10)} [English](/en/fair)" => none
+  "md", "# Y ffair|Cyfieithiad i ddilyn."       => :placeholder
+  "md", ""                                      => :placeholder
+  "html", "<h1>Y ffair</h1>{article.repeat(4)}" => :copied
+  "md", "This is a copy of what the page used to say." => :wrong_language
+}
+
+// Lists each stand-in and its original.
+fn originals(lines: Str) -> List<Text> {
+  site = site_of(lines)
+  stand_ins = StandIns.find(site)
+  Side.all.flat_map(side => {
+    site.on(side).ids.filter_map((path, page) => {
+      original = try stand_ins.original(Target { side, page })
+      "{path} for {site.on(side.other()).pages[original].path}"
+    })
+  })
+}
+
+test "the copy is the page that's in the wrong language, whichever tree it's in" {
+  expect originals("""
+    cy/cerdd.md: Mae'r haul ar y bryn ac yn y cwm.
+    cy/ffair.md: {article}
+    cy/hanes.md: Roedd capel yn y pentref.
+    en/fair.md: {article}
+    en/history.md: There was a chapel in the village.
+    en/poem.md: Mae'r haul ar y bryn ac yn y cwm.
+    """)
+    == ["ffair.md for fair.md", "poem.md for cerdd.md"]
+}
+
+test "if there's no telling which is the copy, each stands in for the other" {
+  expect originals("cy/a.md: Ann Jones, Huw Parry\nen/b.md: Ann Jones, Huw Parry")
+    == ["a.md for b.md", "b.md for a.md"]
+}
+
+test "a translated list of names isn't a copy" {
+  names = List.filled_by(60, n => "A{"n".repeat(n)}").join(", ")
+  expect originals("cy/a.md: Mae yn y côr: {names}\nen/b.md: In the choir are: {names}").is_empty()
+}
+
+test "short pages that switch to each other aren't stubs" {
+  expect originals("cy/a.md: # Oriel|[English](/en/b)\nen/b.md: # Gallery|[Cymraeg](/cy/a)")
+    .is_empty()
+}
+
+test "a stub is for the page that it names, and not for the front page" {
+  expect originals("""
+    cy/ffair.md: [Home](/en/) [English](/en/fair)
+    en/fair.md: {article}
+    en/index.md: Welcome
+    """)
+    == ["ffair.md for fair.md"]
+}
