@@ -25,7 +25,7 @@ pub fn decide(edit records: Records, decision: Decision, one: Str, other: Str) {
     else pages_named(records.trees, other, one)
     else fail Refusal.not_one_from_each(records.trees)
   history = records.history_of(pages) else {
-    side = if records.digests.left.has(pages.left) { Side.right } else { :left }
+    side = if records.last_survey.left.digests.has(pages.left) { Side.right } else { :left }
     fail Refusal.unknown_page(full_names(records.trees, pages).on(side))
   }
 

@@ -1,11 +1,12 @@
 // What editors need to hear after a survey.
-import ./addresses { Place }
+import ./addresses { Place, Target }
 import ./pairing { PagePath, Pair, Pairing }
 import ./records { Records }
 import ./sides { Both, Side }
 import ./site { Site }
+import ./stand_ins { StandIn, StandIns }
 
-pub type Reason = no_partner | partner_gone(Place)
+pub type Reason = no_partner | partner_gone(Place) | stands_in(StandIn)
 
 pub data Untranslated { page: Place, reason: Reason }
 
@@ -19,34 +20,40 @@ pub data Findings {
   caught_up: List<Change> = [],  // one page changed, and that brought the pair back in step
 }
 
-pub fn of(site: Site, earlier: Records, pairing: Pairing) -> Findings {
+pub fn of(site: Site, stand_ins: StandIns, earlier: Records, pairing: Pairing) -> Findings {
   var found = Findings {}
   for side in Side.all {
-    for page in site.on(side).pages {
-      place = Place { side, path: page.path }
-      if why_untranslated(site, pairing, place) is some(reason) {
-        found.untranslated.push(Untranslated { page: place, reason })
+    for id, page in site.on(side).pages {
+      if why_untranslated(site, stand_ins, pairing, Target { side, page: id }) is some(reason) {
+        found.untranslated.push(Untranslated { page: Place { side, path: page.path }, reason })
       }
     }
   }
 
   for pair in pairing.sorted_pairs() {
-    if Side.all.all(side => site.on(side).ids.has(pair.pages.on(side))) { found.add(pair, earlier) }
+    if not Side.all.all(side => site.on(side).ids.has(pair.pages.on(side))) { continue }
+    if pair.standing == :uncertain { found.uncertain.push(pair.pages) }
+
+    // A page can't fall behind until it has been translated.
+    if pair.history.is_settled or not stand_ins.is_untranslated(pair.pages) {
+      found.add_change(pair, earlier)
+    }
   }
 
   found
 }
 
-fn why_untranslated(site: Site, pairing: Pairing, page: Place) -> Reason? {
-  pair = pairing.pair_of(page.side, page.path) else return :no_partner
+fn why_untranslated(site: Site, stand_ins: StandIns, pairing: Pairing, page: Target) -> Reason? {
+  stand_in = stand_ins.verdict(page, pairing).map(found => Reason.stands_in(found))
+  path = site.on(page.side).pages[page.page].path
+  pair = pairing.pair_of(page.side, path) else return stand_in else :no_partner
   partner = Place { side: page.side.other(), path: pair.pages.on(page.side.other()) }
-  if site.on(partner.side).ids.has(partner.path) { none } else { :partner_gone(partner) }
+  if not site.on(partner.side).ids.has(partner.path) { return :partner_gone(partner) }
+  if pair.history.is_settled { none } else { stand_in }
 }
 
-fn Findings.add(edit self, pair: Pair, earlier: Records) {
+fn Findings.add_change(edit self, pair: Pair, earlier: Records) {
   pages = pair.pages
-  if pair.standing == :uncertain { @uncertain.push(pages) }
-
   before = earlier.history_of(pages)
   changed = Side.all.filter(side => {
     before is some(history) and history.seen.on(side) != pair.history.seen.on(side)

@@ -7,8 +7,9 @@ import ./sides { Both, Side }
 pub type Digest = Text
 
 pub type History {
-  pub readonly agreed: Both<Digest>,  // the contents when the pages were last in step
-  pub readonly seen: Both<Digest>,    // the contents at the last survey
+  pub readonly agreed: Both<Digest>,      // the contents when the pages were last in step
+  pub readonly seen: Both<Digest>,        // the contents at the last survey
+  pub readonly is_settled: Bool = false,  // an editor has accepted the pages as they were seen
 }
   claim @agreed.left == @seen.left or @agreed.right == @seen.right
 
@@ -18,6 +19,13 @@ pub fn History.in_step(take contents: Both<Digest>) -> History {
   claim result.ahead() is none and result.seen == old contents
 
   History { agreed: contents, seen: contents }
+}
+
+// Takes the pages to be in step as they were last seen, on an editor's word.
+pub fn History.settle(edit self) {
+  claim @ahead() is none and @seen == old @seen
+
+  self = History { agreed: @seen, seen: @seen, is_settled: true }
 }
 
 // Returns the side that has changed without the other.
@@ -54,6 +62,7 @@ pub fn History.observe(edit self, contents: Both<Digest>) {
 
   claim if contents == old @agreed { @ahead() is none }
 
+  if contents != @seen { @is_settled = false }
   if contents.left != @agreed.left and contents.right != @agreed.right { @agreed = contents }
   @seen = contents
 }

@@ -3,7 +3,6 @@ import cli
 import io
 import system
 import ./editing { Decision, Refusal }
-import ./findings
 import ./records { Records }
 import ./report
 import ./sides { Both }
@@ -75,9 +74,8 @@ fn survey_from(saved: Records?, roots: Roots) -> (Records, Text) {
   earlier = saved else Records.new(roots.names)
   if earlier.trees != roots.names { fail Mistake.other_trees(earlier.trees) }
   site = roots.read()
-  next = survey.run(site, earlier)
-  output = report.of_survey(site, findings.of(site, earlier, next.pairing))
-  (next, output)
+  outcome = survey.run(site, earlier)
+  (outcome.records, report.of_survey(site, outcome.findings))
 }
 
 fn complain(exit_code: u8, message: Str) -> u8 {

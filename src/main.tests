@@ -188,7 +188,7 @@ fn decide(command: Str) { expect run_command(command).exit_code == 0 }
 test "a confirmed pair is kept against the evidence, and while its pages are missing"
     with scenarios {
   with_paper(() => {
-    write_file("en/letter.md", "# Letter")
+    write_file("en/letter.md", "Dear editor")
     _ = surveyed()
     expect run_command("confirm ./en/letter.md {welsh}") == CommandResult { stdout: "Confirmed.\n" }
     expect surveyed() == ["Untranslated pages (1)", english]
@@ -256,5 +256,55 @@ test "a decision that can't be carried out is refused" with scenarios {
       == failure(1, "the last survey didn't find en/a.md")
     expect run_command("settle {welsh} en/letter.md")
       == failure(1, "those pages aren't a pair: confirm them first")
+  })
+}
+
+const hall = "# The hall\n\nThe hall was built in 1908 for £1,250, and it will be open on Saturday."
+const neuadd = "# Y neuadd\n\nCodwyd y neuadd yn 1908 am £1,250, a bydd ar agor ddydd Sadwrn."
+
+// Adds an English page, and enough Welsh to show which tree is which.
+fn add_hall() {
+  append(welsh, "Roedd y ffair yn y neuadd.")
+  write_file("en/news/hall.md", hall)
+}
+
+test "a stand-in is untranslated, and translating it leaves the original up to date"
+    with scenarios {
+  with_paper(() => {
+    add_hall()
+    (source, wording) = each((hall, "a copy of"), ("[English](/en/news/hall)", "just a link to"))
+    write_file("cy/neuadd.md", source)
+    expected: List<Text> = ["Untranslated pages (1)", "cy/neuadd.md is {wording} en/news/hall.md"]
+    expect surveyed() == expected
+    append("en/news/hall.md", "Come!")
+    expect surveyed() == expected
+
+    write_file("cy/neuadd.md", neuadd)
+    expect surveyed()[0] == "Back in step (1)"
+    append("cy/neuadd.md", "Dewch!")
+    expect surveyed() == behind("cy/neuadd.md", "en/news/hall.md")
+  })
+}
+
+test "a real translation takes the place of a copy" with scenarios {
+  with_paper(() => {
+    add_hall()
+    write_file("cy/hall.md", hall)
+    _ = surveyed()
+    write_file("cy/newyddion/neuadd.md", neuadd)
+    expect surveyed() == ["Untranslated pages (1)", "cy/hall.md is a copy of en/news/hall.md"]
+    expect run_command("pairs").stdout.contains("cy/newyddion/neuadd.md and en/news/hall.md")
+  })
+}
+
+test "an editor can accept a copy, until either page changes" with scenarios {
+  with_paper(() => {
+    add_hall()
+    write_file("cy/hall.md", hall)
+    reported = surveyed()
+    decide("settle cy/hall.md en/news/hall.md")
+    expect surveyed() == all_well
+    append(each("cy/hall.md", "en/news/hall.md"), "Come!")
+    expect surveyed() == reported
   })
 }

@@ -1,6 +1,6 @@
 // Proposes partners for the pages that have none.
 import cores
-import ./addresses { PageId }
+import ./addresses { PageId, Target }
 import ./evidence { Evidence, point }
 import ./neighbors { Neighbors }
 import ./pairing { PagePath, Pairing }
@@ -15,14 +15,24 @@ data Candidate { pages: Both<PageId>, score: Int }
 
 pub type Matcher { site: read Site, evidence: Evidence }
 
-pub fn Matcher.new(site: Site) -> Matcher {
+// A copy's clues are left out, since they'd make its original's look twice as common as they are.
+pub fn Matcher.new(site: Site, is_copy: fn(Target) -> Bool) -> Matcher {
   sizes = sides.both(side => Int(site.on(side).pages.size))
-  Matcher { site, evidence: Evidence.gather(sizes, (side, id) => site.on(side).pages[id].clues) }
+  evidence = Evidence.gather(sizes, (side, page) => {
+    if is_copy(Target { side, page }) { [] } else { copy site.on(side).pages[page].clues }
+  })
+
+  Matcher { site, evidence }
 }
 
-// Returns the pairs that have good evidence and no close rival.
-pub fn Matcher.sure_pairs(self, known: Pairing) -> List<Both<PagePath>> {
-  candidates = @candidates(known)
+// Returns the pairs that have good evidence and no close rival, among the free pages that
+// `may_pair`.
+pub fn Matcher.sure_pairs(
+  self,
+  known: Pairing,
+  may_pair: fn(Target) -> Bool,
+) -> List<Both<PagePath>> {
+  candidates = @candidates(known, may_pair)
   var rivals = sides.both(_ => Map<PageId, List<Int>>())
   for candidate in candidates {
     for side in Side.all {
@@ -47,12 +57,17 @@ fn is_sure(candidate: Candidate, best: [Int]) -> Bool {
 
 // Returns every plausible pair, best first. A page may be in several.
 pub fn Matcher.plausible_pairs(self, known: Pairing) -> List<Both<PagePath>> {
-  @candidates(known).map(candidate => site.paths_of(@site, candidate.pages))
+  @candidates(known, _ => true).map(candidate => site.paths_of(@site, candidate.pages))
 }
 
-fn Matcher.candidates(self, known: Pairing) -> List<Candidate> {
-  is_free =
-    sides.both(side => @site.on(side).pages.map(page => known.pair_of(side, page.path) is none))
+fn Matcher.candidates(self, known: Pairing, may_pair: fn(Target) -> Bool) -> List<Candidate> {
+  is_free = sides.both(side => {
+    pages = @site.on(side).pages
+    List.filled_by(pages.size, page => {
+      known.pair_of(side, pages[page].path) is none and may_pair(Target { side, page })
+    })
+  })
+
   neighbors = Neighbors.new(@site, known, is_free)
   rejected = Set.of(known.rejected.filter_map(paths => site.ids_of(@site, paths)))
   free_on_left = List.filled_by(is_free.left.size, id => Int(id)).filter(id => is_free.left[id])

@@ -108,15 +108,35 @@ pub fn Pairing.renewed(self, proposals: [Pair]) -> Pairing {
   renewed
 }
 
+// What a survey saw of one tree.
+pub data Snapshot {
+  digests: Map<PagePath, Digest> = Map(),
+  stand_ins: Set<PagePath> = Set(),  // the pages that were only links, copies or placeholders
+}
+
+pub Snapshot is Json
+
 // Takes in the contents of every page. One that's missing counts as unchanged.
-pub fn Pairing.observe(edit self, digests: Both<Map<PagePath, Digest>>) {
+pub fn Pairing.observe(edit self, before: Both<Snapshot>, now: Both<Snapshot>) {
   claim @keeps_confirmed(old self)
 
-  for _, edit pair in @by_left {
-    left = copy (digests.left.get(pair.pages.left) else pair.history.seen.left)
-    right = copy (digests.right.get(pair.pages.right) else pair.history.seen.right)
-    pair.history.observe(Both { left, right })
-  }
+  for _, edit pair in @by_left { pair.history = pair.next_history(before, now) }
+}
+
+fn Pair.next_history(self, before: Both<Snapshot>, now: Both<Snapshot>) -> History {
+  contents = sides.both(side => {
+    copy (now.on(side).digests.get(@pages.on(side)) else @history.seen.on(side))
+  })
+
+  // Replacing a stand-in with a translation doesn't put its original out of date.
+  is_translated = not @history.is_settled and Side.all.any(side => {
+    before.on(side).stand_ins.has(@pages.on(side)) and contents.on(side) != @history.seen.on(side)
+  })
+
+  if is_translated { return History.in_step(contents) }
+  var history = @history
+  history.observe(contents)
+  history
 }
 
 // One of the pages to be confirmed is already in this other confirmed pair.
@@ -157,6 +177,6 @@ pub fn Pairing.settle(edit self, pages: Both<PagePath>) -> Bool {
 
   edit pair = @by_left.get(pages.left) else return false
   if pair.pages != pages { return false }
-  pair.history = History.in_step(pair.history.seen)
+  pair.history.settle()
   true
 }

@@ -1,25 +1,21 @@
 // What's remembered from one survey to the next, and the one place where it's saved.
 import io
 import json { Json }
-import ./history { Digest, History }
-import ./pairing { PagePath, Pair, Pairing }
+import ./history { History }
+import ./pairing { PagePath, Pair, Pairing, Snapshot }
 import ./sides { Both }
 
-pub data Records {
-  trees: Both<Text>,
-  digests: Both<Map<PagePath, Digest>>,  // of every page at the last survey
-  pairing: Pairing,
-}
+pub data Records { trees: Both<Text>, last_survey: Both<Snapshot>, pairing: Pairing }
 
 pub fn Records.new(take trees: Both<Text>) -> Records {
-  Records { trees, digests: Both { left: Map(), right: Map() }, pairing: Pairing.new() }
+  Records { trees, last_survey: sides.both(_ => Snapshot {}), pairing: Pairing.new() }
 }
 
 // Pages that weren't a pair count as in step at the last survey, if it saw them both.
 pub fn Records.history_of(self, pages: Both<PagePath>) -> History? {
   if @pairing.get(pages) is some(pair) { return pair.history }
-  left = try @digests.left.get(pages.left)
-  right = try @digests.right.get(pages.right)
+  left = try @last_survey.left.digests.get(pages.left)
+  right = try @last_survey.right.digests.get(pages.right)
   History.in_step(Both { left, right })
 }
 
@@ -27,7 +23,7 @@ data Saved {
   trees: Both<Text>,
   pairs: List<Pair>,
   rejected: List<Both<PagePath>>,
-  digests: Both<Map<PagePath, Digest>>,
+  last_survey: Both<Snapshot>,
 }
 
 Saved is Json { is_saved = true }
@@ -46,7 +42,7 @@ pub fn load(folder: Path) -> Records? {
     }
   }
 
-  Records { trees: saved.trees, digests: saved.digests, pairing }
+  Records { trees: saved.trees, last_survey: saved.last_survey, pairing }
 }
 
 // The entries are sorted, so that the file changes little if it's kept under version control.
@@ -55,7 +51,7 @@ fn save(folder: Path, records: Records) {
     trees: records.trees,
     pairs: records.pairing.sorted_pairs(),
     rejected: records.pairing.rejected.keys().sorted_by(pages => (pages.left[..], pages.right[..])),
-    digests: records.digests,
+    last_survey: records.last_survey,
   }
 
   io.save("{folder}/records.json", json.pretty(json.encode(saved)) + "\n")

@@ -41,7 +41,8 @@ pub fn of_pairs(records: Records) -> Text {
   pairs = records.pairing.sorted_pairs()
   by_standing = Standing.all.map(standing => {
     lines = pairs.filter(pair => pair.standing == standing).filter_map(pair => {
-      missing = Side.all.count(side => not records.digests.on(side).has(pair.pages.on(side)))
+      missing =
+        Side.all.count(side => not records.last_survey.on(side).digests.has(pair.pages.on(side)))
       if missing == 0 { return names.pair(pair.pages) }
       if standing != :confirmed { return none }
       "{names.pair(pair.pages)} ({missing.with_noun("page", "pages")} missing)"
@@ -66,6 +67,7 @@ fn Names.untranslated(self, found: Untranslated) -> Text {
   match found.reason {
     :no_partner => page
     :partner_gone(partner) => "{page}: its partner {@place(partner)} has gone"
+    :stands_in(stand_in) => "{page} {stand_in.form.wording} {@place(stand_in.original)}"
   }
 }
 

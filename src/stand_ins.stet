@@ -1,15 +1,17 @@
 // Recognizes pages that only hold a translation's place.
-import ./addresses { PageId, Target }
+import ./addresses { PageId, Place, Target }
+import ./pairing { PagePath, Pairing }
 import ./sides { Both, Side }
 import ./site { Page, Site }
 import ./wording { Language }
 
-pub type Form =
-  | link
-  | placeholder  // it's empty, or only says that there's no translation
-  | copied
-  | same_text  // one page is a copy of the other, but there's no telling which
-  | wrong_language
+pub table Form   | wording: Str {
+  link           | "is just a link to"
+  placeholder    | "is just a placeholder for"  // it's empty, or only says that there's no translation
+  copied         | "is a copy of"
+  same_text      | "has the same text as"  // one is a copy, but there's no telling which
+  wrong_language | "is in the same language as"
+}
 
 // A phrase on more pages than this is part of the site's template.
 const most_pages_with_phrase = 64
@@ -70,8 +72,48 @@ fn StandIns.find_original(
 // Returns the page in the other tree that this one links to or copies, in place of translating it.
 pub fn StandIns.original(self, page: Target) -> PageId? { @originals.on(page.side)[page.page] }
 
+pub data StandIn { form: Form, original: Place }
+
+// Judges a page against its partner, or if it has none, against its original.
+pub fn StandIns.verdict(self, target: Target, known: Pairing) -> StandIn? {
+  (side, other_side) = (target.side, target.side.other())
+  page = @site.on(side).pages[target.page]
+  partner = known.pair_of(side, page.path)
+      .map(pair => @site.on(other_side).ids.get(pair.pages.on(other_side)))
+    else none
+  form = try @form(side, page, @site.on(other_side).pages[try (partner else @original(target))])
+  original = @site.on(other_side).pages[try (@original(target) else partner)]
+  StandIn { form, original: Place { side: other_side, path: original.path } }
+}
+
+// Whether either page of a pair falls short of translating the other.
+pub fn StandIns.is_untranslated(self, pages: Both<PagePath>) -> Bool {
+  left = @site.left.page(pages.left) else return false
+  right = @site.right.page(pages.right) else return false
+  @form(:left, left, right) is not none or @form(:right, right, left) is not none
+}
+
+// Pairs free stand-ins with their free originals. It leaves out an original that several stand in
+// for, as a front page may be.
+pub fn StandIns.pairs(self, known: Pairing) -> List<Both<PagePath>> {
+  var found = Set<Both<PagePath>>()
+  for side in Side.all {
+    for id, original in @originals.on(side) {
+      pages = site.paths_of(@site, sides.facing(side, Int(id), original else continue))
+      if Side.all.all(end => known.pair_of(end, pages.on(end)) is none) { found.add(pages) }
+    }
+  }
+
+  var counts = sides.both(_ => Map<PagePath, Int>())
+  for pages in found {
+    for side in Side.all { counts.on(side).increment(pages.on(side)) }
+  }
+
+  found.keys().filter(pages => Side.all.all(side => counts.on(side)[pages.on(side)] == 1))
+}
+
 // Says how `page`, which is on `side`, falls short of being a translation of `other`.
-pub fn StandIns.form(self, side: Side, page: Page, other: Page) -> Form? {
+fn StandIns.form(self, side: Side, page: Page, other: Page) -> Form? {
   if page.redirect is not none { return :link }
   if is_stub(page, other) and not is_stub(other, page) {
     return if page.links_across.is_empty() { :placeholder } else { :link }

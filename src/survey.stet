@@ -1,35 +1,73 @@
 // One survey of the site: pairs its pages, starting from what's already known.
-import ./history { Digest, History }
+import ./addresses { Target }
+import ./findings { Findings }
+import ./history { History }
 import ./matching { Matcher }
-import ./pairing { PagePath, Pair, Pairing, Standing }
+import ./pairing { PagePath, Pair, Pairing, Snapshot, Standing }
 import ./records { Records }
 import ./sides { Both, Side }
 import ./site { Site }
+import ./stand_ins { StandIns }
 
-type Survey { site: read Site, earlier: read Records }
+type Survey { site: read Site, earlier: read Records, matcher: Matcher, stand_ins: StandIns }
 
-pub fn run(site: Site, earlier: Records) -> Records {
-  claim result.pairing.keeps_confirmed(earlier.pairing)
+pub data Outcome { records: Records, findings: Findings }
 
-  survey = Survey { site, earlier }
-  matcher = Matcher.new(site)
+pub fn run(site: Site, earlier: Records) -> Outcome {
+  claim result.records.pairing.keeps_confirmed(earlier.pairing)
 
-  // A sure pair lasts even if a page is rewritten, since that's when its partner falls behind. If
-  // one of its pages has gone, the other may first find a sure partner among the rest.
-  matched = earlier.pairing.sorted_pairs().filter(pair => pair.standing == :matched)
-  var pairing = earlier.pairing.renewed(matched.filter(pair => not survey.has_lost_one(pair)))
+  stand_ins = StandIns.find(site)
+  matcher = Matcher.new(site, page => stand_ins.verdict(page, Pairing.new())?.form == :copied)
+  survey = Survey { site, earlier, matcher, stand_ins }
+  var pairing = survey.pair_pages()
+  last_survey = sides.both(side => survey.snapshot(side, pairing))
+  pairing.observe(earlier.last_survey, last_survey)
+  Outcome {
+    findings: findings.of(site, survey.stand_ins, earlier, pairing),
+    records: Records { trees: earlier.trees, last_survey, pairing },
+  }
+}
 
-  // Each round's pairs are evidence about their neighbors in the next.
-  while survey.add_all(edit pairing, matcher.sure_pairs(pairing), :matched) {}
-  _ = survey.add_all(edit pairing, matched.map(pair => copy pair.pages), :matched)
-  _ = survey.add_all(edit pairing, matcher.plausible_pairs(pairing), :uncertain)
+// Each step only pairs the pages that the earlier ones left free.
+fn Survey.pair_pages(self) -> Pairing {
+  claim result.keeps_confirmed(@earlier.pairing)
 
-  digests = sides.both(side => {
-    Map.of(site.on(side).pages, page => (copy page.path, copy page.digest))
-  })
+  // A sure pair lasts even if a page is rewritten, since that's when its partner falls behind. But
+  // if one of its pages has gone or is a stand-in, the other may first find a real translation.
+  matched = @earlier.pairing.sorted_pairs().filter(pair => pair.standing == :matched)
+  var pairing = @earlier.pairing.renewed(matched.filter(pair => {
+    not @has_lost_one(pair) and not @stand_ins.is_untranslated(pair.pages)
+  }))
 
-  pairing.observe(digests)
-  Records { trees: earlier.trees, digests, pairing }
+  // Real translations choose first, since a stub's link is strong evidence too.
+  @add_sure(edit pairing, page => @stand_ins.original(page) is none)
+  _ = @add_all(edit pairing, matched.map(pair => copy pair.pages), :matched)
+  _ = @add_all(edit pairing, @stand_ins.pairs(pairing), :matched)
+  @add_sure(edit pairing, _ => true)
+  _ = @add_all(edit pairing, @matcher.plausible_pairs(pairing), :uncertain)
+  pairing
+}
+
+// Each round's pairs are evidence about their neighbors in the next.
+fn Survey.add_sure(self, edit pairing: Pairing, may_pair: fn(Target) -> Bool) {
+  claim pairing.keeps_confirmed(old pairing)
+
+  while @add_all(edit pairing, @matcher.sure_pairs(pairing, may_pair), :matched) {}
+}
+
+fn Survey.snapshot(self, side: Side, pairing: Pairing) -> Snapshot {
+  var snapshot = Snapshot {}
+  for id, page in @site.on(side).pages {
+    snapshot.digests[page.path] = page.digest
+
+    // If there's no telling which page is the copy, a change to either may be to the original.
+    if @stand_ins.verdict(Target { side, page: id }, pairing) is some(found)
+        and found.form != :same_text {
+      snapshot.stand_ins.add(page.path)
+    }
+  }
+
+  snapshot
 }
 
 fn Survey.has_lost_one(self, pair: Pair) -> Bool {

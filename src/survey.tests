@@ -2,7 +2,7 @@ import ./sample { site_of }
 
 // Shows each pair, with = if it's sure and ? if it's not.
 fn pairs_in(lines: Str) -> List<Text> {
-  run(site_of(lines), Records.new(Both { left: "cy", right: "en" })).pairing.by_left
+  run(site_of(lines), Records.new(Both { left: "cy", right: "en" })).records.pairing.by_left
     .values()
     .map(pair => {
       "{pair.pages.left} {if pair.standing == :uncertain { "?" } else { "=" }} {pair.pages.right}"
