@@ -73,9 +73,9 @@ fn run_survey(tree: Path, other_tree: Path, folder: Path, is_dry_run: Bool) -> T
 fn survey_from(saved: Records?, roots: Roots) -> (Records, Text) {
   earlier = saved else Records.new(roots.names)
   if earlier.trees != roots.names { fail Mistake.other_trees(earlier.trees) }
-  site = roots.read()
+  trees.Reading { site, skipped } = roots.read()
   outcome = survey.run(site, earlier)
-  (outcome.records, report.of_survey(site, outcome.findings))
+  (outcome.records, report.of_survey(site, outcome.findings, skipped))
 }
 
 fn complain(exit_code: u8, message: Str) -> u8 {

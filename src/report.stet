@@ -20,7 +20,7 @@ pub fn Names.pair(self, pages: Both<PagePath>) -> Text {
   "{@page(:left, pages.left)} and {@page(:right, pages.right)}"
 }
 
-pub fn of_survey(site: Site, found: Findings) -> Text {
+pub fn of_survey(site: Site, found: Findings, skipped: [Place]) -> Text {
   names = Names { trees: sides.both(side => copy site.on(side).name) }
   sizes = Side.all.map(side => {
     "{names.page(side, "")} ({site.on(side).pages.size.with_noun("page", "pages")})"
@@ -31,6 +31,7 @@ pub fn of_survey(site: Site, found: Findings) -> Text {
     section("Uncertain pairs", found.uncertain.map(pages => names.pair(pages))),
     section("Changed on one side only", found.behind.map(change => names.behind(change))),
     section("Back in step", found.caught_up.map(change => names.caught_up(change))),
+    section("Symbolic links that weren't followed", skipped.map(link => names.place(link))),
   ].join("")
 
   "Surveyed {sizes.join(" and ")}.\n{if sections.is_empty() { "Nothing needs attention.\n" } else { sections }}"

@@ -1,11 +1,13 @@
 // Reads the two trees from the disk. If any of them can't be read the whole survey fails, since a
 // page that was passed over would look untranslated.
 import cores
+import file_details
 import io
+import system
 import xxh
 import ./addresses { Addresses, Place }
 import ./contents { Format }
-import ./document
+import ./document { Document }
 import ./pairing { PagePath }
 import ./sides { Both, Side }
 import ./site { Page, Site, Tree }
@@ -43,22 +45,64 @@ test names_of {
   "/", "/srv"                     => none
 }
 
-data PageFile { path: PagePath, format: Format }
-data Listing { pages: List<PageFile> = [], pictures: List<Text> = [] }
+type Source = file(Format) | link(to: Place)
+data PageFile { path: PagePath, source: Source }
+data Listing { pages: List<PageFile> = [], pictures: List<Text> = [], links: List<Text> = [] }
 
-pub fn Roots.read(self) -> Site {
-  listings = sides.both(side => list(@folders.on(side)))
+// `skipped` has the symbolic links that may hide pages, but weren't followed.
+pub data Reading { site: Site, skipped: List<Place> }
+
+pub fn Roots.read(self) -> Reading {
+  var listings = sides.both(side => list(@folders.on(side)))
+  skipped = @add_linked_pages(edit listings)
   paths = sides.both(side => listings.on(side).pages.map(file => copy file.path))
   around = Addresses.new(@names, paths, @identify_pictures(listings))
-  sides.both(side => {
-    folder = @folders.on(side)
+  site = sides.both(side => {
     pages = cores.map(listings.on(side).pages, file => {
-      source = contents.read(file.format, folder.read(file.path))
-      Page.of(Place { side, path: file.path }, source, around)
+      Page.of(Place { side, path: file.path }, @read_page(side, file), around)
     })
 
     Tree.new(@names.on(side), pages)
   })
+
+  Reading { site, skipped }
+}
+
+fn Roots.read_page(self, side: Side, file: PageFile) -> Document {
+  match file.source {
+    :file(format) => contents.read(format, @folders.on(side).read(file.path))
+    :link(to) => Document { redirect: "/{@names.on(to.side)}/{to.path}".percent_encode() }
+  }
+}
+
+// A symbolic link to a page of the other tree is a page that redirects there. No link is opened,
+// so none can lead a survey out of the trees or around in a circle. Returns those that are skipped.
+fn Roots.add_linked_pages(self, edit listings: Both<Listing>) -> List<Place> {
+  files = sides.both(side => Set.of(listings.on(side).pages.map(file => copy file.path)))
+  var skipped = List<Place>()
+  for side in Side.all {
+    edit listing = listings.on(side)
+    for path in listing.links {
+      link = Place { side, path }
+      if contents.format_of(path) is not none
+          and @target_of(link) is some(to)
+          and to.side != side
+          and files.on(to.side).has(to.path) {
+        listing.pages.push(PageFile { path, source: :link(to) })
+      } else {
+        skipped.push(link)
+      }
+    }
+
+    listing.pages.sort_by(file => file.path[..])
+  }
+
+  skipped
+}
+
+fn Roots.target_of(self, link: Place) -> Place? {
+  target = system.decode_file_name(file_details.link_target_in(@folders.on(link.side), link.path))
+  addresses.place_by_tree_name(@names, addresses.path_from_top(@names, link, target))
 }
 
 // A picture's size and its start tell it from others, without reading a whole photo archive.
@@ -78,11 +122,13 @@ fn Roots.identify_pictures(self, listings: Both<Listing>) -> Map<Place, Text> {
 fn list(folder: io.Folder) -> Listing {
   var listing = Listing {}
   for entry in folder.walk(enter: path => not is_hidden(path)).sorted_by(entry => entry.name[..]) {
-    if is_hidden(entry.name) or entry.stat.kind != :file { continue }
-    if contents.format_of(entry.name) is some(format) {
-      listing.pages.push(PageFile { path: entry.name, format })
-    } else if document.is_picture(entry.name) {
-      listing.pictures.push(entry.name)
+    path = entry.name
+    if is_hidden(path) { continue }
+    if entry.stat.kind == :link and not document.is_picture(path) { listing.links.push(path) }
+    if entry.stat.kind != :file { continue }
+    if document.is_picture(path) { listing.pictures.push(path) }
+    if contents.format_of(path) is some(format) {
+      listing.pages.push(PageFile { path, source: :file(format) })
     }
   }
 

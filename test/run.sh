@@ -6,9 +6,43 @@ expect_line() {
   grep -qF -- "$1" out || { echo "expected '$1', but got:"; cat out; exit 1; }
 }
 
-mkdir cy en
+mkdir cy en outside
 echo '# Y ffair' > "cy/$(printf 'caf\351').md"
 echo '# The fair' > en/fair.md
 mkfifo en/pipe.md
 "$PROGRAM" survey cy en > out
 expect_line 'cy/ (1 page) and en/ (1 page)'
+
+# A symbolic link into the other tree stands in for a page, and a hard link is a copy.
+echo 'Mae croeso i bawb yn y neuadd.' > cy/croeso.md
+echo 'The hall is open to all of us.' > 'en/hall #1.md'
+echo 'There will be a bus on Monday.' > en/bus.md
+echo 'Our choir is the best in Wales.' > en/choir.md
+ln -s '../en/hall #1.md' cy/neuadd.md
+ln -s "$(pwd -P)/en/bus.md" cy/bws.md
+ln en/choir.md cy/cor.md
+
+# No other link is followed.
+echo 'Secret' > outside/secret.md
+ln -s ../outside cy/outside
+ln -s ../outside/secret.md cy/secret.md
+ln -s ../en/gone.md cy/gone.md
+ln -s loop.md cy/loop.md
+"$PROGRAM" survey cy en > out
+expect_line 'cy/neuadd.md is just a link to en/hall #1.md'
+expect_line 'cy/bws.md is just a link to en/bus.md'
+expect_line 'cy/cor.md is a copy of en/choir.md'
+expect_line "Symbolic links that weren't followed (4)"
+
+# File times are never looked at, and a survey leaves the trees as they were.
+touch -d '2040-01-01' en/fair.md
+ls -lR --full-time cy en > before
+"$PROGRAM" survey en cy > again
+ls -lR --full-time cy en | diff before -
+diff out again
+
+# A name that isn't UTF-8 can be confirmed, and is remembered.
+"$PROGRAM" confirm cy/caf*.md en/fair.md > out
+echo '# The big fair' > en/fair.md
+"$PROGRAM" survey cy en > out
+expect_line 'en/fair.md changed, but cy/caf'
