@@ -308,3 +308,33 @@ test "an editor can accept a copy, until either page changes" with scenarios {
     expect surveyed() == reported
   })
 }
+
+test "a page that's moved keeps its confirmation, its rejections and its lead" with scenarios {
+  with_paper(() => {
+    write_file("en/letter.md", "Dear editor")
+    _ = surveyed()
+    decide("reject {welsh} {english}")
+    decide("confirm {welsh} en/letter.md")
+    append(welsh, "Mwy.")
+    _ = surveyed()
+
+    move_file(welsh, "cy/archif/ffair.md")
+    move_file("en/letter.md", "aside")
+    _ = surveyed()
+    move_file("aside", "en/archive/letter.md")
+    expect surveyed()[2..] == behind("cy/archif/ffair.md", "en/archive/letter.md", " earlier")
+    listed = run_command("pairs").stdout
+    expect listed.contains("Confirmed (1)\n  cy/archif/ffair.md and en/archive/letter.md\n")
+    expect listed.contains("Rejected (1)\n  cy/archif/ffair.md and {english}\n")
+  })
+}
+
+test "a page isn't followed if it could have become either of two" with scenarios {
+  with_paper(() => {
+    _ = surveyed()
+    decide("confirm {welsh} {english}")
+    write_file("en/a.md", text_of(english))
+    move_file(english, "en/b.md")
+    expect surveyed()[1] == "{welsh}: its partner {english} has gone"
+  })
+}

@@ -180,3 +180,28 @@ pub fn Pairing.settle(edit self, pages: Both<PagePath>) -> Bool {
   pair.history.settle()
   true
 }
+
+// Gives a page a new path, in its pair and in its rejections. Returns false, and changes nothing,
+// if either kind of entry has that path already.
+pub fn Pairing.rename(edit self, side: Side, from: PagePath, to: PagePath) -> Bool {
+  claim if not result { identical(self, old self) }
+  claim if result {
+    every _, pair in old @by_left {
+      pages = renamed(pair.pages, side, from, to)
+      @by_left.get(pages.left) == Pair { ..pair, pages }
+    }
+  }
+
+  if @pair_of(side, to) is not none or @rejected.any(pages => pages.on(side) == to) { return false }
+  if copy @pair_of(side, from) is some(pair) {
+    @remove(side, from)
+    _ = @add(Pair { ..pair, pages: renamed(pair.pages, side, from, to) })
+  }
+
+  @rejected = Set.of(@rejected.map(pages => renamed(pages, side, from, to)))
+  true
+}
+
+fn renamed(pages: Both<PagePath>, side: Side, from: PagePath, to: PagePath) -> Both<PagePath> {
+  if pages.on(side) == from { sides.facing(side, to, pages.on(side.other())) } else { pages }
+}

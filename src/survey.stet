@@ -42,8 +42,10 @@ fn Survey.pair_pages(self) -> Pairing {
   // Real translations choose first, since a stub's link is strong evidence too.
   @add_sure(edit pairing, page => @stand_ins.original(page) is none)
   _ = @add_all(edit pairing, matched.map(pair => copy pair.pages), :matched)
+  prove pairing.keeps_confirmed(@earlier.pairing)
   _ = @add_all(edit pairing, @stand_ins.pairs(pairing), :matched)
   @add_sure(edit pairing, _ => true)
+  prove pairing.keeps_confirmed(@earlier.pairing)
   _ = @add_all(edit pairing, @matcher.plausible_pairs(pairing), :uncertain)
   pairing
 }
