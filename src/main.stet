@@ -29,6 +29,9 @@ data SurveyOptions {
 
 Options is cli.Cli { records as "--records FOLDER", command as "COMMAND" }
 
+// Nothing but the records is ever written.
+claim never uses files except [files.read, records.save, io.lock, io.make_folders]
+
 type Mistake = records_in_tree | other_trees(Both<Text>)
 
 fn run(options: Options) -> Text {
@@ -55,6 +58,8 @@ fn run_decision(decision: Decision, one: Str, other: Str, folder: Path) -> Text 
 }
 
 fn run_survey(tree: Path, other_tree: Path, folder: Path, is_dry_run: Bool) -> Text {
+  claim if is_dry_run { records.update never called and io.make_folders never called }
+
   roots = Roots.open(tree, other_tree)
   if io.is_within(folder, tree) or io.is_within(folder, other_tree) { fail Mistake.records_in_tree }
   if is_dry_run { return survey_from(records.load(folder), roots).1 }

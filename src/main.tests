@@ -1,7 +1,8 @@
 // These tests run the real main on a simulated machine.
 import tasks
 import server/scenarios {
-  CommandResult, main_host, read_file, remove_file, run_command, write_file,
+  CommandResult, check_all_or_nothing, check_concurrent, main_host, read_file, remove_file,
+  run_command, write_file,
 }
 
 const welsh = "cy/newyddion/ffair.md"
@@ -336,5 +337,80 @@ test "a page isn't followed if it could have become either of two" with scenario
     write_file("en/a.md", text_of(english))
     move_file(english, "en/b.md")
     expect surveyed()[1] == "{welsh}: its partner {english} has gone"
+  })
+}
+
+type Tree = cy | en
+type Event = write(Tree) | undo(Tree) | touch(Tree) | settle | survey
+type Events = List<Event> where it.size <= 12
+
+// A page's version is the number of lines that have been added to it.
+test "reports of one-sided changes agree with a simple model" (events: Events) with scenarios {
+  with_paper(() => {
+    paths = [welsh, english]
+    originals = paths.map(path => text_of(path))
+    var versions = [0, 0], last_surveyed = [0, 0], in_step = [0, 0]
+    _ = surveyed()
+    for at, event in events + [:survey] {
+      match event {
+        :write(tree) => versions[Int(tree)] += 1
+        :undo(tree) => versions[Int(tree)] = in_step[Int(tree)]
+        :touch(_) | :survey => {}
+        :settle => {
+          decide("settle {welsh} {english}")
+          in_step = last_surveyed
+        }
+      }
+
+      if event is :write(tree) | :undo(tree) | :touch(tree) {
+        added = "\n\nLlanfair".repeat(versions[Int(tree)])
+        write_file(paths[Int(tree)], "{originals[Int(tree)]}{added}\n\nUpdated {at + 1} May 2027")
+      }
+
+      if event is not :survey { continue }
+      if versions[0] != in_step[0] and versions[1] != in_step[1] { in_step = versions }
+      report = surveyed()
+      for tree in 0..2 {
+        when = if versions[tree] == last_surveyed[tree] { " earlier" } else { "" }
+        is_ahead = versions[tree] != in_step[tree]
+        expect is_ahead == (report == behind(paths[tree], paths[1 - tree], when))
+      }
+
+      last_surveyed = versions
+    }
+  })
+}
+
+table Run | arguments: Str {
+  survey  | "survey cy en"
+  confirm | "confirm cy/newyddion/ffair.md en/news/fair.md"
+  rival   | "confirm cy/newyddion/ffair.md en/letter.md"
+  reject  | "reject cy/newyddion/ffair.md en/news/fair.md"
+  settle  | "settle cy/newyddion/ffair.md en/news/fair.md"
+}
+
+// Leaves a change that has been reported, and a new page that hasn't.
+fn prepare_work() {
+  write_file("en/letter.md", "Dear editor")
+  _ = surveyed()
+  append(welsh, "Mwy.")
+  _ = surveyed()
+  write_file("cy/cerdd.md", "Pennill")
+}
+
+test "two commands at once act as if one ran after the other" (first: Run, second: Run)
+    with scenarios {
+  set_time_limit(120s)
+  with_paper(() => {
+    prepare_work()
+    check_concurrent(first.arguments, second.arguments)
+  })
+}
+
+test "whatever fails, the records are the old ones or the new ones" (command: Run) with scenarios {
+  set_time_limit(120s)
+  with_paper(() => {
+    prepare_work()
+    check_all_or_nothing(command.arguments, reads: ["pairs", "survey cy en --dry-run"])
   })
 }

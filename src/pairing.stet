@@ -120,6 +120,16 @@ pub Snapshot is Json
 pub fn Pairing.observe(edit self, before: Both<Snapshot>, now: Both<Snapshot>) {
   claim @keeps_confirmed(old self)
 
+  // No page is put ahead of its partner unless its own contents have changed.
+  claim every left, was in old @by_left {
+    every side: Side {
+      if @by_left[left].history.ahead() == side and was.history.ahead() != side {
+        now.on(side).digests.get(was.pages.on(side)) is some(digest)
+          and digest != was.history.seen.on(side)
+      }
+    }
+  }
+
   for _, edit pair in @by_left { pair.history = pair.next_history(before, now) }
 }
 

@@ -1,3 +1,4 @@
+import ./moves
 import ./sample { site_of }
 
 // Shows each pair, with = if it's sure and ? if it's not.
@@ -101,4 +102,85 @@ test "language switches pair pages, unless they all lead to the front page" {
     en/d/index.html: Home
     """)
     == ["a/un.html = b/one.html"]
+}
+
+// Generated pages draw on only a few of everything, so that ties and rivals are common.
+type Name = a | b | index
+type Part = picture(Name) | number(Name) | heading | link(Name) | switch(Name) | welsh | english
+type Parts = List<Part> where it.size <= 5
+data Sketch { is_welsh_tree: Bool, folder: Name, file: Name, parts: Parts }
+type Sketches = List<Sketch> where it.size <= 10
+
+fn lines_of(sketches: [Sketch]) -> Text {
+  var sources = Map<Text, Text>()
+  for sketch in sketches {
+    (tree, other) = if sketch.is_welsh_tree { ("cy", "en") } else { ("en", "cy") }
+    parts = sketch.parts.map(part => match part {
+      :picture(name) => "![](/{name.name}.jpg)"
+      :number(name) => "{1000 + Int(name)}"
+      :heading => "## Ann"
+      :link(name) => "[x]({name.name}.md)"
+      :switch(name) => "[x](/{other}/{sketch.folder.name}/{name.name}.md)"
+      :welsh => "Mae'r ffair yn y neuadd"
+      :english => "The fair is in the hall"
+    })
+
+    sources["{tree}/{sketch.folder.name}/{sketch.file.name}.md"] = parts.join("|")
+  }
+
+  sources.map((path, source) => "{path}: {source}").join("\n")
+}
+
+// Surveys each version of the site in turn, and describes the outcomes without saying left or
+// right.
+fn outcomes(versions: [Text], left: Str, right: Str) -> List<List<Text>> {
+  trees = Both<Text> { left, right }
+  var saved = Records.new(trees)
+  versions.map(lines => {
+    site = site_of(lines, left, right)
+    moves.follow(edit saved, site)
+    Outcome { records: next, findings: found } = run(site, saved)
+    saved = next
+    pairs = saved.pairing.sorted_pairs().map(pair => {
+      pages = Side.all.map(side => "{trees.on(side)}/{pair.pages.on(side)}").sorted()
+      "{pair.standing} {pages} {pair.history.ahead().map(side => copy trees.on(side)) else ""}"
+    })
+
+    untranslated = found.untranslated.map(entry => "{trees.on(entry.page.side)}/{entry.page.path}")
+    changes = (found.behind + found.caught_up).map(change => {
+      "changed {trees.on(change.side)}/{change.pages.on(change.side)} {change.is_new}"
+    })
+
+    (pairs + untranslated + changes).sorted()
+  })
+}
+
+test "the findings are the same with the trees swapped" (
+  first: Sketches,
+  edits: Sketches,
+  gone: u8,
+) {
+  kept = first[Int(gone) % (first.size + 1)..]
+  versions = [lines_of(first), lines_of(first + edits), lines_of(kept + edits)]
+  expect outcomes(versions, "cy", "en") == outcomes(versions, "en", "cy")
+}
+
+test "every page is in one pair or reported, and unchanged pages are never behind" (
+  pages: Sketches,
+) {
+  site = site_of(lines_of(pages))
+  var saved = Records.new(Both { left: "cy", right: "en" })
+  for _ in 0..3 {
+    Outcome { records: next, findings: found } = run(site, saved)
+    saved = next
+    expect found.behind.is_empty() and found.caught_up.is_empty()
+    for side in Side.all {
+      for page in site.on(side).pages {
+        partners = saved.pairing.sorted_pairs().count(pair => pair.pages.on(side) == page.path)
+        is_reported =
+          found.untranslated.any(entry => entry.page.side == side and entry.page.path == page.path)
+        expect partners == 1 or (partners == 0 and is_reported)
+      }
+    }
+  }
 }
