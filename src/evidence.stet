@@ -40,7 +40,8 @@ pub fn Evidence.gather(sizes: Both<Int>, clues_of: fn(Side, PageId) -> List<Clue
       for page in holders.on(side) { entries_of.on(side)[page].push(entries.size) }
     }
 
-    share = rarity(max(holders.left.size, holders.right.size), max(sizes.left, sizes.right))
+    share =
+      rarity(clue.kind, max(holders.left.size, holders.right.size), max(sizes.left, sizes.right))
     entries.push(Entry { kind: clue.kind, weight: clue.points * share, holders })
   }
 
@@ -48,9 +49,12 @@ pub fn Evidence.gather(sizes: Both<Int>, clues_of: fn(Side, PageId) -> List<Clue
 }
 
 // Returns a whole point for a clue that one page has, and almost nothing for one that all have.
-fn rarity(holders: Int, pages: Int) -> Int {
+fn rarity(kind: Kind, holders: Int, pages: Int) -> Int {
   share = 1.0 - F64(holders).ln() / F64(pages + 1).ln()
-  (F64(point) * share * share).to_int(0, point) else panic("a clue has 1 to `pages` holders")
+
+  // Several common numbers still add up to something rare, but a stock picture comes alone.
+  worth = if kind is :picture | :picture_name | :switch { share * share } else { share }
+  (F64(point) * worth).to_int(0, point) else panic("a clue has 1 to `pages` holders")
 }
 
 // Adds the pages on the right that are worth comparing with this one.

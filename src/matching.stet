@@ -99,6 +99,7 @@ fn shape_score(left: Page, right: Page) -> Int {
   shorter = min(left.wording.word_count, right.wording.word_count)
   longer = max(left.wording.word_count, right.wording.word_count)
   for_outline = if left.outline == right.outline { 10 } else { 0 }
-  for_length = if longer > 2 * shorter + 20 { -15 } else { 0 }
+  is_as_long = shorter >= 20 and 4 * longer <= 5 * shorter
+  for_length = if longer > 2 * shorter + 20 { -15 } else if is_as_long { 5 } else { 0 }
   (for_outline + for_length) * point
 }
