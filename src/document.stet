@@ -103,7 +103,8 @@ fn Reader.start(edit self, tag: html.Tag, is_in_contents: Bool) {
       if tag.get("src") is some(address) { @document.links.push(address) }
     }
     // Striking words out changes what they say, unlike other styles.
-    "del" | "s" | "strike" => @add_detail("struck out after {@block.text}")
+    "del" | "s" | "strike" =>
+      @add_detail("struck out after {tidy(@block.text.last_bytes(200)).last_bytes(20)}")
     "br" => @add_text(" ")
     else => if appearance.separates_words(tag.name) {
       @end_block()

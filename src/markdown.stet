@@ -127,8 +127,9 @@ fn inline_html(text: Str, addresses: Map<Text, Text>) -> Text {
     rest = rest[at..]
     if rest.starts_with("[") or rest.starts_with("![") { open_brackets.push(pieces.size) }
     if rest.starts_with("]") and open_brackets.pop() is some(open) {
-      label = pieces[open + 1..].join("")
-      if link_target(rest[1..], label, addresses) is some((address, size)) {
+      plain_label = if pieces.size == open + 2 { pieces[open + 1][..] } else { "" }
+      if link_target(rest[1..], plain_label, addresses) is some((address, size)) {
+        label = pieces[open + 1..].join("")
         is_picture = pieces[open] == "!["
         pieces.truncate(open)
         pieces.push(
@@ -160,12 +161,17 @@ fn link_target(rest: Str, label: Str, addresses: Map<Text, Text>) -> (Text, Int)
   (copy try addresses.get(name.lower_ascii()), end + 1)
 }
 
+// As in other Markdown readers. Without it, each unclosed link would be read to the paragraph's
+// end.
+const most_nested_parentheses = 32
+
 fn closing_parenthesis(text: Str) -> Int? {
   var depth = 0
   for at, byte in text.bytes {
     if byte == '(' { depth += 1 }
     if byte == ')' { depth -= 1 }
     if depth == 0 { return at }
+    if depth > most_nested_parentheses { break }
   }
 
   none

@@ -36,7 +36,7 @@ def article(number):
         facts += [str(rng.randrange(10 ** rng.randint(1, 4))) for _ in range(rng.randint(0, 1))]
         has_heading, size = rng.random() < 0.2, rng.randint(20, 80)
         for side in (0, 1):
-            words = rng.choices(WORDS[side], k=size + rng.randint(-8, 8))
+            words = WORDS[side][:3] + rng.choices(WORDS[side], k=size + rng.randint(-8, 8))
             words += [fact for fact in facts if rng.random() < 0.95]
             pages[side] += f"<h2>{word()}</h2>" * has_heading + f"<p>{' '.join(words)}</p>\n"
     return pages

@@ -46,3 +46,11 @@ diff out again
 echo '# The big fair' > en/fair.md
 "$PROGRAM" survey cy en > out
 expect_line 'en/fair.md changed, but cy/caf'
+
+# Markup that's repeated or never closed doesn't make a survey take quadratic time.
+repeat() { awk -v text="$1" 'BEGIN { for (n = 0; n < 200000; n++) printf "%s", text }'; }
+{ repeat '['; repeat ']'; } > cy/brackets.md
+repeat '[a](' > cy/parentheses.md
+repeat 'word <s>x</s> ' > cy/struck.html
+timeout 60 "$PROGRAM" survey cy en > out
+expect_line 'cy/struck.html'
