@@ -36,6 +36,8 @@ fn decode(bytes: [u8]) -> Text {
   text
 }
 
+// Digests are saved. A change to what goes into them makes both pages of a pair look edited, and so
+// clears the changes that are waiting for a translator.
 pub fn digest(page: Document) -> Digest {
   var hash = sha256.Sha256.new()
   for block in page.blocks {

@@ -130,6 +130,21 @@ pub fn Pairing.observe(edit self, before: Both<Snapshot>, now: Both<Snapshot>) {
     }
   }
 
+  // A page that differs from when the pair was last in step is ahead if its partner doesn't, unless
+  // one of them was a stand-in.
+  claim every left, was in old @by_left {
+    every side: Side {
+      other = side.other()
+      if now.on(side).digests.get(was.pages.on(side)) is some(digest)
+          and digest != was.history.agreed.on(side)
+          and now.on(other).digests.get(was.pages.on(other)) == was.history.agreed.on(other)
+          and not before.left.stand_ins.has(was.pages.left)
+          and not before.right.stand_ins.has(was.pages.right) {
+        @by_left[left].history.ahead() == side
+      }
+    }
+  }
+
   for _, edit pair in @by_left { pair.history = pair.next_history(before, now) }
 }
 
