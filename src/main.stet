@@ -58,7 +58,7 @@ fn run_decision(decision: Decision, one: Str, other: Str, folder: Path) -> Text 
 }
 
 fn run_survey(tree: Path, other_tree: Path, folder: Path, is_dry_run: Bool) -> Text {
-  claim if is_dry_run { records.update never called and io.make_folders never called }
+  claim if is_dry_run { records.save never called and io.make_folders never called }
 
   roots = Roots.open(tree, other_tree)
   if io.is_within(folder, tree) or io.is_within(folder, other_tree) { fail Mistake.records_in_tree }
