@@ -13,3 +13,18 @@
 5. Neither language is the original: swap the two trees, and the findings are the same.
 6. A page with no translation is always brought to the editors, even if a link or a copy stands in its place.
 7. A survey never changes the site, and neither a crash nor a second run loses an editor's decision.
+
+## Other rules
+- The trees have to be separate folders. Each is named by its real path from the folder that holds both, and records made for other names are refused.
+- Pages end in .html, .htm, .md or .markdown. Names that begin with a dot, pipes and devices are ignored. A page that isn't UTF-8 is read as Latin-1.
+- If any page, picture or folder can't be read, the survey fails and saves nothing.
+- A symbolic link to a page of the other tree is "just a link". Other symbolic links aren't followed, and are listed unless they're pictures.
+- Contents are the words, headings, title, other front matter, links and pictures' addresses. Spacing, HTML styling, comments, scripts, `<nav>`, the site's `<footer>` and anything outside a `<main>` aren't, and nor are the bytes of a picture.
+- A sure pair lasts through rewrites until it's rejected. If one page is missing or a stand-in, the other may get a new sure partner, unless the pair is confirmed. Otherwise the pair waits for it.
+- Uncertain pairs are worked out afresh at each survey. One that's dropped takes any waiting change with it, and its pages are reported as untranslated or in another pair.
+- A page is followed to a new path if its contents are unchanged, and no other page of its tree has them.
+- Once both pages have changed, they're taken to be in step: nothing checks that they say the same. If one change brought that about, it's listed once under "Back in step".
+- A stub has at most 40 words. It's empty, says that there's no translation, or links across and is far shorter than the other page.
+- The copy is the page that's in the wrong language for its tree. If that can't be told, both pages are listed as having the same text.
+- A pair with a stand-in is reported as untranslated, and not also as changed. Replacing the stand-in doesn't put the original behind.
+- `confirm`, `reject` and `settle` act on the pages as last surveyed. Confirming doesn't clear a waiting change, and a settled copy is reported again when either page changes.
