@@ -414,3 +414,113 @@ test "whatever fails, the records are the old ones or the new ones" (command: Ru
     check_all_or_nothing(command.arguments, reads: ["pairs", "survey cy en --dry-run"])
   })
 }
+
+const fair_cy =
+  "# Y ffair\n\n![](/ffair.jpg) Daeth 250 o bobl i'r ffair ac mae £1,340 wedi ei godi.\n\n"
+
+const fair_en =
+  "# The fair\n\n![](/ffair.jpg) There were 250 people at the fair and £1,340 was raised.\n\n"
+
+fn replace_in(path: Str, from: Str, to: Str) {
+  expect text_of(path).contains(from)
+  write_file(path, text_of(path).replace(from, to))
+}
+
+// Runs a scene on a paper that has been surveyed once, and has stamps in several styles.
+fn with_stamped_paper(scene: fn()) {
+  scenarios.run(main, autostart: false, () => {
+    write_file("cy/ffair.md", "{fair_cy}Diweddarwyd ddiwethaf: 3 Ion 2026\n")
+    write_file("en/fair.md", "{fair_en}Last updated Jan. 3, 2026\n")
+    write_file(
+      "cy/bws.html",
+      """
+        <h1>Y bws</h1><img src="/bws.jpg"><p>Mae bws 67 yn gadael am 8.15 ac yn costio £2.40.</p>
+        <p>Ffoniwch Ann<br>Diweddarwyd 3 Mai 2026</p>
+        """,
+    )
+    write_file(
+      "en/bus.html",
+      """
+        <h1>The bus</h1><img src="/bws.jpg"><p>The 67 bus leaves at 8.15 and the fare is £2.40.</p>
+        <p>Call Ann<br>Last updated 3 May 2026</p>
+        """,
+    )
+    write_file(
+      "cy/cor.md",
+      """
+        # Y côr
+
+        ![](/cor.jpg) Mae 48 yn y côr ac mae 315 o docynnau ar werth.
+
+        Diweddariad: 7.30 dydd Gwener
+        """,
+    )
+    write_file(
+      "en/choir.md",
+      """
+        # The choir
+
+        ![](/cor.jpg) There are 48 in the choir and 315 tickets are on sale.
+
+        Update: 7.30 on Friday
+
+        Revised: 14 June at 7pm
+        """,
+    )
+    write_file(
+      "cy/neuadd.md",
+      """
+        # Y neuadd
+
+        ![](/neuadd.jpg) Mae lle i 180 yn y neuadd. Bydd y prisiau yn newid ar 1 Ebrill 2027.
+
+        Ffôn 600123
+        Diweddarwyd 4 Mai 2026
+        """,
+    )
+    write_file(
+      "en/hall.md",
+      """
+        # The hall
+
+        ![](/neuadd.jpg) There is room for 180 in the hall. Prices will be updated on 1 April 2027.
+
+        Phone 600123
+        Last updated: Mon, 4 May 2026 at 10:15 a.m.
+        """,
+    )
+    expect surveyed() == all_well
+    scene()
+  })
+}
+
+test "a new stamp isn't an edit" with scenarios {
+  with_stamped_paper(() => {
+    replace_in("en/fair.md", "Jan. 3", "Feb. 9")
+    replace_in("cy/bws.html", "3 Mai", "9 Medi")
+    replace_in("en/hall.md", "Mon, 4 May 2026 at 10:15 a.m.", "Tue, 9 June 2026 at 3:15 p.m.")
+    expect surveyed() == all_well
+  })
+}
+
+test "a new stamp doesn't clear a waiting change" with scenarios {
+  with_stamped_paper(() => {
+    replace_in("en/fair.md", "raised.", "raised. There will be no fair next year.")
+    expect surveyed() == behind("en/fair.md", "cy/ffair.md")
+    replace_in("cy/ffair.md", "3 Ion", "9 Chwef")
+    expect surveyed() == behind("en/fair.md", "cy/ffair.md", " earlier")
+  })
+}
+
+test "news that looks like a stamp is an edit" with scenarios {
+  with_stamped_paper(() => {
+    (page, partner, from, to) = each(
+      ("en/choir.md", "cy/cor.md", "7.30 on Friday", "8.30 on Saturday"),
+      ("en/choir.md", "cy/cor.md", "14 June at 7pm", "21 June at 8pm"),
+      ("en/hall.md", "cy/neuadd.md", "1 April", "8 April"),
+    )
+
+    replace_in(page, from, to)
+    expect surveyed() == behind(page, partner)
+  })
+}
