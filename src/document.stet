@@ -3,10 +3,11 @@
 import html
 import unicode
 import html/appearance
+import ./stamps
 
 // A heading, or a run of text such as a paragraph, a list's item or a table's cell.
 pub data Block {
-  text: Text = "",
+  text: Text = "",  // with its line breaks, until its stamps have been taken out
   heading_level: Int? = none,
   unlinked_text: Text = "",  // the part of the text that isn't in a link
 }
@@ -103,9 +104,11 @@ fn Reader.start(edit self, tag: html.Tag, is_in_contents: Bool) {
       if tag.get("src") is some(address) { @document.links.push(address) }
     }
     // Striking words out changes what they say, unlike other styles.
-    "del" | "s" | "strike" =>
-      @add_detail("struck out after {tidy(@block.text.last_bytes(200)).last_bytes(20)}")
-    "br" => @add_text(" ")
+    "del" | "s" | "strike" => {
+      before = stamps.without_stamps(tidy_lines(@block.text.last_bytes(200)))
+      @add_detail("struck out after {before.last_bytes(20)}")
+    }
+    "br" => @add_text("\n")
     else => if appearance.separates_words(tag.name) {
       @end_block()
       if heading_level(tag.name) is some(level) { @block.heading_level = level }
@@ -129,7 +132,7 @@ fn Reader.add_detail(edit self, text: Str) {
 }
 
 fn Reader.end_block(edit self) {
-  text = tidy(@block.text)
+  text = tidy_lines(@block.text)
   if text.is_empty() { return }
   block = replace(edit @block, Block {})
   @document.blocks.push(Block { ..block, text, unlinked_text: tidy(block.unlinked_text) })
@@ -139,6 +142,10 @@ fn Reader.end_block(edit self) {
 pub fn tidy(text: Str) -> Text {
   spaced = unicode.words(text).join(" ")
   if spaced.is_ascii() { spaced } else { unicode.nfc(spaced) }
+}
+
+fn tidy_lines(text: Str) -> Text {
+  text.split('\n').map(line => tidy(line)).filter(line => not line.is_empty()).join("\n")
 }
 
 fn heading_level(element: Str) -> Int? {

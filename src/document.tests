@@ -1,7 +1,7 @@
 fn texts(source: Str) -> Text { from_html(source).blocks.map(block => block.text).join("|") }
 
 test texts {
-  "<h1>Ffair</h1><p>Dydd\n  <b>Sad</b>wrn<br>am 2"           => "Ffair|Dydd Sadwrn am 2"
+  "<h1>Ffair</h1><p>Dydd\n  <b>Sad</b>wrn<br>am 2"           => "Ffair|Dydd\nSadwrn\nam 2"
   "<ul><li>un<li>dau</ul><td>1<td>2"                         => "un|dau|1|2"
   "<nav>Menu</nav><p>Text<footer>2027</footer>"              => "Text"
   "<article>Text<footer>By Ann</footer></article>"           => "Text|By Ann"

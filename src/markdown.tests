@@ -4,9 +4,9 @@ fn blocks(source: Str) -> Text {
 }
 
 test blocks {
-  "# Un #\ndau\ntri\n\n### Pedwar"             => "#Un|dau tri|###Pedwar"
+  "# Un #\ndau\ntri\n\n### Pedwar"             => "#Un|dau\ntri|###Pedwar"
   "Un\n===\nDau\n---\n\n---\ntri"              => "#Un|##Dau|tri"
-  "- un\n  dau\n2. tri\n\n> pedwar\n> pump"    => "un dau|tri|pedwar pump"
+  "- un\n  dau\n2. tri\n\n> pedwar\n> pump"    => "un\ndau|tri|pedwar\npump"
   "#hashtag"                                   => "#hashtag"
   "```\n# <script>\n```\nun"                   => "# <script>|un"
   "`<script>` \\[un](dau) [tri] x<y, pedwar!"  => "<script> [un](dau) [tri] x<y, pedwar!"

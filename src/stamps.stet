@@ -1,66 +1,66 @@
-// Finds sentences such as "Last updated 3 May 2026", which date a page and say nothing else.
+// Finds stamps such as "Last updated 3 May 2026", which date a page and say nothing else. README.md
+// has the rule.
+import ./dates
+import ./sentences { Cursor, is_in_small_letters }
 
 const verbs: List<Text> = [
   "updated", "update", "modified", "edited", "reviewed", "revised",
   "diweddarwyd", "diweddariad", "diweddaru", "addaswyd", "golygwyd", "adolygwyd",
 ]
 
-const fillers: List<Text> = [
-  "", "this", "page", "was", "last", "on", "at", "the", "of", "am", "pm", "gmt", "bst", "utc", "y",
-  "dudalen", "tudalen", "hon", "wedi'i", "wedi’i", "diwethaf", "ddiwethaf", "ar", "o", "yb", "yh",
-  "monday", "tuesday", "wednesday", "thursday", "friday", "saturday", "sunday", "dydd", "ddydd",
-  "llun", "mawrth", "mercher", "iau", "gwener", "sadwrn", "sul",
-]
+const words_for_last: List<Text> = ["last", "diwethaf", "ddiwethaf"]
 
-const months: List<Text> = [
-  "january", "february", "march", "april", "may", "june", "july", "august", "september", "october",
-  "november", "december", "jan", "feb", "mar", "apr", "jun", "jul", "aug", "sep", "sept", "oct",
-  "nov", "dec", "ionawr", "chwefror", "mawrth", "ebrill", "mai", "mehefin", "gorffennaf", "awst",
-  "medi", "hydref", "tachwedd", "rhagfyr", "fawrth", "fai", "fehefin", "orffennaf", "fedi",
-  "dachwedd", "ragfyr",
-]
+const label_words = verbs
+  + words_for_last
+  + ["this", "the", "page", "was", "y", "dudalen", "tudalen", "hon", "wedi'i", "wedi’i"]
 
-const punctuation = ascii_set("*_()[].,:|-")
-
-// `text` has single spaces between its words, and so does the result.
+// `text` has a single space or line break between its words. The result has only spaces.
 pub fn without_stamps(text: Str) -> Text {
-  words = text.words().list()
-  var kept = List<Str>(), at = 0
-  while at < words.size {
-    if (at == 0 or ends_sentence(words[at - 1])) and stamp_size(words[at..]) is some(size) {
-      at += size
-    } else {
-      kept.push(words[at])
-      at += 1
+  var kept = List<Str>(), rest = text, begins_sentence = true, begins_line = true
+  while not rest.is_empty() {
+    if (begins_sentence or begins_line) and stamp_at(rest) is some(stamp) {
+      // A wrapped sentence such as "Prices will be updated on 1 April 2027" may break at any word.
+      carries_on = not begins_sentence
+        and kept.last() is some(above)
+        and is_in_small_letters(above)
+        and is_in_small_letters(rest)
+      if stamp.says_last or not carries_on {
+        rest = stamp.rest
+        begins_sentence = true
+        continue
+      }
     }
+
+    (word, after) = rest.cut_in(ascii_set(" \n"))
+    kept.push(word)
+    begins_sentence = ends_sentence(word)
+    begins_line = rest.get(word.size) == '\n'
+    rest = after else ""
   }
 
   kept.join(" ")
 }
 
-fn ends_sentence(word: Str) -> Bool { [".", "!", "?", "|", "·"].any(end => word.ends_with(end)) }
+fn ends_sentence(word: Str) -> Bool {
+  bare = word.trim_end_chars(ascii_set("*_)]\"'")).trim_suffix("”").trim_suffix("’")
+  [".", "!", "?", "|", "·"].any(end => bare.ends_with(end))
+}
 
-// Returns the number of words in the stamp that `words` begins with. In "Updated 3 May by Ann", the
-// stamp ends before "by".
-fn stamp_size(words: [Str]) -> Int? {
-  var has_verb = false, date_parts = 0, size = 0
-  for written in words {
-    word = written.trim_chars(punctuation).lower_ascii()
-    if word is "by" | "gan" { break }
-    if verbs.has(word) {
-      has_verb = true
-    } else if months.has(word) or word.get(0)?.is_digit() == true {
-      if not has_verb { return none }
-      date_parts += word.split_in(ascii_set("-/.")).size
-    } else if not fillers.has(word) {
-      return none
-    }
+data Found { says_last: Bool, rest: Str }
 
-    size += 1
-    if ends_sentence(written) { break }
+// Reads the stamp that `text` begins with. In "Updated 3 May 2026 by Ann", it ends before "by".
+fn stamp_at(text: Str) -> Found? {
+  var end = Cursor { rest: text }, label = List<Text>()
+  while end.past(label_words) is some(next) and next.tie != :apart and not next.is_after(label) {
+    label.push(next.word.lower_ascii())
+    end = next
   }
 
-  if date_parts >= 2 { size } else { none }
+  if not label.any(word => verbs.has(word)) { return none }
+  says_last = label.any(word => words_for_last.has(word))
+  date = try dates.read(end)
+  if not date.has_year and not says_last { return none }
+  Found { says_last, rest: sentences.after_punctuation(date.end.rest) }
 }
 
 test without_stamps {

@@ -142,3 +142,49 @@ test "every day and month is known" {
     expect without_stamps("Updated {weekday} 3 May 2026") == ""
   }
 }
+
+fn remainder(text: Str) -> Text { without_stamps(text) }
+
+test remainder {
+  "Last updated 3 May"                                => ""
+  "Updated May 2026"                                  => ""
+  "Updated May. 3, 2026"                              => ""
+  "Updated 3 May 26 at 10"                            => ""
+  "Updated 2026-05-03T10:15:00+01:00"                 => ""
+  "Updated Mon May 4 10:15:00 BST 2026"               => ""
+  "Diweddarwyd nos Fawrth 3 Mawrth 2026 am 7 yr hwyr" => ""
+  "Diweddarwyd Mawrth 3, 2026"                        => ""
+  "[ Updated 3 May 2026, reviewed 4 May 2026 ]"       => ""
+  "Last\nupdated 3\nMay\n2026\nat 10:15\na.m."        => ""
+  "Call Ann\nupdated 3 May 2026"                      => "Call Ann"
+  "Call us\nlast updated 3 May"                       => "Call us"
+  "Revised\nUpdated 3 May 2026 (by Ann)"              => "Revised (by Ann)"
+  "Last updated 3 Jan. Friday is busy"                => "Friday is busy"
+  "Last updated 3 Jan. At 7.30 we eat"                => "At 7.30 we eat"
+  "Last updated 3 May. 2000 people came"              => "2000 people came"
+  "Last updated 3 May\n2000 people came"              => "2000 people came"
+  "Updated 3 May 2026. 7.30"                          => "7.30"
+  "Updated 3 May 2026: 7.30 on Friday"                => "7.30 on Friday"
+  "Updated 3 May 2026 - Saturday bus is off"          => "Saturday bus is off"
+  "Updated 3 May 2026 at 10 High Street"              => "at 10 High Street"
+}
+
+test "news is kept whole" {
+  news = each(
+    "Update: 7.30 on Friday",
+    "Last updated on Friday at 7.30",
+    "Revised: 14 June at 7pm",
+    "Revised: 14 June 10 am",
+    "Revised: 14 June 19.30",
+    "Revised: 14/6",
+    "Revised: 14 June, 20 seats left",
+    "Revised: 14 June - 2000 seats left",
+    "Revised: 14-21 June 2026",
+    "Update: last Sunday, 14 June",
+    "Update: 4-4-2",
+    "Prices will be\nupdated on 1 April 2027",
+    "Caiff y prisiau eu\ndiweddaru ar 1 Ebrill 2027",
+  )
+
+  expect without_stamps(news) == news.replace("\n", " ")
+}
