@@ -23,7 +23,13 @@ pub fn read(format: Format, bytes: [u8]) -> Document {
     :markdown => markdown.read(decode(bytes))
   }
 
-  for edit block in page.blocks { block.text = stamps.without_stamps(block.text) }
+  texts = page.blocks.map(block => stamps.without_stamps(block.text))
+  if texts.sum(text => text.size) < page.blocks.sum(block => block.text.size) {
+    for edit block in page.blocks { block.text = block.text.replace("\n", " ") }
+    page.digest_with_stamps = digest(page)
+  }
+
+  for at, text in take texts { page.blocks[at].text = text }
   page.blocks.retain(block => not block.text.is_empty())
   page
 }

@@ -3,6 +3,7 @@
 import html
 import unicode
 import html/appearance
+import ./history { Digest }
 import ./stamps
 
 // A heading, or a run of text such as a paragraph, a list's item or a table's cell.
@@ -21,6 +22,7 @@ pub data Document {
   redirect: Text? = none,
   // from front matter. It helps to pair the page, but isn't part of its contents
   date: Text? = none,
+  digest_with_stamps: Digest? = none,  // if any have been taken out of `blocks`
 }
 
 // Where in the page the reader has got to.

@@ -28,6 +28,18 @@ pub fn History.settle(edit self) {
   self = History { agreed: @seen, seen: @seen, is_settled: true }
 }
 
+// Gives a new digest to a page that hasn't changed since it was last seen.
+pub fn History.replace_digest(edit self, side: Side, digest: Digest) {
+  claim @seen.on(side) == digest and @seen.on(side.other()) == (old @seen).on(side.other())
+  claim @is_settled == old @is_settled
+
+  // No page is put ahead, and one stays ahead unless it now has the contents that were agreed.
+  claim @ahead() == (old self).ahead() or (@ahead() is none and @seen == old @agreed)
+
+  if @agreed.on(side) == @seen.on(side) { @agreed.on(side) = digest }
+  @seen.on(side) = digest
+}
+
 // Returns the side that has changed without the other.
 pub fn History.ahead(self) -> Side? {
   if @seen.left != @agreed.left { return :left }

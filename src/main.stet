@@ -9,6 +9,7 @@ import ./report
 import ./sides { Both }
 import ./survey
 import ./trees { Roots }
+import ./wrapping
 
 // Pairs the pages of a site's two language trees, and finds those that are missing or behind.
 data Options {
@@ -81,6 +82,7 @@ fn survey_from(saved: Records?, roots: Roots) -> (Records, Text) {
   if earlier.trees != roots.names { fail Mistake.other_trees(earlier.trees) }
   trees.Reading { site, skipped } = roots.read()
   moves.follow(edit earlier, site)
+  wrapping.follow(edit earlier, site)
   outcome = survey.run(site, earlier)
   (outcome.records, report.of_survey(site, outcome.findings, skipped))
 }

@@ -524,3 +524,65 @@ test "news that looks like a stamp is an edit" with scenarios {
     expect surveyed() == behind(page, partner)
   })
 }
+
+// Each bit of a number in `wrappings` says whether a space is now a line break.
+type Wrappings = List<u32> where it.size <= 4
+
+test "wrapping a paragraph afresh changes nothing, whichever page is ahead" (wrappings: Wrappings)
+    with scenarios {
+  words =
+    "Call Ann Last updated 3 May 2026 7.30 Prices will be updated on 1 April 2027".words().list()
+  with_paper(() => {
+    original = text_of(english)
+    append(english, words.join(" "))
+    _ = surveyed()
+    (ahead, partner) = each((welsh, english), (english, welsh))
+    append(ahead, "More.")
+    _ = surveyed()
+    ending = if ahead == english { "\n\nMore." } else { "" }
+    for breaks in [u32(0b10)] + wrappings {
+      wrapped = List.filled_by(words.size, at => {
+        "{words[at]}{if (breaks >> at) & 1 == 1 { "\n" } else { " " }}"
+      })
+
+      write_file(english, "{original}\n\n{wrapped.join("")}{ending}")
+      expect surveyed() == behind(ahead, partner, " earlier")
+    }
+  })
+}
+
+test "a stamp that's wrapped into a line is contents from then on" with scenarios {
+  with_stamped_paper(() => {
+    replace_in("en/hall.md", "600123\nLast", "600123 Last")
+    expect surveyed() == all_well
+    replace_in("en/hall.md", "4 May", "11 May")
+    expect surveyed() == behind("en/hall.md", "cy/neuadd.md")
+  })
+}
+
+// These were saved before "3 Ion 2026" was read as a date, and without any digests with stamps.
+const older_records = """
+  \{"trees": \{"left": "cy", "right": "en"}, "rejected": [],
+  "pairs": [\{"pages": \{"left": "ffair.md", "right": "fair.md"}, "standing": "matched", "history": \{
+    "agreed": \{"left": "b3cd0476f714302e0e62de5a8c024b76", "right": "ae0a815b519a0fdc9f97be7999f55f92"},
+    "seen": \{"left": "b3cd0476f714302e0e62de5a8c024b76", "right": "426de50504573743e3706c63d1a1a930"},
+    "is_settled": false}}],
+  "last_survey": \{
+    "left": \{"digests": \{"ffair.md": "b3cd0476f714302e0e62de5a8c024b76"}, "stand_ins": []},
+    "right": \{"digests": \{"fair.md": "426de50504573743e3706c63d1a1a930"}, "stand_ins": []}}}
+  """
+
+test "older records still open, and keep their waiting change" with scenarios {
+  scenarios.run(main, autostart: false, () => {
+    write_file(".twinpages/records.json", older_records)
+    write_file(
+      "cy/ffair.md",
+      "# Y ffair\n\n![](/ffair.jpg) Daeth 250 o bobl.\n\nDiweddarwyd ddiwethaf: 3 Ion 2026",
+    )
+    write_file(
+      "en/fair.md",
+      "# The fair\n\n![](/ffair.jpg) There were 250 people.\n\nUpdated 3 May 2026\n\nMore.",
+    )
+    expect surveyed() == behind("en/fair.md", "cy/ffair.md", " earlier")
+  })
+}

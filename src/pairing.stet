@@ -111,6 +111,7 @@ pub fn Pairing.renewed(self, proposals: [Pair]) -> Pairing {
 // What a survey saw of one tree.
 pub data Snapshot {
   digests: Map<PagePath, Digest> = Map(),
+  digests_with_stamps: Map<PagePath, Digest> = Map(),  // for the pages that had any
   stand_ins: Set<PagePath> = Set(),  // the pages that were only links, copies or placeholders
 }
 
@@ -204,6 +205,13 @@ pub fn Pairing.settle(edit self, pages: Both<PagePath>) -> Bool {
   if pair.pages != pages { return false }
   pair.history.settle()
   true
+}
+
+pub fn Pairing.replace_digest(edit self, side: Side, page: Str, digest: Digest) {
+  claim @keeps_confirmed(old self)
+
+  left = copy (@pair_of(side, page) else return).pages.left
+  @by_left[left].history.replace_digest(side, digest)
 }
 
 // Gives a page a new path, in its pair and in its rejections. Returns false, and changes nothing,

@@ -11,6 +11,7 @@ import ./wording { Wording }
 pub data Page {
   path: PagePath,
   digest: Digest,
+  digest_with_stamps: Digest?,  // if it has any
   clues: List<Clue>,
   outline: Text,
   wording: Wording,
@@ -42,6 +43,7 @@ pub fn Page.of(at: Place, source: Document, around: Addresses) -> Page {
   Page {
     path: at.path,
     digest: contents.digest(source),
+    digest_with_stamps: source.digest_with_stamps,
     clues: clues.on_page(at.path, source, pictures)
       + switches.map(target => Clue.of(:switch, "{target.side.name} {target.page}", 30)),
     outline: clues.outline(source),

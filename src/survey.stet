@@ -61,6 +61,7 @@ fn Survey.snapshot(self, side: Side, pairing: Pairing) -> Snapshot {
   var snapshot = Snapshot {}
   for id, page in @site.on(side).pages {
     snapshot.digests[page.path] = page.digest
+    if page.digest_with_stamps is some(digest) { snapshot.digests_with_stamps[page.path] = digest }
 
     // If there's no telling which page is the copy, a change to either may be to the original.
     if @stand_ins.verdict(Target { side, page: id }, pairing) is some(found)
