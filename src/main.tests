@@ -586,3 +586,94 @@ test "older records still open, and keep their waiting change" with scenarios {
     expect surveyed() == behind("en/fair.md", "cy/ffair.md", " earlier")
   })
 }
+
+const rugby = "# Bala 24, Bethesda 17\n\n![](/rygbi.jpg)\n\n"
+
+const report_en = """
+  The first team lost at Bala on Saturday, and they will have to win the last of their matches to
+  stay in the division. The forwards were strong in the first half, but the wind was against them
+  after the break and the home side made the most of it.
+
+  The coach said that he was proud of the young players, who were called up at short notice.
+  Training is on Tuesday as usual, and there will be a bus to the next match for anyone who wants to
+  come and cheer.
+  """
+
+const report_cy = """
+  Collodd y tîm cyntaf yn y Bala ddydd Sadwrn, ac mae'n rhaid iddynt ennill eu gêm olaf i aros yn yr
+  adran. Roedd y blaenwyr yn gryf yn yr hanner cyntaf, ond roedd y gwynt yn eu herbyn ar ôl yr egwyl
+  a manteisiodd y tîm cartref ar hynny.
+
+  Dywedodd yr hyfforddwr ei fod yn falch o'r chwaraewyr ifanc, a gafodd eu galw ar fyr rybudd. Mae'r
+  ymarfer nos Fawrth fel arfer, a bydd bws i'r gêm nesaf i bawb sydd am ddod i gefnogi.
+  """
+
+fn placeholder(page: Str, partner: Str) -> List<Text> {
+  ["Untranslated pages (1)", "{page} is just a placeholder for {partner}"]
+}
+
+const rugby_translated: List<Text> = [
+  "Back in step (1)",
+  "cy/rygbi.md changed, and is taken to match en/rugby.md",
+]
+
+test "a page that says it isn't translated is a placeholder until it is" with scenarios {
+  scenarios.run(main, autostart: false, () => {
+    excuse = each(
+      "Nid yw'r dudalen hon ar gael yn Gymraeg.",
+      "Cyfieithiad Cymraeg i ddilyn.",
+      "Yn dod yn fuan.",
+    )
+
+    write_file("cy/rygbi.md", rugby + excuse)
+    write_file("en/rugby.md", rugby + report_en)
+    expect surveyed() == placeholder("cy/rygbi.md", "en/rugby.md")
+    write_file("cy/rygbi.md", rugby + report_cy)
+    expect surveyed() == rugby_translated
+  })
+}
+
+test "an English page can be a placeholder too, and two short pages are a pair" with scenarios {
+  with_paper(() => {
+    write_file("cy/rygbi.md", rugby + report_cy)
+    write_file("en/rugby.md", rugby + "Coming soon.")
+    expect surveyed() == placeholder("en/rugby.md", "cy/rygbi.md")
+  })
+}
+
+test "an editor can settle a page that's short on purpose" with scenarios {
+  with_paper(() => {
+    write_file("cy/rygbi.md", rugby + "Colli eto.")
+    write_file("en/rugby.md", rugby + report_en)
+    expect surveyed() == placeholder("cy/rygbi.md", "en/rugby.md")
+    decide("settle cy/rygbi.md en/rugby.md")
+    for _ in 0..2 { expect surveyed() == all_well }
+    append("en/rugby.md", "More.")
+    expect surveyed() == placeholder("cy/rygbi.md", "en/rugby.md")
+  })
+}
+
+test "translating a placeholder that had no partner leaves the original up to date" with scenarios {
+  with_paper(() => {
+    write_file("cy/rygbi.md", "Yn dod yn fuan.")
+    write_file("en/rugby.md", rugby + report_en)
+    expect surveyed() == ["Untranslated pages (2)", "cy/rygbi.md", "en/rugby.md"]
+    if each(false, true) { decide("confirm cy/rygbi.md en/rugby.md") }
+    write_file("cy/rygbi.md", rugby + report_cy)
+    expect surveyed() == rugby_translated
+  })
+}
+
+test "so does removing a placeholder before its translation arrives, under any name"
+    with scenarios {
+  with_paper(() => {
+    write_file("cy/rygbi.md", rugby + "Cyfieithiad i ddilyn.")
+    write_file("en/rugby.md", rugby + report_en)
+    _ = surveyed()
+    remove_file("cy/rygbi.md")
+    for _ in 0..each(0, 2) { _ = surveyed() }
+    (path, expected) = each(("cy/rygbi.md", rugby_translated), ("cy/bala.md", all_well))
+    write_file(path, rugby + report_cy)
+    expect surveyed() == expected
+  })
+}
