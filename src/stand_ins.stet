@@ -114,6 +114,12 @@ pub fn StandIns.pairs(self, known: Pairing) -> List<Both<PagePath>> {
 
 // Says how `page`, which is on `side`, falls short of being a translation of `other`.
 fn StandIns.form(self, side: Side, page: Page, other: Page) -> Form? {
+  // Whatever a short page says, it never passes for a far longer one.
+  claim if page.wording.word_count <= 40
+      and other.wording.word_count > 4 * page.wording.word_count + 20 {
+    result == if page.redirect is none and page.links_across.is_empty() { Form.placeholder } else { :link }
+  }
+
   if page.redirect is not none { return :link }
   if is_stub(page, other) and not is_stub(other, page) {
     return if page.links_across.is_empty() { :placeholder } else { :link }

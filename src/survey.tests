@@ -184,3 +184,27 @@ test "every page is in one pair or reported, and unchanged pages are never behin
     }
   }
 }
+
+type StubSize = Int where 1 <= it <= 42
+type Margin = Int where -1 <= it <= 2
+
+// The longer page has `margin` words more than the most that the shorter one can be paired with.
+test "a short page is reported just if its partner is far longer, until it's translated" (
+  size: StubSize,
+  margin: Margin,
+  side: Side,
+) {
+  trees = Both<Text> { left: "cy", right: "en" }
+  long_size = 4 * size + 20 + margin
+  sites = [size, long_size].map(words => site_of("""
+    {trees.on(side)}/a.md: ![](/1.jpg) 1250 3400 {"bala ".repeat(words)}
+    {trees.on(side.other())}/b.md: ![](/1.jpg) 1250 3400 {"corwen ".repeat(long_size)}
+    """))
+
+  first = run(sites[0], Records.new(trees))
+  second = run(sites[1], first.records).findings
+  is_stub = size <= 40 and margin > 0
+  reported = first.findings.untranslated.map(entry => copy entry.page.path)
+  expect reported.join(" ") == if is_stub { "a.md" } else { "" }
+  expect second.untranslated.is_empty() and second.behind.is_empty() == is_stub
+}
