@@ -677,3 +677,14 @@ test "so does removing a placeholder before its translation arrives, under any n
     expect surveyed() == expected
   })
 }
+
+test "a placeholder is listed with its partner, and not with a page that it's like" with scenarios {
+  with_paper(() => {
+    write_file("cy/rygbi.md", rugby + "Coming soon.")
+    write_file("en/rugby.md", rugby + report_en)
+    write_file("en/table.md", "# Bala, Bethesda\n\nComing soon.")
+    _ = surveyed()
+    decide("confirm cy/rygbi.md en/rugby.md")
+    expect surveyed()[1] == "cy/rygbi.md is just a placeholder for en/rugby.md"
+  })
+}

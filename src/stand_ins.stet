@@ -7,7 +7,7 @@ import ./wording { Language }
 
 pub table Form   | wording: Str {
   link           | "is just a link to"
-  placeholder    | "is just a placeholder for"  // it's empty, or only says that there's no translation
+  placeholder    | "is just a placeholder for"  // it's a stub that doesn't link across
   copied         | "is a copy of"
   same_text      | "has the same text as"  // one is a copy, but there's no telling which
   wrong_language | "is in the same language as"
@@ -81,8 +81,12 @@ pub fn StandIns.verdict(self, target: Target, known: Pairing) -> StandIn? {
   partner = known.pair_of(side, page.path)
       .map(pair => @site.on(other_side).ids.get(pair.pages.on(other_side)))
     else none
-  form = try @form(side, page, @site.on(other_side).pages[try (partner else @original(target))])
-  original = @site.on(other_side).pages[try (@original(target) else partner)]
+  judged = try (partner else @original(target))
+  form = try @form(side, page, @site.on(other_side).pages[judged])
+
+  // A placeholder is for its partner, even if it has the same few words as some other page.
+  named = if form == :placeholder { judged } else { @original(target) else judged }
+  original = @site.on(other_side).pages[named]
   StandIn { form, original: Place { side: other_side, path: original.path } }
 }
 
@@ -117,11 +121,16 @@ fn StandIns.form(self, side: Side, page: Page, other: Page) -> Form? {
   // Whatever a short page says, it never passes for a far longer one.
   claim if page.wording.word_count <= 40
       and other.wording.word_count > 4 * page.wording.word_count + 20 {
-    result == if page.redirect is none and page.links_across.is_empty() { Form.placeholder } else { :link }
+    result
+      == if page.redirect is none and page.links_across.is_empty() {
+        Form.placeholder
+      } else {
+        :link
+      }
   }
 
   if page.redirect is not none { return :link }
-  if is_stub(page, other) and not is_stub(other, page) {
+  if is_stub(page, other) {
     return if page.links_across.is_empty() { :placeholder } else { :link }
   }
 
@@ -140,11 +149,18 @@ fn StandIns.is_written_for(self, side: Side, page: Page) -> Bool {
   @languages is some(languages) and page.wording.language == languages.on(side)
 }
 
-// A short page with a language switch isn't a stub if its partner is short too.
+// Two pages that both say nothing, such as two bare headings, are a pair.
 fn is_stub(page: Page, other: Page) -> Bool {
-  words = page.wording.word_count
-  if words > wording.most_words_in_stub { return false }
-  page.wording.is_apology
-    or (page.wording.is_bare and page.links.is_empty())
-    or (not page.links_across.is_empty() and other.wording.word_count > 4 * words + 20)
+  is_far_shorter(page.wording.word_count, other.wording.word_count)
+    or (says_nothing(page) and not says_nothing(other))
+}
+
+// Whether a page of `words` words is too short to be a translation of one that has `other_words`.
+pub fn is_far_shorter(words: Int, other_words: Int) -> Bool {
+  words <= wording.most_words_in_stub and other_words > 4 * words + 20
+}
+
+fn says_nothing(page: Page) -> Bool {
+  page.wording.word_count <= wording.most_words_in_stub
+    and (page.wording.is_apology or (page.wording.is_bare and page.links.is_empty()))
 }

@@ -14,16 +14,19 @@ fn form_of(extension: Str, source: Str) -> Form? {
 }
 
 test form_of {
-  "md", "# Y ffair|Mae'r ffair yn y neuadd."    => none
+  "md", "# Y ffair|Mae'r ffair yn y neuadd."    => :placeholder
+  "md", "# Y ffair|{"Mae'r ffair yn y neuadd. ".repeat(2)}" => none
   "md", "# Y ffair|[English](/en/fair)"         => :link
   "md", "Darllenwch am y ffair [yma](../en/fair.md)." => :link
   "html", "<meta http-equiv=refresh content='0;url=/en/fair'>" => :link
-  "html", "<nav><a href=/en/fair>English</a></nav>Mae'r ffair yn y neuadd." => none
+  "html", "<nav><a href=/en/fair>English</a></nav>Mae'r ffair yn y neuadd." => :placeholder
+  "html", "<nav><a href=/en/fair>English</a></nav>{"Mae'r ffair yn y neuadd. ".repeat(3)}" => none
   "md", "{"Mae'r ffair yn y neuadd. ".repeat(10)} [English](/en/fair)" => none
   "md", "# Y ffair|Cyfieithiad i ddilyn."       => :placeholder
   "md", ""                                      => :placeholder
   "html", "<h1>Y ffair</h1>{article.repeat(4)}" => :copied
-  "md", "This is a copy of what the page used to say." => :wrong_language
+  "md", "This is a copy of what the page used to say." => :placeholder
+  "md", "This is a copy of what the page used to say a year ago." => :wrong_language
 }
 
 // Lists each stand-in and its original.
@@ -72,4 +75,9 @@ test "a stub is for the page that it names, and not for the front page" {
     en/index.md: Welcome
     """)
     == ["ffair.md for fair.md"]
+}
+
+test "an apology is still a stub if it's far longer than its partner" {
+  site = site_of("cy/a.md: Saesneg yn unig. {"Mae'n flin gennym. ".repeat(8)}\nen/b.md: Our hall")
+  expect StandIns.find(site).form(:left, site.left.pages[0], site.right.pages[0]) == :placeholder
 }
