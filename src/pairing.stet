@@ -113,6 +113,7 @@ pub data Snapshot {
   digests: Map<PagePath, Digest> = Map(),
   digests_with_stamps: Map<PagePath, Digest> = Map(),  // for the pages that had any
   stand_ins: Set<PagePath> = Set(),  // the pages that were only links, copies or placeholders
+  short_pages: Map<PagePath, Int> = Map(),  // the word counts of those that could be stubs
 }
 
 pub Snapshot is Json

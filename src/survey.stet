@@ -8,6 +8,7 @@ import ./records { Records }
 import ./sides { Both, Side }
 import ./site { Site }
 import ./stand_ins { StandIns }
+import ./wording
 
 type Survey { site: read Site, earlier: read Records, matcher: Matcher, stand_ins: StandIns }
 
@@ -21,7 +22,7 @@ pub fn run(site: Site, earlier: Records) -> Outcome {
   survey = Survey { site, earlier, matcher, stand_ins }
   var pairing = survey.pair_pages()
   last_survey = sides.both(side => survey.snapshot(side, pairing))
-  pairing.observe(earlier.last_survey, last_survey)
+  pairing.observe(sides.both(side => survey.in_hindsight(side, pairing)), last_survey)
   Outcome {
     findings: findings.of(site, survey.stand_ins, earlier, pairing),
     records: Records { trees: earlier.trees, last_survey, pairing },
@@ -62,6 +63,8 @@ fn Survey.snapshot(self, side: Side, pairing: Pairing) -> Snapshot {
   for id, page in @site.on(side).pages {
     snapshot.digests[page.path] = page.digest
     if page.digest_with_stamps is some(digest) { snapshot.digests_with_stamps[page.path] = digest }
+    words = page.wording.word_count
+    if words <= wording.most_words_in_stub { snapshot.short_pages[page.path] = words }
 
     // If there's no telling which page is the copy, a change to either may be to the original.
     if @stand_ins.verdict(Target { side, page: id }, pairing) is some(found)
@@ -70,11 +73,37 @@ fn Survey.snapshot(self, side: Side, pairing: Pairing) -> Snapshot {
     }
   }
 
+  // A stand-in may be removed some time before its translation arrives.
+  for path in @earlier.last_survey.on(side).stand_ins {
+    if not @site.on(side).ids.has(path) and pairing.pair_of(side, path) is not none {
+      snapshot.stand_ins.add(path)
+    }
+  }
+
+  snapshot
+}
+
+// Returns what the last survey saw, with the stubs that it missed for want of their partners.
+fn Survey.in_hindsight(self, side: Side, pairing: Pairing) -> Snapshot {
+  var snapshot = copy @earlier.last_survey.on(side)
+  for path, words in @earlier.last_survey.on(side).short_pages {
+    pair = pairing.pair_of(side, path) else continue
+    partner = @site.on(side.other()).page(pair.pages.on(side.other())) else continue
+    if stand_ins.is_far_shorter(words, partner.wording.word_count) { snapshot.stand_ins.add(path) }
+  }
+
   snapshot
 }
 
 fn Survey.has_lost_one(self, pair: Pair) -> Bool {
   @site.left.ids.has(pair.pages.left) != @site.right.ids.has(pair.pages.right)
+}
+
+fn Survey.has_lost_stand_in(self, pair: Pair) -> Bool {
+  not pair.history.is_settled and Side.all.any(side => {
+    path = pair.pages.on(side)
+    @earlier.last_survey.on(side).stand_ins.has(path) and not @site.on(side).ids.has(path)
+  })
 }
 
 // Adds each pair whose pages are still free, and returns whether there were any.
@@ -98,10 +127,12 @@ fn Survey.add_all(
 fn Survey.history_of(self, pages: Both<PagePath>) -> History {
   if @earlier.pairing.get(pages) is some(pair) { return pair.history }
 
-  // A page that was renamed and edited at once takes over from the one that has gone.
+  // A page that was renamed and edited at once takes over from the one that has gone. A translation
+  // doesn't take over from a stand-in, or it would put its original out of date.
   broken = Side.all
     .filter_map(side => @earlier.pairing.pair_of(side, pages.on(side)))
     .filter(pair => pair.standing != :uncertain and @has_lost_one(pair))
+    .filter(pair => not @has_lost_stand_in(pair))
   if broken is [pair] { return pair.history }
 
   @earlier.history_of(pages) else History.in_step(sides.both(side => {
