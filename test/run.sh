@@ -52,5 +52,8 @@ repeat() { awk -v text="$1" 'BEGIN { for (n = 0; n < 200000; n++) printf "%s", t
 { repeat '['; repeat ']'; } > cy/brackets.md
 repeat '[a](' > cy/parentheses.md
 repeat 'word <s>x</s> ' > cy/struck.html
+repeat 'last\n' > cy/labels.html
+repeat '(\n' > cy/punctuation.html
+repeat 'Updated 3 May 2026\n' > cy/stamps.md
 timeout 60 "$PROGRAM" survey cy en > out
 expect_line 'cy/struck.html'
