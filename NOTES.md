@@ -1,17 +1,17 @@
 # Notes
 
 ## Open questions about the spec
-- **How long is a one-sided change reported?** The spec says "since the last survey". Read strictly, one unread report would lose the change for good. So it's reported until the partner changes too, the change is undone, or an editor settles it.
-- **Which dates are "a newer date"?** Taken to be the file's times, the dates in a page's metadata, and a line such as "Last updated 3 May 2026". Any other date in the text is contents, since a meeting may have moved.
-- **What is a page?** Taken to be an HTML or Markdown file.
+- **Is a wrapped "Prices will be / updated on 1 April 2027" a stamp?** A stamp may begin a line, but that sentence is contents. It's taken to be contents if the label and the word before it both begin with a small letter, unless the label says "last".
+- **Does a stamp have to end its sentence?** The rule doesn't say so, and it's taken not to. So in "Update: 14 June 2026 is the new date", a change to just the date isn't reported.
+- **Can both pages of a pair be stubs?** A 35-word apology is one, and so is its 3-word partner, for being far shorter. Both are listed.
 
 ## Rules that must always hold
 1. No page has more than one partner.
 2. A pair that an editor confirmed is kept until an editor rejects it, even if its pages are rewritten, moved or missing.
-3. A newer date on unchanged contents never makes the partner out of date.
-4. A change to just one page of a pair is reported until somebody deals with it.
+3. A newer date on unchanged contents never makes the partner out of date, and never clears a waiting change. That means file times, dates in metadata and stamps.
+4. A change to just one page of a pair is reported until somebody deals with it. A change to any words or numbers of its text counts, apart from a stamp's.
 5. Neither language is the original: swap the two trees, and the findings are the same.
-6. A page with no translation is always brought to the editors, even if a link or a copy stands in its place.
+6. A page with no translation is always brought to the editors, even if a link or a copy stands in its place. A stub is reported, in either tree, until it's translated or settled.
 7. A survey never changes the site, and neither a crash nor a second run loses an editor's decision.
 
 ## Other rules
@@ -24,7 +24,6 @@
 - Uncertain pairs are worked out afresh at each survey. One that's dropped takes any waiting change with it, and its pages are reported as untranslated or in another pair.
 - A page is followed to a new path if its contents are unchanged, and no other page of its tree has them.
 - Once both pages have changed, they're taken to be in step: nothing checks that they say the same. If one change brought that about, it's listed once under "Back in step".
-- A stub has at most 40 words. It's empty, says that there's no translation, or links across and is far shorter than the other page.
 - The copy is the page that's in the wrong language for its tree. If that can't be told, both pages are listed as having the same text.
-- A pair with a stand-in is reported as untranslated, and not also as changed. Replacing the stand-in doesn't put the original behind.
-- `confirm`, `reject` and `settle` act on the pages as last surveyed. Confirming doesn't clear a waiting change, and a settled copy is reported again when either page changes.
+- A pair with a stand-in is reported as untranslated, and not also as changed. Replacing the stand-in doesn't put the original behind, even if it's removed first, or was a far shorter page that had no partner yet.
+- `confirm`, `reject` and `settle` act on the pages as last surveyed. Confirming doesn't clear a waiting change, and a settled copy or stub is reported again when either page changes.

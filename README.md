@@ -41,9 +41,35 @@ Editors answer with the names in the report, in either order:
 | `pairs` | Lists the pairs, and the folder names that it has learned. |
 | `confirm PAGE PAGE` | Keeps the pages as a pair, whatever the evidence. |
 | `reject PAGE PAGE` | Keeps the pages apart. This also undoes a confirmation. |
-| `settle PAGE PAGE` | Says that the pair needs no translating as it was last surveyed, as after a spelling fix or for a deliberate copy. |
+| `settle PAGE PAGE` | Says that the pair needs no translating as it was last surveyed, as after a spelling fix or for a deliberate copy or a page that's short on purpose. |
 
 The records are in .twinpages/, or the folder that `--records` names. The exit code is 0 whatever a survey finds, 1 if an editor's command is refused, 2 for a wrong argument or a file that can't be read or saved, and 3 if output was lost.
+
+## Stamps
+Changing only a stamp, such as "Last updated: Mon, 4 May 2026 at 10:15 a.m.", isn't an edit.
+- A stamp is a label and then a date, with or without a weekday and a time.
+- The label has one of the words updated, update, modified, edited, reviewed, revised, diweddarwyd, diweddariad, diweddaru, addaswyd, golygwyd and adolygwyd. It may be as long as "This page was last edited on" or "Diweddarwyd y dudalen hon ddiwethaf ar".
+- It begins a sentence or a line, even a line inside a paragraph, in Markdown or HTML. It may also follow another stamp.
+- Days and months are in English or Welsh, in full or in their usual short forms. A full stop after a short form, or in "a.m.", makes no difference. 2026-05-03, 3/5/26 and May 2026 are dates too.
+- The date has to include a year, unless the label says "last", "diwethaf" or "ddiwethaf".
+
+Anything else in the text is contents, such as "Update: 7.30 on Friday", "Revised: 14 June at 7pm" and "Prices will be updated on 1 April 2027". Wrapping a paragraph's lines afresh is no change.
+
+No rule can recognize every stamp, and this one has limits:
+- Other labels and dates are contents, as in "Published 3 May 2026" or "Last updated yesterday". So is a year outside 1900 to 2100, or a date in another paragraph or cell than its label.
+- News in a stamp's shape is missed. In "Update: 14 June 2026 is the new date", only the words after the date count.
+- A line carries on the sentence above, and so doesn't begin a stamp, if it and the word before it both begin with a small letter. That doesn't apply if the label says "last".
+- If wrapping moves a stamp to or from the start of a line, and any stamp on the page changes before the next survey, the page counts as changed.
+- With records from before this rule, a page whose stamp is now read differently may count as changed once. If its partner had a change waiting, the pair is then listed under "Back in step", so check that list after upgrading.
+
+## Stubs
+A page of at most 40 words is a stub if its partner is far longer, which means **more than 4 times as many words, plus 20**. So a page of 10 words is a stub beside one of 61, and a page of 40 beside one of 181. Words are runs of letters in the text and the headings: numbers and stamps don't count, and "mae'r" is two.
+
+A page of at most 40 words is also a stub if it has nothing but headings, or has a known phrase such as "translation to follow", unless its partner is like that too.
+
+A stub is listed as "just a link to" the other page if its text links to the other tree, and otherwise as "just a placeholder for" its partner. Two short pages can still be a pair. If a page is short on purpose, `settle` it, and it's left alone until either page changes.
+
+A placeholder isn't recognized if it has more than 40 words, or if its partner is short and its wording is unknown. One that has too little in common with its original to be paired is listed as untranslated, like any page without a partner.
 
 ## How pages are paired
 Two pages score for the pictures, numbers, names and heading structure that they share, and for links to each other. A clue counts for less the more pages have it. A high score with no close rival makes a sure pair. Sure pairs then teach which folders correspond, and vouch for the pages that they link to or from, round after round. What's left is paired as uncertain if it's plausible.
@@ -54,9 +80,10 @@ On a made-up archive of 55,000 pages, a survey takes about 4 seconds and 220 MB.
 Proved:
 - No page is in two pairs, and no pair is on the list of rejections. That a rejection stays on that list is only tested.
 - Pairing the pages, confirming and settling keep every confirmed pair, and rejecting removes only the pair that it names. A page that's followed to a new path keeps its pair. Noticing the move, and saving and loading the records, are only tested.
-- A survey never puts a page of an existing pair ahead of its partner unless the digest of its contents has changed. If just one page's digest differs from when they were last in step, that page is ahead, unless either was a link, copy or placeholder. What goes into a digest, the history that a new pair starts with, and the wording of the report are only tested.
+- A survey never puts a page of an existing pair ahead of its partner unless the digest of its contents has changed. If just one page's digest differs from when they were last in step, that page is ahead, unless either was a link, copy or placeholder. A page that was only wrapped afresh has its recorded digest replaced first, which puts no page ahead. Noticing that, what goes into a digest (and so what a stamp is), the history that a new pair starts with, and the wording of the report are only tested.
+- A page of at most 40 words is always judged to be a link or a placeholder when it's compared with a far longer one. Counting the words, choosing the page to compare it with and reporting it are only tested.
 - A dry run saves nothing.
 
 Checked at run time: the program can write only in the records' folder, and refuses to put that inside a tree. Records that give a page two partners are refused as damaged.
 
-Only tested: which pages are paired, which are taken for links, copies or placeholders, that every page without a partner is reported, that swapping the trees changes no finding, and that crashes, power cuts and simultaneous runs lose nothing.
+Only tested: which pages are paired, which other pages are taken for links, copies or placeholders, that every page without a partner is reported, that swapping the trees changes no finding, and that crashes, power cuts and simultaneous runs lose nothing.
