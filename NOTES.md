@@ -25,5 +25,5 @@
 - A page is followed to a new path if its contents are unchanged, and no other page of its tree has them.
 - Once both pages have changed, they're taken to be in step: nothing checks that they say the same. If one change brought that about, it's listed once under "Back in step".
 - The copy is the page that's in the wrong language for its tree. If that can't be told, both pages are listed as having the same text.
-- A pair with a stand-in is reported as untranslated, and not also as changed. Replacing the stand-in doesn't put the original behind, even if it's removed first, or was a far shorter page that had no partner yet.
+- A pair with a stand-in is reported as untranslated, and not also as changed. If the pair has never been a translation or been settled, replacing the stand-in doesn't put the original behind, even if it's removed first, or was a far shorter page that had no partner yet. If it has, the pages are compared with what they were when last in step, as if the stand-in had never been there.
 - `confirm`, `reject` and `settle` act on the pages as last surveyed. Confirming doesn't clear a waiting change, and a settled copy or stub is reported again when either page changes.

@@ -10,10 +10,24 @@ pub type History {
   pub readonly agreed: Both<Digest>,      // the contents when the pages were last in step
   pub readonly seen: Both<Digest>,        // the contents at the last survey
   pub readonly is_settled: Bool = false,  // an editor has accepted the pages as they were seen
+
+  // What was agreed when the pair was last a translation, or was settled. A stand-in doesn't move
+  // this, so the page that follows it can be compared with the one that came before.
+  pub readonly translated: Both<Digest>? = none,
 }
   claim @agreed.left == @seen.left or @agreed.right == @seen.right
+  claim if @translated is some(last) and shares_a_page(@seen, last) { @agreed == last }
 
 pub History is Json
+
+pub fn shares_a_page(one: Both<Digest>, other: Both<Digest>) -> Bool {
+  one.left == other.left or one.right == other.right
+}
+
+// Whether the page on `side` differs from `earlier`, while its partner doesn't.
+pub spec fn changed_alone(side: Side, earlier: Both<Digest>, now: Both<Digest>) -> Bool {
+  now.on(side) != earlier.on(side) and now.on(side.other()) == earlier.on(side.other())
+}
 
 pub fn History.in_step(take contents: Both<Digest>) -> History {
   claim result.ahead() is none and result.seen == old contents
@@ -23,9 +37,9 @@ pub fn History.in_step(take contents: Both<Digest>) -> History {
 
 // Takes the pages to be in step as they were last seen, on an editor's word.
 pub fn History.settle(edit self) {
-  claim @ahead() is none and @seen == old @seen
+  claim @ahead() is none and @seen == old @seen and @translated == @seen
 
-  self = History { agreed: @seen, seen: @seen, is_settled: true }
+  self = History { agreed: @seen, seen: @seen, is_settled: true, translated: @seen }
 }
 
 // Gives a new digest to a page that hasn't changed since it was last seen.
@@ -33,11 +47,15 @@ pub fn History.replace_digest(edit self, side: Side, digest: Digest) {
   claim @seen.on(side) == digest and @seen.on(side.other()) == (old @seen).on(side.other())
   claim @is_settled == old @is_settled
 
-  // No page is put ahead, and one stays ahead unless it now has the contents that were agreed.
-  claim @ahead() == (old self).ahead() or (@ahead() is none and @seen == old @agreed)
+  // No page is put ahead, and one stays ahead unless it now has contents that were agreed.
+  claim @ahead() == (old self).ahead()
+    or (@ahead() is none and @seen == old @agreed)
+    or (old @translated is some(last) and last != old @agreed and last.on(side) == digest)
 
+  if edit @translated is some(last) and last.on(side) == @seen.on(side) { last.on(side) = digest }
   if @agreed.on(side) == @seen.on(side) { @agreed.on(side) = digest }
   @seen.on(side) = digest
+  if @translated is some(last) and shares_a_page(@seen, last) { @agreed = last }
 }
 
 // Returns the side that has changed without the other.
@@ -47,34 +65,70 @@ pub fn History.ahead(self) -> Side? {
   none
 }
 
-// Takes in what a survey found. Once both pages have changed, they count as in step again.
-pub fn History.observe(edit self, contents: Both<Digest>) {
+// What a survey found of a pair.
+pub data Sighting {
+  contents: Both<Digest>,
+  has_replaced_stand_in: Bool = false,  // a page that was a link, copy or placeholder has changed
+  is_translation: Bool = true,          // both pages are there, and neither is any of those
+}
+
+// Once both pages have changed, they count as in step again.
+pub fn History.observe(edit self, found: Sighting) {
+  spec contents = found.contents
+  spec was = old self
   claim @seen == contents
+  claim @is_settled == (was.is_settled and contents == was.seen)
+  claim @translated == if found.is_translation { some(@agreed) } else { was.translated }
 
   // Unchanged contents change nothing, however often they're surveyed.
-  claim if contents == old @seen { self == old self }
+  claim if contents == was.seen { @agreed == was.agreed }
 
-  // A page is only ever put ahead by a change to its own contents.
+  // A page is only ever put ahead by a change to its own contents, which a stand-in may have
+  // hidden.
   claim every side: Side {
-    if @ahead() == side and (old self).ahead() != side { contents.on(side) != (old @seen).on(side) }
-  }
-
-  // A change on one side alone is noticed, and stays noticed until the partner changes.
-  claim every side: Side {
-    if contents.on(side) != (old @agreed).on(side)
-        and contents.on(side.other()) == (old @agreed).on(side.other()) {
-      @ahead() == side and @agreed == old @agreed
+    if @ahead() == side and was.ahead() != side {
+      contents.on(side) != was.seen.on(side)
+        or (was.translated is some(last) and changed_alone(side, last, contents))
     }
   }
 
-  // Catching up doesn't put the other page out of date, and nor does undoing the change.
-  claim if contents.left != old @agreed.left and contents.right != old @agreed.right {
+  // A change on one side alone is noticed, and stays noticed until the partner changes, whatever
+  // has stood in for either page since they were a translation.
+  claim every side: Side {
+    if was.translated is some(last) and changed_alone(side, last, contents) {
+      @ahead() == side and @agreed == last
+    }
+  }
+
+  // If neither page is as it was then, they're compared with what has been agreed since.
+  spec is_as_translated = was.translated is some(last) and shares_a_page(contents, last)
+  claim every side: Side {
+    if changed_alone(side, was.agreed, contents)
+        and not is_as_translated
+        and not found.has_replaced_stand_in {
+      @ahead() == side and @agreed == was.agreed
+    }
+  }
+
+  // Catching up doesn't put the other page out of date, and nor does undoing the change or
+  // translating a stand-in.
+  claim if not is_as_translated and not shares_a_page(contents, was.agreed) { @ahead() is none }
+  claim if contents == was.translated { @ahead() is none }
+  claim if not is_as_translated and contents == was.agreed { @ahead() is none }
+  claim if not is_as_translated and found.has_replaced_stand_in and contents != was.seen {
     @ahead() is none
   }
 
-  claim if contents == old @agreed { @ahead() is none }
+  if found.contents != @seen {
+    if @translated is some(last) and shares_a_page(found.contents, last) {
+      @agreed = last
+    } else if found.has_replaced_stand_in or not shares_a_page(found.contents, @agreed) {
+      @agreed = found.contents
+    }
 
-  if contents != @seen { @is_settled = false }
-  if contents.left != @agreed.left and contents.right != @agreed.right { @agreed = contents }
-  @seen = contents
+    @seen = found.contents
+    @is_settled = false
+  }
+
+  if found.is_translation { @translated = @agreed }
 }

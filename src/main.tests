@@ -688,3 +688,66 @@ test "a placeholder is listed with its partner, and not with a page that it's li
     expect surveyed()[1] == "cy/rygbi.md is just a placeholder for en/rugby.md"
   })
 }
+
+const rugby_pages = [("cy/rygbi.md", "en/rugby.md"), ("en/rugby.md", "cy/rygbi.md")]
+
+// Runs a scene on a paper with two long pages, which have been surveyed as a translation.
+fn with_long_pair(scene: fn()) {
+  with_paper(() => {
+    write_file("cy/rygbi.md", "{rugby}{report_cy}\n\n14 Mehefin")
+    write_file("en/rugby.md", "{rugby}{report_en}\n\n14 June")
+    expect surveyed() == all_well
+    scene()
+  })
+}
+
+test "a page that's a stub for a while is ahead if it comes back changed" with scenarios {
+  with_long_pair(() => {
+    (page, partner) = each(rugby_pages)
+    original = text_of(page)
+    write_file(page, "The fair is postponed.")
+    expect surveyed() == placeholder(page, partner)
+    write_file(page, original.replace("14", "28"))
+    expect surveyed() == behind(page, partner)
+    expect surveyed() == behind(page, partner, " earlier")
+  })
+}
+
+test "a change still waits after its partner has been a stand-in" with scenarios {
+  with_long_pair(() => {
+    (page, partner) = each(rugby_pages)
+    original = text_of(partner)
+    replace_in(page, "14", "28")
+    expect surveyed() == behind(page, partner)
+    write_file(partner, each("Yn dod yn fuan.", "[Bala](/{page})", text_of(page)))
+    expect surveyed()[0].starts_with("Untranslated pages")
+    write_file(partner, original)
+    expect surveyed() == behind(page, partner, " earlier")
+  })
+}
+
+test "so it does if there was no telling which page was the copy" with scenarios {
+  with_paper(() => {
+    original = text_of(welsh)
+    _ = surveyed()
+    append(english, "More.")
+    expect surveyed() == behind(english, welsh)
+    write_file(welsh, text_of(english))
+    expect surveyed()[1] == "{welsh} has the same text as {english}"
+    write_file(welsh, original)
+    expect surveyed() == behind(english, welsh, " earlier")
+  })
+}
+
+test "a page that comes back from being a stub can catch up" with scenarios {
+  with_long_pair(() => {
+    original = text_of("cy/rygbi.md")
+    write_file("cy/rygbi.md", "Yn dod yn fuan.")
+    _ = surveyed()
+    replace_in("en/rugby.md", "14", "28")
+    _ = surveyed()
+    write_file("cy/rygbi.md", original.replace("14", "28"))
+    expect surveyed() == rugby_translated
+    expect surveyed() == all_well
+  })
+}

@@ -1,7 +1,7 @@
 // The pairs of pages, and what editors have decided about them. Every change to a pair goes through
 // this module, so its claims hold whatever the matching proposes.
 import json { Json }
-import ./history { Digest, History }
+import ./history { Digest, History, Sighting, changed_alone }
 import ./sides { Both, Side }
 
 // A page's path below its tree, such as news/fair.md.
@@ -113,10 +113,16 @@ pub data Snapshot {
   digests: Map<PagePath, Digest> = Map(),
   digests_with_stamps: Map<PagePath, Digest> = Map(),  // for the pages that had any
   stand_ins: Set<PagePath> = Set(),  // the pages that were only links, copies or placeholders
+  same_text: Set<PagePath> = Set(),  // those that may have been a copy or its original
   short_pages: Map<PagePath, Int> = Map(),  // the word counts of those that could be stubs
 }
 
 pub Snapshot is Json
+
+// Whether the page was there, and wasn't a stand-in or a possible copy.
+pub fn Snapshot.has_real(self, page: Str) -> Bool {
+  @digests.has(page) and not @stand_ins.has(page) and not @same_text.has(page)
+}
 
 // Takes in the contents of every page. One that's missing counts as unchanged.
 pub fn Pairing.observe(edit self, before: Both<Snapshot>, now: Both<Snapshot>) {
@@ -126,20 +132,27 @@ pub fn Pairing.observe(edit self, before: Both<Snapshot>, now: Both<Snapshot>) {
   claim every left, was in old @by_left {
     every side: Side {
       if @by_left[left].history.ahead() == side and was.history.ahead() != side {
-        now.on(side).digests.get(was.pages.on(side)) is some(digest)
-          and digest != was.history.seen.on(side)
+        was.contents(now).on(side) != was.history.seen.on(side)
+          or (was.history.translated is some(last) and changed_alone(side, last, was.contents(now)))
       }
     }
   }
 
-  // A page that differs from when the pair was last in step is ahead if its partner doesn't, unless
-  // one of them was a stand-in.
+  // A page that differs from when the pair was last a translation in step is ahead if its partner
+  // doesn't, whatever has stood in for either of them.
   claim every left, was in old @by_left {
     every side: Side {
-      other = side.other()
-      if now.on(side).digests.get(was.pages.on(side)) is some(digest)
-          and digest != was.history.agreed.on(side)
-          and now.on(other).digests.get(was.pages.on(other)) == was.history.agreed.on(other)
+      if was.history.translated is some(last) and changed_alone(side, last, was.contents(now)) {
+        @by_left[left].history.ahead() == side
+      }
+    }
+  }
+
+  // So it is in a pair that isn't known to have been one, unless either page was a stand-in.
+  claim every left, was in old @by_left {
+    every side: Side {
+      if was.history.translated is none
+          and changed_alone(side, was.history.agreed, was.contents(now))
           and not before.left.stand_ins.has(was.pages.left)
           and not before.right.stand_ins.has(was.pages.right) {
         @by_left[left].history.ahead() == side
@@ -147,23 +160,25 @@ pub fn Pairing.observe(edit self, before: Both<Snapshot>, now: Both<Snapshot>) {
     }
   }
 
-  for _, edit pair in @by_left { pair.history = pair.next_history(before, now) }
+  for _, edit pair in @by_left { pair.history.observe(pair.sighting(before, now)) }
 }
 
-fn Pair.next_history(self, before: Both<Snapshot>, now: Both<Snapshot>) -> History {
-  contents = sides.both(side => {
-    copy (now.on(side).digests.get(@pages.on(side)) else @history.seen.on(side))
-  })
+pub fn Pair.contents(self, now: Both<Snapshot>) -> Both<Digest> {
+  claim every side: Side {
+    result.on(side) == (now.on(side).digests.get(@pages.on(side)) else @history.seen.on(side))
+  }
 
-  // Replacing a stand-in with a translation doesn't put its original out of date.
-  is_translated = not @history.is_settled and Side.all.any(side => {
+  sides.both(side => copy (now.on(side).digests.get(@pages.on(side)) else @history.seen.on(side)))
+}
+
+fn Pair.sighting(self, before: Both<Snapshot>, now: Both<Snapshot>) -> Sighting {
+  contents = @contents(now)
+  has_replaced_stand_in = not @history.is_settled and Side.all.any(side => {
     before.on(side).stand_ins.has(@pages.on(side)) and contents.on(side) != @history.seen.on(side)
   })
 
-  if is_translated { return History.in_step(contents) }
-  var history = @history
-  history.observe(contents)
-  history
+  is_translation = now.left.has_real(@pages.left) and now.right.has_real(@pages.right)
+  Sighting { contents, has_replaced_stand_in, is_translation }
 }
 
 // One of the pages to be confirmed is already in this other confirmed pair.

@@ -67,9 +67,10 @@ fn Survey.snapshot(self, side: Side, pairing: Pairing) -> Snapshot {
     if words <= wording.most_words_in_stub { snapshot.short_pages[page.path] = words }
 
     // If there's no telling which page is the copy, a change to either may be to the original.
-    if @stand_ins.verdict(Target { side, page: id }, pairing) is some(found)
-        and found.form != :same_text {
-      snapshot.stand_ins.add(page.path)
+    match @stand_ins.verdict(Target { side, page: id }, pairing)?.form {
+      none => {}
+      some(:same_text) => snapshot.same_text.add(page.path)
+      some(_) => snapshot.stand_ins.add(page.path)
     }
   }
 
