@@ -42,6 +42,8 @@ pub fn History.settle(edit self) {
   self = History { agreed: @seen, seen: @seen, is_settled: true, translated: @seen }
 }
 
+pub fn History.take_for_translation(edit self) { @translated = @agreed }
+
 // Gives a new digest to a page that hasn't changed since it was last seen.
 pub fn History.replace_digest(edit self, side: Side, digest: Digest) {
   claim @seen.on(side) == digest and @seen.on(side.other()) == (old @seen).on(side.other())

@@ -751,3 +751,43 @@ test "a page that comes back from being a stub can catch up" with scenarios {
     expect surveyed() == all_well
   })
 }
+
+// Rewrites the records as they were before they said which pairs had been translations.
+fn make_records_older() {
+  var older = "", is_in_field = false
+  for line in text_of(".twinpages/records.json").lines() {
+    if line.contains(`"translated": {`) {
+      older = copy older.trim_suffix(",")
+      is_in_field = true
+    }
+
+    if not is_in_field and not line.contains("stet_version") { older.add(line) }
+    if line.contains("}") { is_in_field = false }
+  }
+
+  write_file(".twinpages/records.json", older)
+}
+
+test "older records keep a change through a stub too" with scenarios {
+  with_long_pair(() => {
+    original = text_of("en/rugby.md")
+    is_upgraded_first = each(false, true)
+    if is_upgraded_first { make_records_older() }
+    write_file("en/rugby.md", "The fair is postponed.")
+    _ = surveyed()
+    if not is_upgraded_first { make_records_older() }
+    write_file("en/rugby.md", original.replace("14", "28"))
+    expect surveyed() == behind("en/rugby.md", "cy/rygbi.md")
+  })
+}
+
+test "and a stub that they never saw translated isn't taken for a translation" with scenarios {
+  with_paper(() => {
+    write_file("cy/rygbi.md", rugby + "Yn dod yn fuan.")
+    write_file("en/rugby.md", rugby + report_en)
+    _ = surveyed()
+    make_records_older()
+    write_file("cy/rygbi.md", rugby + report_cy)
+    expect surveyed() == rugby_translated
+  })
+}

@@ -181,6 +181,16 @@ fn Pair.sighting(self, before: Both<Snapshot>, now: Both<Snapshot>) -> Sighting 
   Sighting { contents, has_replaced_stand_in, is_translation }
 }
 
+// For older records. What was agreed is taken for a translation, unless it's known to be a
+// stand-in.
+pub fn Pair.recall_translation(edit self, last_survey: Both<Snapshot>) {
+  has_agreed_stand_in = Side.all.any(side => {
+    last_survey.on(side).stand_ins.has(@pages.on(side)) and @history.ahead() != side
+  })
+
+  if not has_agreed_stand_in or @history.is_settled { @history.take_for_translation() }
+}
+
 // One of the pages to be confirmed is already in this other confirmed pair.
 pub data AlreadyConfirmed { pages: Both<PagePath> }
 

@@ -26,7 +26,30 @@ data Saved {
   last_survey: Both<Snapshot>,
 }
 
-Saved is Json { is_saved = true }
+Saved is Json {
+  is_saved = true
+  version = 2
+
+  fn upgrade(take old: SavedV1) -> Saved {
+    for edit pair in old.pairs { pair.recall_translation(old.last_survey) }
+    Saved {
+      trees: old.trees,
+      pairs: old.pairs,
+      rejected: old.rejected,
+      last_survey: old.last_survey,
+    }
+  }
+}
+
+// These records didn't say whether a pair had been a translation.
+data SavedV1 {
+  trees: Both<Text>,
+  pairs: List<Pair>,
+  rejected: List<Both<PagePath>>,
+  last_survey: Both<Snapshot>,
+}
+
+SavedV1 is Json
 
 pub data Damaged { reason: Text }
 
