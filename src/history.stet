@@ -44,6 +44,17 @@ pub fn History.settle(edit self) {
 
 pub fn History.take_for_translation(edit self) { @translated = @agreed }
 
+// Forgets whatever has been agreed since the pair was last a translation.
+pub fn History.without_stand_ins(self) -> History {
+  claim result.translated == @translated
+
+  if @translated is some(last) and last != @agreed {
+    History { agreed: last, seen: last, translated: last }
+  } else {
+    self
+  }
+}
+
 // Gives a new digest to a page that hasn't changed since it was last seen.
 pub fn History.replace_digest(edit self, side: Side, digest: Digest) {
   claim @seen.on(side) == digest and @seen.on(side.other()) == (old @seen).on(side.other())

@@ -791,3 +791,47 @@ test "and a stub that they never saw translated isn't taken for a translation" w
     expect surveyed() == rugby_translated
   })
 }
+
+test "a change still waits if its partner moves, and leaves a stub or once was one" with scenarios {
+  with_long_pair(() => {
+    (page, partner) = each(rugby_pages)
+    (original, moved) = (text_of(partner), partner.replace(".md", "-2027.md"))
+    replace_in(page, "14", "28")
+    _ = surveyed()
+    write_file(partner, "Wedi symud. Moved.")
+    (is_stub_seen, is_stub_removed) = (each(false, true), each(false, true))
+    if is_stub_seen { _ = surveyed() }
+    if is_stub_removed { remove_file(partner) }
+    write_file(moved, original)
+    when = if is_stub_removed and not is_stub_seen { " earlier" } else { "" }
+    expect surveyed().last_items(2) == behind(page, moved, when)
+  })
+}
+
+test "a stub that comes back changed under another name is ahead" with scenarios {
+  with_long_pair(() => {
+    original = text_of("en/rugby.md")
+    write_file("en/rugby.md", "The fair is postponed.")
+    _ = surveyed()
+    remove_file("en/rugby.md")
+    write_file("en/bala.md", original.replace("14", "28"))
+    is_followed = each(false, true)
+    if is_followed { replace_in("cy/rygbi.md", "14", "28") }
+    expect surveyed() == if is_followed { all_well } else { behind("en/bala.md", "cy/rygbi.md") }
+  })
+}
+
+test "a stand-in is still known for one while its original is missing" with scenarios {
+  with_paper(() => {
+    write_file("cy/rygbi.md", rugby + each("Yn dod yn fuan.", report_en))
+    write_file("en/rugby.md", rugby + report_en)
+    append(welsh, "Roedd y ffair yn y neuadd.")
+    expect surveyed()[0] == "Untranslated pages (1)"
+    move_file("en/rugby.md", "aside")
+    _ = surveyed()
+    write_file("cy/rygbi.md", rugby + report_cy)
+    if each(false, true) { _ = surveyed() }
+    move_file("aside", "en/rugby.md")
+    expect not surveyed().has("Changed on one side only (1)")
+  })
+}

@@ -92,9 +92,14 @@ pub fn StandIns.verdict(self, target: Target, known: Pairing) -> StandIn? {
 
 // Whether either page of a pair falls short of translating the other.
 pub fn StandIns.is_untranslated(self, pages: Both<PagePath>) -> Bool {
-  left = @site.left.page(pages.left) else return false
-  right = @site.right.page(pages.right) else return false
-  @form(:left, left, right) is not none or @form(:right, right, left) is not none
+  @is_stand_in(:left, pages) or @is_stand_in(:right, pages)
+}
+
+// Whether the page on `side` does.
+pub fn StandIns.is_stand_in(self, side: Side, pages: Both<PagePath>) -> Bool {
+  page = @site.on(side).page(pages.on(side)) else return false
+  other = @site.on(side.other()).page(pages.on(side.other())) else return false
+  @form(side, page, other) is not none
 }
 
 // Pairs free stand-ins with their free originals. It leaves out an original that several stand in

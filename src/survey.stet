@@ -74,9 +74,10 @@ fn Survey.snapshot(self, side: Side, pairing: Pairing) -> Snapshot {
     }
   }
 
-  // A stand-in may be removed some time before its translation arrives.
+  // A stand-in may be removed some time before its translation arrives, and there's no judging it
+  // while its original is missing.
   for path in @earlier.last_survey.on(side).stand_ins {
-    if not @site.on(side).ids.has(path) and pairing.pair_of(side, path) is not none {
+    if pairing.pair_of(side, path) is some(pair) and site.ids_of(@site, pair.pages) is none {
       snapshot.stand_ins.add(path)
     }
   }
@@ -100,13 +101,6 @@ fn Survey.has_lost_one(self, pair: Pair) -> Bool {
   @site.left.ids.has(pair.pages.left) != @site.right.ids.has(pair.pages.right)
 }
 
-fn Survey.has_lost_stand_in(self, pair: Pair) -> Bool {
-  not pair.history.is_settled and Side.all.any(side => {
-    path = pair.pages.on(side)
-    @earlier.last_survey.on(side).stand_ins.has(path) and not @site.on(side).ids.has(path)
-  })
-}
-
 // Adds each pair whose pages are still free, and returns whether there were any.
 fn Survey.add_all(
   self,
@@ -128,15 +122,31 @@ fn Survey.add_all(
 fn Survey.history_of(self, pages: Both<PagePath>) -> History {
   if @earlier.pairing.get(pages) is some(pair) { return pair.history }
 
-  // A page that was renamed and edited at once takes over from the one that has gone. A translation
-  // doesn't take over from a stand-in, or it would put its original out of date.
-  broken = Side.all
-    .filter_map(side => @earlier.pairing.pair_of(side, pages.on(side)))
-    .filter(pair => pair.standing != :uncertain and @has_lost_one(pair))
-    .filter(pair => not @has_lost_stand_in(pair))
-  if broken is [pair] { return pair.history }
+  inherited = Side.all.filter_map(side => {
+    @history_left_by(side.other(), try @earlier.pairing.pair_of(side, pages.on(side)))
+  })
+
+  if inherited is [history] { return history }
 
   @earlier.history_of(pages) else History.in_step(sides.both(side => {
     copy (@site.on(side).page(pages.on(side)) else panic("a new pair's pages exist")).digest
   }))
+}
+
+// Returns the history that a new page takes over from the one on `side` of a sure pair, if that has
+// gone or has become a stand-in, as it may when it's moved.
+fn Survey.history_left_by(self, side: Side, pair: Pair) -> History? {
+  if pair.standing == :uncertain { return none }
+  path = pair.pages.on(side)
+  page = @site.on(side).page(path)
+
+  // A first translation doesn't take over from a stand-in, or it would put its original behind.
+  translated = pair.history.translated else {
+    is_lost = page is none and not @earlier.last_survey.on(side).stand_ins.has(path)
+    return if is_lost { pair.history } else { none }
+  }
+
+  has_given_way = page is none
+    or (page?.digest != translated.on(side) and @stand_ins.is_stand_in(side, pair.pages))
+  if has_given_way { pair.history.without_stand_ins() } else { none }
 }
