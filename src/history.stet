@@ -82,7 +82,7 @@ pub fn History.ahead(self) -> Side? {
 pub data Sighting {
   contents: Both<Digest>,
   has_replaced_stand_in: Bool = false,  // a page that was a link, copy or placeholder has changed
-  is_translation: Bool = true,          // both pages are there, and neither is any of those
+  is_translation: Bool = true,          // neither page is any of those now
 }
 
 // Once both pages have changed, they count as in step again.

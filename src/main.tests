@@ -835,3 +835,144 @@ test "a stand-in is still known for one while its original is missing" with scen
     expect not surveyed().has("Changed on one side only (1)")
   })
 }
+
+test "a stub that's translated while its original is missing can then get ahead" with scenarios {
+  with_paper(() => {
+    write_file("cy/rygbi.md", rugby + "Yn dod yn fuan.")
+    write_file("en/rugby.md", rugby + report_en)
+    _ = surveyed()
+    move_file("en/rugby.md", "aside")
+    write_file("cy/rygbi.md", rugby + report_cy)
+    _ = surveyed()
+    append("cy/rygbi.md", "Mwy.")
+    is_back_as_stub = each(false, true)
+    if is_back_as_stub {
+      write_file("en/rugby.md", "Coming soon.")
+      _ = surveyed()
+    }
+
+    move_file("aside", "en/rugby.md")
+    when = if is_back_as_stub { " earlier" } else { "" }
+    expect surveyed() == behind("cy/rygbi.md", "en/rugby.md", when)
+  })
+}
+
+type Version = Int where 0 <= it <= 2
+type Shape = full(Version) | stub | link | copied | missing
+type Turn = put(Tree, Shape) | move(Tree) | settle | confirm | survey
+type Turns = List<Turn> where it.size <= 14
+
+// What a pair should report, worked out from the rules alone.
+data PairModel {
+  paths: [Text; 2] = ["cy/rygbi.md", "en/rugby.md"],
+  shapes: [Shape; 2] = [:full(0), :full(0)],
+  seen: [Shape; 2] = [:full(0), :full(0)],  // a missing page is as it was
+  in_step: [Shape; 2]? = none,              // none until both pages have been full
+  in_step_and_there: [Shape; 2]? = none,    // the same, but a missing page can't move it on
+  writes: Int = 0,
+}
+
+// Each write has a new stamp. Two short pages would be a pair, so a stand-in needs a full partner.
+fn PairModel.put(edit self, at: Int, shape: Shape) {
+  if shape is not :full(_) and @shapes[1 - at] is not :full(_) { return }
+  reports = [report_cy, report_en]
+  @shapes[at] = shape
+  @writes += 1
+  text = match shape {
+    :full(version) => "{reports[at]}\n\nBala {version + 1}"
+    :stub => "Yn dod yn fuan."
+    :link => "[Bala](/{@paths[1 - at]})"
+    :copied => copy reports[1 - at]
+    :missing => {
+      if read_file(@paths[at]) is not none { remove_file(@paths[at]) }
+      return
+    }
+  }
+
+  write_file(@paths[at], "{rugby}{text}\n\nUpdated {@writes} May 2027")
+}
+
+fn PairModel.is_translated(self) -> Bool { @shapes.all(shape => shape is :full(_)) }
+
+fn PairModel.changed_since(self, earlier: [Shape; 2]) -> List<Int> {
+  [0, 1].filter(at => @seen[at] != earlier[at])
+}
+
+fn PairModel.check_survey(edit self) {
+  report = surveyed().map(line => line.replace(" earlier", ""))
+  for at in 0..2 {
+    if @shapes[at] is not :missing { @seen[at] = @shapes[at] }
+  }
+
+  // What was agreed while a page was missing doesn't count once either page is as it was before.
+  if @in_step_and_there is some(last) and @changed_since(last).size < 2 { @in_step = last }
+  if @seen.all(shape => shape is :full(_)) and @changed_since(@in_step else @seen).size != 1 {
+    @in_step = @seen
+  }
+
+  if @in_step_and_there is none { @in_step_and_there = @in_step }
+
+  if @shapes.find_where(shape => shape is not :full(_)) is some(at) {
+    listed = if @shapes[at] is :missing {
+      "{@paths[1 - at]}: its partner"
+    } else {
+      "{@paths[at]} is"
+    }
+
+    expect report.size == 2 and report[0] == "Untranslated pages (1)"
+    expect report[1].starts_with(listed)
+    return
+  }
+
+  @in_step_and_there = @in_step
+  if @changed_since(@in_step else panic("both pages are full")) is [at] {
+    expect report == behind(@paths[at], @paths[1 - at])
+  } else {
+    expect report == all_well or (report.size == 2 and report[0] == "Back in step (1)")
+  }
+}
+
+test "changes agree with a simple model through stand-ins, removals and moves" (
+  tree: Tree,
+  is_stub_first: Bool,
+  turns: Turns,
+) with scenarios {
+  set_time_limit(120s)
+  with_paper(() => {
+    // These show which tree is Welsh, even while the other pair has a copy.
+    append(welsh, "Roedd y ffair yn y neuadd.")
+    append(english, "The fair was in the hall.")
+
+    var model = PairModel {}
+    for at in 0..2 { model.put(at, :full(0)) }
+    if is_stub_first { model.put(Int(tree), :stub) }
+    model.check_survey()
+    for turn in turns {
+      match turn {
+        :put(side, shape) => model.put(Int(side), shape)
+        :move(side) => if model.shapes[Int(side)] is not :missing {
+          model.check_survey()
+          moved = model.paths[Int(side)].replace(".md", "x.md")
+          move_file(model.paths[Int(side)], moved)
+          model.paths[Int(side)] = moved
+          model.check_survey()
+        }
+        :settle => if model.is_translated() {
+          model.check_survey()
+          decide("settle {model.paths.join(" ")}")
+          (model.in_step, model.in_step_and_there) = (model.shapes, model.shapes)
+        }
+        :confirm => decide("confirm {model.paths.join(" ")}")
+        :survey => model.check_survey()
+      }
+    }
+
+    // Whatever is still waiting has to be reported once both pages are back.
+    model.check_survey()
+    for at in 0..2 {
+      if model.shapes[at] is not :full(_) { model.put(at, :full(0)) }
+    }
+
+    model.check_survey()
+  })
+}

@@ -119,9 +119,8 @@ pub data Snapshot {
 
 pub Snapshot is Json
 
-// Whether the page was there, and wasn't a stand-in or a possible copy.
-pub fn Snapshot.has_real(self, page: Str) -> Bool {
-  @digests.has(page) and not @stand_ins.has(page) and not @same_text.has(page)
+pub fn Snapshot.may_stand_in(self, page: Str) -> Bool {
+  @stand_ins.has(page) or @same_text.has(page)
 }
 
 // Takes in the contents of every page. One that's missing counts as unchanged.
@@ -177,7 +176,12 @@ fn Pair.sighting(self, before: Both<Snapshot>, now: Both<Snapshot>) -> Sighting 
     before.on(side).stand_ins.has(@pages.on(side)) and contents.on(side) != @history.seen.on(side)
   })
 
-  is_translation = now.left.has_real(@pages.left) and now.right.has_real(@pages.right)
+  // There's no judging a page while its partner is missing, so an earlier translation is kept.
+  is_translation = Side.all.all(side => {
+    not now.on(side).may_stand_in(@pages.on(side))
+      and (now.on(side).digests.has(@pages.on(side)) or @history.translated is none)
+  })
+
   Sighting { contents, has_replaced_stand_in, is_translation }
 }
 

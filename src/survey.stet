@@ -77,7 +77,9 @@ fn Survey.snapshot(self, side: Side, pairing: Pairing) -> Snapshot {
   // A stand-in may be removed some time before its translation arrives, and there's no judging it
   // while its original is missing.
   for path in @earlier.last_survey.on(side).stand_ins {
-    if pairing.pair_of(side, path) is some(pair) and site.ids_of(@site, pair.pages) is none {
+    pair = pairing.pair_of(side, path) else continue
+    is_unchanged = pair.history.seen.on(side) == snapshot.digests.get(path)
+    if not snapshot.digests.has(path) or (is_unchanged and @has_lost_one(pair)) {
       snapshot.stand_ins.add(path)
     }
   }
