@@ -20,10 +20,37 @@ pub type Refusal =
 // The pages are named as in a report, in either order.
 pub fn decide(edit records: Records, decision: Decision, one: Str, other: Str) {
   claim if decision != :reject { records.pairing.keeps_confirmed(old records.pairing) }
+  claim if fails { identical(records, old records) }
 
-  pages = pages_named(records.trees, one, other)
-    else pages_named(records.trees, other, one)
-    else fail Refusal.not_one_from_each(records.trees)
+  // Nothing but confirming those very pages lifts a rejection.
+  claim every pages in old records.pairing.rejected {
+    records.pairing.rejected.has(pages)
+      or (decision == :confirm and pages_in(records.trees, one, other) == pages)
+  }
+
+  // The decision is carried out, and confirming a pair doesn't clear its waiting change.
+  claim if succeeds {
+    pages_in(records.trees, one, other) is some(pages) and match decision {
+      :confirm => records.pairing.is_confirmed(pages)
+        and if (old records.pairing).get(pages) is some(was) {
+          records.pairing.by_left[pages.left].history == was.history
+        }
+      :reject => records.pairing.rejected.has(pages) and records.pairing.get(pages) is none
+      :settle => records.pairing.get(pages) is some(pair) and pair.history.ahead() is none
+    }
+  }
+
+  // Other pairs are left as they were, unless they're unconfirmed and lose a page to this one.
+  claim if pages_in(records.trees, one, other) is some(pages) {
+    every left, was in old records.pairing.by_left {
+      is_outranked = decision == :confirm
+        and was.standing != :confirmed
+        and (left == pages.left or was.pages.right == pages.right)
+      was.pages == pages or is_outranked or records.pairing.by_left.get(left) == was
+    }
+  }
+
+  pages = pages_in(records.trees, one, other) else fail Refusal.not_one_from_each(records.trees)
   history = records.history_of(pages) else {
     side = if records.last_survey.left.digests.has(pages.left) { Side.right } else { :left }
     fail Refusal.unknown_page(full_names(records.trees, pages).on(side))
@@ -36,6 +63,10 @@ pub fn decide(edit records: Records, decision: Decision, one: Str, other: Str) {
     :reject => records.pairing.reject(pages)
     :settle => if not records.pairing.settle(pages) { fail Refusal.not_a_pair }
   }
+}
+
+fn pages_in(trees: Both<Text>, one: Str, other: Str) -> Both<PagePath>? {
+  pages_named(trees, one, other) else pages_named(trees, other, one)
 }
 
 fn pages_named(trees: Both<Text>, left: Str, right: Str) -> Both<PagePath>? {

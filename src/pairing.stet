@@ -51,6 +51,10 @@ pub spec fn Pairing.keeps_confirmed(self, earlier: Pairing) -> Bool {
   }
 }
 
+pub spec fn Pairing.keeps_decisions(self, earlier: Pairing) -> Bool {
+  @keeps_confirmed(earlier) and identical(@rejected, earlier.rejected)
+}
+
 pub fn Pairing.new() -> Pairing { Pairing {} }
 
 pub fn Pairing.pair_of(self, side: Side, page: Str) -> read Pair? {
@@ -72,8 +76,16 @@ pub fn Pairing.sorted_pairs(self) -> List<Pair> {
 
 // Returns false, and adds nothing, if either page has a partner or an editor has rejected the pair.
 pub fn Pairing.add(edit self, pair: Pair) -> Bool {
-  claim @keeps_confirmed(old self) and identical(@rejected, old @rejected)
+  claim @keeps_decisions(old self)
   claim if result { @by_left.get(pair.pages.left) == pair } else { identical(self, old self) }
+  claim every left: PagePath {
+    left == pair.pages.left or @by_left.get(left) == (old @by_left).get(left)
+  }
+
+  claim result
+    == ((old self).pair_of(:left, pair.pages.left) is none
+      and (old self).pair_of(:right, pair.pages.right) is none
+      and not @rejected.has(pair.pages))
 
   if @by_left.has(pair.pages.left) or @left_by_right.has(pair.pages.right) { return false }
   if @rejected.has(pair.pages) { return false }
@@ -90,17 +102,17 @@ fn Pairing.remove(edit self, side: Side, page: Str) {
 
 // Returns the editors' decisions, with as many of a survey's proposals as fit beside them.
 pub fn Pairing.renewed(self, proposals: [Pair]) -> Pairing {
-  claim result.keeps_confirmed(self) and identical(result.rejected, @rejected)
+  claim result.keeps_decisions(self)
 
   var renewed = copy self
   for _, pair in @by_left {
-    invariant renewed.keeps_confirmed(self) and identical(renewed.rejected, @rejected)
+    invariant renewed.keeps_decisions(self)
 
     if pair.standing != :confirmed { renewed.remove(:left, pair.pages.left) }
   }
 
   for pair in proposals {
-    invariant renewed.keeps_confirmed(self) and identical(renewed.rejected, @rejected)
+    invariant renewed.keeps_decisions(self)
 
     _ = renewed.add(pair)
   }
@@ -125,7 +137,7 @@ pub fn Snapshot.may_stand_in(self, page: Str) -> Bool {
 
 // Takes in the contents of every page. One that's missing counts as unchanged.
 pub fn Pairing.observe(edit self, before: Both<Snapshot>, now: Both<Snapshot>) {
-  claim @keeps_confirmed(old self)
+  claim @keeps_decisions(old self)
 
   // No page is put ahead of its partner unless its own contents have changed.
   claim every left, was in old @by_left {
@@ -202,6 +214,11 @@ pub data AlreadyConfirmed { pages: Both<PagePath> }
 pub fn Pairing.confirm(edit self, pages: Both<PagePath>, history: History) {
   claim @keeps_confirmed(old self)
   claim if succeeds { @is_confirmed(pages) } else { identical(self, old self) }
+  claim every other in old @rejected { other == pages or @rejected.has(other) }
+  claim if succeeds { @by_left[pages.left].history == history }
+  claim every left, pair in old @by_left {
+    left == pages.left or pair.pages.right == pages.right or @by_left.get(left) == pair
+  }
 
   @check_free(:left, pages)
   @check_free(:right, pages)
@@ -220,7 +237,10 @@ fn Pairing.check_free(self, side: Side, pages: Both<PagePath>) {
 
 // Parts the pages if they're a pair, and stops later surveys from pairing them.
 pub fn Pairing.reject(edit self, pages: Both<PagePath>) {
-  claim @rejected.has(pages)
+  claim every other: Both<PagePath> {
+    @rejected.has(other) == (other == pages or (old @rejected).has(other))
+  }
+
   claim every left, pair in old @by_left { pair.pages == pages or @by_left.get(left) == pair }
 
   if @get(pages) is not none { @remove(:left, pages.left) }
@@ -229,7 +249,8 @@ pub fn Pairing.reject(edit self, pages: Both<PagePath>) {
 
 // Takes the pages to be in step as they were last seen. Returns false if they aren't a pair.
 pub fn Pairing.settle(edit self, pages: Both<PagePath>) -> Bool {
-  claim @keeps_confirmed(old self)
+  claim @keeps_decisions(old self)
+  claim every left, pair in old @by_left { pair.pages == pages or @by_left.get(left) == pair }
 
   edit pair = @by_left.get(pages.left) else return false
   if pair.pages != pages { return false }
@@ -238,7 +259,7 @@ pub fn Pairing.settle(edit self, pages: Both<PagePath>) -> Bool {
 }
 
 pub fn Pairing.replace_digest(edit self, side: Side, page: Str, digest: Digest) {
-  claim @keeps_confirmed(old self)
+  claim @keeps_decisions(old self)
 
   left = copy (@pair_of(side, page) else return).pages.left
   @by_left[left].history.replace_digest(side, digest)
@@ -253,6 +274,10 @@ pub fn Pairing.rename(edit self, side: Side, from: PagePath, to: PagePath) -> Bo
       pages = renamed(pair.pages, side, from, to)
       @by_left.get(pages.left) == Pair { ..pair, pages }
     }
+  }
+
+  claim if result {
+    every pages in old @rejected { @rejected.has(renamed(pages, side, from, to)) }
   }
 
   if @pair_of(side, to) is not none or @rejected.any(pages => pages.on(side) == to) { return false }

@@ -15,7 +15,7 @@ type Survey { site: read Site, earlier: read Records, matcher: Matcher, stand_in
 pub data Outcome { records: Records, findings: Findings }
 
 pub fn run(site: Site, earlier: Records) -> Outcome {
-  claim result.records.pairing.keeps_confirmed(earlier.pairing)
+  claim result.records.pairing.keeps_decisions(earlier.pairing)
 
   stand_ins = StandIns.find(site)
   matcher = Matcher.new(site, page => stand_ins.verdict(page, Pairing.new())?.form == :copied)
@@ -31,7 +31,7 @@ pub fn run(site: Site, earlier: Records) -> Outcome {
 
 // Each step only pairs the pages that the earlier ones left free.
 fn Survey.pair_pages(self) -> Pairing {
-  claim result.keeps_confirmed(@earlier.pairing)
+  claim result.keeps_decisions(@earlier.pairing)
 
   // A sure pair lasts even if a page is rewritten, since that's when its partner falls behind. But
   // if one of its pages has gone or is a stand-in, the other may first find a real translation.
@@ -43,17 +43,17 @@ fn Survey.pair_pages(self) -> Pairing {
   // Real translations choose first, since a stub's link is strong evidence too.
   @add_sure(edit pairing, page => @stand_ins.original(page) is none)
   _ = @add_all(edit pairing, matched.map(pair => copy pair.pages), :matched)
-  prove pairing.keeps_confirmed(@earlier.pairing)
+  prove pairing.keeps_decisions(@earlier.pairing)
   _ = @add_all(edit pairing, @stand_ins.pairs(pairing), :matched)
   @add_sure(edit pairing, _ => true)
-  prove pairing.keeps_confirmed(@earlier.pairing)
+  prove pairing.keeps_decisions(@earlier.pairing)
   _ = @add_all(edit pairing, @matcher.plausible_pairs(pairing), :uncertain)
   pairing
 }
 
 // Each round's pairs are evidence about their neighbors in the next.
 fn Survey.add_sure(self, edit pairing: Pairing, may_pair: fn(Target) -> Bool) {
-  claim pairing.keeps_confirmed(old pairing)
+  claim pairing.keeps_decisions(old pairing)
 
   while @add_all(edit pairing, @matcher.sure_pairs(pairing, may_pair), :matched) {}
 }
@@ -110,7 +110,7 @@ fn Survey.add_all(
   pairs: [Both<PagePath>],
   standing: Standing,
 ) -> Bool {
-  claim pairing.keeps_confirmed(old pairing)
+  claim pairing.keeps_decisions(old pairing)
 
   var has_added = false
   for pages in pairs {

@@ -7,7 +7,7 @@ import ./site { Site }
 // If a page has all the same words as at the last survey, stamps included, the records are made to
 // know it by its present digest.
 pub fn follow(edit records: Records, site: Site) {
-  claim records.pairing.keeps_confirmed(old records.pairing)
+  claim records.pairing.keeps_decisions(old records.pairing)
 
   for side in Side.all {
     for page in site.on(side).pages {
