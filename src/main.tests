@@ -761,11 +761,11 @@ fn make_records_older() {
       is_in_field = true
     }
 
-    if not is_in_field and not line.contains("stet_version") { older.add(line) }
+    if not is_in_field { older.add(line) }
     if line.contains("}") { is_in_field = false }
   }
 
-  write_file(".twinpages/records.json", older)
+  write_file(".twinpages/records.json", older.replace(`,  "knows_translations": true`, ""))
 }
 
 test "older records keep a change through a stub too" with scenarios {

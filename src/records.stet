@@ -24,39 +24,23 @@ data Saved {
   pairs: List<Pair>,
   rejected: List<Both<PagePath>>,
   last_survey: Both<Snapshot>,
+
+  // This isn't a `version`, since a type with an earlier one can't be proved to read back.
+  knows_translations: Bool = false,
 }
 
-Saved is Json {
-  is_saved = true
-  version = 2
-
-  fn upgrade(take old: SavedV1) -> Saved {
-    for edit pair in old.pairs { pair.recall_translation(old.last_survey) }
-    Saved {
-      trees: old.trees,
-      pairs: old.pairs,
-      rejected: old.rejected,
-      last_survey: old.last_survey,
-    }
-  }
-}
-
-// These records didn't say whether a pair had been a translation.
-data SavedV1 {
-  trees: Both<Text>,
-  pairs: List<Pair>,
-  rejected: List<Both<PagePath>>,
-  last_survey: Both<Snapshot>,
-}
-
-SavedV1 is Json
+Saved is Json { is_saved = true }
 
 pub data Damaged { reason: Text }
 
 // Returns none if there has been no survey.
 pub fn load(folder: Path) -> Records? {
   bytes = io.read("{folder}/records.json") catch io.Error { reason: :missing, .. } { return none }
-  saved = json.decode_saved<Saved>(bytes) catch e { fail Damaged { reason: "{e}" } }
+  var saved = json.decode_saved<Saved>(bytes) catch e { fail Damaged { reason: "{e}" } }
+  if not saved.knows_translations {
+    for edit pair in saved.pairs { pair.recall_translation(saved.last_survey) }
+  }
+
   var pairing = Pairing.new()
   for pages in saved.rejected { pairing.reject(pages) }
   for pair in saved.pairs {
@@ -75,6 +59,7 @@ fn save(folder: Path, records: Records) {
     pairs: records.pairing.sorted_pairs(),
     rejected: records.pairing.rejected.keys().sorted_by(pages => (pages.left[..], pages.right[..])),
     last_survey: records.last_survey,
+    knows_translations: true,
   }
 
   io.save("{folder}/records.json", json.pretty(json.encode(saved)) + "\n")
