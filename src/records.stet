@@ -33,36 +33,162 @@ Saved is Json { is_saved = true }
 
 pub data Damaged { reason: Text }
 
-// Returns none if there has been no survey.
-pub fn load(folder: Path) -> Records? {
-  bytes = io.read("{folder}/records.json") catch io.Error { reason: :missing, .. } { return none }
-  var saved = json.decode_saved<Saved>(bytes) catch e { fail Damaged { reason: "{e}" } }
-  if not saved.knows_translations {
-    for edit pair in saved.pairs { pair.recall_translation(saved.last_survey) }
-  }
-
-  var pairing = Pairing.new()
-  for pages in saved.rejected { pairing.reject(pages) }
-  for pair in saved.pairs {
-    if not pairing.add(pair) {
-      fail Damaged { reason: "the pair for {pair.pages.left} conflicts with another entry" }
-    }
-  }
-
-  Records { trees: saved.trees, last_survey: saved.last_survey, pairing }
+// Whether these are just the pairs and rejections of `pairing`, with no pair twice.
+spec fn Saved.lists(self, pairing: Pairing) -> Bool {
+  (every pair in @pairs { pairing.by_left.get(pair.pages.left) == pair })
+    and (every _, pair in pairing.by_left { @pairs.has(pair) })
+    and (every i, pair in @pairs {
+      every j in 0..i { @pairs[j].pages.left != pair.pages.left }
+    })
+    and (every pages in @rejected { pairing.rejected.has(pages) })
+    and (every pages in pairing.rejected { @rejected.has(pages) })
 }
 
 // The entries are sorted, so that the file changes little if it's kept under version control.
-fn save(folder: Path, records: Records) {
-  saved = Saved {
+fn Saved.of(records: Records) -> Saved {
+  claim result.lists(records.pairing)
+
+  Saved {
     trees: records.trees,
     pairs: records.pairing.sorted_pairs(),
     rejected: records.pairing.rejected.keys().sorted_by(pages => (pages.left[..], pages.right[..])),
     last_survey: records.last_survey,
     knows_translations: true,
   }
+}
 
-  io.save("{folder}/records.json", json.pretty(json.encode(saved)) + "\n")
+fn Saved.pairing(self) -> Pairing {
+  claim if succeeds { @lists(result) }
+  claim every original: Pairing {
+    if @lists(original) { succeeds }
+  }
+
+  var pairing = Pairing.new()
+  for at, pages in @rejected {
+    invariant pairing.by_left.is_empty()
+    invariant every other: Both<PagePath> {
+      pairing.rejected.has(other) == @rejected[..at].has(other)
+    }
+
+    pairing.reject(pages)
+  }
+
+  for at, pair in @pairs {
+    invariant every other: Both<PagePath> { pairing.rejected.has(other) == @rejected.has(other) }
+    invariant every i in 0..at { pairing.by_left.get(@pairs[i].pages.left) == @pairs[i] }
+    invariant every _, added in pairing.by_left { @pairs[..at].has(added) }
+    invariant every i in 0..at {
+      every j in 0..i { @pairs[j].pages.left != @pairs[i].pages.left }
+    }
+
+    if not pairing.add(pair) {
+      fail Damaged { reason: "the pair for {pair.pages.left} conflicts with another entry" }
+    }
+  }
+
+  pairing
+}
+
+spec fn Saved.describes(self, records: Records) -> Bool {
+  @knows_translations
+    and @trees == records.trees
+    and @last_survey == records.last_survey
+    and @lists(records.pairing)
+}
+
+// Whether these bytes are a records file with just these records in it.
+spec fn holds(bytes: [u8], records: Records) -> Bool {
+  text = json.unmarked(bytes)
+  is_utf8(text) and any saved: Saved {
+    json.means_as_saved(text, saved) and saved.describes(records)
+  }
+}
+
+fn encode(records: Records) -> Text {
+  claim holds(result, records)
+
+  saved = Saved.of(records)
+  text = json.pretty(json.encode(saved)) + "\n"
+  prove json.means_as_saved(text, saved)
+  prove json.unmarked(text) == text.bytes
+  prove saved.describes(records)
+  text
+}
+
+fn decode(bytes: [u8]) -> Records {
+  claim every records: Records {
+    if holds(bytes, records) { succeeds and result.is_same(records) }
+  }
+
+  saved = json.decode_saved<Saved>(bytes) catch e { fail Damaged { reason: "{e}" } }
+  saved.into_records()
+}
+
+fn Saved.into_records(take self) -> Records {
+  claim every records: Records {
+    if (old self).describes(records) { succeeds and result.is_same(records) }
+  }
+
+  // Older records keep their decisions and waiting changes too.
+  claim if succeeds {
+    (every pages in old @rejected { result.pairing.rejected.has(pages) })
+      and every was in old @pairs {
+        result.pairing.get(was.pages) is some(pair)
+          and pair.standing == was.standing
+          and pair.history.ahead() == was.history.ahead()
+      }
+  }
+
+  if not @knows_translations {
+    for edit pair in @pairs { pair.recall_translation(@last_survey) }
+  }
+
+  pairing = @pairing()
+  Records { trees: @trees, last_survey: @last_survey, pairing }
+}
+
+// They have the same pairs, with their histories, and the same rejections and last survey.
+pub spec fn Records.is_same(self, other: Records) -> Bool {
+  @trees == other.trees
+    and @last_survey == other.last_survey
+    and (every left: PagePath {
+      @pairing.by_left.get(left) == other.pairing.by_left.get(left)
+    })
+    and every pages: Both<PagePath> {
+      @pairing.rejected.has(pages) == other.pairing.rejected.has(pages)
+    }
+}
+
+// Whatever is saved is loaded again.
+pub proof fn reads_back(records: Records) {
+  claim if encode(records) returns text { decode(text).is_same(records) }
+}
+
+fn file_in(folder: Path) -> Path { "{folder}/records.json" }
+
+// Returns none if there has been no survey.
+pub fn load(folder: Path) -> Records? {
+  claim before io.read(path, _) { path == file_in(folder) }
+  claim if succeeds and result is none { io.read failed io.Error { reason: :missing, .. } }
+  claim every io.read(_, _) returned bytes {
+    every records: Records {
+      if holds(bytes, records) {
+        succeeds and result is some(loaded) and loaded.is_same(records)
+      }
+    }
+  }
+
+  decode(io.read(file_in(folder)) catch io.Error { reason: :missing, .. } { return none })
+}
+
+fn save(folder: Path, records: Records) {
+  claim before io.save(path, bytes, is_durable) {
+    path == file_in(folder) and holds(bytes, records) and is_durable
+  }
+
+  claim if succeeds { io.save returned _ }
+
+  io.save(file_in(folder), encode(records))
 }
 
 // Saves what `change` makes of the records, while other runs wait. A survey reads the trees inside
