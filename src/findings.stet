@@ -3,7 +3,7 @@ import ./addresses { Place, Target }
 import ./pairing { PagePath, Pair, Pairing }
 import ./records { Records }
 import ./sides { Both, Side }
-import ./site { Site }
+import ./site { Page, Site, has_both }
 import ./stand_ins { StandIn, StandIns }
 
 pub type Reason = no_partner | partner_gone(Place) | stands_in(StandIn)
@@ -20,18 +20,93 @@ pub data Findings {
   caught_up: List<Change> = [],  // one page changed, and that brought the pair back in step
 }
 
-pub fn of(site: Site, stand_ins: StandIns, earlier: Records, pairing: Pairing) -> Findings {
-  var found = Findings {}
-  for side in Side.all {
-    for id, page in site.on(side).pages {
-      if why_untranslated(site, stand_ins, pairing, Target { side, page: id }) is some(reason) {
-        found.untranslated.push(Untranslated { page: Place { side, path: page.path }, reason })
-      }
+pub spec fn Findings.lists(self, side: Side, path: PagePath) -> Bool {
+  any entry in @untranslated { entry.page.side == side and entry.page.path == path }
+}
+
+pub spec fn Findings.has_ahead(self, side: Side, pages: Both<PagePath>) -> Bool {
+  any change in @behind { change.side == side and change.pages == pages }
+}
+
+// The page has no partner, or its partner has gone, or it's a stub that nobody has settled.
+pub spec fn is_alone_or_stub(site: Site, pairing: Pairing, side: Side, page: Page) -> Bool {
+  pair = pairing.pair_of(side, page.path) else return true
+  partner = site.on(side.other()).page(pair.pages.on(side.other())) else return true
+  not pair.history.is_settled
+    and page.wording.word_count <= 40
+    and partner.wording.word_count > 4 * page.wording.word_count + 20
+}
+
+// The same, for a stand-in of any kind.
+pub spec fn is_untranslated(
+  stand_ins: StandIns,
+  pairing: Pairing,
+  side: Side,
+  path: PagePath,
+) -> Bool {
+  pair = pairing.pair_of(side, path) else return true
+  not has_both(stand_ins.site, pair.pages)
+    or (not pair.history.is_settled and stand_ins.is_stand_in(side, pair.pages))
+}
+
+pub fn of(stand_ins: StandIns, earlier: Records, pairing: Pairing) -> Findings {
+  spec site = stand_ins.site
+  claim every side: Side {
+    every page in site.on(side).pages {
+      if is_alone_or_stub(site, pairing, side, page) { result.lists(side, page.path) }
     }
   }
 
-  for pair in pairing.sorted_pairs() {
-    if not Side.all.all(side => site.on(side).ids.has(pair.pages.on(side))) { continue }
+  claim every side: Side {
+    every page in site.on(side).pages {
+      result.lists(side, page.path) == is_untranslated(stand_ins, pairing, side, page.path)
+    }
+  }
+
+  // A page that's ahead is reported, unless one of the two is reported as untranslated.
+  claim every _, pair in pairing.by_left {
+    if pair.history.ahead() is some(side) and has_both(site, pair.pages) {
+      result.has_ahead(side, pair.pages)
+        or (stand_ins.is_untranslated(pair.pages)
+          and (result.lists(:left, pair.pages.left) or result.lists(:right, pair.pages.right)))
+    }
+  }
+
+  claim every change in result.behind { pairing.get(change.pages)?.history.ahead() == change.side }
+
+  claim every _, pair in pairing.by_left {
+    if pair.standing == :uncertain and has_both(site, pair.pages) {
+      result.uncertain.has(pair.pages)
+    }
+  }
+
+  var found = Findings {
+    untranslated: untranslated_on(:left, stand_ins, pairing)
+      + untranslated_on(:right, stand_ins, pairing),
+  }
+
+  spec listed = found.untranslated
+  pairs = pairing.sorted_pairs()
+  for at, pair in pairs {
+    invariant identical(found.untranslated, listed)
+    invariant every change in found.behind {
+      pairing.get(change.pages)?.history.ahead() == change.side
+    }
+
+    invariant every done in pairs[..at] {
+      if done.standing == :uncertain and has_both(site, done.pages) {
+        found.uncertain.has(done.pages)
+      }
+    }
+
+    invariant every done in pairs[..at] {
+      if done.history.ahead() is some(side) and has_both(site, done.pages) {
+        found.has_ahead(side, done.pages)
+          or (not done.history.is_settled and stand_ins.is_untranslated(done.pages))
+      }
+    }
+
+    if not has_both(stand_ins.site, pair.pages) { continue }
     if pair.standing == :uncertain { found.uncertain.push(pair.pages) }
 
     // A page can't fall behind until it has been translated.
@@ -43,7 +118,36 @@ pub fn of(site: Site, stand_ins: StandIns, earlier: Records, pairing: Pairing) -
   found
 }
 
-fn why_untranslated(site: Site, stand_ins: StandIns, pairing: Pairing, page: Target) -> Reason? {
+fn untranslated_on(side: Side, stand_ins: StandIns, pairing: Pairing) -> List<Untranslated> {
+  claim every page in stand_ins.site.on(side).pages {
+    if is_untranslated(stand_ins, pairing, side, page.path) {
+      any entry in result { entry.page.side == side and entry.page.path == page.path }
+    }
+  }
+
+  claim every entry in result {
+    entry.page.side == side and is_untranslated(stand_ins, pairing, side, entry.page.path)
+  }
+
+  var found = List<Untranslated>()
+  for id, page in stand_ins.site.on(side).pages {
+    if why_untranslated(stand_ins, pairing, Target { side, page: id }) is some(reason) {
+      found.push(Untranslated { page: Place { side, path: page.path }, reason })
+    }
+  }
+
+  found
+}
+
+fn why_untranslated(stand_ins: StandIns, pairing: Pairing, page: Target) -> Reason? {
+  claim (result is not none) == is_untranslated(
+    stand_ins,
+    pairing,
+    page.side,
+    stand_ins.site.on(page.side).pages[page.page].path,
+  )
+
+  site = stand_ins.site
   stand_in = stand_ins.verdict(page, pairing).map(found => Reason.stands_in(found))
   path = site.on(page.side).pages[page.page].path
   pair = pairing.pair_of(page.side, path) else return stand_in else :no_partner

@@ -21,12 +21,25 @@ pub data Page {
 }
 
 // The pages are sorted by path, and a PageId is a position among them.
-pub data Tree { name: Text, pages: List<Page>, ids: Map<PagePath, PageId> }
+pub type Tree {
+  pub readonly name: Text,
+  pub readonly pages: List<Page>,
+  pub readonly ids: Map<PagePath, PageId>,
+}
+  claim every id, page in @pages { @ids.get(page.path) == id }
+  claim every path, id in @ids { 0 <= id < @pages.size and @pages[id].path == path }
 
 pub type Site = Both<Tree>
 
 pub fn Tree.new(name: Str, take pages: List<Page>) -> Tree {
-  ids = Map.of_pairs(List.filled_by(pages.size, id => (copy pages[id].path, Int(id))))
+  claim identical(result.pages, old pages)
+
+  var ids = Map<PagePath, PageId>()
+  for id, page in pages {
+    if ids.has(page.path) { panic("a tree lists each path once") }
+    ids[page.path] = id
+  }
+
   Tree { name, pages, ids }
 }
 
@@ -65,6 +78,10 @@ fn targets_of(links: [Text], from: Place, around: Addresses) -> List<Target> {
 
 pub fn paths_of(site: Site, ids: Both<PageId>) -> Both<PagePath> {
   sides.both(side => copy site.on(side).pages[ids.on(side)].path)
+}
+
+pub fn has_both(site: Site, paths: Both<PagePath>) -> Bool {
+  site.left.ids.has(paths.left) and site.right.ids.has(paths.right)
 }
 
 // Returns none unless both pages are there.

@@ -16,9 +16,15 @@ pub table Form   | wording: Str {
 // A phrase on more pages than this is part of the site's template.
 const most_pages_with_phrase = 64
 
-pub type StandIns { site: read Site, languages: Both<Language>?, originals: Both<List<PageId?>> }
+pub type StandIns {
+  pub readonly site: read Site,
+  languages: Both<Language>?,
+  originals: Both<List<PageId?>>,
+}
 
 pub fn StandIns.find(site: Site) -> StandIns {
+  claim identical(result.site, site)
+
   judge = StandIns { site, languages: languages_of(site), originals: Both { left: [], right: [] } }
   originals = sides.both(side => {
     by_phrase = index_phrases(site.on(side.other()).pages)

@@ -24,7 +24,7 @@ pub fn run(site: Site, earlier: Records) -> Outcome {
   last_survey = sides.both(side => survey.snapshot(side, pairing))
   pairing.observe(sides.both(side => survey.in_hindsight(side, pairing)), last_survey)
   Outcome {
-    findings: findings.of(site, survey.stand_ins, earlier, pairing),
+    findings: findings.of(survey.stand_ins, earlier, pairing),
     records: Records { trees: earlier.trees, last_survey, pairing },
   }
 }

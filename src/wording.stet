@@ -7,7 +7,7 @@ import ./document { Document }
 pub type Language = welsh | english
 
 pub data Wording {
-  word_count: Int,
+  word_count: Size,
   language: Language?,
   phrases: List<u64>,  // an even sample of its runs of three words
   is_bare: Bool,       // it has nothing but headings and links
