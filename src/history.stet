@@ -55,20 +55,32 @@ pub fn History.without_stand_ins(self) -> History {
   }
 }
 
+// The same page is ahead as in `earlier`, unless one has gone back to contents that were agreed.
+pub spec fn History.stands_as(self, earlier: History) -> Bool {
+  @ahead() == earlier.ahead() or any side: Side {
+    digest = @seen.on(side)
+    digest != earlier.seen.on(side)
+      and (digest == earlier.agreed.on(side)
+        or (earlier.translated is some(last) and digest == last.on(side)))
+  }
+}
+
 // Gives a new digest to a page that hasn't changed since it was last seen.
-pub fn History.replace_digest(edit self, side: Side, digest: Digest) {
-  claim @seen.on(side) == digest and @seen.on(side.other()) == (old @seen).on(side.other())
-  claim @is_settled == old @is_settled
+pub fn History.with_digest(self, side: Side, digest: Digest) -> History {
+  claim result.seen.on(side) == digest and result.seen.on(side.other()) == @seen.on(side.other())
+  claim result.is_settled == @is_settled
 
   // No page is put ahead, and one stays ahead unless it now has contents that were agreed.
-  claim @ahead() == (old self).ahead()
-    or (@ahead() is none and @seen == old @agreed)
-    or (old @translated is some(last) and last != old @agreed and last.on(side) == digest)
+  claim result.ahead() == @ahead()
+    or (result.ahead() is none and result.seen == @agreed)
+    or (@translated is some(last) and last != @agreed and last.on(side) == digest)
 
-  if edit @translated is some(last) and last.on(side) == @seen.on(side) { last.on(side) = digest }
-  if @agreed.on(side) == @seen.on(side) { @agreed.on(side) = digest }
-  @seen.on(side) = digest
-  if @translated is some(last) and shares_a_page(@seen, last) { @agreed = last }
+  var agreed = @agreed, seen = @seen, translated = @translated
+  if edit translated is some(last) and last.on(side) == seen.on(side) { last.on(side) = digest }
+  if agreed.on(side) == seen.on(side) { agreed.on(side) = digest }
+  seen.on(side) = digest
+  if translated is some(last) and shares_a_page(seen, last) { agreed = last }
+  History { agreed, seen, is_settled: @is_settled, translated }
 }
 
 // Returns the side that has changed without the other.

@@ -260,9 +260,17 @@ pub fn Pairing.settle(edit self, pages: Both<PagePath>) -> Bool {
 
 pub fn Pairing.replace_digest(edit self, side: Side, page: Str, digest: Digest) {
   claim @keeps_decisions(old self)
+  claim every left, was in old @by_left {
+    @by_left.get(left)
+      == if was.pages.on(side) == page {
+        Pair { ..was, history: was.history.with_digest(side, digest) }
+      } else {
+        was
+      }
+  }
 
   left = copy (@pair_of(side, page) else return).pages.left
-  @by_left[left].history.replace_digest(side, digest)
+  @by_left[left].history = @by_left[left].history.with_digest(side, digest)
 }
 
 // Gives a page a new path, in its pair and in its rejections. Returns false, and changes nothing,
