@@ -340,6 +340,24 @@ test "a page isn't followed if it could have become either of two" with scenario
   })
 }
 
+test "a page that's moved to a missing page's path doesn't displace that one's pair"
+    with scenarios {
+  with_paper(() => {
+    write_file("cy/llythyr.md", "Annwyl olygydd")
+    write_file("en/letter.md", "Dear editor")
+    _ = surveyed()
+    decide("confirm {welsh} {english}")
+    decide("confirm cy/llythyr.md en/letter.md")
+    remove_file("en/letter.md")
+    _ = surveyed()
+    move_file(english, "en/letter.md")
+    expect surveyed()
+      == ["Untranslated pages (1)", "{welsh}: its partner {english} has gone"]
+        + behind("en/letter.md", "cy/llythyr.md")
+    expect run_command("pairs").stdout.contains("Confirmed (2)")
+  })
+}
+
 type Tree = cy | en
 type Event = write(Tree) | undo(Tree) | touch(Tree) | settle | survey
 type Events = List<Event> where it.size <= 12

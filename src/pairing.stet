@@ -276,6 +276,9 @@ pub fn Pairing.replace_digest(edit self, side: Side, page: Str, digest: Digest) 
 // Gives a page a new path, in its pair and in its rejections. Returns false, and changes nothing,
 // if either kind of entry has that path already.
 pub fn Pairing.rename(edit self, side: Side, from: PagePath, to: PagePath) -> Bool {
+  claim result
+    == ((old self).pair_of(side, to) is none
+      and every pages in old @rejected { pages.on(side) != to })
   claim if not result { identical(self, old self) }
   claim if result {
     every _, pair in old @by_left {
