@@ -90,6 +90,25 @@ pub fn History.ahead(self) -> Side? {
   none
 }
 
+// The rules for what a survey that finds `contents` makes of an `earlier` history.
+pub spec fn History.follows(self, earlier: History, contents: Both<Digest>) -> Bool {
+  @seen == contents
+    // Unchanged contents put no page ahead, and clear no waiting change.
+    and (if contents == earlier.seen { @ahead() == earlier.ahead() })
+    // What an editor has settled stays so until either page changes.
+    and @is_settled == (earlier.is_settled and contents == earlier.seen)
+    and every side: Side {
+      // A page that differs from when the pair was last a translation in step is ahead if its
+      // partner doesn't, whatever has stood in for either. No other is put ahead unless it has just
+      // changed.
+      if earlier.translated is some(last) and changed_alone(side, last, contents) {
+        @ahead() == side
+      } else if @ahead() == side {
+        earlier.ahead() == side or contents.on(side) != earlier.seen.on(side)
+      }
+    }
+}
+
 // What a survey found of a pair.
 pub data Sighting {
   contents: Both<Digest>,

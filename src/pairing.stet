@@ -55,6 +55,18 @@ pub spec fn Pairing.keeps_decisions(self, earlier: Pairing) -> Bool {
   @keeps_confirmed(earlier) and identical(@rejected, earlier.rejected)
 }
 
+// Every pair of `earlier` is here as it was, with its standing and its history.
+pub spec fn Pairing.keeps_pairs(self, earlier: Pairing) -> Bool {
+  every left, pair in earlier.by_left { @by_left.get(left) == pair }
+}
+
+// A pair that `earlier` had too has the same history.
+pub spec fn Pairing.keeps_histories(self, earlier: Pairing) -> Bool {
+  every _, pair in @by_left {
+    if earlier.get(pair.pages) is some(was) { pair.history == was.history }
+  }
+}
+
 pub fn Pairing.new() -> Pairing { Pairing {} }
 
 pub fn Pairing.pair_of(self, side: Side, page: Str) -> read Pair? {
@@ -102,17 +114,27 @@ fn Pairing.remove(edit self, side: Side, page: Str) {
 
 // Returns the editors' decisions, with as many of a survey's proposals as fit beside them.
 pub fn Pairing.renewed(self, proposals: [Pair]) -> Pairing {
+  spec are_known = every pair in proposals { @by_left.get(pair.pages.left) == pair }
   claim result.keeps_decisions(self)
+
+  // Pairs that it has already always fit, and are kept as they are.
+  claim if are_known {
+    @keeps_pairs(result) and every pair in proposals { result.by_left.get(pair.pages.left) == pair }
+  }
 
   var renewed = copy self
   for _, pair in @by_left {
-    invariant renewed.keeps_decisions(self)
+    invariant renewed.keeps_decisions(self) and @keeps_pairs(renewed)
 
     if pair.standing != :confirmed { renewed.remove(:left, pair.pages.left) }
   }
 
-  for pair in proposals {
+  for at, pair in proposals {
     invariant renewed.keeps_decisions(self)
+    invariant if are_known {
+      @keeps_pairs(renewed)
+        and every done in proposals[..at] { renewed.by_left.get(done.pages.left) == done }
+    }
 
     _ = renewed.add(pair)
   }
@@ -138,28 +160,33 @@ pub fn Snapshot.may_stand_in(self, page: Str) -> Bool {
 // Takes in the contents of every page. One that's missing counts as unchanged.
 pub fn Pairing.observe(edit self, before: Both<Snapshot>, now: Both<Snapshot>) {
   claim @keeps_decisions(old self)
+  claim every left: PagePath {
+    @by_left.get(left)?.pages == (old @by_left).get(left)?.pages
+      and @by_left.get(left)?.standing == (old @by_left).get(left)?.standing
+  }
 
-  // No page is put ahead of its partner unless its own contents have changed.
   claim every left, was in old @by_left {
-    every side: Side {
-      if @by_left[left].history.ahead() == side and was.history.ahead() != side {
-        was.contents(now).on(side) != was.history.seen.on(side)
-          or (was.history.translated is some(last) and changed_alone(side, last, was.contents(now)))
-      }
+    @by_left[left].history.follows(was.history, was.contents(now))
+  }
+
+  // Only a stand-in keeps a pair from being known as a translation.
+  claim every left, was in old @by_left {
+    if every side: Side {
+      now.on(side).digests.has(was.pages.on(side))
+        and not now.on(side).may_stand_in(was.pages.on(side))
+    } {
+      @by_left[left].history.translated == @by_left[left].history.agreed
     }
   }
 
-  // A page that differs from when the pair was last a translation in step is ahead if its partner
-  // doesn't, whatever has stood in for either of them.
+  // And a stand-in never takes the place of the last translation.
   claim every left, was in old @by_left {
-    every side: Side {
-      if was.history.translated is some(last) and changed_alone(side, last, was.contents(now)) {
-        @by_left[left].history.ahead() == side
-      }
+    if now.left.may_stand_in(was.pages.left) or now.right.may_stand_in(was.pages.right) {
+      @by_left[left].history.translated == was.history.translated
     }
   }
 
-  // So it is in a pair that isn't known to have been one, unless either page was a stand-in.
+  // A change is noticed in a pair that isn't known as one too, unless either page was a stand-in.
   claim every left, was in old @by_left {
     every side: Side {
       if was.history.translated is none

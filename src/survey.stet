@@ -1,66 +1,190 @@
 // One survey of the site: pairs its pages, starting from what's already known.
 import ./addresses { Target }
 import ./findings { Findings }
-import ./history { History }
+import ./history { Digest, History }
 import ./matching { Matcher }
 import ./pairing { PagePath, Pair, Pairing, Snapshot, Standing }
 import ./records { Records }
 import ./sides { Both, Side }
-import ./site { Site }
+import ./site { Site, has_both }
 import ./stand_ins { StandIns }
 import ./wording
 
 type Survey { site: read Site, earlier: read Records, matcher: Matcher, stand_ins: StandIns }
+  claim identical(@stand_ins.site, @site)
 
 pub data Outcome { records: Records, findings: Findings }
 
+// The digests of a pair's pages. One that's missing counts as unchanged.
+pub spec fn contents_of(site: Site, pair: Pair) -> Both<Digest> {
+  Both {
+    left: site.left.page(pair.pages.left)?.digest else pair.history.seen.left,
+    right: site.right.page(pair.pages.right)?.digest else pair.history.seen.right,
+  }
+}
+
+// Both pages are there, and neither is a link, copy or placeholder.
+pub spec fn is_translation(site: Site, pages: Both<PagePath>) -> Bool {
+  has_both(site, pages) and not StandIns.find(site).is_untranslated(pages)
+}
+
 pub fn run(site: Site, earlier: Records) -> Outcome {
-  claim result.records.pairing.keeps_decisions(earlier.pairing)
+  spec pairing_after = result.records.pairing
+  claim pairing_after.keeps_decisions(earlier.pairing) and result.records.trees == earlier.trees
+
+  // A sure pair lasts while it's a translation, however its pages are rewritten.
+  claim every _, was in earlier.pairing.by_left {
+    if was.standing == :matched and is_translation(site, was.pages) {
+      pairing_after.get(was.pages)?.standing == :matched
+    }
+  }
+
+  claim every _, was in earlier.pairing.by_left {
+    if pairing_after.get(was.pages) is some(pair) {
+      pair.history.follows(was.history, contents_of(site, was))
+    }
+  }
+
+  claim every _, pair in pairing_after.by_left {
+    if is_translation(site, pair.pages) { pair.history.translated == pair.history.agreed }
+  }
+
+  claim every _, was in earlier.pairing.by_left {
+    if pairing_after.get(was.pages) is some(pair)
+        and has_both(site, was.pages)
+        and not is_translation(site, was.pages) {
+      pair.history.translated == was.history.translated
+    }
+  }
 
   stand_ins = StandIns.find(site)
   matcher = Matcher.new(site, page => stand_ins.verdict(page, Pairing.new())?.form == :copied)
   survey = Survey { site, earlier, matcher, stand_ins }
   var pairing = survey.pair_pages()
   last_survey = sides.both(side => survey.snapshot(side, pairing))
+  spec paired = pairing
+  prove every _, pair in paired.by_left {
+    if has_both(site, pair.pages) and not is_translation(site, pair.pages) {
+      last_survey.left.may_stand_in(pair.pages.left)
+        or last_survey.right.may_stand_in(pair.pages.right)
+    }
+  }
+
   pairing.observe(sides.both(side => survey.in_hindsight(side, pairing)), last_survey)
+  prove every left, pair in paired.by_left {
+    if has_both(site, pair.pages) and not is_translation(site, pair.pages) {
+      pairing.by_left[left].history.translated == pair.history.translated
+    }
+  }
+
+  prove every left, was in earlier.pairing.by_left {
+    if pairing.get(was.pages) is not none {
+      paired.by_left.get(left) is some(pair)
+        and pair.pages == was.pages
+        and pair.history == was.history
+    }
+  }
+
   Outcome {
     findings: findings.of(survey.stand_ins, earlier, pairing),
     records: Records { trees: earlier.trees, last_survey, pairing },
   }
 }
 
-// Each step only pairs the pages that the earlier ones left free.
 fn Survey.pair_pages(self) -> Pairing {
-  claim result.keeps_decisions(@earlier.pairing)
+  claim result.keeps_decisions(@earlier.pairing) and result.keeps_histories(@earlier.pairing)
+  claim every left, was in @earlier.pairing.by_left {
+    if was.standing == :matched
+        and has_both(@site, was.pages)
+        and not @stand_ins.is_untranslated(was.pages) {
+      result.by_left.get(left) == was
+    }
+  }
 
   // A sure pair lasts even if a page is rewritten, since that's when its partner falls behind. But
   // if one of its pages has gone or is a stand-in, the other may first find a real translation.
   matched = @earlier.pairing.sorted_pairs().filter(pair => pair.standing == :matched)
-  var pairing = @earlier.pairing.renewed(matched.filter(pair => {
+  lasting = matched.filter(pair => {
     not @has_lost_one(pair) and not @stand_ins.is_untranslated(pair.pages)
-  }))
+  })
+
+  prove every pair in lasting { @earlier.pairing.by_left.get(pair.pages.left) == pair }
+  prove every _, was in @earlier.pairing.by_left {
+    if was.standing == :matched { matched.has(was) }
+  }
+
+  prove every _, was in @earlier.pairing.by_left {
+    if was.standing == :matched
+        and has_both(@site, was.pages)
+        and not @stand_ins.is_untranslated(was.pages) {
+      lasting.has(was)
+    }
+  }
+
+  var pairing = @earlier.pairing.renewed(lasting)
+  spec kept = pairing
+  prove kept.keeps_histories(@earlier.pairing)
+  prove every pair in lasting { kept.by_left.get(pair.pages.left) == pair }
+  @add_others(edit pairing, matched)
+  pairing
+}
+
+// Each step only pairs the pages that the earlier ones left free.
+fn Survey.add_others(self, edit pairing: Pairing, matched: [Pair]) {
+  claim @only_adds(old pairing, pairing)
 
   // Real translations choose first, since a stub's link is strong evidence too.
   @add_sure(edit pairing, page => @stand_ins.original(page) is none)
   _ = @add_all(edit pairing, matched.map(pair => copy pair.pages), :matched)
-  prove pairing.keeps_decisions(@earlier.pairing)
+  prove @only_adds(old pairing, pairing)
   _ = @add_all(edit pairing, @stand_ins.pairs(pairing), :matched)
+  prove @only_adds(old pairing, pairing)
   @add_sure(edit pairing, _ => true)
-  prove pairing.keeps_decisions(@earlier.pairing)
+  prove @only_adds(old pairing, pairing)
   _ = @add_all(edit pairing, @matcher.plausible_pairs(pairing), :uncertain)
-  pairing
+}
+
+// Nothing is lost or changed, and a pair that comes back from the last survey has its history.
+spec fn Survey.only_adds(self, before: Pairing, after: Pairing) -> Bool {
+  after.keeps_pairs(before)
+    and identical(after.rejected, before.rejected)
+    and if before.keeps_histories(@earlier.pairing) { after.keeps_histories(@earlier.pairing) }
 }
 
 // Each round's pairs are evidence about their neighbors in the next.
 fn Survey.add_sure(self, edit pairing: Pairing, may_pair: fn(Target) -> Bool) {
-  claim pairing.keeps_decisions(old pairing)
+  claim @only_adds(old pairing, pairing)
 
   while @add_all(edit pairing, @matcher.sure_pairs(pairing, may_pair), :matched) {}
 }
 
 fn Survey.snapshot(self, side: Side, pairing: Pairing) -> Snapshot {
+  spec tree = @site.on(side)
+  claim every path: PagePath { result.digests.get(path) == tree.page(path)?.digest }
+  claim every _, pair in pairing.by_left {
+    if has_both(@site, pair.pages) {
+      result.may_stand_in(pair.pages.on(side)) == @stand_ins.is_stand_in(side, pair.pages)
+    }
+  }
+
   var snapshot = Snapshot {}
   for id, page in @site.on(side).pages {
+    invariant every path: PagePath {
+      snapshot.digests.get(path)
+        == if tree.ids.get(path) is some(at) and at < id {
+          some(tree.pages[at].digest)
+        } else {
+          none
+        }
+    }
+
+    invariant every _, pair in pairing.by_left {
+      if has_both(@site, pair.pages) {
+        snapshot.may_stand_in(pair.pages.on(side))
+          == (tree.ids[pair.pages.on(side)] < id and @stand_ins.is_stand_in(side, pair.pages))
+      }
+    }
+
     snapshot.digests[page.path] = page.digest
     if page.digest_with_stamps is some(digest) { snapshot.digests_with_stamps[page.path] = digest }
     words = page.wording.word_count
@@ -110,7 +234,7 @@ fn Survey.add_all(
   pairs: [Both<PagePath>],
   standing: Standing,
 ) -> Bool {
-  claim pairing.keeps_decisions(old pairing)
+  claim @only_adds(old pairing, pairing)
 
   var has_added = false
   for pages in pairs {
@@ -122,6 +246,8 @@ fn Survey.add_all(
 
 // Returns the history of these pages up to the last survey, even if they weren't a pair then.
 fn Survey.history_of(self, pages: Both<PagePath>) -> History {
+  claim if @earlier.pairing.get(pages) is some(was) { result == was.history }
+
   if @earlier.pairing.get(pages) is some(pair) { return pair.history }
 
   inherited = Side.all.filter_map(side => {
