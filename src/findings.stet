@@ -49,36 +49,32 @@ pub spec fn is_untranslated(
     or (not pair.history.is_settled and stand_ins.is_stand_in(side, pair.pages))
 }
 
+pub spec fn Findings.are_true_of(self, stand_ins: StandIns, pairing: Pairing) -> Bool {
+  opaque
+  site = stand_ins.site
+  (every side: Side {
+    every page in site.on(side).pages {
+      @lists(side, page.path) == is_untranslated(stand_ins, pairing, side, page.path)
+        and if is_alone_or_stub(site, pairing, side, page) { @lists(side, page.path) }
+    }
+  })
+    // A page that's ahead is reported, unless one of the two is reported as untranslated.
+    and (every _, pair in pairing.by_left {
+      if pair.history.ahead() is some(side) and has_both(site, pair.pages) {
+        @has_ahead(side, pair.pages)
+          or (stand_ins.is_untranslated(pair.pages)
+            and (@lists(:left, pair.pages.left) or @lists(:right, pair.pages.right)))
+      }
+    })
+    and (every change in @behind { pairing.get(change.pages)?.history.ahead() == change.side })
+    and every _, pair in pairing.by_left {
+      if pair.standing == :uncertain and has_both(site, pair.pages) { @uncertain.has(pair.pages) }
+    }
+}
+
 pub fn of(stand_ins: StandIns, earlier: Records, pairing: Pairing) -> Findings {
   spec site = stand_ins.site
-  claim every side: Side {
-    every page in site.on(side).pages {
-      if is_alone_or_stub(site, pairing, side, page) { result.lists(side, page.path) }
-    }
-  }
-
-  claim every side: Side {
-    every page in site.on(side).pages {
-      result.lists(side, page.path) == is_untranslated(stand_ins, pairing, side, page.path)
-    }
-  }
-
-  // A page that's ahead is reported, unless one of the two is reported as untranslated.
-  claim every _, pair in pairing.by_left {
-    if pair.history.ahead() is some(side) and has_both(site, pair.pages) {
-      result.has_ahead(side, pair.pages)
-        or (stand_ins.is_untranslated(pair.pages)
-          and (result.lists(:left, pair.pages.left) or result.lists(:right, pair.pages.right)))
-    }
-  }
-
-  claim every change in result.behind { pairing.get(change.pages)?.history.ahead() == change.side }
-
-  claim every _, pair in pairing.by_left {
-    if pair.standing == :uncertain and has_both(site, pair.pages) {
-      result.uncertain.has(pair.pages)
-    }
-  }
+  claim result.are_true_of(stand_ins, pairing)
 
   var found = Findings {
     untranslated: untranslated_on(:left, stand_ins, pairing)

@@ -102,7 +102,7 @@ pub spec fn History.follows(self, earlier: History, contents: Both<Digest>) -> B
       // partner doesn't, whatever has stood in for either. No other is put ahead unless it has just
       // changed.
       if earlier.translated is some(last) and changed_alone(side, last, contents) {
-        @ahead() == side
+        @ahead() == side and @agreed == last
       } else if @ahead() == side {
         earlier.ahead() == side or contents.on(side) != earlier.seen.on(side)
       }

@@ -3,13 +3,11 @@ import cli
 import io
 import system
 import ./editing { Decision, Refusal }
-import ./moves
 import ./records { Records }
 import ./report
 import ./sides { Both }
 import ./survey
 import ./trees { Roots }
-import ./wrapping
 
 // Pairs the pages of a site's two language trees, and finds those that are missing or behind.
 data Options {
@@ -78,11 +76,9 @@ fn run_survey(tree: Path, other_tree: Path, folder: Path, is_dry_run: Bool) -> T
 
 // Returns the new records, and the report.
 fn survey_from(saved: Records?, roots: Roots) -> (Records, Text) {
-  var earlier = saved else Records.new(roots.names)
+  earlier = saved else Records.new(roots.names)
   if earlier.trees != roots.names { fail Mistake.other_trees(earlier.trees) }
   trees.Reading { site, skipped } = roots.read()
-  moves.follow(edit earlier, site)
-  wrapping.follow(edit earlier, site)
   outcome = survey.run(site, earlier)
   (outcome.records, report.of_survey(site, outcome.findings, skipped))
 }

@@ -1,14 +1,16 @@
 // One survey of the site: pairs its pages, starting from what's already known.
 import ./addresses { Target }
 import ./findings { Findings }
-import ./history { Digest, History }
+import ./history { Digest, History, changed_alone }
 import ./matching { Matcher }
+import ./moves
 import ./pairing { PagePath, Pair, Pairing, Snapshot, Standing }
 import ./records { Records }
 import ./sides { Both, Side }
 import ./site { Site, has_both }
 import ./stand_ins { StandIns }
 import ./wording
+import ./wrapping
 
 type Survey { site: read Site, earlier: read Records, matcher: Matcher, stand_ins: StandIns }
   claim identical(@stand_ins.site, @site)
@@ -28,8 +30,133 @@ pub spec fn is_translation(site: Site, pages: Both<PagePath>) -> Bool {
   has_both(site, pages) and not StandIns.find(site).is_untranslated(pages)
 }
 
-pub fn run(site: Site, earlier: Records) -> Outcome {
+spec fn is_rewrapped(site: Site, earlier: Records, side: Side, pair: Pair) -> Bool {
+  wrapping.rewrapped(earlier.last_survey.on(side), site.on(side), pair.pages.on(side)) is not none
+}
+
+spec fn is_either_rewrapped(site: Site, earlier: Records, pair: Pair) -> Bool {
+  is_rewrapped(site, earlier, :left, pair) or is_rewrapped(site, earlier, :right, pair)
+}
+
+// Only the page on `side` of a sure pair differs from when they were last a translation in step.
+spec fn has_left_partner(site: Site, side: Side, pair: Pair) -> Bool {
+  pair.standing != :uncertain
+    and is_translation(site, pair.pages)
+    and pair.history.translated is some(last)
+    and changed_alone(side, last, contents_of(site, pair))
+}
+
+// Both pages are there, and each is as it was last seen or has only been wrapped afresh.
+spec fn says_nothing_new(site: Site, earlier: Records, pair: Pair) -> Bool {
+  contents = contents_of(site, pair)
+  has_both(site, pair.pages)
+    and (contents.left == pair.history.seen.left or is_rewrapped(site, earlier, :left, pair))
+    and (contents.right == pair.history.seen.right or is_rewrapped(site, earlier, :right, pair))
+}
+
+pub fn run(site: Site, take earlier: Records) -> Outcome {
+  spec before = old earlier
+  spec after = result.records.pairing
+  claim result.findings.are_true_of(StandIns.find(site), after)
+
+  // Editors' decisions are kept, even for pages that have moved or gone.
+  claim every _, was in before.pairing.by_left {
+    if was.standing == :confirmed {
+      any _, pair in after.by_left {
+        pair.standing == :confirmed and moves.may_become(site, was.pages, pair.pages)
+      }
+    }
+  }
+
+  claim every was in before.pairing.rejected {
+    any pages in after.rejected { moves.may_become(site, was, pages) }
+  }
+
+  // A change to one page of a sure pair is reported, whatever has stood in for either meanwhile.
+  claim every _, was in before.pairing.by_left {
+    every side: Side {
+      if has_left_partner(site, side, was) and not is_either_rewrapped(site, before, was) {
+        result.findings.has_ahead(side, was.pages)
+          and after.get(was.pages)?.history.translated == was.history.translated
+      }
+    }
+  }
+
+  // If neither page says anything new, the same page is ahead as before.
+  claim every _, was in before.pairing.by_left {
+    if says_nothing_new(site, before, was) and after.get(was.pages) is some(pair) {
+      pair.history.stands_as(was.history)
+    }
+  }
+
+  moves.follow(edit earlier, site)
+  spec moved = earlier
+  wrapping.follow(edit earlier, site)
+  prove every left, was in before.pairing.by_left {
+    if has_both(site, was.pages) {
+      moved.pairing.by_left.get(left) == was and every side: Side {
+        wrapping.rewrapped(moved.last_survey.on(side), site.on(side), was.pages.on(side))
+          == wrapping.rewrapped(before.last_survey.on(side), site.on(side), was.pages.on(side))
+      }
+    }
+  }
+
+  prove every left, was in before.pairing.by_left {
+    if has_both(site, was.pages)
+        and not is_rewrapped(site, before, :left, was)
+        and not is_rewrapped(site, before, :right, was) {
+      earlier.pairing.by_left.get(left) == was
+    }
+  }
+
+  prove every left, was in before.pairing.by_left {
+    if says_nothing_new(site, before, was) {
+      earlier.pairing.by_left.get(left) is some(pair)
+        and pair.pages == was.pages
+        and pair.history.stands_as(was.history)
+        and contents_of(site, pair) == pair.history.seen
+    }
+  }
+
+  outcome = compare(site, earlier)
+  prove every _, pair in outcome.records.pairing.by_left {
+    if pair.history.ahead() is some(side) and is_translation(site, pair.pages) {
+      outcome.findings.has_ahead(side, pair.pages)
+    }
+  } by {
+    unfold outcome.findings.are_true_of(StandIns.find(site), outcome.records.pairing)
+  }
+
+  prove every left, was in earlier.pairing.by_left {
+    if was.standing != :uncertain and is_translation(site, was.pages) {
+      outcome.records.pairing.by_left.get(left) is some(pair) and pair.pages == was.pages
+    }
+  }
+
+  prove every left, was in earlier.pairing.by_left {
+    every side: Side {
+      if has_left_partner(site, side, was) {
+        outcome.records.pairing.by_left.get(left) is some(pair)
+          and pair.pages == was.pages
+          and pair.history.ahead() == side
+          and pair.history.translated == was.history.translated
+      }
+    }
+  }
+
+  prove every _, was in earlier.pairing.by_left {
+    every side: Side {
+      if has_left_partner(site, side, was) { outcome.findings.has_ahead(side, was.pages) }
+    }
+  }
+
+  outcome
+}
+
+// The records have to know each page by its present path.
+fn compare(site: Site, earlier: Records) -> Outcome {
   spec pairing_after = result.records.pairing
+  claim result.findings.are_true_of(StandIns.find(site), pairing_after)
   claim pairing_after.keeps_decisions(earlier.pairing) and result.records.trees == earlier.trees
 
   // A sure pair lasts while it's a translation, however its pages are rewritten.

@@ -1,4 +1,3 @@
-import ./moves
 import ./sample { site_of }
 
 // Shows each pair, with = if it's sure and ? if it's not.
@@ -138,7 +137,6 @@ fn outcomes(versions: [Text], left: Str, right: Str) -> List<List<Text>> {
   var saved = Records.new(trees)
   versions.map(lines => {
     site = site_of(lines, left, right)
-    moves.follow(edit saved, site)
     Outcome { records: next, findings: found } = run(site, saved)
     saved = next
     pairs = saved.pairing.sorted_pairs().map(pair => {
