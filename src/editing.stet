@@ -1,6 +1,6 @@
 // An editor's decisions. They're about the pages as the last survey saw them, so an edit that has
 // been made since then is still reported by the next one.
-import ./pairing { PagePath }
+import ./pairing { PagePath, Pairing }
 import ./records { Records }
 import ./sides { Both, Side }
 
@@ -17,37 +17,55 @@ pub type Refusal =
   | taken(by: Both<Text>)
   | not_a_pair
 
-// The pages are named as in a report, in either order.
-pub fn decide(edit records: Records, decision: Decision, one: Str, other: Str) {
-  claim if decision != :reject { records.pairing.keeps_confirmed(old records.pairing) }
-  claim if fails { identical(records, old records) }
-
-  // Nothing but confirming those very pages lifts a rejection.
-  claim every pages in old records.pairing.rejected {
-    records.pairing.rejected.has(pages)
-      or (decision == :confirm and pages_in(records.trees, one, other) == pages)
+// Whether `after` has the decision about `pages`, and all else that `before` had.
+spec fn is_carried_out(
+  decision: Decision,
+  pages: Both<PagePath>,
+  before: Pairing,
+  after: Pairing,
+) -> Bool {
+  is_done = match decision {
+    // Confirming a pair doesn't clear its waiting change.
+    :confirm => after.is_confirmed(pages)
+      and if before.get(pages) is some(was) { after.by_left[pages.left].history == was.history }
+    :reject => after.rejected.has(pages) and after.get(pages) is none
+    :settle => after.get(pages) is some(pair) and pair.history.ahead() is none
   }
 
-  // The decision is carried out, and confirming a pair doesn't clear its waiting change.
-  claim if succeeds {
-    pages_in(records.trees, one, other) is some(pages) and match decision {
-      :confirm => records.pairing.is_confirmed(pages)
-        and if (old records.pairing).get(pages) is some(was) {
-          records.pairing.by_left[pages.left].history == was.history
-        }
-      :reject => records.pairing.rejected.has(pages) and records.pairing.get(pages) is none
-      :settle => records.pairing.get(pages) is some(pair) and pair.history.ahead() is none
-    }
-  }
-
-  // Other pairs are left as they were, unless they're unconfirmed and lose a page to this one.
-  claim if pages_in(records.trees, one, other) is some(pages) {
-    every left, was in old records.pairing.by_left {
+  is_done
+    and (if decision != :reject { after.keeps_confirmed(before) })
+    // Nothing but confirming those very pages lifts a rejection.
+    and (every other in before.rejected {
+      after.rejected.has(other) or (decision == :confirm and other == pages)
+    })
+    // Other pairs are left as they were, unless they're unconfirmed and lose a page to this one.
+    and every left, was in before.by_left {
       is_outranked = decision == :confirm
         and was.standing != :confirmed
         and (left == pages.left or was.pages.right == pages.right)
-      was.pages == pages or is_outranked or records.pairing.by_left.get(left) == was
+      was.pages == pages or is_outranked or after.by_left.get(left) == was
     }
+}
+
+pub spec fn is_decided(
+  decision: Decision,
+  one: Str,
+  other: Str,
+  before: Records,
+  after: Records,
+) -> Bool {
+  pages_in(before.trees, one, other) is some(pages)
+    and is_carried_out(decision, pages, before.pairing, after.pairing)
+    and after.trees == before.trees
+    and identical(after.last_survey, before.last_survey)
+}
+
+// The pages are named as in a report, in either order.
+pub fn decide(edit records: Records, decision: Decision, one: Str, other: Str) {
+  claim if succeeds {
+    is_decided(decision, one, other, old records, records)
+  } else {
+    identical(records, old records)
   }
 
   pages = pages_in(records.trees, one, other) else fail Refusal.not_one_from_each(records.trees)

@@ -31,6 +31,9 @@ Options is cli.Cli { records as "--records FOLDER", command as "COMMAND" }
 // Nothing but the records is ever written.
 claim never uses files except [files.read, records.save, io.lock, io.make_folders]
 
+// And they're only saved by the two commands whose claims say what they keep.
+claim never uses records.save except [run_survey, run_decision]
+
 type Mistake = records_in_tree | other_trees(Both<Text>)
 
 fn run(options: Options) -> Text {
@@ -46,6 +49,14 @@ fn run(options: Options) -> Text {
 }
 
 fn run_decision(decision: Decision, one: Str, other: Str, folder: Path) -> Text {
+  claim if succeeds { records.save returned _ }
+  claim before records.save(to, next) {
+    last records.load(from) returned some(was)
+      and from == folder
+      and to == folder
+      and editing.is_decided(decision, one, other, was, next)
+  }
+
   if not io.exists(folder) { fail Refusal.no_survey }
   records.update(folder, saved => {
     var next = saved else fail Refusal.no_survey
@@ -58,6 +69,24 @@ fn run_decision(decision: Decision, one: Str, other: Str, folder: Path) -> Text 
 
 fn run_survey(tree: Path, other_tree: Path, folder: Path, is_dry_run: Bool) -> Text {
   claim if is_dry_run { records.save never called and io.make_folders never called }
+  claim if succeeds and not is_dry_run { records.save returned _ }
+
+  // The survey starts from what was loaded, and what's saved and reported is just what it found.
+  claim before survey.run(_, earlier) {
+    last records.load(from) returned saved
+      and from == folder
+      and if saved is some(was) { identical(earlier, was) }
+  }
+
+  claim before records.save(to, next) {
+    last survey.run returned outcome and to == folder and identical(next, outcome.records)
+  }
+
+  claim before report.of_survey(_, found, _) {
+    last survey.run returned outcome and identical(found, outcome.findings)
+  }
+
+  claim if succeeds { last report.of_survey returned text and result == text }
 
   roots = Roots.open(tree, other_tree)
   if io.is_within(folder, tree) or io.is_within(folder, other_tree) { fail Mistake.records_in_tree }
