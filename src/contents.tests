@@ -55,3 +55,64 @@ test format_of {
   "md"      => none
   "b.md~"   => none
 }
+
+// Each @ is somewhere that a reader would see text.
+const markdown_places = """
+  ---
+  title: The @ fair
+  tags:
+    - @
+
+  summary: "@"
+  ---
+  # @
+
+  @
+  ===
+
+  Text @ and *@* and **@** and `@` and ~~@~~ and [@](a.md) and ![@](a.jpg) and <b>@</b>.
+  Updated 3 May 2026. @
+
+  - @
+    1. @
+
+  > @
+
+  | @ | Fare |
+  |---|------|
+  | Bus | @ |
+
+      @
+
+  ```
+  @
+  ```
+
+  A note.[^1] A [@][hall] link.
+
+  [^1]: @
+
+  [hall]: hall.md
+
+  <div>@</div>
+  """
+
+const html_places = """
+  <title>@</title><body><h1>@</h1><h6>@</h6>@<p>Text @<br>@ <a href=a.html>@</a> <s>@</s>
+  <img src=a.jpg alt="@"><ul><li>@</ul><dl><dt>@<dd>@</dl><blockquote>@</blockquote><pre>@</pre>
+  <table><caption>@</caption><tr><th>@<td>@</table><figure><figcaption>@</figcaption></figure>
+  <details><summary>@</summary>@</details><aside>@</aside><time>@</time><button>@</button>
+  <article><header>@</header><p>Updated 3 May 2026. @<footer>@</footer></article>
+  """
+
+test "a change to a word or a number counts, wherever it is in the text" {
+  (format, source) = each((Format.markdown, markdown_places), (Format.html, html_places))
+  (from, to) =
+    each(("Bala", "Corwen"), ("14", "28"), ("£2.40", "£24.0"), ("1 2", "12"), ("tân", "tan"))
+  parts = source.split('@').list()
+  for at in 1..parts.size {
+    changed = parts[..at].join(from) + to + parts[at..].join(from)
+    is_noticed = digest(read(format, changed)) != digest(read(format, parts.join(from)))
+    expect (parts[at - 1], is_noticed) == (parts[at - 1], true)
+  }
+}

@@ -255,6 +255,8 @@ test "a decision that can't be carried out is refused" with scenarios {
       == failure(1, "name one page that begins with cy/ and one with en/")
     expect run_command("reject {welsh} en/a.md")
       == failure(1, "the last survey didn't find en/a.md")
+    expect run_command("reject cy/a.md {english}")
+      == failure(1, "the last survey didn't find cy/a.md")
     expect run_command("settle {welsh} en/letter.md")
       == failure(1, "those pages aren't a pair: confirm them first")
   })

@@ -148,6 +148,10 @@ fn remainder(text: Str) -> Text { without_stamps(text) }
 test remainder {
   "Last updated 3 May"                                => ""
   "Updated May 2026"                                  => ""
+  "Updated 5/2026"                                    => ""
+  "Updated 2026-05"                                   => ""
+  "Updated 5/31/2026"                                 => ""
+  "Updated 3 May 2026 10:15 Sunday"                   => ""
   "Updated May. 3, 2026"                              => ""
   "Updated 3 May 26 at 10"                            => ""
   "Updated 2026-05-03T10:15:00+01:00"                 => ""
@@ -182,6 +186,8 @@ test "news is kept whole" {
     "Revised: 14-21 June 2026",
     "Update: last Sunday, 14 June",
     "Update: 4-4-2",
+    "Update: 13/2026",
+    "Update: 13/13/2026",
     "Prices will be\nupdated on 1 April 2027",
     "Caiff y prisiau eu\ndiweddaru ar 1 Ebrill 2027",
   )
