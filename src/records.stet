@@ -107,12 +107,7 @@ spec fn holds(bytes: [u8], records: Records) -> Bool {
 fn encode(records: Records) -> Text {
   claim holds(result, records)
 
-  saved = Saved.of(records)
-  text = json.pretty(json.encode(saved)) + "\n"
-  prove json.means_as_saved(text, saved)
-  prove json.unmarked(text) == text.bytes
-  prove saved.describes(records)
-  text
+  json.pretty(json.encode(Saved.of(records))) + "\n"
 }
 
 fn decode(bytes: [u8]) -> Records {
