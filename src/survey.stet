@@ -72,6 +72,20 @@ pub fn run(site: Site, take earlier: Records) -> Outcome {
     any pages in after.rejected { moves.may_become(site, was, pages) }
   }
 
+  // Each translation is remembered, and a stand-in never takes its place.
+  claim every _, pair in after.by_left {
+    if is_translation(site, pair.pages) { pair.history.translated == pair.history.agreed }
+  }
+
+  claim every _, was in before.pairing.by_left {
+    if after.get(was.pages) is some(pair)
+        and has_both(site, was.pages)
+        and not is_translation(site, was.pages)
+        and not is_either_rewrapped(site, before, was) {
+      pair.history.translated == was.history.translated
+    }
+  }
+
   // A change to one page of a sure pair is reported, whatever has stood in for either meanwhile.
   claim every _, was in before.pairing.by_left {
     every side: Side {
@@ -92,6 +106,8 @@ pub fn run(site: Site, take earlier: Records) -> Outcome {
   moves.follow(edit earlier, site)
   spec moved = earlier
   wrapping.follow(edit earlier, site)
+
+  // Only fresh wrapping can have touched a pair whose pages are still in place.
   prove every left, was in before.pairing.by_left {
     if has_both(site, was.pages) {
       moved.pairing.by_left.get(left) == was and every side: Side {
@@ -102,9 +118,7 @@ pub fn run(site: Site, take earlier: Records) -> Outcome {
   }
 
   prove every left, was in before.pairing.by_left {
-    if has_both(site, was.pages)
-        and not is_rewrapped(site, before, :left, was)
-        and not is_rewrapped(site, before, :right, was) {
+    if has_both(site, was.pages) and not is_either_rewrapped(site, before, was) {
       earlier.pairing.by_left.get(left) == was
     }
   }
@@ -119,6 +133,8 @@ pub fn run(site: Site, take earlier: Records) -> Outcome {
   }
 
   outcome = compare(site, earlier)
+
+  // A sure pair lasts, so its changed page is ahead, and a page that's ahead is reported.
   prove every _, pair in outcome.records.pairing.by_left {
     if pair.history.ahead() is some(side) and is_translation(site, pair.pages) {
       outcome.findings.has_ahead(side, pair.pages)
