@@ -4,12 +4,13 @@
 - **Is a wrapped "Prices will be / updated on 1 April 2027" a stamp?** A stamp may begin a line, but that sentence is contents. It's taken to be contents if the label and the word before it both begin with a small letter, unless the label says "last".
 - **Does a stamp have to end its sentence?** The rule doesn't say so, and it's taken not to. So in "Update: 14 June 2026 is the new date", a change to just the date isn't reported.
 - **Can both pages of a pair be stubs?** A 35-word apology is one, and so is its 3-word partner, for being far shorter. Both are listed.
+- **Is a page that comes back from being a stand-in a change, or a translation?** Rule 4 says the one, and replacing a stand-in is meant to be the other. It's taken to be a change if the pair was ever a translation or was settled, unless its partner has changed too. So a Welsh page that's withdrawn and then translated afresh leaves the English listed as behind, until an editor settles it.
 
 ## Rules that must always hold
 1. No page has more than one partner.
 2. A pair that an editor confirmed is kept until an editor rejects it, even if its pages are rewritten, moved or missing.
 3. A newer date on unchanged contents never makes the partner out of date, and never clears a waiting change. That means file times, dates in metadata and stamps.
-4. A change to just one page of a pair is reported until somebody deals with it. A change to any words or numbers of its text counts, apart from a stamp's.
+4. A change to just one page of a pair is reported until somebody deals with it, even if either page is a stand-in for a while. A change to any words or numbers of its text counts, apart from a stamp's.
 5. Neither language is the original: swap the two trees, and the findings are the same.
 6. A page with no translation is always brought to the editors, even if a link or a copy stands in its place. A stub is reported, in either tree, until it's translated or settled.
 7. A survey never changes the site, and neither a crash nor a second run loses an editor's decision.

@@ -69,21 +69,40 @@ A page of at most 40 words is also a stub if it has nothing but headings, or has
 
 A stub is listed as "just a link to" the other page if its text links to the other tree, and otherwise as "just a placeholder for" its partner. Two short pages can still be a pair. If a page is short on purpose, `settle` it, and it's left alone until either page changes.
 
+The first translation of a stub, link or copy doesn't put its original behind. But if the pages were a translation before, or were settled, they're compared with what they said then. So a page that's cut to "The fair is postponed", and comes back with a new date, is listed as changed. Records from before this rule still open, though a change that they had already lost stays lost, and an older twinpages can't read them once they're saved again.
+
 A placeholder isn't recognized if it has more than 40 words, or if its partner is short and its wording is unknown. One that has too little in common with its original to be paired is listed as untranslated, like any page without a partner.
 
 ## How pages are paired
 Two pages score for the pictures, numbers, names and heading structure that they share, and for links to each other. A clue counts for less the more pages have it. A high score with no close rival makes a sure pair. Sure pairs then teach which folders correspond, and vouch for the pages that they link to or from, round after round. What's left is paired as uncertain if it's plausible.
 
-On a made-up archive of 55,000 pages, a survey takes about 4 seconds and 220 MB. It's sure of 82% of the true pairs and of no wrong ones, and offers nearly all the rest as uncertain. It hasn't been tried on a real paper's archive.
+On a made-up archive of 55,000 pages, a survey takes a few seconds and about 270 MB. It's sure of 82% of the true pairs and of no wrong ones, and offers nearly all the rest as uncertain. It hasn't been tried on a real paper's archive.
 
 ## What's proved, and what's only tested
-Proved:
-- No page is in two pairs, and no pair is on the list of rejections. That a rejection stays on that list is only tested.
-- Pairing the pages, confirming and settling keep every confirmed pair, and rejecting removes only the pair that it names. A page that's followed to a new path keeps its pair. Noticing the move, and saving and loading the records, are only tested.
-- A survey never puts a page of an existing pair ahead of its partner unless the digest of its contents has changed. If just one page's digest differs from when they were last in step, that page is ahead, unless either was a link, copy or placeholder. A page that was only wrapped afresh has its recorded digest replaced first, which puts no page ahead. Noticing that, what goes into a digest (and so what a stamp is), the history that a new pair starts with, and the wording of the report are only tested.
-- A page of at most 40 words is always judged to be a link or a placeholder when it's compared with a far longer one. Counting the words, choosing the page to compare it with and reporting it are only tested.
-- A dry run saves nothing.
+The proofs about a survey start from the pages as they were read, with their digests and word counts, and end at the findings that are passed to the report. Reading the pages, what goes into a digest (and so what a stamp is), and the report's text are only tested.
+
+Proved, about editors' decisions:
+- No page is in two pairs, and no pair is on the list of rejections.
+- A confirmed pair stays until it's rejected, and a rejection stays until those very pages are confirmed. Either can get a new path, but only for a page that has left its old one.
+- A decision that's accepted is carried out and saved. It leaves other pairs as they were, except an unconfirmed one that loses a page to a confirmation. Confirming a pair keeps its waiting change. Reading the pages' names, and accepting a valid decision, are only tested.
+- Whatever is saved is loaded again, with every pair, waiting change and rejection. Each command saves just what it made of the records that it loaded, and a dry run saves nothing.
+
+Proved, about changes:
+- If just one page of a confirmed or matched pair differs from when they were last a translation in step, it's in the findings as changed. That holds whatever stood in for either page in between, if the pair lasted. It's for surveys in which both pages are in place, and neither has a new digest from fresh wrapping. While either is still a stand-in, that's reported instead.
+- If a pair lasts, both its pages are in place and neither has a new digest, the same page is ahead as before, or neither is. So it is if they were only wrapped afresh, unless that gives one a digest that was agreed earlier.
+- Following moves loses no pair's history, and a page is only taken to have moved to one with its last digest. Following fresh wrapping touches only pages whose words, stamps included, are all the same.
+- Once those have been followed, a pair that was there before only has a page put ahead if its digest is new, or if it alone differs from their last translation.
+
+Proved, about the findings:
+- A page is listed as untranslated just if it has no partner, its partner has gone, or it's judged to be a stand-in for its partner and isn't settled. A page of at most 40 words with a far longer partner is always judged to be one.
+- If a pair has both its pages, it's listed if it's uncertain. A page of it that's ahead is listed too, unless one of the two is listed as a stand-in. No other page is listed as changed on one side.
 
 Checked at run time: the program can write only in the records' folder, and refuses to put that inside a tree. Records that give a page two partners are refused as damaged.
 
-Only tested: which pages are paired, which other pages are taken for links, copies or placeholders, that every page without a partner is reported, that swapping the trees changes no finding, and that crashes, power cuts and simultaneous runs lose nothing.
+Only tested:
+- Which pages are paired, and which other pages are taken for links, copies or placeholders.
+- That a move is noticed, that a pair waits for a page that's missing or a stand-in, and that a change outlasts a missing page.
+- The history that a new pair starts with or takes over, and which pairs of older records were translations.
+- That a first translation leaves its original up to date, and the list "Back in step".
+- That swapping the trees changes no finding.
+- That crashes, power cuts and simultaneous runs lose nothing.
