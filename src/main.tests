@@ -151,6 +151,17 @@ test "a change on either side is reported until the partner follows" with scenar
   })
 }
 
+test "a waiting change is listed once more if an edit to both pages clears it" with scenarios {
+  with_paper(() => {
+    _ = surveyed()
+    append(english, "There will be no fair next year.")
+    expect surveyed() == behind(english, welsh)
+    for page in [welsh, english] { replace_in(page, "/ffair.jpg", "/2026/ffair.jpg") }
+    expect surveyed() == ["Back in step (1)", "{welsh} changed, and is taken to match {english}"]
+    expect surveyed() == all_well
+  })
+}
+
 test "a newer date on the same contents puts nothing out of date" with scenarios {
   with_paper(() => {
     _ = surveyed()
