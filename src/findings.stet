@@ -153,6 +153,12 @@ fn why_untranslated(stand_ins: StandIns, pairing: Pairing, page: Target) -> Reas
 }
 
 fn Findings.add_change(edit self, pair: Pair, earlier: Records) {
+  // A change that was waiting never just leaves the findings.
+  claim if earlier.pairing.get(pair.pages)?.history.ahead() is not none {
+    (any change in @behind { change.pages == pair.pages })
+      or any change in @caught_up { change.pages == pair.pages }
+  }
+
   pages = pair.pages
   before = earlier.history_of(pages)
   changed = Side.all.filter(side => {
