@@ -17,7 +17,7 @@ pub data Findings {
   untranslated: List<Untranslated> = [],
   uncertain: List<Both<PagePath>> = [],
   behind: List<Change> = [],
-  caught_up: List<Change> = [],  // one page changed, and that brought the pair back in step
+  caught_up: List<Change> = [],  // the page that changed last, or was behind, is now in step
 }
 
 pub spec fn Findings.lists(self, side: Side, path: PagePath) -> Bool {
@@ -169,5 +169,7 @@ fn Findings.add_change(edit self, pair: Pair, earlier: Records) {
     @behind.push(Change { pages, side, is_new: before is none or changed.has(side) })
   } else if changed is [side] {
     @caught_up.push(Change { pages, side, is_new: true })
+  } else if before?.ahead() is some(side) {
+    @caught_up.push(Change { pages, side: side.other(), is_new: true })
   }
 }
