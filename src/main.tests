@@ -1007,3 +1007,56 @@ test "changes agree with a simple model through stand-ins, removals and moves" (
     model.check_survey()
   })
 }
+
+const bws = "cy/newyddion/bws.md"
+const bus = "en/news/bus.md"
+
+// Runs a scene on a paper with an uncertain pair, whose English page is ahead.
+fn with_uncertain_pair(scene: fn()) {
+  with_paper(() => {
+    write_file(bws, "# Y bws\n\nDim bws yfory.")
+    write_file(bus, "# The bus\n\nNo bus tomorrow.")
+    _ = surveyed()
+    replace_in(bus, "tomorrow", "today")
+    expect surveyed() == ["Uncertain pairs (1)", "{bws} and {bus}"] + behind(bus, bws)
+    scene()
+  })
+}
+
+test "an uncertain pair that's dropped for a while keeps its waiting change" with scenarios {
+  with_uncertain_pair(() => {
+    original = text_of(bws)
+    rival = "en/news/art.md"
+    match each(0..3) {
+      0 => remove_file(bws)
+      1 => write_file(bws, "")
+      else => write_file(rival, "# Art\n\nA show.")
+    }
+
+    expect surveyed()[0].starts_with("Untranslated pages")
+    if read_file(rival) is not none { remove_file(rival) }
+    write_file(bws, original)
+    expect surveyed()[2..] == behind(bus, bws, " earlier")
+  })
+}
+
+test "so it does if its own edit parts it, and an editor then confirms it" with scenarios {
+  with_uncertain_pair(() => {
+    append(bus, "## Later\n\nIt is back on Monday.")
+    expect surveyed() == ["Untranslated pages (2)", bws, bus]
+    decide("confirm {bws} {bus}")
+    expect surveyed() == behind(bus, bws, " earlier")
+  })
+}
+
+test "so does a pair that's rejected by mistake" with scenarios {
+  with_paper(() => {
+    _ = surveyed()
+    append(english, "More.")
+    _ = surveyed()
+    decide("reject {welsh} {english}")
+    for _ in 0..each(0, 2) { _ = surveyed() }
+    decide("confirm {welsh} {english}")
+    expect surveyed() == behind(english, welsh, " earlier")
+  })
+}
