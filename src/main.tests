@@ -1060,3 +1060,65 @@ test "so does a pair that's rejected by mistake" with scenarios {
     expect surveyed() == behind(english, welsh, " earlier")
   })
 }
+
+type Step = edit_page(Tree) | hide(Tree) | add_rival | reject | confirm | settle | survey
+type Steps = List<Step> where it.size <= 12
+
+// Two pages are the same distance apart whether or not they're a pair. A page's version is the
+// number of times that it has been edited.
+data PartingModel {
+  paths: [Text; 2] = [bws, bus],
+  versions: [Int; 2] = [0, 1],
+  seen: [Int; 2] = [0, 1],
+  in_step: [Int; 2] = [0, 0],
+}
+
+fn PartingModel.is_paired(self) -> Bool {
+  run_command("pairs").stdout.cut_text("Rejected").0.contains(@paths.join(" and "))
+}
+
+fn PartingModel.check_survey(edit self) {
+  report = surveyed().map(line => line.replace(" earlier", ""))
+  is_there = @paths.map(path => read_file(path) is not none)
+  for at in 0..2 {
+    if is_there[at] { @seen[at] = @versions[at] }
+  }
+
+  if @seen[0] != @in_step[0] and @seen[1] != @in_step[1] { @in_step = @seen }
+  if is_there.has(false) or not @is_paired() { return }
+  for at in 0..2 {
+    expect report.has(behind(@paths[at], @paths[1 - at])[1]) == (@seen[at] != @in_step[at])
+  }
+}
+
+fn PartingModel.decide(self, decision: Str) { decide("{decision} {@paths.join(" ")}") }
+
+test "changes agree with a simple model however a pair is parted and made again" (steps: Steps)
+    with scenarios {
+  set_time_limit(120s)
+  with_uncertain_pair(() => {
+    var model = PartingModel {}
+    for step in steps + [:survey, :confirm, :survey] {
+      match step {
+        :edit_page(tree) => {
+          model.versions[Int(tree)] += 1
+          append(model.paths[Int(tree)], "!")
+        }
+        :hide(tree) => {
+          move_file(model.paths[Int(tree)], "aside")
+          model.check_survey()
+          move_file("aside", model.paths[Int(tree)])
+          model.check_survey()
+        }
+        :add_rival => write_file("en/news/art.md", "# Art\n\nA show.")
+        :reject => model.decide("reject")
+        :confirm => model.decide("confirm")
+        :settle => if model.is_paired() {
+          model.decide("settle")
+          model.in_step = model.seen
+        }
+        :survey => model.check_survey()
+      }
+    }
+  })
+}
