@@ -22,8 +22,9 @@
 - A symbolic link to a page of the other tree is "just a link". Other symbolic links aren't followed, and are listed unless they're pictures.
 - Contents are the words, headings, title, other front matter, links and pictures' addresses. Spacing, HTML styling, comments, scripts, `<nav>`, the site's `<footer>` and anything outside a `<main>` aren't, and nor are the bytes of a picture.
 - A sure pair lasts through rewrites until it's rejected. If one page is missing or a stand-in, the other may get a new sure partner, unless the pair is confirmed. Otherwise the pair waits for it.
-- A new partner takes over any waiting change from the page that it replaces. But two pages that have each lost a partner start in step, and so do two that an editor confirms when they weren't a pair.
-- Uncertain pairs are worked out afresh at each survey. One that's dropped takes any waiting change with it, and its pages are reported as untranslated or in another pair.
+- A new partner takes over any waiting change from the page that it replaces. But two pages that have each lost a partner start in step, and so do two that an editor confirms when they've never been a pair.
+- Uncertain pairs are worked out afresh at each survey. If one is dropped, its pages are reported as untranslated or in another pair.
+- If a translation is dropped or rejected, and its pages are later paired again, they're compared as if the pair had lasted.
 - A page is followed to a new path if its contents are unchanged, no other page of its tree has them, and no pair or rejection has that path.
 - Once both pages have changed, they're taken to be in step: nothing checks that they say the same. If a change was waiting, or just one page has changed since the last survey, it's listed once under "Back in step".
 - The copy is the page that's in the wrong language for its tree. If that can't be told, both pages are listed as having the same text.

@@ -69,11 +69,16 @@ pub fn decide(edit records: Records, decision: Decision, one: Str, other: Str) {
   }
 
   pages = pages_in(records.trees, one, other) else fail Refusal.not_one_from_each(records.trees)
-  history = records.history_of(pages) else {
-    side = if records.last_survey.left.digests.has(pages.left) { Side.right } else { :left }
-    fail Refusal.unknown_page(full_names(records.trees, pages).on(side))
+  for side in Side.all {
+    is_missing = not records.last_survey.on(side).digests.has(pages.on(side))
+    if is_missing and records.pairing.get(pages) is none {
+      fail Refusal.unknown_page(full_names(records.trees, pages).on(side))
+    }
   }
 
+  history = records.history_of(pages) else panic("they're a pair, or the last survey saw both")
+
+  before = copy records.pairing
   match decision {
     :confirm => records.pairing.confirm(pages, history) catch e {
       fail Refusal.taken(full_names(records.trees, e.pages))
@@ -81,6 +86,8 @@ pub fn decide(edit records: Records, decision: Decision, one: Str, other: Str) {
     :reject => records.pairing.reject(pages)
     :settle => if not records.pairing.settle(pages) { fail Refusal.not_a_pair }
   }
+
+  records.parted.update(before, records.pairing)
 }
 
 fn pages_in(trees: Both<Text>, one: Str, other: Str) -> Both<PagePath>? {

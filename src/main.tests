@@ -1061,6 +1061,22 @@ test "so does a pair that's rejected by mistake" with scenarios {
   })
 }
 
+test "a parted pair is followed through a move and fresh wrapping" with scenarios {
+  with_paper(() => {
+    append(welsh, "Ffôn 600123\nDiweddarwyd 4 Mai 2026")
+    _ = surveyed()
+    append(english, "More.")
+    _ = surveyed()
+    decide("reject {welsh} {english}")
+    replace_in(welsh, "600123\n", "600123 ")
+    _ = surveyed()
+    move_file(welsh, "cy/ffair.md")
+    _ = surveyed()
+    decide("confirm cy/ffair.md {english}")
+    expect surveyed() == behind(english, "cy/ffair.md", " earlier")
+  })
+}
+
 type Step = edit_page(Tree) | hide(Tree) | add_rival | reject | confirm | settle | survey
 type Steps = List<Step> where it.size <= 12
 

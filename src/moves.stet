@@ -52,7 +52,9 @@ pub fn follow(edit records: Records, site: Site) {
       and records.trees == old records.trees
     invariant leaves_present(site, old records, records)
 
-    for (from, to) in find(records, side, site.on(side)) {
+    found = find(records, side, site.on(side))
+    records.parted.rename(side, Map.of_pairs(found))
+    for (from, to) in found {
       invariant carries(site, old records.pairing, records.pairing)
         and records.trees == old records.trees
       invariant leaves_present(site, old records, records)

@@ -224,6 +224,12 @@ fn Pair.sighting(self, before: Both<Snapshot>, now: Both<Snapshot>) -> Sighting 
   Sighting { contents, has_replaced_stand_in, is_translation }
 }
 
+// For pages that are no longer a pair. Neither is judged against the other, so either may be a
+// stand-in.
+pub fn Pair.observe_apart(edit self, before: Both<Snapshot>, now: Both<Snapshot>) {
+  @history.observe(Sighting { ..@sighting(before, now), is_translation: false })
+}
+
 // For older records. What was agreed is taken for a translation, unless it's known to be a
 // stand-in.
 pub fn Pair.recall_translation(edit self, last_survey: Both<Snapshot>) {

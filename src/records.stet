@@ -3,17 +3,24 @@ import io
 import json { Json }
 import ./history { History }
 import ./pairing { PagePath, Pair, Pairing, Snapshot }
+import ./parted { Parted }
 import ./sides { Both }
 
-pub data Records { trees: Both<Text>, last_survey: Both<Snapshot>, pairing: Pairing }
+pub data Records {
+  trees: Both<Text>,
+  last_survey: Both<Snapshot>,
+  pairing: Pairing,
+  parted: Parted = Parted {},
+}
 
 pub fn Records.new(take trees: Both<Text>) -> Records {
   Records { trees, last_survey: sides.both(_ => Snapshot {}), pairing: Pairing.new() }
 }
 
-// Pages that weren't a pair count as in step at the last survey, if it saw them both.
+// Pages that have never been a pair count as in step at the last survey, if it saw them both.
 pub fn Records.history_of(self, pages: Both<PagePath>) -> History? {
   if @pairing.get(pages) is some(pair) { return pair.history }
+  if @parted.pairs.get(pages) is some(pair) { return pair.history }
   left = try @last_survey.left.digests.get(pages.left)
   right = try @last_survey.right.digests.get(pages.right)
   History.in_step(Both { left, right })
@@ -24,6 +31,7 @@ data Saved {
   pairs: List<Pair>,
   rejected: List<Both<PagePath>>,
   last_survey: Both<Snapshot>,
+  parted: Parted = Parted {},
 
   // This isn't a `version`, since a type with an earlier one can't be proved to read back.
   knows_translations: Bool = false,
@@ -53,6 +61,7 @@ fn Saved.of(records: Records) -> Saved {
     pairs: records.pairing.sorted_pairs(),
     rejected: records.pairing.rejected.keys().sorted_by(pages => (pages.left[..], pages.right[..])),
     last_survey: records.last_survey,
+    parted: records.parted,
     knows_translations: true,
   }
 }
@@ -93,6 +102,7 @@ spec fn Saved.describes(self, records: Records) -> Bool {
   @knows_translations
     and @trees == records.trees
     and @last_survey == records.last_survey
+    and @parted == records.parted
     and @lists(records.pairing)
 }
 
@@ -139,13 +149,14 @@ fn Saved.into_records(take self) -> Records {
   }
 
   pairing = @pairing()
-  Records { trees: @trees, last_survey: @last_survey, pairing }
+  Records { trees: @trees, last_survey: @last_survey, pairing, parted: @parted }
 }
 
 // They have the same pairs, with their histories, and the same rejections and last survey.
 pub spec fn Records.is_same(self, other: Records) -> Bool {
   @trees == other.trees
     and @last_survey == other.last_survey
+    and @parted == other.parted
     and (every left: PagePath {
       @pairing.by_left.get(left) == other.pairing.by_left.get(left)
     })

@@ -228,9 +228,12 @@ fn compare(site: Site, earlier: Records) -> Outcome {
     }
   }
 
+  var parted = copy earlier.parted
+  parted.update(earlier.pairing, pairing)
+  parted.observe(earlier.last_survey, last_survey)
   Outcome {
     findings: findings.of(survey.stand_ins, earlier, pairing),
-    records: Records { trees: earlier.trees, last_survey, pairing },
+    records: Records { trees: earlier.trees, last_survey, pairing, parted },
   }
 }
 

@@ -49,6 +49,7 @@ fn follow_on(side: Side, edit records: Records, tree: Tree) {
     records.pairing.by_left.get(left) == followed(was, side, last, tree)
   }
 
+  var new_digests = Map<PagePath, Digest>()
   for at, page in tree.pages {
     invariant records.pairing.keeps_decisions(old records.pairing)
       and records.trees == old records.trees
@@ -74,5 +75,8 @@ fn follow_on(side: Side, edit records: Records, tree: Tree) {
     if last_words != (page.digest_with_stamps else page.digest) { continue }
     snapshot.digests[page.path] = page.digest
     records.pairing.replace_digest(side, page.path, page.digest)
+    new_digests[page.path] = page.digest
   }
+
+  records.parted.replace_digests(side, new_digests)
 }
