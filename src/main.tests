@@ -1077,6 +1077,37 @@ test "a parted pair is followed through a move and fresh wrapping" with scenario
   })
 }
 
+test "a change still waits if an editor pairs a page with its partner's successor" with scenarios {
+  with_paper(() => {
+    _ = surveyed()
+    is_confirmed = each(false, true)
+    if is_confirmed { decide("confirm {welsh} {english}") }
+    remove_file(english)
+    write_file("en/off.md", "The fair is off this year.")
+    expect surveyed()
+      == ["Untranslated pages (2)", "{welsh}: its partner {english} has gone", "en/off.md"]
+    if is_confirmed { decide("reject {welsh} {english}") }
+    decide("confirm {welsh} en/off.md")
+    expect surveyed() == behind("en/off.md", welsh, " earlier")
+  })
+}
+
+test "so it does if the successor left a stub, or a survey finds it after a rejection"
+    with scenarios {
+  with_long_pair(() => {
+    decide("confirm cy/rygbi.md en/rugby.md")
+    replace_in("en/rugby.md", "14", "28")
+    move_file("cy/rygbi.md", "cy/bala.md")
+    write_file("cy/rygbi.md", "Wedi symud.")
+    _ = surveyed()
+    decide("reject cy/rygbi.md en/rugby.md")
+    is_confirmed = each(false, true)
+    if is_confirmed { decide("confirm cy/bala.md en/rugby.md") }
+    when = if is_confirmed { " earlier" } else { "" }
+    expect surveyed()[2..] == behind("en/rugby.md", "cy/bala.md", when)
+  })
+}
+
 type Step = edit_page(Tree) | hide(Tree) | add_rival | reject | confirm | settle | survey
 type Steps = List<Step> where it.size <= 12
 
