@@ -1108,7 +1108,16 @@ test "so it does if the successor left a stub, or a survey finds it after a reje
   })
 }
 
-type Step = edit_page(Tree) | hide(Tree) | add_rival | reject | confirm | settle | survey
+type Step =
+  | edit_page(Tree)
+  | hide(Tree)
+  | succeed(Tree)
+  | add_rival
+  | reject
+  | confirm
+  | settle
+  | survey
+
 type Steps = List<Step> where it.size <= 12
 
 // Two pages are the same distance apart whether or not they're a pair. A page's version is the
@@ -1156,6 +1165,20 @@ test "changes agree with a simple model however a pair is parted and made again"
           model.check_survey()
           move_file("aside", model.paths[Int(tree)])
           model.check_survey()
+        }
+        // The page is renamed and edited at once, so that the editor has to pair it again.
+        :succeed(tree) => {
+          model.decide("confirm")
+          model.check_survey()
+          former = model.paths.join(" ")
+          path = model.paths[Int(tree)].replace(".md", "x.md")
+          move_file(model.paths[Int(tree)], path)
+          append(path, "!")
+          model.paths[Int(tree)] = path
+          model.versions[Int(tree)] += 1
+          model.check_survey()
+          decide("reject {former}")
+          model.decide("confirm")
         }
         :add_rival => write_file("en/news/art.md", "# Art\n\nA show.")
         :reject => model.decide("reject")
