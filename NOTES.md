@@ -22,7 +22,7 @@
 - A symbolic link to a page of the other tree is "just a link". Other symbolic links aren't followed, and are listed unless they're pictures.
 - Contents are the words, headings, title, other front matter, links and pictures' addresses. Spacing, HTML styling, comments, scripts, `<nav>`, the site's `<footer>` and anything outside a `<main>` aren't, and nor are the bytes of a picture.
 - A sure pair lasts through rewrites until it's rejected. If one page is missing or a stand-in, the other may get a new sure partner, unless the pair is confirmed. Otherwise the pair waits for it.
-- A new partner takes over any waiting change from the page that it replaces. But two pages that have each lost a partner start in step, and so do two that an editor confirms when they've never been a pair.
+- If a page's last sure partner has gone or become a stand-in, its next one takes over any waiting change, whether a survey or an editor pairs them, and even after a rejection. Any other new pair starts in step, including two pages that have each lost a partner.
 - Uncertain pairs are worked out afresh at each survey. If one is dropped, its pages are reported as untranslated or in another pair.
 - If a translation is dropped or rejected, and its pages are later paired again, they're compared as if the pair had lasted.
 - A page is followed to a new path if its contents are unchanged, no other page of its tree has them, and no pair or rejection has that path.

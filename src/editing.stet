@@ -1,8 +1,10 @@
 // An editor's decisions. They're about the pages as the last survey saw them, so an edit that has
 // been made since then is still reported by the next one.
-import ./pairing { PagePath, Pairing }
+import ./history { History }
+import ./pairing { PagePath, Pair, Pairing }
 import ./records { Records }
 import ./sides { Both, Side }
+import ./succession { Succession }
 
 pub table Decision | done: Str {
   confirm          | "Confirmed"
@@ -76,11 +78,9 @@ pub fn decide(edit records: Records, decision: Decision, one: Str, other: Str) {
     }
   }
 
-  history = records.history_of(pages) else panic("they're a pair, or the last survey saw both")
-
   before = copy records.pairing
   match decision {
-    :confirm => records.pairing.confirm(pages, history) catch e {
+    :confirm => records.pairing.confirm(pages, history_of(records, pages)) catch e {
       fail Refusal.taken(full_names(records.trees, e.pages))
     }
     :reject => records.pairing.reject(pages)
@@ -88,6 +88,24 @@ pub fn decide(edit records: Records, decision: Decision, one: Str, other: Str) {
   }
 
   records.parted.update(before, records.pairing)
+}
+
+// Returns the history of these pages up to the last survey, even if they weren't a pair then.
+fn history_of(records: Records, pages: Both<PagePath>) -> History {
+  claim if records.pairing.get(pages) is some(was) { result == was.history }
+
+  if records.pairing.get(pages) is some(pair) { return pair.history }
+
+  inherited = Succession.new(records).history_for(pages, (side, former) => {
+    last_seen = records.last_survey.on(side)
+    digest = last_seen.digests.get(former.on(side)) else return :gone
+    if last_seen.may_stand_in(former.on(side)) { :stand_in(digest) } else { :in_place }
+  })
+
+  history = inherited else records.history_of(pages) else panic("the last survey saw both pages")
+  var pair = Pair { pages, standing: :confirmed, history }
+  pair.observe_apart(records.last_survey, records.last_survey)
+  pair.history
 }
 
 fn pages_in(trees: Both<Text>, one: Str, other: Str) -> Both<PagePath>? {

@@ -1101,10 +1101,8 @@ test "so it does if the successor left a stub, or a survey finds it after a reje
     write_file("cy/rygbi.md", "Wedi symud.")
     _ = surveyed()
     decide("reject cy/rygbi.md en/rugby.md")
-    is_confirmed = each(false, true)
-    if is_confirmed { decide("confirm cy/bala.md en/rugby.md") }
-    when = if is_confirmed { " earlier" } else { "" }
-    expect surveyed()[2..] == behind("en/rugby.md", "cy/bala.md", when)
+    if each(false, true) { decide("confirm cy/bala.md en/rugby.md") }
+    expect surveyed()[2..] == behind("en/rugby.md", "cy/bala.md", " earlier")
   })
 }
 

@@ -224,8 +224,8 @@ fn Pair.sighting(self, before: Both<Snapshot>, now: Both<Snapshot>) -> Sighting 
   Sighting { contents, has_replaced_stand_in, is_translation }
 }
 
-// For pages that are no longer a pair. Neither is judged against the other, so either may be a
-// stand-in.
+// For pages that the survey didn't have as a pair. Neither was judged against the other, so either
+// may be a stand-in.
 pub fn Pair.observe_apart(edit self, before: Both<Snapshot>, now: Both<Snapshot>) {
   @history.observe(Sighting { ..@sighting(before, now), is_translation: false })
 }

@@ -9,10 +9,17 @@ import ./records { Records }
 import ./sides { Both, Side }
 import ./site { Site, has_both }
 import ./stand_ins { StandIns }
+import ./succession { Fate, Succession }
 import ./wording
 import ./wrapping
 
-type Survey { site: read Site, earlier: read Records, matcher: Matcher, stand_ins: StandIns }
+type Survey {
+  site: read Site,
+  earlier: read Records,
+  matcher: Matcher,
+  stand_ins: StandIns,
+  succession: Succession,
+}
   claim identical(@stand_ins.site, @site)
 
 pub data Outcome { records: Records, findings: Findings }
@@ -202,7 +209,7 @@ fn compare(site: Site, earlier: Records) -> Outcome {
 
   stand_ins = StandIns.find(site)
   matcher = Matcher.new(site, page => stand_ins.verdict(page, Pairing.new())?.form == :copied)
-  survey = Survey { site, earlier, matcher, stand_ins }
+  survey = Survey { site, earlier, matcher, stand_ins, succession: Succession.new(earlier) }
   var pairing = survey.pair_pages()
   last_survey = sides.both(side => survey.snapshot(side, pairing))
   spec paired = pairing
@@ -396,31 +403,15 @@ fn Survey.history_of(self, pages: Both<PagePath>) -> History {
 
   if @earlier.pairing.get(pages) is some(pair) { return pair.history }
 
-  inherited = Side.all.filter_map(side => {
-    @history_left_by(side.other(), try @earlier.pairing.pair_of(side, pages.on(side)))
-  })
-
-  if inherited is [history] { return history }
+  inherited = @succession.history_for(pages, (side, former) => @fate_of(side, former))
+  if inherited is some(history) { return history }
 
   @earlier.history_of(pages) else History.in_step(sides.both(side => {
     copy (@site.on(side).page(pages.on(side)) else panic("a new pair's pages exist")).digest
   }))
 }
 
-// Returns the history that a new page takes over from the one on `side` of a sure pair, if that has
-// gone or has become a stand-in, as it may when it's moved.
-fn Survey.history_left_by(self, side: Side, pair: Pair) -> History? {
-  if pair.standing == :uncertain { return none }
-  path = pair.pages.on(side)
-  page = @site.on(side).page(path)
-
-  // A first translation doesn't take over from a stand-in, or it would put its original behind.
-  translated = pair.history.translated else {
-    is_lost = page is none and not @earlier.last_survey.on(side).stand_ins.has(path)
-    return if is_lost { pair.history } else { none }
-  }
-
-  has_given_way = page is none
-    or (page?.digest != translated.on(side) and @stand_ins.is_stand_in(side, pair.pages))
-  if has_given_way { pair.history.without_stand_ins() } else { none }
+fn Survey.fate_of(self, side: Side, pages: Both<PagePath>) -> Fate {
+  page = @site.on(side).page(pages.on(side)) else return :gone
+  if @stand_ins.is_stand_in(side, pages) { :stand_in(page.digest) } else { :in_place }
 }

@@ -1,0 +1,61 @@
+// Passes a pair's history on to a page that takes the place of one of its own, whether it's a
+// survey or an editor that makes the new pair.
+import ./history { Digest, History }
+import ./pairing { PagePath, Pair }
+import ./records { Records }
+import ./sides { Both, Side }
+
+// What has become of a page that may have been replaced.
+pub type Fate = gone | stand_in(Digest) | in_place
+
+pub type Succession {
+  records: read Records,
+  last_parted: Both<Map<PagePath, Both<PagePath>>>,  // for each page, its latest sure pair of those
+}
+
+pub fn Succession.new(records: Records) -> Succession {
+  var last_parted = sides.both(_ => Map<PagePath, Both<PagePath>>())
+  for pages, pair in records.parted.pairs {
+    if pair.standing == :uncertain { continue }
+    for side in Side.all { last_parted.on(side)[pages.on(side)] = pages }
+  }
+
+  Succession { records, last_parted }
+}
+
+// Returns the history that a new pair takes over, if just one of its pages has lost a sure
+// partner. `fate_of` is asked about one page of an earlier pair.
+pub fn Succession.history_for(
+  self,
+  pages: Both<PagePath>,
+  fate_of: fn(Side, Both<PagePath>) -> Fate,
+) -> History? {
+  inherited = Side.all.filter_map(side => {
+    pair = try @last_sure_pair(side, pages.on(side))
+    if pair.pages == pages { return none }
+    @history_left_by(side.other(), pair, fate_of(side.other(), pair.pages))
+  })
+
+  if inherited is [history] { history } else { none }
+}
+
+fn Succession.last_sure_pair(self, side: Side, page: Str) -> read Pair? {
+  if @records.pairing.pair_of(side, page) is some(pair) and pair.standing != :uncertain {
+    return pair
+  }
+
+  @records.parted.pairs.get(try @last_parted.on(side).get(page))
+}
+
+// The page on `side` leaves its history if it has gone or has become a stand-in, as it may when
+// it's moved.
+fn Succession.history_left_by(self, side: Side, pair: Pair, fate: Fate) -> History? {
+  // A first translation doesn't take over from a stand-in, or it would put its original behind.
+  translated = pair.history.translated else {
+    was_stand_in = @records.last_survey.on(side).stand_ins.has(pair.pages.on(side))
+    return if fate is :gone and not was_stand_in { pair.history } else { none }
+  }
+
+  has_given_way = fate is :gone or (fate is :stand_in(digest) and digest != translated.on(side))
+  if has_given_way { pair.history.without_stand_ins() } else { none }
+}
