@@ -1190,3 +1190,16 @@ test "changes agree with a simple model however a pair is parted and made again"
     }
   })
 }
+
+test "a stand-in's pair doesn't hold on to a page that translates something else" with scenarios {
+  with_paper(() => {
+    append(welsh, "Roedd y ffair yn y neuadd.")
+    front_page = "{hall}\n\nThe paper is for all of us in the valley, and it comes out monthly."
+    write_file("en/index.md", front_page)
+    write_file("en/rugby.md", rugby + report_en)
+    write_file("cy/rygbi.md", each("[English](/en/)", front_page))
+    expect surveyed()[1].ends_with(" en/index.md")
+    write_file("cy/rygbi.md", rugby + report_cy)
+    expect surveyed() == ["Untranslated pages (1)", "en/index.md"] + rugby_translated
+  })
+}
