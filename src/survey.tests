@@ -206,3 +206,44 @@ test "a short page is reported just if its partner is far longer, until it's tra
   expect reported.join(" ") == if is_stub { "a.md" } else { "" }
   expect second.untranslated.is_empty() and second.behind.is_empty() == is_stub
 }
+
+type Article = Int where 0 <= it <= 3
+type Start = link(Article) | copied(Article) | stub(Article) | nothing
+
+fn article(number: Int, words: Str) -> Text {
+  "![](/{number}.jpg) {1250 + number} {3400 + number} {"{words} {"x".repeat(number + 1)} ".repeat(8)}"
+}
+
+test "what stood in for a translation has no say in which page it's paired with" (
+  starts: [Start; 4],
+  are_translated: [Bool; 4],
+  side: Side,
+) {
+  trees = Both<Text> { left: "cy", right: "en" }
+  words = Both<Text> { left: "mae yn y", right: "is in the" }
+  (own, other) = (trees.on(side), trees.on(side.other()))
+  originals = List.filled_by(4, at => "{other}/o{at}.md: {article(at, words.on(side.other()))}")
+    + ["{own}/z.md: {words.on(side)}"]
+
+  drafts = [0, 1, 2, 3].filter_map(at => {
+    source = match starts[at] {
+      :link(to) => "[x](/{other}/o{to})"
+      :copied(of) => article(of, words.on(side.other()))
+      :stub(of) => "![](/{of}.jpg) {1250 + of} {3400 + of}"
+      :nothing => return none
+    }
+
+    "{own}/t{at}.md: {source}"
+  })
+
+  done = [0, 1, 2, 3].filter(at => are_translated[at])
+  translations = done.map(at => "{own}/t{at}.md: {article(at, words.on(side))}")
+  first = run(site_of((originals + drafts).join("\n")), Records.new(trees))
+  second = run(site_of((originals + translations).join("\n")), first.records)
+  for at in done {
+    pages = sides.facing<Text>(side, "t{at}.md", "o{at}.md")
+    expect second.records.pairing.get(pages) is not none
+  }
+
+  expect second.findings.behind.is_empty()
+}
