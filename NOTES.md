@@ -21,7 +21,7 @@
 - If any page, picture or folder can't be read, the survey fails and saves nothing.
 - A symbolic link to a page of the other tree is "just a link". Other symbolic links aren't followed, and are listed unless they're pictures.
 - Contents are the words, headings, title, other front matter, links and pictures' addresses. Spacing, HTML styling, comments, scripts, `<nav>`, the site's `<footer>` and anything outside a `<main>` aren't, and nor are the bytes of a picture.
-- A sure pair lasts through rewrites until it's rejected. If one page is missing or a stand-in, the other may get a new sure partner, unless the pair is confirmed. Otherwise the pair waits for it.
+- A sure pair lasts through rewrites until it's rejected. If one page is missing or a stand-in, the other may get a new sure partner, unless the pair is confirmed. Otherwise the pair waits for it. When a stand-in gets its first translation, both pages may get new sure partners too.
 - If a page's last sure partner has gone or become a stand-in, its next one takes over any waiting change, whether a survey or an editor pairs them, and even after a rejection. Any other new pair starts in step, including two pages that have each lost a partner.
 - Uncertain pairs are worked out afresh at each survey. If one is dropped, its pages are reported as untranslated or in another pair.
 - If a translation is dropped or rejected, and its pages are later paired again, they're compared as if the pair had lasted.

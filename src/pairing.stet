@@ -16,6 +16,11 @@ pub table Standing | title: Str {
 pub data Pair { pages: Both<PagePath>, standing: Standing, history: History }
 pub Pair is Json
 
+// A survey was sure of the pair, and it has been more than a stand-in and its original.
+pub fn Pair.is_matched_translation(self) -> Bool {
+  @standing == :matched and @history.translated is not none
+}
+
 pub type Pairing {
   pub readonly by_left: Map<PagePath, Pair> = Map(),
   left_by_right: Map<PagePath, PagePath> = Map(),

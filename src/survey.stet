@@ -151,7 +151,9 @@ pub fn run(site: Site, take earlier: Records) -> Outcome {
   }
 
   prove every left, was in earlier.pairing.by_left {
-    if was.standing != :uncertain and is_translation(site, was.pages) {
+    if was.standing != :uncertain
+        and was.history.translated is not none
+        and is_translation(site, was.pages) {
       outcome.records.pairing.by_left.get(left) is some(pair) and pair.pages == was.pages
     }
   }
@@ -182,9 +184,9 @@ fn compare(site: Site, earlier: Records) -> Outcome {
   claim result.findings.are_true_of(StandIns.find(site), pairing_after)
   claim pairing_after.keeps_decisions(earlier.pairing) and result.records.trees == earlier.trees
 
-  // A sure pair lasts while it's a translation, however its pages are rewritten.
+  // A sure pair that has been a translation lasts while it's one, however its pages are rewritten.
   claim every _, was in earlier.pairing.by_left {
-    if was.standing == :matched and is_translation(site, was.pages) {
+    if was.is_matched_translation() and is_translation(site, was.pages) {
       pairing_after.get(was.pages)?.standing == :matched
     }
   }
@@ -247,7 +249,7 @@ fn compare(site: Site, earlier: Records) -> Outcome {
 fn Survey.pair_pages(self) -> Pairing {
   claim result.keeps_decisions(@earlier.pairing) and result.keeps_histories(@earlier.pairing)
   claim every left, was in @earlier.pairing.by_left {
-    if was.standing == :matched
+    if was.is_matched_translation()
         and has_both(@site, was.pages)
         and not @stand_ins.is_untranslated(was.pages) {
       result.by_left.get(left) == was
@@ -256,9 +258,12 @@ fn Survey.pair_pages(self) -> Pairing {
 
   // A sure pair lasts even if a page is rewritten, since that's when its partner falls behind. But
   // if one of its pages has gone or is a stand-in, the other may first find a real translation.
+  // So may both, if only a stand-in has tied them together.
   matched = @earlier.pairing.sorted_pairs().filter(pair => pair.standing == :matched)
   lasting = matched.filter(pair => {
-    not @has_lost_one(pair) and not @stand_ins.is_untranslated(pair.pages)
+    pair.is_matched_translation()
+      and not @has_lost_one(pair)
+      and not @stand_ins.is_untranslated(pair.pages)
   })
 
   prove every pair in lasting { @earlier.pairing.by_left.get(pair.pages.left) == pair }
@@ -267,7 +272,7 @@ fn Survey.pair_pages(self) -> Pairing {
   }
 
   prove every _, was in @earlier.pairing.by_left {
-    if was.standing == :matched
+    if was.is_matched_translation()
         and has_both(@site, was.pages)
         and not @stand_ins.is_untranslated(was.pages) {
       lasting.has(was)
