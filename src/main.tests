@@ -1203,3 +1203,33 @@ test "a stand-in's pair doesn't hold on to a page that translates something else
     expect surveyed() == ["Untranslated pages (1)", "en/index.md"] + rugby_translated
   })
 }
+
+test "a link is just a link beside a short page too" with scenarios {
+  with_paper(() => {
+    (link, remark) = each(
+      ("# Y neuadd\n\n![](/hall.jpg) [English](/en/hall)", "![](/hall.jpg)"),
+      ("[English](/en/hall) [Y ffair](newyddion/ffair.md)", ""),
+      ("[English](/en/hall)", "The tour is in English only."),
+    )
+
+    write_file("cy/neuadd.md", link)
+    write_file("en/hall.md", "{hall} {remark}")
+    expect surveyed() == ["Untranslated pages (1)", "cy/neuadd.md is just a link to en/hall.md"]
+  })
+}
+
+test "an exact copy is noticed however little text it has" with scenarios {
+  with_paper(() => {
+    source = each(
+      "# Summer gallery\n\n![](/1.jpg) ![](/2.jpg)",
+      "---\ntitle: The summer fair\nsummary: There will be stalls for all of us\n---\n",
+    )
+
+    for path in ["cy/haf.md", "en/haf.md"] { write_file(path, source) }
+    expect surveyed() == [
+      "Untranslated pages (2)",
+      "cy/haf.md has the same text as en/haf.md",
+      "en/haf.md has the same text as cy/haf.md",
+    ]
+  })
+}
