@@ -98,6 +98,15 @@ pub fn StandIns.verdict(self, target: Target, known: Pairing) -> StandIn? {
 
 // Whether either page of a pair falls short of translating the other.
 pub fn StandIns.is_untranslated(self, pages: Both<PagePath>) -> Bool {
+  // A page with words in it never passes for a translation of its exact copy.
+  claim if @site.left.page(pages.left) is some(left)
+      and @site.right.page(pages.right) is some(right)
+      and left.digest == right.digest
+      and left.wording.word_count > 0
+      and right.wording.word_count > 0 {
+    result
+  }
+
   @is_stand_in(:left, pages) or @is_stand_in(:right, pages)
 }
 

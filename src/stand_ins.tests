@@ -81,3 +81,25 @@ test "an apology is still a stub if it's far longer than its partner" {
   site = site_of("cy/a.md: Saesneg yn unig. {"Mae'n flin gennym. ".repeat(8)}\nen/b.md: Our hall")
   expect StandIns.find(site).form(:left, site.left.pages[0], site.right.pages[0]) == :placeholder
 }
+
+table Extra | source: Str {
+  heading   | "# Y neuadd"
+  picture   | "![Y neuadd](/hall.jpg)"
+  own_link  | "[Hafan](z.md)"
+  web_link  | "[Map](https://maps.example/bala)"
+  rule      | "---"
+  stamp     | "[Hafan](z.md) Diweddarwyd 3 Mai 2026"
+}
+
+type Extras = List<Extra> where it.size <= 6
+
+test "a page with no text but a link across never passes for one with text" (extras: Extras) {
+  text = each("Open today.", "The tour is in English only.", "[Home](/en/) [Cymraeg](/cy/a) Open.")
+  site = site_of("""
+    cy/a.md: {extras.map(extra => "{extra.source}|").join("")}[English](/en/b)
+    cy/z.md: Croeso
+    en/b.md: # The hall|{text}
+    """)
+
+  expect StandIns.find(site).form(:left, site.left.pages[0], site.right.pages[0]) == :link
+}
