@@ -65,7 +65,7 @@ No rule can recognize every stamp, and this one has limits:
 ## Stubs
 A page of at most 40 words is a stub if its partner is far longer, which means **more than 4 times as many words, plus 20**. So a page of 10 words is a stub beside one of 61, and a page of 40 beside one of 181. Words are runs of letters in the text and the headings: numbers and stamps don't count, and "mae'r" is two.
 
-A page of at most 40 words is also a stub if it has nothing but headings, or has a known phrase such as "translation to follow", unless its partner is like that too.
+A page of at most 40 words is also a stub if it has nothing but headings, or has a known phrase such as "translation to follow", unless its partner is like that too. So is one that links to the other tree and has no words outside its headings and links, if its partner has some.
 
 A stub is listed as "just a link to" the other page if its text links to the other tree, and otherwise as "just a placeholder for" its partner. Two short pages can still be a pair. If a page is short on purpose, `settle` it, and it's left alone until either page changes.
 

@@ -159,6 +159,11 @@ fn StandIns.form(self, side: Side, page: Page, other: Page) -> Form? {
     return if percent >= 50 { :copied } else { :wrong_language }
   }
 
+  has_words = page.wording.word_count > 0 or page.wording.has_caption
+  if page.digest == other.digest and has_words and not @is_written_for(side, other) {
+    return :same_text
+  }
+
   // Lists of names are mostly the same in both languages, even once they're translated.
   is_explained = @is_written_for(side, other)
     or (@is_written_for(side, page) and @is_written_for(side.other(), other))
@@ -173,6 +178,13 @@ fn StandIns.is_written_for(self, side: Side, page: Page) -> Bool {
 fn is_stub(page: Page, other: Page) -> Bool {
   is_far_shorter(page.wording.word_count, other.wording.word_count)
     or (says_nothing(page) and not says_nothing(other))
+    or (only_points_across(page) and other.wording.has_prose)
+}
+
+fn only_points_across(page: Page) -> Bool {
+  page.wording.word_count <= wording.most_words_in_stub
+    and not page.wording.has_prose
+    and not page.links_across.is_empty()
 }
 
 // Whether a page of `words` words is too short to be a translation of one that has `other_words`.

@@ -63,6 +63,12 @@ test "a translated list of names isn't a copy" {
   expect originals("cy/a.md: Mae yn y côr: {names}\nen/b.md: In the choir are: {names}").is_empty()
 }
 
+test "pages that are alike for having nothing to translate aren't copies" {
+  source = each("# 2026|![](/1.jpg)", "<title>2026</title>", "![Bala](/1.jpg)")
+  site = site_of("cy/a.md: {source}\nen/b.md: {source}")
+  expect not StandIns.find(site).is_untranslated(Both { left: "a.md", right: "b.md" })
+}
+
 test "short pages that switch to each other aren't stubs" {
   expect originals("cy/a.md: # Oriel|[English](/en/b)\nen/b.md: # Gallery|[Cymraeg](/cy/a)")
     .is_empty()

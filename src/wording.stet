@@ -3,6 +3,7 @@ import unicode
 import xxh
 import ./clues
 import ./document { Document }
+import ./stamps
 
 pub type Language = welsh | english
 
@@ -10,6 +11,8 @@ pub data Wording {
   word_count: Size,
   language: Language?,
   phrases: List<u64>,  // an even sample of its runs of three words
+  has_prose: Bool,     // it has words outside its headings and links
+  has_caption: Bool,   // a title, an alt text or the like has several words
   is_bare: Bool,       // it has nothing but headings and links
   is_apology: Bool,    // it's short, and says that there's no translation
 }
@@ -23,16 +26,25 @@ pub fn Wording.of(page: Document) -> Wording {
   text = unicode.lower(page.blocks.map(block => block.text[..]).join(" "))
   words = clues.words_in(text)
   has_prose = page.blocks.any(block => {
-    block.heading_level is none and not clues.words_in(block.unlinked_text).is_empty()
+    block.heading_level is none
+      and not clues.words_in(stamps.without_stamps(block.unlinked_text)).is_empty()
   })
 
   Wording {
     word_count: words.size,
     language: language_of(words),
     phrases: sample_phrases(words),
+    has_prose,
+    has_caption: page.details.any(detail => is_caption(detail)),
     is_bare: not has_prose and page.pictures.is_empty(),
     is_apology: words.size <= most_words_in_stub and apologies.any(phrase => text.contains(phrase)),
   }
+}
+
+// Front matter such as "layout: gallery" or "title: 2026" is the same in both languages.
+fn is_caption(detail: Str) -> Bool {
+  value = detail.cut_text(": ").1 else detail
+  value.words().filter(word => word.chars.all(c => unicode.is_letter(c))).size > 1
 }
 
 const apologies: List<Text> = [
