@@ -1233,3 +1233,18 @@ test "an exact copy is noticed however little text it has" with scenarios {
     ]
   })
 }
+
+test "a gallery that's moved keeps its confirmation and its lead" with scenarios {
+  with_paper(() => {
+    write_file("cy/haf/a.md", "---\ntitle: Oriel\n---\n![](/1.jpg)")
+    write_file("en/summer/a.md", "---\ntitle: Gallery\n---\n![](/1.jpg)")
+    _ = surveyed()
+    decide("confirm cy/haf/a.md en/summer/a.md")
+    append("en/summer/a.md", "![](/2.jpg)")
+    _ = surveyed()
+    move_file("cy/haf/a.md", "cy/2026/a.md")
+    move_file("en/summer/a.md", "en/2026/a.md")
+    expect surveyed() == behind("en/2026/a.md", "cy/2026/a.md", " earlier")
+    expect run_command("pairs").stdout.contains("Confirmed (1)\n  cy/2026/a.md and en/2026/a.md\n")
+  })
+}
