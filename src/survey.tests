@@ -247,3 +247,16 @@ test "what stood in for a translation has no say in which page it's paired with"
 
   expect second.findings.behind.is_empty()
 }
+
+test "a page with any contents at all is followed when it moves" (parts: Parts, has_title: Bool) {
+  lines = lines_of([Sketch { is_welsh_tree: true, folder: :a, file: :a, parts }])
+    + if has_title { "|<title>Oriel</title>" } else { "" }
+  trees = Both<Text> { left: "cy", right: "en" }
+  var saved = run(site_of("{lines}\nen/b.md: Letter"), Records.new(trees)).records
+  pages = Both<Text> { left: "a/a.md", right: "b.md" }
+  saved.pairing.confirm(pages, saved.history_of(pages) else panic("both were surveyed"))
+
+  moved = site_of("{lines.replace("cy/a/a.md:", "cy/c.md:")}\nen/b.md: Letter")
+  is_followed = run(moved, saved).records.pairing.by_left.get("c.md")?.standing == :confirmed
+  expect is_followed == (has_title or not parts.is_empty())
+}
