@@ -25,7 +25,7 @@
 - If a page's last sure partner has gone or become a stand-in, its next one takes over any waiting change, whether a survey or an editor pairs them, and even after a rejection. Any other new pair starts in step, including two pages that have each lost a partner.
 - Uncertain pairs are worked out afresh at each survey. If one is dropped, its pages are reported as untranslated or in another pair.
 - If a translation is dropped or rejected, and its pages are later paired again, they're compared as if the pair had lasted.
-- A page is followed to a new path if its contents are unchanged, no other page of its tree has them, and no pair or rejection has that path.
+- A page is followed to a new path if its contents are unchanged and not empty, no other page of its tree has them, and no pair or rejection has that path. Only a paired page is followed after a survey has found it missing.
 - Once both pages have changed, they're taken to be in step: nothing checks that they say the same. If a change was waiting, or just one page has changed since the last survey, it's listed once under "Back in step".
 - The copy is the page that's in the wrong language for its tree. If that can't be told, both pages are listed as having the same text. So are exact copies that have any word in their text, or several in a title, an alt text or a setting.
 - A pair with a stand-in is reported as untranslated, and not also as changed. If the pair has never been a translation or been settled, replacing the stand-in doesn't put the original behind, even if it's removed first, or was a far shorter page that had no partner yet. If it has, the pages are compared with what they were when last in step, as if the stand-in had never been there.

@@ -1,4 +1,6 @@
 // Carries a page's partner and its history along when the page is moved or renamed.
+import ./contents
+import ./document { Document }
 import ./history { Digest }
 import ./pairing { PagePath, Pairing }
 import ./records { Records }
@@ -111,9 +113,10 @@ fn find(records: Records, side: Side, tree: Tree) -> List<(PagePath, PagePath)> 
 
   var counts = Map<Digest, Int>()
   for page in tree.pages { counts.increment(page.digest) }
+  empty = contents.digest(Document {})
   tree.pages.filter_map(page => {
     // All empty pages look alike.
-    is_distinct = counts[page.digest] == 1 and page.wording.word_count > 0
+    is_distinct = counts[page.digest] == 1 and page.digest != empty
     some([from]) = had.get(page.digest) else return none
     is_moved = is_distinct and not last_seen.has(page.path) and not tree.ids.has(from)
     if is_moved { (copy from, copy page.path) } else { none }
