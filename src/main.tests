@@ -1248,3 +1248,27 @@ test "a gallery that's moved keeps its confirmation and its lead" with scenarios
     expect run_command("pairs").stdout.contains("Confirmed (1)\n  cy/2026/a.md and en/2026/a.md\n")
   })
 }
+
+test "a newer date in front matter isn't an edit, and doesn't clear one" with scenarios {
+  with_paper(() => {
+    key = each("last_modified_date", "lastEdited", "diweddariad")
+    for page in [welsh, english] {
+      write_file(page, "---\n{key}: 2026-05-03\n---\n{text_of(page)}")
+    }
+
+    _ = surveyed()
+    replace_in(english, "05-03", "06-09")
+    expect surveyed() == all_well
+    append(english, "More.")
+    _ = surveyed()
+    replace_in(welsh, "05-03", "06-09")
+    expect surveyed() == behind(english, welsh, " earlier")
+  })
+}
+
+test "nor is a new icon in a menu" with scenarios {
+  with_stamped_paper(() => {
+    append("en/bus.html", "<nav><svg><title>Twitter</title></svg></nav>")
+    expect surveyed() == all_well
+  })
+}
