@@ -116,3 +116,43 @@ test "a change to a word or a number counts, wherever it is in the text" {
     expect (parts[at - 1], is_noticed) == (parts[at - 1], true)
   }
 }
+
+test "a setting that dates the page isn't contents, however its key is put together" {
+  verb = each("updated", "modified", "edited", "reviewed", "revised", "published", "diweddarwyd")
+  key = each("@", "last_@", "@-on", "Date@", "last_@_date", "@ at", "@_diwethaf").replace("@", verb)
+  plain = digest(read(:markdown, "Text"))
+  for date in [
+    "2026-05-03",
+    "'2026-05-03 10:15:00 -0500'",
+    "2026-05-03T10:15:00.250Z",
+    "1777800000",
+    "Sun, 3 May 2026 at 10:15 a.m.",
+    "3ydd o Fai 2026",
+  ] {
+    expect (date, digest(read(:markdown, "---\n{key}: {date}\n---\nText"))) == (date, plain)
+  }
+}
+
+test "any other setting is" {
+  setting =
+    each("event_date: @ June 2026", "on: 2026-06-@", "revised_fare: @", "revised: Bus @ is off")
+  digests = ["14", "28"].map(n => digest(read(:markdown, "---\n{setting.replace("@", n)}\n---")))
+  expect digests[0] != digests[1]
+}
+
+test "nothing that's in a page's surroundings is contents" {
+  page = each("<nav>@</nav><p>Text", "<p>Text<footer>@</footer>", "@<main>Text</main>@")
+  part = each(
+    "Home",
+    "<h2>News</h2>",
+    "<a href=a.html>Home</a>",
+    "<img src=a.jpg alt=Logo>",
+    "<figure><img src=a.jpg></figure>",
+    "<blockquote>Great<footer>Ann</footer></blockquote>More",
+    "<iframe src=map></iframe>",
+    "<svg><title>Twitter</title></svg>",
+    "<s>Old</s>",
+  )
+
+  expect digest(read(:html, page.replace("@", part))) == digest(read(:html, "Text"))
+}
