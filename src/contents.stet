@@ -24,13 +24,18 @@ pub fn read(format: Format, bytes: [u8]) -> Document {
   }
 
   texts = page.blocks.map(block => stamps.without_stamps(block.text))
-  if texts.sum(text => text.size) < page.blocks.sum(block => block.text.size) {
+  has_stamps = texts.sum(text => text.size) < page.blocks.sum(block => block.text.size)
+  if has_stamps or not page.idle_details.is_empty() {
     for edit block in page.blocks { block.text = block.text.replace("\n", " ") }
     page.digest_with_stamps = digest(page)
   }
 
   for at, text in take texts { page.blocks[at].text = text }
   page.blocks.retain(block => not block.text.is_empty())
+  for at in reverse 0..page.details.size {
+    if page.idle_details.swap_remove(at) { _ = page.details.remove(at) }
+  }
+
   page
 }
 
@@ -43,7 +48,8 @@ fn decode(bytes: [u8]) -> Text {
 }
 
 // Digests are saved. A change to what goes into them makes both pages of a pair look edited, and so
-// clears the changes that are waiting for a translator.
+// clears the changes that are waiting for a translator. To leave something out without that, keep
+// it in `digest_with_stamps`.
 pub fn digest(page: Document) -> Digest {
   var hash = sha256.Sha256.new()
   for block in page.blocks {

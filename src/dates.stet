@@ -1,5 +1,6 @@
 // Reads a date in English or Welsh, with any weekday and time. It takes no more than that, since
 // whatever it takes for part of a stamp can then be changed unnoticed.
+import unicode
 import ./calendar { halves_of_day, months, weekdays }
 import ./sentences { Cursor }
 
@@ -19,6 +20,12 @@ pub fn read(start: Cursor) -> Date? {
   }
 
   Date { end, has_year: date.has_year }
+}
+
+// Whether `text` has no words but a date's. A computer's date may be any run of numbers.
+pub fn is_only_date(text: Str) -> Bool {
+  rest = read(Cursor { rest: text })?.end.rest else text
+  not rest.trim_suffix("Z").chars.any(c => unicode.is_letter(c))
 }
 
 fn date_after_weekday(start: Cursor) -> Date? {

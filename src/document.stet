@@ -16,13 +16,21 @@ pub data Block {
 pub data Document {
   blocks: List<Block> = [],
   details: List<Text> = [],  // contents outside the text, such as a title or a picture's alt text
+  // the positions of any details that aren't contents after all. They're taken out with the stamps
+  idle_details: Set<Int> = Set(),
   pictures: List<Text> = [],
   links: List<Text> = [],
   outer_links: List<Text> = [],  // in the menus and the head, where language switches often are
   redirect: Text? = none,
   // from front matter. It helps to pair the page, but isn't part of its contents
   date: Text? = none,
-  digest_with_stamps: Digest? = none,  // if any have been taken out of `blocks`
+  digest_with_stamps: Digest? = none,  // if any stamps or idle details have been taken out
+}
+
+pub fn Document.add_detail(edit self, text: Str, is_idle: Bool = false) {
+  if text.is_blank() { return }
+  if is_idle { @idle_details.add(@details.size) }
+  @details.push(tidy(text))
 }
 
 // Where in the page the reader has got to.
@@ -33,7 +41,7 @@ type Position {
 }
 
 const landmarks: List<Text> = [
-  "main", "article", "nav", "footer", "script", "style", "template", "title",
+  "main", "article", "nav", "footer", "script", "style", "template", "title", "svg",
 ]
 
 fn Position.start_of(tokens: [html.Token]) -> Position {
@@ -60,7 +68,7 @@ fn Position.pass(edit self, token: html.Token) {
 fn Position.is_in(self, element: Str) -> Bool { @depths.get(element) is some(depth) and depth > 0 }
 
 fn Position.is_in_contents(self) -> Bool {
-  if ["nav", "script", "style", "template", "title"].any(name => @is_in(name)) { return false }
+  if ["nav", "script", "style", "template"].any(name => @is_in(name)) { return false }
   if @has_main { @is_in("main") } else { @is_in("article") or not @is_in("footer") }
 }
 
@@ -74,7 +82,11 @@ pub fn from_html(source: Str) -> Document {
     match token {
       :start(tag) => reader.start(tag, position.is_in_contents())
       :end(name) => reader.end(name)
-      :text(text) if position.is_in("title") => reader.add_detail(text)
+      // A page's own title is in its head, but an icon's is wherever the icon is.
+      :text(text) if position.is_in("title") => reader.document.add_detail(
+        text,
+        is_idle: position.is_in("svg") and not position.is_in_contents(),
+      )
       :text(text) => if position.is_in_contents() { reader.add_text(text) }
       :comment(_) => {}
     }
@@ -100,7 +112,7 @@ fn Reader.start(edit self, tag: html.Tag, is_in_contents: Bool) {
   match tag.name {
     "img" => {
       if tag.get("src") is some(address) { @document.pictures.push(address) }
-      if tag.get("alt") is some(description) { @add_detail(description) }
+      if tag.get("alt") is some(description) { @document.add_detail(description) }
     }
     "iframe" | "video" | "audio" | "source" | "embed" => {
       if tag.get("src") is some(address) { @document.links.push(address) }
@@ -108,7 +120,7 @@ fn Reader.start(edit self, tag: html.Tag, is_in_contents: Bool) {
     // Striking words out changes what they say, unlike other styles.
     "del" | "s" | "strike" => {
       before = stamps.without_stamps(tidy_lines(@block.text.last_bytes(200)))
-      @add_detail("struck out after {before.last_bytes(20)}")
+      @document.add_detail("struck out after {before.last_bytes(20)}")
     }
     "br" => @add_text("\n")
     else => if appearance.separates_words(tag.name) {
@@ -127,10 +139,6 @@ fn Reader.end(edit self, name: Str) {
 fn Reader.add_text(edit self, text: Str) {
   @block.text.add(text)
   if not @is_in_link { @block.unlinked_text.add(text) }
-}
-
-fn Reader.add_detail(edit self, text: Str) {
-  if not text.is_blank() { @document.details.push(tidy(text)) }
 }
 
 fn Reader.end_block(edit self) {

@@ -1266,7 +1266,27 @@ test "a newer date in front matter isn't an edit, and doesn't clear one" with sc
   })
 }
 
-test "nor is a new icon in a menu" with scenarios {
+// These were saved when "last_edited" was contents, with a change waiting on the English page.
+const records_with_dates = """
+  \{"trees": \{"left": "cy", "right": "en"}, "rejected": [], "knows_translations": true,
+  "pairs": [\{"pages": \{"left": "a.md", "right": "b.md"}, "standing": "matched", "history": \{
+    "agreed": \{"left": "b71b10bcd0bab9cc5222d627373cc4ad", "right": "a19962936231900f1815d675bde8fa51"},
+    "seen": \{"left": "b71b10bcd0bab9cc5222d627373cc4ad", "right": "1afc51c9f74fc468094cedb2179693c2"}}}],
+  "last_survey": \{
+    "left": \{"digests": \{"a.md": "b71b10bcd0bab9cc5222d627373cc4ad"}},
+    "right": \{"digests": \{"b.md": "1afc51c9f74fc468094cedb2179693c2"}}}}
+  """
+
+test "records that had such a date in their digests keep their waiting change" with scenarios {
+  scenarios.run(main, autostart: false, () => {
+    write_file(".twinpages/records.json", records_with_dates)
+    write_file("cy/a.md", "---\nlast_edited: 2026-05-03\n---\nUn")
+    write_file("en/b.md", "---\nlast_edited: 2026-05-03\n---\nOne more")
+    expect surveyed() == behind("en/b.md", "cy/a.md", " earlier")
+  })
+}
+
+test "a new icon in a menu isn't an edit" with scenarios {
   with_stamped_paper(() => {
     append("en/bus.html", "<nav><svg><title>Twitter</title></svg></nav>")
     expect surveyed() == all_well

@@ -1,6 +1,8 @@
 // Reads a Markdown page, by turning it into rough HTML. That's only for comparing pages, so
 // emphasis and the like stay as they're written.
+import ./dates
 import ./document { Document }
+import ./stamps
 
 pub fn read(source: Str) -> Document {
   lines = source.trim_prefix("\u{feff}").lines()
@@ -20,7 +22,7 @@ fn front_matter_size(lines: [Str]) -> Int {
   (lines[1..].find_where(line => line.trim_end() == fence) else return 0) + 2
 }
 
-// Front matter that dates the page, in lower case and without _ or -.
+// Front matter that dates the page whatever its value is, in lower case and without _ or -.
 const date_keys: List<Text> = [
   "date", "lastmod", "modified", "lastmodified", "lastmodifiedat", "datemodified", "modifieddate",
   "updated", "updatedat", "lastupdate", "lastupdated", "pubdate", "publishdate", "dyddiad",
@@ -29,7 +31,7 @@ const date_keys: List<Text> = [
 
 fn read_setting(edit page: Document, line: Str) {
   if line.is_blank() { return }
-  at = line.find_in(ascii_set(":=")) else return page.details.push(document.tidy(line))
+  at = line.find_in(ascii_set(":=")) else return page.add_detail(line)
   key = line[..at].trim().lower_ascii().replace("_", "").replace("-", "")
   value = line[at + 1..].trim_chars(ascii_set(" \t'\""))
   if date_keys.has(key) {
@@ -39,7 +41,9 @@ fn read_setting(edit page: Document, line: Str) {
   } else if document.is_picture(value) {
     page.pictures.push(value)
   } else {
-    page.details.push(document.tidy("{key}: {value}"))
+    is_dating = stamps.is_dating_key(key) and dates.is_only_date(value)
+    if is_dating and key.contains("published") and page.date is none { page.date = copy value }
+    page.add_detail("{key}: {value}", is_idle: is_dating)
   }
 }
 

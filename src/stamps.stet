@@ -41,6 +41,36 @@ pub fn without_stamps(text: Str) -> Text {
   kept.join(" ")
 }
 
+const key_verbs = verbs + ["published", "created", "generated", "cyhoeddwyd"]
+const key_fillers = words_for_last + ["date", "dyddiad", "time", "page", "on", "at", "ar"]
+
+// Whether a key of front matter, in lower case, is a label such as "lastmodifieddate".
+pub fn is_dating_key(key: Str) -> Bool {
+  key_verbs.any(verb => {
+    (before, some(after)) = key.cut_text(verb) else return false
+    is_filler(before) and is_filler(after)
+  })
+}
+
+fn is_filler(text: Str) -> Bool {
+  var rest = text.trim_start()
+  while key_fillers.first_where(word => rest.starts_with(word)) is some(word) {
+    rest = rest[word.size..].trim_start()
+  }
+
+  rest.is_empty()
+}
+
+test is_dating_key {
+  "lastmodifieddate" => true
+  "updatedate"       => true
+  "updateddate"      => true
+  "last edited"      => true
+  "lastdate"         => false
+  "updatedfare"      => false
+  ""                 => false
+}
+
 fn ends_sentence(word: Str) -> Bool {
   bare = word.trim_end_chars(ascii_set("*_)]\"'")).trim_suffix("”").trim_suffix("’")
   [".", "!", "?", "|", "·"].any(end => bare.ends_with(end))
