@@ -1292,3 +1292,31 @@ test "a new icon in a menu isn't an edit" with scenarios {
     expect surveyed() == all_well
   })
 }
+
+test "an edit counts even in text that looks like markup" with scenarios {
+  with_stamped_paper(() => {
+    (page, partner, text) = each(
+      ("en/fair.md", "cy/ffair.md", "It is free for children under\n12. Adults pay £2."),
+      ("en/fair.md", "cy/ffair.md", "[Ann]: I told all 12 of them \"no\""),
+      ("en/fair.md", "cy/ffair.md", "Children <under 12 years> go free."),
+      ("en/bus.html", "cy/bws.html", "<blockquote>Handy<footer>Ann, aged 12</footer></blockquote>"),
+    )
+
+    append(page, text)
+    _ = surveyed()
+    decide("settle {page} {partner}")
+    replace_in(page, "12", "16")
+    expect surveyed() == behind(page, partner)
+  })
+}
+
+test "wrapping before a number or inside a link isn't an edit" with scenarios {
+  with_paper(() => {
+    append(english, "Free for those under 12. See [the hall] or [a map](m.md \"Map\").")
+    append(english, "[the hall]: hall.md")
+    _ = surveyed()
+    (from, to) = each((" 12", "\n12"), ("See [the ", "See [the\n"), ("m.md ", "m.md\n"))
+    replace_in(english, from, to)
+    expect surveyed() == all_well
+  })
+}
