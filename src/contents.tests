@@ -156,3 +156,53 @@ test "nothing that's in a page's surroundings is contents" {
 
   expect digest(read(:html, page.replace("@", part))) == digest(read(:html, "Text"))
 }
+
+// A reader sees each of these as it's written, and each @ is a number.
+table Phrase | text: Str {
+  age        | "free under @. Adults pay"
+  aside      | "(those under @) go free"
+  speaker    | "[Ann]: I told @ of them \"no\""
+  reply      | "Who? [Ann]: @"
+  angles     | "<under @ years>"
+  comparison | "if age <ten pay £@, and if >ten pay more"
+  arrow      | "see <!-- @ steps"
+  links      | "[the big hall] and [a map](m.md \"The map\") for @"
+}
+
+type Phrases = List<Phrase> where 1 <= it.size <= 4
+
+// Each bit of `breaks` says whether a space is a line break.
+fn wrapped_digest(text: Str, breaks: u64) -> Digest {
+  var source = "Text\n\n[the big hall]: hall.md\n\n"
+  for at, word in text.words().list() {
+    // Here a line would begin a comment or a quotation.
+    may_break = not word.starts_with("<!--") and not word.starts_with(">")
+    source.add("{if may_break and (breaks >> (at % 64)) & 1 == 1 { "\n" } else { " " }}{word}")
+  }
+
+  digest(read(:markdown, source))
+}
+
+test "each number in a paragraph counts, and its wrapping doesn't" (phrases: Phrases, breaks: u64) {
+  parts = phrases.map(phrase => phrase.text).join(" ").split('@').list()
+  original = wrapped_digest(parts.join("12"), 0)
+  for wrapping in [breaks, u64.max_value(), u64(0)] {
+    expect wrapped_digest(parts.join("12"), wrapping) == original
+    for at in 1..parts.size {
+      changed = parts[..at].join("12") + "16" + parts[at..].join("12")
+      expect wrapped_digest(changed, wrapping) != original
+    }
+  }
+}
+
+test "no stray tag, and no footer of a quotation or a figure, hides a page's text" {
+  stray =
+    each("", "</main>", "</nav><nav>", "</footer><footer>", "<template><main></main></template>")
+  place = each(
+    "<p>@",
+    "<blockquote><footer>@</footer></blockquote>",
+    "<figure><footer>@</footer></figure>",
+  )
+  digests = ["14", "28"].map(n => digest(read(:html, "{stray}{place.replace("@", n)}")))
+  expect digests[0] != digests[1]
+}
