@@ -41,25 +41,29 @@ type Position {
 }
 
 const landmarks: List<Text> = [
-  "main", "article", "nav", "footer", "script", "style", "template", "title", "svg",
+  "main", "article", "nav", "footer", "script", "style", "template", "title", "svg", "blockquote",
+  "figure",
 ]
 
 fn Position.start_of(tokens: [html.Token]) -> Position {
-  var balance = Map<Text, Int>()
+  var end = Position { has_main: false, unclosed: Set() }, has_main = false
   for token in tokens {
-    if token is :start(tag) and landmarks.has(tag.name) { balance.increment(tag.name) }
-    if token is :end(name) and landmarks.has(name) { balance.get_or_insert(name, 0) -= 1 }
+    end.pass(token)
+    if token is :start(tag) and tag.name == "main" and not end.is_in("template") { has_main = true }
   }
 
   Position {
-    has_main: balance.has("main"),
-    unclosed: Set.of(balance.keys().filter(name => balance[name] > 0 and name != "main")),
+    has_main,
+    unclosed: Set.of(landmarks.filter(name => end.is_in(name) and name != "main")),
   }
 }
 
 fn Position.pass(edit self, token: html.Token) {
   if token is :start(tag) and landmarks.has(tag.name) and not @unclosed.has(tag.name) {
-    @depths.increment(tag.name)
+    // A quotation's footer says whose words they are, and isn't the site's.
+    is_caption =
+      tag.name == "footer" and not @is_in("footer") and (@is_in("blockquote") or @is_in("figure"))
+    if not is_caption { @depths.increment(tag.name) }
   }
 
   if token is :end(name) and @is_in(name) { @depths[name] -= 1 }

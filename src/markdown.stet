@@ -1,5 +1,6 @@
 // Reads a Markdown page, by turning it into rough HTML. That's only for comparing pages, so
 // emphasis and the like stay as they're written.
+import html
 import ./dates
 import ./document { Document }
 import ./stamps
@@ -51,6 +52,8 @@ type Converter {
   addresses: Map<Text, Text>,  // from lines such as "[map]: map.html"
   html: Text = "",
   paragraph: Text = "",
+  is_in_list: Bool = false,
+  item_numbers: Set<Int> = Set(),  // of the numbered items so far
 }
 
 fn to_html(lines: [Str]) -> Text {
@@ -64,31 +67,48 @@ fn to_html(lines: [Str]) -> Text {
       converter.end_block("p")
       open_fence = trimmed[..3]
     } else {
-      converter.add_line(line.trim_chars(ascii_set(" \t")))
+      converter.add_line(line)
     }
   }
 
   converter.end_block("p")
-  converter.html
+  with_comments_closed(converter.html)
+}
+
+// A "<!--" that's never closed is only text.
+fn with_comments_closed(markup: Str) -> Text {
+  var parts = markup.split_text("-->").map(part => copy part)
+  parts[parts.size - 1] = parts[parts.size - 1].replace("<!--", "&lt;!--")
+  parts.join("-->")
 }
 
 fn is_fence(line: Str) -> Bool {
   line.starts_with("~~~") or (line.starts_with("```") and not line.trim_chars("`").has('`'))
 }
 
-// A footnote, such as "[^1]: Text", looks like a definition but isn't one.
+// A footnote such as "[^1]: Text" looks like a definition but isn't one, and nor is "[Ann]: No."
 fn definition(line: Str) -> (Text, Text)? {
   (label, rest) = (try line.trim().strip_prefix("[")).cut_text("]:")
   target = (try rest).trim()
-  has_only_title = target.words().get(1) is none or target.ends_with("\"")
+  words = target.words().list()
+  has_only_title =
+    words.size == 1 or (words.size > 1 and words[1].starts_with("\"") and target.ends_with("\""))
   if label.starts_with("^") or label.has(']') or not has_only_title { return none }
-  (label.lower_ascii(), copy address_in(target))
+  if is_address(words[0]) { (label_key(label), address_in(target)) } else { none }
 }
+
+fn is_address(word: Str) -> Bool {
+  word.find_in(ascii_set("/#<:")) is not none or word.cut_last('.').1?.get(0)?.is_letter() == true
+}
+
+fn label_key(label: Str) -> Text { label.words().list().join(" ").lower_ascii() }
 
 fn Converter.add_code(edit self, line: Str) { @html.add("{escaped(line)}\n") }
 
-fn Converter.add_line(edit self, quoted_line: Str) {
+fn Converter.add_line(edit self, indented_line: Str) {
+  quoted_line = indented_line.trim_chars(ascii_set(" \t"))
   line = quoted_line[quoted_line.skip(0, ascii_set("> "))..]
+  is_indented = indented_line.get(0) is some(' ' | '\t')
   level = line.skip(0, "#")
   if line.is_empty() or definition(line) is not none {
     @end_block("p")
@@ -100,20 +120,32 @@ fn Converter.add_line(edit self, quoted_line: Str) {
     @end_block("p")
     @paragraph = line[level..].trim_chars(ascii_set("# "))
     @end_block("h{level}")
-  } else if list_item(line) is some(item) {
+  } else if @begin_item(line, is_indented) is some(item) {
     @end_block("p")
     @paragraph = item
+    @is_in_list = true
   } else {
+    if @paragraph.is_empty() { @is_in_list = is_indented }
     @paragraph.add("\n{line}")
   }
 }
 
-// Returns what follows a marker such as "- " or "12. ".
-fn list_item(line: Str) -> Str? {
-  (marker, item) = line.cut(' ')
+// Returns the text of the list's item that `line` begins. A reader sees a number that neither
+// starts a list at 1 nor carries one on, so that stays in the text. It can't break into a paragraph
+// either, since "under 12. Come" may be wrapped before the 12.
+fn Converter.begin_item(edit self, line: Str, is_indented: Bool) -> Text? {
+  (marker, some(item)) = line.cut(' ') else return none
+  if marker is "-" | "*" | "+" { return item }
   digits = marker.skip(0, ascii_set("0123456789"))
-  is_numbered = 1 <= digits <= 2 and marker[digits..] is "." | ")"
-  if is_numbered or marker is "-" | "*" | "+" { item } else { none }
+  if digits > 2 or marker[digits..] is not "." | ")" { return none }
+  number = try marker[..digits].to_int()
+  is_between_items = @paragraph.is_empty() or @is_in_list
+  if number == 1 or (is_between_items and @item_numbers.has(number - 1)) {
+    @item_numbers.add(number)
+    return item
+  }
+
+  if is_between_items and not is_indented { line } else { none }
 }
 
 fn Converter.end_block(edit self, element: Str) {
@@ -157,12 +189,12 @@ fn inline_html(text: Str, addresses: Map<Text, Text>) -> Text {
 fn link_target(rest: Str, label: Str, addresses: Map<Text, Text>) -> (Text, Int)? {
   if rest.starts_with("(") {
     end = try closing_parenthesis(rest)
-    return (copy address_in(rest[1..end]), end + 1)
+    return (address_in(rest[1..end]), end + 1)
   }
 
   end = if rest.starts_with("[") { try rest.find(']') } else { -1 }
   name = if end > 1 { rest[1..end] } else { label }
-  (copy try addresses.get(name.lower_ascii()), end + 1)
+  (copy try addresses.get(label_key(name)), end + 1)
 }
 
 // As in other Markdown readers. Without it, each unclosed link would be read to the paragraph's
@@ -182,7 +214,9 @@ fn closing_parenthesis(text: Str) -> Int? {
 }
 
 // Leaves out any title, as in `map.html "The map"`.
-fn address_in(target: Str) -> Str { target.cut_text(" \"").0.trim_chars(ascii_set(" \n<>")) }
+fn address_in(target: Str) -> Text {
+  target.replace("\n", " ").cut_text(" \"").0.trim_chars(ascii_set(" <>"))
+}
 
 // Returns the HTML for what a special character begins, and how much of `rest` that takes up.
 fn next_piece(rest: Str) -> (Text, Int) {
@@ -198,13 +232,14 @@ fn next_piece(rest: Str) -> (Text, Int) {
   }
 
   if rest.starts_with("<!--") { return ("<!--", 4) }
-  if rest[0] == '<' and rest.find('>') is some(end) {
+  if rest[0] == '<' and rest[1..].find_in(ascii_set("<>")) is some(size) and rest[1 + size] == '>' {
+    end = 1 + size
     inside = rest[1..end]
     if inside.contains("://") and not inside.has(' ') {
       return (link_html(inside, inside), end + 1)
     }
 
-    if is_tag(inside) { return (copy rest[..end + 1], end + 1) }
+    if is_tag(rest[..end + 1]) { return (copy rest[..end + 1], end + 1) }
   }
 
   (escaped(rest[..1]), 1)
@@ -212,10 +247,13 @@ fn next_piece(rest: Str) -> (Text, Int) {
 
 const name_bytes = ascii_set_where(c => c is 'a'..='z' | 'A'..='Z' | '0'..='9' | '-')
 
-fn is_tag(inside: Str) -> Bool {
-  name = inside.trim_prefix("/")
+// "<b>" and "<img src=a.jpg>" are tags, but "<under 12>" is text.
+fn is_tag(bracketed: Str) -> Bool {
+  name = bracketed[1..].trim_prefix("/")
   end = name.skip(0, name_bytes)
-  end > 0 and name[0].is_letter() and name.get(end) is none | some(' ' | '\n' | '/')
+  if not name[0].is_letter() or name[end] is not '>' | ' ' | '\n' | '/' { return false }
+  some(:start(tag)) = html.tokens(bracketed).first() else return true
+  tag.attributes.all(((attribute, _)) => attribute.get(0) is some('a'..='z' | '_' | ':'))
 }
 
 fn link_html(address: Str, label: Str) -> Text { "<a href=\"{escaped(address)}\">{label}</a>" }

@@ -6,7 +6,9 @@ fn blocks(source: Str) -> Text {
 test blocks {
   "# Un #\ndau\ntri\n\n### Pedwar"             => "#Un|dau\ntri|###Pedwar"
   "Un\n===\nDau\n---\n\n---\ntri"              => "#Un|##Dau|tri"
-  "- un\n  dau\n2. tri\n\n> pedwar\n> pump"    => "un\ndau|tri|pedwar\npump"
+  "- un\n  dau\n2. tri\n\n> pedwar\n> pump"    => "un\ndau|2. tri|pedwar\npump"
+  "1. un\n   1. a\n2. dau\n\n   mwy\n3) tri"   => "un|a|dau|mwy|tri"
+  "1. un\n\nam\n2. Dewch\n\n14. Mai"           => "un|am\n2. Dewch|14. Mai"
   "#hashtag"                                   => "#hashtag"
   "```\n# <script>\n```\nun"                   => "# <script>|un"
   "`<script>` \\[un](dau) [tri] x<y, pedwar!"  => "<script> [un](dau) [tri] x<y, pedwar!"
