@@ -31,7 +31,12 @@ spec fn is_carried_out(
     :confirm => after.is_confirmed(pages)
       and if before.get(pages) is some(was) { after.by_left[pages.left].history == was.history }
     :reject => after.rejected.has(pages) and after.get(pages) is none
-    :settle => after.get(pages) is some(pair) and pair.history.ahead() is none
+    :settle => after.get(pages) is some(pair)
+      and before.get(pages) is some(was)
+      and pair.standing == was.standing
+      and pair.history.seen == was.history.seen
+      and pair.history.is_settled
+      and pair.history.ahead() is none
   }
 
   is_done
@@ -39,6 +44,13 @@ spec fn is_carried_out(
     // Nothing but confirming those very pages lifts a rejection.
     and (every other in before.rejected {
       after.rejected.has(other) or (decision == :confirm and other == pages)
+    })
+    // No other pair or rejection is made.
+    and (every other in after.rejected {
+      before.rejected.has(other) or (decision == :reject and other == pages)
+    })
+    and (every left, pair in after.by_left {
+      pair.pages == pages or before.by_left.get(left) == pair
     })
     // Other pairs are left as they were, unless they're unconfirmed and lose a page to this one.
     and every left, was in before.by_left {
