@@ -53,7 +53,7 @@ Changing only a stamp, such as "Last updated: Mon, 4 May 2026 at 10:15 a.m.", is
 - Days and months are in English or Welsh, in full or in their usual short forms. A full stop after a short form, or in "a.m.", makes no difference. 2026-05-03, 3/5/26 and May 2026 are dates too.
 - The date has to include a year, unless the label says "last", "diwethaf" or "ddiwethaf".
 
-Nor is changing a date in Markdown's front matter, if its key is `date`, `lastmod` or a label like a stamp's, such as `last_modified_date` or `published`. Other settings, such as `event_date`, are contents.
+A new date in Markdown's front matter isn't an edit either, if its key is `date`, `lastmod` or a label like a stamp's, such as `last_modified_date` or `published`. Other settings, such as `event_date`, are contents.
 
 Anything else in the text is contents, such as "Update: 7.30 on Friday", "Revised: 14 June at 7pm" and "Prices will be updated on 1 April 2027". Wrapping a paragraph's lines afresh is no change.
 
@@ -62,7 +62,6 @@ No rule can recognize every stamp, and this one has limits:
 - News in a stamp's shape is missed. In "Update: 14 June 2026 is the new date", only the words after the date count.
 - A line carries on the sentence above, and so doesn't begin a stamp, if it and the word before it both begin with a small letter. That doesn't apply if the label says "last".
 - If wrapping moves a stamp to or from the start of a line, and any stamp on the page changes before the next survey, the page counts as changed.
-- With records from before this rule, a page whose stamp is now read differently may count as changed once. If its partner had a change waiting, the pair is then listed under "Back in step", so check that list after upgrading.
 
 ## Stubs
 A page of at most 40 words is a stub if its partner is far longer, which means **more than 4 times as many words, plus 20**. So a page of 10 words is a stub beside one of 61, and a page of 40 beside one of 181. Words are runs of letters in the text and the headings: numbers and stamps don't count, and "mae'r" is two.
@@ -71,7 +70,7 @@ A page of at most 40 words is also a stub if it has nothing but headings, or has
 
 A stub is listed as "just a link to" the other page if its text links to the other tree, and otherwise as "just a placeholder for" its partner. Two short pages can still be a pair. If a page is short on purpose, `settle` it, and it's left alone until either page changes.
 
-The first translation of a stub, link or copy doesn't put its original behind. But if the pages were a translation before, or were settled, they're compared with what they said then. So a page that's cut to "The fair is postponed", and comes back with a new date, is listed as changed. Records from before this rule still open, though a change that they had already lost stays lost, and an older twinpages can't read them once they're saved again.
+The first translation of a stub, link or copy doesn't put its original behind, unless both were listed as having the same text. If the pages were a translation before, or were settled, they're compared with what they said then. So a page that's cut to "The fair is postponed", and comes back with a new date, is listed as changed.
 
 A placeholder isn't recognized if it has more than 40 words, or if its partner is short and its wording is unknown. One that has too little in common with its original to be paired is listed as untranslated, like any page without a partner.
 
@@ -80,14 +79,19 @@ Two pages score for the pictures, numbers, names and heading structure that they
 
 On a made-up archive of 55,000 pages, a survey takes a few seconds and about 270 MB. It's sure of 82% of the true pairs and of no wrong ones, and offers nearly all the rest as uncertain. It hasn't been tried on a real paper's archive.
 
+## Upgrading
+Older records still open, but an older twinpages can't read them once they're saved again. A change that they had already lost stays lost.
+
+A page that's now read differently may count as changed once. That can happen if it has a stamp that was missed, or text that was taken for markup, such as a list that starts at 14 or a quotation's `<footer>`. It can hide a new edit to its partner, or clear a waiting one, so run a survey just before upgrading, and check "Back in step" in the first one after.
+
 ## What's proved, and what's only tested
 The proofs about a survey start from the pages as they were read, with their digests and word counts, and end at the findings that are passed to the report. Reading the pages, what goes into a digest (and so what a stamp is), and the report's text are only tested.
 
 Proved, about editors' decisions:
 - No page is in two pairs, and no pair is on the list of rejections.
 - A confirmed pair stays until it's rejected, and a rejection stays until those very pages are confirmed. Either can get a new path, but only for a page that has left its old one.
-- A decision that's accepted is carried out and saved. It leaves other pairs as they were, except an unconfirmed one that loses a page to a confirmation. Confirming a pair keeps its waiting change. Reading the pages' names, and accepting a valid decision, are only tested.
-- Whatever is saved is loaded again, with every pair, waiting change and rejection. Each command saves just what it made of the records that it loaded, and a dry run saves nothing.
+- A decision that's accepted is carried out and saved. It makes no other pair or rejection, and leaves other pairs as they were, except an unconfirmed one that loses a page to a confirmation. Confirming pages that are already a pair keeps their waiting change. Reading the pages' names, and accepting a valid decision, are only tested.
+- Whatever is saved is loaded again, with every pair, former pair, waiting change and rejection. Each command saves just what it made of the records that it loaded, and a dry run saves nothing.
 
 Proved, about changes:
 - If just one page of a confirmed or matched pair differs from when they were last a translation in step, it's in the findings as changed. That holds whatever stood in for either page in between, if the pair lasted. It's for surveys in which both pages are in place, and neither has a new digest from fresh wrapping. While either is still a stand-in, that's reported instead.
@@ -96,7 +100,7 @@ Proved, about changes:
 - Once those have been followed, a pair that was there before only has a page put ahead if its digest is new, or if it alone differs from their last translation.
 
 Proved, about the findings:
-- A page is listed as untranslated just if it has no partner, its partner has gone, or it's judged to be a stand-in for its partner and isn't settled. A page of at most 40 words with a far longer partner is always judged to be one.
+- A page is listed as untranslated just if it has no partner, its partner has gone, or it's judged to be a stand-in for its partner and isn't settled. A page of at most 40 words with a far longer partner is always judged to be one. So is at least one of two exact copies that have words in their text.
 - If a pair has both its pages, it's listed if it's uncertain. A page of it that's ahead is listed too, unless one of the two is listed as a stand-in. No other page is listed as changed on one side.
 
 Checked at run time: the program can write only in the records' folder, and refuses to put that inside a tree. Records that give a page two partners are refused as damaged.
@@ -104,6 +108,7 @@ Checked at run time: the program can write only in the records' folder, and refu
 Only tested:
 - Which pages are paired, and which other pages are taken for links, copies or placeholders.
 - That a move is noticed, that a pair waits for a page that's missing or a stand-in, and that a change outlasts a missing page.
+- That a change outlasts a time when its pages aren't a pair.
 - The history that a new pair starts with or takes over, and which pairs of older records were translations.
 - That a first translation leaves its original up to date, and the list "Back in step".
 - That swapping the trees changes no finding.
