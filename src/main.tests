@@ -151,14 +151,13 @@ test "a change on either side is reported until the partner follows" with scenar
   })
 }
 
-test "a waiting change is listed once more if an edit to both pages clears it" with scenarios {
+test "a waiting change is still listed after an edit to both pages" with scenarios {
   with_paper(() => {
     _ = surveyed()
     append(english, "There will be no fair next year.")
     expect surveyed() == behind(english, welsh)
     for page in [welsh, english] { replace_in(page, "/ffair.jpg", "/2026/ffair.jpg") }
-    expect surveyed() == ["Back in step (1)", "{welsh} changed, and is taken to match {english}"]
-    expect surveyed() == all_well
+    for _ in 0..2 { expect surveyed() == in_doubt(english, welsh) }
   })
 }
 
@@ -1317,6 +1316,38 @@ test "wrapping before a number or inside a link isn't an edit" with scenarios {
     _ = surveyed()
     (from, to) = each((" 12", "\n12"), ("See [the ", "See [the\n"), ("m.md ", "m.md\n"))
     replace_in(english, from, to)
+    expect surveyed() == all_well
+  })
+}
+
+fn in_doubt(changed: Str, partner: Str) -> List<Text> {
+  [
+    "Changed on one side only (1)",
+    "{changed} changed earlier, and {partner} may not have caught up",
+  ]
+}
+
+fn caught_up(changed: Str, partner: Str) -> List<Text> {
+  ["Back in step (1)", "{changed} changed, and is taken to match {partner}"]
+}
+
+test "a site-wide edit leaves each waiting change, until it's caught up or settled" with scenarios {
+  with_stamped_paper(() => {
+    append("en/fair.md", "There will be no fair next year.")
+    append("cy/bws.html", "<p>Dim bws ar y Sul.</p>")
+    _ = surveyed()
+    for page in ["cy/ffair.md", "cy/bws.html", "cy/cor.md"] { append(page, "Rhifyn 413") }
+    for page in ["en/fair.md", "en/bus.html", "en/choir.md"] { append(page, "Issue 413") }
+    expect surveyed() == [
+      "Changed on one side only (2)",
+      "cy/bws.html changed earlier, and en/bus.html may not have caught up",
+      "en/fair.md changed earlier, and cy/ffair.md may not have caught up",
+    ]
+
+    append("cy/ffair.md", "Ni fydd ffair y flwyddyn nesaf.")
+    expect surveyed()
+      == in_doubt("cy/bws.html", "en/bus.html") + caught_up("cy/ffair.md", "en/fair.md")
+    decide("settle cy/bws.html en/bus.html")
     expect surveyed() == all_well
   })
 }
