@@ -18,3 +18,19 @@ test ahead_after {
   "ax bx ay"    => :right
   "ax bx by bz" => :right
 }
+
+test "in any series of surveys, an edit to both pages clears a change only by undoing it" {
+  surveys = ["a", "b", "c"].flat_map(left => ["x", "y", "z"].map(right => left + right))
+  var history = History.in_step(Both { left: "a", right: "x" }), in_step = "ax", last = "ax"
+  for _ in 0..4 {
+    now = surveys[each(0..9)]
+    was_ahead = history.ahead()
+    history.observe(Sighting { contents: Both { left: now[..1], right: now[1..] } })
+    if was_ahead is some(side) and now[0] != last[0] and now[1] != last[1] {
+      expect (history.ahead() == side) == (now[Int(side)] != in_step[Int(side)])
+    }
+
+    if history.ahead() is none { in_step = now }
+    last = now
+  }
+}

@@ -37,6 +37,17 @@ fn behind(changed: Str, partner: Str, when: Str = "") -> List<Text> {
   ["Changed on one side only (1)", "{changed} changed{when}, but {partner} hasn't"]
 }
 
+fn in_doubt(changed: Str, partner: Str) -> List<Text> {
+  [
+    "Changed on one side only (1)",
+    "{changed} changed earlier, and {partner} may not have caught up",
+  ]
+}
+
+fn caught_up(changed: Str, partner: Str) -> List<Text> {
+  ["Back in step (1)", "{changed} changed, and is taken to match {partner}"]
+}
+
 fn failure(exit_code: u8, message: Str) -> CommandResult {
   CommandResult { exit_code, stderr: "twinpages: {message}\n" }
 }
@@ -374,14 +385,29 @@ type Tree = cy | en
 type Event = write(Tree) | undo(Tree) | touch(Tree) | settle | survey
 type Events = List<Event> where it.size <= 12
 
+// Which page is ahead after a survey, given those that differ from when the pair was last in step,
+// and those that differ from the survey before.
+fn ahead_now(was_ahead: Int?, unlike_in_step: [Int], unlike_last: [Int]) -> Int? {
+  if unlike_in_step.size < 2 { return unlike_in_step.first() }
+  at = try was_ahead
+  if unlike_last == [1 - at] { none } else { at }
+}
+
+fn differing<T: Equal>(one: [T], other: [T]) -> List<Int> {
+  [0, 1].filter(at => one[at] != other[at])
+}
+
 // A page's version is the number of lines that have been added to it.
 test "reports of one-sided changes agree with a simple model" (events: Events) with scenarios {
   with_paper(() => {
     paths = [welsh, english]
     originals = paths.map(path => text_of(path))
     var versions = [0, 0], last_surveyed = [0, 0], in_step = [0, 0]
+    var ahead: Int? = none
     _ = surveyed()
-    for at, event in events + [:survey] {
+
+    // Each run ends with an edit to both pages.
+    for at, event in events + [:survey, :write(:cy), :write(:en), :survey] {
       match event {
         :write(tree) => versions[Int(tree)] += 1
         :undo(tree) => versions[Int(tree)] = in_step[Int(tree)]
@@ -389,6 +415,7 @@ test "reports of one-sided changes agree with a simple model" (events: Events) w
         :settle => {
           decide("settle {welsh} {english}")
           in_step = last_surveyed
+          ahead = none
         }
       }
 
@@ -398,12 +425,16 @@ test "reports of one-sided changes agree with a simple model" (events: Events) w
       }
 
       if event is not :survey { continue }
-      if versions[0] != in_step[0] and versions[1] != in_step[1] { in_step = versions }
+      changed = differing(versions, in_step)
+      ahead = ahead_now(ahead, changed, differing(versions, last_surveyed))
+      if ahead is none { in_step = versions }
       report = surveyed()
       for tree in 0..2 {
         when = if versions[tree] == last_surveyed[tree] { " earlier" } else { "" }
-        is_ahead = versions[tree] != in_step[tree]
-        expect is_ahead == (report == behind(paths[tree], paths[1 - tree], when))
+        is_listed = report == behind(paths[tree], paths[1 - tree], when)
+        expect is_listed == (ahead == tree and changed.size == 1)
+        expect (report == in_doubt(paths[tree], paths[1 - tree]))
+          == (ahead == tree and changed.size == 2)
       }
 
       last_surveyed = versions
@@ -889,8 +920,11 @@ test "a stub that's translated while its original is missing can then get ahead"
 
 type Version = Int where 0 <= it <= 2
 type Shape = full(Version) | stub | link | copied | missing
-type Turn = put(Tree, Shape) | move(Tree) | settle | confirm | survey
+type Turn = put(Tree, Shape) | put_both(Shape, Shape) | move(Tree) | settle | confirm | survey
 type Turns = List<Turn> where it.size <= 14
+
+// The page at `at` is ahead, and its partner was `behind` when it was last full.
+data Wait { at: Int, behind: Shape }
 
 // What a pair should report, worked out from the rules alone.
 data PairModel {
@@ -899,6 +933,10 @@ data PairModel {
   seen: [Shape; 2] = [:full(0), :full(0)],  // a missing page is as it was
   in_step: [Shape; 2]? = none,              // none until both pages have been full
   in_step_and_there: [Shape; 2]? = none,    // the same, but a missing page can't move it on
+  waiting: Wait? = none,
+  waiting_and_there: Wait? = none,
+  texts: [Text; 2] = ["", ""],
+  seen_texts: [Text; 2] = ["", ""],
   writes: Int = 0,
 }
 
@@ -919,6 +957,7 @@ fn PairModel.put(edit self, at: Int, shape: Shape) {
     }
   }
 
+  @texts[at] = text
   write_file(@paths[at], "{rugby}{text}\n\nUpdated {@writes} May 2027")
 }
 
@@ -929,15 +968,32 @@ fn PairModel.changed_since(self, earlier: [Shape; 2]) -> List<Int> {
 }
 
 fn PairModel.check_survey(edit self) {
-  report = surveyed().map(line => line.replace(" earlier", ""))
+  report = surveyed().map(line => line.replace(" earlier, but", ", but"))
+  edited = differing(@texts, @seen_texts).filter(at => @shapes[at] is not :missing)
   for at in 0..2 {
-    if @shapes[at] is not :missing { @seen[at] = @shapes[at] }
+    if @shapes[at] is not :missing {
+      (@seen[at], @seen_texts[at]) = (@shapes[at], copy @texts[at])
+    }
   }
 
   // What was agreed while a page was missing doesn't count once either page is as it was before.
   if @in_step_and_there is some(last) and @changed_since(last).size < 2 { @in_step = last }
-  if @seen.all(shape => shape is :full(_)) and @changed_since(@in_step else @seen).size != 1 {
-    @in_step = @seen
+  if @waiting_and_there is some(wait) and @seen[1 - wait.at] == wait.behind {
+    (@in_step, @waiting) = (@in_step_and_there, wait)
+  }
+
+  // A change waits until it's undone, or its partner alone becomes something new that's full.
+  changed = @changed_since(@in_step else @seen)
+  if @waiting is some(wait) {
+    partner = @seen[1 - wait.at]
+    has_caught_up = edited == [1 - wait.at] and partner is :full(_) and partner != wait.behind
+    if not changed.has(wait.at) or (has_caught_up and changed.size == 2) { @waiting = none }
+  }
+
+  if @seen.all(shape => shape is :full(_)) {
+    ahead = if changed.size == 2 { @waiting?.at } else { changed.first() }
+    @waiting = ahead.map(at => Wait { at, behind: @seen[1 - at] })
+    if ahead is none { @in_step = @seen }
   }
 
   if @in_step_and_there is none { @in_step_and_there = @in_step }
@@ -954,9 +1010,10 @@ fn PairModel.check_survey(edit self) {
     return
   }
 
-  @in_step_and_there = @in_step
-  if @changed_since(@in_step else panic("both pages are full")) is [at] {
-    expect report == behind(@paths[at], @paths[1 - at])
+  (@in_step_and_there, @waiting_and_there) = (@in_step, @waiting)
+  if @waiting is some(wait) {
+    (page, partner) = (@paths[wait.at], @paths[1 - wait.at])
+    expect report == if changed.size == 2 { in_doubt(page, partner) } else { behind(page, partner) }
   } else {
     expect report == all_well or (report.size == 2 and report[0] == "Back in step (1)")
   }
@@ -980,6 +1037,12 @@ test "changes agree with a simple model through stand-ins, removals and moves" (
     for turn in turns {
       match turn {
         :put(side, shape) => model.put(Int(side), shape)
+        :put_both(left, right) => {
+          model.check_survey()
+          model.put(0, left)
+          model.put(1, right)
+          model.check_survey()
+        }
         :move(side) => if model.shapes[Int(side)] is not :missing {
           model.check_survey()
           moved = model.paths[Int(side)].replace(".md", "x.md")
@@ -991,6 +1054,7 @@ test "changes agree with a simple model through stand-ins, removals and moves" (
           model.check_survey()
           decide("settle {model.paths.join(" ")}")
           (model.in_step, model.in_step_and_there) = (model.shapes, model.shapes)
+          (model.waiting, model.waiting_and_there) = (none, none)
         }
         :confirm => decide("confirm {model.paths.join(" ")}")
         :survey => model.check_survey()
@@ -1107,6 +1171,7 @@ test "so it does if the successor left a stub, or a survey finds it after a reje
 
 type Step =
   | edit_page(Tree)
+  | edit_both
   | hide(Tree)
   | succeed(Tree)
   | add_rival
@@ -1124,6 +1189,7 @@ data PartingModel {
   versions: [Int; 2] = [0, 1],
   seen: [Int; 2] = [0, 1],
   in_step: [Int; 2] = [0, 0],
+  ahead: Int? = 1,
 }
 
 fn PartingModel.is_paired(self) -> Bool {
@@ -1131,16 +1197,21 @@ fn PartingModel.is_paired(self) -> Bool {
 }
 
 fn PartingModel.check_survey(edit self) {
-  report = surveyed().map(line => line.replace(" earlier", ""))
+  report = surveyed().map(line => line.replace(" earlier, but", ", but"))
+  last_seen = @seen
   is_there = @paths.map(path => read_file(path) is not none)
   for at in 0..2 {
     if is_there[at] { @seen[at] = @versions[at] }
   }
 
-  if @seen[0] != @in_step[0] and @seen[1] != @in_step[1] { @in_step = @seen }
+  changed = differing(@seen, @in_step)
+  @ahead = ahead_now(@ahead, changed, differing(@seen, last_seen))
+  if @ahead is none { @in_step = @seen }
   if is_there.has(false) or not @is_paired() { return }
   for at in 0..2 {
-    expect report.has(behind(@paths[at], @paths[1 - at])[1]) == (@seen[at] != @in_step[at])
+    (page, partner) = (@paths[at], @paths[1 - at])
+    expect report.has(behind(page, partner)[1]) == (@ahead == at and changed.size == 1)
+    expect report.has(in_doubt(page, partner)[1]) == (@ahead == at and changed.size == 2)
   }
 }
 
@@ -1156,6 +1227,10 @@ test "changes agree with a simple model however a pair is parted and made again"
         :edit_page(tree) => {
           model.versions[Int(tree)] += 1
           append(model.paths[Int(tree)], "!")
+        }
+        :edit_both => for at in 0..2 {
+          model.versions[at] += 1
+          append(model.paths[at], "!")
         }
         :hide(tree) => {
           move_file(model.paths[Int(tree)], "aside")
@@ -1182,7 +1257,7 @@ test "changes agree with a simple model however a pair is parted and made again"
         :confirm => model.decide("confirm")
         :settle => if model.is_paired() {
           model.decide("settle")
-          model.in_step = model.seen
+          (model.in_step, model.ahead) = (model.seen, none)
         }
         :survey => model.check_survey()
       }
@@ -1320,17 +1395,6 @@ test "wrapping before a number or inside a link isn't an edit" with scenarios {
   })
 }
 
-fn in_doubt(changed: Str, partner: Str) -> List<Text> {
-  [
-    "Changed on one side only (1)",
-    "{changed} changed earlier, and {partner} may not have caught up",
-  ]
-}
-
-fn caught_up(changed: Str, partner: Str) -> List<Text> {
-  ["Back in step (1)", "{changed} changed, and is taken to match {partner}"]
-}
-
 test "a site-wide edit leaves each waiting change, until it's caught up or settled" with scenarios {
   with_stamped_paper(() => {
     append("en/fair.md", "There will be no fair next year.")
@@ -1349,5 +1413,34 @@ test "a site-wide edit leaves each waiting change, until it's caught up or settl
       == in_doubt("cy/bws.html", "en/bus.html") + caught_up("cy/ffair.md", "en/fair.md")
     decide("settle cy/bws.html en/bus.html")
     expect surveyed() == all_well
+  })
+}
+
+test "an edit to both pages never clears a change, whatever the pair goes through" with scenarios {
+  with_long_pair(() => {
+    (page, partner) = each(rugby_pages)
+    replace_in(page, "14", "28")
+    _ = surveyed()
+    if each(false, true) {
+      for path in [page, partner] { append(path, "412") }
+      _ = surveyed()
+    }
+
+    // One page may be a stand-in, and the pair may be parted, until the edit is found.
+    texts = [page, partner].map(path => "{text_of(path)}\n\n413")
+    is_rejected = each(false, true)
+    if is_rejected { decide("reject {page} {partner}") }
+    match each(0..4) {
+      0 => write_file(page, "Yn dod yn fuan.")
+      1 => write_file(partner, "Yn dod yn fuan.")
+      2 => write_file(partner, text_of(page))
+      else => {}
+    }
+
+    _ = surveyed()
+    for at, path in [page, partner] { write_file(path, texts[at]) }
+    _ = surveyed()
+    if is_rejected { decide("confirm {page} {partner}") }
+    expect surveyed() == in_doubt(page, partner)
   })
 }
