@@ -5,7 +5,6 @@
 - **Does a stamp have to end its sentence?** The rule doesn't say so, and it's taken not to. So in "Update: 14 June 2026 is the new date", a change to just the date isn't reported.
 - **Can both pages of a pair be stubs?** A 35-word apology is one, and so is its 3-word partner, for being far shorter. Both are listed.
 - **Is a page that comes back from being a stand-in a change, or a translation?** Rule 4 says the one, and replacing a stand-in is meant to be the other. It's taken to be a change if the pair was ever a translation or was settled, unless its partner has changed too. So a Welsh page that's withdrawn and then translated afresh leaves the English listed as behind, until an editor settles it.
-- **Should an edit to both pages clear a waiting change?** It does, even if it's a site-wide one, such as a new copyright year outside the `<footer>`, or if another copy of the site is surveyed with the same records. The pair is listed once under "Back in step". The alternative is to keep it until it's settled, which would mean settling every real catch-up too.
 - **Does a change follow a page from a wrong partner to the right one?** Not if the wrong one is still in place, or if both pages of the new pair have lost a partner. They start in step, so the editor has to compare them. Otherwise a fresh translation would be listed as behind.
 - **Does a rejection follow a page that's renamed and edited, or renamed while it's missing?** No, so the two may be paired again.
 - **Is a stub that goes, and one with the same words that appears, a move?** It's taken for one, so a confirmed pair can follow it to another article's stub. Otherwise a stub that's really moved would lose its pair.
@@ -22,6 +21,7 @@
 5. Neither language is the original: swap the two trees, and the findings are the same.
 6. A page with no translation is always brought to the editors, even if a link or a copy stands in its place. A stub is reported, in either tree, until it's translated or settled.
 7. A survey never changes the site, and neither a crash nor a second run loses an editor's decision.
+8. An edit that one survey finds on both pages never clears a waiting change, unless it undoes that change.
 
 ## Other rules
 - The trees have to be separate folders. Each is named by its real path from the folder that holds both, and records made for other names are refused.
@@ -34,7 +34,9 @@
 - Uncertain pairs are worked out afresh at each survey. If one is dropped, its pages are reported as untranslated or in another pair.
 - If a translation is dropped or rejected, and its pages are later paired again, they're compared as if the pair had lasted.
 - A page is followed to a new path if its contents are unchanged and not empty, no other page of its tree has them, and no pair or rejection has that path. Only a paired page is followed after a survey has found it missing.
-- Once both pages have changed, they're taken to be in step: nothing checks that they say the same. If a change was waiting, or just one page has changed since the last survey, it's listed once under "Back in step".
+- If nothing was waiting, an edit to both pages leaves them in step: nothing checks that they say the same.
+- A waiting change is cleared by `settle`, by undoing it, or when a survey finds that just the partner has changed. It's then listed once under "Back in step", unless it was settled. A partner doesn't catch up by becoming a stand-in, or by going back to what it said before that.
+- A page that's put back as it was when the pair was last in step counts as unchanged. So after an edit to both pages, putting the partner back brings back "changed earlier, but … hasn't", and putting the changed page back leaves the partner ahead.
 - In Markdown, a list's numbers are contents unless they count up from 1.
 - The copy is the page that's in the wrong language for its tree. If that can't be told, both pages are listed as having the same text. So are exact copies that have any word in their text, or several in a title, an alt text or a setting.
 - A pair with a stand-in is reported as untranslated, and not also as changed. If the pair has never been a translation or been settled, replacing the stand-in doesn't put the original behind, even if it's removed first, or was a far shorter page that had no partner yet. If it has, the pages are compared with what they were when last in step, as if the stand-in had never been there.

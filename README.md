@@ -45,6 +45,13 @@ Editors answer with the names in the report, in either order:
 
 The records are in .twinpages/, or the folder that `--records` names. The exit code is 0 whatever a survey finds, 1 if an editor's command is refused, 2 for a wrong argument or a file that can't be read or saved, and 3 if output was lost.
 
+## Waiting changes
+A change stays under "Changed on one side only" until it's undone or settled, or a survey finds that just the partner has changed. If one survey finds that both pages have changed, as after an edit to every page's sidebar, its line becomes:
+
+    en/fair.html changed earlier, and cy/ffair.html may not have caught up
+
+If the partner did catch up in that edit, `settle` the pair.
+
 ## Stamps
 Changing only a stamp, such as "Last updated: Mon, 4 May 2026 at 10:15 a.m.", isn't an edit.
 - A stamp is a label and then a date, with or without a weekday and a time.

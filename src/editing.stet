@@ -116,7 +116,8 @@ fn history_of(records: Records, pages: Both<PagePath>) -> History {
 
   history = inherited else records.history_of(pages) else panic("the last survey saw both pages")
   var pair = Pair { pages, standing: :confirmed, history }
-  pair.observe_apart(records.last_survey, records.last_survey)
+  last_survey = records.last_survey
+  pair.observe_apart(last_survey, last_survey, pair.stand_ins_in(last_survey))
   pair.history
 }
 

@@ -11,7 +11,12 @@ pub type Reason = no_partner | partner_gone(Place) | stands_in(StandIn)
 pub data Untranslated { page: Place, reason: Reason }
 
 // A pair in which the page on `side` has changed. `is_new` if that was since the last survey.
-pub data Change { pages: Both<PagePath>, side: Side, is_new: Bool }
+pub data Change {
+  pages: Both<PagePath>,
+  side: Side,
+  is_new: Bool,
+  is_in_doubt: Bool = false,  // both pages have changed since, so there's no telling
+}
 
 pub data Findings {
   untranslated: List<Untranslated> = [],
@@ -166,7 +171,8 @@ fn Findings.add_change(edit self, pair: Pair, earlier: Records) {
   })
 
   if pair.history.ahead() is some(side) {
-    @behind.push(Change { pages, side, is_new: before is none or changed.has(side) })
+    is_new = before is none or changed.has(side)
+    @behind.push(Change { pages, side, is_new, is_in_doubt: pair.history.is_in_doubt() })
   } else if changed is [side] {
     @caught_up.push(Change { pages, side, is_new: true })
   } else if before?.ahead() is some(side) {

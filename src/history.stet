@@ -6,6 +6,11 @@ import ./sides { Both, Side }
 // Stands for a page's contents. Pages that say the same thing have the same digest.
 pub type Digest = Text
 
+// A change to the page on `side` since `agreed`. `partner` is the last version of the other page
+// that wasn't a stand-in, and isn't taken to have the change.
+pub data Waiting { side: Side, agreed: Both<Digest>, partner: Digest }
+pub Waiting is Json
+
 pub type History {
   pub readonly agreed: Both<Digest>,      // the contents when the pages were last in step
   pub readonly seen: Both<Digest>,        // the contents at the last survey
@@ -14,8 +19,12 @@ pub type History {
   // What was agreed when the pair was last a translation, or was settled. A stand-in doesn't move
   // this, so the page that follows it can be compared with the one that came before.
   pub readonly translated: Both<Digest>? = none,
+
+  // The latest change, which is never a stand-in's. It's only forgotten once the pair is a
+  // translation in step, since a page that couldn't be judged may be put back.
+  pub readonly waiting: Waiting? = none,
 }
-  claim @agreed.left == @seen.left or @agreed.right == @seen.right
+  claim shares_a_page(@agreed, @seen) or @waiting?.agreed == @agreed
   claim if @translated is some(last) and shares_a_page(@seen, last) { @agreed == last }
 
 pub History is Json
@@ -39,7 +48,7 @@ pub fn History.in_step(take contents: Both<Digest>) -> History {
 pub fn History.settle(edit self) {
   claim @ahead() is none and @seen == old @seen and @translated == @seen
 
-  self = History { agreed: @seen, seen: @seen, is_settled: true, translated: @seen }
+  self = History { agreed: @seen, seen: @seen, is_settled: true, translated: @seen, waiting: none }
 }
 
 pub fn History.take_for_translation(edit self) { @translated = @agreed }
@@ -49,7 +58,7 @@ pub fn History.without_stand_ins(self) -> History {
   claim result.translated == @translated
 
   if @translated is some(last) and last != @agreed {
-    History { agreed: last, seen: last, translated: last }
+    History { agreed: last, seen: last, translated: last, waiting: @waiting }
   } else {
     self
   }
@@ -75,19 +84,39 @@ pub fn History.with_digest(self, side: Side, digest: Digest) -> History {
     or (result.ahead() is none and result.seen == @agreed)
     or (@translated is some(last) and last != @agreed and last.on(side) == digest)
 
-  var agreed = @agreed, seen = @seen, translated = @translated
+  var agreed = @agreed, seen = @seen, translated = @translated, waiting = @waiting
+  if edit waiting is some(change) {
+    if change.agreed.on(side) == seen.on(side) { change.agreed.on(side) = digest }
+    if change.side != side and change.partner == seen.on(side) { change.partner = digest }
+  }
+
   if edit translated is some(last) and last.on(side) == seen.on(side) { last.on(side) = digest }
   if agreed.on(side) == seen.on(side) { agreed.on(side) = digest }
   seen.on(side) = digest
   if translated is some(last) and shares_a_page(seen, last) { agreed = last }
-  History { agreed, seen, is_settled: @is_settled, translated }
+  History { agreed, seen, is_settled: @is_settled, translated, waiting }
 }
+
+// Both pages have changed, but one did first, and the other may not have caught up.
+pub fn History.is_in_doubt(self) -> Bool { not shares_a_page(@agreed, @seen) }
 
 // Returns the side that has changed without the other.
 pub fn History.ahead(self) -> Side? {
+  if @is_in_doubt() { return @waiting?.side }
   if @seen.left != @agreed.left { return :left }
   if @seen.right != @agreed.right { return :right }
   none
+}
+
+// Whether the page on `side` is ahead by a change of its own, and not just for being a stand-in.
+pub fn History.is_waiting(self, side: Side) -> Bool {
+  @ahead() == side and @waiting is some(change) and change.side == side and change.agreed == @agreed
+}
+
+// Takes any page that's ahead to have a change that's waiting, if neither is a stand-in.
+pub fn History.note_change(edit self) {
+  @waiting =
+    @ahead().map(side => Waiting { side, agreed: @agreed, partner: @seen.on(side.other()) })
 }
 
 // The rules for what a survey that finds `contents` makes of an `earlier` history.
@@ -113,10 +142,18 @@ pub spec fn History.follows(self, earlier: History, contents: Both<Digest>) -> B
 pub data Sighting {
   contents: Both<Digest>,
   has_replaced_stand_in: Bool = false,  // a page that was a link, copy or placeholder has changed
-  is_translation: Bool = true,          // neither page is any of those now
+  is_translation: Bool = true,  // neither page is any of those now
+  stand_ins: Both<Bool> = Both { left: false, right: false },  // the pages that are known to be
 }
 
-// Once both pages have changed, they count as in step again.
+// Only the partner can catch up, by changing alone into something new that isn't a stand-in.
+fn History.outlasts(self, change: Waiting, found: Sighting) -> Bool {
+  (side, other) = (change.side, change.side.other())
+  has_caught_up = found.contents.on(side) == @seen.on(side) and not found.stand_ins.on(other)
+  found.contents.on(other) == change.partner or (@is_waiting(side) and not has_caught_up)
+}
+
+// Once both pages have changed, they count as in step again, unless a change outlasts that.
 pub fn History.observe(edit self, found: Sighting) {
   spec contents = found.contents
   spec was = old self
@@ -164,15 +201,22 @@ pub fn History.observe(edit self, found: Sighting) {
   }
 
   if found.contents != @seen {
+    var agreed = @agreed
     if @translated is some(last) and shares_a_page(found.contents, last) {
-      @agreed = last
+      agreed = last
+    } else if @waiting is some(change) and @outlasts(change, found) {
+      agreed = change.agreed
     } else if found.has_replaced_stand_in or not shares_a_page(found.contents, @agreed) {
-      @agreed = found.contents
+      agreed = found.contents
     }
 
-    @seen = found.contents
-    @is_settled = false
+    self = History { ..self, agreed, seen: found.contents, is_settled: false }
+    has_stand_in = found.stand_ins.left or found.stand_ins.right
+    if @ahead() is not none and not has_stand_in { @note_change() }
   }
 
-  if found.is_translation { @translated = @agreed }
+  if found.is_translation {
+    @translated = @agreed
+    @note_change()
+  }
 }

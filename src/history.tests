@@ -17,6 +17,12 @@ test ahead_after {
   "ax bx ax"    => none
   "ax bx ay"    => :right
   "ax bx by bz" => :right
+  "ax bx cy"    => :left
+  "ax bx cy dy" => :left
+  "ax bx cy cz" => none
+  "ax bx cy cx" => :left
+  "ax bx cy ay" => :right
+  "ax bx cy ax" => none
 }
 
 test "in any series of surveys, an edit to both pages clears a change only by undoing it" {

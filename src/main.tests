@@ -813,20 +813,39 @@ test "a page that comes back from being a stub can catch up" with scenarios {
   })
 }
 
-// Rewrites the records as they were before they said which pairs had been translations.
-fn make_records_older() {
-  var older = "", is_in_field = false
+// Takes a field out of the records, wherever it is.
+fn forget(field: Str) {
+  var kept = List<Text>(), closing: Text? = none
   for line in text_of(".twinpages/records.json").lines() {
-    if line.contains(`"translated": {`) {
-      older = copy older.trim_suffix(",")
-      is_in_field = true
+    if line.trim().starts_with("\"{field}\": ") {
+      closing = if line.ends_with("\{") { "{line[..line.skip(0, " ")]}}" } else { copy line }
     }
 
-    if not is_in_field { older.add(line) }
-    if line.contains("}") { is_in_field = false }
+    end = (copy closing) else {
+      kept.push(line)
+      continue
+    }
+
+    if line.starts_with(end) {
+      closing = none
+      if not line.ends_with(",") {
+        kept[kept.size - 1] = copy kept[kept.size - 1].trim_suffix(",")
+      }
+    }
   }
 
-  write_file(".twinpages/records.json", older.replace(`,  "knows_translations": true`, ""))
+  write_file(".twinpages/records.json", kept.join("\n"))
+}
+
+// Rewrites the records as they were before they said which changes were waiting.
+fn forget_changes() {
+  for field in ["waiting", "knows_changes"] { forget(field) }
+}
+
+// And before they said which pairs had been translations.
+fn make_records_older() {
+  forget_changes()
+  for field in ["translated", "knows_translations"] { forget(field) }
 }
 
 test "older records keep a change through a stub too" with scenarios {
@@ -1442,5 +1461,46 @@ test "an edit to both pages never clears a change, whatever the pair goes throug
     _ = surveyed()
     if is_rejected { decide("confirm {page} {partner}") }
     expect surveyed() == in_doubt(page, partner)
+  })
+}
+
+test "nor does it clear one in older records" with scenarios {
+  with_paper(() => {
+    _ = surveyed()
+    append(english, "More.")
+    _ = surveyed()
+    is_rejected = each(false, true)
+    if is_rejected { decide("reject {welsh} {english}") }
+    forget_changes()
+    for page in [welsh, english] { append(page, "413") }
+    _ = surveyed()
+    if is_rejected { decide("confirm {welsh} {english}") }
+    expect surveyed() == in_doubt(english, welsh)
+  })
+}
+
+test "a change in doubt outlasts a new stamp, fresh wrapping, a move and a stub" with scenarios {
+  with_long_pair(() => {
+    (page, partner) = each(rugby_pages)
+    replace_in(page, "14", "28")
+    _ = surveyed()
+    for path in [page, partner] { append(path, "Ffôn 600123\nDiweddarwyd 4 Mai 2026") }
+    expect surveyed() == in_doubt(page, partner)
+    replace_in(partner, "4 Mai 2026", "9 Mai 2026")
+    expect surveyed() == in_doubt(page, partner)
+    replace_in(partner, "600123\n", "600123 ")
+    expect surveyed() == in_doubt(page, partner)
+    moved = partner.replace(".md", "-2027.md")
+    move_file(partner, moved)
+    expect surveyed() == in_doubt(page, moved)
+
+    // A stub can't be judged while the page is missing.
+    (text, partner_text) = (text_of(page), text_of(moved))
+    if each(false, true) { remove_file(page) }
+    write_file(moved, "Yn dod yn fuan.")
+    _ = surveyed()
+    write_file(page, text)
+    write_file(moved, partner_text)
+    expect surveyed() == in_doubt(page, moved)
   })
 }

@@ -226,13 +226,22 @@ fn Pair.sighting(self, before: Both<Snapshot>, now: Both<Snapshot>) -> Sighting 
       and (now.on(side).digests.has(@pages.on(side)) or @history.translated is none)
   })
 
-  Sighting { contents, has_replaced_stand_in, is_translation }
+  Sighting { contents, has_replaced_stand_in, is_translation, stand_ins: @stand_ins_in(now) }
 }
 
-// For pages that the survey didn't have as a pair. Neither was judged against the other, so either
-// may be a stand-in.
-pub fn Pair.observe_apart(edit self, before: Both<Snapshot>, now: Both<Snapshot>) {
-  @history.observe(Sighting { ..@sighting(before, now), is_translation: false })
+pub fn Pair.stand_ins_in(self, survey: Both<Snapshot>) -> Both<Bool> {
+  sides.both(side => survey.on(side).may_stand_in(@pages.on(side)))
+}
+
+// For pages that the survey didn't have as a pair, which are never taken for a translation. `now`
+// hasn't judged them against each other, so `stand_ins` says which are known to fall short.
+pub fn Pair.observe_apart(
+  edit self,
+  before: Both<Snapshot>,
+  now: Both<Snapshot>,
+  stand_ins: Both<Bool>,
+) {
+  @history.observe(Sighting { ..@sighting(before, now), is_translation: false, stand_ins })
 }
 
 // For older records. What was agreed is taken for a translation, unless it's known to be a
@@ -243,6 +252,12 @@ pub fn Pair.recall_translation(edit self, last_survey: Both<Snapshot>) {
   })
 
   if not has_agreed_stand_in or @history.is_settled { @history.take_for_translation() }
+}
+
+// For older records, which don't say whether a page is ahead by a change or as a stand-in.
+pub fn Pair.recall_change(edit self, last_survey: Both<Snapshot>) {
+  stand_ins = @stand_ins_in(last_survey)
+  if not stand_ins.left and not stand_ins.right { @history.note_change() }
 }
 
 // One of the pages to be confirmed is already in this other confirmed pair.

@@ -5,6 +5,7 @@ import json { Json }
 import ./history { Digest }
 import ./pairing { PagePath, Pair, Pairing, Snapshot }
 import ./sides { Both, Side }
+import ./stand_ins { StandIns }
 
 // In the order in which they were parted.
 pub data Parted { pairs: Map<Both<PagePath>, Pair> = Map() }
@@ -27,8 +28,10 @@ pub fn Parted.update(edit self, before: Pairing, now: Pairing) {
   }
 }
 
-pub fn Parted.observe(edit self, before: Both<Snapshot>, now: Both<Snapshot>) {
-  for _, edit pair in @pairs { pair.observe_apart(before, now) }
+pub fn Parted.observe(edit self, before: Both<Snapshot>, now: Both<Snapshot>, judge: StandIns) {
+  for pages, edit pair in @pairs {
+    pair.observe_apart(before, now, sides.both(side => judge.is_stand_in(side, pages)))
+  }
 }
 
 // `moved` has the new path for each old one.

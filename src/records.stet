@@ -35,6 +35,7 @@ data Saved {
 
   // This isn't a `version`, since a type with an earlier one can't be proved to read back.
   knows_translations: Bool = false,
+  knows_changes: Bool = false,
 }
 
 Saved is Json { is_saved = true }
@@ -63,6 +64,7 @@ fn Saved.of(records: Records) -> Saved {
     last_survey: records.last_survey,
     parted: records.parted,
     knows_translations: true,
+    knows_changes: true,
   }
 }
 
@@ -100,6 +102,7 @@ fn Saved.pairing(self) -> Pairing {
 
 spec fn Saved.describes(self, records: Records) -> Bool {
   @knows_translations
+    and @knows_changes
     and @trees == records.trees
     and @last_survey == records.last_survey
     and @parted == records.parted
@@ -146,6 +149,11 @@ fn Saved.into_records(take self) -> Records {
 
   if not @knows_translations {
     for edit pair in @pairs { pair.recall_translation(@last_survey) }
+  }
+
+  if not @knows_changes {
+    for edit pair in @pairs { pair.recall_change(@last_survey) }
+    for _, edit pair in @parted.pairs { pair.recall_change(@last_survey) }
   }
 
   pairing = @pairing()

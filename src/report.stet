@@ -74,6 +74,10 @@ fn Names.untranslated(self, found: Untranslated) -> Text {
 
 fn Names.behind(self, change: Change) -> Text {
   (changed, partner) = @changed_and_partner(change)
+  if change.is_in_doubt {
+    return "{changed} changed earlier, and {partner} may not have caught up"
+  }
+
   "{changed} changed{if change.is_new { "" } else { " earlier" }}, but {partner} hasn't"
 }
 

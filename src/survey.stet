@@ -239,7 +239,7 @@ fn compare(site: Site, earlier: Records) -> Outcome {
 
   var parted = copy earlier.parted
   parted.update(earlier.pairing, pairing)
-  parted.observe(earlier.last_survey, last_survey)
+  parted.observe(earlier.last_survey, last_survey, survey.stand_ins)
   Outcome {
     findings: findings.of(survey.stand_ins, earlier, pairing),
     records: Records { trees: earlier.trees, last_survey, pairing, parted },
