@@ -1504,3 +1504,31 @@ test "a change in doubt outlasts a new stamp, fresh wrapping, a move and a stub"
     expect surveyed() == in_doubt(page, moved)
   })
 }
+
+const llifogydd = "cy/newyddion/llifogydd.md"
+const parking = "en/news/parking.md"
+const floods = "en/old/floods.md"
+
+// Runs a scene on a paper with a wrong pair, whose Welsh page is ahead.
+fn with_wrong_pair(scene: fn()) {
+  with_paper(() => {
+    write_file(llifogydd, "# Llifogydd\n\nRoedd y ffordd ar gau ar ôl y glaw trwm.")
+    write_file(parking, "# Parking\n\nThe council is asking for views on parking.")
+    write_file(floods, "# Floods\n\nThe road was closed.\n\n## Why\n\nThere was heavy rain.")
+    _ = surveyed()
+    append(llifogydd, "Mae ar agor eto.")
+    expect surveyed().last_items(2) == behind(llifogydd, parking)
+    scene()
+  })
+}
+
+test "a page keeps its change when an editor corrects its pair" with scenarios {
+  with_wrong_pair(() => {
+    if each(false, true) { decide("reject {llifogydd} {parking}") }
+    for _ in 0..each(0, 2) { _ = surveyed() }
+    decide("confirm {llifogydd} {floods}")
+    expect surveyed() == ["Untranslated pages (1)", parking] + behind(llifogydd, floods, " earlier")
+    append(floods, "It is open again.")
+    expect surveyed()[2..] == caught_up(floods, llifogydd)
+  })
+}
