@@ -5,7 +5,6 @@
 - **Does a stamp have to end its sentence?** The rule doesn't say so, and it's taken not to. So in "Update: 14 June 2026 is the new date", a change to just the date isn't reported.
 - **Can both pages of a pair be stubs?** A 35-word apology is one, and so is its 3-word partner, for being far shorter. Both are listed.
 - **Is a page that comes back from being a stand-in a change, or a translation?** Rule 4 says the one, and replacing a stand-in is meant to be the other. It's taken to be a change if the pair was ever a translation or was settled, unless its partner has changed too. So a Welsh page that's withdrawn and then translated afresh leaves the English listed as behind, until an editor settles it.
-- **Does a change follow a page from a wrong partner to the right one?** Not if the wrong one is still in place, or if both pages of the new pair have lost a partner. They start in step, so the editor has to compare them. Otherwise a fresh translation would be listed as behind.
 - **Does a rejection follow a page that's renamed and edited, or renamed while it's missing?** No, so the two may be paired again.
 - **Is a stub that goes, and one with the same words that appears, a move?** It's taken for one, so a confirmed pair can follow it to another article's stub. Otherwise a stub that's really moved would lose its pair.
 - **Is everything under a date key a date?** Any value of `date`, `updated` and the like is ignored, even one that has other words, or is indented under an event or a summary. So a new event date there isn't reported. Otherwise a date in an unusual form would be an edit.
@@ -22,6 +21,7 @@
 6. A page with no translation is always brought to the editors, even if a link or a copy stands in its place. A stub is reported, in either tree, until it's translated or settled.
 7. A survey never changes the site, and neither a crash nor a second run loses an editor's decision.
 8. An edit that one survey finds on both pages never clears a waiting change, unless it undoes that change.
+9. Correcting a wrong pair never loses a change while the real partner is untouched.
 
 ## Other rules
 - The trees have to be separate folders. Each is named by its real path from the folder that holds both, and records made for other names are refused.
@@ -30,7 +30,9 @@
 - A symbolic link to a page of the other tree is "just a link". Other symbolic links aren't followed, and are listed unless they're pictures.
 - Contents are the words, headings, title, other front matter, links and pictures' addresses. Spacing, HTML styling, comments, scripts, `<nav>`, the site's `<footer>` and anything outside a `<main>` aren't, and nor are the bytes of a picture.
 - A sure pair lasts through rewrites until it's rejected. If one page is missing or a stand-in, the other may get a new sure partner, unless the pair is confirmed. Otherwise the pair waits for it. When a stand-in gets its first translation, both pages may get new sure partners too.
-- If a page's last sure partner has gone or become a stand-in, its next one takes over any waiting change, whether a survey or an editor pairs them, and even after a rejection. Any other new pair starts in step, including two pages that have each lost a partner.
+- A page brings its waiting change to a new partner that has been there, unchanged, since the survey before the change was first found. A move, a new stamp or fresh wrapping leaves a partner unchanged, but being missing for a survey doesn't. Older records can't tell, so their changes go to any partner that they have and that hasn't changed since. If both pages bring a change, they start in step.
+- A page keeps that change while it has no partner, or one that's too new for it, whatever its wrong partner does after they're parted. An edit that's found while it's parted counts too. It loses the change if that's undone, or settled or caught up with in the pair that it's in.
+- Otherwise, if a page's last sure partner has gone or become a stand-in, its next one takes over the pair's history, whether a survey or an editor pairs them, and even after a rejection. A change that was waiting stays in doubt if the changed page was edited again when its partner was, or later. Any other new pair starts in step, including two pages that have each lost a partner.
 - Uncertain pairs are worked out afresh at each survey. If one is dropped, its pages are reported as untranslated or in another pair.
 - If a translation is dropped or rejected, and its pages are later paired again, they're compared as if the pair had lasted.
 - A page is followed to a new path if its contents are unchanged and not empty, no other page of its tree has them, and no pair or rejection has that path. Only a paired page is followed after a survey has found it missing.

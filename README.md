@@ -52,6 +52,8 @@ A change stays under "Changed on one side only" until it's undone or settled, or
 
 If the partner did catch up in that edit, `settle` the pair.
 
+A page keeps its waiting change when it gets a new partner, from an editor or a survey, if that partner has been there, unchanged, since the survey before the change was first found. So correcting a wrong pair doesn't lose it, and a fresh translation isn't put behind.
+
 ## Stamps
 Changing only a stamp, such as "Last updated: Mon, 4 May 2026 at 10:15 a.m.", isn't an edit.
 - A stamp is a label and then a date, with or without a weekday and a time.

@@ -100,6 +100,7 @@ pub fn decide(edit records: Records, decision: Decision, one: Str, other: Str) {
   }
 
   records.parted.update(before, records.pairing)
+  records.leads.update(before, records.pairing)
 }
 
 // Returns the history of these pages up to the last survey, even if they weren't a pair then.
@@ -108,15 +109,20 @@ fn history_of(records: Records, pages: Both<PagePath>) -> History {
 
   if records.pairing.get(pages) is some(pair) { return pair.history }
 
-  inherited = Succession.new(records).history_for(pages, (side, former) => {
-    last_seen = records.last_survey.on(side)
-    digest = last_seen.digests.get(former.on(side)) else return :gone
-    if last_seen.may_stand_in(former.on(side)) { :stand_in(digest) } else { :in_place }
+  last_survey = records.last_survey
+  contents = sides.both(side => {
+    copy (last_survey.on(side).digests.get(pages.on(side)) else panic("both pages were surveyed"))
   })
 
-  history = inherited else records.history_of(pages) else panic("the last survey saw both pages")
+  inherited = Succession.new(records, records.leads)
+    .history_for(pages, contents, (side, former) => {
+      last_seen = last_survey.on(side)
+      digest = last_seen.digests.get(former.on(side)) else return :gone
+      if last_seen.may_stand_in(former.on(side)) { :stand_in(digest) } else { :in_place }
+    })
+
+  history = inherited else records.history_of(pages) else History.in_step(contents)
   var pair = Pair { pages, standing: :confirmed, history }
-  last_survey = records.last_survey
   pair.observe_apart(last_survey, last_survey, pair.stand_ins_in(last_survey))
   pair.history
 }

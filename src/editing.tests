@@ -103,7 +103,10 @@ test "a change goes to any new partner that's untouched since before it, until i
     if was == partner {
       if paper.is_ahead() and not was_ahead { paper.found = paper.edited }
       if was_ahead and not paper.is_ahead() { (paper.found, paper.is_dealt_with) = (none, true) }
-    } else if not paper.former.has(partner) {
+    } else if paper.former.has(partner) {
+      // These pages are compared as if their pair had lasted, whatever was settled in another.
+      if paper.is_ahead() { paper.is_dealt_with = false }
+    } else {
       since = paper.others_edited[partner]
       if paper.found is some(found) and since < found { expect paper.is_ahead() }
 

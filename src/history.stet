@@ -44,6 +44,16 @@ pub fn History.in_step(take contents: Both<Digest>) -> History {
   History { agreed: contents, seen: contents }
 }
 
+// A new pair, whose page on `side` brings a change from `earlier`.
+pub fn History.with_change(side: Side, earlier: Digest, contents: Both<Digest>) -> History {
+  claim result.seen == contents and result.is_waiting(side) == (contents.on(side) != earlier)
+
+  agreed = sides.facing(side, earlier, contents.on(side.other()))
+  var history = History { agreed, seen: contents, translated: agreed }
+  history.note_change()
+  history
+}
+
 // Takes the pages to be in step as they were last seen, on an editor's word.
 pub fn History.settle(edit self) {
   claim @ahead() is none and @seen == old @seen and @translated == @seen
@@ -117,6 +127,11 @@ pub fn History.is_waiting(self, side: Side) -> Bool {
 pub fn History.note_change(edit self) {
   @waiting =
     @ahead().map(side => Waiting { side, agreed: @agreed, partner: @seen.on(side.other()) })
+}
+
+// Takes this version of the partner not to have caught up with the waiting change.
+pub fn History.doubt(edit self, partner: Digest) {
+  @waiting = @waiting.map(change => Waiting { ..change, partner })
 }
 
 // The rules for what a survey that finds `contents` makes of an `earlier` history.

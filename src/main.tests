@@ -839,7 +839,7 @@ fn forget(field: Str) {
 
 // Rewrites the records as they were before they said which changes were waiting.
 fn forget_changes() {
-  for field in ["waiting", "knows_changes"] { forget(field) }
+  for field in ["waiting", "knows_changes", "leads"] { forget(field) }
 }
 
 // And before they said which pairs had been translations.
@@ -1530,5 +1530,105 @@ test "a page keeps its change when an editor corrects its pair" with scenarios {
     expect surveyed() == ["Untranslated pages (1)", parking] + behind(llifogydd, floods, " earlier")
     append(floods, "It is open again.")
     expect surveyed()[2..] == caught_up(floods, llifogydd)
+  })
+}
+
+test "so it does when a survey corrects it" with scenarios {
+  with_paper(() => {
+    write_file("en/letter.md", "Dear editor")
+    move_file(english, "aside")
+    _ = surveyed()
+    decide("confirm {welsh} en/letter.md")
+    move_file("aside", "en/fete.md")
+    _ = surveyed()
+    append(welsh, "Mwy.")
+    _ = surveyed()
+    if each(false, true) {
+      remove_file("en/letter.md")
+      _ = surveyed()
+    }
+
+    decide("reject {welsh} en/letter.md")
+    expect surveyed().last_items(2) == behind(welsh, "en/fete.md", " earlier")
+  })
+}
+
+test "the change outlasts the wrong partner's edits, moves, and an upgrade" with scenarios {
+  with_wrong_pair(() => {
+    upgraded = each(0..3)  // before the rejection, after it, or never
+    if upgraded == 0 { forget_changes() }
+    decide("reject {llifogydd} {parking}")
+    if upgraded == 1 { forget_changes() }
+    for _ in 0..2 {
+      append(parking, "More.")
+      _ = surveyed()
+    }
+
+    move_file(llifogydd, "cy/llifogydd.md")
+    move_file(floods, "en/floods.md")
+    _ = surveyed()
+    decide("confirm cy/llifogydd.md en/floods.md")
+    expect surveyed()[2..] == behind("cy/llifogydd.md", "en/floods.md", " earlier")
+  })
+}
+
+test "a page that's edited between a rejection and a confirmation is ahead" with scenarios {
+  with_wrong_pair(() => {
+    decide("settle {llifogydd} {parking}")
+    decide("reject {llifogydd} {parking}")
+    is_edited = each(false, true)
+    if is_edited { append(llifogydd, "Mwy.") }
+    _ = surveyed()
+    decide("confirm {llifogydd} {floods}")
+    expect surveyed()[2..] == if is_edited { behind(llifogydd, floods, " earlier") } else { [] }
+  })
+}
+
+test "a partner that's newer than the change isn't put behind, and nor is one that it's undone for"
+    with scenarios {
+  with_wrong_pair(() => {
+    if each(false, true) { forget_changes() }
+    decide("reject {llifogydd} {parking}")
+    match each(0..3) {
+      0 => append(floods, "It is open again.")
+      1 => replace_in(llifogydd, "\n\nMae ar agor eto.", "")
+      else => {
+        move_file(floods, "aside")
+        _ = surveyed()
+        move_file("aside", floods)
+      }
+    }
+
+    _ = surveyed()
+    decide("confirm {llifogydd} {floods}")
+    expect surveyed() == ["Untranslated pages (1)", parking]
+  })
+}
+
+test "two pages that each bring a change start in step" with scenarios {
+  with_wrong_pair(() => {
+    decide("settle {llifogydd} {parking}")
+    for page in [llifogydd, english] { append(page, "Bala") }
+    expect surveyed().has("Changed on one side only (2)")
+    if each(false, true) { forget_changes() }
+    decide("confirm {llifogydd} {english}")
+    expect surveyed().all(line => not line.contains("changed"))
+  })
+}
+
+test "an edit to both pages doesn't clear a change if it renames one of them" with scenarios {
+  with_paper(() => {
+    _ = surveyed()
+    decide("confirm {welsh} {english}")
+    was_waiting = each(false, true)
+    if was_waiting { append(english, "More.") }
+    _ = surveyed()
+    for page in [welsh, english] { append(page, "413") }
+    (cy, en) = each(("cy/ffair.md", english), (welsh, "en/fair.md"))
+    if cy != welsh { move_file(welsh, cy) } else { move_file(english, en) }
+    _ = surveyed()
+    decide("reject {welsh} {english}")
+    if each(false, true) { decide("confirm {cy} {en}") }
+    expect surveyed() == if was_waiting { in_doubt(en, cy) } else { all_well }
   })
 }

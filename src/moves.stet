@@ -55,7 +55,9 @@ pub fn follow(edit records: Records, site: Site) {
     invariant leaves_present(site, old records, records)
 
     found = find(records, side, site.on(side))
-    records.parted.rename(side, Map.of_pairs(found))
+    moved = Map.of_pairs(found)
+    records.parted.rename(side, moved)
+    records.leads.rename(side, moved)
     for (from, to) in found {
       invariant carries(site, old records.pairing, records.pairing)
         and records.trees == old records.trees

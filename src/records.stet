@@ -2,6 +2,7 @@
 import io
 import json { Json }
 import ./history { History }
+import ./leads { Leads }
 import ./pairing { PagePath, Pair, Pairing, Snapshot }
 import ./parted { Parted }
 import ./sides { Both }
@@ -11,6 +12,7 @@ pub data Records {
   last_survey: Both<Snapshot>,
   pairing: Pairing,
   parted: Parted = Parted {},
+  leads: Leads = Leads {},
 }
 
 pub fn Records.new(take trees: Both<Text>) -> Records {
@@ -32,6 +34,7 @@ data Saved {
   rejected: List<Both<PagePath>>,
   last_survey: Both<Snapshot>,
   parted: Parted = Parted {},
+  leads: Leads? = none,  // older records have none
 
   // This isn't a `version`, since a type with an earlier one can't be proved to read back.
   knows_translations: Bool = false,
@@ -63,6 +66,7 @@ fn Saved.of(records: Records) -> Saved {
     rejected: records.pairing.rejected.keys().sorted_by(pages => (pages.left[..], pages.right[..])),
     last_survey: records.last_survey,
     parted: records.parted,
+    leads: records.leads,
     knows_translations: true,
     knows_changes: true,
   }
@@ -106,6 +110,7 @@ spec fn Saved.describes(self, records: Records) -> Bool {
     and @trees == records.trees
     and @last_survey == records.last_survey
     and @parted == records.parted
+    and @leads == records.leads
     and @lists(records.pairing)
 }
 
@@ -157,7 +162,8 @@ fn Saved.into_records(take self) -> Records {
   }
 
   pairing = @pairing()
-  Records { trees: @trees, last_survey: @last_survey, pairing, parted: @parted }
+  leads = @leads else Leads.recalled(pairing, @parted)
+  Records { trees: @trees, last_survey: @last_survey, pairing, parted: @parted, leads }
 }
 
 // They have the same pairs, with their histories, and the same rejections and last survey.
@@ -165,6 +171,7 @@ pub spec fn Records.is_same(self, other: Records) -> Bool {
   @trees == other.trees
     and @last_survey == other.last_survey
     and @parted == other.parted
+    and @leads == other.leads
     and (every left: PagePath {
       @pairing.by_left.get(left) == other.pairing.by_left.get(left)
     })

@@ -1,6 +1,7 @@
-// Passes a pair's history on to a page that takes the place of one of its own, whether it's a
-// survey or an editor that makes the new pair.
+// Passes a page's waiting change on to its new pair, and a pair's history on to a page that takes
+// the place of one of its own, whether it's a survey or an editor that makes the new pair.
 import ./history { Digest, History }
+import ./leads { Leads }
 import ./pairing { PagePath, Pair }
 import ./records { Records }
 import ./sides { Both, Side }
@@ -10,33 +11,56 @@ pub type Fate = gone | stand_in(Digest) | in_place
 
 pub type Succession {
   records: read Records,
+  leads: read Leads,  // as of the survey that saw the new pair's pages
   last_parted: Both<Map<PagePath, Both<PagePath>>>,  // for each page, its latest sure pair of those
 }
 
-pub fn Succession.new(records: Records) -> Succession {
+pub fn Succession.new(records: Records, leads: Leads) -> Succession {
   var last_parted = sides.both(_ => Map<PagePath, Both<PagePath>>())
   for pages, pair in records.parted.pairs {
     if pair.standing == :uncertain { continue }
     for side in Side.all { last_parted.on(side)[pages.on(side)] = pages }
   }
 
-  Succession { records, last_parted }
+  Succession { records, leads, last_parted }
 }
 
-// Returns the history that a new pair takes over, if just one of its pages has lost a sure
-// partner. `fate_of` is asked about one page of an earlier pair.
+// Returns the history that a new pair takes over, if a page brings a change or just one has lost a
+// sure partner. `fate_of` is asked about one page of an earlier pair.
 pub fn Succession.history_for(
   self,
   pages: Both<PagePath>,
+  contents: Both<Digest>,
   fate_of: fn(Side, Both<PagePath>) -> Fate,
 ) -> History? {
+  brought = Side.all.filter_map(side => {
+    History.with_change(side, (try @leads.brought_to(pages, side)).agreed, contents)
+  })
+
+  if not brought.is_empty() {
+    // Pages that have been a pair before know for themselves who is ahead.
+    if @records.parted.pairs.get(pages) is some(pair) { return pair.history }
+    return if brought is [history] { history } else { History.in_step(contents) }
+  }
+
   inherited = Side.all.filter_map(side => {
     pair = try @last_sure_pair(side, pages.on(side))
     if pair.pages == pages { return none }
-    @history_left_by(side.other(), pair, fate_of(side.other(), pair.pages))
+    var history = try @history_left_by(side.other(), pair, fate_of(side.other(), pair.pages))
+    if @edited_with_partner(pair, pages) is some(behind) { history.doubt(contents.on(behind)) }
+    history
   })
 
   if inherited is [history] { history } else { none }
+}
+
+// If a page is renamed in an edit to both, its `former` pair sees just the other one change.
+// Returns the side that was behind then, unless its page is newer than its partner in `pages`.
+fn Succession.edited_with_partner(self, former: Pair, pages: Both<PagePath>) -> Side? {
+  ahead = (try former.history.waiting).side
+  lead = try @leads.by_page.on(ahead).get(former.pages.on(ahead))
+  since = sides.both(side => @leads.unchanged_since(side, pages.on(side)))
+  if lead.found < since.on(ahead.other()) <= since.on(ahead) { ahead.other() } else { none }
 }
 
 fn Succession.last_sure_pair(self, side: Side, page: Str) -> read Pair? {

@@ -211,7 +211,9 @@ fn compare(site: Site, earlier: Records) -> Outcome {
 
   stand_ins = StandIns.find(site)
   matcher = Matcher.new(site, page => stand_ins.verdict(page, Pairing.new())?.form == :copied)
-  survey = Survey { site, earlier, matcher, stand_ins, succession: Succession.new(earlier) }
+  var leads = copy earlier.leads
+  leads.observe(earlier.last_survey, site)
+  survey = Survey { site, earlier, matcher, stand_ins, succession: Succession.new(earlier, leads) }
   var pairing = survey.pair_pages()
   last_survey = sides.both(side => survey.snapshot(side, pairing))
   spec paired = pairing
@@ -240,9 +242,12 @@ fn compare(site: Site, earlier: Records) -> Outcome {
   var parted = copy earlier.parted
   parted.update(earlier.pairing, pairing)
   parted.observe(earlier.last_survey, last_survey, survey.stand_ins)
+  found = findings.of(survey.stand_ins, earlier, pairing)
+  leads.update_parted(earlier, pairing, parted)
+  leads.update(earlier.pairing, pairing)
   Outcome {
-    findings: findings.of(survey.stand_ins, earlier, pairing),
-    records: Records { trees: earlier.trees, last_survey, pairing, parted },
+    findings: found,
+    records: Records { trees: earlier.trees, last_survey, pairing, parted, leads },
   }
 }
 
@@ -408,12 +413,12 @@ fn Survey.history_of(self, pages: Both<PagePath>) -> History {
 
   if @earlier.pairing.get(pages) is some(pair) { return pair.history }
 
-  inherited = @succession.history_for(pages, (side, former) => @fate_of(side, former))
-  if inherited is some(history) { return history }
-
-  @earlier.history_of(pages) else History.in_step(sides.both(side => {
+  contents = sides.both(side => {
     copy (@site.on(side).page(pages.on(side)) else panic("a new pair's pages exist")).digest
-  }))
+  })
+
+  inherited = @succession.history_for(pages, contents, (side, former) => @fate_of(side, former))
+  inherited else @earlier.history_of(pages) else History.in_step(contents)
 }
 
 fn Survey.fate_of(self, side: Side, pages: Both<PagePath>) -> Fate {
