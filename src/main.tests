@@ -1632,3 +1632,19 @@ test "an edit to both pages doesn't clear a change if it renames one of them" wi
     expect surveyed() == if was_waiting { in_doubt(en, cy) } else { all_well }
   })
 }
+
+test "a new date for an event is an edit, and the page's own isn't" with scenarios {
+  with_paper(() => {
+    front_matter = each(
+      "---\ndate: 2026-05-03\nsitemap:\n  lastmod: 2026-05-03\nevents:\n  - name: Swper\n    date: 2026-06-14\n---",
+      "+++\ndate = 2026-05-03\n[event]\ndate = 2026-06-14\n[extra]\nupdated = 2026-05-03\n+++",
+    )
+
+    for page in [welsh, english] { write_file(page, "{front_matter}\n{text_of(page)}") }
+    _ = surveyed()
+    replace_in(english, "05-03", "05-09")
+    expect surveyed() == all_well
+    replace_in(english, "06-14", "06-21")
+    expect surveyed() == behind(english, welsh)
+  })
+}
