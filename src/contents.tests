@@ -206,3 +206,32 @@ test "no stray tag, and no footer of a quotation or a figure, hides a page's tex
   digests = ["14", "28"].map(n => digest(read(:html, "{stray}{place.replace("@", n)}")))
   expect digests[0] != digests[1]
 }
+
+// Each is front matter with a setting at @, and whether that's at the top level.
+const setting_places = [
+  ("---\n@\n---", true),
+  ("---\n# A note\n  title: Fair\n  @\n---", true),
+  ("---\nevent:\n  name: Fair\n@\n---", true),
+  ("---\ntags:\n  [fair]\nsummary: |\n  [More]\n@\n---", true),
+  ("+++\ngrid = [\n  [1],\n[2]\n]\n@\n[event]\n+++", true),
+  ("+++\nsummary = '''\n[More]\n'''\n@\n+++", true),
+  ("---\nevent:\n  @\n---", false),
+  ("---\n  event:\n\n# A note\n    @\n---", false),
+  ("---\nevents:\n- @\n---", false),
+  ("---\nevents:\n- name: Fair\n  @\n---", false),
+  ("---\n[event]\n@\n---", false),
+  ("+++\n[event]\nname = 'Fair'\n\n@\n+++", false),
+  ("+++\ntags = ['a']\n  [[events.main]] # A note\n@\n+++", false),
+  ("+++\nsummary = '''\n@\n'''\n+++", false),
+]
+
+test "a date dates the page only at the top level, and other dating keys do anywhere" {
+  (source, is_top_level) = each(setting_places)
+  key = each("date", "Dyddiad", "lastmod", "updated", "last_edited")
+  sign = if source.starts_with("+++") { " =" } else { ":" }
+  digests = ["14", "21"].map(day => {
+    digest(read(:markdown, source.replace("@", "{key}{sign} 2026-06-{day}")))
+  })
+
+  expect (digests[0] == digests[1]) == (is_top_level or key is not "date" | "Dyddiad")
+}
