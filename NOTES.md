@@ -7,7 +7,6 @@
 - **Is a page that comes back from being a stand-in a change, or a translation?** Rule 4 says the one, and replacing a stand-in is meant to be the other. It's taken to be a change if the pair was ever a translation or was settled, unless its partner has changed too. So a Welsh page that's withdrawn and then translated afresh leaves the English listed as behind, until an editor settles it.
 - **Does a rejection follow a page that's renamed and edited, or renamed while it's missing?** No, so the two may be paired again.
 - **Is a stub that goes, and one with the same words that appears, a move?** It's taken for one, so a confirmed pair can follow it to another article's stub. Otherwise a stub that's really moved would lose its pair.
-- **Is everything under a date key a date?** Any value of `date`, `updated` and the like is ignored, even one that has other words, or is indented under an event or a summary. So a new event date there isn't reported. Otherwise a date in an unusual form would be an edit.
 - **Is an address's query contents?** A link's is and a picture's isn't. So `minutes.pdf?v=20260609` is an edit, and a picture's `image.php?id=28` isn't.
 - **Is an edit that keeps the words in order a change?** Moving a time to the next cell of an HTML table, or striking out more of a line, isn't reported. Nor is a new tooltip, `<ol start>` or `<footer>` of a `<section>`, which is taken for the site's.
 - **Should a placeholder be known by its words alone?** It isn't, so one passes as a translation if it has over 40 words, if it says "Gweler y [dudalen Saesneg](…)" beside a short page, or if its short partner happens to say "English only". The alternative is more real pages to settle.
@@ -39,6 +38,7 @@
 - If nothing was waiting, an edit to both pages leaves them in step: nothing checks that they say the same.
 - A waiting change is cleared by `settle`, by undoing it, or when a survey finds that just the partner has changed. It's then listed once under "Back in step", unless it was settled. A partner doesn't catch up by becoming a stand-in, or by going back to what it said before that.
 - A page that's put back as it was when the pair was last in step counts as unchanged. So after an edit to both pages, putting the partner back brings back "changed earlier, but … hasn't", and putting the changed page back leaves the partner ahead.
+- A top-level `date` or `dyddiad` is ignored whatever its value is, and so are `lastmod`, `updated` and the like at any level, even if the value has other words.
 - In Markdown, a list's numbers are contents unless they count up from 1.
 - The copy is the page that's in the wrong language for its tree. If that can't be told, both pages are listed as having the same text. So are exact copies that have any word in their text, or several in a title, an alt text or a setting.
 - A pair with a stand-in is reported as untranslated, and not also as changed. If the pair has never been a translation or been settled, replacing the stand-in doesn't put the original behind, even if it's removed first, or was a far shorter page that had no partner yet. If it has, the pages are compared with what they were when last in step, as if the stand-in had never been there.

@@ -62,7 +62,7 @@ Changing only a stamp, such as "Last updated: Mon, 4 May 2026 at 10:15 a.m.", is
 - Days and months are in English or Welsh, in full or in their usual short forms. A full stop after a short form, or in "a.m.", makes no difference. 2026-05-03, 3/5/26 and May 2026 are dates too.
 - The date has to include a year, unless the label says "last", "diwethaf" or "ddiwethaf".
 
-A new date in Markdown's front matter isn't an edit either, if its key is `date`, `lastmod` or a label like a stamp's, such as `last_modified_date` or `published`. Other settings, such as `event_date`, are contents.
+A new date in Markdown's front matter isn't an edit either, if its key is `lastmod` or a label like a stamp's, such as `last_modified_date` or `published`. A `date` or `dyddiad` dates the page only at the top level. One that's indented under another setting, or comes under a heading such as `[event]`, is contents. So are other settings, such as `event_date`.
 
 Anything else in the text is contents, such as "Update: 7.30 on Friday", "Revised: 14 June at 7pm" and "Prices will be updated on 1 April 2027". Wrapping a paragraph's lines afresh is no change.
 

@@ -10,7 +10,10 @@ pub fn read(source: Str) -> Document {
   body_start = front_matter_size(lines)
   var page = document.from_html(to_html(lines[body_start..]))
   if body_start >= 2 {
-    for line in lines[1..body_start - 1] { read_setting(edit page, line) }
+    var nesting = Nesting { is_toml: lines[0].starts_with("+++") }
+    for line in lines[1..body_start - 1] {
+      if not line.is_blank() { read_setting(edit page, line, nesting.pass(line)) }
+    }
   }
 
   page
@@ -23,26 +26,57 @@ fn front_matter_size(lines: [Str]) -> Int {
   (lines[1..].find_where(line => line.trim_end() == fence) else return 0) + 2
 }
 
+// How far the front matter has got from its top level.
+type Nesting {
+  is_toml: Bool,
+  top_indent: Int? = none,  // the first setting's
+  is_under_heading: Bool = false,
+  is_in_array: Bool = false,   // the line above leads on to an item
+  is_in_string: Bool = false,  // between TOML's triple quotes
+}
+
+// Takes in a line, and returns whether it's at the top level.
+fn Nesting.pass(edit self, line: Str) -> Bool {
+  was_in_string = @is_in_string
+  if @is_toml and (line.count("\"\"\"") + line.count("'''")) % 2 == 1 {
+    @is_in_string = not @is_in_string
+  }
+
+  setting = line.cut('#').0.trim()
+  if was_in_string or setting.is_empty() { return false }
+  indent = line.skip(0, ascii_set(" \t"))
+  top_indent = @top_indent else indent
+  @top_indent = top_indent
+  may_be_heading = if @is_toml { not @is_in_array } else { indent <= top_indent }
+  if may_be_heading and setting.starts_with("[") and setting.ends_with("]") {
+    @is_under_heading = true
+  }
+
+  @is_in_array = setting.ends_with("[") or setting.ends_with(",")
+  not @is_under_heading and indent <= top_indent
+}
+
 // Front matter that dates the page whatever its value is, in lower case and without _ or -.
 const date_keys: List<Text> = [
-  "date", "lastmod", "modified", "lastmodified", "lastmodifiedat", "datemodified", "modifieddate",
-  "updated", "updatedat", "lastupdate", "lastupdated", "pubdate", "publishdate", "dyddiad",
-  "diweddarwyd",
+  "lastmod", "modified", "lastmodified", "lastmodifiedat", "datemodified", "modifieddate",
+  "updated", "updatedat", "lastupdate", "lastupdated", "pubdate", "publishdate", "diweddarwyd",
 ]
 
-fn read_setting(edit page: Document, line: Str) {
-  if line.is_blank() { return }
+fn read_setting(edit page: Document, line: Str, is_top_level: Bool) {
   at = line.find_in(ascii_set(":=")) else return page.add_detail(line)
   key = line[..at].trim().lower_ascii().replace("_", "").replace("-", "")
   value = line[at + 1..].trim_chars(ascii_set(" \t'\""))
-  if date_keys.has(key) {
-    if key is "date" | "dyddiad" { page.date = copy value }
+  if date_keys.has(key) { return }
+  if is_top_level and key is "date" | "dyddiad" {
+    page.date = copy value
   } else if key == "redirectto" {
     page.redirect = copy value
   } else if document.is_picture(value) {
     page.pictures.push(value)
   } else {
-    is_dating = stamps.is_dating_key(key) and dates.is_only_date(value)
+    // A key that begins a list's item has a space before it.
+    is_dating =
+      (stamps.is_dating_key(key) or date_keys.has(key.trim())) and dates.is_only_date(value)
     if is_dating and key.contains("published") and page.date is none { page.date = copy value }
     page.add_detail("{key}: {value}", is_idle: is_dating)
   }
