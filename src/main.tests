@@ -1648,3 +1648,16 @@ test "a new date for an event is an edit, and the page's own isn't" with scenari
     expect surveyed() == behind(english, welsh)
   })
 }
+
+test "a change outlasts going back to a wrong partner that was edited meanwhile" with scenarios {
+  with_wrong_pair(() => {
+    decide("reject {llifogydd} {parking}")
+    append(parking, "More.")
+    _ = surveyed()
+    decide("confirm {llifogydd} {parking}")
+    expect surveyed() == ["Untranslated pages (1)", floods]
+    decide("reject {llifogydd} {parking}")
+    decide("confirm {llifogydd} {floods}")
+    expect surveyed()[2..] == behind(llifogydd, floods, " earlier")
+  })
+}
