@@ -68,8 +68,8 @@ pub fn Leads.observe(edit self, before: Both<Snapshot>, site: Site) {
 pub fn Leads.update(edit self, before: Pairing, now: Pairing) {
   for _, pair in now.by_left {
     for side in Side.all {
-      is_cleared =
-        before.get(pair.pages)?.history.waiting?.side == side and pair.history.waiting?.side != side
+      is_cleared = before.get(pair.pages)?.history.is_waiting(side) == true
+        and pair.history.waiting?.side != side
       if is_cleared or pair.history.is_settled {
         _ = @by_page.on(side).swap_remove(pair.pages.on(side))
       }
