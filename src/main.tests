@@ -1661,3 +1661,24 @@ test "a change outlasts going back to a wrong partner that was edited meanwhile"
     expect surveyed()[2..] == behind(llifogydd, floods, " earlier")
   })
 }
+
+// Adds the same markup to both pages of a pair, and then edits the English one.
+fn check_edit_is_listed(format: Str, markup: Str, from: Str, to: Str) {
+  with_stamped_paper(() => {
+    (page, partner) = if format == "html" {
+      ("en/bus.html", "cy/bws.html")
+    } else {
+      ("en/fair.md", "cy/ffair.md")
+    }
+
+    for path in [page, partner] { append(path, markup) }
+    expect surveyed() == all_well
+    replace_in(page, from, to)
+    expect surveyed() == behind(page, partner)
+  })
+}
+
+test "moving a time to the next cell is an edit" with scenarios {
+  times = "<table><tr><th>Monday</th><th>Tuesday</th></tr><tr><td>7.30</td><td></td></tr></table>"
+  check_edit_is_listed("html", times, "<td>7.30</td><td></td>", "<td></td><td>7.30</td>")
+}
