@@ -235,3 +235,59 @@ test "a date dates the page only at the top level, and other dating keys do anyw
 
   expect (digests[0] == digests[1]) == (is_top_level or key is not "date" | "Dyddiad")
 }
+
+type Cell = Int where 0 <= it <= 8
+
+// Two words in the cells of a 3 by 3 table, which is written in one of several ways.
+fn table_with(cells: [Cell; 2], has_end_tags: Bool, has_spans: Bool) -> Digest {
+  var source = "<table>"
+  for row in 0..3 {
+    source.add("<tr>")
+    var empty = 0
+    for column in 0..3 {
+      words = [0, 1].filter(at => cells[at] == 3 * row + column).map(at => "<p>Bala {at}</p>")
+      if words.is_empty() and has_spans {
+        empty += 1
+        continue
+      }
+
+      if empty > 0 { source.add("<td colspan={replace(edit empty, 0)}>") }
+      source.add("<td>{words.join("")}{if has_end_tags { "</td>" } else { "" }}")
+    }
+
+    if has_end_tags { source.add("</tr>") }
+  }
+
+  digest(read(:html, "{source}</table>"))
+}
+
+test "the row and column that words are in are contents, and how a table is written isn't" (
+  cells: [Cell; 2],
+  has_end_tags: Bool,
+  has_spans: Bool,
+) {
+  var moved = cells
+  moved[each(0..2)] = each(0..9)
+  is_same = table_with(cells, true, false) == table_with(moved, has_end_tags, has_spans)
+  expect is_same == (moved == cells)
+}
+
+test "so are the cells that words span, and any table around theirs" {
+  (from, to) = each(
+    ("<table><tr><td>a", "<table><tr><td colspan=2>a"),
+    ("<table><tr><td>a<tr><td>", "<table><tr><td rowspan=2>a<tr>"),
+    ("<table><tr><td><tr><td>a", "<table><tr><td rowspan=2><tr><td>a"),
+    ("<table><td>a</td></tr><td>b", "<table><td>a</td><td>b"),
+    ("<table><tr><td>a</table>b", "<table><tr><td>a b</table>"),
+    ("<table><td><table><td>a</table><td>", "<table><td><td><table><td>a</table>"),
+    ("<table><td><table><td>a</table>b<td>", "<table><td><table><td>a</table><td>b"),
+    ("<table><td><nav><table></table></nav>a<td>", "<table><td><nav><table></table></nav><td>a"),
+  )
+
+  expect digest(read(:html, from)) != digest(read(:html, to))
+}
+
+test "a stamp in a cell, and a table around a page's contents, aren't" {
+  page = each("<table><td>Bala<td>Updated @ May 2026", "<table><td colspan=@><td><main>Bala</main>")
+  expect digest(read(:html, page.replace("@", "3"))) == digest(read(:html, page.replace("@", "4")))
+}
