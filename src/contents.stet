@@ -5,6 +5,7 @@ import ./document { Document }
 import ./history { Digest }
 import ./markdown
 import ./stamps
+import ./tables { Cell }
 
 pub type Format = html | markdown
 
@@ -47,12 +48,15 @@ fn decode(bytes: [u8]) -> Text {
   text
 }
 
-// Digests are saved. A change to what goes into them makes both pages of a pair look edited, and so
-// clears the changes that are waiting for a translator. To leave something out without that, keep
-// it in `digest_with_stamps`.
+// Digests are saved. A change to what goes into them makes a page look edited, which can clear a
+// change that's waiting for its translator. To leave something out without that, keep it in
+// `digest_with_stamps`.
 pub fn digest(page: Document) -> Digest {
   var hash = sha256.Sha256.new()
+  var cell: Cell? = none
   for block in page.blocks {
+    if block.cell != cell { hash.add("\ncell {block.cell?.key() else "none"}\n") }
+    cell = block.cell
     hash.add(
       if block.heading_level is some(level) { "\n{level} {block.text}\n" } else { "{block.text} " }
     )

@@ -236,10 +236,10 @@ test "a date dates the page only at the top level, and other dating keys do anyw
   expect (digests[0] == digests[1]) == (is_top_level or key is not "date" | "Dyddiad")
 }
 
-type Cell = Int where 0 <= it <= 8
+type Square = Int where 0 <= it <= 8
 
 // Two words in the cells of a 3 by 3 table, which is written in one of several ways.
-fn table_with(cells: [Cell; 2], has_end_tags: Bool, has_spans: Bool) -> Digest {
+fn table_with(cells: [Square; 2], has_end_tags: Bool, has_spans: Bool) -> Digest {
   var source = "<table>"
   for row in 0..3 {
     source.add("<tr>")
@@ -262,7 +262,7 @@ fn table_with(cells: [Cell; 2], has_end_tags: Bool, has_spans: Bool) -> Digest {
 }
 
 test "the row and column that words are in are contents, and how a table is written isn't" (
-  cells: [Cell; 2],
+  cells: [Square; 2],
   has_end_tags: Bool,
   has_spans: Bool,
 ) {

@@ -5,12 +5,14 @@ import unicode
 import html/appearance
 import ./history { Digest }
 import ./stamps
+import ./tables { Cell, Tables }
 
 // A heading, or a run of text such as a paragraph, a list's item or a table's cell.
 pub data Block {
   text: Text = "",  // with its line breaks, until its stamps have been taken out
   heading_level: Int? = none,
   unlinked_text: Text = "",  // the part of the text that isn't in a link
+  cell: Cell? = none,
 }
 
 pub data Document {
@@ -76,7 +78,12 @@ fn Position.is_in_contents(self) -> Bool {
   if @has_main { @is_in("main") } else { @is_in("article") or not @is_in("footer") }
 }
 
-type Reader { document: Document = Document {}, block: Block = Block {}, is_in_link: Bool = false }
+type Reader {
+  document: Document = Document {},
+  block: Block = Block {},
+  is_in_link: Bool = false,
+  tables: Tables = Tables.new(),
+}
 
 pub fn from_html(source: Str) -> Document {
   tokens = html.tokens(source)
@@ -85,7 +92,7 @@ pub fn from_html(source: Str) -> Document {
     position.pass(token)
     match token {
       :start(tag) => reader.start(tag, position.is_in_contents())
-      :end(name) => reader.end(name)
+      :end(name) => reader.end(name, position.is_in_contents())
       // A page's own title is in its head, but an icon's is wherever the icon is.
       :text(text) if position.is_in("title") => reader.document.add_detail(
         text,
@@ -129,15 +136,17 @@ fn Reader.start(edit self, tag: html.Tag, is_in_contents: Bool) {
     "br" => @add_text("\n")
     else => if appearance.separates_words(tag.name) {
       @end_block()
+      @tables.start(tag)
       if heading_level(tag.name) is some(level) { @block.heading_level = level }
     }
   }
 }
 
-fn Reader.end(edit self, name: Str) {
+fn Reader.end(edit self, name: Str, is_in_contents: Bool) {
   if name == "a" { @is_in_link = false }
   if appearance.separates_words(name) { @end_block() }
   if heading_level(name) is not none { @block.heading_level = none }
+  if is_in_contents { @tables.end(name) }
 }
 
 fn Reader.add_text(edit self, text: Str) {
@@ -149,7 +158,8 @@ fn Reader.end_block(edit self) {
   text = tidy_lines(@block.text)
   if text.is_empty() { return }
   block = replace(edit @block, Block {})
-  @document.blocks.push(Block { ..block, text, unlinked_text: tidy(block.unlinked_text) })
+  unlinked_text = tidy(block.unlinked_text)
+  @document.blocks.push(Block { ..block, text, unlinked_text, cell: @tables.cell() })
 }
 
 // Evens out spacing, and the two ways that Unicode has to write a letter such as ŵ.
