@@ -1682,3 +1682,12 @@ test "moving a time to the next cell is an edit" with scenarios {
   times = "<table><tr><th>Monday</th><th>Tuesday</th></tr><tr><td>7.30</td><td></td></tr></table>"
   check_edit_is_listed("html", times, "<td>7.30</td><td></td>", "<td></td><td>7.30</td>")
 }
+
+test "striking out more of a line is an edit" with scenarios {
+  check_edit_is_listed(
+    "html",
+    "<p><s>Concert</s> and supper</p>",
+    "</s> and supper",
+    " and supper</s>",
+  )
+}
