@@ -291,3 +291,41 @@ test "a stamp in a cell, and a table around a page's contents, aren't" {
   page = each("<table><td>Bala<td>Updated @ May 2026", "<table><td colspan=@><td><main>Bala</main>")
   expect digest(read(:html, page.replace("@", "3"))) == digest(read(:html, page.replace("@", "4")))
 }
+
+// The same words come again, in other blocks, and on both sides of a stamp.
+const struck_words = "no no|no.|Updated @ May 2026.|May|<p>|no|£5|£8"
+
+// Each of the low bits of `struck` says whether a piece is struck out.
+fn struck_digest(struck: u8, day: Int, element: Str, is_joined: Bool) -> Digest {
+  var source = ""
+  for at, piece in struck_words.replace("@", "{day}").split('|').list() {
+    source.add(if (struck >> at) & 1 == 1 { "<{element}>{piece}</{element}> " } else { "{piece} " })
+  }
+
+  digest(
+    read(:html, if is_joined { source.replace("</{element}> <{element}>", "\n") } else { source })
+  )
+}
+
+test "which words are struck out is contents, and how that's written isn't" (
+  struck: u8,
+  is_joined: Bool,
+) {
+  element = each("s", "del", "strike")
+  original = struck_digest(struck, 3, "s", false)
+  expect struck_digest(struck, 14, element, is_joined) == original
+  for at in 0..8 {
+    has_words = at != 2 and at != 4
+    expect (struck_digest(struck ^ (1 << at), 3, element, is_joined) != original) == has_words
+  }
+}
+
+test "so is a strike on part of a word, on a picture, or after one that's never closed" {
+  (from, to) = each(
+    ("<s>£5</s>8", "<s>£58</s>"),
+    ("<s>a</s><img src=a.jpg>", "<s>a<img src=a.jpg></s>"),
+    ("<li><del>a</li><li>b", "<li><del>a</li><li><del>b</del>"),
+  )
+
+  expect digest(read(:html, from)) != digest(read(:html, to))
+}
