@@ -1,7 +1,7 @@
 // Says what counts as a page's contents, and so what counts as a change.
 import codec
 import sha256
-import ./document { Document }
+import ./document { Block, Document, is_space }
 import ./history { Digest }
 import ./markdown
 import ./stamps
@@ -25,6 +25,7 @@ pub fn read(format: Format, bytes: [u8]) -> Document {
   }
 
   texts = page.blocks.map(block => stamps.without_stamps(block.text))
+  strikes = page.blocks.map(block => struck_without_stamps(block))
   has_stamps = texts.sum(text => text.size) < page.blocks.sum(block => block.text.size)
   if has_stamps or not page.idle_details.is_empty() {
     for edit block in page.blocks { block.text = block.text.replace("\n", " ") }
@@ -32,12 +33,26 @@ pub fn read(format: Format, bytes: [u8]) -> Document {
   }
 
   for at, text in take texts { page.blocks[at].text = text }
+  for at, struck in take strikes { page.blocks[at].struck = struck }
   page.blocks.retain(block => not block.text.is_empty())
   for at in reverse 0..page.details.size {
     if page.idle_details.swap_remove(at) { _ = page.details.remove(at) }
   }
 
   page
+}
+
+fn struck_without_stamps(block: Block) -> List<Int> {
+  if block.struck.is_empty() { return [] }
+  in_stamp = stamps.in_stamps(block.text)
+  var kept = List<Int>(), next = 0
+  for at, byte in block.text.bytes {
+    if is_space(byte) { continue }
+    if not in_stamp[at] { kept.push(block.struck[next]) }
+    next += 1
+  }
+
+  kept
 }
 
 // Old pages are often in Latin-1. Replacing their bad bytes would hide a change from â to ê.
@@ -57,9 +72,9 @@ pub fn digest(page: Document) -> Digest {
   for block in page.blocks {
     if block.cell != cell { hash.add("\ncell {block.cell?.key() else "none"}\n") }
     cell = block.cell
-    hash.add(
-      if block.heading_level is some(level) { "\n{level} {block.text}\n" } else { "{block.text} " }
-    )
+    if block.heading_level is some(level) { hash.add("\n{level} ") }
+    if block.struck.is_empty() { hash.add(block.text) } else { hash.add(with_strikes(block)) }
+    hash.add(if block.heading_level is none { " " } else { "\n" })
   }
 
   for detail in page.details { hash.add("\ndetail {detail}") }
@@ -69,4 +84,17 @@ pub fn digest(page: Document) -> Digest {
   for picture in page.pictures { hash.add("\npicture {picture.cut('?').0}") }
   if page.redirect is some(address) { hash.add("\nredirect {address}") }
   codec.hex(hash.digest()[..16])
+}
+
+// Marks each byte that's struck out, with one that UTF-8 never has.
+fn with_strikes(block: Block) -> List<u8> {
+  var marked = List<u8>(), next = 0
+  for byte in block.text.bytes {
+    marked.push(byte)
+    if is_space(byte) { continue }
+    if block.struck[next] > 0 { marked.extend(concat([[0xff], "{block.struck[next]} "])) }
+    next += 1
+  }
+
+  marked
 }

@@ -329,3 +329,9 @@ test "so is a strike on part of a word, on a picture, or after one that's never 
 
   expect digest(read(:html, from)) != digest(read(:html, to))
 }
+
+test "any stray strikes, accents and stamps can be read" (pieces: List<u8>) {
+  markup = ["<s>", "</s>", "w", "&#770;", "\u{344}", "&nbsp;", "<br>", "<p>", "Updated 3 May 2026."]
+  source = pieces.map(at => markup[Int(at) % markup.size]).join("")
+  expect digest(read(:html, source)) == digest(read(:html, source.replace("s>", "del>")))
+}

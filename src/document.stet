@@ -4,7 +4,6 @@ import html
 import unicode
 import html/appearance
 import ./history { Digest }
-import ./stamps
 import ./tables { Cell, Tables }
 
 // A heading, or a run of text such as a paragraph, a list's item or a table's cell.
@@ -13,6 +12,9 @@ pub data Block {
   heading_level: Int? = none,
   unlinked_text: Text = "",  // the part of the text that isn't in a link
   cell: Cell? = none,
+
+  // How many times each byte of the text is struck out, not counting spaces. Empty if none is.
+  struck: List<Int> = [],
 }
 
 pub data Document {
@@ -82,6 +84,7 @@ type Reader {
   document: Document = Document {},
   block: Block = Block {},
   is_in_link: Bool = false,
+  open_strikes: Int = 0,
   tables: Tables = Tables.new(),
 }
 
@@ -124,15 +127,13 @@ fn Reader.start(edit self, tag: html.Tag, is_in_contents: Bool) {
     "img" => {
       if tag.get("src") is some(address) { @document.pictures.push(address) }
       if tag.get("alt") is some(description) { @document.add_detail(description) }
+      if @open_strikes > 0 { @document.add_detail("struck: {@document.pictures.size}") }
     }
     "iframe" | "video" | "audio" | "source" | "embed" => {
       if tag.get("src") is some(address) { @document.links.push(address) }
     }
     // Striking words out changes what they say, unlike other styles.
-    "del" | "s" | "strike" => {
-      before = stamps.without_stamps(tidy_lines(@block.text.last_bytes(200)))
-      @document.add_detail("struck out after {before.last_bytes(20)}")
-    }
+    "del" | "s" | "strike" => @open_strikes += 1
     "br" => @add_text("\n")
     else => if appearance.separates_words(tag.name) {
       @end_block()
@@ -146,18 +147,43 @@ fn Reader.end(edit self, name: Str, is_in_contents: Bool) {
   if name == "a" { @is_in_link = false }
   if appearance.separates_words(name) { @end_block() }
   if heading_level(name) is not none { @block.heading_level = none }
-  if is_in_contents { @tables.end(name) }
+  if not is_in_contents { return }
+  if name is "del" | "s" | "strike" and @open_strikes > 0 { @open_strikes -= 1 }
+  @tables.end(name)
 }
 
 fn Reader.add_text(edit self, text: Str) {
+  if @open_strikes > 0 or not @block.struck.is_empty() { @mark(text) }
   @block.text.add(text)
   if not @is_in_link { @block.unlinked_text.add(text) }
 }
 
+fn Reader.mark(edit self, text: Str) {
+  size = size_without_spaces(tidy(text))
+  if size == 0 { return }
+  if @block.struck.is_empty() {
+    @block.struck.grow_by(size_without_spaces(tidy(@block.text)), 0)
+  }
+
+  @block.struck.grow_by(size, @open_strikes)
+}
+
+pub fn is_space(byte: u8) -> Bool { byte is ' ' | '\n' }
+
+fn size_without_spaces(text: Str) -> Size { text.bytes.count(byte => not is_space(byte)) }
+
 fn Reader.end_block(edit self) {
   text = tidy_lines(@block.text)
   if text.is_empty() { return }
-  block = replace(edit @block, Block {})
+  var block = replace(edit @block, Block {})
+
+  // An accent that a tag kept from its letter may have joined it.
+  if not block.struck.is_empty() {
+    size = size_without_spaces(text)
+    block.struck.grow_to(size, @open_strikes)
+    block.struck.truncate(size)
+  }
+
   unlinked_text = tidy(block.unlinked_text)
   @document.blocks.push(Block { ..block, text, unlinked_text, cell: @tables.cell() })
 }

@@ -16,6 +16,17 @@ const label_words = verbs
 
 // `text` has a single space or line break between its words. The result has only spaces.
 pub fn without_stamps(text: Str) -> Text {
+  take_out(text, (_, _) => {})
+}
+
+// Returns whether each byte of such a text is part of a stamp.
+pub fn in_stamps(text: Str) -> List<Bool> {
+  var marks = List.filled(text.size, false)
+  _ = take_out(text, (start, end) => for at in start..end { marks[at] = true })
+  marks
+}
+
+fn take_out(text: Str, on_stamp: fn(Int, Int)) -> Text {
   var kept = List<Str>(), rest = text, begins_sentence = true, begins_line = true
   while not rest.is_empty() {
     if (begins_sentence or begins_line) and stamp_at(rest) is some(stamp) {
@@ -25,6 +36,7 @@ pub fn without_stamps(text: Str) -> Text {
         and is_in_small_letters(above)
         and is_in_small_letters(rest)
       if stamp.says_last or not carries_on {
+        on_stamp(text.size - rest.size, text.size - stamp.rest.size)
         rest = stamp.rest
         begins_sentence = true
         continue
