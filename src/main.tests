@@ -1691,3 +1691,8 @@ test "striking out more of a line is an edit" with scenarios {
     " and supper</s>",
   )
 }
+
+test "a new price in a section's footer is an edit" with scenarios {
+  dance = "<section><p>Come.</p><footer>Tickets £5</footer></section><footer>2026</footer>"
+  check_edit_is_listed("html", dance, "£5", "£8")
+}
