@@ -335,3 +335,20 @@ test "any stray strikes, accents and stamps can be read" (pieces: List<u8>) {
   source = pieces.map(at => markup[Int(at) % markup.size]).join("")
   expect digest(read(:html, source)) == digest(read(:html, source.replace("s>", "del>")))
 }
+
+test "a footer is contents just if it's in a part of the page that can have its own" {
+  part = each("section", "aside", "details", "dialog", "fieldset", "blockquote", "figure")
+  (page, is_contents) = each(
+    ("<X>Text<footer>@</footer></X><footer>Site</footer>", true),
+    ("<X><X><div><footer>A</footer></div></X><footer>@</footer></X>", true),
+    ("<X>Never closed<X>Text<footer>@</footer></X>", true),
+    ("<X>Text<footer>Own</footer></X><footer>@</footer>", false),
+    ("<div><X>Never closed</div><footer>@</footer>", false),
+    ("Text<footer><X><footer>@</footer></X></footer>", false),
+    ("<X><footer>@</footer></X><main>Text</main>", false),
+  )
+
+  digests =
+    ["£5", "£8"].map(price => digest(read(:html, page.replace("X", part).replace("@", price))))
+  expect (digests[0] != digests[1]) == is_contents
+}
