@@ -8,7 +8,6 @@
 - **Does a rejection follow a page that's renamed and edited, or renamed while it's missing?** No, so the two may be paired again.
 - **Is a stub that goes, and one with the same words that appears, a move?** It's taken for one, so a confirmed pair can follow it to another article's stub. Otherwise a stub that's really moved would lose its pair.
 - **Is an address's query contents?** A link's is and a picture's isn't. So `minutes.pdf?v=20260609` is an edit, and a picture's `image.php?id=28` isn't.
-- **Is an edit that keeps the words in order a change?** Moving a time to the next cell of an HTML table, or striking out more of a line, isn't reported. Nor is a new tooltip, `<ol start>` or `<footer>` of a `<section>`, which is taken for the site's.
 - **Should a placeholder be known by its words alone?** It isn't, so one passes as a translation if it has over 40 words, if it says "Gweler y [dudalen Saesneg](…)" beside a short page, or if its short partner happens to say "English only". The alternative is more real pages to settle.
 
 ## Rules that must always hold
@@ -41,6 +40,7 @@
 - A top-level `date` or `dyddiad` is ignored whatever its value is, and so are `lastmod`, `updated` and the like at any level, even if the value has other words.
 - The row and column that words are in are contents in an HTML table, and so are the rows and columns that a cell spans. So an empty row above them is an edit.
 - Which words and pictures are struck out is contents, unless they're in a stamp.
+- A `<footer>` is the site's unless it's in a `<main>`, `<article>`, `<section>`, `<aside>`, `<blockquote>`, `<figure>`, `<details>`, `<dialog>` or `<fieldset>`. A tooltip and `<ol start>` aren't contents.
 - In Markdown, a list's numbers are contents unless they count up from 1.
 - The copy is the page that's in the wrong language for its tree. If that can't be told, both pages are listed as having the same text. So are exact copies that have any word in their text, or several in a title, an alt text or a setting.
 - A pair with a stand-in is reported as untranslated, and not also as changed. If the pair has never been a translation or been settled, replacing the stand-in doesn't put the original behind, even if it's removed first, or was a far shorter page that had no partner yet. If it has, the pages are compared with what they were when last in step, as if the stand-in had never been there.

@@ -42,15 +42,25 @@ type Position {
   has_main: Bool,
   unclosed: Set<Text>,  // Skipping one of these elements would skip the rest of the page.
   depths: Map<Text, Int> = Map(),
+  ends_left: Map<Text, Int>,  // the end tags that are still to come
 }
 
 const landmarks: List<Text> = [
-  "main", "article", "nav", "footer", "script", "style", "template", "title", "svg", "blockquote",
-  "figure",
+  "main", "article", "nav", "footer", "script", "style", "template", "title", "svg",
+]
+
+// A footer in one of these is about that part of the page, and isn't the site's.
+const parts: List<Text> = [
+  "section", "aside", "blockquote", "figure", "details", "dialog", "fieldset",
 ]
 
 fn Position.start_of(tokens: [html.Token]) -> Position {
-  var end = Position { has_main: false, unclosed: Set() }, has_main = false
+  var ends_left = Map<Text, Int>()
+  for token in tokens {
+    if token is :end(name) and parts.has(name) { ends_left.increment(name) }
+  }
+
+  var end = Position { has_main: false, unclosed: Set(), ends_left }, has_main = false
   for token in tokens {
     end.pass(token)
     if token is :start(tag) and tag.name == "main" and not end.is_in("template") { has_main = true }
@@ -59,19 +69,24 @@ fn Position.start_of(tokens: [html.Token]) -> Position {
   Position {
     has_main,
     unclosed: Set.of(landmarks.filter(name => end.is_in(name) and name != "main")),
+    ends_left,
   }
 }
 
 fn Position.pass(edit self, token: html.Token) {
-  if token is :start(tag) and landmarks.has(tag.name) and not @unclosed.has(tag.name) {
-    // A quotation's footer says whose words they are, and isn't the site's.
-    is_caption =
-      tag.name == "footer" and not @is_in("footer") and (@is_in("blockquote") or @is_in("figure"))
-    if not is_caption { @depths.increment(tag.name) }
+  if token is :start(tag) and (landmarks.has(tag.name) or parts.has(tag.name)) {
+    is_own_footer = tag.name == "footer" and not @is_in("footer") and @is_in_part()
+    if not is_own_footer and not @unclosed.has(tag.name) { @depths.increment(tag.name) }
   }
 
-  if token is :end(name) and @is_in(name) { @depths[name] -= 1 }
+  if token is :end(name) {
+    if @is_in(name) { @depths[name] -= 1 }
+    if edit @ends_left.get(name) is some(left) { left -= 1 }
+  }
 }
+
+// A part that's never closed doesn't take in the site's footer.
+fn Position.is_in_part(self) -> Bool { @ends_left.any((name, left) => left > 0 and @is_in(name)) }
 
 fn Position.is_in(self, element: Str) -> Bool { @depths.get(element) is some(depth) and depth > 0 }
 
