@@ -1696,3 +1696,7 @@ test "a new price in a section's footer is an edit" with scenarios {
   dance = "<section><p>Come.</p><footer>Tickets £5</footer></section><footer>2026</footer>"
   check_edit_is_listed("html", dance, "£5", "£8")
 }
+
+test "new words in what only looks like a link are an edit" with scenarios {
+  check_edit_is_listed("md", `[Ann](who said "yes")`, "yes", "no")
+}
