@@ -352,3 +352,23 @@ test "a footer is contents just if it's in a part of the page that can have its 
     ["£5", "£8"].map(price => digest(read(:html, page.replace("X", part).replace("@", price))))
   expect (digests[0] != digests[1]) == is_contents
 }
+
+test "words in quotes are only left out if they're a real link's title" {
+  form = each("[Ann](X)", "![Ann](X)", "[Ann]\n\n[Ann]: X")
+  (target, is_title) = each(
+    (`a.md "@"`, true),
+    (`<a b.md> "@"`, true),
+    (`a.md   "Say \"@\""`, true),
+    (`a.md said "@"`, false),
+    (`a.md? said "@"`, false),
+    (`<a.md> said "@"`, false),
+    (`a.md "@" again`, false),
+    (`a.md "no" or "@"`, false),
+    (`a.md "no" @`, false),
+    (`a.md "@`, false),
+  )
+
+  source = form.replace("X", target)
+  digests = ["yes", "no"].map(word => digest(read(:markdown, source.replace("@", word))))
+  expect (digests[0] == digests[1]) == is_title
+}
