@@ -358,6 +358,7 @@ test "words in quotes are only left out if they're a real link's title" {
   (target, is_title) = each(
     (`a.md "@"`, true),
     (`<a b.md> "@"`, true),
+    (`{{ site.url }}/a.md "@"`, true),
     (`a.md   "Say \"@\""`, true),
     (`a.md said "@"`, false),
     (`a.md? said "@"`, false),

@@ -124,11 +124,13 @@ fn is_fence(line: Str) -> Bool {
 fn definition(line: Str) -> (Text, Text)? {
   (label, rest) = (try line.trim().strip_prefix("[")).cut_text("]:")
   target = (try rest).trim()
-  words = target.words().list()
-  has_only_title =
-    words.size == 1 or (words.size > 1 and words[1].starts_with("\"") and target.ends_with("\""))
-  if label.starts_with("^") or label.has(']') or not has_only_title { return none }
-  if is_address(words[0]) { (label_key(label), address_in(target)) } else { none }
+  if label.starts_with("^") or label.has(']') { return none }
+  written = try without_title(target)
+  if is_one_address(written) and is_address(written) {
+    (label_key(label), bare(written))
+  } else {
+    none
+  }
 }
 
 fn is_address(word: Str) -> Bool {
@@ -223,7 +225,7 @@ fn inline_html(text: Str, addresses: Map<Text, Text>) -> Text {
 fn link_target(rest: Str, label: Str, addresses: Map<Text, Text>) -> (Text, Int)? {
   if rest.starts_with("(") {
     end = try closing_parenthesis(rest)
-    return (address_in(rest[1..end]), end + 1)
+    return (bare(try without_title(rest[1..end].replace("\n", " ").trim())), end + 1)
   }
 
   end = if rest.starts_with("[") { try rest.find(']') } else { -1 }
@@ -247,10 +249,22 @@ fn closing_parenthesis(text: Str) -> Int? {
   none
 }
 
-// Leaves out any title, as in `map.html "The map"`.
-fn address_in(target: Str) -> Text {
-  target.replace("\n", " ").cut_text(" \"").0.trim_chars(ascii_set(" <>"))
+// Leaves out the title from `map.html "The map"`. Returns none for `who said "yes"`, which is text.
+fn without_title(target: Str) -> Str? {
+  (before, some(quoted)) = target.cut_text(" \"") else return target
+  title = try quoted.strip_suffix("\"")
+  address = before.trim()
+  if is_one_address(address) and not title.replace("\\\"", "").has('"') { address } else { none }
 }
+
+// It can only have spaces in angle brackets, or in a site generator's "{{ site.url }}".
+fn is_one_address(text: Str) -> Bool {
+  if text.starts_with("<") { return text.find('>') == text.size - 1 }
+  after_template = if text.starts_with("\{\{") { text.cut_text("}}").1 else text } else { text }
+  after_template.words().count() <= 1
+}
+
+fn bare(address: Str) -> Text { copy address.trim_chars(ascii_set(" <>")) }
 
 // Returns the HTML for what a special character begins, and how much of `rest` that takes up.
 fn next_piece(rest: Str) -> (Text, Int) {
