@@ -1700,3 +1700,17 @@ test "a new price in a section's footer is an edit" with scenarios {
 test "new words in what only looks like a link are an edit" with scenarios {
   check_edit_is_listed("md", `[Ann](who said "yes")`, "yes", "no")
 }
+
+test "new words after a fence's marks in code are an edit" with scenarios {
+  check_edit_is_listed("md", "```\ntea\n``` and bread\n```", "bread", "cake")
+}
+
+test "a page with <main> in indented code finds its partner, and its edits are seen"
+    with scenarios {
+  with_paper(() => {
+    for page in [welsh, english] { append(page, "Bala:\n\n    <main>") }
+    expect surveyed() == all_well
+    replace_in(english, "people", "children")
+    expect surveyed() == behind(english, welsh)
+  })
+}
