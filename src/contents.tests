@@ -373,3 +373,62 @@ test "words in quotes are only left out if they're a real link's title" {
   digests = ["yes", "no"].map(word => digest(read(:markdown, source.replace("@", word))))
   expect (digests[0] == digests[1]) == is_title
 }
+
+// Each has a line of code at @.
+const code_places = [
+  "```\n@\n```",
+  "~~~ text\n@\n~~~~",
+  "````\n```\n@\n````",
+  "```\n~~~\n@\n```",
+  "```\n    ```\n@\n```",
+  "- ```\n  @\n  ```",
+  "1. Item\n\n   ```\n   @\n   ```",
+  "> ~~~\n> @\n> ~~~",
+  "> ~~~\n> @",
+  "    @",
+  "\t@",
+  "# Heading\n    @",
+  "    Code\n\n      @",
+  ">     @",
+  "- Item\n\n      @",
+  "-     @",
+  "- Item\n# Heading\n\n    @",
+  "<script>\n\n    </script>\n\n    @",
+]
+
+test "nothing in code is markup, and all that follows it is read as usual" {
+  place = each(code_places)
+  code = each(
+    "<main> X",
+    "<nav class=X>",
+    "<script> X",
+    "<!-- X -->",
+    "``` X",
+    "~~~~ X",
+    `[a](b.md "X")`,
+    `[a]: b.md "X"`,
+    "<b title=X>",
+  )
+
+  source = "Before X\n\n{place.replace("@", code)}\n\nAfter X ![](a.jpg)"
+  expect read(:markdown, source).pictures == ["a.jpg"]
+  parts = source.split('X').list()
+  for at in 1..parts.size {
+    changed = parts[..at].join("tea") + "cake" + parts[at..].join("tea")
+    expect digest(read(:markdown, changed)) != digest(read(:markdown, parts.join("tea")))
+  }
+}
+
+test "an indented line isn't code if it carries on a paragraph or a list's item" {
+  place = each(
+    "Text\n    @",
+    "<div>\n    @",
+    "- Item\n\n    @",
+    "1.  Item\nwrapped\n\n    @",
+    "- Item\n\n    - Inner\n\n        @",
+    "> - Item\n>\n>     @",
+    "<pre>\n\n    @</pre>",
+  )
+
+  expect read(:markdown, place.replace("@", "<img src=a.jpg>")).pictures == ["a.jpg"]
+}
