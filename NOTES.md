@@ -41,6 +41,7 @@
 - The row and column that words are in are contents in an HTML table, and so are the rows and columns that a cell spans. So an empty row above them is an edit.
 - Which words and pictures are struck out is contents, unless they're in a stamp.
 - A `<footer>` is the site's unless it's in a `<main>`, `<article>`, `<section>`, `<aside>`, `<blockquote>`, `<figure>`, `<details>`, `<dialog>` or `<fieldset>`. A tooltip and `<ol start>` aren't contents.
+- In Markdown, fenced and indented code is text, whatever markup it has. Only a line of at least as many of a fence's marks, and nothing else, closes it. Words in quotes are a link's title only if they follow one address and end the link.
 - In Markdown, a list's numbers are contents unless they count up from 1.
 - The copy is the page that's in the wrong language for its tree. If that can't be told, both pages are listed as having the same text. So are exact copies that have any word in their text, or several in a title, an alt text or a setting.
 - A pair with a stand-in is reported as untranslated, and not also as changed. If the pair has never been a translation or been settled, replacing the stand-in doesn't put the original behind, even if it's removed first, or was a far shorter page that had no partner yet. If it has, the pages are compared with what they were when last in step, as if the stand-in had never been there.

@@ -88,21 +88,20 @@ type Converter {
   paragraph: Text = "",
   is_in_list: Bool = false,
   item_numbers: Set<Int> = Set(),  // of the numbered items so far
+  margins: List<Int> = [],         // where the text of each open item begins, outermost first
+  fence: Fence? = none,
+  raw_element: Text? = none,  // an open one such as a script, which blank lines don't end
 }
+
+data Fence { marks: Text, margin: Int, is_quoted: Bool }
+
+// A line is code if it's indented this far past its margin.
+const code_indent = 4
 
 fn to_html(lines: [Str]) -> Text {
   var converter = Converter { addresses: Map.of_pairs(lines.filter_map(definition)) }
-  var open_fence: Str? = none
   for line in lines {
-    trimmed = line.trim()
-    if open_fence is some(fence) {
-      if trimmed.starts_with(fence) { open_fence = none } else { converter.add_code(line) }
-    } else if is_fence(trimmed) {
-      converter.end_block("p")
-      open_fence = trimmed[..3]
-    } else {
-      converter.add_line(line)
-    }
+    if not converter.add_fenced(line) { converter.add_unfenced(line) }
   }
 
   converter.end_block("p")
@@ -116,8 +115,31 @@ fn with_comments_closed(markup: Str) -> Text {
   parts.join("-->")
 }
 
-fn is_fence(line: Str) -> Bool {
-  line.starts_with("~~~") or (line.starts_with("```") and not line.trim_chars("`").has('`'))
+// Returns the marks of the fence that `line` opens.
+fn fence_marks(line: Str) -> Str? {
+  if line.starts_with("~~~") { return line[..line.skip(0, "~")] }
+  marks = line[..line.skip(0, "`")]
+  if marks.size >= 3 and not line[marks.size..].has('`') { marks } else { none }
+}
+
+fn indent_of(line: Str) -> Int {
+  var indent = 0
+  for byte in line[..line.skip(0, ascii_set(" \t"))].bytes {
+    indent += if byte == '\t' { 4 - indent % 4 } else { 1 }
+  }
+
+  indent
+}
+
+// Takes off the marks of any quotations that `line` is in, up to where code would begin.
+fn unquoted(line: Str, margin: Int) -> Str {
+  var rest = line
+  while indent_of(rest) < margin + code_indent
+      and rest.trim_start().strip_prefix(">") is some(inner) {
+    rest = inner.trim_prefix(" ")
+  }
+
+  rest
 }
 
 // A footnote such as "[^1]: Text" looks like a definition but isn't one, and nor is "[Ann]: No."
@@ -141,7 +163,63 @@ fn label_key(label: Str) -> Text { label.words().list().join(" ").lower_ascii() 
 
 fn Converter.add_code(edit self, line: Str) { @html.add("{escaped(line)}\n") }
 
-fn Converter.add_line(edit self, indented_line: Str) {
+// Returns false if the line isn't part of fenced code.
+fn Converter.add_fenced(edit self, line: Str) -> Bool {
+  fence = copy @fence else return false
+  code = if fence.is_quoted { unquoted(line, fence.margin) } else { line }
+  if fence.is_quoted and code.size == line.size {
+    @fence = none
+    return false
+  }
+
+  // Only a line of nothing but marks closes a fence.
+  marks = code.trim()
+  is_closing = marks.starts_with(fence.marks)
+    and fence_marks(marks) == marks
+    and indent_of(code) < fence.margin + code_indent
+  if is_closing { @fence = none } else { @add_code(code) }
+  true
+}
+
+fn Converter.add_unfenced(edit self, line: Str) {
+  inner = unquoted(line, @margins.last() else 0)
+  indent = indent_of(inner)
+  if inner.is_blank() or not @begin_code(inner, indent, is_quoted: inner.size < line.size) {
+    @add_line(line, indent)
+    @pass_raw_html(inner.trim())
+  }
+}
+
+// Returns whether `text`, whose words begin at `indent`, is indented code or opens a fence.
+fn Converter.begin_code(edit self, text: Str, indent: Int, is_quoted: Bool) -> Bool {
+  margin = @margins.last_where(margin => margin <= indent) else 0
+  if indent >= margin + code_indent {
+    if not @paragraph.is_empty() or @raw_element is not none { return false }
+    @add_code(text)
+  } else {
+    marks = fence_marks(text.trim()) else return false
+    @end_block("p")
+    @fence = Fence { marks, margin, is_quoted }
+  }
+
+  @close_items(indent)
+  true
+}
+
+fn Converter.close_items(edit self, indent: Int) { @margins.retain(margin => margin <= indent) }
+
+const raw_elements: List<Text> = ["script", "style", "pre", "textarea"]
+
+fn Converter.pass_raw_html(edit self, line: Str) {
+  if @raw_element is none and line.strip_prefix("<") is some(tag) {
+    name = tag[..tag.skip(0, name_bytes)].lower_ascii()
+    if raw_elements.has(name) { @raw_element = name }
+  }
+
+  if @raw_element is some(name) and line.lower_ascii().contains("</{name}>") { @raw_element = none }
+}
+
+fn Converter.add_line(edit self, indented_line: Str, indent: Int) {
   quoted_line = indented_line.trim_chars(ascii_set(" \t"))
   line = quoted_line[quoted_line.skip(0, ascii_set("> "))..]
   is_indented = indented_line.get(0) is some(' ' | '\t')
@@ -152,16 +230,29 @@ fn Converter.add_line(edit self, indented_line: Str) {
     @end_block("h1")
   } else if line.trim_chars("-").is_empty() {
     @end_block("h2")
+    @close_items(indent)
   } else if 1 <= level <= 6 and line[level..].starts_with(" ") {
     @end_block("p")
     @paragraph = line[level..].trim_chars(ascii_set("# "))
     @end_block("h{level}")
+    @close_items(indent)
   } else if @begin_item(line, is_indented) is some(item) {
     @end_block("p")
-    @paragraph = item
     @is_in_list = true
+    @close_items(indent)
+
+    // The item's text begins after the spaces that follow its marker, unless it's code.
+    marker_size = line.find_or_end(' ')
+    gap = indent_of(line[marker_size..])
+    @margins.push(indent + marker_size + if gap > code_indent { 1 } else { gap })
+    is_quoted = line.size < quoted_line.size
+    if not @begin_code(item, indent + marker_size + gap, is_quoted) { @paragraph = item }
   } else {
-    if @paragraph.is_empty() { @is_in_list = is_indented }
+    if @paragraph.is_empty() {
+      @is_in_list = is_indented
+      @close_items(indent)
+    }
+
     @paragraph.add("\n{line}")
   }
 }
