@@ -25,6 +25,7 @@ pub type History {
   pub readonly waiting: Waiting? = none,
 }
   claim shares_a_page(@agreed, @seen) or @waiting?.agreed == @agreed
+  claim @waiting is none or @translated is not none
   claim if @translated is some(last) and shares_a_page(@seen, last) { @agreed == last }
 
 pub History is Json
@@ -89,9 +90,10 @@ pub fn History.with_digest(self, side: Side, digest: Digest) -> History {
   claim result.seen.on(side) == digest and result.seen.on(side.other()) == @seen.on(side.other())
   claim result.is_settled == @is_settled
 
-  // No page is put ahead, and one stays ahead unless it now has contents that were agreed.
+  // The same page is ahead, unless this one now has contents that were agreed.
   claim result.ahead() == @ahead()
     or (result.ahead() is none and result.seen == @agreed)
+    or (@is_in_doubt() and digest == @agreed.on(side))
     or (@translated is some(last) and last != @agreed and last.on(side) == digest)
 
   var agreed = @agreed, seen = @seen, translated = @translated, waiting = @waiting
@@ -123,8 +125,10 @@ pub fn History.is_waiting(self, side: Side) -> Bool {
   @ahead() == side and @waiting is some(change) and change.side == side and change.agreed == @agreed
 }
 
-// Takes any page that's ahead to have a change that's waiting, if neither is a stand-in.
+// Takes any page that's ahead to have a change that's waiting, if neither is a stand-in. A page
+// can't fall behind until it has been translated.
 pub fn History.note_change(edit self) {
+  if @translated is none { return }
   @waiting =
     @ahead().map(side => Waiting { side, agreed: @agreed, partner: @seen.on(side.other()) })
 }
@@ -134,21 +138,49 @@ pub fn History.doubt(edit self, partner: Digest) {
   @waiting = @waiting.map(change => Waiting { ..change, partner })
 }
 
+// What was agreed is known as a translation, and any page that's ahead has a change that's waiting.
+pub spec fn History.knows_translation(self) -> Bool {
+  @translated == @agreed and if @ahead() is some(side) { @is_waiting(side) }
+}
+
+// The page on `side` was waiting, and has been edited again, but not back to what was agreed.
+pub spec fn History.is_edited_again(self, side: Side, contents: Both<Digest>) -> Bool {
+  digest = contents.on(side)
+  @is_waiting(side)
+    and digest != @seen.on(side)
+    and digest != @agreed.on(side)
+    and if @translated is some(last) { digest != last.on(side) }
+}
+
+// The page on `side` has a change that comes back, since its partner is as it was earlier.
+pub spec fn History.brings_back(self, side: Side, contents: Both<Digest>) -> Bool {
+  @waiting is some(change)
+    and (changed_alone(side, change.agreed, contents)
+      or (change.side == side and contents.on(side.other()) == change.partner))
+}
+
 // The rules for what a survey that finds `contents` makes of an `earlier` history.
 pub spec fn History.follows(self, earlier: History, contents: Both<Digest>) -> Bool {
+  opaque
   @seen == contents
     // Unchanged contents put no page ahead, and clear no waiting change.
     and (if contents == earlier.seen { @ahead() == earlier.ahead() })
     // What an editor has settled stays so until either page changes.
     and @is_settled == (earlier.is_settled and contents == earlier.seen)
+    // An edit to a page that's waiting never clears its change, whatever its partner does.
+    and (every side: Side {
+      if earlier.is_edited_again(side, contents) { @ahead() == side }
+    })
     and every side: Side {
       // A page that differs from when the pair was last a translation in step is ahead if its
       // partner doesn't, whatever has stood in for either. No other is put ahead unless it has just
-      // changed.
+      // changed, or its partner is put back.
       if earlier.translated is some(last) and changed_alone(side, last, contents) {
         @ahead() == side and @agreed == last
       } else if @ahead() == side {
-        earlier.ahead() == side or contents.on(side) != earlier.seen.on(side)
+        earlier.ahead() == side
+          or contents.on(side) != earlier.seen.on(side)
+          or earlier.brings_back(side, contents)
       }
     }
 }
@@ -175,16 +207,24 @@ pub fn History.observe(edit self, found: Sighting) {
   claim @seen == contents
   claim @is_settled == (was.is_settled and contents == was.seen)
   claim @translated == if found.is_translation { some(@agreed) } else { was.translated }
+  claim if found.is_translation { @knows_translation() }
+  claim @follows(was, contents)
 
   // Unchanged contents change nothing, however often they're surveyed.
   claim if contents == was.seen { @agreed == was.agreed }
 
-  // A page is only ever put ahead by a change to its own contents, which a stand-in may have
-  // hidden.
+  // An edit to both pages never clears a waiting change, unless it undoes it.
+  claim every side: Side {
+    if was.is_edited_again(side, contents) { @ahead() == side }
+  }
+
+  // A page is only ever put ahead by a change to its own contents, which a stand-in or an edit to
+  // its partner may have hidden.
   claim every side: Side {
     if @ahead() == side and was.ahead() != side {
       contents.on(side) != was.seen.on(side)
         or (was.translated is some(last) and changed_alone(side, last, contents))
+        or was.brings_back(side, contents)
     }
   }
 
@@ -196,22 +236,46 @@ pub fn History.observe(edit self, found: Sighting) {
     }
   }
 
-  // If neither page is as it was then, they're compared with what has been agreed since.
+  // If neither page is as it was then, they're compared with what has been agreed since, unless a
+  // change comes back with the version of its partner that lacked it.
   spec is_as_translated = was.translated is some(last) and shares_a_page(contents, last)
+  spec comes_back =
+    was.waiting is some(change) and contents.on(change.side.other()) == change.partner
   claim every side: Side {
     if changed_alone(side, was.agreed, contents)
         and not is_as_translated
-        and not found.has_replaced_stand_in {
+        and not found.has_replaced_stand_in
+        and (not comes_back or was.waiting?.agreed == was.agreed) {
       @ahead() == side and @agreed == was.agreed
     }
   }
 
-  // Catching up doesn't put the other page out of date, and nor does undoing the change or
-  // translating a stand-in.
-  claim if not is_as_translated and not shares_a_page(contents, was.agreed) { @ahead() is none }
+  claim every side: Side {
+    if was.translated is none
+        and changed_alone(side, was.agreed, contents)
+        and not found.has_replaced_stand_in {
+      @ahead() == side
+    }
+  }
+
+  // Catching up doesn't put the other page out of date, and nor does undoing the change,
+  // translating a stand-in, or an edit to both pages when nothing was waiting.
+  spec still_waits = comes_back or any side: Side {
+    was.is_waiting(side)
+      and (contents.on(side) != was.seen.on(side) or found.stand_ins.on(side.other()))
+  }
+
+  claim if not is_as_translated
+      and not still_waits
+      and contents != was.seen
+      and (found.has_replaced_stand_in or not shares_a_page(contents, was.agreed)) {
+    @ahead() is none
+  }
+
   claim if contents == was.translated { @ahead() is none }
-  claim if not is_as_translated and contents == was.agreed { @ahead() is none }
-  claim if not is_as_translated and found.has_replaced_stand_in and contents != was.seen {
+  claim if not is_as_translated
+      and contents == was.agreed
+      and (not comes_back or was.waiting?.agreed == was.agreed) {
     @ahead() is none
   }
 

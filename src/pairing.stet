@@ -180,7 +180,7 @@ pub fn Pairing.observe(edit self, before: Both<Snapshot>, now: Both<Snapshot>) {
       now.on(side).digests.has(was.pages.on(side))
         and not now.on(side).may_stand_in(was.pages.on(side))
     } {
-      @by_left[left].history.translated == @by_left[left].history.agreed
+      @by_left[left].history.knows_translation()
     }
   }
 

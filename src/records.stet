@@ -105,6 +105,7 @@ fn Saved.pairing(self) -> Pairing {
 }
 
 spec fn Saved.describes(self, records: Records) -> Bool {
+  opaque
   @knows_translations
     and @knows_changes
     and @trees == records.trees
@@ -134,7 +135,16 @@ fn decode(bytes: [u8]) -> Records {
   }
 
   saved = json.decode_saved<Saved>(bytes) catch e { fail Damaged { reason: "{e}" } }
+  proof equals_describe_alike(saved)
   saved.into_records()
+}
+
+proof fn equals_describe_alike(saved: Saved) {
+  claim every other: Saved {
+    every records: Records {
+      if saved == other and other.describes(records) { saved.describes(records) }
+    }
+  }
 }
 
 fn Saved.into_records(take self) -> Records {

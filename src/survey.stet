@@ -79,9 +79,9 @@ pub fn run(site: Site, take earlier: Records) -> Outcome {
     any pages in after.rejected { moves.may_become(site, was, pages) }
   }
 
-  // Each translation is remembered, and a stand-in never takes its place.
+  // Each translation is remembered with its waiting change, and a stand-in never takes its place.
   claim every _, pair in after.by_left {
-    if is_translation(site, pair.pages) { pair.history.translated == pair.history.agreed }
+    if is_translation(site, pair.pages) { pair.history.knows_translation() }
   }
 
   claim every _, was in before.pairing.by_left {
@@ -99,6 +99,18 @@ pub fn run(site: Site, take earlier: Records) -> Outcome {
       if has_left_partner(site, side, was) and not is_either_rewrapped(site, before, was) {
         result.findings.has_ahead(side, was.pages)
           and after.get(was.pages)?.history.translated == was.history.translated
+      }
+    }
+  }
+
+  // An edit to both pages never clears a waiting change, unless it undoes it.
+  claim every _, was in before.pairing.by_left {
+    every side: Side {
+      if was.history.is_edited_again(side, contents_of(site, was))
+          and is_translation(site, was.pages)
+          and not is_either_rewrapped(site, before, was)
+          and after.get(was.pages) is not none {
+        result.findings.has_ahead(side, was.pages)
       }
     }
   }
@@ -141,6 +153,19 @@ pub fn run(site: Site, take earlier: Records) -> Outcome {
 
   outcome = compare(site, earlier)
 
+  prove every _, was in earlier.pairing.by_left {
+    if outcome.records.pairing.get(was.pages) is some(pair) {
+      (if contents_of(site, was) == was.history.seen {
+        pair.history.ahead() == was.history.ahead() and pair.history.seen == was.history.seen
+      })
+        and every side: Side {
+          if was.history.is_edited_again(side, contents_of(site, was)) {
+            pair.history.ahead() == side
+          }
+        }
+    }
+  }
+
   // A sure pair lasts, so its changed page is ahead, and a page that's ahead is reported.
   prove every _, pair in outcome.records.pairing.by_left {
     if pair.history.ahead() is some(side) and is_translation(site, pair.pages) {
@@ -175,6 +200,16 @@ pub fn run(site: Site, take earlier: Records) -> Outcome {
     }
   }
 
+  prove every _, was in earlier.pairing.by_left {
+    every side: Side {
+      if was.history.is_edited_again(side, contents_of(site, was))
+          and is_translation(site, was.pages)
+          and outcome.records.pairing.get(was.pages) is not none {
+        outcome.findings.has_ahead(side, was.pages)
+      }
+    }
+  }
+
   outcome
 }
 
@@ -198,7 +233,7 @@ fn compare(site: Site, earlier: Records) -> Outcome {
   }
 
   claim every _, pair in pairing_after.by_left {
-    if is_translation(site, pair.pages) { pair.history.translated == pair.history.agreed }
+    if is_translation(site, pair.pages) { pair.history.knows_translation() }
   }
 
   claim every _, was in earlier.pairing.by_left {
