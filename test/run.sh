@@ -55,5 +55,10 @@ repeat 'word <s>x</s> ' > cy/struck.html
 repeat 'last\n' > cy/labels.html
 repeat '(\n' > cy/punctuation.html
 repeat 'Updated 3 May 2026\n' > cy/stamps.md
+repeat '<tr><td> </td></tr>\n' > cy/empty_rows.html
+repeat '<table><td rowspan=9>x' > cy/tables.html
+repeat '<section><footer>x' > cy/sections.html
+repeat '[a](b c "d") ' > cy/titles.md
+repeat '<pre>\n' > cy/raw.md
 timeout 60 "$PROGRAM" survey cy en > out
 expect_line 'cy/struck.html'
