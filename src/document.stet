@@ -189,7 +189,11 @@ fn size_without_spaces(text: Str) -> Size { text.bytes.count(byte => not is_spac
 
 fn Reader.end_block(edit self) {
   text = tidy_lines(@block.text)
-  if text.is_empty() { return }
+  if text.is_empty() {
+    @block = Block { heading_level: @block.heading_level }
+    return
+  }
+
   var block = replace(edit @block, Block {})
 
   // An accent that a tag kept from its letter may have joined it.
