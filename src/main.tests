@@ -1714,3 +1714,17 @@ test "a page with <main> in indented code finds its partner, and its edits are s
     expect surveyed() == behind(english, welsh)
   })
 }
+
+test "a change outlasts a wrong pair that it makes too uneven to be a translation" with scenarios {
+  with_wrong_pair(() => {
+    decide("settle {llifogydd} {parking}")
+    decide("confirm {llifogydd} {parking}")
+    append(floods, report_en)
+    _ = surveyed()
+    append(llifogydd, report_cy)
+    expect surveyed().has("{parking} is just a placeholder for {llifogydd}")
+    decide("reject {llifogydd} {parking}")
+    decide("confirm {llifogydd} {floods}")
+    expect surveyed()[2..] == behind(llifogydd, floods, " earlier")
+  })
+}
