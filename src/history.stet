@@ -290,8 +290,12 @@ pub fn History.observe(edit self, found: Sighting) {
     }
 
     self = History { ..self, agreed, seen: found.contents, is_settled: false }
-    has_stand_in = found.stand_ins.left or found.stand_ins.right
-    if @ahead() is not none and not has_stand_in { @note_change() }
+    if @ahead() is some(side) and not found.stand_ins.on(side) {
+      // A partner that's as it was translated may only look like a stub beside the change.
+      other = side.other()
+      is_as_it_was = @translated is some(last) and last.on(other) == @seen.on(other)
+      if is_as_it_was or not found.stand_ins.on(other) { @note_change() }
+    }
   }
 
   if found.is_translation {

@@ -256,6 +256,9 @@ pub fn Pair.recall_translation(edit self, last_survey: Both<Snapshot>) {
 
 // For older records, which don't say whether a page is ahead by a change or as a stand-in.
 pub fn Pair.recall_change(edit self, last_survey: Both<Snapshot>) {
+  claim @pages == old @pages and @standing == old @standing
+  claim @history.ahead() == (old @history).ahead()
+
   stand_ins = @stand_ins_in(last_survey)
   if not stand_ins.left and not stand_ins.right { @history.note_change() }
 }
