@@ -1,14 +1,8 @@
 # Notes
 
 ## Open questions about the spec
-- **Is a wrapped "Prices will be / updated on 1 April 2027" a stamp?** A stamp may begin a line, but that sentence is contents. It's taken to be contents if the label and the word before it both begin with a small letter, unless the label says "last".
-- **Does a stamp have to end its sentence?** The rule doesn't say so, and it's taken not to. So in "Update: 14 June 2026 is the new date", a change to just the date isn't reported.
-- **Can both pages of a pair be stubs?** A 35-word apology is one, and so is its 3-word partner, for being far shorter. Both are listed.
-- **Is a page that comes back from being a stand-in a change, or a translation?** Rule 4 says the one, and replacing a stand-in is meant to be the other. It's taken to be a change if the pair was ever a translation or was settled, unless its partner has changed too. So a Welsh page that's withdrawn and then translated afresh leaves the English listed as behind, until an editor settles it.
-- **Does a rejection follow a page that's renamed and edited, or renamed while it's missing?** No, so the two may be paired again.
-- **Is a stub that goes, and one with the same words that appears, a move?** It's taken for one, so a confirmed pair can follow it to another article's stub. Otherwise a stub that's really moved would lose its pair.
-- **Is an address's query contents?** A link's is and a picture's isn't. So `minutes.pdf?v=20260609` is an edit, and a picture's `image.php?id=28` isn't.
-- **Should a placeholder be known by its words alone?** It isn't, so one passes as a translation if it has over 40 words, if it says "Gweler y [dudalen Saesneg](…)" beside a short page, or if its short partner happens to say "English only". The alternative is more real pages to settle.
+- **If both pages of a new pair have a waiting change, found by different surveys, do they start in step?** It's taken that they don't. Only the later change has a partner that has been unchanged since before it, so that one is kept. The alternative loses it without a word.
+- **Is a partner that arrived between two edits behind?** No, since the change counts from when it was first found. The pair starts in step, though the partner may lack the second edit.
 
 ## Rules that must always hold
 1. No page has more than one partner.
@@ -34,8 +28,10 @@
 - Uncertain pairs are worked out afresh at each survey. If one is dropped, its pages are reported as untranslated or in another pair.
 - If a translation is dropped or rejected, and its pages are later paired again, they're compared as if the pair had lasted.
 - A page is followed to a new path if its contents are unchanged and not empty, no other page of its tree has them, and no pair or rejection has that path. Only a paired page is followed after a survey has found it missing.
+- A stub that goes, and one with the same words that appears, are taken for a move, so a confirmed pair can follow it to another article's stub.
+- A rejection doesn't follow a page that's renamed and edited, or renamed while it's missing, so the two may be paired again.
 - If nothing was waiting, an edit to both pages leaves them in step: nothing checks that they say the same.
-- A waiting change is cleared by `settle`, by undoing it, or when a survey finds that just the partner has changed. It's then listed once under "Back in step", unless it was settled. A partner doesn't catch up by becoming a stand-in, or by going back to what it said before that.
+- A waiting change is cleared by `settle`, by undoing it, or when a survey finds that just the partner has changed. Unless it was settled, a pair that this leaves in step is listed once under "Back in step". A partner doesn't catch up by becoming a stand-in, or by going back to what it said before that.
 - A page that's put back as it was when the pair was last in step counts as unchanged. So after an edit to both pages, putting the partner back brings back "changed earlier, but … hasn't", and putting the changed page back leaves the partner ahead.
 - A top-level `date` or `dyddiad` is ignored whatever its value is, and so are `lastmod`, `updated` and the like at any level, even if the value has other words.
 - The row and column that words are in are contents in an HTML table, and so are the rows and columns that a cell spans. So an empty row above them is an edit.
@@ -43,6 +39,9 @@
 - A `<footer>` is the site's unless it's in a `<main>`, `<article>`, `<section>`, `<aside>`, `<blockquote>`, `<figure>`, `<details>`, `<dialog>` or `<fieldset>`. A tooltip and `<ol start>` aren't contents.
 - In Markdown, fenced and indented code is text, whatever markup it has. Only a line of at least as many of a fence's marks, and nothing else, closes it. Words in quotes are a link's title only if they follow one address and end the link.
 - In Markdown, a list's numbers are contents unless they count up from 1.
+- A link's query is contents and a picture's isn't. So `minutes.pdf?v=20260609` is an edit, and a picture's `image.php?id=28` isn't.
+- Both pages of a pair can be stubs, as a 35-word apology and its 3-word partner are. Both are listed.
+- A page that comes back from being a stand-in is a change if the pair was ever a translation or was settled, unless its partner has changed too. So a Welsh page that's withdrawn and then translated afresh leaves the English listed as behind, until an editor settles it.
 - The copy is the page that's in the wrong language for its tree. If that can't be told, both pages are listed as having the same text. So are exact copies that have any word in their text, or several in a title, an alt text or a setting.
 - A pair with a stand-in is reported as untranslated, and not also as changed. If the pair has never been a translation or been settled, replacing the stand-in doesn't put the original behind, even if it's removed first, or was a far shorter page that had no partner yet. If it has, the pages are compared with what they were when last in step, as if the stand-in had never been there.
 - `confirm`, `reject` and `settle` act on the pages as last surveyed. Confirming doesn't clear a waiting change, and a settled copy or stub is reported again when either page changes.

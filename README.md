@@ -81,7 +81,7 @@ A stub is listed as "just a link to" the other page if its text links to the oth
 
 The first translation of a stub, link or copy doesn't put its original behind, unless both were listed as having the same text. If the pages were a translation before, or were settled, they're compared with what they said then. So a page that's cut to "The fair is postponed", and comes back with a new date, is listed as changed.
 
-A placeholder isn't recognized if it has more than 40 words, or if its partner is short and its wording is unknown. One that has too little in common with its original to be paired is listed as untranslated, like any page without a partner.
+A placeholder isn't recognized if it has more than 40 words, or if its partner is short and its wording is unknown, as with "Gweler y [dudalen Saesneg](…)". Nor is it if its short partner happens to say "English only". One that has too little in common with its original to be paired is listed as untranslated, like any page without a partner.
 
 ## How pages are paired
 Two pages score for the pictures, numbers, names and heading structure that they share, and for links to each other. A clue counts for less the more pages have it. A high score with no close rival makes a sure pair. Sure pairs then teach which folders correspond, and vouch for the pages that they link to or from, round after round. What's left is paired as uncertain if it's plausible.
@@ -91,7 +91,9 @@ On a made-up archive of 55,000 pages, a survey takes a few seconds and about 270
 ## Upgrading
 Older records still open, but an older twinpages can't read them once they're saved again. A change that they had already lost stays lost.
 
-A page that's now read differently may count as changed once. That can happen if it has a stamp that was missed, or text that was taken for markup, such as a list that starts at 14 or a quotation's `<footer>`. It can hide a new edit to its partner, or clear a waiting one, so run a survey just before upgrading, and check "Back in step" in the first one after.
+A page that's now read differently may count as changed once. That can happen if it has an HTML table, words that are struck out, a section's `<footer>`, an event's `date`, markup in code, or other text that was taken for markup or for a stamp. If both pages of a pair do, any waiting change stays. If just one does, it can put its partner behind or clear a waiting change, and either way it can hide a new edit. So run a survey just before upgrading, and check "Back in step" in the first one after.
+
+Older records don't say when a change was found, so it goes to any new partner that hasn't changed since the upgrade.
 
 ## What's proved, and what's only tested
 The proofs about a survey start from the pages as they were read, with their digests and word counts, and end at the findings that are passed to the report. Reading the pages, what goes into a digest (and so what a stamp is), and the report's text are only tested.
@@ -104,9 +106,10 @@ Proved, about editors' decisions:
 
 Proved, about changes:
 - If just one page of a confirmed or matched pair differs from when they were last a translation in step, it's in the findings as changed. That holds whatever stood in for either page in between, if the pair lasted. It's for surveys in which both pages are in place, and neither has a new digest from fresh wrapping. While either is still a stand-in, that's reported instead.
+- If a page with a waiting change is edited again, and not back to what was agreed, it's still in the findings as changed, whatever its partner did in the same survey. That's for a pair that lasts and is a translation, with no new digest from fresh wrapping. Any page that's ahead in a translation has a waiting change.
 - If a pair lasts, both its pages are in place and neither has a new digest, the same page is ahead as before, or neither is. So it is if they were only wrapped afresh, unless that gives one a digest that was agreed earlier.
 - Following moves loses no pair's history, and a page is only taken to have moved to one with its last digest. Following fresh wrapping touches only pages whose words, stamps included, are all the same.
-- Once those have been followed, a pair that was there before only has a page put ahead if its digest is new, or if it alone differs from their last translation.
+- Once those have been followed, a pair that was there before only has a page put ahead if its digest is new, if it alone differs from their last translation, or if its partner is put back to a version that lacked its change.
 
 Proved, about the findings:
 - A page is listed as untranslated just if it has no partner, its partner has gone, or it's judged to be a stand-in for its partner and isn't settled. A page of at most 40 words with a far longer partner is always judged to be one. So is at least one of two exact copies that have words in their text.
@@ -118,7 +121,9 @@ Only tested:
 - Which pages are paired, and which other pages are taken for links, copies or placeholders.
 - That a move is noticed, that a pair waits for a page that's missing or a stand-in, and that a change outlasts a missing page.
 - That a change outlasts a time when its pages aren't a pair.
-- The history that a new pair starts with or takes over, and which pairs of older records were translations.
+- The history that a new pair starts with or takes over, including the change that a page brings to a new partner.
+- Which pairs of older records were translations, and which of their changes are waiting.
+- Which changes are listed with "may not have caught up", and that one outlasts an edit to both pages that comes while either is a stand-in or renames one.
 - That a first translation leaves its original up to date, and the list "Back in step".
 - That swapping the trees changes no finding.
 - That crashes, power cuts and simultaneous runs lose nothing.
