@@ -1728,3 +1728,17 @@ test "a change outlasts a wrong pair that it makes too uneven to be a translatio
     expect surveyed()[2..] == behind(llifogydd, floods, " earlier")
   })
 }
+
+test "a change outlasts a stub if the pair got in step while a page was missing" with scenarios {
+  with_long_pair(() => {
+    replace_in("en/rugby.md", "14", "21")
+    _ = surveyed()
+    move_file("en/rugby.md", "aside")
+    replace_in("cy/rygbi.md", "14", "21")
+    _ = surveyed()
+    write_file("en/rugby.md", "The match is postponed.")
+    expect surveyed() == placeholder("en/rugby.md", "cy/rygbi.md")
+    write_file("en/rugby.md", text_of("aside").replace("21", "28"))
+    expect surveyed() == behind("en/rugby.md", "cy/rygbi.md")
+  })
+}
