@@ -217,7 +217,12 @@ pub fn Pair.contents(self, now: Both<Snapshot>) -> Both<Digest> {
 fn Pair.sighting(self, before: Both<Snapshot>, now: Both<Snapshot>) -> Sighting {
   contents = @contents(now)
   has_replaced_stand_in = not @history.is_settled and Side.all.any(side => {
-    before.on(side).stand_ins.has(@pages.on(side)) and contents.on(side) != @history.seen.on(side)
+    // A stand-in that's ahead took the place of a page, which is what the next one is compared
+    // with.
+    is_agreed = @history.translated is none or @history.ahead() != side
+    before.on(side).stand_ins.has(@pages.on(side))
+      and contents.on(side) != @history.seen.on(side)
+      and is_agreed
   })
 
   // There's no judging a page while its partner is missing, so an earlier translation is kept.
