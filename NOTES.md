@@ -1,8 +1,8 @@
 # Notes
 
 ## Open questions about the spec
-- **If both pages of a new pair have a waiting change, found by different surveys, do they start in step?** It's taken that they don't. Only the later change has a partner that has been unchanged since before it, so that one is kept. The alternative loses it without a word.
-- **Is a partner that arrived between two edits behind?** No, since the change counts from when it was first found. The pair starts in step, though the partner may lack the second edit.
+- **Is a stamp shown if it has a new date, and has also been wrapped into the middle of a line?** It's taken that it is. A survey takes such words for contents, and leaving them out could hide real news. A stamp that was only wrapped isn't shown.
+- **Does `changes` judge stand-ins afresh after a `confirm`?** It's taken that it doesn't, since it doesn't read the trees. Until the next survey, a page is a stand-in just if the last one took it for one.
 
 ## Rules that must always hold
 1. No page has more than one partner.
@@ -14,6 +14,9 @@
 7. A survey never changes the site, and neither a crash nor a second run loses an editor's decision.
 8. An edit that one survey finds on both pages never clears a waiting change, unless it undoes that change.
 9. Correcting a wrong pair never loses a change while the real partner is untouched.
+10. Every page that a survey lists as changed is shown by `changes`, with every word, number, link and picture that differs, unless its earlier text wasn't kept.
+11. A new date on unchanged contents is never shown as a change.
+12. Pages' text is kept only in the records' folder, and neither a crash nor a second run loses any that a waiting change needs.
 
 ## Other rules
 - The trees have to be separate folders. Each is named by its real path from the folder that holds both, and records made for other names are refused.
@@ -23,6 +26,7 @@
 - Contents are the words, headings, title, other front matter, links and pictures' addresses. Spacing, HTML styling, comments, scripts, `<nav>`, the site's `<footer>` and anything outside a `<main>` aren't, and nor are the bytes of a picture.
 - A sure pair lasts through rewrites until it's rejected. If one page is missing or a stand-in, the other may get a new sure partner, unless the pair is confirmed. Otherwise the pair waits for it. When a stand-in gets its first translation, both pages may get new sure partners too.
 - A page brings its waiting change to a new partner that has been there, unchanged, since the survey before the change was first found. A move, a new stamp or fresh wrapping leaves a partner unchanged, but being missing for a survey doesn't. Older records can't tell, so their changes go to any partner that they have and that hasn't changed since. If both pages bring a change, they start in step.
+- So if different surveys found the changes to both pages of a new pair, just the later one is kept. A partner that arrived between two edits starts in step, though it may lack the second.
 - A page keeps that change while it has no partner, or one that's too new for it, whatever its wrong partner does after they're parted. An edit that's found while it's parted counts too. It loses the change if that's undone, or settled or caught up with in the pair that it's in.
 - Otherwise, if a page's last sure partner has gone or become a stand-in, its next one takes over the pair's history, whether a survey or an editor pairs them, and even after a rejection. A change that was waiting stays in doubt if the changed page was edited again when its partner was, or later. Any other new pair starts in step, including two pages that have each lost a partner.
 - Uncertain pairs are worked out afresh at each survey. If one is dropped, its pages are reported as untranslated or in another pair.
@@ -45,3 +49,10 @@
 - The copy is the page that's in the wrong language for its tree. If that can't be told, both pages are listed as having the same text. So are exact copies that have any word in their text, or several in a title, an alt text or a setting.
 - A pair with a stand-in is reported as untranslated, and not also as changed. If the pair has never been a translation or been settled, replacing the stand-in doesn't put the original behind, even if it's removed first, or was a far shorter page that had no partner yet. If it has, the pages are compared with what they were when last in step, as if the stand-in had never been there.
 - `confirm`, `reject` and `settle` act on the pages as last surveyed. Confirming doesn't clear a waiting change, and a settled copy or stub is reported again when either page changes.
+- `changes` compares a page as last surveyed with the version that its waiting change started from, and a partner that may not have caught up with its version when they were last in step. It waits for a survey that's running.
+- `changes PAGE` prints "No changes are waiting." if the page has no partner, or its pair is in step or left out.
+- Paragraphs and a list's items that were only split or joined aren't shown, even beside a passage that was edited. Headings and HTML rows aren't split or joined.
+- A Markdown table's row is shown as it's written, and the rule under its heading isn't shown. An HTML row has all that's in its cells, apart from any table, whose rows are passages of their own. A cell with words is shown once, however many columns it spans.
+- A redirect is shown as a `link:`. A picture is shown without its query, and as `~~/a.jpg~~` if it's struck out. A setting's key is shown in small letters, without `_` or `-`.
+- The text of every surveyed page is kept, since any of them may be edited next. An earlier version is kept while a pair, a former pair or a page's waiting change could be compared with it, even if the page has gone. Each survey and decision drops the rest, and only warns if it can't.
+- A file of text that's damaged is left as it is, and stops surveys and any `changes` that needs it. If it's removed, the next survey keeps its pages' present text again.
