@@ -18,12 +18,18 @@ pub fn format_of(name: Str) -> Format? {
   }
 }
 
-pub fn read(format: Format, bytes: [u8]) -> Document {
-  var page = match format {
+pub fn read(format: Format, bytes: [u8]) -> Document { of(parse(format, bytes)) }
+
+// Returns the page with its stamps and line breaks.
+pub fn parse(format: Format, bytes: [u8]) -> Document {
+  match format {
     :html => document.from_html(decode(bytes))
     :markdown => markdown.read(decode(bytes))
   }
+}
 
+// Takes those out of a page that has been parsed.
+pub fn of(take page: Document) -> Document {
   texts = page.blocks.map(block => stamps.without_stamps(block.text))
   strikes = page.blocks.map(block => struck_without_stamps(block))
   has_stamps = texts.sum(text => text.size) < page.blocks.sum(block => block.text.size)
@@ -79,12 +85,13 @@ pub fn digest(page: Document) -> Digest {
 
   for detail in page.details { hash.add("\ndetail {detail}") }
   for link in page.links { hash.add("\nlink {link}") }
-
-  // Site generators add a query, such as ?v=20260503, at each build.
-  for picture in page.pictures { hash.add("\npicture {picture.cut('?').0}") }
+  for picture in page.pictures { hash.add("\npicture {without_query(picture)}") }
   if page.redirect is some(address) { hash.add("\nredirect {address}") }
   codec.hex(hash.digest()[..16])
 }
+
+// Site generators add a query, such as ?v=20260503, at each build.
+pub fn without_query(picture: Str) -> Str { picture.cut('?').0 }
 
 // Marks each byte that's struck out, with one that UTF-8 never has.
 fn with_strikes(block: Block) -> List<u8> {

@@ -12,6 +12,7 @@ pub data Block {
   heading_level: Int? = none,
   unlinked_text: Text = "",  // the part of the text that isn't in a link
   cell: Cell? = none,
+  row: Int? = none,  // the cell's, counted through all of the page's tables
 
   // How many times each byte of the text is struck out, not counting spaces. Empty if none is.
   struck: List<Int> = [],
@@ -204,7 +205,8 @@ fn Reader.end_block(edit self) {
   }
 
   unlinked_text = tidy(block.unlinked_text)
-  @document.blocks.push(Block { ..block, text, unlinked_text, cell: @tables.cell() })
+  (cell, row) = (@tables.cell(), @tables.row())
+  @document.blocks.push(Block { ..block, text, unlinked_text, cell, row })
 }
 
 // Evens out spacing, and the two ways that Unicode has to write a letter such as ŵ.

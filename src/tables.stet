@@ -9,16 +9,22 @@ pub data Cell { row: Int, column: Int, width: Int, layout: u64 }
 
 pub fn Cell.key(self) -> Text { "{@row} {@column} {@width} {@layout}" }
 
-type Table { last: Cell, is_in_row: Bool = false, is_in_cell: Bool = false }
+type Table { last: Cell, row_in_page: Int = 0, is_in_row: Bool = false, is_in_cell: Bool = false }
 
 // The tables that the reader is in, outermost first.
-pub type Tables { open: List<Table> = [] }
+pub type Tables { open: List<Table> = [], row_count: Int = 0 }
 
 pub fn Tables.new() -> Tables { Tables {} }
 
 pub fn Tables.cell(self) -> Cell? {
   table = try @open.last()
   if table.is_in_cell { table.last } else { none }
+}
+
+// Returns a number for that cell's row, which no other row on the page has.
+pub fn Tables.row(self) -> Int? {
+  table = try @open.last()
+  if table.is_in_cell { table.row_in_page } else { none }
 }
 
 // As in a browser.
@@ -34,6 +40,8 @@ pub fn Tables.start(edit self, tag: html.Tag) {
   edit table = @open[@open.size - 1]
   if tag.name == "tr" or not table.is_in_row {
     table.last = Cell { ..table.last, row: table.last.row + 1, column: 0, width: 0 }
+    @row_count += 1
+    table.row_in_page = @row_count
   }
 
   (table.is_in_row, table.is_in_cell) = (true, tag.name != "tr")
