@@ -82,6 +82,42 @@ fn read_setting(edit page: Document, line: Str, is_top_level: Bool) {
   }
 }
 
+// A table is read as one block. Returns where each of its rows starts and ends in that block's
+// text, after any paragraph that it follows, or none if there's no table.
+pub fn table_rows(text: Str) -> List<(Int, Int)>? {
+  if not text.has('|') { return none }
+  lines = text.split('\n').list()
+  rule = lines[1..].find_where(line => is_rule(line)).map(heading => heading + 1)
+  first_row = try (rule.map(at => at - 1) else lines.find_where(line => is_in_bars(line)))
+
+  // Bars at the ends of rows tell them from the lines that a <br> makes.
+  has_outer_bars = lines[rule else first_row].starts_with("|")
+  var rows = List<(Int, Int)>(), start = 0
+  for at, line in lines {
+    end = start + line.size
+    begins_row = at == 0
+      or at - 1 == rule
+      or (at >= first_row
+        and (not has_outer_bars or line.starts_with("|") or lines[at - 1].ends_with("|")))
+    if at != rule {
+      if begins_row { rows.push((start, end)) } else { rows[rows.size - 1].1 = end }
+    }
+
+    start = end + 1
+  }
+
+  rows
+}
+
+// Such as "|---|:-:|", under a table's heading.
+fn is_rule(line: Str) -> Bool {
+  line.has('|') and line.has('-') and line.skip(0, ascii_set("|-: ")) == line.size
+}
+
+fn is_in_bars(line: Str) -> Bool {
+  line.size > 1 and line.starts_with("|") and line.ends_with("|")
+}
+
 type Converter {
   addresses: Map<Text, Text>,  // from lines such as "[map]: map.html"
   html: Text = "",

@@ -1,5 +1,7 @@
 // Sets a page's text out as translators are shown it, with a line for each passage.
+import ./contents { Format }
 import ./document { Block, Document, is_space }
+import ./markdown
 import ./stamps
 
 // Only running text, such as a paragraph or a list's item, can be split or joined.
@@ -19,13 +21,20 @@ pub fn Passage.line(self) -> Text {
 }
 
 // `page` has to have its stamps and line breaks still.
-pub fn of(page: Document) -> List<Passage> {
+pub fn of(format: Format, page: Document) -> List<Passage> {
   var passages = List<Passage>()
   for blocks in page.blocks.chunks_by(block => block.row) {
     if blocks[0].row is not none {
       add(edit passages, row_of(blocks))
-    } else {
-      for block in blocks { add(edit passages, passage_of(block)) }
+      continue
+    }
+
+    for block in blocks {
+      if format == :markdown and markdown.table_rows(block.text) is some(rows) {
+        for passage in passages_in(block, rows) { add(edit passages, passage) }
+      } else {
+        add(edit passages, passage_of(block))
+      }
     }
   }
 
@@ -47,39 +56,58 @@ fn Passage.new(kind: Kind, take text: Text, take written: Text) -> Passage {
   Passage { kind, text, with_stamps: if written == text { none } else { written } }
 }
 
+fn kind_of(block: Block) -> Kind {
+  if block.heading_level is some(level) { :heading(level) } else { :running }
+}
+
 fn passage_of(block: Block) -> Passage {
-  kind = if block.heading_level is some(level) { Kind.heading(level) } else { :running }
-  if block.struck.is_empty() {
-    return Passage.new(kind, stamps.without_stamps(block.text), block.text.replace("\n", " "))
+  if not block.struck.is_empty() { return passages_in(block, [(0, block.text.size)])[0] }
+  Passage.new(kind_of(block), stamps.without_stamps(block.text), block.text.replace("\n", " "))
+}
+
+// Returns a passage for each of these stretches of the block's text.
+fn passages_in(block: Block, stretches: [(Int, Int)]) -> List<Passage> {
+  (in_stamp, is_struck) = (stamps.in_stamps(block.text), struck_bytes(block))
+  stretches.map(((start, end)) => {
+    (text, strikes) = (block.text[start..end], is_struck[start..end])
+    Passage.new(
+      kind_of(block),
+      with_strikes(text, strikes, at => not in_stamp[start + at]),
+      with_strikes(text, strikes, _ => true),
+    )
+  })
+}
+
+fn struck_bytes(block: Block) -> List<Bool> {
+  var is_struck = List.filled(block.text.size, false), next = 0
+  if block.struck.is_empty() { return is_struck }
+  for at, byte in block.text.bytes {
+    if is_space(byte) { continue }
+    is_struck[at] = block.struck[next] > 0
+    next += 1
   }
 
-  in_stamp = stamps.in_stamps(block.text)
-  Passage.new(kind, with_strikes(block, at => not in_stamp[at]), with_strikes(block, _ => true))
+  is_struck
 }
 
 // Returns the characters at the offsets that `keeps` accepts, with ~~ around each struck run.
-fn with_strikes(block: Block, keeps: fn(Int) -> Bool) -> Text {
-  var text = "", at = 0, next_strike = 0, is_in_strike = false, is_after_space = false
-  for c in block.text.chars {
-    if is_space(block.text[at]) {
-      is_after_space = not text.is_empty()
-    } else {
-      if keeps(at) {
-        is_struck = block.struck[next_strike] > 0
-        if is_in_strike and not is_struck { text.add("~~") }
-        if is_after_space { text.push(' ') }
-        if is_struck and not is_in_strike { text.add("~~") }
-        text.push_char(c)
-        (is_in_strike, is_after_space) = (is_struck, false)
-      }
-
-      next_strike += c.utf8_size()
+fn with_strikes(text: Str, is_struck: [Bool], keeps: fn(Int) -> Bool) -> Text {
+  var shown = "", at = 0, is_in_strike = false, is_after_space = false
+  for c in text.chars {
+    if is_space(text[at]) {
+      is_after_space = not shown.is_empty()
+    } else if keeps(at) {
+      if is_in_strike and not is_struck[at] { shown.add("~~") }
+      if is_after_space { shown.push(' ') }
+      if is_struck[at] and not is_in_strike { shown.add("~~") }
+      shown.push_char(c)
+      (is_in_strike, is_after_space) = (is_struck[at], false)
     }
 
     at += c.utf8_size()
   }
 
-  if is_in_strike { text + "~~" } else { text }
+  if is_in_strike { shown + "~~" } else { shown }
 }
 
 fn row_of(blocks: [Block]) -> Passage {

@@ -1,7 +1,5 @@
-import ./contents { Format }
-
 fn lines(format: Format, source: Str) -> List<Text> {
-  of(contents.parse(format, source)).map(passage => passage.line())
+  of(format, contents.parse(format, source)).map(passage => passage.line())
 }
 
 test lines {
@@ -26,9 +24,22 @@ test rows {
   "<td>a<td>Updated 3 May 2026<tr><td>Updated 3 May 2026" => ["| a |"]
 }
 
+fn markdown_rows(source: Str) -> List<Text> { lines(:markdown, source) }
+
+test markdown_rows {
+  "| a | b |\n|---|:-:|\n| c  | |\n| - | - |" => ["| a | b |", "| c | |", "| - | - |"]
+  "Un\ndau\n| a |\n|-|\n| b |\ntri\npedwar"   => ["Un dau", "| a |", "| b |", "tri pedwar"]
+  "a | b\n--|--\nc | d\ne | f"                => ["a | b", "c | d", "e | f"]
+  "| a<br>b | c |\n| <s>d</s> | e |"          => ["| a b | c |", "| ~~d~~ | e |"]
+  "| a |\n|-|\n| b |\nUpdated 3 May 2026"     => ["| a |", "| b |"]
+  "Home | News |\nSport"                      => ["Home | News | Sport"]
+}
+
+expect lines(:html, "<p>| a |\n| b |") == ["| a | | b |"]
+
 test "a passage knows its stamps, and those that follow it" {
   page = contents.parse(:markdown, "Un\nUpdated 3 May 2026\n\nRevised 4 May 2026\n\nDau")
-  expect of(page) == [
+  expect of(:markdown, page) == [
     Passage { kind: :running, text: "Un", with_stamps: "Un Updated 3 May 2026 Revised 4 May 2026" },
     Passage { kind: :running, text: "Dau" },
   ]
@@ -65,6 +76,6 @@ fn bare_words(text: Str) -> List<Text> {
 
 test "the passages have just the words that are contents" (format: Format, pieces: List<u8>) {
   source = pieces.map(at => markup[Int(at) % markup.size]).join("")
-  expect of(contents.parse(format, source)).flat_map(passage => bare_words(passage.text))
+  expect of(format, contents.parse(format, source)).flat_map(passage => bare_words(passage.text))
     == contents.read(format, source).blocks.flat_map(block => bare_words(block.text))
 }
