@@ -23,7 +23,12 @@ pub data Document {
   details: List<Text> = [],  // contents outside the text, such as a title or a picture's alt text
   // the positions of any details that aren't contents after all. They're taken out with the stamps
   idle_details: Set<Int> = Set(),
+  strike_notes: Set<Int> = Set(),  // and of those that only say that a picture is struck out
   pictures: List<Text> = [],
+  struck_pictures: Set<Int> = Set(),
+  // where front matter's details and pictures begin, since they're listed after the text's
+  first_setting: Int = 0,
+  first_setting_picture: Int = 0,
   links: List<Text> = [],
   outer_links: List<Text> = [],  // in the menus and the head, where language switches often are
   redirect: Text? = none,
@@ -141,9 +146,16 @@ fn Reader.start(edit self, tag: html.Tag, is_in_contents: Bool) {
   if not is_in_contents { return }
   match tag.name {
     "img" => {
-      if tag.get("src") is some(address) { @document.pictures.push(address) }
+      if tag.get("src") is some(address) {
+        if @open_strikes > 0 { @document.struck_pictures.add(@document.pictures.size) }
+        @document.pictures.push(address)
+      }
+
       if tag.get("alt") is some(description) { @document.add_detail(description) }
-      if @open_strikes > 0 { @document.add_detail("struck: {@document.pictures.size}") }
+      if @open_strikes > 0 {
+        @document.strike_notes.add(@document.details.size)
+        @document.add_detail("struck: {@document.pictures.size}")
+      }
     }
     "iframe" | "video" | "audio" | "source" | "embed" => {
       if tag.get("src") is some(address) { @document.links.push(address) }

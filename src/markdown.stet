@@ -10,6 +10,7 @@ pub fn read(source: Str) -> Document {
   body_start = front_matter_size(lines)
   var page = document.from_html(to_html(lines[body_start..]))
   if body_start >= 2 {
+    (page.first_setting, page.first_setting_picture) = (page.details.size, page.pictures.size)
     var nesting = Nesting { is_toml: lines[0].starts_with("+++") }
     for line in lines[1..body_start - 1] {
       if not line.is_blank() { read_setting(edit page, line, nesting.pass(line)) }
