@@ -8,8 +8,15 @@ pub data Piece { text: Text, may_join: Bool = false, is_heading: Bool = false }
 // A position in each list.
 pub data Point { before: Int, after: Int }
 
+pub fn Point.plus(self, other: Point) -> Point {
+  Point { before: @before + other.before, after: @after + other.after }
+}
+
 // The pieces of each list from `start` up to `end`.
 pub data Stretch { start: Point, end: Point }
+
+pub fn Stretch.in_earlier<T>(self, items: [T]) -> [T] { items[@start.before..@end.before] }
+pub fn Stretch.in_later<T>(self, items: [T]) -> [T] { items[@start.after..@end.after] }
 
 // A chain is better if it matches more pieces, then more headings, then if it leaves fewer places.
 type Score = (Int, Int, Int)

@@ -7,6 +7,10 @@ import ./stamps
 // Only running text, such as a paragraph or a list's item, can be split or joined.
 pub type Kind = running | heading(level: Int) | whole
 
+pub fn Kind.line(self, text: Str) -> Text {
+  if self is :heading(level) { "{"#".repeat(level)} {text}" } else { text }
+}
+
 pub data Passage {
   kind: Kind,
   text: Text,
@@ -16,9 +20,8 @@ pub data Passage {
   with_stamps: Text? = none,
 }
 
-pub fn Passage.line(self) -> Text {
-  if @kind is :heading(level) { "{"#".repeat(level)} {@text}" } else { @text }
-}
+pub fn Passage.line(self) -> Text { @kind.line(@text) }
+pub fn Passage.written(self) -> Str { @with_stamps else @text }
 
 // `page` has to have its stamps and line breaks still.
 pub fn of(format: Format, page: Document) -> List<Passage> {
@@ -49,8 +52,6 @@ fn add(edit passages: List<Passage>, take passage: Passage) {
   if above.with_stamps is none { above.with_stamps = copy above.text }
   if edit above.with_stamps is some(text) { text.add(" {passage.written()}") }
 }
-
-pub fn Passage.written(self) -> Str { @with_stamps else @text }
 
 fn Passage.new(kind: Kind, take text: Text, take written: Text) -> Passage {
   Passage { kind, text, with_stamps: if written == text { none } else { written } }
