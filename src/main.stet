@@ -7,11 +7,14 @@ import ./records { Records }
 import ./report
 import ./sides { Both }
 import ./survey
+import ./texts
 import ./trees { Roots }
 
 // Pairs the pages of a site's two language trees, and finds those that are missing or behind.
 data Options {
-  records: cli.File?,  // the folder for what surveys remember (default: .twinpages)
+  // the folder for what surveys remember, which includes the pages' words, even withdrawn ones
+  // (default: .twinpages)
+  records: cli.File?,
   command: Command,
 }
 
@@ -29,7 +32,7 @@ data SurveyOptions {
 Options is cli.Cli { records as "--records FOLDER", command as "COMMAND" }
 
 // Nothing but the records is ever written.
-claim never uses files except [files.read, records.save, io.lock, io.make_folders]
+claim never uses files except [files.read, records.save, texts.keep, io.lock, io.make_folders]
 
 // And they're only saved by the two commands whose claims say what they keep.
 claim never uses records.save except [run_survey, run_decision]
@@ -68,7 +71,10 @@ fn run_decision(decision: Decision, one: Str, other: Str, folder: Path) -> Text 
 }
 
 fn run_survey(tree: Path, other_tree: Path, folder: Path, is_dry_run: Bool) -> Text {
-  claim if is_dry_run { records.save never called and io.make_folders never called }
+  claim if is_dry_run {
+    records.save never called and texts.keep never called and io.make_folders never called
+  }
+
   claim if succeeds and not is_dry_run { records.save returned _ }
 
   // The survey starts from what was loaded, and what's saved and reported is just what it found.
@@ -89,13 +95,20 @@ fn run_survey(tree: Path, other_tree: Path, folder: Path, is_dry_run: Bool) -> T
   claim if succeeds { last report.of_survey returned text and result == text }
 
   roots = Roots.open(tree, other_tree)
-  if io.is_within(folder, tree) or io.is_within(folder, other_tree) { fail Mistake.records_in_tree }
-  if is_dry_run { return survey_from(records.load(folder), roots).1 }
+  for written in [folder, texts.folder_in(folder)] {
+    if io.is_within(written, tree) or io.is_within(written, other_tree) {
+      fail Mistake.records_in_tree
+    }
+  }
+
+  if is_dry_run {
+    return survey_from(records.load(folder), roots, keep_in: none).1
+  }
 
   var output = ""
   io.make_folders(folder)
   records.update(folder, saved => {
-    (next, text) = survey_from(saved, roots)
+    (next, text) = survey_from(saved, roots, keep_in: folder)
     output = text
     next
   })
@@ -103,11 +116,12 @@ fn run_survey(tree: Path, other_tree: Path, folder: Path, is_dry_run: Bool) -> T
   output
 }
 
-// Returns the new records, and the report.
-fn survey_from(saved: Records?, roots: Roots) -> (Records, Text) {
+// Returns the new records, and the report. It keeps the pages' text if it's given a folder.
+fn survey_from(saved: Records?, roots: Roots, keep_in: Path?) -> (Records, Text) {
   earlier = saved else Records.new(roots.names)
   if earlier.trees != roots.names { fail Mistake.other_trees(earlier.trees) }
-  trees.Reading { site, skipped } = roots.read()
+  trees.Reading { site, skipped, entries } = roots.read(with_texts: keep_in is not none)
+  if keep_in is some(folder) { texts.keep(folder, entries) }
   outcome = survey.run(site, earlier)
   (outcome.records, report.of_survey(site, outcome.findings, skipped))
 }
@@ -129,6 +143,7 @@ fn main() -> u8 {
       )
       records.Damaged(e) =>
         complain(2, "records.json is damaged, and was left as it is: {e.reason}")
+      texts.Damaged(e) => complain(2, e.message())
       io.Error(e) => complain(2, "{e}")
       trees.NotSeparate(_) =>
         complain(2, "the trees have to be separate, with neither inside the other")

@@ -1,8 +1,8 @@
 // These tests run the real main on a simulated machine.
 import tasks
 import server/scenarios {
-  CommandResult, check_all_or_nothing, check_concurrent, main_host, read_file, remove_file,
-  run_command, write_file,
+  CommandResult, check_all_or_nothing, check_concurrent, main_host, read_file, read_file_bytes,
+  remove_file, run_command, write_file,
 }
 
 const welsh = "cy/newyddion/ffair.md"
@@ -1740,5 +1740,45 @@ test "a change outlasts a stub if the pair got in step while a page was missing"
     expect surveyed() == placeholder("en/rugby.md", "cy/rygbi.md")
     write_file("en/rugby.md", text_of("aside").replace("21", "28"))
     expect surveyed() == behind("en/rugby.md", "cy/rygbi.md")
+  })
+}
+
+fn shelves() -> List<Text> {
+  var names = List<Text>()
+  main_host()
+    .edit_disk(disk => names = disk.files.keys().filter(name => name.contains("page-texts/")))
+  names
+}
+
+fn is_kept(words: Str) -> Bool {
+  shelves().any(name => read_file_bytes(name)?.contains(words) == true)
+}
+
+test "a survey keeps its pages' words, unless it's a dry run or it fails" with scenarios {
+  with_paper(() => {
+    _ = surveyed("--dry-run")
+    main_host().edit_disk(disk => disk.denied = [english])
+    expect run_command("survey cy en").exit_code == 2 and shelves().is_empty()
+    main_host().edit_disk(disk => disk.denied = [])
+    _ = surveyed()
+    expect is_kept("There were 250 people.") and is_kept("Daeth 250 o bobl.")
+  })
+}
+
+test "their text is never put in a tree, or replaced if damaged" with scenarios {
+  with_paper(() => {
+    write_file("page-texts/a.md", "")
+    expect run_command("survey cy page-texts --records .")
+      == failure(2, "the records can't be inside a tree: choose another folder with --records")
+    remove_file("page-texts/a.md")
+
+    _ = surveyed()
+    shelf = shelves()[0]
+    write_file(shelf, "torn")
+    result = run_command("survey cy en")
+    expect result.exit_code == 2 and result.stderr.contains("in the records is damaged")
+    expect read_file(shelf) == "torn"
+    remove_file(shelf)
+    expect surveyed() == all_well and is_kept("There were") and is_kept("Daeth")
   })
 }

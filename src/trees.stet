@@ -11,6 +11,8 @@ import ./document { Document }
 import ./pairing { PagePath }
 import ./sides { Both, Side }
 import ./site { Page, Site, Tree }
+import ./texts { Entry, Key }
+import ./versions { Version }
 
 // The trees are the same folder, or one is inside the other.
 pub data NotSeparate {}
@@ -50,28 +52,40 @@ data PageFile { path: PagePath, source: Source }
 data Listing { pages: List<PageFile> = [], pictures: List<Text> = [], links: List<Text> = [] }
 
 // `skipped` has the symbolic links that may hide pages, but weren't followed.
-pub data Reading { site: Site, skipped: List<Place> }
+pub data Reading { site: Site, skipped: List<Place>, entries: List<Entry> }
 
-pub fn Roots.read(self) -> Reading {
+pub fn Roots.read(self, with_texts: Bool) -> Reading {
   var listings = sides.both(side => list(@folders.on(side)))
   skipped = @add_linked_pages(edit listings)
   paths = sides.both(side => listings.on(side).pages.map(file => copy file.path))
   around = Addresses.new(@names, paths, @identify_pictures(listings))
+  var entries = List<Entry>()
   site = sides.both(side => {
-    pages = cores.map(listings.on(side).pages, file => {
-      Page.of(Place { side, path: file.path }, @read_page(side, file), around)
+    results = cores.map(listings.on(side).pages, file => {
+      place = Place { side, path: file.path }
+      (format, parsed) = @parse_page(side, file)
+      version = if with_texts { some(Version.of(format, parsed)) } else { none }
+      page = Page.of(place, contents.of(parsed), around)
+      entry = version.map(text => Entry.new(Key { digest: page.digest, page: place }, text))
+      (page, entry)
     })
+
+    var pages = List<Page>()
+    for (page, entry) in take results {
+      pages.push(page)
+      if take entry is some(text) { entries.push(text) }
+    }
 
     Tree.new(@names.on(side), pages)
   })
 
-  Reading { site, skipped }
+  Reading { site, skipped, entries }
 }
 
-fn Roots.read_page(self, side: Side, file: PageFile) -> Document {
+fn Roots.parse_page(self, side: Side, file: PageFile) -> (Format, Document) {
   match file.source {
-    :file(format) => contents.read(format, @folders.on(side).read(file.path))
-    :link(to) => Document { redirect: "/{@names.on(to.side)}/{to.path}".percent_encode() }
+    :file(format) => (format, contents.parse(format, @folders.on(side).read(file.path)))
+    :link(to) => (:html, Document { redirect: "/{@names.on(to.side)}/{to.path}".percent_encode() })
   }
 }
 

@@ -1,4 +1,5 @@
 // All that translators may be shown of one version of a page.
+import bytes { Bytes }
 import unicode
 import ./contents { Format }
 import ./document { Document }
@@ -11,6 +12,8 @@ pub data Version {
   pictures: List<Text> = [],
   details: List<Text> = [],
 }
+
+pub Version is Bytes { is_saved = true }
 
 // `page` has to have its stamps and line breaks still.
 pub fn Version.of(format: Format, page: Document) -> Version {

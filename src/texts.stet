@@ -1,0 +1,95 @@
+// Keeps the text of pages' versions beside the records, which know them by their digests. The texts
+// are spread over 256 files, or shelves, so that a few edits rewrite little. Callers have to hold
+// the records' lock.
+import bytes { Bytes }
+import cores
+import io
+import ./addresses { Place }
+import ./history { Digest }
+import ./versions { Version }
+
+pub data Key { digest: Digest, page: Place }
+
+// A version that's encoded, which takes far less memory.
+pub data Entry { key: Key, version: List<u8> }
+
+pub fn Entry.new(take key: Key, version: Version) -> Entry {
+  Entry { key, version: bytes.encode(version) }
+}
+
+// Pages with one digest have the same words, but each may split them into its own paragraphs.
+data Shelf { by_digest: Map<Digest, Map<Place, List<u8>>> = Map() }
+Shelf is Bytes { is_saved = true }
+
+pub data Damaged { shelf: Text }
+
+pub fn Damaged.message(self) -> Text {
+  "page-texts/{@shelf} in the records is damaged: restore it, or remove it to do without its text"
+}
+
+pub fn folder_in(records: Path) -> Path { "{records}/page-texts" }
+
+fn shelf_for(digest: Digest) -> Text { copy digest.first_bytes(2) }
+
+fn load(records: Path, name: Str) -> Shelf {
+  saved = io.read("{folder_in(records)}/{name}") catch io.Error { reason: :missing, .. } {
+    return Shelf {}
+  }
+
+  bytes.try_decode<Shelf>(saved) else fail Damaged { shelf: name }
+}
+
+fn save(records: Path, name: Str, shelf: Shelf) {
+  io.save("{folder_in(records)}/{name}", bytes.encode(shelf))
+}
+
+// Returns whether that changed the shelf.
+fn Shelf.add(edit self, entry: Entry) -> Bool {
+  edit by_page = @by_digest.get_or_insert(entry.key.digest, Map())
+  if by_page.get(entry.key.page) == entry.version { return false }
+  by_page[entry.key.page] = entry.version
+  true
+}
+
+// This has to come before the records that need the entries are saved. It drops no version.
+pub fn keep(records: Path, take entries: List<Entry>) {
+  var by_shelf = Map<Text, List<Entry>>()
+  for entry in take entries {
+    by_shelf.get_or_insert(shelf_for(entry.key.digest), []).push(entry)
+  }
+
+  io.make_folders(folder_in(records))
+  _ = cores.map(by_shelf.keys(), name => {
+    var shelf = load(records, name), has_changed = false
+    for entry in by_shelf[name] {
+      if shelf.add(entry) { has_changed = true }
+    }
+
+    if has_changed { save(records, name, shelf) }
+  })
+
+  // A run that was killed may have saved a shelf without making that durable.
+  io.sync(folder_in(records))
+}
+
+// A page that has moved, or taken over another's history, has no copy under its own path.
+fn Shelf.find(self, key: Key) -> read List<u8>? {
+  by_page = try @by_digest.get(key.digest)
+  if by_page.get(key.page) is some(own) { return own }
+  for _, version in by_page { return version }
+  none
+}
+
+// Returns those of the versions that were kept.
+pub fn find(records: Path, keys: [Key]) -> Map<Key, Version> {
+  var found = Map<Key, Version>()
+  for name, wanted in keys.group_by(key => shelf_for(key.digest)) {
+    shelf = load(records, name)
+    for key in wanted {
+      encoded = shelf.find(key) else continue
+      found[key] = bytes.try_decode<Version>(encoded) else fail Damaged { shelf: name }
+    }
+  }
+
+  found
+}
