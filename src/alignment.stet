@@ -189,8 +189,8 @@ fn Search.best_to(self, point: Point) -> Chain {
   Chain { score, last: Stretch { start: point, end: point }, earlier: leader }
 }
 
-fn Search.places_in(self, take chain: Chain) -> List<Stretch> {
-  var found = List<Stretch>()
+fn Search.places_in(self, whole: Chain) -> List<Stretch> {
+  var found = List<Stretch>(), chain = whole
   while chain.earlier is some(id) {
     found.push(Stretch { start: @leaders[id].last.end, end: chain.last.start })
     chain = @leaders[id]

@@ -132,10 +132,12 @@ fn pages_in(trees: Both<Text>, one: Str, other: Str) -> Both<PagePath>? {
 }
 
 fn pages_named(trees: Both<Text>, left: Str, right: Str) -> Both<PagePath>? {
-  Both {
-    left: try left.trim_prefix("./").strip_prefix("{trees.left}/"),
-    right: try right.trim_prefix("./").strip_prefix("{trees.right}/"),
-  }
+  Both { left: try path_named(trees.left, left), right: try path_named(trees.right, right) }
+}
+
+// Returns the page's path below `tree`, given its name in a report.
+pub fn path_named(tree: Str, name: Str) -> PagePath? {
+  copy try name.trim_prefix("./").strip_prefix("{tree}/")
 }
 
 fn full_names(trees: Both<Text>, pages: Both<PagePath>) -> Both<Text> {

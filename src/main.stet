@@ -2,6 +2,7 @@
 import cli
 import io
 import system
+import ./changes
 import ./editing { Decision, Refusal }
 import ./records { Records }
 import ./report
@@ -20,6 +21,7 @@ data Options {
 
 type Command =
   | survey(tree: cli.File, other_tree: cli.File, SurveyOptions)  // report what needs attention
+  | changes(page: Text?)  // show how each page that's ahead has changed, or just this page's pair
   | pairs  // list the last survey's pairs, and the folder names that correspond
   | confirm(page: Text, partner: Text)  // keep these two pages as a pair
   | reject(page: Text, other_page: Text)  // never pair these two pages, even if they were confirmed
@@ -44,11 +46,23 @@ fn run(options: Options) -> Text {
   match options.command {
     :survey(tree, other_tree, how) =>
       run_survey(tree.path(), other_tree.path(), folder, how.dry_run)
+    :changes(page) => run_changes(page, folder)
     :pairs => report.of_pairs(records.load(folder) else fail Refusal.no_survey)
     :confirm(page, partner) => run_decision(:confirm, page, partner, folder)
     :reject(page, other_page) => run_decision(:reject, page, other_page, folder)
     :settle(page, partner) => run_decision(:settle, page, partner, folder)
   }
+}
+
+fn run_changes(page: Str?, folder: Path) -> Text {
+  // It saves nothing.
+  claim never uses files except [files.read, io.lock]
+
+  if not io.exists(folder) { fail Refusal.no_survey }
+
+  // Another run could otherwise drop a text between the reading of the records and of that text.
+  _lock = io.lock("{folder}/", shared: true)
+  changes.show(folder, records.load(folder) else fail Refusal.no_survey, page)
 }
 
 fn run_decision(decision: Decision, one: Str, other: Str, folder: Path) -> Text {

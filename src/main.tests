@@ -264,7 +264,7 @@ test "settling covers the change that was reported, and confirming covers none" 
 
 test "a decision that can't be carried out is refused" with scenarios {
   with_paper(() => {
-    expect run_command(each("pairs", "confirm a b"))
+    expect run_command(each("pairs", "confirm a b", "changes", "changes a"))
       == failure(1, "there are no records here yet: run a survey first")
 
     write_file("en/letter.md", "# Letter")
@@ -1780,5 +1780,229 @@ test "their text is never put in a tree, or replaced if damaged" with scenarios 
     expect read_file(shelf) == "torn"
     remove_file(shelf)
     expect surveyed() == all_well and is_kept("There were") and is_kept("Daeth")
+  })
+}
+
+// Returns what `changes` prints.
+fn changes_shown(page: Str = "") -> Text {
+  result = run_command("changes {page}")
+  expect result.exit_code == 0 and result.stderr == ""
+  copy result.stdout.strip_suffix("\n") else panic("the last line is ended")
+}
+
+const none_waiting = "No changes are waiting."
+
+const sample_fair = """
+  # The fair
+
+  ![](/ffair.jpg) There were 250 people at the fair and £1,340 was raised.
+
+  ## Tickets
+
+  Tickets are £5. Children are free.
+
+  Bring a chair.
+
+  - Tea
+  - Cake
+
+  ## Thanks
+
+  The committee is grateful to all. So is the school.
+
+  Last updated: 3 May 2026
+  """
+
+const sample_ffair = """
+  # Y ffair
+
+  ![](/ffair.jpg) Daeth 250 o bobl i'r ffair ac mae £1,340 wedi ei godi.
+
+  ## Tocynnau
+
+  Mae tocynnau yn £5. Mae plant am ddim.
+
+  Dewch â chadair.
+
+  - Te
+  - Cacen
+
+  ## Diolch
+
+  Mae'r pwyllgor yn diolch i bawb. Mae'r ysgol yn diolch hefyd.
+
+  Diweddarwyd ddiwethaf: 3 Mai 2026
+  """
+
+const sample_bws = """
+  <title>Y bws</title><h1>Y bws</h1><img src=/bws.jpg><p>Mae bws 67 yn gadael am 8.15 ac yn costio
+  £2.40.</p><table><tr><th>Lle<th>Llun<th>Mawrth<tr><td>Gerlan<td>7.30<td></table>
+  <p>Bws a thrên ar y Sul.</p><div class=side>Rhifyn 412</div>
+  """
+
+const sample_bus = """
+  <title>The bus</title><h1>The bus</h1><img src=/bws.jpg><p>The 67 bus leaves at 8.15 and the fare
+  is £2.40.</p><table><tr><th>Place<th>Monday<th>Tuesday<tr><td>Gerlan<td>7.30<td></table>
+  <p>Bus and train on Sunday.</p><div class=side>Issue 412</div>
+  """
+
+// Runs a scene on a paper of four pairs, each of which has a change that a survey has found.
+fn with_four_changes(scene: fn()) {
+  scenarios.run(main, autostart: false, () => {
+    for (path, text) in [
+      ("cy/ffair.md", sample_ffair),
+      ("en/fair.md", sample_fair),
+      ("cy/bws.html", sample_bws),
+      ("en/bus.html", sample_bus),
+      (
+        "cy/cor.md",
+        "# Y côr\n\n![](/cor.jpg) Mae 48 yn y côr ac mae 315 o [docynnau](/tickets-2026.pdf) ar werth.",
+      ),
+      (
+        "en/choir.md",
+        "# The choir\n\n![](/cor.jpg) There are 48 in the choir and 315 [tickets](/tickets-2026.pdf) are on sale.",
+      ),
+      (
+        "cy/neuadd.html",
+        "<h1>Y neuadd</h1><img src=/neuadd.jpg><p>Mae lle i 180 yn y neuadd ac mae yno ers 1911.</p><table><tr><td>Noson<td>£35</table>",
+      ),
+      (
+        "en/hall.html",
+        "<h1>The hall</h1><img src=/neuadd.jpg><p>There is room for 180 in the hall and it was built in 1911.</p><table><tr><td>Evening<td>£35</table>",
+      ),
+    ] {
+      write_file(path, text)
+    }
+
+    expect surveyed() == all_well and changes_shown() == none_waiting
+    for (path, from, to) in [
+      ("en/fair.md", "250 people at the fair ", "280 people at the fair\n"),
+      ("en/fair.md", "£5. Children are free.\n\nBring a chair.", "£5.\nChildren are free."),
+      ("en/fair.md", "- Cake", "- Cake\n- Ice cream"),
+      ("en/fair.md", "all. So is the school.", "all.\n\nSo is the school.\n\n![](/band.jpg)"),
+      ("en/fair.md", "3 May", "9 May"),
+      ("cy/bws.html", "bws</title>", "bws newydd</title>"),
+      ("cy/bws.html", "<td>7.30<td>", "<td><td>7.30"),
+      ("cy/bws.html", "Bws a", "<s>Bws a</s>"),
+      ("cy/cor.md", "# Y côr", "# Y côr meibion"),
+      ("cy/cor.md", "2026", "2027"),
+      ("en/hall.html", "<table>", "<table><tr><td><td>"),
+    ] {
+      replace_in(path, from, to)
+    }
+
+    expect surveyed()[0] == "Changed on one side only (4)"
+    scene()
+  })
+}
+
+test "each waiting change is shown as it was last surveyed" with scenarios {
+  with_four_changes(() => {
+    replace_in("en/fair.md", "£5", "£8")
+    expect changes_shown() == """
+      Changes to cy/bws.html, for en/bus.html
+        Under "Y bws":
+        - | Gerlan | 7.30 |
+        - Bws a thrên ar y Sul.
+        + | Gerlan | | 7.30 |
+        + ~~Bws a~~ thrên ar y Sul.
+        Elsewhere:
+        - detail: Y bws
+        + detail: Y bws newydd
+
+      Changes to cy/cor.md, for en/choir.md
+        - # Y côr
+        + # Y côr meibion
+        Elsewhere:
+        - link: /tickets-2026.pdf
+        + link: /tickets-2027.pdf
+
+      Changes to en/fair.md, for cy/ffair.md
+        Under "The fair":
+        - There were 250 people at the fair and £1,340 was raised.
+        + There were 280 people at the fair and £1,340 was raised.
+        Under "Tickets":
+        - Bring a chair.
+        + Ice cream
+        Elsewhere:
+        + picture: /band.jpg
+
+      Changes to en/hall.html, for cy/neuadd.html
+        Only its layout has changed.
+      """
+  })
+}
+
+test "edits add up or drop out, and a partner in doubt has its own shown" with scenarios {
+  with_four_changes(() => {
+    for (from, to) in [("280", "250"), ("£5", "£8"), ("9 May", "12 May")] {
+      replace_in("en/fair.md", from, to)
+    }
+
+    for page in ["cy/bws.html", "en/bus.html"] { replace_in(page, "412", "413") }
+    replace_in("en/choir.md", "# The", "# The male voice")
+    replace_in("en/choir.md", "2026", "2027")
+    expect surveyed()[1] == in_doubt("cy/bws.html", "en/bus.html")[1]
+    expect changes_shown(each("en/bus.html", "./cy/bws.html")) == """
+      Changes to cy/bws.html, for en/bus.html
+        Under "Y bws":
+        - | Gerlan | 7.30 |
+        - Bws a thrên ar y Sul.
+        - Rhifyn 412
+        + | Gerlan | | 7.30 |
+        + ~~Bws a~~ thrên ar y Sul.
+        + Rhifyn 413
+        Elsewhere:
+        - detail: Y bws
+        + detail: Y bws newydd
+      Changes to en/bus.html meanwhile
+        Under "The bus":
+        - Issue 412
+        + Issue 413
+      """
+
+    decide("settle cy/bws.html en/bus.html")
+    expect changes_shown("cy/cor.md") == none_waiting
+    expect changes_shown() == """
+      Changes to en/fair.md, for cy/ffair.md
+        Under "Tickets":
+        - Tickets are £5. Children are free.
+        - Bring a chair.
+        + Tickets are £8. Children are free.
+        + Ice cream
+        Elsewhere:
+        + picture: /band.jpg
+
+      Changes to en/hall.html, for cy/neuadd.html
+        Only its layout has changed.
+      """
+  })
+}
+
+test "changes are only shown for a page that the last survey found" with scenarios {
+  with_paper(() => {
+    write_file("en/sport/goal.md", "# Goal")
+    _ = surveyed()
+    append(welsh, "Mwy.")
+    remove_file(english)
+    _ = surveyed()
+    write_file("en/new.md", "# New")
+    for page in [english, "en/new.md", "fair.md", "en/"] {
+      expect run_command("changes {page}") == failure(1, "the last survey didn't find {page}")
+    }
+
+    for page in ["", welsh, "en/sport/goal.md"] { expect changes_shown(page) == none_waiting }
+  })
+}
+
+test "control characters are made harmless wherever they are" with scenarios {
+  with_paper(() => {
+    append(english, "## A\u{7}")
+    append(welsh, "## B")
+    _ = surveyed()
+    append(english, "\u{1b}[2J\tx <img src='\u{202e}\n.jpg' alt='\u{9b}'>")
+    _ = surveyed()
+    expect changes_shown().replace("\u{fffd}", "?").lines()[1..]
+      == [`  Under "A?":`, "  + ?[2J x", "  Elsewhere:", "  + picture: ? .jpg", "  + detail: ?"]
   })
 }

@@ -1,0 +1,88 @@
+// Shows translators the changes that are waiting, from the records alone.
+import printf
+import ./addresses { Place }
+import ./differences
+import ./editing { Refusal }
+import ./pairing { Pair }
+import ./records { Records }
+import ./report { Names }
+import ./sides { Side }
+import ./texts { Key }
+import ./versions { Version }
+
+// A pair whose page on `side` is ahead.
+pub data Due { pair: Pair, side: Side }
+
+// Returns the pairs to show, in the report's order. `page` picks its own.
+pub fn waiting(records: Records, page: Str?) -> List<Due> {
+  pairs = if page is some(name) {
+    place = surveyed_page(records, name) else fail Refusal.unknown_page(name)
+    [copy (records.pairing.pair_of(place.side, place.path) else return [])]
+  } else {
+    records.pairing.sorted_pairs()
+  }
+
+  pairs.filter_map(pair => {
+    side = try pair.history.ahead()
+    if is_there(records, :left, pair) and is_there(records, :right, pair) {
+      Due { pair, side }
+    } else {
+      none
+    }
+  })
+}
+
+fn surveyed_page(records: Records, name: Str) -> Place? {
+  for side in Side.all {
+    path = editing.path_named(records.trees.on(side), name) else continue
+    if records.last_survey.on(side).digests.has(path) { return Place { side, path } }
+  }
+
+  none
+}
+
+// The last survey found the page, and didn't take it for a stand-in.
+fn is_there(records: Records, side: Side, pair: Pair) -> Bool {
+  snapshot = records.last_survey.on(side)
+  snapshot.digests.has(pair.pages.on(side)) and not snapshot.may_stand_in(pair.pages.on(side))
+}
+
+// Returns the page's version when the pair was last in step, and as it was last surveyed.
+fn Due.compared(self, side: Side) -> [Key; 2] {
+  page = Place { side, path: @pair.pages.on(side) }
+  history = @pair.history
+  [Key { digest: history.agreed.on(side), page }, Key { digest: history.seen.on(side), page }]
+}
+
+fn Due.sides_shown(self) -> List<Side> {
+  if @pair.history.is_in_doubt() { [@side, @side.other()] } else { [@side] }
+}
+
+// `folder` has to be locked, with these records in it.
+pub fn show(folder: Path, records: Records, page: Str?) -> Text {
+  dues = waiting(records, page)
+  if dues.is_empty() { return "No changes are waiting.\n" }
+  keys = dues.flat_map(due => due.sides_shown().flat_map(side => copy due.compared(side)[..]))
+  kept = texts.find(folder, keys)
+  names = Names { trees: records.trees }
+  dues.map(due => due.sides_shown().map(side => due.section(side, names, kept)).join("")).join("\n")
+}
+
+fn Due.section(self, side: Side, names: Names, kept: Map<Key, Version>) -> Text {
+  page = names.page(side, @pair.pages.on(side))
+  partner = names.page(side.other(), @pair.pages.on(side.other()))
+  [earlier, latest] = @compared(side)
+  lines: List<Text> = if kept.get(earlier) is some(before) and kept.get(latest) is some(after) {
+    differences.between(before, after)
+  } else {
+    ["Its earlier text wasn't kept."]
+  }
+
+  title = if side == @side {
+    "Changes to {page}, for {partner}"
+  } else {
+    "Changes to {page} meanwhile"
+  }
+
+  "{title}\n{lines.map(line => "  {printf.replace_control_chars(line)}\n").join("")}"
+}
