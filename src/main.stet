@@ -34,7 +34,14 @@ data SurveyOptions {
 Options is cli.Cli { records as "--records FOLDER", command as "COMMAND" }
 
 // Nothing but the records is ever written.
-claim never uses files except [files.read, records.save, texts.keep, io.lock, io.make_folders]
+claim never uses files except [
+  files.read,
+  records.save,
+  texts.keep,
+  texts.drop_unneeded,
+  io.lock,
+  io.make_folders,
+]
 
 // And they're only saved by the two commands whose claims say what they keep.
 claim never uses records.save except [run_survey, run_decision]
@@ -86,7 +93,10 @@ fn run_decision(decision: Decision, one: Str, other: Str, folder: Path) -> Text 
 
 fn run_survey(tree: Path, other_tree: Path, folder: Path, is_dry_run: Bool) -> Text {
   claim if is_dry_run {
-    records.save never called and texts.keep never called and io.make_folders never called
+    records.save never called
+      and texts.keep never called
+      and texts.drop_unneeded never called
+      and io.make_folders never called
   }
 
   claim if succeeds and not is_dry_run { records.save returned _ }

@@ -472,7 +472,7 @@ test "whatever fails, the records are the old ones or the new ones" (command: Ru
   set_time_limit(120s)
   with_paper(() => {
     prepare_work()
-    check_all_or_nothing(command.arguments, reads: ["pairs", "survey cy en --dry-run"])
+    check_all_or_nothing(command.arguments, reads: ["pairs", "changes", "survey cy en --dry-run"])
   })
 }
 
@@ -2004,5 +2004,61 @@ test "control characters are made harmless wherever they are" with scenarios {
     _ = surveyed()
     expect changes_shown().replace("\u{fffd}", "?").lines()[1..]
       == [`  Under "A?":`, "  + ?[2J x", "  Elsewhere:", "  + picture: ? .jpg", "  + detail: ?"]
+  })
+}
+
+test "text is dropped once it can't be needed" with scenarios {
+  with_paper(() => {
+    write_file("en/sport/goal.md", "# Goal")
+    _ = surveyed()
+    remove_file("en/sport/goal.md")
+    for (from, to) in [("people", "adults"), ("adults", "children")] {
+      replace_in(english, from, to)
+      _ = surveyed()
+    }
+
+    expect is_kept("people") and is_kept("children")
+    expect not is_kept("adults") and not is_kept("Goal")
+    if each(false, true) {
+      decide("settle {welsh} {english}")
+    } else {
+      replace_in(welsh, "bobl", "blant")
+      expect surveyed() == caught_up(welsh, english) and not is_kept("bobl")
+    }
+
+    expect not is_kept("people") and shelves().size <= 2
+  })
+}
+
+test "a decision is carried out even if text can't be dropped" with scenarios {
+  with_paper(() => {
+    prepare_work()
+    for shelf in shelves() { write_file(shelf, "torn") }
+    expect run_command("changes").exit_code == 2
+    result = run_command("settle {welsh} {english}")
+    expect result.exit_code == 0 and result.stderr.contains("couldn't drop the text")
+    expect changes_shown() == none_waiting
+  })
+}
+
+// Leaves a change that has been reported, and another edit to the same page that hasn't.
+fn prepare_second_edit() {
+  prepare_work()
+  replace_in(welsh, "Mwy.", "Llai.")
+}
+
+test "whatever fails, a survey loses no text that a change needs" with scenarios {
+  set_time_limit(120s)
+  with_paper(() => {
+    prepare_second_edit()
+    check_all_or_nothing("survey cy en", reads: ["changes"])
+  })
+}
+
+test "nor does a command that runs beside another" (other: Run) with scenarios {
+  set_time_limit(120s)
+  with_paper(() => {
+    prepare_second_edit()
+    check_concurrent(each("changes", "survey cy en"), other.arguments, reads: ["changes"])
   })
 }

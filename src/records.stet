@@ -1,11 +1,14 @@
 // What's remembered from one survey to the next, and the one place where it's saved.
 import io
 import json { Json }
+import system
 import ./history { History }
 import ./leads { Leads }
+import ./needs
 import ./pairing { PagePath, Pair, Pairing, Snapshot }
 import ./parted { Parted }
 import ./sides { Both }
+import ./texts
 
 pub data Records {
   trees: Both<Text>,
@@ -226,5 +229,18 @@ fn save(folder: Path, records: Records) {
 // `change`, or a slow one could save an older view of them over a newer one.
 pub fn update<E>(folder: Path, change: fn(Records?) -> Records fails E) {
   _lock = io.lock("{folder}/")
-  save(folder, change(load(folder)))
+  next = change(load(folder))
+  save(folder, next)
+
+  // The command has been carried out, so its report mustn't be lost. The next one tries again.
+  texts.drop_unneeded(folder, needs.of(next)) catch failure {
+    reason = match failure {
+      texts.Damaged(e) => e.message()
+      io.Error(e) => "{e}"
+    }
+
+    Log.line(
+      "twinpages: couldn't drop the text that's no longer needed: {system.unquoted_line(reason)}"
+    )
+  }
 }

@@ -3,9 +3,11 @@
 // the records' lock.
 import bytes { Bytes }
 import cores
+import file_changes
 import io
 import ./addresses { Place }
 import ./history { Digest }
+import ./needs { Needs }
 import ./versions { Version }
 
 pub data Key { digest: Digest, page: Place }
@@ -31,6 +33,10 @@ pub fn folder_in(records: Path) -> Path { "{records}/page-texts" }
 
 fn shelf_for(digest: Digest) -> Text { copy digest.first_bytes(2) }
 
+fn is_shelf(name: Str) -> Bool {
+  name.size == 2 and name.skip(0, ascii_set("0123456789abcdef")) == 2
+}
+
 fn load(records: Path, name: Str) -> Shelf {
   saved = io.read("{folder_in(records)}/{name}") catch io.Error { reason: :missing, .. } {
     return Shelf {}
@@ -40,7 +46,8 @@ fn load(records: Path, name: Str) -> Shelf {
 }
 
 fn save(records: Path, name: Str, shelf: Shelf) {
-  io.save("{folder_in(records)}/{name}", bytes.encode(shelf))
+  file: Path = "{folder_in(records)}/{name}"
+  if shelf.by_digest.is_empty() { io.remove(file) } else { io.save(file, bytes.encode(shelf)) }
 }
 
 // Returns whether that changed the shelf.
@@ -70,6 +77,29 @@ pub fn keep(records: Path, take entries: List<Entry>) {
 
   // A run that was killed may have saved a shelf without making that durable.
   io.sync(folder_in(records))
+}
+
+fn Shelf.size(self) -> Int { @by_digest.map((_, by_page) => by_page.size).sum() }
+
+fn Shelf.keep_only(edit self, needed: Needs) {
+  @by_digest.retain((digest, _) => needed.by_digest.has(digest))
+  for digest, edit by_page in @by_digest {
+    pages = needed.by_digest[digest]
+    if by_page.any((page, _) => pages.has(page)) { by_page.retain((page, _) => pages.has(page)) }
+  }
+}
+
+// This has to come after the records with these needs are saved. It also drops whatever a run that
+// was cut short left behind.
+pub fn drop_unneeded(records: Path, needed: Needs) {
+  if not io.exists(folder_in(records)) { return }
+  _ = file_changes.remove_temps(folder_in(records))
+  _ = cores.map(io.list_names(folder_in(records)).filter(name => is_shelf(name)), name => {
+    var shelf = load(records, name)
+    size = shelf.size()
+    shelf.keep_only(needed)
+    if shelf.size() < size { save(records, name, shelf) }
+  })
 }
 
 // A page that has moved, or taken over another's history, has no copy under its own path.
