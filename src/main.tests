@@ -636,6 +636,7 @@ const older_records = """
 test "older records still open, and keep their waiting change" with scenarios {
   scenarios.run(main, autostart: false, () => {
     write_file(".twinpages/records.json", older_records)
+    expect changes_shown() == "Changes to en/fair.md, for cy/ffair.md\n{not_kept}"
     write_file(
       "cy/ffair.md",
       "# Y ffair\n\n![](/ffair.jpg) Daeth 250 o bobl.\n\nDiweddarwyd ddiwethaf: 3 Ion 2026",
@@ -1026,6 +1027,7 @@ fn PairModel.check_survey(edit self) {
 
     expect report.size == 2 and report[0] == "Untranslated pages (1)"
     expect report[1].starts_with(listed)
+    expect changes_shown() == none_waiting
     return
   }
 
@@ -1036,6 +1038,23 @@ fn PairModel.check_survey(edit self) {
   } else {
     expect report == all_well or (report.size == 2 and report[0] == "Back in step (1)")
   }
+
+  expect changes_shown() == expected_changes(@paths, @waiting?.at, at => @differences(at))
+}
+
+fn PairModel.differences(self, at: Int) -> List<Text> {
+  (:full(before), :full(after)) = ((@in_step else @seen)[at], @seen[at]) else panic("both are full")
+  if before == after { return [] }
+  [`Under "Bala 24, Bethesda 17":`, "- Bala {before + 1}", "+ Bala {after + 1}"]
+}
+
+// What `changes` should print for one pair, given each page's differences since it was in step.
+fn expected_changes(paths: [Text], ahead: Int?, differences: fn(Int) -> List<Text>) -> Text {
+  at = ahead else return none_waiting
+  shown = (["Changes to {paths[at]}, for {paths[1 - at]}"] + differences(at)).join("\n  ")
+  meanwhile = differences(1 - at)
+  if meanwhile.is_empty() { return shown }
+  "{shown}\nChanges to {paths[1 - at]} meanwhile\n  {meanwhile.join("\n  ")}"
 }
 
 test "changes agree with a simple model through stand-ins, removals and moves" (
@@ -1232,6 +1251,20 @@ fn PartingModel.check_survey(edit self) {
     expect report.has(behind(page, partner)[1]) == (@ahead == at and changed.size == 1)
     expect report.has(in_doubt(page, partner)[1]) == (@ahead == at and changed.size == 2)
   }
+
+  expect changes_shown(@paths[0]) == expected_changes(@paths, @ahead, at => @differences(at))
+}
+
+// The English page's first edit is to a word, and each other edit adds a paragraph.
+fn PartingModel.differences(self, at: Int) -> List<Text> {
+  var lines = List.filled(@seen[at] - @in_step[at], copy "+ !")
+  if lines.is_empty() { return [] }
+  if at == 1 and @in_step[at] == 0 {
+    lines[0] = "+ No bus today."
+    lines.insert(0, "- No bus tomorrow.")
+  }
+
+  ["Under \"{["Y bws", "The bus"][at]}\":"] + lines
 }
 
 fn PartingModel.decide(self, decision: Str) { decide("{decision} {@paths.join(" ")}") }
@@ -2060,5 +2093,90 @@ test "nor does a command that runs beside another" (other: Run) with scenarios {
   with_paper(() => {
     prepare_second_edit()
     check_concurrent(each("changes", "survey cy en"), other.arguments, reads: ["changes"])
+  })
+}
+
+test "a change is shown from its start for a new partner, as soon as that's confirmed"
+    with scenarios {
+  with_wrong_pair(() => {
+    if each(false, true) {
+      decide("reject {llifogydd} {parking}")
+      expect changes_shown() == none_waiting
+    }
+
+    append(llifogydd, "Diolch.")
+    _ = surveyed()
+    page = each(llifogydd, "cy/llifogydd.md")
+    if page != llifogydd { move_file(llifogydd, page) }
+    _ = surveyed()
+    decide("confirm {page} {floods}")
+    expect changes_shown() == """
+      Changes to {page}, for {floods}
+        Under "Llifogydd":
+        + Mae ar agor eto.
+        + Diolch.
+      """
+  })
+}
+
+test "a page is shown in its own latest paragraphs, whichever others have its words"
+    with scenarios {
+  with_paper(() => {
+    append(english, "Tea. Cake. Jam.")
+    _ = surveyed()
+    write_file(each("en/a.md", "en/z.md"), text_of(english))
+    replace_in(english, "Tea. ", "Tea.\n\n")
+    _ = surveyed()
+    replace_in(english, "Jam", "Ham")
+    _ = surveyed()
+    replace_in(english, "Cake. Ham.", "Cake.\n\nHam.")
+    _ = surveyed()
+    expect changes_shown().lines()[2..] == ["  - Cake. Jam.", "  + Cake.", "  + Ham."]
+  })
+}
+
+test "no new date is shown beside a change, and nor is a stamp that's only wrapped" with scenarios {
+  with_stamped_paper(() => {
+    page = "en/hall.md"
+    write_file(page, "---\ndate: 2026-05-03\nlast_edited: 2026-05-03\n---\n{text_of(page)}")
+    _ = surveyed()
+    replace_in(page, "# The", "# The new")
+    _ = surveyed()
+    (from, to) = each(
+      ("05-03", "06-09"),
+      ("Mon, 4 May", "Tue, 9 June"),
+      (".jpg", ".jpg?v=20260609"),
+      ("600123\n", "600123 "),
+    )
+
+    replace_in(page, from, to)
+    _ = surveyed()
+    expect changes_shown().lines()[1..] == ["  - # The hall", "  + # The new hall"]
+  })
+}
+
+const not_kept = "  Its earlier text wasn't kept."
+
+test "older records show each waiting change, as far as its text was kept" with scenarios {
+  with_paper(() => {
+    _ = surveyed()
+    append(english, "More.")
+    _ = surveyed()
+    for shelf in shelves() { remove_file(shelf) }
+    if each(false, true) { make_records_older() }
+    title = "Changes to {english}, for {welsh}"
+    expect changes_shown() == "{title}\n{not_kept}"
+
+    is_partner_kept = each(false, true)
+    if is_partner_kept { _ = surveyed() }
+    for page in [welsh, english] { append(page, "413") }
+    _ = surveyed()
+    meanwhile = if is_partner_kept { "  Under \"Y ffair\":\n  + 413" } else { not_kept }
+    expect changes_shown() == "{title}\n{not_kept}\nChanges to {welsh} meanwhile\n{meanwhile}"
+
+    decide("settle {welsh} {english}")
+    append(english, "Again.")
+    _ = surveyed()
+    expect changes_shown() == "{title}\n  Under \"The fair\":\n  + Again."
   })
 }
