@@ -91,3 +91,10 @@ for pair in rng.sample(sorted(matched & true_pairs), 50):
     os.utime(partner)
     expected.add(f"{changed} changed, but {partner} hasn't")
 assert run("survey", *TREES)["Changed on one side only"] == expected
+
+# Each of those is shown, with just its new paragraph.
+shown = subprocess.check_output([os.environ["PROGRAM"], "changes"], text=True, timeout=30)
+titles = [section.splitlines()[0] for section in shown.split("\n\n")]
+assert sorted(titles) == sorted(
+    "Changes to " + line.replace(" changed, but", ", for").removesuffix(" hasn't") for line in expected)
+assert all(section.splitlines()[2:] == ["  + Eisteddfod"] for section in shown.split("\n\n"))

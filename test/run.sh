@@ -62,3 +62,23 @@ repeat '[a](b c "d") ' > cy/titles.md
 repeat '<pre>\n' > cy/raw.md
 timeout 60 "$PROGRAM" survey cy en > out
 expect_line 'cy/struck.html'
+
+# A long page is soon shown, whether it's all rewritten or repeats itself.
+mkdir -p long/cy long/en
+cd long
+repeat 'gair ' > cy/hir.md
+paragraphs() { awk -v text="$1" -v count="$2" 'BEGIN { while (n++ < count) printf text "\n\n", n }'; }
+check_long_page() {
+  paragraphs "$1" "$2" > en/long.md
+  "$PROGRAM" survey cy en > out
+  "$PROGRAM" confirm cy/hir.md en/long.md > out
+  "$PROGRAM" settle cy/hir.md en/long.md > out
+  { echo Start; echo; paragraphs "$3" "$2"; echo End; } > en/long.md
+  "$PROGRAM" survey cy en > out
+  timeout 60 "$PROGRAM" changes | cut -c3 | sort | uniq -c | tr -s ' ' > out
+  expect_line " $(($4 + 2)) +"
+}
+
+check_long_page 'The fair is on day %d.' 5000 'The fair is off on day %d.' 5000
+expect_line ' 5000 -'
+check_long_page 'The same.' 50000 'The same.' 0
