@@ -13,16 +13,30 @@ import ./versions { Version }
 // A pair whose page on `side` is ahead.
 pub data Due { pair: Pair, side: Side }
 
-// Returns the pairs to show, in the report's order. `page` picks its own.
-pub fn waiting(records: Records, page: Str?) -> List<Due> {
-  pairs = if page is some(name) {
-    place = surveyed_page(records, name) else fail Refusal.unknown_page(name)
-    [copy (records.pairing.pair_of(place.side, place.path) else return [])]
-  } else {
-    records.pairing.sorted_pairs()
+// The last survey found both pages, and took neither for a stand-in unless that was settled.
+pub spec fn is_in_place(records: Records, pair: Pair) -> Bool {
+  every side: Side {
+    snapshot = records.last_survey.on(side)
+    snapshot.digests.has(pair.pages.on(side))
+      and (pair.history.is_settled or not snapshot.may_stand_in(pair.pages.on(side)))
+  }
+}
+
+// Returns the pairs to show, in the report's order.
+pub fn waiting(records: Records) -> List<Due> {
+  claim every _, pair in records.pairing.by_left {
+    if pair.history.ahead() is some(side) and is_in_place(records, pair) {
+      result.has(Due { pair, side })
+    }
   }
 
-  pairs.filter_map(pair => {
+  claim every due in result {
+    records.pairing.get(due.pair.pages) == due.pair
+      and due.pair.history.ahead() == due.side
+      and is_in_place(records, due.pair)
+  }
+
+  records.pairing.sorted_pairs().filter_map(pair => {
     side = try pair.history.ahead()
     if is_there(records, :left, pair) and is_there(records, :right, pair) {
       Due { pair, side }
@@ -41,10 +55,10 @@ fn surveyed_page(records: Records, name: Str) -> Place? {
   none
 }
 
-// The last survey found the page, and didn't take it for a stand-in.
 fn is_there(records: Records, side: Side, pair: Pair) -> Bool {
   snapshot = records.last_survey.on(side)
-  snapshot.digests.has(pair.pages.on(side)) and not snapshot.may_stand_in(pair.pages.on(side))
+  snapshot.digests.has(pair.pages.on(side))
+    and (pair.history.is_settled or not snapshot.may_stand_in(pair.pages.on(side)))
 }
 
 // Returns the page's version when the pair was last in step, and as it was last surveyed.
@@ -58,9 +72,14 @@ fn Due.sides_shown(self) -> List<Side> {
   if @pair.history.is_in_doubt() { [@side, @side.other()] } else { [@side] }
 }
 
-// `folder` has to be locked, with these records in it.
+// `folder` has to be locked, with these records in it. `page` picks its own pair.
 pub fn show(folder: Path, records: Records, page: Str?) -> Text {
-  dues = waiting(records, page)
+  var dues = waiting(records)
+  if page is some(name) {
+    place = surveyed_page(records, name) else fail Refusal.unknown_page(name)
+    dues.retain(due => due.pair.pages.on(place.side) == place.path)
+  }
+
   if dues.is_empty() { return "No changes are waiting.\n" }
   keys = dues.flat_map(due => due.sides_shown().flat_map(side => copy due.compared(side)[..]))
   kept = texts.find(folder, keys)

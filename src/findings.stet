@@ -54,6 +54,14 @@ pub spec fn is_untranslated(
     or (not pair.history.is_settled and stand_ins.is_stand_in(side, pair.pages))
 }
 
+// The page is ahead, both pages are there, and neither is a stand-in that nobody has settled.
+pub spec fn Change.is_true_of(self, stand_ins: StandIns, pairing: Pairing) -> Bool {
+  pairing.get(@pages) is some(pair)
+    and pair.history.ahead() == @side
+    and has_both(stand_ins.site, @pages)
+    and (pair.history.is_settled or not stand_ins.is_untranslated(@pages))
+}
+
 pub spec fn Findings.are_true_of(self, stand_ins: StandIns, pairing: Pairing) -> Bool {
   opaque
   site = stand_ins.site
@@ -71,7 +79,7 @@ pub spec fn Findings.are_true_of(self, stand_ins: StandIns, pairing: Pairing) ->
             and (@lists(:left, pair.pages.left) or @lists(:right, pair.pages.right)))
       }
     })
-    and (every change in @behind { pairing.get(change.pages)?.history.ahead() == change.side })
+    and (every change in @behind { change.is_true_of(stand_ins, pairing) })
     and every _, pair in pairing.by_left {
       if pair.standing == :uncertain and has_both(site, pair.pages) { @uncertain.has(pair.pages) }
     }
@@ -90,10 +98,7 @@ pub fn of(stand_ins: StandIns, earlier: Records, pairing: Pairing) -> Findings {
   pairs = pairing.sorted_pairs()
   for at, pair in pairs {
     invariant identical(found.untranslated, listed)
-    invariant every change in found.behind {
-      pairing.get(change.pages)?.history.ahead() == change.side
-    }
-
+    invariant every change in found.behind { change.is_true_of(stand_ins, pairing) }
     invariant every done in pairs[..at] {
       if done.standing == :uncertain and has_both(site, done.pages) {
         found.uncertain.has(done.pages)

@@ -1,5 +1,6 @@
 // One survey of the site: pairs its pages, starting from what's already known.
 import ./addresses { Target }
+import ./changes
 import ./findings { Findings }
 import ./history { Digest, History, changed_alone }
 import ./matching { Matcher }
@@ -61,10 +62,21 @@ spec fn says_nothing_new(site: Site, earlier: Records, pair: Pair) -> Bool {
     and (contents.right == pair.history.seen.right or is_rewrapped(site, earlier, :right, pair))
 }
 
+// Every page that's listed as changed is one that `changes` shows.
+spec fn Outcome.can_show_changes(self) -> Bool {
+  opaque
+  every change in @findings.behind {
+    @records.pairing.get(change.pages) is some(pair)
+      and pair.history.ahead() == change.side
+      and changes.is_in_place(@records, pair)
+  }
+}
+
 pub fn run(site: Site, take earlier: Records) -> Outcome {
   spec before = old earlier
   spec after = result.records.pairing
   claim result.findings.are_true_of(StandIns.find(site), after)
+  claim result.can_show_changes()
 
   // Editors' decisions are kept, even for pages that have moved or gone.
   claim every _, was in before.pairing.by_left {
@@ -217,6 +229,7 @@ pub fn run(site: Site, take earlier: Records) -> Outcome {
 fn compare(site: Site, earlier: Records) -> Outcome {
   spec pairing_after = result.records.pairing
   claim result.findings.are_true_of(StandIns.find(site), pairing_after)
+  claim result.can_show_changes()
   claim pairing_after.keeps_decisions(earlier.pairing) and result.records.trees == earlier.trees
 
   // A sure pair that has been a translation lasts while it's one, however its pages are rewritten.
