@@ -46,6 +46,9 @@ claim never uses files except [
 // And they're only saved by the two commands whose claims say what they keep.
 claim never uses records.save except [run_survey, run_decision]
 
+// No other command drops any text.
+claim never uses texts.drop_unneeded except [records.update]
+
 type Mistake = records_in_tree | other_trees(Both<Text>)
 
 fn run(options: Options) -> Text {
@@ -111,6 +114,9 @@ fn run_survey(tree: Path, other_tree: Path, folder: Path, is_dry_run: Bool) -> T
   claim before records.save(to, next) {
     last survey.run returned outcome and to == folder and identical(next, outcome.records)
   }
+
+  // The text of the pages that it read is safe before the records that need it are saved.
+  claim before records.save(to, _) { last texts.keep(kept_in, _) returned _ and kept_in == to }
 
   claim before report.of_survey(_, found, _) {
     last survey.run returned outcome and identical(found, outcome.findings)

@@ -228,6 +228,15 @@ fn save(folder: Path, records: Records) {
 // Saves what `change` makes of the records, while other runs wait. A survey reads the trees inside
 // `change`, or a slow one could save an older view of them over a newer one.
 pub fn update<E>(folder: Path, change: fn(Records?) -> Records fails E) {
+  // Text is only dropped once the records that don't need it are safe.
+  claim before texts.drop_unneeded(from, needed) {
+    last save(to, next) returned _
+      and last needs.of(needy) returned found
+      and from == to
+      and identical(needy, next)
+      and identical(needed, found)
+  }
+
   _lock = io.lock("{folder}/")
   next = change(load(folder))
   save(folder, next)

@@ -50,8 +50,18 @@ fn save(records: Path, name: Str, shelf: Shelf) {
   if shelf.by_digest.is_empty() { io.remove(file) } else { io.save(file, bytes.encode(shelf)) }
 }
 
+spec fn Shelf.copy_for(self, key: Key) -> List<u8>? {
+  (try @by_digest.get(key.digest)).get(key.page)
+}
+
 // Returns whether that changed the shelf.
 fn Shelf.add(edit self, entry: Entry) -> Bool {
+  claim every key: Key {
+    @copy_for(key) == if key == entry.key { some(entry.version) } else { (old self).copy_for(key) }
+  }
+
+  claim result == ((old self).copy_for(entry.key) != entry.version)
+
   edit by_page = @by_digest.get_or_insert(entry.key.digest, Map())
   if by_page.get(entry.key.page) == entry.version { return false }
   by_page[entry.key.page] = entry.version
@@ -82,6 +92,19 @@ pub fn keep(records: Path, take entries: List<Entry>) {
 fn Shelf.size(self) -> Int { @by_digest.map((_, by_page) => by_page.size).sum() }
 
 fn Shelf.keep_only(edit self, needed: Needs) {
+  // A page's own copy stays if it's needed, and a page that has none is left one with its digest.
+  claim every key: Key {
+    if needed.has(key.digest, key.page) { @copy_for(key) == (old self).copy_for(key) }
+  }
+
+  claim every digest, by_page in old @by_digest {
+    if needed.by_digest.has(digest) and not by_page.is_empty() {
+      @by_digest.get(digest) is some(kept) and not kept.is_empty()
+    }
+  }
+
+  claim every digest, _ in @by_digest { needed.by_digest.has(digest) }
+
   @by_digest.retain((digest, _) => needed.by_digest.has(digest))
   for digest, edit by_page in @by_digest {
     pages = needed.by_digest[digest]
