@@ -1,6 +1,6 @@
 # twinpages
 
-Pairs the pages of a Welsh and an English tree whose folders and file names are themselves translated. It tells editors which pages are untranslated, which pairs are uncertain, and where only one side has changed. It reads HTML and Markdown, and never writes in the trees.
+Pairs the pages of a Welsh and an English tree whose folders and file names are themselves translated. It tells editors which pages are untranslated, which pairs are uncertain, and where only one side has changed, and shows translators what changed. It reads HTML and Markdown, and never writes in the trees.
 
 Build it with `stet build`, and put tmp/main on your PATH as `twinpages`.
 
@@ -29,6 +29,13 @@ The second survey prints:
     Changed on one side only (1)
       cy/newyddion/ffair.md changed, but en/news/fair.md hasn't
 
+And `twinpages changes` prints:
+
+    Changes to cy/newyddion/ffair.md, for en/news/fair.md
+      Under "Y ffair":
+      - Daeth 250 o bobl.
+      + Daeth 250 o bobl. Diolch i bawb.
+
 Editors answer with the names in the report, in either order:
 
     twinpages confirm cy/newyddion/bws.md en/news/bus.md
@@ -38,12 +45,15 @@ Editors answer with the names in the report, in either order:
 | Command | What it does |
 |-|-|
 | `survey TREE TREE` | Reports what needs attention. With `--dry-run`, it remembers nothing. |
+| `changes [PAGE]` | Shows each waiting change, or just the one in PAGE's pair. It doesn't read the trees, and saves nothing. |
 | `pairs` | Lists the pairs, and the folder names that it has learned. |
 | `confirm PAGE PAGE` | Keeps the pages as a pair, whatever the evidence. |
 | `reject PAGE PAGE` | Keeps the pages apart. This also undoes a confirmation. |
 | `settle PAGE PAGE` | Says that the pair needs no translating as it was last surveyed, as after a spelling fix or for a deliberate copy or a page that's short on purpose. |
 
-The records are in .twinpages/, or the folder that `--records` names. The exit code is 0 whatever a survey finds, 1 if an editor's command is refused, 2 for a wrong argument or a file that can't be read or saved, and 3 if output was lost.
+The records are in .twinpages/, or the folder that `--records` names. The exit code is 0 whatever a survey finds, 1 if a command is refused, 2 for a wrong argument or a file that can't be read or saved, and 3 if output was lost.
+
+**The records hold your pages' words, including ones that have been withdrawn.** So guard them as you would the trees, and don't publish them. The words are in page-texts/ in the records' folder, which takes about as much room as the pages do. It has every page as it was last surveyed, and any earlier version that a change could still be compared with. That includes a page that has been deleted, if it had a partner. Each survey and decision drops the rest. To erase them all, remove page-texts/. No pair, decision or waiting change is lost by that, but those changes can no longer be shown.
 
 ## Waiting changes
 A change stays under "Changed on one side only" until it's undone or settled, or a survey finds that just the partner has changed. If one survey finds that both pages have changed, as after an edit to every page's sidebar, its line becomes:
@@ -53,6 +63,24 @@ A change stays under "Changed on one side only" until it's undone or settled, or
 If the partner did catch up in that edit, `settle` the pair.
 
 A page keeps its waiting change when it gets a new partner, from an editor or a survey, if that partner has been there, unchanged, since the survey before the change was first found. So correcting a wrong pair doesn't lose it, and a fresh translation isn't put behind.
+
+## What changed
+`changes` covers each pair with a waiting change, in the report's order, as the last survey and any decisions since left it. Pairs with a stand-in or a missing page are left out. PAGE is named as in the report, and may be either page of its pair. It's refused if the last survey didn't find it.
+
+    Changes to en/fair.md, for cy/ffair.md
+      Under "Tickets":
+      - Tickets are £5.
+      + Tickets are £8.
+      Elsewhere:
+      + picture: /band.jpg
+
+A page is compared with the version that its change started from, so several edits add up, and one that was undone drops out. If its partner may not have caught up, "Changes to cy/ffair.md meanwhile" follows, with that page's differences since the pair was last in step.
+
+- Each line is a heading (`## Tickets`), a paragraph, a list's item or a table's row (`| Gerlan | | 7.30 |`), without stamps or HTML tags. Struck words look like `~~this~~`.
+- As few lines are shown as will do, under the nearest unchanged heading. Paragraphs that were only split or joined aren't shown. A page of more than 5,000 passages, with hundreds that repeat, may show more than it needs to.
+- "Elsewhere" has links, pictures and details, which are titles, alt texts and settings.
+- "Only its layout has changed." means that none of those differ, as with a new empty row.
+- "Its earlier text wasn't kept." means that the change began before the records held any text.
 
 ## Stamps
 Changing only a stamp, such as "Last updated: Mon, 4 May 2026 at 10:15 a.m.", isn't an edit.
@@ -71,6 +99,7 @@ No rule can recognize every stamp, and this one has limits:
 - News in a stamp's shape is missed. In "Update: 14 June 2026 is the new date", only the words after the date count.
 - A line carries on the sentence above, and so doesn't begin a stamp, if it and the word before it both begin with a small letter. That doesn't apply if the label says "last".
 - If wrapping moves a stamp to or from the start of a line, and any stamp on the page changes before the next survey, the page counts as changed.
+- If wrapping does that to a stamp on a page with a waiting change, and the stamp has a new date since that change began, `changes` shows it as text.
 
 ## Stubs
 A page of at most 40 words is a stub if its partner is far longer, which means **more than 4 times as many words, plus 20**. So a page of 10 words is a stub beside one of 61, and a page of 40 beside one of 181. Words are runs of letters in the text and the headings: numbers and stamps don't count, and "mae'r" is two.
@@ -86,12 +115,14 @@ A placeholder isn't recognized if it has more than 40 words, or if its partner i
 ## How pages are paired
 Two pages score for the pictures, numbers, names and heading structure that they share, and for links to each other. A clue counts for less the more pages have it. A high score with no close rival makes a sure pair. Sure pairs then teach which folders correspond, and vouch for the pages that they link to or from, round after round. What's left is paired as uncertain if it's plausible.
 
-On a made-up archive of 55,000 pages, a survey takes a few seconds and about 270 MB. It's sure of 82% of the true pairs and of no wrong ones, and offers nearly all the rest as uncertain. It hasn't been tried on a real paper's archive.
+On a made-up archive of 55,000 pages, a survey takes a few seconds and about 360 MB, and the other commands take under a third of a second, including `changes` with 50 pairs waiting. It's sure of 82% of the true pairs and of no wrong ones, and offers nearly all the rest as uncertain. It hasn't been tried on a real paper's archive.
 
 ## Upgrading
 Older records still open, but an older twinpages can't read them once they're saved again. A change that they had already lost stays lost.
 
 A page that's now read differently may count as changed once. That can happen if it has an HTML table, words that are struck out, a section's `<footer>`, an event's `date`, markup in code, or other text that was taken for markup or for a stamp. If both pages of a pair do, any waiting change stays. If just one does, it can put its partner behind or clear a waiting change, and either way it can hide a new edit. So run a survey just before upgrading, and check "Back in step" in the first one after.
+
+Older records have no text, so a change that's already waiting is listed by `changes` but can't be shown. Edits made after the first survey with this version can be, unless they add to such a change.
 
 Older records don't say when a change was found, so it goes to any new partner that hasn't changed since the upgrade.
 
@@ -115,6 +146,12 @@ Proved, about the findings:
 - A page is listed as untranslated just if it has no partner, its partner has gone, or it's judged to be a stand-in for its partner and isn't settled. A page of at most 40 words with a far longer partner is always judged to be one. So is at least one of two exact copies that have words in their text.
 - If a pair has both its pages, it's listed if it's uncertain. A page of it that's ahead is listed too, unless one of the two is listed as a stand-in. No other page is listed as changed on one side.
 
+Proved, about `changes`:
+- Each page that a survey lists as changed is among those that `changes` picks from that survey's records. It picks just the pairs with a page ahead, both pages found, and no unsettled stand-in. Narrowing those to PAGE, and all that's printed, are only tested.
+- A survey's records are only saved after the step that keeps its pages' text has succeeded, and adding a page's text leaves all other text as it was.
+- Text is only dropped after the records are saved, and by what those records need. That includes both versions that would be compared for each page of each pair, and choosing what to drop leaves a copy of each. Writing and reading the files of text are only tested.
+- `changes` saves nothing, and a dry run keeps and drops no text.
+
 Checked at run time: the program can write only in the records' folder, and refuses to put that inside a tree. Records that give a page two partners are refused as damaged.
 
 Only tested:
@@ -125,5 +162,7 @@ Only tested:
 - Which pairs of older records were translations, and which of their changes are waiting.
 - Which changes are listed with "may not have caught up", and that one outlasts an edit to both pages that comes while either is a stand-in or renames one.
 - That a first translation leaves its original up to date, and the list "Back in step".
+- That every word, number, link and picture that differs is shown, in as few passages as will do, and that a new date isn't.
+- That a version's text is still there when a change comes to need it, as after a move, a stand-in or a new partner, and that other text doesn't pile up.
 - That swapping the trees changes no finding.
 - That crashes, power cuts and simultaneous runs lose nothing.
