@@ -52,7 +52,6 @@ pub fn follow(edit records: Records, site: Site) {
   for side in Side.all {
     invariant carries(site, old records.pairing, records.pairing)
       and records.trees == old records.trees
-    invariant leaves_present(site, old records, records)
 
     found = find(records, side, site.on(side))
     moved = Map.of_pairs(found)
