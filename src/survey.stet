@@ -163,6 +163,15 @@ pub fn run(site: Site, take earlier: Records) -> Outcome {
     }
   }
 
+  // Without this step, the claim about confirmed pairs needs a far longer search.
+  prove every _, was in before.pairing.by_left {
+    if was.standing == :confirmed {
+      any _, pair in earlier.pairing.by_left {
+        pair.standing == :confirmed and moves.may_become(site, was.pages, pair.pages)
+      }
+    }
+  }
+
   outcome = compare(site, earlier)
 
   prove every _, was in earlier.pairing.by_left {
