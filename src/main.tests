@@ -468,8 +468,9 @@ test "two commands at once act as if one ran after the other" (first: Run, secon
   })
 }
 
-test "whatever fails, the records are the old ones or the new ones" (command: Run) with scenarios {
+test "whatever fails, the records are the old ones or the new ones" with scenarios {
   set_time_limit(120s)
+  command = each(Run.all)
   with_paper(() => {
     prepare_work()
     check_all_or_nothing(command.arguments, reads: ["pairs", "changes", "survey cy en --dry-run"])
@@ -2088,11 +2089,11 @@ test "whatever fails, a survey loses no text that a change needs" with scenarios
   })
 }
 
-test "nor does a command that runs beside another" (other: Run) with scenarios {
+test "nor does a command that runs beside another" with scenarios {
   set_time_limit(120s)
   with_paper(() => {
     prepare_second_edit()
-    check_concurrent(each("changes", "survey cy en"), other.arguments, reads: ["changes"])
+    check_concurrent(each("changes", "survey cy en"), each(Run.all).arguments, reads: ["changes"])
   })
 }
 
