@@ -163,16 +163,16 @@ pub fn run(site: Site, take earlier: Records) -> Outcome {
     }
   }
 
+  outcome = compare(site, earlier)
+
   // Without this step, the claim about confirmed pairs needs a far longer search.
-  prove every _, was in before.pairing.by_left {
+  prove every left, was in moved.pairing.by_left {
     if was.standing == :confirmed {
-      any _, pair in earlier.pairing.by_left {
-        pair.standing == :confirmed and moves.may_become(site, was.pages, pair.pages)
-      }
+      outcome.records.pairing.by_left.get(left) is some(pair)
+        and pair.standing == :confirmed
+        and pair.pages == was.pages
     }
   }
-
-  outcome = compare(site, earlier)
 
   prove every _, was in earlier.pairing.by_left {
     if outcome.records.pairing.get(was.pages) is some(pair) {
