@@ -1,14 +1,14 @@
 # Notes
 
 ## Open questions about the spec
-- **Is a stamp shown if it has a new date, and has also been wrapped into the middle of a line?** It's taken that it is. A survey takes such words for contents, and leaving them out could hide real news. A stamp that was only wrapped isn't shown.
-- **Does `changes` judge stand-ins afresh after a `confirm`?** It's taken that it doesn't, since it doesn't read the trees. Until the next survey, a page is a stand-in just if the last one took it for one.
+- **Does naming a part clear a waiting change that was all inside it?** It's taken that it doesn't. A mistaken name could otherwise lose real changes for good. The page stays listed until it's settled, and `changes` says that only its layout has changed.
+- **Does an edit count if it's in a part that the same survey starts or stops ignoring?** It's taken that it doesn't. Any other edit that the survey finds does.
 
 ## Rules that must always hold
 1. No page has more than one partner.
 2. A pair that an editor confirmed is kept until an editor rejects it, even if its pages are rewritten, moved or missing.
 3. A newer date on unchanged contents never makes the partner out of date, and never clears a waiting change. That means file times, dates in metadata and stamps.
-4. A change to just one page of a pair is reported until somebody deals with it, even if either page is a stand-in for a while. A change to any words or numbers of its text counts, apart from a stamp's.
+4. A change to just one page of a pair is reported until somebody deals with it, even if either page is a stand-in for a while. A change to any words or numbers of its text counts, apart from a stamp's or an ignored part's.
 5. Neither language is the original: swap the two trees, and the findings are the same.
 6. A page with no translation is always brought to the editors, even if a link or a copy stands in its place. A stub is reported, in either tree, until it's translated or settled.
 7. A survey never changes the site, and neither a crash nor a second run loses an editor's decision.
@@ -17,13 +17,19 @@
 10. Every page that a survey lists as changed is shown by `changes`, with every word, number, link and picture that differs, unless its earlier text wasn't kept.
 11. A new date on unchanged contents is never shown as a change.
 12. Pages' text is kept only in the records' folder, and neither a crash nor a second run loses any that a waiting change needs.
+13. Once a survey has remembered a name, a later edit inside that part never puts a page behind while the name stays.
+14. Adding or dropping a name never, by itself, puts a page behind or clears a waiting change.
+15. If no name was ever given, nothing is ignored, and the report doesn't mention names.
 
 ## Other rules
 - The trees have to be separate folders. Each is named by its real path from the folder that holds both, and records made for other names are refused.
 - Pages end in .html, .htm, .md or .markdown. Names that begin with a dot, pipes and devices are ignored. A page that isn't UTF-8 is read as Latin-1.
 - If any page, picture or folder can't be read, the survey fails and saves nothing.
 - A symbolic link to a page of the other tree is "just a link". Other symbolic links aren't followed, and are listed unless they're pictures.
-- Contents are the words, headings, title, other front matter, links and pictures' addresses. Spacing, HTML styling, comments, scripts, `<nav>`, the site's `<footer>` and anything outside a `<main>` aren't, and nor are the bytes of a picture.
+- Contents are the words, headings, title, other front matter, links and pictures' addresses. Spacing, HTML styling, comments, scripts, `<nav>`, the site's `<footer>`, ignored parts and anything outside a `<main>` aren't, and nor are the bytes of a picture.
+- An ignored part's links still help to pair its page, as a `<nav>`'s do. Nothing else in it has any effect, even a `<main>`, a `<title>` or a redirect. An ignored row or cell takes up no place in its table, and an ignored `<span>` doesn't split its paragraph.
+- When the names change, each version that the records know is read again with the new ones. So a partner whose only edits were in a part that's now ignored counts as unchanged, and once a name is dropped, `changes` shows what differs in that part too.
+- If adding a name shows that a pair in step has a copy or a stub, the pair counts as never having been a translation, unless it's settled. If new names show that a page isn't a stand-in after all, a change that it was hiding is listed.
 - A sure pair lasts through rewrites until it's rejected. If one page is missing or a stand-in, the other may get a new sure partner, unless the pair is confirmed. Otherwise the pair waits for it. When a stand-in gets its first translation, both pages may get new sure partners too.
 - A page brings its waiting change to a new partner that has been there, unchanged, since the survey before the change was first found. A move, a new stamp or fresh wrapping leaves a partner unchanged, but being missing for a survey doesn't. Older records can't tell, so their changes go to any partner that they have and that hasn't changed since. If both pages bring a change, they start in step.
 - So if different surveys found the changes to both pages of a new pair, just the later one is kept. A partner that arrived between two edits starts in step, though it may lack the second.
@@ -50,9 +56,11 @@
 - A pair with a stand-in is reported as untranslated, and not also as changed. If the pair has never been a translation or been settled, replacing the stand-in doesn't put the original behind, even if it's removed first, or was a far shorter page that had no partner yet. If it has, the pages are compared with what they were when last in step, as if the stand-in had never been there.
 - `confirm`, `reject` and `settle` act on the pages as last surveyed. Confirming doesn't clear a waiting change, and a settled copy or stub is reported again when either page changes.
 - `changes` compares a page as last surveyed with the version that its waiting change started from, and a partner that may not have caught up with its version when they were last in step. It waits for a survey that's running.
+- `changes` doesn't judge stand-ins afresh after a `confirm`. Until the next survey, a page is a stand-in just if the last one took it for one.
+- A stamp that has a new date, and has also been wrapped into the middle of a line, is shown as text, since a survey takes those words for contents. A stamp that was only wrapped isn't shown.
 - `changes PAGE` prints "No changes are waiting." if the page has no partner, or its pair is in step or left out.
 - Paragraphs and a list's items that were only split or joined aren't shown, even beside a passage that was edited. Headings and HTML rows aren't split or joined.
 - A Markdown table's row is shown as it's written, and the rule under its heading isn't shown. An HTML row has all that's in its cells, apart from any table, whose rows are passages of their own. A cell with words is shown once, however many columns it spans.
 - A redirect is shown as a `link:`. A picture is shown without its query, and as `~~/a.jpg~~` if it's struck out. A setting's key is shown in small letters, without `_` or `-`.
 - The text of every surveyed page is kept, since any of them may be edited next. An earlier version is kept while a pair, a former pair or a page's waiting change could be compared with it, even if the page has gone. Each survey and decision drops the rest, and only warns if it can't.
-- A file of text that's damaged is left as it is, and stops surveys and any `changes` that needs it. If it's removed, the next survey keeps its pages' present text again.
+- A file of text that's damaged is left as it is, and stops surveys, and any `changes` or dry run with new names that needs it. If it's removed, the next survey keeps its pages' present text again.
