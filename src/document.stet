@@ -1,9 +1,11 @@
 // Reads an HTML page down to what a translator would deal with, apart from the menus, scripts and
-// footers that a site puts around every page.
+// footers that a site puts around every page, and the parts that editors have named.
 import html
 import unicode
 import html/appearance
 import ./history { Digest }
+import ./ignoring { Ignored }
+import ./markup { Markup, Visibility }
 import ./tables { Cell, Tables }
 
 // A heading, or a run of text such as a paragraph, a list's item or a table's cell.
@@ -60,14 +62,16 @@ const parts: List<Text> = [
   "section", "aside", "blockquote", "figure", "details", "dialog", "fieldset",
 ]
 
-fn Position.start_of(tokens: [html.Token]) -> Position {
+fn Position.start_of(tokens: [html.Token], visibility: [Visibility]) -> Position {
   var ends_left = Map<Text, Int>()
-  for token in tokens {
+  for at, token in tokens {
+    if visibility[at] != :shown { continue }
     if token is :end(name) and parts.has(name) { ends_left.increment(name) }
   }
 
   var end = Position { has_main: false, unclosed: Set(), ends_left }, has_main = false
-  for token in tokens {
+  for at, token in tokens {
+    if visibility[at] != :shown { continue }
     end.pass(token)
     if token is :start(tag) and tag.name == "main" and not end.is_in("template") { has_main = true }
   }
@@ -110,9 +114,18 @@ type Reader {
 }
 
 pub fn from_html(source: Str) -> Document {
-  tokens = html.tokens(source)
-  var position = Position.start_of(tokens), reader = Reader {}
-  for token in tokens {
+  from_markup(Markup { tokens: html.tokens(source) }, Ignored {})
+}
+
+pub fn from_markup(page: Markup, ignored: Ignored) -> Document {
+  visibility = page.visibility(ignored)
+  var position = Position.start_of(page.tokens, visibility), reader = Reader {}
+  for at, token in page.tokens {
+    if visibility[at] != :shown {
+      reader.pass_over(token, ends_part: visibility[at] == :ends_part)
+      continue
+    }
+
     position.pass(token)
     match token {
       :start(tag) => reader.start(tag, position.is_in_contents())
@@ -131,10 +144,21 @@ pub fn from_html(source: Str) -> Document {
   reader.document
 }
 
+// Nothing inside an ignored part affects the contents, but it may have a language switch.
+fn Reader.pass_over(edit self, token: html.Token, ends_part: Bool) {
+  if token is :start(tag) and link_of(tag) is some(address) { @document.outer_links.push(address) }
+  if ends_part and token is :end(name) and appearance.separates_words(name) { @end_block() }
+}
+
+fn link_of(tag: html.Tag) -> Str? {
+  is_link = tag.name == "a" or (tag.name == "link" and tag.get("hreflang") is not none)
+  if is_link { tag.get("href") } else { none }
+}
+
 fn Reader.start(edit self, tag: html.Tag, is_in_contents: Bool) {
   if redirect_of(tag) is some(address) { @document.redirect = address }
   if tag.name == "link" and tag.get("hreflang") is none { return }
-  if tag.name is "a" | "link" and tag.get("href") is some(address) {
+  if link_of(tag) is some(address) {
     if tag.name == "a" and is_in_contents {
       @document.links.push(address)
       @is_in_link = true
