@@ -3,6 +3,7 @@ import printf
 import ./addresses { Place }
 import ./differences
 import ./editing { Refusal }
+import ./ignoring { Ignored }
 import ./pairing { Pair }
 import ./records { Records }
 import ./report { Names }
@@ -92,7 +93,7 @@ fn Due.section(self, side: Side, names: Names, kept: Map<Key, Version>) -> Text 
   partner = names.page(side.other(), @pair.pages.on(side.other()))
   [earlier, latest] = @compared(side)
   lines: List<Text> = if kept.get(earlier) is some(before) and kept.get(latest) is some(after) {
-    differences.between(before, after)
+    differences.between(before.to_show(Ignored {}), after.to_show(Ignored {}))
   } else {
     ["Its earlier text wasn't kept."]
   }

@@ -3,7 +3,9 @@ import codec
 import sha256
 import ./document { Block, Document, is_space }
 import ./history { Digest }
+import ./ignoring { Ignored }
 import ./markdown
+import ./markup { Markup }
 import ./stamps
 import ./tables { Cell }
 
@@ -21,10 +23,22 @@ pub fn format_of(name: Str) -> Format? {
 pub fn read(format: Format, bytes: [u8]) -> Document { of(parse(format, bytes)) }
 
 // Returns the page with its stamps and line breaks.
-pub fn parse(format: Format, bytes: [u8]) -> Document {
+pub fn parse(format: Format, bytes: [u8]) -> Document { Source.of(format, bytes).parse(Ignored {}) }
+
+// A page that can be read with any names. Only HTML has parts to ignore.
+pub type Source = html(Markup) | plain(Document)
+
+pub fn Source.of(format: Format, bytes: [u8]) -> Source {
   match format {
-    :html => document.from_html(decode(bytes))
-    :markdown => markdown.read(decode(bytes))
+    :html => :html(Markup.of(decode(bytes)))
+    :markdown => :plain(markdown.read(decode(bytes)))
+  }
+}
+
+pub fn Source.parse(self, ignored: Ignored) -> Document {
+  match self {
+    :html(page) => document.from_markup(page, ignored)
+    :plain(page) => page
   }
 }
 

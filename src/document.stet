@@ -144,6 +144,36 @@ pub fn from_markup(page: Markup, ignored: Ignored) -> Document {
   reader.document
 }
 
+// All that the reader, or its tables, look at.
+pub const attributes_read: List<Text> = [
+  "href", "hreflang", "src", "alt", "colspan", "rowspan", "http-equiv", "content",
+]
+
+// Returns whether each token can affect the contents, with these names or with none.
+pub fn tokens_that_matter(page: Markup, ignored: Ignored) -> List<Bool> {
+  var matters = List.filled(page.tokens.size, false)
+  views = [page.visibility(Ignored {}), page.visibility(ignored)]
+  for visibility in views[..if views[0] == views[1] { 1 } else { 2 }] {
+    var position = Position.start_of(page.tokens, visibility)
+    for at, token in page.tokens {
+      if visibility[at] != :shown { continue }
+      position.pass(token)
+      if position.is_in_contents() or position.matters_anywhere(token) { matters[at] = true }
+    }
+  }
+
+  matters
+}
+
+fn Position.matters_anywhere(self, token: html.Token) -> Bool {
+  match token {
+    :start(tag) => landmarks.has(tag.name) or parts.has(tag.name) or redirect_of(tag) is not none
+    :end(_) => true
+    :text(_) => @is_in("title")
+    :comment(_) => false
+  }
+}
+
 // Nothing inside an ignored part affects the contents, but it may have a language switch.
 fn Reader.pass_over(edit self, token: html.Token, ends_part: Bool) {
   if token is :start(tag) and link_of(tag) is some(address) { @document.outer_links.push(address) }

@@ -6,8 +6,9 @@ import io
 import system
 import xxh
 import ./addresses { Addresses, Place }
-import ./contents { Format }
+import ./contents { Format, Source }
 import ./document { Document }
+import ./ignoring { Ignored }
 import ./pairing { PagePath }
 import ./sides { Both, Side }
 import ./site { Page, Site, Tree }
@@ -47,8 +48,8 @@ test names_of {
   "/", "/srv"                     => none
 }
 
-type Source = file(Format) | link(to: Place)
-data PageFile { path: PagePath, source: Source }
+type Origin = file(Format) | link(to: Place)
+data PageFile { path: PagePath, origin: Origin }
 data Listing { pages: List<PageFile> = [], pictures: List<Text> = [], links: List<Text> = [] }
 
 // `skipped` has the symbolic links that may hide pages, but weren't followed.
@@ -63,9 +64,9 @@ pub fn Roots.read(self, with_texts: Bool) -> Reading {
   site = sides.both(side => {
     results = cores.map(listings.on(side).pages, file => {
       place = Place { side, path: file.path }
-      (format, parsed) = @parse_page(side, file)
-      version = if with_texts { some(Version.of(format, parsed)) } else { none }
-      page = Page.of(place, contents.of(parsed), around)
+      source = @source_of(side, file)
+      version = if with_texts { some(Version.to_keep(source, Ignored {})) } else { none }
+      page = Page.of(place, contents.of(source.parse(Ignored {})), around)
       entry = version.map(text => Entry.new(Key { digest: page.digest, page: place }, text))
       (page, entry)
     })
@@ -82,10 +83,10 @@ pub fn Roots.read(self, with_texts: Bool) -> Reading {
   Reading { site, skipped, entries }
 }
 
-fn Roots.parse_page(self, side: Side, file: PageFile) -> (Format, Document) {
-  match file.source {
-    :file(format) => (format, contents.parse(format, @folders.on(side).read(file.path)))
-    :link(to) => (:html, Document { redirect: "/{@names.on(to.side)}/{to.path}".percent_encode() })
+fn Roots.source_of(self, side: Side, file: PageFile) -> Source {
+  match file.origin {
+    :file(format) => Source.of(format, @folders.on(side).read(file.path))
+    :link(to) => :plain(Document { redirect: "/{@names.on(to.side)}/{to.path}".percent_encode() })
   }
 }
 
@@ -102,7 +103,7 @@ fn Roots.add_linked_pages(self, edit listings: Both<Listing>) -> List<Place> {
           and @target_of(link) is some(to)
           and to.side != side
           and files.on(to.side).has(to.path) {
-        listing.pages.push(PageFile { path, source: :link(to) })
+        listing.pages.push(PageFile { path, origin: :link(to) })
       } else {
         skipped.push(link)
       }
@@ -142,7 +143,7 @@ fn list(folder: io.Folder) -> Listing {
     if entry.stat.kind != :file { continue }
     if document.is_picture(path) { listing.pictures.push(path) }
     if contents.format_of(path) is some(format) {
-      listing.pages.push(PageFile { path, source: :file(format) })
+      listing.pages.push(PageFile { path, origin: :file(format) })
     }
   }
 

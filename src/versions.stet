@@ -1,8 +1,10 @@
 // All that translators may be shown of one version of a page.
 import bytes { Bytes }
 import unicode
-import ./contents { Format }
+import ./abridged { Abridged }
+import ./contents { Format, Source }
 import ./document { Document }
+import ./ignoring { Ignored }
 import ./passages { Passage }
 
 // Each list is in the page's order.
@@ -11,9 +13,26 @@ pub data Version {
   links: List<Text> = [],
   pictures: List<Text> = [],
   details: List<Text> = [],
+
+  // An HTML page is kept as this alone, since the names may have changed by the time it's shown.
+  // Older records have the lists instead.
+  html: Abridged? = none,
 }
 
 pub Version is Bytes { is_saved = true }
+
+pub fn Version.to_keep(source: Source, ignored: Ignored) -> Version {
+  match source {
+    :html(page) => Version { html: Abridged.of(page, ignored) }
+    :plain(page) => Version.of(:markdown, page)
+  }
+}
+
+// Fills in the lists of one that was kept.
+pub fn Version.to_show(self, ignored: Ignored) -> Version {
+  page = @html else return self
+  Version.of(:html, document.from_markup(page.markup(), ignored))
+}
 
 // `page` has to have its stamps and line breaks still.
 pub fn Version.of(format: Format, page: Document) -> Version {
