@@ -109,6 +109,40 @@ pub fn History.with_digest(self, side: Side, digest: Digest) -> History {
   History { agreed, seen, is_settled: @is_settled, translated, waiting }
 }
 
+// The digests that one page's versions have once they're read with other names, by their old ones.
+pub data NewDigests { by_old: Map<Digest, Digest> = Map() }
+
+pub fn NewDigests.of(self, digest: Digest) -> Digest { copy (@by_old.get(digest) else digest) }
+
+// An earlier version keeps its digest if it could otherwise not be told from the `latest`.
+pub fn NewDigests.apart_from(self, latest: Digest, digest: Digest) -> Digest {
+  if digest != latest and @of(digest) == @of(latest) { digest } else { @of(digest) }
+}
+
+fn History.new_digest(self, side: Side, digest: Digest, new: NewDigests) -> Digest {
+  if @ahead() == side { new.apart_from(@seen.on(side), digest) } else { new.of(digest) }
+}
+
+fn History.new_digests(self, digests: Both<Digest>, new: Both<NewDigests>) -> Both<Digest> {
+  sides.both(side => @new_digest(side, digests.on(side), new.on(side)))
+}
+
+// Knows each version by its new digest. A page that's ahead stays so, even if its change is all in
+// a part that's now ignored, since the name may be a mistake.
+pub fn History.reread(self, new: Both<NewDigests>) -> History {
+  seen = @new_digests(@seen, new)
+  translated = @translated.map(last => @new_digests(last, new))
+  var agreed = @new_digests(@agreed, new)
+  if translated is some(last) and shares_a_page(seen, last) { agreed = last }
+  waiting = @waiting.map(change => Waiting {
+    side: change.side,
+    agreed: @new_digests(change.agreed, new),
+    partner: @new_digest(change.side.other(), change.partner, new.on(change.side.other())),
+  })
+
+  History { agreed, seen, is_settled: @is_settled, translated, waiting }
+}
+
 // Both pages have changed, but one did first, and the other may not have caught up.
 pub fn History.is_in_doubt(self) -> Bool { not shares_a_page(@agreed, @seen) }
 

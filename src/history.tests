@@ -25,6 +25,34 @@ test ahead_after {
   "ax bx cy ax" => none
 }
 
+// `merged` has the versions that come out as "A", on the left, or as "X" on the right.
+fn reread_after(surveys: Str, merged: Str) -> Text {
+  contents = surveys.words().map(pair => Both<Digest> { left: pair[..1], right: pair[1..] })
+  var history = History.in_step(contents[0])
+  for found in contents { history.observe(Sighting { contents: found }) }
+  new = sides.both(side => {
+    versions = contents.map(found => copy found.on(side))
+    NewDigests {
+      by_old: Map.of(versions, digest => {
+        (copy digest, (if merged.contains(digest) { versions[0] } else { digest }).upper_ascii())
+      }),
+    }
+  })
+
+  after = history.reread(new)
+  "{after.agreed.left}{after.agreed.right} {after.seen.left}{after.seen.right} {after.ahead()?.name else "-"}"
+}
+
+test reread_after {
+  "ax", ""         => "AX AX -"
+  "ax bx", ""      => "AX BX left"
+  "ax bx", "b"     => "aX AX left"
+  "ax bx cy", ""   => "AX CY left"
+  "ax bx cy", "y"  => "AX CX left"
+  "ax bx cy", "c"  => "aX AY left"
+  "ax ay bz", "bz" => "Ax AX right"
+}
+
 test "in any series of surveys, an edit to both pages clears a change only by undoing it" {
   surveys = ["a", "b", "c"].flat_map(left => ["x", "y", "z"].map(right => left + right))
   var history = History.in_step(Both { left: "a", right: "x" }), in_step = "ax", last = "ax"

@@ -1,7 +1,7 @@
 // The pairs of pages, and what editors have decided about them. Every change to a pair goes through
 // this module, so its claims hold whatever the matching proposes.
 import json { Json }
-import ./history { Digest, History, Sighting, changed_alone }
+import ./history { Digest, History, NewDigests, Sighting, changed_alone }
 import ./sides { Both, Side }
 
 // A page's path below its tree, such as news/fair.md.
@@ -332,6 +332,18 @@ pub fn Pairing.replace_digest(edit self, side: Side, page: Str, digest: Digest) 
 
   left = copy (@pair_of(side, page) else return).pages.left
   @by_left[left].history = @by_left[left].history.with_digest(side, digest)
+}
+
+// For each page that has any.
+pub type NewDigestsByPage = Both<Map<PagePath, NewDigests>>
+
+pub fn Pair.reread(self, new: NewDigestsByPage) -> Pair {
+  own = sides.both(side => copy (new.on(side).get(@pages.on(side)) else NewDigests {}))
+  Pair { ..self, history: @history.reread(own) }
+}
+
+pub fn Pairing.reread(edit self, new: NewDigestsByPage) {
+  for _, edit pair in @by_left { pair = pair.reread(new) }
 }
 
 // Gives a page a new path, in its pair and in its rejections. Returns false, and changes nothing,
