@@ -85,15 +85,19 @@ pub fn show(folder: Path, records: Records, page: Str?) -> Text {
   keys = dues.flat_map(due => due.sides_shown().flat_map(side => copy due.compared(side)[..]))
   kept = texts.find(folder, keys)
   names = Names { trees: records.trees }
-  dues.map(due => due.sides_shown().map(side => due.section(side, names, kept)).join("")).join("\n")
+  sections = dues.map(due => {
+    due.sides_shown().map(side => due.section(side, names, kept, records.ignored)).join("")
+  })
+
+  sections.join("\n")
 }
 
-fn Due.section(self, side: Side, names: Names, kept: Map<Key, Version>) -> Text {
+fn Due.section(self, side: Side, names: Names, kept: Map<Key, Version>, ignored: Ignored) -> Text {
   page = names.page(side, @pair.pages.on(side))
   partner = names.page(side.other(), @pair.pages.on(side.other()))
   [earlier, latest] = @compared(side)
   lines: List<Text> = if kept.get(earlier) is some(before) and kept.get(latest) is some(after) {
-    differences.between(before.to_show(Ignored {}), after.to_show(Ignored {}))
+    differences.between(before.to_show(ignored), after.to_show(ignored))
   } else {
     ["Its earlier text wasn't kept."]
   }

@@ -1,6 +1,43 @@
 // The names that editors give for the parts of their template that aren't contents.
 import json { Json }
+import xxh
+import ./history { Digest }
 
 // Ids and classes, in the order given.
 pub data Ignored { names: List<Text> = [] }
 pub Ignored is Json
+
+pub data BadNames {}
+
+// Reads the value of --ignore.
+pub fn parse(list: Str) -> Ignored {
+  if list.is_empty() { return Ignored {} }
+  names = list.split(',').map(name => copy name)
+  if names.any(name => name.is_empty() or name.chars.any(c => c.is_space())) { fail BadNames {} }
+  Ignored { names: Set.of(names).keys() }
+}
+
+expect parse("sidebar,promo,sidebar").names == ["sidebar", "promo"] and parse("").names.is_empty()
+
+test "a name can't be empty, or have any kind of space" {
+  expect parse(
+    each(",", "a,", ",a", "a,,b", " ", "a, b", "a b", "a\tb", "a\u{a0}b")
+  ) fails BadNames {}
+}
+
+// A digest ends in a mark for the names that it was made with, so one that's out of date is never
+// taken for another version's. No names make no mark, as in older records.
+pub fn Ignored.mark(self) -> Text {
+  if @names.is_empty() { "" } else { "/{xxh.xxh64(@names.sorted().join(",")).hex(16)}" }
+}
+
+pub fn unmarked(digest: Digest) -> Str { digest.cut('/').0 }
+pub fn mark_of(digest: Digest) -> Str { digest[unmarked(digest).size..] }
+
+test "the names' order doesn't affect their mark" {
+  mark = parse("a,b").mark()
+  expect mark == parse("b,a").mark() and mark != parse("ab").mark()
+  expect mark_of("12ef{mark}") == mark
+    and unmarked("12ef{mark}") == "12ef"
+    and mark_of("12ef") == ""
+}

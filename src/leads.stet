@@ -2,7 +2,7 @@
 // wrong partner. Surveys are numbered from 0, and all those in older records count as survey 0.
 import json { Json }
 import ./history { Digest, History }
-import ./pairing { PagePath, Pair, Pairing, Snapshot }
+import ./pairing { NewDigestsByPage, PagePath, Pair, Pairing, Snapshot }
 import ./parted { Parted }
 import ./records { Records }
 import ./sides { Both, Side }
@@ -98,6 +98,17 @@ fn Leads.note(edit self, side: Side, pair: Pair) {
 
   // A change that's as old as the records is still taken to be newer than survey 0's pages.
   @by_page.on(side)[page] = Lead { agreed, found: max(@unchanged_since(side, page), 1) }
+}
+
+// A change that's all in a part that's now ignored is kept, as it is in a pair.
+pub fn Leads.reread(edit self, new: NewDigestsByPage, last_survey: Both<Snapshot>) {
+  for side in Side.all {
+    for path, edit lead in @by_page.on(side) {
+      own = new.on(side).get(path) else continue
+      latest = last_survey.on(side).digests.get(path) else lead.agreed
+      lead.agreed = own.apart_from(latest, lead.agreed)
+    }
+  }
 }
 
 // `moved` has the new path for each old one.

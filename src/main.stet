@@ -4,8 +4,10 @@ import io
 import system
 import ./changes
 import ./editing { Decision, Refusal }
+import ./ignoring { Ignored }
 import ./records { Records }
 import ./report
+import ./rereading { Rereading }
 import ./sides { Both }
 import ./survey
 import ./texts
@@ -29,9 +31,13 @@ type Command =
 
 data SurveyOptions {
   dry_run: Bool,  // remember nothing of this survey
+  // the ids or classes, between commas, of the HTML elements that aren't contents. They're
+  // remembered until others are given, or "" for none
+  ignore: Text?,
 }
 
 Options is cli.Cli { records as "--records FOLDER", command as "COMMAND" }
+SurveyOptions is cli.Cli { ignore as "--ignore NAMES" }
 
 // Nothing but the records is ever written.
 claim never uses files except [
@@ -54,8 +60,10 @@ type Mistake = records_in_tree | other_trees(Both<Text>)
 fn run(options: Options) -> Text {
   folder: Path = if options.records is some(named) { named.path() } else { ".twinpages" }
   match options.command {
-    :survey(tree, other_tree, how) =>
-      run_survey(tree.path(), other_tree.path(), folder, how.dry_run)
+    :survey(tree, other_tree, how) => {
+      given = how.ignore.map(list => ignoring.parse(list))
+      run_survey(tree.path(), other_tree.path(), folder, given, how.dry_run)
+    }
     :changes(page) => run_changes(page, folder)
     :pairs => report.of_pairs(records.load(folder) else fail Refusal.no_survey)
     :confirm(page, partner) => run_decision(:confirm, page, partner, folder)
@@ -94,7 +102,13 @@ fn run_decision(decision: Decision, one: Str, other: Str, folder: Path) -> Text 
   "{decision.done}.\n"
 }
 
-fn run_survey(tree: Path, other_tree: Path, folder: Path, is_dry_run: Bool) -> Text {
+fn run_survey(
+  tree: Path,
+  other_tree: Path,
+  folder: Path,
+  given: Ignored?,
+  is_dry_run: Bool,
+) -> Text {
   claim if is_dry_run {
     records.save never called
       and texts.keep never called
@@ -104,11 +118,14 @@ fn run_survey(tree: Path, other_tree: Path, folder: Path, is_dry_run: Bool) -> T
 
   claim if succeeds and not is_dry_run { records.save returned _ }
 
-  // The survey starts from what was loaded, and what's saved and reported is just what it found.
+  // The survey starts from what was loaded, once that has been read again with any new names.
+  // What's saved and reported is just what it found.
   claim before survey.run(_, earlier) {
     last records.load(from) returned saved
       and from == folder
-      and if saved is some(was) { identical(earlier, was) }
+      and last Rereading.follow(plan, _) returned reread
+      and identical(earlier, reread)
+      and if saved is some(was) { identical(plan.records, was) }
   }
 
   claim before records.save(to, next) {
@@ -118,7 +135,7 @@ fn run_survey(tree: Path, other_tree: Path, folder: Path, is_dry_run: Bool) -> T
   // The text of the pages that it read is safe before the records that need it are saved.
   claim before records.save(to, _) { last texts.keep(kept_in, _) returned _ and kept_in == to }
 
-  claim before report.of_survey(_, found, _) {
+  claim before report.of_survey(_, found, _, _) {
     last survey.run returned outcome and identical(found, outcome.findings)
   }
 
@@ -132,13 +149,13 @@ fn run_survey(tree: Path, other_tree: Path, folder: Path, is_dry_run: Bool) -> T
   }
 
   if is_dry_run {
-    return survey_from(records.load(folder), roots, keep_in: none).1
+    return survey_from(records.load(folder), roots, given, keep_in: none).1
   }
 
   var output = ""
   io.make_folders(folder)
   records.update(folder, saved => {
-    (next, text) = survey_from(saved, roots, keep_in: folder)
+    (next, text) = survey_from(saved, roots, given, keep_in: folder)
     output = text
     next
   })
@@ -147,13 +164,15 @@ fn run_survey(tree: Path, other_tree: Path, folder: Path, is_dry_run: Bool) -> T
 }
 
 // Returns the new records, and the report. It keeps the pages' text if it's given a folder.
-fn survey_from(saved: Records?, roots: Roots, keep_in: Path?) -> (Records, Text) {
+fn survey_from(saved: Records?, roots: Roots, given: Ignored?, keep_in: Path?) -> (Records, Text) {
   earlier = saved else Records.new(roots.names)
   if earlier.trees != roots.names { fail Mistake.other_trees(earlier.trees) }
-  trees.Reading { site, skipped, entries } = roots.read(with_texts: keep_in is not none)
+  plan = Rereading.new(earlier, given)
+  trees.Reading { site, skipped, entries, aliases } =
+    roots.read(plan, with_texts: keep_in is not none)
   if keep_in is some(folder) { texts.keep(folder, entries) }
-  outcome = survey.run(site, earlier)
-  (outcome.records, report.of_survey(site, outcome.findings, skipped))
+  outcome = survey.run(site, plan.follow(plan.find(aliases)))
+  (outcome.records, report.of_survey(site, outcome.findings, skipped, plan.ignored))
 }
 
 fn complain(exit_code: u8, message: Str) -> u8 {
@@ -171,6 +190,8 @@ fn main() -> u8 {
         2,
         "these records are for {names.left} and {names.right}: choose another folder with --records",
       )
+      ignoring.BadNames(_) =>
+        complain(2, "--ignore takes names without spaces, and with one comma between each two")
       records.Damaged(e) =>
         complain(2, "records.json is damaged, and was left as it is: {e.reason}")
       texts.Damaged(e) => complain(2, e.message())

@@ -2181,3 +2181,128 @@ test "older records show each waiting change, as far as its text was kept" with 
     expect changes_shown() == "{title}\n  Under \"The fair\":\n  + Again."
   })
 }
+
+const sidebars = [
+  "<div id=sidebar><div><img src=/clawr-412.jpg alt=Clawr></div><p>Mae rhifyn 412 yn y siopau ac mae <a href=/rhifyn-412.pdf>ar y we</a> hefyd.</p></div>",
+  "<div id=sidebar><div><img src=/clawr-412.jpg alt=Cover></div><p>Issue 412 is in the shops and it is <a href=/issue-412.pdf>on the web</a> too.</p></div>",
+]
+
+const bws_page = "cy/bws.html"
+const bus_page = "en/bus.html"
+const quarry = "<h1>The quarry</h1><img src=/streic.jpg><p>The great strike began in 1900 and it was three years before the men went back to the quarry.</p>"
+
+// Runs a scene on a paper whose template has no <main>, once that has been surveyed.
+fn with_sidebars(scene: fn()) {
+  scenarios.run(main, autostart: false, () => {
+    write_file(
+      bws_page,
+      "{sidebars[0]}<h1>Y bws</h1><img src=/bws.jpg><p>Mae bws 67 yn gadael am 8.15 ac yn costio £2.40.</p><div class=promotion>Mae plant yn talu £1.</div>\n",
+    )
+    write_file(
+      bus_page,
+      "{sidebars[1]}<h1>The bus</h1><img src=/bws.jpg><p>The 67 bus leaves at 8.15 and the fare is £2.40.</p><div class=promotion>Children pay £1.</div>\n",
+    )
+    write_file(
+      "cy/neuadd.html",
+      "<h1>Y neuadd</h1><img src=/neuadd.jpg><p>Mae lle i 180 yn y neuadd ac mae yno ers 1911.</p>{sidebars[0]}\n",
+    )
+    write_file(
+      "en/hall.html",
+      "<h1>The hall</h1><img src=/neuadd.jpg><p>There is room for 180 in the hall and it was built in 1911.</p><div class=\"box promo\">Subscribe for £20.</div>{sidebars[1]}\n",
+    )
+    expect surveyed() == all_well
+    scene()
+  })
+}
+
+fn add_quarry() {
+  write_file("cy/chwarel.html", "{quarry}{sidebars[0]}\n")
+  write_file("en/quarry.html", "{quarry}{sidebars[1]}\n")
+  expect surveyed() == all_well
+}
+
+fn new_issue(from: Str, to: Str) {
+  for page in [
+    bws,
+    bus_page,
+    "cy/neuadd.html",
+    "en/hall.html",
+    "cy/chwarel.html",
+    "en/quarry.html",
+  ] {
+    if read_file(page) is some(text) { write_file(page, text.replace(from, to)) }
+  }
+}
+
+fn while_ignoring(names: Str, lines: List<Text> = all_well) -> List<Text> {
+  ["Ignoring: {names}"] + lines
+}
+
+const copied_quarry: List<Text> = [
+  "Untranslated pages (1)",
+  "cy/chwarel.html is a copy of en/quarry.html",
+]
+
+test "named parts aren't contents, and the names are remembered until they're replaced"
+    with scenarios {
+  with_sidebars(() => {
+    add_quarry()
+    expect run_command("survey cy en --ignore sidebar,promo,sidebar").stdout == """
+      Surveyed cy/ (3 pages) and en/ (3 pages).
+      Ignoring: sidebar, promo
+
+      Untranslated pages (1)
+        cy/chwarel.html is a copy of en/quarry.html
+
+      """
+
+    new_issue("412", "413")
+    replace_in(bus_page, "£2.40", "£2.60")
+    replace_in(bus_page, "£1.", "£2.")
+    replace_in("en/hall.html", "£20", "£22")
+    expect surveyed()
+      == while_ignoring("sidebar, promo", copied_quarry + behind(bus_page, bws_page))
+    expect changes_shown() == """
+      Changes to en/bus.html, for cy/bws.html
+        Under "The bus":
+        - The 67 bus leaves at 8.15 and the fare is £2.40.
+        - Children pay £1.
+        + The 67 bus leaves at 8.15 and the fare is £2.60.
+        + Children pay £2.
+      """
+
+    decide("settle {bws_page} {bus_page}")
+    expect surveyed("--ignore adverts,sidebar") == while_ignoring("adverts, sidebar", copied_quarry)
+    expect run_command("survey cy en --ignore 'promo,side bar'")
+      == failure(2, "--ignore takes names without spaces, and with one comma between each two")
+
+    new_issue("413", "414")
+    replace_in("en/hall.html", "£22", "£24")
+    hall_ahead = behind("en/hall.html", "cy/neuadd.html")
+    expect surveyed() == while_ignoring("adverts, sidebar", copied_quarry + hall_ahead)
+    expect surveyed("--ignore ''") == behind("en/hall.html", "cy/neuadd.html", " earlier")
+  })
+}
+
+test "a dry run uses the names that it's given, or else those that are remembered" with scenarios {
+  with_sidebars(() => {
+    add_quarry()
+    expect surveyed("--dry-run --ignore sidebar") == while_ignoring("sidebar", copied_quarry)
+    expect surveyed() == all_well
+    _ = surveyed("--ignore sidebar")
+    expect surveyed("--dry-run --ignore ''") == all_well
+    expect surveyed("--dry-run") == while_ignoring("sidebar", copied_quarry)
+  })
+}
+
+test "Markdown has no parts to ignore, and wrong names make no records" with scenarios {
+  with_paper(() => {
+    expect run_command("survey cy en --ignore a,").exit_code == 2
+    expect read_file(".twinpages/records.json") is none
+
+    append(english, "<div id=promo>Buy!</div>")
+    expect surveyed("--ignore promo,\u{1b}") == while_ignoring("promo, \u{fffd}")
+    replace_in(english, "Buy", "Sell")
+    expect surveyed()[1..] == behind(english, welsh)
+  })
+}

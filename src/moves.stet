@@ -2,6 +2,7 @@
 import ./contents
 import ./document { Document }
 import ./history { Digest }
+import ./ignoring
 import ./pairing { PagePath, Pairing }
 import ./records { Records }
 import ./sides { Both, Side }
@@ -117,7 +118,7 @@ fn find(records: Records, side: Side, tree: Tree) -> List<(PagePath, PagePath)> 
   empty = contents.digest(Document {})
   tree.pages.filter_map(page => {
     // All empty pages look alike.
-    is_distinct = counts[page.digest] == 1 and page.digest != empty
+    is_distinct = counts[page.digest] == 1 and ignoring.unmarked(page.digest) != empty
     some([from]) = had.get(page.digest) else return none
     is_moved = is_distinct and not last_seen.has(page.path) and not tree.ids.has(from)
     if is_moved { (copy from, copy page.path) } else { none }

@@ -1,4 +1,4 @@
-// Works out which versions of pages `changes` may yet have to show.
+// Works out which versions of pages may yet have to be shown, or read again with other names.
 import ./addresses { Place }
 import ./history { Digest }
 import ./pairing { Pair }
@@ -66,7 +66,10 @@ fn Needs.add_page(edit self, pair: Pair, side: Side) {
   @add(history.seen.on(side), side, path)
   @add(history.agreed.on(side), side, path)
   if history.translated is some(last) { @add(last.on(side), side, path) }
-  if history.waiting is some(change) { @add(change.agreed.on(side), side, path) }
+  if history.waiting is some(change) {
+    @add(change.agreed.on(side), side, path)
+    if change.side != side { @add(change.partner, side, path) }
+  }
 }
 
 fn Needs.add(edit self, digest: Digest, side: Side, path: Str) {

@@ -3,6 +3,7 @@ import io
 import json { Json }
 import system
 import ./history { History }
+import ./ignoring { Ignored }
 import ./leads { Leads }
 import ./needs
 import ./pairing { PagePath, Pair, Pairing, Snapshot }
@@ -16,6 +17,8 @@ pub data Records {
   pairing: Pairing,
   parted: Parted = Parted {},
   leads: Leads = Leads {},
+  ignored: Ignored = Ignored {},
+  ignored_earlier: List<Ignored> = [],  // other names that some of the digests were made with
 }
 
 pub fn Records.new(take trees: Both<Text>) -> Records {
@@ -38,6 +41,8 @@ data Saved {
   last_survey: Both<Snapshot>,
   parted: Parted = Parted {},
   leads: Leads? = none,  // older records have none
+  ignored: Ignored = Ignored {},
+  ignored_earlier: List<Ignored> = [],
 
   // This isn't a `version`, since a type with an earlier one can't be proved to read back.
   knows_translations: Bool = false,
@@ -70,6 +75,8 @@ fn Saved.of(records: Records) -> Saved {
     last_survey: records.last_survey,
     parted: records.parted,
     leads: records.leads,
+    ignored: records.ignored,
+    ignored_earlier: records.ignored_earlier,
     knows_translations: true,
     knows_changes: true,
   }
@@ -115,6 +122,8 @@ spec fn Saved.describes(self, records: Records) -> Bool {
     and @last_survey == records.last_survey
     and @parted == records.parted
     and @leads == records.leads
+    and @ignored == records.ignored
+    and @ignored_earlier == records.ignored_earlier
     and @lists(records.pairing)
 }
 
@@ -176,15 +185,25 @@ fn Saved.into_records(take self) -> Records {
 
   pairing = @pairing()
   leads = @leads else Leads.recalled(pairing, @parted)
-  Records { trees: @trees, last_survey: @last_survey, pairing, parted: @parted, leads }
+  Records {
+    trees: @trees,
+    last_survey: @last_survey,
+    pairing,
+    parted: @parted,
+    leads,
+    ignored: @ignored,
+    ignored_earlier: @ignored_earlier,
+  }
 }
 
-// They have the same pairs, with their histories, and the same rejections and last survey.
+// They have the same pairs, with their histories, and the same rejections, names and last survey.
 pub spec fn Records.is_same(self, other: Records) -> Bool {
   @trees == other.trees
     and @last_survey == other.last_survey
     and @parted == other.parted
     and @leads == other.leads
+    and @ignored == other.ignored
+    and @ignored_earlier == other.ignored_earlier
     and (every left: PagePath {
       @pairing.by_left.get(left) == other.pairing.by_left.get(left)
     })
@@ -229,20 +248,28 @@ fn save(folder: Path, records: Records) {
 // `change`, or a slow one could save an older view of them over a newer one.
 pub fn update<E>(folder: Path, change: fn(Records?) -> Records fails E) {
   // Text is only dropped once the records that don't need it are safe.
-  claim before texts.drop_unneeded(from, needed) {
-    last save(to, next) returned _
-      and last needs.of(needy) returned found
-      and from == to
-      and identical(needy, next)
-      and identical(needed, found)
+  claim before drop_text(from, needy) {
+    last save(to, next) returned _ and from == to and identical(needy, next)
   }
+
+  claim never uses texts.drop_unneeded except [drop_text]
 
   _lock = io.lock("{folder}/")
   next = change(load(folder))
   save(folder, next)
+  drop_text(folder, next)
+}
+
+fn drop_text(folder: Path, records: Records) {
+  claim before texts.drop_unneeded(from, needed) {
+    last needs.of(needy) returned found
+      and from == folder
+      and identical(needy, records)
+      and identical(needed, found)
+  }
 
   // The command has been carried out, so its report mustn't be lost. The next one tries again.
-  texts.drop_unneeded(folder, needs.of(next)) catch failure {
+  texts.drop_unneeded(folder, needs.of(records)) catch failure {
     reason = match failure {
       texts.Damaged(e) => e.message()
       io.Error(e) => "{e}"

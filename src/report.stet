@@ -3,6 +3,7 @@ import printf
 import ./addresses { Place }
 import ./findings { Change, Findings, Untranslated }
 import ./folders { Folders }
+import ./ignoring { Ignored }
 import ./pairing { PagePath, Standing }
 import ./records { Records }
 import ./sides { Both, Side }
@@ -20,7 +21,7 @@ pub fn Names.pair(self, pages: Both<PagePath>) -> Text {
   "{@page(:left, pages.left)} and {@page(:right, pages.right)}"
 }
 
-pub fn of_survey(site: Site, found: Findings, skipped: [Place]) -> Text {
+pub fn of_survey(site: Site, found: Findings, skipped: [Place], ignored: Ignored) -> Text {
   names = Names { trees: sides.both(side => copy site.on(side).name) }
   sizes = Side.all.map(side => {
     "{names.page(side, "")} ({site.on(side).pages.size.with_noun("page", "pages")})"
@@ -34,7 +35,9 @@ pub fn of_survey(site: Site, found: Findings, skipped: [Place]) -> Text {
     section("Symbolic links that weren't followed", skipped.map(link => names.place(link))),
   ].join("")
 
-  "Surveyed {sizes.join(" and ")}.\n{if sections.is_empty() { "Nothing needs attention.\n" } else { sections }}"
+  listed = printf.replace_control_chars(ignored.names.join(", "))
+  second_line = if ignored.names.is_empty() { "" } else { "Ignoring: {listed}\n" }
+  "Surveyed {sizes.join(" and ")}.\n{second_line}{if sections.is_empty() { "Nothing needs attention.\n" } else { sections }}"
 }
 
 pub fn of_pairs(records: Records) -> Text {

@@ -45,7 +45,8 @@ pub fn Tree.new(name: Str, take pages: List<Page>) -> Tree {
 
 pub fn Tree.page(self, path: Str) -> read Page? { @pages[try @ids.get(path)] }
 
-pub fn Page.of(at: Place, source: Document, around: Addresses) -> Page {
+// `mark` is for the names that `source` was read with.
+pub fn Page.of(at: Place, source: Document, around: Addresses, mark: Str = "") -> Page {
   pictures = source.pictures.map(address => around.picture(at, address))
   in_text = targets_of(source.links, at, around)
   outside_text = targets_of(source.outer_links, at, around)
@@ -55,8 +56,8 @@ pub fn Page.of(at: Place, source: Document, around: Addresses) -> Page {
   switches.add(around.page_at(at) else panic("a page is in its own tree"))
   Page {
     path: at.path,
-    digest: contents.digest(source),
-    digest_with_stamps: source.digest_with_stamps,
+    digest: contents.digest(source) + mark,
+    digest_with_stamps: source.digest_with_stamps.map(digest => digest + mark),
     clues: clues.on_page(at.path, source, pictures)
       + switches.map(target => Clue.of(:switch, "{target.side.name} {target.page}", 30)),
     outline: clues.outline(source),

@@ -304,7 +304,15 @@ fn compare(site: Site, earlier: Records) -> Outcome {
   leads.update(earlier.pairing, pairing)
   Outcome {
     findings: found,
-    records: Records { trees: earlier.trees, last_survey, pairing, parted, leads },
+    records: Records {
+      trees: earlier.trees,
+      last_survey,
+      pairing,
+      parted,
+      leads,
+      ignored: earlier.ignored,
+      ignored_earlier: earlier.ignored_earlier,
+    },
   }
 }
 

@@ -8,8 +8,8 @@ import xxh
 import ./addresses { Addresses, Place }
 import ./contents { Format, Source }
 import ./document { Document }
-import ./ignoring { Ignored }
 import ./pairing { PagePath }
+import ./rereading { Alias, Rereading }
 import ./sides { Both, Side }
 import ./site { Page, Site, Tree }
 import ./texts { Entry, Key }
@@ -53,26 +53,34 @@ data PageFile { path: PagePath, origin: Origin }
 data Listing { pages: List<PageFile> = [], pictures: List<Text> = [], links: List<Text> = [] }
 
 // `skipped` has the symbolic links that may hide pages, but weren't followed.
-pub data Reading { site: Site, skipped: List<Place>, entries: List<Entry> }
+pub data Reading {
+  site: Site,
+  skipped: List<Place>,
+  entries: List<Entry>,
+  aliases: Map<Place, Alias>,
+}
 
-pub fn Roots.read(self, with_texts: Bool) -> Reading {
+pub fn Roots.read(self, plan: Rereading, with_texts: Bool) -> Reading {
   var listings = sides.both(side => list(@folders.on(side)))
   skipped = @add_linked_pages(edit listings)
   paths = sides.both(side => listings.on(side).pages.map(file => copy file.path))
   around = Addresses.new(@names, paths, @identify_pictures(listings))
-  var entries = List<Entry>()
+  (ignored, mark) = (plan.ignored, plan.ignored.mark())
+  var entries = List<Entry>(), aliases = Map<Place, Alias>()
   site = sides.both(side => {
     results = cores.map(listings.on(side).pages, file => {
       place = Place { side, path: file.path }
       source = @source_of(side, file)
-      version = if with_texts { some(Version.to_keep(source, Ignored {})) } else { none }
-      page = Page.of(place, contents.of(source.parse(Ignored {})), around)
+      version = if with_texts { some(Version.to_keep(source, ignored)) } else { none }
+      page = Page.of(place, contents.of(source.parse(ignored)), around, mark)
       entry = version.map(text => Entry.new(Key { digest: page.digest, page: place }, text))
-      (page, entry)
+      alias = plan.alias_of(place, page.digest, source)
+      (page, entry, alias)
     })
 
     var pages = List<Page>()
-    for (page, entry) in take results {
+    for (page, entry, alias) in take results {
+      if take alias is some(found) { aliases[Place { side, path: page.path }] = found }
       pages.push(page)
       if take entry is some(text) { entries.push(text) }
     }
@@ -80,7 +88,7 @@ pub fn Roots.read(self, with_texts: Bool) -> Reading {
     Tree.new(@names.on(side), pages)
   })
 
-  Reading { site, skipped, entries }
+  Reading { site, skipped, entries, aliases }
 }
 
 fn Roots.source_of(self, side: Side, file: PageFile) -> Source {
