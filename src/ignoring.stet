@@ -25,6 +25,10 @@ test "a name can't be empty, or have any kind of space" {
   ) fails BadNames {}
 }
 
+pub fn Ignored.plus(self, other: Ignored) -> Ignored {
+  Ignored { names: Set.of(@names + other.names).keys() }
+}
+
 // A digest ends in a mark for the names that it was made with, so one that's out of date is never
 // taken for another version's. No names make no mark, as in older records.
 pub fn Ignored.mark(self) -> Text {

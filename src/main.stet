@@ -149,13 +149,20 @@ fn run_survey(
   }
 
   if is_dry_run {
-    return survey_from(records.load(folder), roots, given, keep_in: none).1
+    // New names need the text that goes with the records, which another run could drop.
+    _lock = if given is not none and io.exists(folder) {
+      some(io.lock("{folder}/", shared: true))
+    } else {
+      none
+    }
+
+    return survey_from(records.load(folder), roots, given, folder, keeps_text: false).1
   }
 
   var output = ""
   io.make_folders(folder)
   records.update(folder, saved => {
-    (next, text) = survey_from(saved, roots, given, keep_in: folder)
+    (next, text) = survey_from(saved, roots, given, folder, keeps_text: true)
     output = text
     next
   })
@@ -163,15 +170,23 @@ fn run_survey(
   output
 }
 
-// Returns the new records, and the report. It keeps the pages' text if it's given a folder.
-fn survey_from(saved: Records?, roots: Roots, given: Ignored?, keep_in: Path?) -> (Records, Text) {
+// Returns the new records, and the report.
+fn survey_from(
+  saved: Records?,
+  roots: Roots,
+  given: Ignored?,
+  folder: Path,
+  keeps_text: Bool,
+) -> (Records, Text) {
   earlier = saved else Records.new(roots.names)
   if earlier.trees != roots.names { fail Mistake.other_trees(earlier.trees) }
   plan = Rereading.new(earlier, given)
-  trees.Reading { site, skipped, entries, aliases } =
-    roots.read(plan, with_texts: keep_in is not none)
-  if keep_in is some(folder) { texts.keep(folder, entries) }
-  outcome = survey.run(site, plan.follow(plan.find(aliases)))
+  trees.Reading { site, skipped, entries, aliases } = roots.read(plan, with_texts: keeps_text)
+  found = plan.find(aliases, folder)
+
+  // A page's present text goes last, and so replaces any earlier one with the same digest.
+  if keeps_text { texts.keep(folder, found.entries + entries) }
+  outcome = survey.run(site, plan.follow(found.new))
   (outcome.records, report.of_survey(site, outcome.findings, skipped, plan.ignored))
 }
 

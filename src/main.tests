@@ -2223,7 +2223,7 @@ fn add_quarry() {
 
 fn new_issue(from: Str, to: Str) {
   for page in [
-    bws,
+    bws_page,
     bus_page,
     "cy/neuadd.html",
     "en/hall.html",
@@ -2304,5 +2304,138 @@ test "Markdown has no parts to ignore, and wrong names make no records" with sce
     expect surveyed("--ignore promo,\u{1b}") == while_ignoring("promo, \u{fffd}")
     replace_in(english, "Buy", "Sell")
     expect surveyed()[1..] == behind(english, welsh)
+  })
+}
+
+// Has the sidebar ignored or not, and returns the option that changes that.
+fn before_new_names() -> Text {
+  if each(false, true) { return "--ignore sidebar" }
+  _ = surveyed("--ignore sidebar")
+  each("--ignore ''", "--ignore promo")
+}
+
+fn without_names(report: List<Text>) -> List<Text> {
+  report.filter(line => not line.starts_with("Ignoring: "))
+}
+
+const new_fare = """
+  Changes to en/bus.html, for cy/bws.html
+    Under "The bus":
+    - The 67 bus leaves at 8.15 and the fare is £2.40.
+    + The 67 bus leaves at 8.15 and the fare is £2.60.
+  """
+
+test "a change outlasts new names or comes with them, and can still be undone" with scenarios {
+  with_sidebars(() => {
+    option = before_new_names()
+    replace_in(bus_page, "£2.40", "£2.60")
+    when = each("", " earlier")
+    if when != "" { _ = surveyed() }
+    for how in ["{option} --dry-run", option] {
+      expect without_names(surveyed(how)) == behind(bus_page, bws_page, when)
+    }
+
+    expect changes_shown() == new_fare
+    replace_in(bus_page, "£2.60", "£2.40")
+    expect without_names(surveyed()) == caught_up(bus_page, bws_page)
+  })
+}
+
+test "a new name takes its part out of a change that was already waiting" with scenarios {
+  with_sidebars(() => {
+    replace_in(bus_page, "£2.40", "£2.60")
+    _ = surveyed()
+    new_issue("412", "413")
+    if each(false, true) { expect surveyed() == in_doubt(bus_page, bws_page) }
+    expect surveyed("--ignore sidebar")[1..] == behind(bus_page, bws_page, " earlier")
+    expect changes_shown() == new_fare
+  })
+}
+
+test "a change that was all in that part stays listed, in case the name is a mistake"
+    with scenarios {
+  with_sidebars(() => {
+    replace_in("en/hall.html", "£20", "£22")
+    _ = surveyed()
+    shown = changes_shown()
+    waiting = behind("en/hall.html", "cy/neuadd.html", " earlier")
+    expect surveyed("--ignore promo")[1..] == waiting and surveyed()[1..] == waiting
+    expect changes_shown().lines()[1..] == ["  Only its layout has changed."]
+    expect without_names(surveyed(each("--ignore ''", "--ignore adverts"))) == waiting
+    expect changes_shown() == shown
+  })
+}
+
+test "an edit doesn't count in a part that the survey starts or stops ignoring" with scenarios {
+  with_sidebars(() => {
+    _ = surveyed("--ignore promo")
+    replace_in("en/hall.html", "£20", "£22")
+    replace_in("en/hall.html", "412", "413")
+    expect surveyed("--ignore sidebar") == while_ignoring("sidebar")
+  })
+}
+
+test "a page that's away while the names change comes back unchanged" with scenarios {
+  with_sidebars(() => {
+    option = before_new_names()
+    text = text_of(bus_page)
+    is_missing = each(false, true)
+    if is_missing { remove_file(bus_page) } else { write_file(bus_page, "English only") }
+    if each(false, true) { _ = surveyed() }
+    _ = surveyed(option)
+    write_file(bus_page, text)
+    if option == "--ignore sidebar" { new_issue("412", "413") }
+    expect without_names(surveyed())
+      == if is_missing { all_well } else { caught_up(bus_page, bws_page) }
+  })
+}
+
+test "a page keeps its confirmation if it moves as the names change" with scenarios {
+  with_sidebars(() => {
+    option = before_new_names()
+    decide("confirm {bws_page} {bus_page}")
+    replace_in(bus_page, "412", "413")
+    move_file(bus_page, "en/coach.html")
+    expect without_names(surveyed(option)) == all_well
+    expect run_command("pairs").stdout.contains("Confirmed (1)\n  {bws_page} and en/coach.html\n")
+  })
+}
+
+test "new names leave a Markdown page's change as it was, however it's wrapped" with scenarios {
+  with_stamped_paper(() => {
+    replace_in("en/hall.md", "# The", "# The new")
+    _ = surveyed()
+    waiting = surveyed()
+    shown = changes_shown()
+    replace_in("en/hall.md", "600123\n", "600123 ")
+    expect surveyed("--ignore sidebar") == while_ignoring("sidebar", waiting)
+    expect changes_shown() == shown
+  })
+}
+
+fn prepare_new_names() {
+  replace_in(bus_page, "£2.40", "£2.50")
+  _ = surveyed()
+  replace_in(bus_page, "£2.50", "£2.60")
+}
+
+test "whatever fails, new names come with all of their digests and text, or not at all"
+    with scenarios {
+  set_time_limit(120s)
+  with_sidebars(() => {
+    prepare_new_names()
+    check_all_or_nothing("survey cy en --ignore sidebar", reads: [
+      "changes",
+      "survey cy en --dry-run",
+    ])
+  })
+}
+
+test "so they do beside another command" with scenarios {
+  set_time_limit(120s)
+  with_sidebars(() => {
+    prepare_new_names()
+    other = each("survey cy en --ignore promo --dry-run", "settle {bws_page} {bus_page}")
+    check_concurrent("survey cy en --ignore sidebar", other, reads: ["changes"])
   })
 }

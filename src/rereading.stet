@@ -1,8 +1,8 @@
 // Keeps new names from counting as a change. They give each page another digest, so before a survey
 // compares anything, the records are made to know each version by the one that it would have now.
+import cores
 import ./addresses { Place }
-import ./contents
-import ./document { Document }
+import ./contents { Source }
 import ./history { Digest, NewDigests }
 import ./ignoring { Ignored }
 import ./needs
@@ -10,13 +10,14 @@ import ./pairing { NewDigestsByPage, PagePath }
 import ./records { Records }
 import ./sides { Side }
 import ./site { Site }
-import ./texts { Key }
+import ./texts { Entry, Key }
+import ./versions { Version }
 
 // What a page comes to with some names. `words` covers its stamps too, so wrapping can't change it.
 pub data Fingerprint { digest: Digest, words: Digest }
 
-pub fn Fingerprint.of(take parsed: Document, ignored: Ignored) -> Fingerprint {
-  (page, mark) = (contents.of(parsed), ignored.mark())
+fn Fingerprint.of(source: Source, ignored: Ignored) -> Fingerprint {
+  (page, mark) = (contents.of(source.parse(ignored)), ignored.mark())
   digest = contents.digest(page)
   Fingerprint { digest: digest + mark, words: (page.digest_with_stamps else digest) + mark }
 }
@@ -29,6 +30,7 @@ pub type Rereading {
   pub readonly ignored: Ignored,
   outdated: List<Key>,     // the versions whose digests were made with other names
   earlier: List<Ignored>,  // and those names
+  either: Ignored?,        // the old names and the new, if this survey changes them
 }
 
 // Without `given`, the names stay as they were.
@@ -45,21 +47,33 @@ pub fn Rereading.new(records: Records, given: Ignored?) -> Rereading {
     }
   }
 
-  Rereading { records, ignored, outdated, earlier: others.filter(names => marks.has(names.mark())) }
+  earlier = others.filter(names => marks.has(names.mark()))
+  either = if records.ignored.mark() == mark { none } else { some(records.ignored.plus(ignored)) }
+  Rereading { records, ignored, outdated, earlier, either }
 }
 
 // Returns none if the page is as it was last surveyed, or no digest is out of date.
-pub fn Rereading.alias_of(self, page: Place, digest: Digest, source: contents.Source) -> Alias? {
+pub fn Rereading.alias_of(self, page: Place, digest: Digest, source: Source) -> Alias? {
   if @outdated.is_empty() or @last_digest(page) == digest { return none }
-  Alias { digest, fingerprints: @earlier.map(names => Fingerprint.of(source.parse(names), names)) }
+  var tried = copy @earlier
+  if @either is some(names) { tried.push_unique(names) }
+  Alias { digest, fingerprints: tried.map(names => Fingerprint.of(source, names)) }
 }
 
 fn Rereading.last_digest(self, page: Place) -> read Digest? {
   @records.last_survey.on(page.side).digests.get(page.path)
 }
 
-// Returns the new digests of the versions that the site has now.
-pub fn Rereading.find(self, aliases: Map<Place, Alias>) -> NewDigestsByPage {
+// `entries` has the text for the new digests that no page of the site has.
+pub data Found { new: NewDigestsByPage, entries: List<Entry> = [] }
+
+fn Found.add(edit self, key: Key, digest: Digest) {
+  @new.on(key.page.side).get_or_insert(key.page.path, NewDigests {}).by_old[key.digest] = digest
+}
+
+// A version is looked for in the site, and then in the text that's kept in `folder`. One that's in
+// neither stays out of date, and later surveys look for it in the pages that have changed.
+pub fn Rereading.find(self, aliases: Map<Place, Alias>, folder: Path) -> Found {
   // A version may have moved to any page that didn't have it before.
   var arrived = Map<(Side, Digest), Digest>()
   for page, alias in aliases {
@@ -68,16 +82,55 @@ pub fn Rereading.find(self, aliases: Map<Place, Alias>) -> NewDigestsByPage {
     }
   }
 
-  var new = sides.both(_ => Map<PagePath, NewDigests>())
+  var found = Found { new: sides.both(_ => Map<PagePath, NewDigests>()) }, absent = List<Key>()
   for key in @outdated {
-    digest =
-      aliases.get(key.page).map(alias => alias.digest_if_same(@fingerprint_of(key))) else none
-    if (digest else arrived.get((key.page.side, key.digest))) is some(found) {
-      new.on(key.page.side).get_or_insert(key.page.path, NewDigests {}).by_old[key.digest] = found
+    own = digest_if_same(aliases.get(key.page), @fingerprint_of(key))
+    match own else arrived.get((key.page.side, key.digest)) {
+      some(digest) => found.add(key, digest)
+      none => absent.push(key)
     }
   }
 
-  new
+  either = @either else return found
+  shelves = absent.group_by(key => texts.shelf_for(key.digest)).values()
+  results = cores.map(shelves, keys => {
+    kept = texts.find(folder, keys)
+    keys.filter_map(key => {
+      (digest, entry) = try @reread(key, kept.get(key), aliases.get(key.page), either)
+      (copy key, digest, entry)
+    })
+  })
+
+  for on_shelf in take results {
+    for (key, digest, entry) in take on_shelf {
+      found.add(key, digest)
+      if take entry is some(text) { found.entries.push(text) }
+    }
+  }
+
+  found
+}
+
+// Returns the new digest of a version, and its text unless the page has that now.
+fn Rereading.reread(
+  self,
+  key: Key,
+  kept: read Version?,
+  alias: read Alias?,
+  either: Ignored,
+) -> (Digest, Entry?)? {
+  var digest = ignoring.unmarked(key.digest) + @ignored.mark()
+  if kept is some(version) and version.html is some(page) {
+    source = Source.html(page.markup())
+
+    // An edit doesn't count if either the old names or the new ones leave it out.
+    if digest_if_same(alias, Fingerprint.of(source, either)) is some(same) { return (same, none) }
+    digest = Fingerprint.of(source, @ignored).digest
+  } else if contents.format_of(key.page.path) != :markdown {
+    return none
+  }
+
+  (digest, kept.map(version => Entry.new(Key { digest, page: key.page }, version)))
 }
 
 // The records only have the words of the version that was last surveyed.
@@ -90,9 +143,11 @@ fn Rereading.fingerprint_of(self, key: Key) -> Fingerprint {
   }
 }
 
-fn Alias.digest_if_same(self, version: Fingerprint) -> Digest? {
-  is_same = @fingerprints.any(own => own.digest == version.digest or own.words == version.words)
-  if is_same { @digest } else { none }
+fn digest_if_same(page: read Alias?, version: Fingerprint) -> Digest? {
+  alias = try page
+  is_same =
+    alias.fingerprints.any(own => own.digest == version.digest or own.words == version.words)
+  if is_same { alias.digest } else { none }
 }
 
 // Returns the records for the survey to start from.

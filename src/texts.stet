@@ -31,7 +31,7 @@ pub fn Damaged.message(self) -> Text {
 
 pub fn folder_in(records: Path) -> Path { "{records}/page-texts" }
 
-fn shelf_for(digest: Digest) -> Text { copy digest.first_bytes(2) }
+pub fn shelf_for(digest: Digest) -> Text { copy digest.first_bytes(2) }
 
 fn is_shelf(name: Str) -> Bool {
   name.size == 2 and name.skip(0, ascii_set("0123456789abcdef")) == 2
