@@ -64,6 +64,11 @@ pub fn History.settle(edit self) {
 
 pub fn History.take_for_translation(edit self) { @translated = @agreed }
 
+// For pages that were taken for a translation in step just as they are, but turn out not to be one.
+pub fn History.forget_translation(edit self) {
+  if @translated == @seen and not @is_settled { self = History { agreed: @seen, seen: @seen } }
+}
+
 // Forgets whatever has been agreed since the pair was last a translation.
 pub fn History.without_stand_ins(self) -> History {
   claim result.translated == @translated

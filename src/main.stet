@@ -123,7 +123,7 @@ fn run_survey(
   claim before survey.run(_, earlier) {
     last records.load(from) returned saved
       and from == folder
-      and last Rereading.follow(plan, _) returned reread
+      and last Rereading.follow(plan, _, _) returned reread
       and identical(earlier, reread)
       and if saved is some(was) { identical(plan.records, was) }
   }
@@ -186,7 +186,7 @@ fn survey_from(
 
   // A page's present text goes last, and so replaces any earlier one with the same digest.
   if keeps_text { texts.keep(folder, found.entries + entries) }
-  outcome = survey.run(site, plan.follow(found.new))
+  outcome = survey.run(site, plan.follow(found.new, site))
   (outcome.records, report.of_survey(site, outcome.findings, skipped, plan.ignored))
 }
 

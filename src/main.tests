@@ -2439,3 +2439,27 @@ test "so they do beside another command" with scenarios {
     check_concurrent("survey cy en --ignore sidebar", other, reads: ["changes"])
   })
 }
+
+test "translating a copy that a sidebar had hidden leaves the original up to date" with scenarios {
+  with_sidebars(() => {
+    add_quarry()
+    expect surveyed("--ignore sidebar")[1..] == copied_quarry
+    write_file(
+      "cy/chwarel.html",
+      "<h1>Y chwarel</h1><p>Roedd y streic yn 1900 yn hir.{sidebars[0]}",
+    )
+    expect surveyed()[1..] == caught_up("cy/chwarel.html", "en/quarry.html")
+  })
+}
+
+test "a name that makes a page look like a stub doesn't lose its change" with scenarios {
+  with_sidebars(() => {
+    replace_in(bus_page, "<img src=/bws.jpg>", "<div id=story><img src=/bws.jpg>")
+    append(bus_page, "</div>")
+    expect surveyed() == all_well
+    replace_in(bus_page, "The bus", "The late bus")
+    if each(false, true) { _ = surveyed() }
+    expect surveyed("--ignore sidebar,story")[1..] == placeholder(bus_page, bws_page)
+    expect surveyed("--ignore sidebar")[1..] == behind(bus_page, bws_page, " earlier")
+  })
+}

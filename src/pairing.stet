@@ -346,6 +346,12 @@ pub fn Pairing.reread(edit self, new: NewDigestsByPage) {
   for _, edit pair in @by_left { pair = pair.reread(new) }
 }
 
+pub fn Pairing.forget_translations(edit self, is_mistaken: fn(Pair) -> Bool) {
+  for _, edit pair in @by_left {
+    if is_mistaken(pair) { pair.history.forget_translation() }
+  }
+}
+
 // Gives a page a new path, in its pair and in its rejections. Returns false, and changes nothing,
 // if either kind of entry has that path already.
 pub fn Pairing.rename(edit self, side: Side, from: PagePath, to: PagePath) -> Bool {

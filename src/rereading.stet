@@ -10,6 +10,7 @@ import ./pairing { NewDigestsByPage, PagePath }
 import ./records { Records }
 import ./sides { Side }
 import ./site { Site }
+import ./stand_ins { StandIns }
 import ./texts { Entry, Key }
 import ./versions { Version }
 
@@ -151,7 +152,7 @@ fn digest_if_same(page: read Alias?, version: Fingerprint) -> Digest? {
 }
 
 // Returns the records for the survey to start from.
-pub fn Rereading.follow(self, new: NewDigestsByPage) -> Records {
+pub fn Rereading.follow(self, new: NewDigestsByPage, site: Site) -> Records {
   var next = Records { ..@records, ignored: @ignored, ignored_earlier: @earlier }
   next.pairing.reread(new)
   for _, edit pair in next.parted.pairs { pair = pair.reread(new) }
@@ -160,6 +161,17 @@ pub fn Rereading.follow(self, new: NewDigestsByPage) -> Records {
     for path, edit digest in next.last_survey.on(side).digests {
       if new.on(side).get(path) is some(own) { digest = own.of(digest) }
     }
+  }
+
+  // A sidebar can make a copy or a stub pass for a translation. Its first real one mustn't then put
+  // the original behind.
+  if @ignored.names.any(name => not @records.ignored.names.has(name)) {
+    judge = StandIns.find(site)
+    next.pairing.forget_translations(pair => {
+      Side.all.all(
+        side => site.on(side).page(pair.pages.on(side))?.digest == pair.history.seen.on(side)
+      ) and judge.is_untranslated(pair.pages)
+    })
   }
 
   next
