@@ -4,6 +4,7 @@ import ./addresses { Place }
 import ./differences
 import ./editing { Refusal }
 import ./ignoring { Ignored }
+import ./older_texts
 import ./pairing { Pair }
 import ./records { Records }
 import ./report { Names }
@@ -97,7 +98,14 @@ fn Due.section(self, side: Side, names: Names, kept: Map<Key, Version>, ignored:
   partner = names.page(side.other(), @pair.pages.on(side.other()))
   [earlier, latest] = @compared(side)
   lines: List<Text> = if kept.get(earlier) is some(before) and kept.get(latest) is some(after) {
-    differences.between(before.to_show(ignored), after.to_show(ignored))
+    is_older = before.html is none and ignoring.mark_of(earlier.digest) != ignored.mark()
+    (one, other) = if is_older {
+      older_texts.to_compare(before, after, ignored)
+    } else {
+      (before.to_show(ignored), after.to_show(ignored))
+    }
+
+    differences.between(one, other)
   } else {
     ["Its earlier text wasn't kept."]
   }

@@ -1,9 +1,12 @@
 // These tests run the real main on a simulated machine.
+import bytes { Bytes }
 import tasks
 import server/scenarios {
   CommandResult, check_all_or_nothing, check_concurrent, main_host, read_file, read_file_bytes,
   remove_file, run_command, write_file,
 }
+import ./addresses { Place }
+import ./versions
 
 const welsh = "cy/newyddion/ffair.md"
 const english = "en/news/fair.md"
@@ -2461,5 +2464,61 @@ test "a name that makes a page look like a stub doesn't lose its change" with sc
     if each(false, true) { _ = surveyed() }
     expect surveyed("--ignore sidebar,story")[1..] == placeholder(bus_page, bws_page)
     expect surveyed("--ignore sidebar")[1..] == behind(bus_page, bws_page, " earlier")
+  })
+}
+
+data OlderShelf { by_digest: Map<Text, Map<Place, List<u8>>> = Map() }
+OlderShelf is Bytes
+
+// Leaves the records as the last release would have.
+fn forget_markup() {
+  forget("ignored")
+  forget("ignored_earlier")
+  for name in shelves() {
+    saved = read_file_bytes(name) else panic("it was listed")
+    var shelf = bytes.try_decode<OlderShelf>(saved) else panic("it's a shelf")
+    for _, edit by_page in shelf.by_digest {
+      for _, edit encoded in by_page {
+        version = bytes.try_decode<versions.Version>(encoded) else panic("it's a version")
+        encoded = bytes.encode(version.to_show(Ignored {}))
+      }
+    }
+
+    write_file(name, bytes.encode(shelf))
+  }
+}
+
+test "older records keep their change through new names, and show it without issue numbers"
+    with scenarios {
+  with_sidebars(() => {
+    replace_in(bus_page, "£2.40", "£2.60")
+    _ = surveyed()
+    forget_markup()
+    expect surveyed("--ignore sidebar")[1..] == behind(bus_page, bws_page, " earlier")
+    expect changes_shown() == new_fare
+    if each(false, true) {
+      new_issue("412", "413")
+      expect surveyed()[1..] == behind(bus_page, bws_page, " earlier")
+      expect changes_shown() == new_fare
+    } else {
+      replace_in(bus_page, "£2.60", "£2.40")
+      expect surveyed()[1..] == caught_up(bus_page, bws_page)
+    }
+  })
+}
+
+test "a missing page comes back unchanged after new names, even without its markup" with scenarios {
+  with_sidebars(() => {
+    move_file(bus_page, "aside")
+    _ = surveyed()
+    if each(false, true) {
+      forget_markup()
+    } else {
+      for shelf in shelves() { remove_file(shelf) }
+    }
+
+    for names in ["sidebar", "promo,sidebar"] { _ = surveyed("--ignore {names}") }
+    move_file("aside", each(bus_page, "en/coach.html"))
+    expect surveyed() == while_ignoring("promo, sidebar")
   })
 }
