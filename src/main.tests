@@ -2522,3 +2522,72 @@ test "a missing page comes back unchanged after new names, even without its mark
     expect surveyed() == while_ignoring("promo, sidebar")
   })
 }
+
+type Region = story | sidebar | promo
+type Choice = [Bool; 2]  // whether to ignore the sidebar, and the promotion
+type Act = edit_in(Region, in_welsh: Bool) | survey(names: Choice?) | settle
+type Acts = List<Act> where it.size <= 14
+
+fn is_ignored(region: Region, names: Choice) -> Bool { region != :story and names[Int(region) - 1] }
+
+// Each region has a number, which an edit makes higher than any so far.
+fn write_regions(numbers: [[Int; 3]; 2]) {
+  for at, page in [bws_page, bus_page] {
+    words = ["mae yn y", "is in the"][at]
+    write_file(
+      page,
+      Region.all
+        .map(region => {
+          "<div id={region.name}><p>{region.name} {words} {numbers[at][Int(region)]}</div>"
+        })
+        .join(""),
+    )
+  }
+}
+
+test "changes agree with a simple model however the names change" (acts: Acts) with scenarios {
+  scenarios.run(main, autostart: false, () => {
+    var numbers = [[0; 3]; 2], names: Choice = [false, false], ahead: Int? = none
+    write_regions(numbers)
+    _ = surveyed()
+    decide("confirm {bws_page} {bus_page}")
+    var last = numbers, agreed = numbers
+    for step, act in acts + [:survey(none)] {
+      if act is :edit_in(region, in_welsh) {
+        numbers[if in_welsh { 0 } else { 1 }][Int(region)] = step + 1
+        write_regions(numbers)
+      }
+
+      if act is :settle {
+        decide("settle {bws_page} {bus_page}")
+        (ahead, agreed) = (none, last)
+      }
+
+      :survey(given) = act else continue
+      next = given else names
+      changed = [0, 1].filter(at => Region.all.any(region => {
+        numbers[at][Int(region)] != last[at][Int(region)]
+          and not is_ignored(region, names)
+          and not is_ignored(region, next)
+      }))
+
+      if changed is [at] {
+        ahead = if ahead == 1 - at { none } else { at }
+      }
+
+      (last, names) = (numbers, next)
+      if ahead is none { agreed = numbers }
+
+      list = Region.all.filter(region => is_ignored(region, names)).map(region => region.name)
+      report = surveyed(if given is none { "" } else { "--ignore '{list.join(",")}'" })
+      expect report.has("Ignoring: {list.join(", ")}") == not list.is_empty()
+      expect report.has("Changed on one side only (1)") == (ahead is not none)
+      at = ahead else continue
+      expect report[report.size - 1].starts_with("{[bws_page, bus_page][at]} changed")
+      shown = changes_shown()
+      expect not list.any(name => shown.contains(name))
+      expect shown.contains("+ story {["mae yn y", "is in the"][at]}")
+        == (numbers[at][0] != agreed[at][0])
+    }
+  })
+}
