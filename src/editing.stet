@@ -71,6 +71,7 @@ pub spec fn is_decided(
   pages_in(before.trees, one, other) is some(pages)
     and is_carried_out(decision, pages, before.pairing, after.pairing)
     and after.trees == before.trees
+    and after.ignored == before.ignored
     and identical(after.last_survey, before.last_survey)
 }
 

@@ -66,6 +66,9 @@ pub fn History.take_for_translation(edit self) { @translated = @agreed }
 
 // For pages that were taken for a translation in step just as they are, but turn out not to be one.
 pub fn History.forget_translation(edit self) {
+  claim @agreed == old @agreed and @seen == old @seen and @is_settled == old @is_settled
+  claim if (old self).ahead() is not none { self == old self }
+
   if @translated == @seen and not @is_settled { self = History { agreed: @seen, seen: @seen } }
 }
 
@@ -132,9 +135,24 @@ fn History.new_digests(self, digests: Both<Digest>, new: Both<NewDigests>) -> Bo
   sides.both(side => @new_digest(side, digests.on(side), new.on(side)))
 }
 
+// A page that was ahead still is, unless it now has a digest that was agreed earlier. Pages that
+// were in step still are, unless something has stood in for their last translation.
+pub spec fn History.survives_rereading(self, earlier: History) -> Bool {
+  @is_settled == earlier.is_settled
+    and if earlier.ahead() is not none
+        or earlier.translated is none
+        or earlier.translated == earlier.agreed {
+          @stands_as(earlier) and if earlier.ahead() is none { @ahead() is none }
+        }
+}
+
 // Knows each version by its new digest. A page that's ahead stays so, even if its change is all in
 // a part that's now ignored, since the name may be a mistake.
 pub fn History.reread(self, new: Both<NewDigests>) -> History {
+  claim every side: Side { result.seen.on(side) == new.on(side).of(@seen.on(side)) }
+  claim result.survives_rereading(self)
+  claim if new.left.by_old.is_empty() and new.right.by_old.is_empty() { result == self }
+
   seen = @new_digests(@seen, new)
   translated = @translated.map(last => @new_digests(last, new))
   var agreed = @new_digests(@agreed, new)

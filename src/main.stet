@@ -132,6 +132,12 @@ fn run_survey(
     last survey.run returned outcome and to == folder and identical(next, outcome.records)
   }
 
+  // It remembers the names that it's given, or else those that were remembered before.
+  claim before records.save(_, next) {
+    last records.load(_) returned saved
+      and next.ignored == (given else saved?.ignored else Ignored {})
+  }
+
   // The text of the pages that it read is safe before the records that need it are saved.
   claim before records.save(to, _) { last texts.keep(kept_in, _) returned _ and kept_in == to }
 

@@ -343,6 +343,11 @@ pub fn Pair.reread(self, new: NewDigestsByPage) -> Pair {
 }
 
 pub fn Pairing.reread(edit self, new: NewDigestsByPage) {
+  claim @keeps_decisions(old self)
+  claim every left: PagePath {
+    @by_left.get(left) == (old @by_left).get(left).map(was => was.reread(new))
+  }
+
   for _, edit pair in @by_left { pair = pair.reread(new) }
 }
 

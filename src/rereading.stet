@@ -36,6 +36,8 @@ pub type Rereading {
 
 // Without `given`, the names stay as they were.
 pub fn Rereading.new(records: Records, given: Ignored?) -> Rereading {
+  claim identical(result.records, records) and result.ignored == (given else records.ignored)
+
   ignored = given else records.ignored
   mark = ignored.mark()
   others = (records.ignored_earlier + [records.ignored]).filter(names => names.mark() != mark)
@@ -153,6 +155,24 @@ fn digest_if_same(page: read Alias?, version: Fingerprint) -> Digest? {
 
 // Returns the records for the survey to start from.
 pub fn Rereading.follow(self, new: NewDigestsByPage, site: Site) -> Records {
+  spec before = @records.pairing
+  claim result.ignored == @ignored and result.trees == @records.trees
+  claim result.pairing.keeps_decisions(before)
+
+  // New names make no pair and part none. They put no page ahead, and clear no waiting change.
+  claim every left, _ in result.pairing.by_left { before.by_left.has(left) }
+  claim every left, was in before.by_left {
+    result.pairing.by_left.get(left) is some(pair)
+      and pair.pages == was.pages
+      and pair.standing == was.standing
+      and pair.history.survives_rereading(was.history)
+  }
+
+  // With the same names and no new digests, every pair is just as it was.
+  claim if @ignored == @records.ignored and new.left.is_empty() and new.right.is_empty() {
+    result.pairing.keeps_pairs(before)
+  }
+
   var next = Records { ..@records, ignored: @ignored, ignored_earlier: @earlier }
   next.pairing.reread(new)
   for _, edit pair in next.parted.pairs { pair = pair.reread(new) }

@@ -77,6 +77,7 @@ pub fn run(site: Site, take earlier: Records) -> Outcome {
   spec after = result.records.pairing
   claim result.findings.are_true_of(StandIns.find(site), after)
   claim result.can_show_changes()
+  claim result.records.ignored == before.ignored
 
   // Editors' decisions are kept, even for pages that have moved or gone.
   claim every _, was in before.pairing.by_left {
@@ -240,6 +241,7 @@ fn compare(site: Site, earlier: Records) -> Outcome {
   claim result.findings.are_true_of(StandIns.find(site), pairing_after)
   claim result.can_show_changes()
   claim pairing_after.keeps_decisions(earlier.pairing) and result.records.trees == earlier.trees
+  claim result.records.ignored == earlier.ignored
 
   // A sure pair that has been a translation lasts while it's one, however its pages are rewritten.
   claim every _, was in earlier.pairing.by_left {
