@@ -186,6 +186,7 @@ fn survey_from(
 ) -> (Records, Text) {
   earlier = saved else Records.new(roots.names)
   if earlier.trees != roots.names { fail Mistake.other_trees(earlier.trees) }
+  earlier.check_counts()
   plan = Rereading.new(earlier, given)
   trees.Reading { site, skipped, entries, aliases } = roots.read(plan, with_texts: keeps_text)
   found = plan.find(aliases, folder)

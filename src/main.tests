@@ -151,6 +151,20 @@ test "records are never put in a tree, used for other trees, or replaced if dama
   })
 }
 
+test "records with impossible counts are refused as damaged" with scenarios {
+  with_paper(() => {
+    _ = surveyed()
+    (from, to) = each(
+      (`"next_survey": 1`, `"next_survey": 9223372036854775807`),
+      (`"news/fair.md": 5`, `"news/fair.md": -9223372036854775808`),
+    )
+
+    replace_in(".twinpages/records.json", from, to)
+    expect run_command("survey cy en")
+      == failure(2, "records.json is damaged, and was left as it is: a count is out of range")
+  })
+}
+
 test "a change on either side is reported until the partner follows" with scenarios {
   with_paper(() => {
     (first, second) = each((welsh, english), (english, welsh))

@@ -8,7 +8,7 @@ import ./leads { Leads }
 import ./needs
 import ./pairing { PagePath, Pair, Pairing, Snapshot }
 import ./parted { Parted }
-import ./sides { Both }
+import ./sides { Both, Side }
 import ./texts
 
 pub data Records {
@@ -52,6 +52,15 @@ data Saved {
 Saved is Json { is_saved = true }
 
 pub data Damaged { reason: Text }
+
+// A survey does sums with these numbers, and never saves ones that would overflow.
+pub fn Records.check_counts(self) {
+  has_negative =
+    Side.all.any(side => @last_survey.on(side).short_pages.any((_, words) => words < 0))
+  if has_negative or @leads.next_survey == Int.max_value() {
+    fail Damaged { reason: "a count is out of range" }
+  }
+}
 
 // Whether these are just the pairs and rejections of `pairing`, with no pair twice.
 spec fn Saved.lists(self, pairing: Pairing) -> Bool {
