@@ -5,6 +5,7 @@ The built program is in $PROGRAM. An argument sets the number of articles.
 """
 import os
 import random
+import re
 import subprocess
 import sys
 import time
@@ -98,3 +99,21 @@ titles = [section.splitlines()[0] for section in shown.split("\n\n")]
 assert sorted(titles) == sorted(
     "Changes to " + line.replace(" changed, but", ", for").removesuffix(" hasn't") for line in expected)
 assert all(section.splitlines()[2:] == ["  + Eisteddfod"] for section in shown.split("\n\n"))
+
+
+def put_issue(number):
+    """Gives every page a sidebar with this issue's number."""
+    for path in [path for tree in TREES for path in Path(tree).rglob("*.html")]:
+        story = re.sub("^<div id=sidebar>.*?</div>", "", path.read_text())
+        path.write_text(f"<div id=sidebar><p>Rhif {number}</p><img src=/{number}.jpg></div>{story}")
+
+
+# A sidebar puts every waiting change in doubt. Naming it takes it out of them, even beside a new issue.
+put_issue(412)
+assert all("may not have" in line for line in run("survey", *TREES)["Changed on one side only"])
+put_issue(413)
+waiting = {line.replace(" changed,", " changed earlier,") for line in expected}
+for names in ["sidebar", "promo,sidebar"]:
+    assert run("survey", *TREES, "--ignore", names)["Changed on one side only"] == waiting
+    assert subprocess.check_output([os.environ["PROGRAM"], "changes"], text=True, timeout=30) == shown
+assert run("survey", *TREES, "--ignore", "")["Changed on one side only"] == waiting

@@ -62,6 +62,10 @@ repeat '[a](b c "d") ' > cy/titles.md
 repeat '<pre>\n' > cy/raw.md
 timeout 60 "$PROGRAM" survey cy en > out
 expect_line 'cy/struck.html'
+{ repeat '<div id=x><b class=x>'; repeat '</i></b></div>'; } > cy/nested.html
+repeat '<p class=x></b><span>' > cy/unclosed.html
+timeout 60 "$PROGRAM" survey cy en --ignore x > out
+expect_line 'cy/nested.html'
 
 # A long page is soon shown, whether it's all rewritten or repeats itself.
 mkdir -p long/cy long/en
