@@ -17,8 +17,9 @@ pub fn Abridged.of(page: Markup, ignored: Ignored) -> Abridged {
     steps_before.push(steps.size)
   }
 
-  parts = page.parts.map(part => {
-    Part { names: part.names, start: steps_before[part.start], end: steps_before[part.end] }
+  parts = page.parts.filter_map(part => {
+    (start, end) = (steps_before[part.start], steps_before[part.end])
+    if start < end { Part { ..part, start, end } } else { none }
   })
 
   Abridged { steps, parts }

@@ -27,6 +27,7 @@ type Element =
   | section
   | article
   | svg
+  | template
 
 type Name = plain | promo | sidebar
 type Piece = whole(Snippet) | start(Element, Name) | end(Element) | close_last
@@ -79,20 +80,26 @@ test "it can be read with other names too" {
   expect reading_of(kept, names) == reading_of(page, names)
 }
 
-test "an end tag in an ignored part has no effect, even outside the contents" {
-  page = Markup.of("<main><h2></main><a id=promo></h2></a><main>Jam")
+test "an ignored part reads the same if it's outside a <main>, or has one" {
+  page = Markup.of(
+    each(
+      "<main><h2></main><a id=promo></h2></a><main>Jam",
+      "Tea<s id=promo><main></main></s>Jam",
+      "Tea<p id=promo></p>Jam<b id=promo><main></main></b>",
+    )
+  )
+
   ignored = Ignored { names: ["promo"] }
   expect reading_of(Abridged.of(page, ignored).markup(), ignored) == reading_of(page, ignored)
 }
 
 test "it has no words or links that are never contents" {
-  page = Markup.of("<!-- A --><script>B</script><nav><a href=d>E</a></nav><p style=f>G")
+  page = Markup.of("<!-- A --><script>B</script><nav><a id=c href=d>E</a></nav><p style=f>G")
   expect Abridged.of(page, Ignored {}) == Abridged {
     steps: [
       :start("script", []),
       :end("script"),
       :start("nav", []),
-      :end("a"),
       :end("nav"),
       :start("p", []),
       :text("G"),

@@ -122,7 +122,8 @@ pub fn from_markup(page: Markup, ignored: Ignored) -> Document {
   var position = Position.start_of(page.tokens, visibility), reader = Reader {}
   for at, token in page.tokens {
     if visibility[at] != :shown {
-      reader.pass_over(token, ends_part: visibility[at] == :ends_part)
+      reader.pass_over(token)
+      if visibility[at] == :ends_block { reader.end_block() }
       continue
     }
 
@@ -156,8 +157,8 @@ pub fn tokens_that_matter(page: Markup, ignored: Ignored) -> List<Bool> {
   for visibility in views[..if views[0] == views[1] { 1 } else { 2 }] {
     var position = Position.start_of(page.tokens, visibility)
     for at, token in page.tokens {
-      if visibility[at] != :shown { continue }
-      position.pass(token)
+      if visibility[at] == :hidden { continue }
+      if visibility[at] == :shown { position.pass(token) }
       if position.is_in_contents() or position.matters_anywhere(token) { matters[at] = true }
     }
   }
@@ -168,16 +169,19 @@ pub fn tokens_that_matter(page: Markup, ignored: Ignored) -> List<Bool> {
 fn Position.matters_anywhere(self, token: html.Token) -> Bool {
   match token {
     :start(tag) => landmarks.has(tag.name) or parts.has(tag.name) or redirect_of(tag) is not none
-    :end(_) => true
+    // Others can only end a block, which the end of the menu or the like does anyway.
+    :end(name) => landmarks.has(name)
+      or parts.has(name)
+      or heading_level(name) is not none
+      or @is_in("template")
     :text(_) => @is_in("title")
     :comment(_) => false
   }
 }
 
 // Nothing inside an ignored part affects the contents, but it may have a language switch.
-fn Reader.pass_over(edit self, token: html.Token, ends_part: Bool) {
+fn Reader.pass_over(edit self, token: html.Token) {
   if token is :start(tag) and link_of(tag) is some(address) { @document.outer_links.push(address) }
-  if ends_part and token is :end(name) and appearance.separates_words(name) { @end_block() }
 }
 
 fn link_of(tag: html.Tag) -> Str? {

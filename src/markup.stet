@@ -3,8 +3,8 @@ import html
 import html/appearance
 import ./ignoring { Ignored }
 
-// An element with its id and classes. Its tokens are `start..end`, and the last is its end tag.
-pub data Part { names: List<Text>, start: Int, end: Int }
+// An element with its id and classes. Its tokens are `start..end`. A block separates words.
+pub data Part { names: List<Text>, start: Int, end: Int, is_block: Bool }
 
 // The parts are in the order in which they start.
 pub data Markup { tokens: List<html.Token>, parts: List<Part> = [] }
@@ -19,7 +19,8 @@ pub fn Markup.of(source: Str) -> Markup {
 
     if token is :end(name) and open.close(name) is some(start) and tokens[start] is :start(tag) {
       names = names_of(tag)
-      if not names.is_empty() { parts.push(Part { names, start, end: at + 1 }) }
+      if names.is_empty() { continue }
+      parts.push(Part { names, start, end: at + 1, is_block: appearance.separates_words(name) })
     }
   }
 
@@ -56,8 +57,8 @@ fn OpenElements.close(edit self, name: Str) -> Int? {
   start
 }
 
-// The end tag of an ignored part is only `ends_part` if no other is around it.
-pub type Visibility = shown | hidden | ends_part
+// The last token of an ignored block `ends_block`, unless another ignored part is around it.
+pub type Visibility = shown | hidden | ends_block
 
 // Returns one for each token.
 pub fn Markup.visibility(self, ignored: Ignored) -> List<Visibility> {
@@ -65,7 +66,7 @@ pub fn Markup.visibility(self, ignored: Ignored) -> List<Visibility> {
   for part in @parts {
     if part.end <= done or not part.names.any(name => ignored.names.has(name)) { continue }
     for at in max(part.start, done)..part.end { found[at] = :hidden }
-    found[part.end - 1] = :ends_part
+    if part.is_block { found[part.end - 1] = :ends_block }
     done = part.end
   }
 
