@@ -62,5 +62,5 @@
 - Paragraphs and a list's items that were only split or joined aren't shown, even beside a passage that was edited. Headings and HTML rows aren't split or joined.
 - A Markdown table's row is shown as it's written, and the rule under its heading isn't shown. An HTML row has all that's in its cells, apart from any table, whose rows are passages of their own. A cell with words is shown once, however many columns it spans.
 - A redirect is shown as a `link:`. A picture is shown without its query, and as `~~/a.jpg~~` if it's struck out. A setting's key is shown in small letters, without `_` or `-`.
-- The text of every surveyed page is kept, since any of them may be edited next. An earlier version is kept while a pair, a former pair or a page's waiting change could be compared with it, even if the page has gone. Each survey and decision drops the rest, and only warns if it can't.
+- The text of every surveyed page is kept, with its ignored parts, since any of them may be edited next. An earlier version is kept while a pair, a former pair or a page's waiting change could be compared with it, even if the page has gone. Each survey and decision drops the rest, and only warns if it can't.
 - A file of text that's damaged is left as it is, and stops surveys, and any `changes` or dry run with new names that needs it. If it's removed, the next survey keeps its pages' present text again.

@@ -44,7 +44,7 @@ Editors answer with the names in the report, in either order:
 
 | Command | What it does |
 |-|-|
-| `survey TREE TREE` | Reports what needs attention. With `--dry-run`, it remembers nothing. |
+| `survey TREE TREE` | Reports what needs attention. With `--dry-run`, it remembers nothing. `--ignore NAMES` leaves out parts of the template. |
 | `changes [PAGE]` | Shows each waiting change, or just the one in PAGE's pair. It doesn't read the trees, and saves nothing. |
 | `pairs` | Lists the pairs, and the folder names that it has learned. |
 | `confirm PAGE PAGE` | Keeps the pages as a pair, whatever the evidence. |
@@ -53,7 +53,7 @@ Editors answer with the names in the report, in either order:
 
 The records are in .twinpages/, or the folder that `--records` names. The exit code is 0 whatever a survey finds, 1 if a command is refused, 2 for a wrong argument or a file that can't be read or saved, and 3 if output was lost.
 
-**The records hold your pages' words, including ones that have been withdrawn.** So guard them as you would the trees, and don't publish them. The words are in page-texts/ in the records' folder, which takes about as much room as the pages do. It has every page as it was last surveyed, and any earlier version that a change could still be compared with. That includes a page that has been deleted, if it had a partner. Each survey and decision drops the rest. To erase them all, remove page-texts/. No pair, decision or waiting change is lost by that, but those changes can no longer be shown.
+**The records hold your pages' words, including ones that have been withdrawn.** So guard them as you would the trees, and don't publish them. The words are in page-texts/ in the records' folder, which takes about as much room as the pages do. It has every page as it was last surveyed, including its ignored parts, and any earlier version that a change could still be compared with. That includes a page that has been deleted, if it had a partner. Each survey and decision drops the rest. To erase them all, remove page-texts/. No pair, decision or waiting change is lost by that, but those changes can no longer be shown.
 
 ## Waiting changes
 A change stays under "Changed on one side only" until it's undone or settled, or a survey finds that just the partner has changed. If one survey finds that both pages have changed, as after an edit to every page's sidebar, its line becomes:
@@ -63,6 +63,22 @@ A change stays under "Changed on one side only" until it's undone or settled, or
 If the partner did catch up in that edit, `settle` the pair.
 
 A page keeps its waiting change when it gets a new partner, from an editor or a survey, if that partner has been there, unchanged, since the survey before the change was first found. So correcting a wrong pair doesn't lose it, and a fresh translation isn't put behind.
+
+## Ignoring parts of the template
+If a template has no `<main>`, its sidebar counts as contents. Name such parts, with commas between them:
+
+    twinpages survey cy en --ignore sidebar,promo
+
+In an HTML page of either tree, an element is ignored if its id, or one of its classes, is exactly one of the names. It and all that's inside it are treated like a `<nav>`. Its words, links and pictures aren't contents, whether for finding changes, showing them, or spotting copies and stubs.
+
+The records remember the names, and the report's second line lists them. Giving `--ignore` again replaces them, and `--ignore ""` drops them all. A dry run uses the names that it's given, and remembers nothing, so try new names that way first. A name with a space in it, or a comma without a name on each side, is a wrong argument. A name that no page has is fine.
+
+Changing the names puts no page behind by itself, and clears no waiting change. An edit that the same survey finds still counts, unless it's in a part that the old names or the new ones leave out. A waiting change that was all in a part that's now ignored stays listed, in case the name is a mistake, so `settle` it.
+
+The limits:
+- A part runs to its matching end tag. An element that has none is read as if it had no name. That includes an `<img>`, a tag that ends in `/>`, a `<p>` or `<li>` whose end tag is left out, and one that's still open when the `<div>`, cell or other container around it ends.
+- `<html>`, `<body>` and `<main>` are read as usual, whatever their own ids and classes are.
+- Markdown pages are read as usual, including any HTML in them.
 
 ## What changed
 `changes` covers each pair with a waiting change, in the report's order, as the last survey and any decisions since left it. Pairs with a stand-in or a missing page are left out. PAGE is named as in the report, and may be either page of its pair. It's refused if the last survey didn't find it.
@@ -79,7 +95,7 @@ A page is compared with the version that its change started from, so several edi
 - Each line is a heading (`## Tickets`), a paragraph, a list's item or a table's row (`| Gerlan | | 7.30 |`), without stamps or HTML tags. Struck words look like `~~this~~`.
 - As few lines are shown as will do, under the nearest unchanged heading. Paragraphs that were only split or joined aren't shown. A page of more than 5,000 passages, with hundreds that repeat, may show more than it needs to.
 - "Elsewhere" has links, pictures and details, which are titles, alt texts and settings.
-- "Only its layout has changed." means that none of those differ, as with a new empty row.
+- "Only its layout has changed." means that none of those differ, as with a new empty row, or a change in a part that has since been ignored.
 - "Its earlier text wasn't kept." means that the change began before the records held any text.
 
 ## Stamps
@@ -115,7 +131,7 @@ A placeholder isn't recognized if it has more than 40 words, or if its partner i
 ## How pages are paired
 Two pages score for the pictures, numbers, names and heading structure that they share, and for links to each other. A clue counts for less the more pages have it. A high score with no close rival makes a sure pair. Sure pairs then teach which folders correspond, and vouch for the pages that they link to or from, round after round. What's left is paired as uncertain if it's plausible.
 
-On a made-up archive of 55,000 pages, a survey takes a few seconds and about 360 MB, and the other commands take under a third of a second, including `changes` with 50 pairs waiting. It's sure of 82% of the true pairs and of no wrong ones, and offers nearly all the rest as uncertain. It hasn't been tried on a real paper's archive.
+On a made-up archive of 55,000 pages, a survey takes a few seconds and about 380 MB, or up to twice as long if it changes the names, and the other commands take under a third of a second, including `changes` with 50 pairs waiting. It's sure of 82% of the true pairs and of no wrong ones, and offers nearly all the rest as uncertain. It hasn't been tried on a real paper's archive.
 
 ## Upgrading
 Older records still open, but an older twinpages can't read them once they're saved again. A change that they had already lost stays lost.
@@ -124,16 +140,22 @@ A page that's now read differently may count as changed once. That can happen if
 
 Older records have no text, so a change that's already waiting is listed by `changes` but can't be shown. Edits made after the first survey with this version can be, unless they add to such a change.
 
+Older records have no names to ignore, and their text has no markup. So a version that has left the trees by the first survey after upgrading, such as the one that a waiting change started from, can only be compared with the whole page:
+- `changes` then shows what differs in an ignored part too, unless that's only a number, as in a new issue's.
+- A page that's put back to such a version, or comes back as it, counts as changed if its ignored part differs.
+
+The second also applies if page-texts/ was removed before the names changed.
+
 Older records don't say when a change was found, so it goes to any new partner that hasn't changed since the upgrade.
 
 ## What's proved, and what's only tested
-The proofs about a survey start from the pages as they were read, with their digests and word counts, and end at the findings that are passed to the report. Reading the pages, what goes into a digest (and so what a stamp is), and the report's text are only tested.
+The proofs about a survey start from the pages as they were read, with their digests and word counts, and from the records once they've been read again with any new names. They end at the findings that are passed to the report. Reading the pages, what goes into a digest (and so what a stamp or an ignored part is), and the report's text are only tested.
 
 Proved, about editors' decisions:
 - No page is in two pairs, and no pair is on the list of rejections.
 - A confirmed pair stays until it's rejected, and a rejection stays until those very pages are confirmed. Either can get a new path, but only for a page that has left its old one.
 - A decision that's accepted is carried out and saved. It makes no other pair or rejection, and leaves other pairs as they were, except an unconfirmed one that loses a page to a confirmation. Confirming pages that are already a pair keeps their waiting change. Reading the pages' names, and accepting a valid decision, are only tested.
-- Whatever is saved is loaded again, with every pair, former pair, waiting change and rejection. Each command saves just what it made of the records that it loaded, and a dry run saves nothing.
+- Whatever is saved is loaded again, with every pair, former pair, waiting change, rejection and name to ignore. Each command saves just what it made of the records that it loaded, and a dry run saves nothing.
 
 Proved, about changes:
 - If just one page of a confirmed or matched pair differs from when they were last a translation in step, it's in the findings as changed. That holds whatever stood in for either page in between, if the pair lasted. It's for surveys in which both pages are in place, and neither has a new digest from fresh wrapping. While either is still a stand-in, that's reported instead.
@@ -141,6 +163,10 @@ Proved, about changes:
 - If a pair lasts, both its pages are in place and neither has a new digest, the same page is ahead as before, or neither is. So it is if they were only wrapped afresh, unless that gives one a digest that was agreed earlier.
 - Following moves loses no pair's history, and a page is only taken to have moved to one with its last digest. Following fresh wrapping touches only pages whose words, stamps included, are all the same.
 - Once those have been followed, a pair that was there before only has a page put ahead if its digest is new, if it alone differs from their last translation, or if its partner is put back to a version that lacked its change.
+
+Proved, about names to ignore:
+- A survey saves the names that it's given, or else those that it loaded, and a decision leaves them as they were. Reading the option is only tested.
+- Giving the records new digests makes no pair and parts none, and keeps every decision. A page that was ahead still is, unless one of the two now has a digest that was agreed earlier. A pair that was in step still is, unless it has moved on from its last translation while a page was missing or a stand-in. Working out the new digests is only tested.
 
 Proved, about the findings:
 - A page is listed as untranslated just if it has no partner, its partner has gone, or it's judged to be a stand-in for its partner and isn't settled. A page of at most 40 words with a far longer partner is always judged to be one. So is at least one of two exact copies that have words in their text.
@@ -164,5 +190,6 @@ Only tested:
 - That a first translation leaves its original up to date, and the list "Back in step".
 - That every word, number, link and picture that differs is shown, in as few passages as will do, and that a new date isn't.
 - That a version's text is still there when a change comes to need it, as after a move, a stand-in or a new partner, and that other text doesn't pile up.
+- That an edit inside an ignored part is no change, and that an unchanged page isn't taken for a changed one when the names change, even if it moves or is away at the time.
 - That swapping the trees changes no finding.
 - That crashes, power cuts and simultaneous runs lose nothing.
