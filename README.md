@@ -166,7 +166,8 @@ Proved, about changes:
 
 Proved, about names to ignore:
 - A survey saves the names that it's given, or else those that it loaded, and a decision leaves them as they were. Reading the option is only tested.
-- Giving the records new digests makes no pair and parts none, and keeps every decision. A page that was ahead still is, unless one of the two now has a digest that was agreed earlier. A pair that was in step still is, unless it has moved on from its last translation while a page was missing or a stand-in. Working out the new digests is only tested.
+- If no name was ever given, a survey starts from the records just as they were loaded.
+- Giving the records new digests makes no pair and parts none, and keeps every decision. A page that was ahead still is, unless one of the two now has a digest that was agreed earlier. A pair that was in step still is, unless it has moved on from its last translation while a page was missing, parted or a stand-in. Working out the new digests is only tested.
 
 Proved, about the findings:
 - A page is listed as untranslated just if it has no partner, its partner has gone, or it's judged to be a stand-in for its partner and isn't settled. A page of at most 40 words with a far longer partner is always judged to be one. So is at least one of two exact copies that have words in their text.

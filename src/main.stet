@@ -125,7 +125,10 @@ fn run_survey(
       and from == folder
       and last Rereading.follow(plan, _, _) returned reread
       and identical(earlier, reread)
-      and if saved is some(was) { identical(plan.records, was) }
+      and if saved is some(was) {
+        identical(plan.records, was)
+          and if given is none and was.ignored_earlier.is_empty() { earlier.is_same(was) }
+      }
   }
 
   claim before records.save(to, next) {

@@ -34,9 +34,19 @@ pub type Rereading {
   either: Ignored?,        // the old names and the new, if this survey changes them
 }
 
+// The names stay as they were, and every digest was made with them.
+pub spec fn Rereading.is_idle(self) -> Bool {
+  @ignored == @records.ignored
+    and @records.ignored_earlier.is_empty()
+    and @earlier.is_empty()
+    and @outdated.is_empty()
+    and @either is none
+}
+
 // Without `given`, the names stay as they were.
 pub fn Rereading.new(records: Records, given: Ignored?) -> Rereading {
   claim identical(result.records, records) and result.ignored == (given else records.ignored)
+  claim if given is none and records.ignored_earlier.is_empty() { result.is_idle() }
 
   ignored = given else records.ignored
   mark = ignored.mark()
@@ -77,6 +87,8 @@ fn Found.add(edit self, key: Key, digest: Digest) {
 // A version is looked for in the site, and then in the text that's kept in `folder`. One that's in
 // neither stays out of date, and later surveys look for it in the pages that have changed.
 pub fn Rereading.find(self, aliases: Map<Place, Alias>, folder: Path) -> Found {
+  claim if succeeds and @is_idle() { result.new.left.is_empty() and result.new.right.is_empty() }
+
   // A version may have moved to any page that didn't have it before.
   var arrived = Map<(Side, Digest), Digest>()
   for page, alias in aliases {
@@ -172,6 +184,8 @@ pub fn Rereading.follow(self, new: NewDigestsByPage, site: Site) -> Records {
   claim if @ignored == @records.ignored and new.left.is_empty() and new.right.is_empty() {
     result.pairing.keeps_pairs(before)
   }
+
+  claim if @is_idle() and new.left.is_empty() and new.right.is_empty() { result.is_same(@records) }
 
   var next = Records { ..@records, ignored: @ignored, ignored_earlier: @earlier }
   next.pairing.reread(new)

@@ -218,7 +218,10 @@ pub fn run(site: Site, take earlier: Records) -> Outcome {
 
   prove every _, was in earlier.pairing.by_left {
     every side: Side {
-      if has_left_partner(site, side, was) { outcome.findings.has_ahead(side, was.pages) }
+      if has_left_partner(site, side, was) {
+        outcome.findings.has_ahead(side, was.pages)
+          and outcome.records.pairing.get(was.pages)?.history.translated == was.history.translated
+      }
     }
   }
 
