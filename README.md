@@ -149,7 +149,9 @@ The second also applies if page-texts/ was removed before the names changed.
 Older records don't say when a change was found, so it goes to any new partner that hasn't changed since the upgrade.
 
 ## What's proved, and what's only tested
-The proofs about a survey start from the pages as they were read, with their digests and word counts, and from the records once they've been read again with any new names. They end at the findings that are passed to the report. Reading the pages, what goes into a digest (and so what a stamp or an ignored part is), and the report's text are only tested.
+A survey reduces each page's contents to a fingerprint, and a page "changes" when its fingerprint does. The proofs start from those fingerprints and the pages' word counts, and end at the lists that go into the report. **Reading the pages is only tested**, so no proof says that an edit is noticed, or that a stamp or an ignored part is left out. The report's wording is only tested too.
+
+Below, a page is *ahead* if it has changed and its partner hasn't caught up. A pair is *in step* if neither is ahead, which doesn't mean that they say the same. A *stand-in* is a link, copy or placeholder, and a pair with none is a *translation*.
 
 Proved, about editors' decisions:
 - No page is in two pairs, and no pair is on the list of rejections.
@@ -157,32 +159,41 @@ Proved, about editors' decisions:
 - A decision that's accepted is carried out and saved. It makes no other pair or rejection, and leaves other pairs as they were, except an unconfirmed one that loses a page to a confirmation. Confirming pages that are already a pair keeps their waiting change. Reading the pages' names, and accepting a valid decision, are only tested.
 - Whatever is saved is loaded again, with every pair, former pair, waiting change, rejection and name to ignore. Each command saves just what it made of the records that it loaded, and a dry run saves nothing.
 
-Proved, about changes:
-- If just one page of a confirmed or matched pair differs from when they were last a translation in step, it's in the findings as changed. That holds whatever stood in for either page in between, if the pair lasted. It's for surveys in which both pages are in place, and neither has a new digest from fresh wrapping. While either is still a stand-in, that's reported instead.
-- If a page with a waiting change is edited again, and not back to what was agreed, it's still in the findings as changed, whatever its partner did in the same survey. That's for a pair that lasts and is a translation, with no new digest from fresh wrapping. Any page that's ahead in a translation has a waiting change.
-- If a pair lasts, both its pages are in place and neither has a new digest, the same page is ahead as before, or neither is. So it is if they were only wrapped afresh, unless that gives one a digest that was agreed earlier.
-- Following moves loses no pair's history, and a page is only taken to have moved to one with its last digest. Following fresh wrapping touches only pages whose words, stamps included, are all the same.
-- Once those have been followed, a pair that was there before only has a page put ahead if its digest is new, if it alone differs from their last translation, or if its partner is put back to a version that lacked its change.
+Proved, about changes. These are for one survey of a pair that stays a pair, with both pages at their old paths. They don't cover what a change of `--ignore` does to the records first.
+- If just one page of a confirmed or matched pair differs from when they were last a translation in step, it's listed as changed, whatever stood in for either page in between. While either is still a stand-in, that's listed instead.
+- In a translation, a page with a waiting change stays listed if it's edited again, whatever its partner did in the same survey, unless the edit undoes the change.
+- If neither page has changed, the same page is ahead as before, or neither is.
+- A page is only put ahead if it has just changed, if it alone differs from their last translation, or if its partner is put back to a version that lacked its change.
+
+Wrapping a page's lines afresh can change its fingerprint, by moving a stamp to or from the start of a line. The first two rules aren't proved for a survey that finds this.
+
+Proved, about moves and wrapping:
+- Following a page to a new path loses no pair's history. A page is only taken to have moved to one with the same fingerprint.
+- A page is only taken to have been wrapped afresh if all its words, stamps included, are the same. That doesn't change which page is ahead, unless it gives the page a fingerprint that it had when the pair was in step.
 
 Proved, about names to ignore:
 - A survey saves the names that it's given, or else those that it loaded, and a decision leaves them as they were. Reading the option is only tested.
 - If no name was ever given, a survey starts from the records just as they were loaded.
-- Giving the records new digests makes no pair and parts none, and keeps every decision. A page that was ahead still is, unless one of the two now has a digest that was agreed earlier. A pair that was in step still is, unless it has moved on from its last translation while a page was missing, parted or a stand-in. Working out the new digests is only tested.
+- New names give the versions in the records new fingerprints. That step makes no pair, parts none, and keeps every decision.
+- After that step, a page that was ahead still is, unless either page now matches a version from when they were in step. A pair that was in step still is, unless it has changed while a page was missing, a stand-in or parted from its partner.
 
-Proved, about the findings:
-- A page is listed as untranslated just if it has no partner, its partner has gone, or it's judged to be a stand-in for its partner and isn't settled. A page of at most 40 words with a far longer partner is always judged to be one. So is at least one of two exact copies that have words in their text.
+It's only tested that the new fingerprints are right, and so that changing the names puts no page behind. And if a new name makes a page look like a stand-in, even by mistake, a pair in step can forget that it was a translation. An edit to that page can then go unlisted, even after the name is dropped.
+
+Proved, about what a survey lists:
+- A page is listed as untranslated just if it has no partner, its partner has gone, or it's judged to be a stand-in for its partner and isn't settled.
+- A page of at most 40 words with a far longer partner is always judged to be a stand-in. So is at least one page of a pair that have exactly the same contents, with words in their text. Spotting any other stand-in is only tested, and a copy can be missed if it has a Welsh note or template around it.
 - If a pair has both its pages, it's listed if it's uncertain. A page of it that's ahead is listed too, unless one of the two is listed as a stand-in. No other page is listed as changed on one side.
 
 Proved, about `changes`:
 - Each page that a survey lists as changed is among those that `changes` picks from that survey's records. It picks just the pairs with a page ahead, both pages found, and no unsettled stand-in. Narrowing those to PAGE, and all that's printed, are only tested.
-- A survey's records are only saved after the step that keeps its pages' text has succeeded, and adding a page's text leaves all other text as it was.
-- Text is only dropped after the records are saved, and by what those records need. That includes both versions that would be compared for each page of each pair, and choosing what to drop leaves a copy of each. Writing and reading the files of text are only tested.
+- A survey stores its pages' text before it saves the records, and adding a page's text leaves all other text as it was.
+- Text is only dropped after the records are saved. The versions that `changes` would compare, for either page of any pair, are never chosen to be dropped. Writing and reading the files of text are only tested.
 - `changes` saves nothing, and a dry run keeps and drops no text.
 
 Checked at run time: the program can write only in the records' folder, and refuses to put that inside a tree. Records that give a page two partners are refused as damaged.
 
 Only tested:
-- Which pages are paired, and which other pages are taken for links, copies or placeholders.
+- Which pages are paired.
 - That a move is noticed, that a pair waits for a page that's missing or a stand-in, and that a change outlasts a missing page.
 - That a change outlasts a time when its pages aren't a pair.
 - The history that a new pair starts with or takes over, including the change that a page brings to a new partner.
