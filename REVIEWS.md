@@ -69,3 +69,75 @@ These follow README.md or NOTES.md, or aren't ruled out by them, but could hurt.
 6. **A stray `</div>` in a named cell stops it from being ignored.** In `<div id=page><table><tr><td class=sidebar>Issue 41</div></td>…`, a new issue puts the partner behind, though the cell has its end tag and a browser passes over the stray.
 7. **Some things that readers see aren't contents.** New values weren't noticed in a picture's `data-src`, a button's `<input value>`, an `<area>`'s link, an `<object data>`, or a line `Updated: moved to June 4` inside a front matter's summary.
 8. **Saving a Windows-1252 page as UTF-8 counts as an edit** if it has curly quotes or dashes, since it was read as Latin-1.
+
+## 2027-01-09, at 3bf7b1d
+
+This review looks where the one above didn't. The code is the same, and I didn't try that one's bugs again.
+
+These showed no fault:
+- 140 surveys that were sent SIGKILL at a random moment while naming a part, and 10 that hit a limit on file size. After another survey, the pairs and changes were those of a run that was left alone.
+- Records from six older versions of the program, with waiting changes, decisions, a stub, a missing page and a move, both with and without new names.
+- 1,500 random histories of 12 surveys, with edits, moves, stand-ins, decisions and names. Swapping the trees, a dry run and a repeated survey each gave the same findings, and `changes` had text for just the pages that were listed.
+- File names that aren't UTF-8, odd paths for `--records`, a tree that's empty for one survey, pages of up to 100,000 lines or 20 MB, and moving 40,000 pages with 1,000 rejections.
+
+The bugs came from links that look like a stub's, paths that are used again, and about 150 single edits to stamps, front matter, Markdown and HTML. I didn't try power cuts, unreadable files or a real archive.
+
+### Bugs, worst first
+The examples use EN and CY from above, and two stories that have nothing to do with those or with each other:
+
+- COR: Bydd y côr yn canu yn y capel nos Sadwrn, ac mae croeso i bawb. Mae'r tocynnau ar gael yn y siop, ac mae paned wedi ei chynnwys yn y pris hefyd.
+- ROOF: The roof of the hall is leaking again, and the committee is asking for help with the repairs before the winter comes. Please call at the shop if you can lend a ladder.
+
+**1. A short page's link to another site makes a lasting pair of two unrelated pages.**
+- Input: en/about.md is `# About`, and then EN twice. cy/cor.md is `# Y côr`, and then `Cawsom grant gan [y Loteri](https://lottery.example/about).` Survey. Replace that sentence with COR, so that there's no link, and survey twice.
+- Right: both pages are listed as untranslated, as they are if the final pages are surveyed with no records. Rule 6 in NOTES.md says that a page with no translation is always brought to the editors.
+- Got: "cy/cor.md is just a link to en/about.md", then "Back in step", and then "Nothing needs attention." `pairs` has them as Matched, so they're never offered as uncertain.
+- It's the same if the English page is en/index.md, and the sentence is `Cyfieithiad i ddilyn. [English](/en/)`. If the choir's real English page is there too, with no picture or number in common, that's listed as untranslated after it has been translated.
+
+**2. A waiting change is lost if its page is archived and a new story takes the old path.**
+- Input: en/latest.md is `# June` and `![](/f.jpg) EN £5`, and cy/diweddaraf.md is `# Mehefin` and `![](/f.jpg) CY £5`. Survey. Change the English price to £8, and survey. Move the pages, unchanged, to en/june.md and cy/mehefin.md. Put a new pair of stories, sharing `/g.jpg`, at the old paths. Survey.
+- Right: en/june.md is listed as changed, by rule 4. NOTES.md says "A page is followed to a new path if its contents are unchanged and not empty, no other page of its tree has them, and no pair or rejection has that path", and all of that holds.
+- Got: June's pages are Matched and in step, with different prices. The new stories are listed instead, with "may not have caught up", and £8 is nowhere in `changes`. Once an editor settles those, it's "Nothing needs attention."
+
+**3. Common stamps count as edits, and so clear a partner's waiting change.**
+- Input: a pair whose Welsh page has the paragraph `Diweddarwyd y wefan ar 3 Mai 2026`. Survey. Change the English price, and survey. Change just the Welsh 3 to 4, and survey.
+- Right: the English page is still listed, by rule 3. README.md says that a label has one of the listed words, such as diweddarwyd, and may be as long as "Diweddarwyd y dudalen hon ddiwethaf ar". It sets no limit on the label's other words. If one is meant, README.md should give it.
+- Got: "Back in step", and then "Nothing needs attention."
+- A new date also counts as an edit, in both HTML and Markdown, after `Site last updated:`, `This article was last updated on`, `Date modified:`, `Content last reviewed:`, `Dyddiad diweddaru:` and `Diweddarwyd y dudalen yma ar`. So does `Last updated: 2026-05-03 10:15:00 -0500` becoming `2026-11-04 10:15:00 -0600`, which `changes` shows as `- -0500` and `+ -0600`.
+
+**4. Spacing and comments in Markdown count as edits.** NOTES.md says that neither is contents, and README.md that wrapping afresh is no change. Each of these put the partner behind. The first also cleared a partner's waiting change, so running a formatter over one tree can lose work.
+
+| It has | The edit |
+|-|-|
+| A table whose rule is `\|---\|---\|` | The cells are padded, and the rule becomes `\|-----\|-----\|`. `changes` says "Only its layout has changed." |
+| In front matter, `summary: >` and the indented lines `The fair is on` and `in the hall` | The line breaks before `on` instead. |
+| In front matter, the comment `# note` | `# other note` |
+
+**5. `changes` shows numbers that aren't on the page.**
+- Input: front matter with `summary: >` and the indented line `Open 9-5 on Monday, from 9:30`. Survey, change 9-5 to 9-4, and survey.
+- Right: the line as it's written. NOTES.md lets a setting's key lose its `-`, but this is the summary's text.
+- Got: `- detail: open 95 on monday, from 9: 30` and `+ detail: open 94 on monday, from 9: 30`.
+
+**6. More edits to Markdown are never noticed.** Each should be listed by rule 4, and gave "Nothing needs attention."
+
+| It has | The edit |
+|-|-|
+| The line `Concert`, with `[Time]: 7:30` straight under it. A definition can't break into a paragraph, so readers see this. | `8:30` |
+| `[x][1]`, and the definitions `[1]: /a.html` and, later, `[1]: /c.html`. The first is the one that readers get. | `/b.html` for `/a.html` |
+| A list of `1. Apologies` and `2. Hall`, and under a later heading a list of just `2. Hall`, which doesn't count up from 1 | `3. Hall` in the later list |
+| In front matter, `summary: Who won? Ann did, see results.png` | `Bob` |
+
+**7. The originals are called the copies if the Welsh tree has no Welsh yet.**
+- Input: fair.md has EN and roof.md has ROOF, in both trees, as when a Welsh tree is begun by copying. en/cor.md has COR.
+- Right: the pages in cy/ are the copies, or else both are listed as having the same text, as they are without en/cor.md. NOTES.md says "The copy is the page that's in the wrong language for its tree."
+- Got: "en/fair.md is a copy of cy/fair.md" and "en/roof.md is a copy of cy/roof.md". Neither page in cy/ is listed as untranslated.
+
+### For the owner to decide
+These follow README.md or NOTES.md, or aren't ruled out by them, but could hurt. I saw each of them.
+
+1. **Moving a pair into a deeper folder loses its waiting change if both pages have relative links.** With £8 waiting, both pages moved into 2026/, and `../map.pdf` became `../../map.pdf` on each. That gave "Nothing needs attention.", since two pages that have each lost a partner start in step. Rearranging a whole site could drop every waiting change with no line in the report.
+2. **One stock photo, or one file name, makes a sure pair of unrelated stories.** COR and ROOF, each under a heading and with `/hall.jpg`, gave "Nothing needs attention." So did two such stories with no picture, each named 1.md, in corresponding folders. Should a single clue only make an uncertain pair?
+3. **A real page with a phrase such as "only available in" hides its pair's changes.** "Tickets are only available in the shop, for £5." was listed as a placeholder. A new price on its Welsh partner wasn't listed, and `changes` said that none was waiting.
+4. **An event's new date is missed if it has a stamp's shape.** `Revised: 14 June 2026 at 7pm` became `Revised: 21 June 2026 at 8pm` unnoticed. So did a top-level `Date: 14 June` in front matter, when it became 21 June.
+5. **More things that readers see aren't contents.** New values weren't noticed in an `<h1>` in a `<header>` above the `<main>`, a `<footer>` in a post's `<div>`, a `<frame src>`, a `<video poster>`, a `<meta name=description>`, or a picture at `/show.php?file=a.jpg`.
+6. **A first survey takes longer if pages are full of names.** With 150 names and 30 numbers on each page, 55,000 pages took 59 s, where README.md's archive takes a few.
