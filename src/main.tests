@@ -2605,3 +2605,60 @@ test "changes agree with a simple model however the names change" (acts: Acts) w
     }
   })
 }
+
+const choir_story = [
+  "Bydd y côr yn canu yn y capel nos Sadwrn, ac mae croeso i bawb. Mae'r tocynnau ar gael yn y siop, ac mae paned wedi ei chynnwys yn y pris hefyd.",
+  "The choir will sing in the chapel on Saturday night, and all are welcome. The tickets are on sale in the shop, and a cup of tea is included in the price too.",
+]
+
+const roof_story = [
+  "Mae to'r neuadd yn gollwng eto, ac mae'r pwyllgor yn gofyn am help gyda'r gwaith cyn i'r gaeaf ddod. Galwch yn y siop os oes gennych ysgol i'w benthyg.",
+  "The roof of the hall is leaking again, and the committee is asking for help with the repairs before the winter comes. Please call at the shop if you can lend a ladder.",
+]
+
+const latest = ["cy/diweddaraf.md", "en/latest.md"]
+const june = ["cy/mehefin.md", "en/june.md"]
+
+// Runs a scene on a paper whose latest story has a new price waiting in English.
+fn with_june_waiting(scene: fn()) {
+  scenarios.run(main, autostart: false, () => {
+    write_file(latest[0], "# Mehefin\n\n![](/cor.jpg) {choir_story[0]}\n\nMae'r tocynnau yn £5.\n")
+    write_file(latest[1], "# June\n\n![](/cor.jpg) {choir_story[1]}\n\nTickets are £5.\n")
+    expect surveyed() == all_well
+    replace_in(latest[1], "£5", "£8")
+    expect surveyed() == behind(latest[1], latest[0])
+    scene()
+  })
+}
+
+fn write_july(at: Int) {
+  write_file(latest[at], "# {["Gorffennaf", "July"][at]}\n\n![](/to.jpg) {roof_story[at]}\n")
+}
+
+test "a pair that's archived keeps its change, and the pages at its old paths are new"
+    with scenarios {
+  with_june_waiting(() => {
+    for at in 0..2 { move_file(latest[at], june[at]) }
+    write_july(1)
+    is_translated = each(false, true)
+    if is_translated { write_july(0) }
+    alone: List<Text> = if is_translated { [] } else { ["Untranslated pages (1)", latest[1]] }
+    expect surveyed() == alone + behind(june[1], june[0], " earlier")
+    expect changes_shown() == """
+      Changes to en/june.md, for cy/mehefin.md
+        Under "June":
+        - Tickets are £5.
+        + Tickets are £8.
+      """
+  })
+}
+
+test "one page that turns up elsewhere may be a backup, and so may two whose originals stay"
+    with scenarios {
+  with_june_waiting(() => {
+    write_file(june[1], text_of(latest[1]))
+    if each(false, true) { write_file(june[0], text_of(latest[0])) }
+    replace_in(latest[1], "£8", "£9")
+    expect surveyed().last_items(2) == behind(latest[1], latest[0])
+  })
+}
