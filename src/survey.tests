@@ -1,3 +1,4 @@
+import ./editing
 import ./sample { site_of }
 
 // Shows each pair, with = if it's sure and ? if it's not.
@@ -259,4 +260,76 @@ test "a page with any contents at all is followed when it moves" (parts: Parts, 
   moved = site_of("{lines.replace("cy/a/a.md:", "cy/c.md:")}\nen/b.md: Letter")
   is_followed = run(moved, saved).records.pairing.by_left.get("c.md")?.standing == :confirmed
   expect is_followed == (has_title or not parts.is_empty())
+}
+
+// A story can stay, go to new paths, or take the paths of the story before it if those are free.
+type Destination = same | new | handed_down
+type Filler = nothing | story | stub
+
+data Filing {
+  ahead: Side?,
+  is_confirmed: Bool,
+  destination: Destination,
+  fillers: [Filler; 2],  // for its old paths, if no other story takes them
+}
+
+fn story_at(path: Str, side: Side, number: Int, ending: Str = "") -> Text {
+  text = article(number, if side == :left { "mae yn y" } else { "is in the" })
+  "{if side == :left { "cy" } else { "en" }}/{path}: {text}{ending}"
+}
+
+test "however pairs are archived, each keeps its pages, its change and its decisions" (
+  filings: [Filing; 3],
+) {
+  old_paths = [0, 1, 2].map(at => "p{at}.md")
+  letter: List<Text> = ["en/letter.md: Dear editor"]
+  ending = [0, 1, 2].map(at => sides.both(side => {
+    if filings[at].ahead == side { "|Bala" } else { "" }
+  }))
+
+  var saved = Records.new(Both { left: "cy", right: "en" })
+  for is_edited in [false, true] {
+    lines = [0, 1, 2].flat_map(at => Side.all.map(side => {
+      story_at(old_paths[at], side, at, if is_edited { ending[at].on(side) } else { "" })
+    }))
+
+    saved = run(site_of((lines + letter).join("\n")), saved).records
+  }
+
+  var paths = List<Text>()
+  for at, filing in filings {
+    names = ["cy/{old_paths[at]}", "en/{old_paths[at]}"]
+    editing.decide(edit saved, :reject, names[0], "en/letter.md")
+    if filing.is_confirmed { editing.decide(edit saved, :confirm, names[0], names[1]) }
+    paths.push(match filing.destination {
+      :same => copy old_paths[at]
+      :handed_down if at > 0 and paths[at - 1] != old_paths[at - 1] => copy old_paths[at - 1]
+      else => "old/p{at}.md"
+    })
+  }
+
+  var lines = letter
+  for at, filing in filings {
+    for side in Side.all {
+      lines.push(story_at(paths[at], side, at, ending[at].on(side)))
+      if paths.has(old_paths[at]) { continue }
+      match filing.fillers[Int(side)] {
+        :nothing => {}
+        :story => lines.push(story_at(old_paths[at], side, at + 3))
+        :stub => lines.push("{saved.trees.on(side)}/{old_paths[at]}: Wedi symud. Moved.")
+      }
+    }
+  }
+
+  Outcome { records: next, findings: found } = run(site_of(lines.join("\n")), saved)
+  for at, filing in filings {
+    pages = Both<Text> { left: paths[at], right: paths[at] }
+    was = saved.pairing.by_left[old_paths[at]]
+    expect next.pairing.get(pages) == Pair { ..was, pages }
+    expect found.behind.first_where(change => change.pages == pages)?.side == filing.ahead
+    expect next.pairing.rejected.has(Both { left: paths[at], right: "letter.md" })
+  }
+
+  expect found.behind.size == filings.count(filing => filing.ahead is not none)
+  expect next.pairing.rejected.size == 3 and found.caught_up.is_empty()
 }
