@@ -1,8 +1,7 @@
 # Notes
 
 ## Open questions about the spec
-- **Does naming a part clear a waiting change that was all inside it?** It's taken that it doesn't. A mistaken name could otherwise lose real changes for good. The page stays listed until it's settled, and `changes` says that only its layout has changed.
-- **Does an edit count if it's in a part that the same survey starts or stops ignoring?** It's taken that it doesn't. Any other edit that the survey finds does.
+None.
 
 ## Rules that must always hold
 1. No page has more than one partner.
@@ -20,6 +19,7 @@
 13. Once a survey has remembered a name, a later edit inside that part never puts a page behind while the name stays.
 14. Adding or dropping a name never, by itself, puts a page behind or clears a waiting change.
 15. If no name was ever given, nothing is ignored, and the report doesn't mention names.
+16. Archiving both pages together, unchanged, never parts them or loses their waiting change.
 
 ## Other rules
 - The trees have to be separate folders. Each is named by its real path from the folder that holds both, and records made for other names are refused.
@@ -37,7 +37,7 @@
 - Otherwise, if a page's last sure partner has gone or become a stand-in, its next one takes over the pair's history, whether a survey or an editor pairs them, and even after a rejection. A change that was waiting stays in doubt if the changed page was edited again when its partner was, or later. Any other new pair starts in step, including two pages that have each lost a partner.
 - Uncertain pairs are worked out afresh at each survey. If one is dropped, its pages are reported as untranslated or in another pair.
 - If a translation is dropped or rejected, and its pages are later paired again, they're compared as if the pair had lasted.
-- A page is followed to a new path if its contents are unchanged and not empty, no other page of its tree has them, and no pair or rejection has that path. Only a paired page is followed after a survey has found it missing.
+- Only a paired page is followed to a new path after a survey has found it missing.
 - A stub that goes, and one with the same words that appears, are taken for a move, so a confirmed pair can follow it to another article's stub.
 - A rejection doesn't follow a page that's renamed and edited, or renamed while it's missing, so the two may be paired again.
 - If nothing was waiting, an edit to both pages leaves them in step: nothing checks that they say the same.

@@ -64,6 +64,16 @@ If the partner did catch up in that edit, `settle` the pair.
 
 A page keeps its waiting change when it gets a new partner, from an editor or a survey, if that partner has been there, unchanged, since the survey before the change was first found. So correcting a wrong pair doesn't lose it, and a fresh translation isn't put behind.
 
+## Moving and archiving
+A page that's moved unchanged keeps its partner, its waiting change and editors' decisions. If one survey finds both pages of a pair unchanged at new paths, the pair has moved, even if its old paths hold other text. So you can move latest.md to june.md in both trees, and put July's story in its place. The pages at the old paths are new.
+
+The limits:
+- A page is only followed if it isn't empty, and no other page of its tree has its contents or had them at the last survey.
+- Its new path can't be one that the last survey found, or that a pair or a rejection has, unless a pair has just moved on from it.
+- If just one page turns up elsewhere, and its old path is in use, it may be a backup. The pair stays where it was. So archive both pages between the same two surveys.
+- Mending a page's links as it moves is an edit.
+- An uncertain pair is worked out afresh, wherever it is. Confirm it first.
+
 ## Ignoring parts of the template
 If a template has no `<main>`, its sidebar counts as contents. Name such parts, with commas between them:
 

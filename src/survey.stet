@@ -57,7 +57,7 @@ spec fn has_left_partner(site: Site, side: Side, pair: Pair) -> Bool {
 // Both pages are there, and each is as it was last seen or has only been wrapped afresh.
 spec fn says_nothing_new(site: Site, earlier: Records, pair: Pair) -> Bool {
   contents = contents_of(site, pair)
-  has_both(site, pair.pages)
+  moves.stays(site, pair)
     and (contents.left == pair.history.seen.left or is_rewrapped(site, earlier, :left, pair))
     and (contents.right == pair.history.seen.right or is_rewrapped(site, earlier, :right, pair))
 }
@@ -83,13 +83,14 @@ pub fn run(site: Site, take earlier: Records) -> Outcome {
   claim every _, was in before.pairing.by_left {
     if was.standing == :confirmed {
       any _, pair in after.by_left {
-        pair.standing == :confirmed and moves.may_become(site, was.pages, pair.pages)
+        pair.standing == :confirmed
+          and moves.may_become(site, before.pairing, was.pages, pair.pages)
       }
     }
   }
 
   claim every was in before.pairing.rejected {
-    any pages in after.rejected { moves.may_become(site, was, pages) }
+    any pages in after.rejected { moves.may_become(site, before.pairing, was, pages) }
   }
 
   // Each translation is remembered with its waiting change, and a stand-in never takes its place.
@@ -99,7 +100,7 @@ pub fn run(site: Site, take earlier: Records) -> Outcome {
 
   claim every _, was in before.pairing.by_left {
     if after.get(was.pages) is some(pair)
-        and has_both(site, was.pages)
+        and moves.stays(site, was)
         and not is_translation(site, was.pages)
         and not is_either_rewrapped(site, before, was) {
       pair.history.translated == was.history.translated
@@ -109,7 +110,9 @@ pub fn run(site: Site, take earlier: Records) -> Outcome {
   // A change to one page of a sure pair is reported, whatever has stood in for either meanwhile.
   claim every _, was in before.pairing.by_left {
     every side: Side {
-      if has_left_partner(site, side, was) and not is_either_rewrapped(site, before, was) {
+      if has_left_partner(site, side, was)
+          and moves.stays(site, was)
+          and not is_either_rewrapped(site, before, was) {
         result.findings.has_ahead(side, was.pages)
           and after.get(was.pages)?.history.translated == was.history.translated
       }
@@ -121,6 +124,7 @@ pub fn run(site: Site, take earlier: Records) -> Outcome {
     every side: Side {
       if was.history.is_edited_again(side, contents_of(site, was))
           and is_translation(site, was.pages)
+          and moves.stays(site, was)
           and not is_either_rewrapped(site, before, was)
           and after.get(was.pages) is not none {
         result.findings.has_ahead(side, was.pages)
@@ -141,7 +145,7 @@ pub fn run(site: Site, take earlier: Records) -> Outcome {
 
   // Only fresh wrapping can have touched a pair whose pages are still in place.
   prove every left, was in before.pairing.by_left {
-    if has_both(site, was.pages) {
+    if moves.stays(site, was) {
       moved.pairing.by_left.get(left) == was and every side: Side {
         wrapping.rewrapped(moved.last_survey.on(side), site.on(side), was.pages.on(side))
           == wrapping.rewrapped(before.last_survey.on(side), site.on(side), was.pages.on(side))
@@ -150,7 +154,7 @@ pub fn run(site: Site, take earlier: Records) -> Outcome {
   }
 
   prove every left, was in before.pairing.by_left {
-    if has_both(site, was.pages) and not is_either_rewrapped(site, before, was) {
+    if moves.stays(site, was) and not is_either_rewrapped(site, before, was) {
       earlier.pairing.by_left.get(left) == was
     }
   }
