@@ -2662,3 +2662,30 @@ test "one page that turns up elsewhere may be a backup, and so may two whose ori
     expect surveyed().last_items(2) == behind(latest[1], latest[0])
   })
 }
+
+const fair_story = [
+  "Mae'r ffair yn y neuadd ar y sgwâr ac mae croeso i bawb. Bydd stondinau a bwyd yn y pentref gyda cherddoriaeth hefyd, ac mae bws yn mynd o'r ysgol bob awr. Roedd y ffair yn llwyddiant mawr y llynedd gyda 2750 o bobl yn dod.",
+  "The fair is in the hall on the square and all are welcome. There will be stalls and food in the village with music too, and a bus goes from the school every hour. The fair was a great success last year with 2750 people coming.",
+]
+
+const apology = """
+  Mae'n ddrwg gennym, nid yw'r dudalen hon ar gael yn Gymraeg eto.
+  Mae'r fersiwn Saesneg isod yn y cyfamser.
+  """
+
+const copied_fair: List<Text> = ["Untranslated pages (1)", "cy/ffair.md is a copy of en/fair.md"]
+
+test "a copy under an apology is a copy, until it's translated" with scenarios {
+  scenarios.run(main, autostart: false, () => {
+    // Without these, only the apology shows which tree is Welsh.
+    if each(true, false) {
+      for at in 0..2 { write_july(at) }
+    }
+
+    write_file("en/fair.md", "# The fair\n\n![](/f.jpg) {fair_story[1]}\n")
+    write_file("cy/ffair.md", "# Y ffair\n\n{apology}\n\n![](/f.jpg) {fair_story[1]}\n")
+    for _ in 0..2 { expect surveyed() == copied_fair }
+    write_file("cy/ffair.md", "# Y ffair\n\n![](/f.jpg) {fair_story[0]}\n")
+    expect surveyed() == caught_up("cy/ffair.md", "en/fair.md")
+  })
+}
