@@ -109,3 +109,54 @@ test "a page with no text but a link across never passes for one with text" (ext
 
   expect StandIns.find(site).form(:left, site.left.pages[0], site.right.pages[0]) == :link
 }
+
+type StorySize = Int where 1 <= it <= 30  // in sentences of 5 words
+type NoteSize = Int where 0 <= it <= 44
+type Offset = Int where 0 <= it <= 30
+
+const function_words = Both<Text> { left: "mae yn y", right: "is in the" }
+
+// The note is in the copy's own language, and is split between its start and some later place.
+test "a page with all of its partner's text is a copy, whatever it adds, up to 40 words" (
+  side: Side,
+  sentences: StorySize,
+  note_size: NoteSize,
+  note_places: [Offset; 2],
+) {
+  trees = Both<Text> { left: "cy", right: "en" }
+  story = List.filled_by(sentences, at => {
+    "Bala {function_words.on(side.other())} {"x".repeat(at + 1)}."
+  })
+
+  own_words = function_words.on(side).words().list()
+  note = List.filled_by(note_size, at => own_words[at % 3])
+  (cut, place) = (note_places[0] % (note_size + 1), note_places[1] % (sentences + 1))
+  parts = [note[..cut].join(" "), story[..place].join(" "), note[cut..].join(" ")]
+  site = site_of("""
+    {trees.on(side)}/a.md: # Un dau tri|{parts.join("|")}|{story[place..].join(" ")}
+    {trees.on(side.other())}/a.md: # One|{story.join("|")}|## Two
+    cy/z.md: {function_words.left}
+    en/z.md: {function_words.right}
+    """)
+
+  judge = StandIns.find(site)
+  (page, original) = (site.on(side).pages[0], site.on(side.other()).pages[0])
+  if note_size <= 40 {
+    expect judge.form(side, page, original) == :copied
+    expect judge.form(side.other(), original, page) is none | some(:placeholder)
+  } else if sentences <= 8 {
+    expect judge.form(side, page, original) is none
+  }
+}
+
+test "a translation that quotes less than all of its partner, or all in another order, isn't one" {
+  sentences = ["The fair is in the hall.", "There will be stalls for all of us."]
+  quoted = each(copy sentences[0], "{sentences[0]} There will be stalls for of all us.")
+  site = site_of("""
+    cy/a.md: {"Mae'r ffair yn y neuadd. ".repeat(3)}|{quoted}
+    cy/z.md: {function_words.left}
+    en/a.md: {sentences.join(" ")}
+    """)
+
+  expect not StandIns.find(site).is_untranslated(Both { left: "a.md", right: "a.md" })
+}
