@@ -138,6 +138,14 @@ The first translation of a stub, link or copy doesn't put its original behind, u
 
 A placeholder isn't recognized if it has more than 40 words, or if its partner is short and its wording is unknown, as with "Gweler y [dudalen Saesneg](…)". Nor is it if its short partner happens to say "English only". One that has too little in common with its original to be paired is listed as untranslated, like any page without a partner.
 
+## Copies
+A page is a copy if, headings aside, it has all of its partner's text word for word, that text is in the wrong language for its tree, and it adds at most 40 words, such as an apology. Those may be anywhere in it. Words are counted as they are for stubs, so numbers, capitals and punctuation make no difference. A page is also a copy if it's in the wrong language as a whole, and shares about half of its text with its partner.
+
+The limits:
+- A copy under a longer note can pass for a translation. So can one under any note if it lacks a word of its partner's, as after an edit to the original, or has its paragraphs in another order.
+- A text's language is told from common words such as "the" and "yn". It takes three of them, and four times as many as the other language has.
+- The Welsh tree is the one with the greater share of Welsh pages. If that doesn't settle it, the note's language is taken for its tree's.
+
 ## How pages are paired
 Two pages score for the pictures, numbers, names and heading structure that they share, and for links to each other. A clue counts for less the more pages have it. A high score with no close rival makes a sure pair. Sure pairs then teach which folders correspond, and vouch for the pages that they link to or from, round after round. What's left is paired as uncertain if it's plausible.
 

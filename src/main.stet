@@ -127,7 +127,7 @@ fn run_survey(
       and identical(earlier, reread)
       and if saved is some(was) {
         identical(plan.records, was)
-          and if given is none and was.ignored_earlier.is_empty() { earlier.is_same(was) }
+          and if given is none and rereading.is_up_to_date(was) { earlier.is_same(was) }
       }
   }
 

@@ -2689,3 +2689,20 @@ test "a copy under an apology is a copy, until it's translated" with scenarios {
     expect surveyed() == caught_up("cy/ffair.md", "en/fair.md")
   })
 }
+
+test "nor does its translation put the original behind if older records took it for one"
+    with scenarios {
+  scenarios.run(main, autostart: false, () => {
+    write_file("en/fair.md", "# The fair\n\n![](/f.jpg) {fair_story[1]}\n")
+    write_file("cy/ffair.md", "# Y ffair\n\n{apology}\n\n![](/f.jpg) {fair_story[1]}\n")
+    _ = surveyed()
+
+    // That leaves the pair as a translation in step.
+    decide("settle cy/ffair.md en/fair.md")
+    replace_in(".twinpages/records.json", `"is_settled": true`, `"is_settled": false`)
+    forget("has_older_rules")
+    expect surveyed() == copied_fair
+    write_file("cy/ffair.md", "# Y ffair\n\n![](/f.jpg) {fair_story[0]}\n")
+    expect surveyed() == caught_up("cy/ffair.md", "en/fair.md")
+  })
+}

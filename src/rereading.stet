@@ -34,10 +34,15 @@ pub type Rereading {
   either: Ignored?,        // the old names and the new, if this survey changes them
 }
 
-// The names stay as they were, and every digest was made with them.
+// Every digest was made with the records' present names, and by this release's rules.
+pub spec fn is_up_to_date(records: Records) -> Bool {
+  records.ignored_earlier.is_empty() and not records.has_older_rules
+}
+
+// And the names stay as they were.
 pub spec fn Rereading.is_idle(self) -> Bool {
   @ignored == @records.ignored
-    and @records.ignored_earlier.is_empty()
+    and is_up_to_date(@records)
     and @earlier.is_empty()
     and @outdated.is_empty()
     and @either is none
@@ -46,7 +51,7 @@ pub spec fn Rereading.is_idle(self) -> Bool {
 // Without `given`, the names stay as they were.
 pub fn Rereading.new(records: Records, given: Ignored?) -> Rereading {
   claim identical(result.records, records) and result.ignored == (given else records.ignored)
-  claim if given is none and records.ignored_earlier.is_empty() { result.is_idle() }
+  claim if given is none and is_up_to_date(records) { result.is_idle() }
 
   ignored = given else records.ignored
   mark = ignored.mark()
@@ -181,7 +186,10 @@ pub fn Rereading.follow(self, new: NewDigestsByPage, site: Site) -> Records {
   }
 
   // With the same names and no new digests, every pair is just as it was.
-  claim if @ignored == @records.ignored and new.left.is_empty() and new.right.is_empty() {
+  claim if @ignored == @records.ignored
+      and not @records.has_older_rules
+      and new.left.is_empty()
+      and new.right.is_empty() {
     result.pairing.keeps_pairs(before)
   }
 
@@ -197,9 +205,9 @@ pub fn Rereading.follow(self, new: NewDigestsByPage, site: Site) -> Records {
     }
   }
 
-  // A sidebar can make a copy or a stub pass for a translation. Its first real one mustn't then put
-  // the original behind.
-  if @ignored.names.any(name => not @records.ignored.names.has(name)) {
+  // A sidebar can make a copy or a stub pass for a translation, and so could a note under older
+  // rules. Its first real one mustn't then put the original behind.
+  if @records.has_older_rules or @ignored.names.any(name => not @records.ignored.names.has(name)) {
     judge = StandIns.find(site)
     next.pairing.forget_translations(pair => {
       Side.all.all(

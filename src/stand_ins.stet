@@ -150,15 +150,17 @@ fn StandIns.form(self, side: Side, page: Page, other: Page) -> Form? {
   }
 
   if page.redirect is not none { return :link }
-  if is_stub(page, other) {
-    return if page.links_across.is_empty() { :placeholder } else { :link }
-  }
+  stub = if page.links_across.is_empty() { Form.placeholder } else { :link }
+  if is_far_shorter(page.wording.word_count, other.wording.word_count) { return stub }
+  if @copies(side, page, other) { return :copied }
+  if is_empty_beside(page, other) { return stub }
 
   percent = page.wording.percent_shared(other.wording)
   if @is_written_for(side.other(), page) {
     return if percent >= 50 { :copied } else { :wrong_language }
   }
 
+  if @copies(side.other(), other, page) { return none }
   has_words = page.wording.word_count > 0 or page.wording.has_caption
   if page.digest == other.digest and has_words and not @is_written_for(side, other) {
     return :same_text
@@ -170,14 +172,22 @@ fn StandIns.form(self, side: Side, page: Page, other: Page) -> Form? {
   if percent >= 80 and not is_explained { :same_text } else { none }
 }
 
+// Whether `page` has all of the other's text, in the wrong language, with at most a note of its
+// own. If nothing else shows which tree is Welsh, that note may.
+fn StandIns.copies(self, side: Side, page: Page, other: Page) -> Bool {
+  (body, original) = (page.wording.body, other.wording.body)
+  language = original.language() else return false
+  expected = @languages.map(known => known.on(side)) else body.language_beyond(original)
+  expected is some(own) and own != language and body.repeats(original)
+}
+
 fn StandIns.is_written_for(self, side: Side, page: Page) -> Bool {
   @languages is some(languages) and page.wording.language == languages.on(side)
 }
 
 // Two pages that both say nothing, such as two bare headings, are a pair.
-fn is_stub(page: Page, other: Page) -> Bool {
-  is_far_shorter(page.wording.word_count, other.wording.word_count)
-    or (says_nothing(page) and not says_nothing(other))
+fn is_empty_beside(page: Page, other: Page) -> Bool {
+  (says_nothing(page) and not says_nothing(other))
     or (only_points_across(page) and other.wording.has_prose)
 }
 

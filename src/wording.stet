@@ -15,7 +15,11 @@ pub data Wording {
   has_caption: Bool,   // a title, an alt text or the like has several words
   is_bare: Bool,       // it has nothing but headings and links
   is_apology: Bool,    // it's short, and says that there's no translation
+  body: Body,
 }
+
+// The words outside a page's headings. A short hash stands for each, since every page has these.
+pub type Body { words: List<u16>, tally: Tally }
 
 // A page with more words than this has something of its own to say.
 pub const most_words_in_stub = 40
@@ -23,8 +27,18 @@ pub const most_words_in_stub = 40
 const sample_size = 64
 
 pub fn Wording.of(page: Document) -> Wording {
-  text = unicode.lower(page.blocks.map(block => block.text[..]).join(" "))
-  words = clues.words_in(text)
+  texts = page.blocks.map(block => unicode.lower(block.text))
+  var words = List<Str>(), body = Body { words: [], tally: Tally {} }, tally = Tally {}
+  for at, text in texts {
+    own = clues.words_in(text)
+    counted = Tally.of(own)
+    words.extend(own)
+    tally.add(counted)
+    if page.blocks[at].heading_level is not none { continue }
+    for word in own { body.words.push(u16.wrap(xxh.xxh64(word))) }
+    body.tally.add(counted)
+  }
+
   has_prose = page.blocks.any(block => {
     block.heading_level is none
       and not clues.words_in(stamps.without_stamps(block.unlinked_text)).is_empty()
@@ -32,12 +46,13 @@ pub fn Wording.of(page: Document) -> Wording {
 
   Wording {
     word_count: words.size,
-    language: language_of(words),
+    language: tally.language(),
     phrases: sample_phrases(words),
     has_prose,
     has_caption: page.details.any(detail => is_caption(detail)),
     is_bare: not has_prose and page.pictures.is_empty(),
-    is_apology: words.size <= most_words_in_stub and apologies.any(phrase => text.contains(phrase)),
+    is_apology: words.size <= most_words_in_stub and has_apology(texts.join(" ")),
+    body,
   }
 }
 
@@ -67,6 +82,8 @@ const apologies: List<Text> = [
   "heb ei gyfieithu",
 ]
 
+fn has_apology(text: Str) -> Bool { apologies.any(phrase => text.contains(phrase)) }
+
 // Common words that belong to just one of the languages.
 const welsh_words: Set<Text> = Set.of([
   "y", "yr", "yn", "ym", "yng", "ac", "ar", "mae", "bydd", "roedd", "oedd", "yw", "sydd", "wedi",
@@ -78,12 +95,46 @@ const english_words: Set<Text> = Set.of([
   "on", "has", "have", "from", "be", "by", "it", "we", "you", "our", "but", "or", "there", "they",
 ])
 
-// Returns none for a page that's too short to tell, or is in both languages.
-fn language_of(words: [Str]) -> Language? {
-  welsh = words.count(word => welsh_words.has(word))
-  english = words.count(word => english_words.has(word))
-  if max(welsh, english) < max(3, 4 * min(welsh, english)) { return none }
-  if welsh > english { :welsh } else { :english }
+// How many of those a text has.
+data Tally { welsh: Int = 0, english: Int = 0 }
+
+fn Tally.of(words: [Str]) -> Tally {
+  Tally {
+    welsh: words.count(word => welsh_words.has(word)),
+    english: words.count(word => english_words.has(word)),
+  }
+}
+
+fn Tally.add(edit self, other: Tally) {
+  @welsh += other.welsh
+  @english += other.english
+}
+
+// Returns none for a text that's too short to tell, or is in both languages.
+fn Tally.language(self) -> Language? {
+  if max(@welsh, @english) < max(3, 4 * min(@welsh, @english)) { return none }
+  if @welsh > @english { :welsh } else { :english }
+}
+
+pub fn Body.language(self) -> Language? { @tally.language() }
+
+// The language of the words that it adds to a body that it repeats.
+pub fn Body.language_beyond(self, other: Body) -> Language? {
+  Tally {
+    welsh: @tally.welsh - other.tally.welsh,
+    english: @tally.english - other.tally.english,
+  }.language()
+}
+
+// Whether it has all of the other's words in their order, and no more of its own than a stub has.
+pub fn Body.repeats(self, other: Body) -> Bool {
+  if not (0 <= @words.size - other.words.size <= most_words_in_stub) { return false }
+  var found = 0
+  for word in @words {
+    if other.words.get(found) == word { found += 1 }
+  }
+
+  found == other.words.size
 }
 
 // Keeps the lowest hashes, so that pages with much the same text keep much the same phrases.
