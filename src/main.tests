@@ -2706,3 +2706,32 @@ test "nor does its translation put the original behind if older records took it 
     expect surveyed() == caught_up("cy/ffair.md", "en/fair.md")
   })
 }
+
+const about_us = """
+  # About
+
+  {roof_story[1]} {roof_story[1]}
+
+  ## Who we are
+
+  We are all volunteers, and the paper is for the whole of the valley.
+  """
+
+test "a stub's link to another site, or to a front page, makes no lasting pair" with scenarios {
+  scenarios.run(main, autostart: false, () => {
+    (page, sentence) = each(
+      ("en/about.md", "Cawsom grant gan [y Loteri](https://lottery.example/about)."),
+      ("en/index.md", "Cyfieithiad i ddilyn. [English](/en/)"),
+    )
+
+    write_file(page, about_us)
+    write_file("cy/cor.md", "# Y côr\n\n{sentence}")
+    expect surveyed() == ["Untranslated pages (1)", "cy/cor.md is just a link to {page}"]
+    is_confirmed = each(false, true)
+    if is_confirmed { decide("confirm cy/cor.md {page}") }
+    write_file("cy/cor.md", "# Y côr\n\n{choir_story[0]}")
+    alone: List<Text> = ["Untranslated pages (2)", "cy/cor.md", page]
+    expect surveyed() == if is_confirmed { caught_up("cy/cor.md", page) } else { alone }
+    expect surveyed() == if is_confirmed { all_well } else { alone }
+  })
+}
