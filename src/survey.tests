@@ -333,3 +333,76 @@ test "however pairs are archived, each keeps its pages, its change and its decis
   expect found.behind.size == filings.count(filing => filing.ahead is not none)
   expect next.pairing.rejected.size == 3 and found.caught_up.is_empty()
 }
+
+type Loose = other_site | no_scheme | redirect | front_page | relative_front_page
+type Interlude = survey | reword | move | lose_partner | settle
+type Interludes = List<Interlude> where it.size <= 4
+type Length = Int where 3 <= it <= 60  // in sentences of 4 words
+
+fn loose_link(link: Loose, tree: Str) -> (Text, Text) {
+  match link {
+    :other_site => ("about.md", "Ann [x](https://lottery.example/about)")
+    :no_scheme => ("about.md", "Ann [x](//lottery.example/{tree}/about.html)")
+    :redirect => ("about.md", "<meta http-equiv=refresh content='0;url=http://x.example/about'>")
+    :front_page => ("index.md", "Ann [x](/{tree}/)")
+    :relative_front_page => ("index.md", "Ann [x](../{tree}/index.md)")
+  }
+}
+
+fn sure_and_unsure(pairing: Pairing) -> List<Text> {
+  pairing.sorted_pairs().map(pair => "{pair.pages.left} {pair.pages.right} {pair.standing}")
+}
+
+test "a filled-in stub whose link could have meant anything is paired as if there were no records" (
+  side: Side,
+  link: Loose,
+  interludes: Interludes,
+  length: Length,
+  has_picture: Bool,  // the filled-in page has the linked one's
+) {
+  trees = Both<Text> { left: "cy", right: "en" }
+  words = Both<Text> { left: "mae yn y ", right: "is in the " }
+  (own, other) = (trees.on(side), trees.on(side.other()))
+  (target, first_stub) = loose_link(link, other)
+  linked = "{other}/{target}: # A|![](/1.jpg) {"{words.on(side.other())}x ".repeat(10)}|## B"
+  var path = "a.md", stub = first_stub
+  var saved = run(site_of("{linked}\n{own}/{path}: {stub}"), Records.new(trees)).records
+  expect saved.pairing.get(sides.facing(side, copy path, copy target)) is not none
+  for at, interlude in interludes {
+    match interlude {
+      :survey => {}
+      :reword => stub = "Cyfieithiad i ddilyn."
+      :move => path = "a{"a".repeat(at + 1)}.md"
+      :lose_partner => saved = run(site_of("{own}/{path}: {stub}"), saved).records
+      :settle => editing.decide(edit saved, :settle, "{own}/{path}", "{other}/{target}")
+    }
+
+    outcome = run(site_of("{linked}\n{own}/{path}: {stub}"), saved)
+    saved = outcome.records
+    expect saved.pairing.get(sides.facing(side, copy path, copy target)) is not none
+  }
+
+  story = "{if has_picture { "![](/1.jpg) " } else { "" }}{"{words.on(side)}z ".repeat(length)}"
+  site = site_of("{linked}\n{own}/{path}: {story}")
+  (filled, afresh) = (run(site, saved), run(site, Records.new(trees)))
+  expect sure_and_unsure(filled.records.pairing) == sure_and_unsure(afresh.records.pairing)
+  expect filled.findings.untranslated == afresh.findings.untranslated
+}
+
+test "a stub that anything else paired keeps its partner when it's filled in" {
+  linked = "en/about.md: # A|![](/1.jpg) {"is in the x ".repeat(10)}|## B"
+  loose = "[x](https://paper.example/about)"
+  stubs = each(
+    "[x](/en/about)",
+    "{loose} [x](../en/about.md)",
+    "![](/1.jpg) {loose}",
+    "{loose}, then [x](/en/about)",
+    "[x](/en/about), then {loose}",
+  )
+
+  var saved = Records.new(Both { left: "cy", right: "en" })
+  for source in stubs.split_text(", then ").list() + ["{"mae yn y z ".repeat(10)}"] {
+    saved = run(site_of("{linked}\ncy/a.md: {source}"), saved).records
+    expect sure_and_unsure(saved.pairing) == ["a.md about.md matched"]
+  }
+}
