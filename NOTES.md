@@ -30,7 +30,7 @@ None.
 - An ignored part's links still help to pair its page, as a `<nav>`'s do. Nothing else in it has any effect, even a `<main>`, a `<title>` or a redirect. An ignored row or cell takes up no place in its table, and an ignored `<span>` doesn't split its paragraph.
 - When the names change, each version that the records know is read again with the new ones. So a partner whose only edits were in a part that's now ignored counts as unchanged, and once a name is dropped, `changes` shows what differs in that part too.
 - If adding a name shows that a pair in step has a copy or a stub, the pair counts as never having been a translation, unless it's settled. If new names show that a page isn't a stand-in after all, a change that it was hiding is listed.
-- A sure pair lasts through rewrites until it's rejected. If one page is missing or a stand-in, the other may get a new sure partner, unless the pair is confirmed. Otherwise the pair waits for it. When a stand-in gets its first translation, both pages may get new sure partners too.
+- A sure pair lasts through rewrites until it's rejected, unless only a stub's vague link made it. If one page is missing or a stand-in, the other may get a new sure partner, unless the pair is confirmed. Otherwise the pair waits for it. When a stand-in gets its first translation, both pages may get new sure partners too.
 - A page brings its waiting change to a new partner that has been there, unchanged, since the survey before the change was first found. A move, a new stamp or fresh wrapping leaves a partner unchanged, but being missing for a survey doesn't. Older records can't tell, so their changes go to any partner that they have and that hasn't changed since. If both pages bring a change, they start in step.
 - So if different surveys found the changes to both pages of a new pair, just the later one is kept. A partner that arrived between two edits starts in step, though it may lack the second.
 - A page keeps that change while it has no partner, or one that's too new for it, whatever its wrong partner does after they're parted. An edit that's found while it's parted counts too. It loses the change if that's undone, or settled or caught up with in the pair that it's in.

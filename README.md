@@ -136,6 +136,10 @@ A stub is listed as "just a link to" the other page if its text links to the oth
 
 The first translation of a stub, link or copy doesn't put its original behind, unless both were listed as having the same text. If the pages were a translation before, or were settled, they're compared with what they said then. So a page that's cut to "The fair is postponed", and comes back with a new date, is listed as changed.
 
+A link that names a host may lead to another site, and any page may link to a tree's front page. If such a link is all that paired a stub, then once the stub is filled in, both pages are paired as they would be with no records. That holds even if the stub was settled, but a confirmed pair stays. The limits:
+- The link isn't all that paired them if either page has another kind of link to the other, or if their pictures, numbers, names and headings made them a plausible pair.
+- A page is only filled in once it's no longer a stub. So a story of 30 words is still listed as a placeholder for a linked page of 150, until you `reject` the pair.
+
 A placeholder isn't recognized if it has more than 40 words, or if its partner is short and its wording is unknown, as with "Gweler y [dudalen Saesneg](…)". Nor is it if its short partner happens to say "English only". One that has too little in common with its original to be paired is listed as untranslated, like any page without a partner.
 
 ## Copies

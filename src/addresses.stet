@@ -71,7 +71,7 @@ pub fn route(path: Str) -> Text {
 // Returns the places that an address on the page `from` could mean, likeliest first.
 fn places(names: Both<Text>, from: Place, address: Str) -> List<Place> {
   written = path_in(address) else return []
-  is_on_web = host_and_path(address) is not none
+  is_on_web = names_host(address)
   path = path_from_top(names, from, written)
   var found = place_by_tree_name(names, path).map(place => List.filled(1, place)) else []
   if written.starts_with("/") { found.push(Place { side: from.side, path }) }
@@ -116,6 +116,8 @@ pub fn path_in(address: Str) -> Text? {
 
   if path.is_empty() { none } else { path.percent_decode() else copy path }
 }
+
+pub fn names_host(address: Str) -> Bool { host_and_path(address) is not none }
 
 fn host_and_path(address: Str) -> Str? {
   trimmed = address.trim()

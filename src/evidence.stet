@@ -69,7 +69,7 @@ pub fn Evidence.add_candidates(self, left: PageId, edit candidates: Set<PageId>)
 
 data Tally { common: Int = 0, left: Int = 0, right: Int = 0 }
 
-pub fn Evidence.score(self, pages: Both<PageId>) -> Int {
+pub fn Evidence.score(self, pages: Both<PageId>, with_switches: Bool = true) -> Int {
   var tallies = List.filled(Kind.all.size, Tally {})
   on_right = @entries_of.right[pages.right]
   for at in on_right { tallies[Int(@entries[at].kind)].right += @entries[at].weight }
@@ -81,6 +81,8 @@ pub fn Evidence.score(self, pages: Both<PageId>) -> Int {
     tally.left += @entries[at].weight
     if on_right.get(next) == at { tally.common += @entries[at].weight }
   }
+
+  if not with_switches { tallies[Int(Kind.switch)] = Tally {} }
 
   // A picture and its name are the same evidence, so only the better of them counts.
   scores = Kind.all.map(kind => tallies[Int(kind)].score(kind))

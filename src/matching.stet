@@ -60,6 +60,11 @@ pub fn Matcher.plausible_pairs(self, known: Pairing) -> List<Both<PagePath>> {
   @candidates(known, _ => true).map(candidate => site.paths_of(@site, candidate.pages))
 }
 
+// Whether they're a plausible pair for what's on them, apart from any links to each other.
+pub fn Matcher.are_alike(self, pages: Both<PageId>) -> Bool {
+  @evidence.score(pages, with_switches: false) >= plausible_score
+}
+
 fn Matcher.candidates(self, known: Pairing, may_pair: fn(Target) -> Bool) -> List<Candidate> {
   is_free = sides.both(side => {
     pages = @site.on(side).pages

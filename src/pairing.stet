@@ -13,12 +13,19 @@ pub table Standing | title: Str {
   uncertain        | "Uncertain"  // a survey's best guess
 }
 
-pub data Pair { pages: Both<PagePath>, standing: Standing, history: History }
+pub data Pair {
+  pages: Both<PagePath>,
+  standing: Standing,
+  history: History,
+  // a stub's, if all that matched them was a link that may mean another page
+  guessed_by: Side? = none,
+}
+
 pub Pair is Json
 
 // A survey was sure of the pair, and it has been more than a stand-in and its original.
 pub fn Pair.is_matched_translation(self) -> Bool {
-  @standing == :matched and @history.translated is not none
+  @standing == :matched and @history.translated is not none and @guessed_by is none
 }
 
 pub type Pairing {
@@ -355,6 +362,10 @@ pub fn Pairing.forget_translations(edit self, is_mistaken: fn(Pair) -> Bool) {
   for _, edit pair in @by_left {
     if is_mistaken(pair) { pair.history.forget_translation() }
   }
+}
+
+pub fn Pairing.note_guesses(edit self, stub_of: fn(Pair) -> Side?) {
+  for _, edit pair in @by_left { pair.guessed_by = stub_of(pair) }
 }
 
 // Gives a page a new path, in its pair and in its rejections. Returns false, and changes nothing,

@@ -8,6 +8,9 @@ import ./pairing { PagePath }
 import ./sides { Both }
 import ./wording { Wording }
 
+// A link or a redirect to a page of the other tree.
+pub data Switch { page: PageId, names_host: Bool }
+
 pub data Page {
   path: PagePath,
   digest: Digest,
@@ -18,6 +21,7 @@ pub data Page {
   links: List<PageId>,         // the pages of its own tree that its text links to
   links_across: List<PageId>,  // and those of the other tree
   redirect: PageId?,           // a page of the other tree that readers are sent straight on to
+  switches: List<Switch>,      // wherever they are on the page
 }
 
 // The pages are sorted by path, and a PageId is a position among them.
@@ -48,33 +52,51 @@ pub fn Tree.page(self, path: Str) -> read Page? { @pages[try @ids.get(path)] }
 // `mark` is for the names that `source` was read with.
 pub fn Page.of(at: Place, source: Document, around: Addresses, mark: Str = "") -> Page {
   pictures = source.pictures.map(address => around.picture(at, address))
-  in_text = targets_of(source.links, at, around)
-  outside_text = targets_of(source.outer_links, at, around)
+  var switches = Set<Switch>()
+  in_text = targets_of(source.links, at, around, edit switches)
+  outside_text = targets_of(source.outer_links, at, around, edit switches)
+  redirect = targets_of(
+    source.redirect.map(address => List.filled(1, address)) else [],
+    at,
+    around,
+    edit switches,
+  )
 
   // Both ends of a link between the trees have the clue for the page that it leads to.
-  var switches = Set.of((in_text + outside_text).filter(target => target.side != at.side))
-  switches.add(around.page_at(at) else panic("a page is in its own tree"))
+  var ends = Set.of((in_text + outside_text).filter(target => target.side != at.side))
+  ends.add(around.page_at(at) else panic("a page is in its own tree"))
   Page {
     path: at.path,
     digest: contents.digest(source) + mark,
     digest_with_stamps: source.digest_with_stamps.map(digest => digest + mark),
     clues: clues.on_page(at.path, source, pictures)
-      + switches.map(target => Clue.of(:switch, "{target.side.name} {target.page}", 30)),
+      + ends.map(target => Clue.of(:switch, "{target.side.name} {target.page}", 30)),
     outline: clues.outline(source),
     wording: Wording.of(source),
     links: in_text.filter(target => target.side == at.side).map(target => target.page),
     links_across: in_text.filter(target => target.side != at.side).map(target => target.page),
-    redirect: redirect_across(source, at, around),
+    redirect: redirect.first_where(target => target.side != at.side)?.page,
+    switches: switches.keys(),
   }
 }
 
-fn redirect_across(source: Document, from: Place, around: Addresses) -> PageId? {
-  target = try around.page(from, try source.redirect)
-  if target.side == from.side { none } else { target.page }
-}
+// Adds those that lead to the other tree to `switches`.
+fn targets_of(
+  links: [Text],
+  from: Place,
+  around: Addresses,
+  edit switches: Set<Switch>,
+) -> List<Target> {
+  var targets = Set<Target>()
+  for address in links {
+    target = around.page(from, address) else continue
+    targets.add(target)
+    if target.side != from.side {
+      switches.add(Switch { page: target.page, names_host: addresses.names_host(address) })
+    }
+  }
 
-fn targets_of(links: [Text], from: Place, around: Addresses) -> List<Target> {
-  Set.of(links.filter_map(address => around.page(from, address))).keys()
+  targets.keys()
 }
 
 pub fn paths_of(site: Site, ids: Both<PageId>) -> Both<PagePath> {

@@ -112,9 +112,16 @@ pub fn StandIns.is_untranslated(self, pages: Both<PagePath>) -> Bool {
 
 // Whether the page on `side` does.
 pub fn StandIns.is_stand_in(self, side: Side, pages: Both<PagePath>) -> Bool {
-  page = @site.on(side).page(pages.on(side)) else return false
-  other = @site.on(side.other()).page(pages.on(side.other())) else return false
-  @form(side, page, other) is not none
+  @form_in(side, pages) is not none
+}
+
+pub fn StandIns.is_stub(self, side: Side, pages: Both<PagePath>) -> Bool {
+  @form_in(side, pages) is some(:link | :placeholder)
+}
+
+fn StandIns.form_in(self, side: Side, pages: Both<PagePath>) -> Form? {
+  page = try @site.on(side).page(pages.on(side))
+  @form(side, page, try @site.on(side.other()).page(pages.on(side.other())))
 }
 
 // Pairs free stand-ins with their free originals. It leaves out an original that several stand in

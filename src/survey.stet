@@ -2,6 +2,7 @@
 import ./addresses { Target }
 import ./changes
 import ./findings { Findings }
+import ./guesses
 import ./history { Digest, History, changed_alone }
 import ./matching { Matcher }
 import ./moves
@@ -48,7 +49,7 @@ spec fn is_either_rewrapped(site: Site, earlier: Records, pair: Pair) -> Bool {
 
 // Only the page on `side` of a sure pair differs from when they were last a translation in step.
 spec fn has_left_partner(site: Site, side: Side, pair: Pair) -> Bool {
-  pair.standing != :uncertain
+  (pair.standing == :confirmed or pair.is_matched_translation())
     and is_translation(site, pair.pages)
     and pair.history.translated is some(last)
     and changed_alone(side, last, contents_of(site, pair))
@@ -202,7 +203,7 @@ pub fn run(site: Site, take earlier: Records) -> Outcome {
   }
 
   prove every left, was in earlier.pairing.by_left {
-    if was.standing != :uncertain
+    if (was.standing == :confirmed or was.is_matched_translation())
         and was.history.translated is not none
         and is_translation(site, was.pages) {
       outcome.records.pairing.by_left.get(left) is some(pair) and pair.pages == was.pages
@@ -281,6 +282,7 @@ fn compare(site: Site, earlier: Records) -> Outcome {
   leads.observe(earlier.last_survey, site)
   survey = Survey { site, earlier, matcher, stand_ins, succession: Succession.new(earlier, leads) }
   var pairing = survey.pair_pages()
+  pairing.note_guesses(pair => guesses.stub_of(pair, earlier, survey.stand_ins, survey.matcher))
   last_survey = sides.both(side => survey.snapshot(side, pairing))
   spec paired = pairing
   prove every _, pair in paired.by_left {
@@ -372,7 +374,8 @@ fn Survey.add_others(self, edit pairing: Pairing, matched: [Pair]) {
 
   // Real translations choose first, since a stub's link is strong evidence too.
   @add_sure(edit pairing, page => @stand_ins.original(page) is none)
-  _ = @add_all(edit pairing, matched.map(pair => copy pair.pages), :matched)
+  waiting = matched.filter(pair => not guesses.has_ended(pair, @stand_ins))
+  _ = @add_all(edit pairing, waiting.map(pair => copy pair.pages), :matched)
   prove @only_adds(old pairing, pairing)
   _ = @add_all(edit pairing, @stand_ins.pairs(pairing), :matched)
   prove @only_adds(old pairing, pairing)

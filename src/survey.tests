@@ -406,3 +406,13 @@ test "a stub that anything else paired keeps its partner when it's filled in" {
     expect sure_and_unsure(saved.pairing) == ["a.md about.md matched"]
   }
 }
+
+test "older records don't say what paired a stub, so that's judged again" {
+  linked = "en/about.md: # A|{"is in the x ".repeat(10)}|## B"
+  stub = site_of("{linked}\ncy/a.md: [x](https://lottery.example/about)")
+  var saved = run(stub, Records.new(Both { left: "cy", right: "en" })).records
+  saved.pairing.note_guesses(_ => none)
+  saved = run(stub, Records { ..saved, has_older_rules: true }).records
+  filled = run(site_of("{linked}\ncy/a.md: {"mae yn y z ".repeat(10)}"), saved)
+  expect filled.findings.untranslated.size == 2
+}
