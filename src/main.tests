@@ -2735,3 +2735,54 @@ test "a stub's link to another site, or to a front page, makes no lasting pair" 
     expect surveyed() == if is_confirmed { all_well } else { alone }
   })
 }
+
+const ffair_page = "cy/ffair.html"
+const fair_page = "en/fair.html"
+
+test "an edit outside a part that was named by mistake is listed once the name is dropped"
+    with scenarios {
+  scenarios.run(main, autostart: false, () => {
+    write_file(
+      ffair_page,
+      "<h1>Ffair 14 Mehefin</h1><img src=/f.jpg><div id=stori>{fair_story[0]}</div>",
+    )
+    write_file(
+      fair_page,
+      "<h1>Fair 14 June</h1><img src=/f.jpg><div id=story>{fair_story[1]}</div>",
+    )
+    expect surveyed() == all_well
+    listed = while_ignoring("stori", placeholder(ffair_page, fair_page))
+    expect surveyed("--ignore stori") == listed
+    replace_in(ffair_page, "14 Mehefin", "21 Mehefin")
+    when = each(" earlier", "")
+    if when != "" { expect surveyed() == listed }
+    for how in ["--dry-run", ""] {
+      expect surveyed("--ignore '' {how}") == behind(ffair_page, fair_page, when)
+    }
+
+    expect changes_shown().lines()[1..] == ["  - # Ffair 14 Mehefin", "  + # Ffair 21 Mehefin"]
+  })
+}
+
+test "a real stub's first translation leaves its original up to date, whenever its name is dropped"
+    with scenarios {
+  scenarios.run(main, autostart: false, () => {
+    stub = each(
+      "Cyfieithiad i ddilyn.",
+      "Yn dod yn fuan.",
+      "<a href=/en/fair>English</a>",
+      fair_story[1],
+    )
+    tops =
+      [0, 1].map(at => "<div id=sidebar>{roof_story[at]} {choir_story[at]}</div><img src=/f.jpg>")
+    for at in 0..2 { write_july(at) }
+    write_file(ffair_page, "{tops[0]}<p>{stub}")
+    write_file(fair_page, "{tops[1]}<p>{fair_story[1]}")
+    expect surveyed() == all_well
+    expect surveyed("--ignore sidebar")[1] == "Untranslated pages (1)"
+    write_file(ffair_page, "{tops[0]}<p>{fair_story[0]}")
+    report = surveyed(each("", "--ignore ''"))
+    expect without_names(report) == caught_up(ffair_page, fair_page)
+    expect surveyed("--ignore ''") == all_well
+  })
+}
