@@ -2786,3 +2786,67 @@ test "a real stub's first translation leaves its original up to date, whenever i
     expect surveyed("--ignore ''") == all_well
   })
 }
+
+type Touch = heading | sentence | inside                // the last is in the named part
+type Spell = List<(Touch?, Touch?)> where it.size <= 4  // each survey's edits, to the two pages
+
+// The page at `at` has its story in the part that will be named, and the other has an empty one.
+fn write_touched(at: Int, counts: [[Int; 3]; 2]) {
+  for tree, page in [ffair_page, fair_page] {
+    [heading, sentences, inside] = counts[tree]
+    (in_part, below) = if tree == at { (fair_story[tree], "") } else { ("", fair_story[tree]) }
+    added = ["Mae'r ffair yn y neuadd eleni. ", "The fair is in the hall this year. "][tree]
+    write_file(
+      page,
+      "<h1>Bala {heading}</h1><img src=/f.jpg><div id=part>{in_part} {inside}</div><p>{below}<p>{added.repeat(sentences)}",
+    )
+  }
+}
+
+test "once a mistaken name is dropped, each page is ahead that would have been without it" (
+  tree: Tree,
+  earlier: (Touch?, Touch?),
+  is_named_from_start: Bool,
+  spell: Spell,
+  last: (Touch?, Touch?),
+) with scenarios {
+  set_time_limit(120s)
+  scenarios.run(main, autostart: false, () => {
+    var counts = [[0; 3]; 2], ahead: Int? = none, has_caught_up = false
+    write_touched(Int(tree), counts)
+    _ = surveyed(if is_named_from_start { "--ignore part" } else { "" })
+    decide("confirm {ffair_page} {fair_page}")
+    var report = List<Text>()
+    for step, (left, right) in [earlier, (none, none)] + spell + [last] {
+      var edited = List<Int>()
+      for at, touch in [left, right] {
+        kind = touch else continue
+        counts[at][Int(kind)] += 1
+        if kind != :inside or (step == 0 and not is_named_from_start) { edited.push(at) }
+      }
+
+      if edited is [at] {
+        if ahead == 1 - at { has_caught_up = true }
+        ahead = if ahead == 1 - at { none } else { at }
+      }
+
+      write_touched(Int(tree), counts)
+      option = if step == 1 {
+        "--ignore part"
+      } else if step == spell.size + 2 {
+        "--ignore ''"
+      } else {
+        ""
+      }
+
+      report = surveyed(option)
+    }
+
+    // Catching up may not have been recognized while one page looked like a stub.
+    is_listed = report.has("Changed on one side only (1)")
+    expect is_listed == (ahead is not none) or (is_listed and has_caught_up)
+    if ahead is some(at) and not has_caught_up {
+      expect report[1].starts_with("{[ffair_page, fair_page][at]} changed")
+    }
+  })
+}
