@@ -20,6 +20,7 @@ None.
 14. Adding or dropping a name never, by itself, puts a page behind or clears a waiting change.
 15. If no name was ever given, nothing is ignored, and the report doesn't mention names.
 16. Archiving both pages together, unchanged, never parts them or loses their waiting change.
+17. Once a mistaken name is dropped, it hides no edit outside its part.
 
 ## Other rules
 - The trees have to be separate folders. Each is named by its real path from the folder that holds both, and records made for other names are refused.
@@ -29,7 +30,7 @@ None.
 - Contents are the words, headings, title, other front matter, links and pictures' addresses. Spacing, HTML styling, comments, scripts, `<nav>`, the site's `<footer>`, ignored parts and anything outside a `<main>` aren't, and nor are the bytes of a picture.
 - An ignored part's links still help to pair its page, as a `<nav>`'s do. Nothing else in it has any effect, even a `<main>`, a `<title>` or a redirect. An ignored row or cell takes up no place in its table, and an ignored `<span>` doesn't split its paragraph.
 - When the names change, each version that the records know is read again with the new ones. So a partner whose only edits were in a part that's now ignored counts as unchanged, and once a name is dropped, `changes` shows what differs in that part too.
-- If adding a name shows that a pair in step has a copy or a stub, the pair counts as never having been a translation, unless it's settled. If new names show that a page isn't a stand-in after all, a change that it was hiding is listed.
+- If adding a name shows that a pair in step has a copy or a stub, the pair counts as never having been a translation while the name stays, unless it's settled.
 - A sure pair lasts through rewrites until it's rejected, unless only a stub's vague link made it. If one page is missing or a stand-in, the other may get a new sure partner, unless the pair is confirmed. Otherwise the pair waits for it. When a stand-in gets its first translation, both pages may get new sure partners too.
 - A page brings its waiting change to a new partner that has been there, unchanged, since the survey before the change was first found. A move, a new stamp or fresh wrapping leaves a partner unchanged, but being missing for a survey doesn't. Older records can't tell, so their changes go to any partner that they have and that hasn't changed since. If both pages bring a change, they start in step.
 - So if different surveys found the changes to both pages of a new pair, just the later one is kept. A partner that arrived between two edits starts in step, though it may lack the second.
@@ -62,5 +63,5 @@ None.
 - Paragraphs and a list's items that were only split or joined aren't shown, even beside a passage that was edited. Headings and HTML rows aren't split or joined.
 - A Markdown table's row is shown as it's written, and the rule under its heading isn't shown. An HTML row has all that's in its cells, apart from any table, whose rows are passages of their own. A cell with words is shown once, however many columns it spans.
 - A redirect is shown as a `link:`. A picture is shown without its query, and as `~~/a.jpg~~` if it's struck out. A setting's key is shown in small letters, without `_` or `-`.
-- The text of every surveyed page is kept, with its ignored parts, since any of them may be edited next. An earlier version is kept while a pair, a former pair or a page's waiting change could be compared with it, even if the page has gone. Each survey and decision drops the rest, and only warns if it can't.
+- The text of every surveyed page is kept, with its ignored parts, since any of them may be edited next. An earlier version is kept while a pair, a former pair or a page's waiting change could be compared with it, now or with other names, even if the page has gone. Each survey and decision drops the rest, and only warns if it can't.
 - A file of text that's damaged is left as it is, and stops surveys, and any `changes` or dry run with new names that needs it. If it's removed, the next survey keeps its pages' present text again.

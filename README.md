@@ -85,10 +85,15 @@ The records remember the names, and the report's second line lists them. Giving 
 
 Changing the names puts no page behind by itself, and clears no waiting change. An edit that the same survey finds still counts, unless it's in a part that the old names or the new ones leave out. A waiting change that was all in a part that's now ignored stays listed, in case the name is a mistake, so `settle` it.
 
+A mistaken name can take in a page's story, so that it's listed as a stub. Edits outside that part aren't lost. Once the name is dropped, the pair is treated as if it had been a translation all along, including any edit that the same survey finds. A real stub's first translation still leaves its original up to date.
+
 The limits:
 - A part runs to its matching end tag. An element that has none is read as if it had no name. That includes an `<img>`, a tag that ends in `/>`, a `<p>` or `<li>` whose end tag is left out, and one that's still open when the `<div>`, cell or other container around it ends.
 - `<html>`, `<body>` and `<main>` are read as usual, whatever their own ids and classes are.
 - Markdown pages are read as usual, including any HTML in them.
+- If a page stops being a stub while the name stays, that's only taken for a real first translation if it was a copy, had a known phrase, or was under half as long as its partner once it's given back the words that the name took from it alone. Otherwise it's listed as changed when the name is dropped. So `settle` a translated stub if only its own page had a long sidebar.
+- A page can't catch up while it looks like a stub, and dropping the name doesn't clear the change that's left waiting.
+- An edit is only found again if the two pages were a pair when it was made, and page-texts/ hasn't been removed since.
 
 ## What changed
 `changes` covers each pair with a waiting change, in the report's order, as the last survey and any decisions since left it. Pairs with a stand-in or a missing page are left out. PAGE is named as in the report, and may be either page of its pair. It's refused if the last survey didn't find it.
@@ -167,6 +172,8 @@ Older records have no names to ignore, and their text has no markup. So a versio
 - A page that's put back to such a version, or comes back as it, counts as changed if its ignored part differs.
 
 The second also applies if page-texts/ was removed before the names changed.
+
+With records from before `--ignore`, the first survey that names a part counts an edit made there since the last one. So run a survey without names first.
 
 Older records don't say when a change was found, so it goes to any new partner that hasn't changed since the upgrade.
 

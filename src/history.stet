@@ -72,6 +72,16 @@ pub fn History.forget_translation(edit self) {
   if @translated == @seen and not @is_settled { self = History { agreed: @seen, seen: @seen } }
 }
 
+// Takes over the history that the pair would have had, if names hadn't made a page of it look like
+// a stand-in. That never undoes a settling, or clears a change that's waiting.
+pub fn History.unmask(edit self, other: History) {
+  claim @seen == old @seen and @is_settled == old @is_settled
+  claim if old @translated is not none and (old self).ahead() is some(side) { @ahead() == side }
+
+  if @is_settled or other.is_settled or other.seen != @seen { return }
+  if @translated is none or @ahead() is none or @ahead() == other.ahead() { self = other }
+}
+
 // Forgets whatever has been agreed since the pair was last a translation.
 pub fn History.without_stand_ins(self) -> History {
   claim result.translated == @translated

@@ -123,7 +123,7 @@ fn run_survey(
   claim before survey.run(_, earlier) {
     last records.load(from) returned saved
       and from == folder
-      and last Rereading.follow(plan, _, _) returned reread
+      and last Rereading.follow(plan, _, _, _) returned reread
       and identical(earlier, reread)
       and if saved is some(was) {
         identical(plan.records, was)
@@ -191,12 +191,14 @@ fn survey_from(
   if earlier.trees != roots.names { fail Mistake.other_trees(earlier.trees) }
   earlier.check_counts()
   plan = Rereading.new(earlier, given)
-  trees.Reading { site, skipped, entries, aliases } = roots.read(plan, with_texts: keeps_text)
+  trees.Reading { site, skipped, entries, aliases, around } =
+    roots.read(plan, with_texts: keeps_text)
   found = plan.find(aliases, folder)
+  mistaken = plan.find_mistakes(aliases, site, around, folder)
 
   // A page's present text goes last, and so replaces any earlier one with the same digest.
   if keeps_text { texts.keep(folder, found.entries + entries) }
-  outcome = survey.run(site, plan.follow(found.new, site))
+  outcome = survey.run(site, plan.follow(found.new, mistaken, site))
   (outcome.records, report.of_survey(site, outcome.findings, skipped, plan.ignored))
 }
 

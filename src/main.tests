@@ -2812,7 +2812,7 @@ test "once a mistaken name is dropped, each page is ahead that would have been w
 ) with scenarios {
   set_time_limit(120s)
   scenarios.run(main, autostart: false, () => {
-    var counts = [[0; 3]; 2], ahead: Int? = none, has_caught_up = false
+    var counts = [[0; 3]; 2], ahead: Int? = none, is_disputed = false
     write_touched(Int(tree), counts)
     _ = surveyed(if is_named_from_start { "--ignore part" } else { "" })
     decide("confirm {ffair_page} {fair_page}")
@@ -2826,7 +2826,13 @@ test "once a mistaken name is dropped, each page is ahead that would have been w
       }
 
       if edited is [at] {
-        if ahead == 1 - at { has_caught_up = true }
+        // A stub can't catch up, and one that grows is taken for a first translation. Either can
+        // leave a change listed that the model hasn't, and dropping a name mustn't clear that.
+        has_grown = counts[Int(tree)][Int(Touch.sentence)] > 0
+        if ahead == 1 - at and step < spell.size + 2 and (at == Int(tree) or has_grown) {
+          is_disputed = true
+        }
+
         ahead = if ahead == 1 - at { none } else { at }
       }
 
@@ -2842,11 +2848,44 @@ test "once a mistaken name is dropped, each page is ahead that would have been w
       report = surveyed(option)
     }
 
-    // Catching up may not have been recognized while one page looked like a stub.
-    is_listed = report.has("Changed on one side only (1)")
-    expect is_listed == (ahead is not none) or (is_listed and has_caught_up)
-    if ahead is some(at) and not has_caught_up {
+    if is_disputed { return }
+    expect report.has("Changed on one side only (1)") == (ahead is not none)
+    if ahead is some(at) {
       expect report[1].starts_with("{[ffair_page, fair_page][at]} changed")
     }
+  })
+}
+
+test "so it is after a partner has caught up with a page that has come to look like a stub"
+    with scenarios {
+  scenarios.run(main, autostart: false, () => {
+    write_touched(0, [[0, 0, 0], [0, 0, 0]])
+    expect surveyed() == all_well
+    write_touched(0, [[0, 1, 0], [0, 0, 0]])
+    _ = surveyed("--ignore part")
+    write_touched(0, [[0, 1, 0], [0, 1, 0]])
+    expect surveyed()[1..] == placeholder(ffair_page, fair_page)
+    write_touched(0, [[1, 1, 0], [0, 1, 0]])
+    expect surveyed("--ignore ''") == behind(ffair_page, fair_page)
+  })
+}
+
+test "a masked edit outlasts a move, other names and a rejection, but not a settling"
+    with scenarios {
+  scenarios.run(main, autostart: false, () => {
+    write_touched(0, [[0, 0, 0], [0, 0, 0]])
+    _ = surveyed()
+    _ = surveyed("--ignore part")
+    write_touched(0, [[1, 0, 0], [0, 0, 0]])
+    _ = surveyed("--ignore promo,part")
+    page = each(ffair_page, "cy/2027.html")
+    decision = each("", "settle", "reject")
+    if decision != "" { decide("{decision} {ffair_page} {fair_page}") }
+    if page != ffair_page { move_file(ffair_page, page) }
+    if each(false, true) { _ = surveyed() }
+    _ = surveyed("--ignore promo")
+    if decision == "reject" { decide("confirm {page} {fair_page}") }
+    expect surveyed()[1..]
+      == if decision == "settle" { all_well } else { behind(page, fair_page, " earlier") }
   })
 }

@@ -94,6 +94,7 @@ pub fn follow(edit records: Records, site: Site) {
     }
 
     records.parted.rename(side, moved)
+    records.masked.rename(side, moved)
     records.leads.rename(side, moved)
     for from, to in moved {
       invariant carries(site, origin.pairing, records.pairing) and records.trees == origin.trees

@@ -40,6 +40,7 @@ pub fn of(records: Records) -> Needs {
   }
 
   for _, pair in records.parted.pairs { needs.add_pair(pair) }
+  for _, pair in records.masked.pairs { needs.add_pair(pair) }
   for _, pair in records.pairing.by_left {
     invariant every left, done in records.pairing.by_left {
       _rest.has(left) or (needs.can_show(done, :left) and needs.can_show(done, :right))

@@ -364,6 +364,12 @@ pub fn Pairing.forget_translations(edit self, is_mistaken: fn(Pair) -> Bool) {
   }
 }
 
+pub fn Pairing.unmask(edit self, others: Map<Both<PagePath>, Pair>) {
+  for _, edit pair in @by_left {
+    if others.get(pair.pages) is some(other) { pair.history.unmask(other.history) }
+  }
+}
+
 pub fn Pairing.note_guesses(edit self, stub_of: fn(Pair) -> Side?) {
   for _, edit pair in @by_left { pair.guessed_by = stub_of(pair) }
 }

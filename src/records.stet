@@ -19,7 +19,8 @@ pub data Records {
   leads: Leads = Leads {},
   ignored: Ignored = Ignored {},
   ignored_earlier: List<Ignored> = [],  // other names that some of the digests were made with
-  has_older_rules: Bool = false,        // an older release made the last survey
+  masked: Parted = Parted {},  // the pairs with a stand-in, as they'd be if the names are a mistake
+  has_older_rules: Bool = false,  // an older release made the last survey
 }
 
 pub fn Records.new(take trees: Both<Text>) -> Records {
@@ -44,6 +45,7 @@ data Saved {
   leads: Leads? = none,  // older records have none
   ignored: Ignored = Ignored {},
   ignored_earlier: List<Ignored> = [],
+  masked: Parted = Parted {},
   has_older_rules: Bool = true,
 
   // This isn't a `version`, since a type with an earlier one can't be proved to read back.
@@ -88,6 +90,7 @@ fn Saved.of(records: Records) -> Saved {
     leads: records.leads,
     ignored: records.ignored,
     ignored_earlier: records.ignored_earlier,
+    masked: records.masked,
     has_older_rules: records.has_older_rules,
     knows_translations: true,
     knows_changes: true,
@@ -136,6 +139,7 @@ spec fn Saved.describes(self, records: Records) -> Bool {
     and @leads == records.leads
     and @ignored == records.ignored
     and @ignored_earlier == records.ignored_earlier
+    and @masked == records.masked
     and @has_older_rules == records.has_older_rules
     and @lists(records.pairing)
 }
@@ -206,6 +210,7 @@ fn Saved.into_records(take self) -> Records {
     leads,
     ignored: @ignored,
     ignored_earlier: @ignored_earlier,
+    masked: @masked,
     has_older_rules: @has_older_rules,
   }
 }
@@ -218,6 +223,7 @@ pub spec fn Records.is_same(self, other: Records) -> Bool {
     and @leads == other.leads
     and @ignored == other.ignored
     and @ignored_earlier == other.ignored_earlier
+    and @masked == other.masked
     and @has_older_rules == other.has_older_rules
     and (every left: PagePath {
       @pairing.by_left.get(left) == other.pairing.by_left.get(left)

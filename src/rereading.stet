@@ -1,14 +1,16 @@
 // Keeps new names from counting as a change. They give each page another digest, so before a survey
 // compares anything, the records are made to know each version by the one that it would have now.
 import cores
-import ./addresses { Place }
+import ./addresses { Addresses, Place }
 import ./contents { Source }
+import ./document { Document }
 import ./history { Digest, NewDigests }
 import ./ignoring { Ignored }
+import ./masking { Renaming }
 import ./needs
 import ./pairing { NewDigestsByPage, PagePath }
 import ./records { Records }
-import ./sides { Side }
+import ./sides { Both, Side }
 import ./site { Site }
 import ./stand_ins { StandIns }
 import ./texts { Entry, Key }
@@ -24,7 +26,11 @@ fn Fingerprint.of(source: Source, ignored: Ignored) -> Fingerprint {
 }
 
 // A page of the site, with its present digest and its fingerprints with other names.
-pub data Alias { digest: Digest, fingerprints: List<Fingerprint> }
+pub data Alias {
+  digest: Digest,
+  fingerprints: List<Fingerprint>,
+  as_before: Document?,  // its contents with the old names, if they may have masked its pair
+}
 
 pub type Rereading {
   pub readonly records: read Records,
@@ -32,6 +38,7 @@ pub type Rereading {
   outdated: List<Key>,     // the versions whose digests were made with other names
   earlier: List<Ignored>,  // and those names
   either: Ignored?,        // the old names and the new, if this survey changes them
+  masked: Set<Place>,      // and then, the pages of the pairs that the old ones may have masked
 }
 
 // Every digest was made with the records' present names, and by this release's rules.
@@ -67,7 +74,14 @@ pub fn Rereading.new(records: Records, given: Ignored?) -> Rereading {
 
   earlier = others.filter(names => marks.has(names.mark()))
   either = if records.ignored.mark() == mark { none } else { some(records.ignored.plus(ignored)) }
-  Rereading { records, ignored, outdated, earlier, either }
+  var masked = Set<Place>()
+  if either is not none {
+    for pages, _ in records.masked.pairs {
+      for side in Side.all { masked.add(Place { side, path: pages.on(side) }) }
+    }
+  }
+
+  Rereading { records, ignored, outdated, earlier, either, masked }
 }
 
 // Returns none if the page is as it was last surveyed, or no digest is out of date.
@@ -75,7 +89,11 @@ pub fn Rereading.alias_of(self, page: Place, digest: Digest, source: Source) -> 
   if @outdated.is_empty() or @last_digest(page) == digest { return none }
   var tried = copy @earlier
   if @either is some(names) { tried.push_unique(names) }
-  Alias { digest, fingerprints: tried.map(names => Fingerprint.of(source, names)) }
+  Alias {
+    digest,
+    fingerprints: tried.map(names => Fingerprint.of(source, names)),
+    as_before: if @masked.has(page) { contents.of(source.parse(@records.ignored)) } else { none },
+  }
 }
 
 fn Rereading.last_digest(self, page: Place) -> read Digest? {
@@ -170,40 +188,72 @@ fn digest_if_same(page: read Alias?, version: Fingerprint) -> Digest? {
   if is_same { alias.digest } else { none }
 }
 
+// Returns the pairs that only the old names kept from being translations.
+pub fn Rereading.find_mistakes(
+  self,
+  aliases: Map<Place, Alias>,
+  site: Site,
+  around: Addresses,
+  folder: Path,
+) -> List<Both<PagePath>> {
+  claim if succeeds and @is_idle() { result.is_empty() }
+
+  if @either is none or @masked.is_empty() { return [] }
+  judge = StandIns.find(site)
+  Renaming { records: @records, ignored: @ignored, judge, around }.find_mistakes(
+    folder,
+    page => copy (try aliases.get(page)).as_before,
+  )
+}
+
 // Returns the records for the survey to start from.
-pub fn Rereading.follow(self, new: NewDigestsByPage, site: Site) -> Records {
+pub fn Rereading.follow(
+  self,
+  new: NewDigestsByPage,
+  mistaken: [Both<PagePath>],
+  site: Site,
+) -> Records {
   spec before = @records.pairing
   claim result.ignored == @ignored and result.trees == @records.trees
   claim result.pairing.keeps_decisions(before)
 
-  // New names make no pair and part none. They put no page ahead, and clear no waiting change.
+  // New names make no pair and part none. They clear no waiting change, and put no page ahead
+  // unless the old ones had masked its pair.
   claim every left, _ in result.pairing.by_left { before.by_left.has(left) }
   claim every left, was in before.by_left {
     result.pairing.by_left.get(left) is some(pair)
       and pair.pages == was.pages
       and pair.standing == was.standing
-      and pair.history.survives_rereading(was.history)
+      and (pair.history.survives_rereading(was.history)
+        or (mistaken.has(was.pages)
+          and (was.history.ahead() is none or was.history.translated is none)))
   }
 
   // With the same names and no new digests, every pair is just as it was.
   claim if @ignored == @records.ignored
       and not @records.has_older_rules
+      and mistaken.is_empty()
       and new.left.is_empty()
       and new.right.is_empty() {
     result.pairing.keeps_pairs(before)
   }
 
-  claim if @is_idle() and new.left.is_empty() and new.right.is_empty() { result.is_same(@records) }
+  claim if @is_idle() and mistaken.is_empty() and new.left.is_empty() and new.right.is_empty() {
+    result.is_same(@records)
+  }
 
   var next = Records { ..@records, ignored: @ignored, ignored_earlier: @earlier }
   next.pairing.reread(new)
   for _, edit pair in next.parted.pairs { pair = pair.reread(new) }
+  for _, edit pair in next.masked.pairs { pair = pair.reread(new) }
   next.leads.reread(new, next.last_survey)
   for side in Side.all {
     for path, edit digest in next.last_survey.on(side).digests {
       if new.on(side).get(path) is some(own) { digest = own.of(digest) }
     }
   }
+
+  if not mistaken.is_empty() { masking.lift(edit next, mistaken) }
 
   // A sidebar can make a copy or a stub pass for a translation, and so could a note under older
   // rules. Its first real one mustn't then put the original behind.

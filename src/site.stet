@@ -64,7 +64,9 @@ pub fn Page.of(at: Place, source: Document, around: Addresses, mark: Str = "") -
 
   // Both ends of a link between the trees have the clue for the page that it leads to.
   var ends = Set.of((in_text + outside_text).filter(target => target.side != at.side))
-  ends.add(around.page_at(at) else panic("a page is in its own tree"))
+
+  // An earlier version may be read after its page has gone.
+  if around.page_at(at) is some(own) { ends.add(own) }
   Page {
     path: at.path,
     digest: contents.digest(source) + mark,

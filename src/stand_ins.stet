@@ -144,7 +144,7 @@ pub fn StandIns.pairs(self, known: Pairing) -> List<Both<PagePath>> {
 }
 
 // Says how `page`, which is on `side`, falls short of being a translation of `other`.
-fn StandIns.form(self, side: Side, page: Page, other: Page) -> Form? {
+pub fn StandIns.form(self, side: Side, page: Page, other: Page) -> Form? {
   // Whatever a short page says, it never passes for a far longer one.
   claim if page.wording.word_count <= 40
       and other.wording.word_count > 4 * page.wording.word_count + 20 {

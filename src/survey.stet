@@ -4,6 +4,7 @@ import ./changes
 import ./findings { Findings }
 import ./guesses
 import ./history { Digest, History, changed_alone }
+import ./masking
 import ./matching { Matcher }
 import ./moves
 import ./pairing { PagePath, Pair, Pairing, Snapshot, Standing }
@@ -310,6 +311,7 @@ fn compare(site: Site, earlier: Records) -> Outcome {
   var parted = copy earlier.parted
   parted.update(earlier.pairing, pairing)
   parted.observe(earlier.last_survey, last_survey, survey.stand_ins)
+  masked = masking.observe(earlier, pairing, last_survey, survey.stand_ins)
   found = findings.of(survey.stand_ins, earlier, pairing)
   leads.update_parted(earlier, pairing, parted)
   leads.update(earlier.pairing, pairing)
@@ -323,6 +325,7 @@ fn compare(site: Site, earlier: Records) -> Outcome {
       leads,
       ignored: earlier.ignored,
       ignored_earlier: earlier.ignored_earlier,
+      masked,
     },
   }
 }

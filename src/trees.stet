@@ -58,6 +58,7 @@ pub data Reading {
   skipped: List<Place>,
   entries: List<Entry>,
   aliases: Map<Place, Alias>,
+  around: Addresses,
 }
 
 pub fn Roots.read(self, plan: Rereading, with_texts: Bool) -> Reading {
@@ -88,7 +89,7 @@ pub fn Roots.read(self, plan: Rereading, with_texts: Bool) -> Reading {
     Tree.new(@names.on(side), pages)
   })
 
-  Reading { site, skipped, entries, aliases }
+  Reading { site, skipped, entries, aliases, around }
 }
 
 fn Roots.source_of(self, side: Side, file: PageFile) -> Source {

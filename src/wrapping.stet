@@ -79,4 +79,5 @@ fn follow_on(side: Side, edit records: Records, tree: Tree) {
   }
 
   records.parted.replace_digests(side, new_digests)
+  records.masked.replace_digests(side, new_digests)
 }
