@@ -2889,3 +2889,72 @@ test "a masked edit outlasts a move, other names and a rejection, but not a sett
       == if decision == "settle" { all_well } else { behind(page, fair_page, " earlier") }
   })
 }
+
+const bus_en = """
+  ---
+  summary: >
+    The bus goes from
+    the square
+  ---
+  # The bus
+
+  ![](/bws.jpg) The 67 bus is back, and it will leave from the square at 8.15.
+
+  |Who|Fare|
+  |---|---|
+  |Children|£1.20|
+  """
+
+const bus_cy = """
+  ---
+  # nodyn
+  summary: >
+    Mae'r bws yn mynd
+    o'r sgwâr
+  ---
+  # Y bws
+
+  ![](/bws.jpg) Mae bws 67 yn ôl, ac mae yn gadael y sgwâr am 8.15.
+
+  |Pwy|Pris|
+  |---|---|
+  |Plant|£1.20|
+  """
+
+const formattings = [
+  ("# nodyn", "# nodyn arall"),
+  (" yn mynd\n  o'r", "\n  yn mynd o'r"),
+  (
+    "|Pwy|Pris|\n|---|---|\n|Plant|£1.20|",
+    "| Pwy   | Pris  |\n| ----- | ----- |\n| Plant | £1.20 |",
+  ),
+  ("from\n  the square\n", "from the\n  square\n# A note\n"),
+  ("|Who|Fare|\n|---|---|", "| Who | Fare |\n|-----|-----|"),
+]
+
+fn format_buses() {
+  (from, to) = each(formattings)
+  replace_in(if bus_cy.contains(from) { "cy/bws.md" } else { "en/bus.md" }, from, to)
+}
+
+const new_child_fare = """
+  Changes to en/bus.md, for cy/bws.md
+    Under "The bus":
+    - |Children|£1.20|
+    + |Children|£1.50|
+  """
+
+test "formatting Markdown puts no page behind, clears no change and isn't shown" with scenarios {
+  scenarios.run(main, autostart: false, () => {
+    write_file("cy/bws.md", bus_cy)
+    write_file("en/bus.md", bus_en)
+    expect surveyed() == all_well
+    is_waiting = each(true, false)
+    if is_waiting { replace_in("en/bus.md", "£1.20", "£1.50") }
+    _ = surveyed()
+    format_buses()
+    expect surveyed()
+      == if is_waiting { behind("en/bus.md", "cy/bws.md", " earlier") } else { all_well }
+    expect changes_shown() == if is_waiting { new_child_fare } else { none_waiting }
+  })
+}
