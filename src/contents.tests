@@ -432,3 +432,119 @@ test "an indented line isn't code if it carries on a paragraph or a list's item"
 
   expect read(:markdown, place.replace("@", "<img src=a.jpg>")).pictures == ["a.jpg"]
 }
+
+type Gap = Int where 0 <= it <= 3
+data Padding { gaps: [Gap; 8], dashes: [Gap; 3] }
+
+// Two words in the cells of a 3 by 3 table under a heading row, which has outer bars or none.
+fn markdown_table(cells: [Square; 2], padding: Padding, has_outer_bars: Bool) -> Text {
+  var rows: List<List<Text>> = [["a", "b", "c"], padding.dashes.map(n => "-".repeat(n + 2))]
+  for row in 0..3 {
+    rows.push([0, 1, 2].map(column => {
+      words = [0, 1].filter(at => cells[at] == 3 * row + column).map(at => "Bala{at}")
+      if words.is_empty() and not has_outer_bars { "x" } else { words.join(" ") }
+    }))
+  }
+
+  var source = "", next = 0
+  for row in rows {
+    padded = row.map(cell => {
+      next += 2
+      "{" ".repeat(padding.gaps[next % 8])}{cell}{" ".repeat(padding.gaps[(next + 1) % 8])}"
+    })
+
+    source.add(if has_outer_bars { "|{padded.join("|")}|\n" } else { "{padded.join("|")}\n" })
+  }
+
+  source
+}
+
+test "the cell that words are in is contents in Markdown, and a table's padding isn't" (
+  cells: [Square; 2],
+  one: Padding,
+  other: Padding,
+  has_outer_bars: Bool,
+) {
+  var moved = cells
+  moved[each(0..2)] = each(0..9)
+  before = markdown_table(cells, one, has_outer_bars)
+  after = markdown_table(moved, other, has_outer_bars)
+  expect (digest(read(:markdown, before)) == digest(read(:markdown, after))) == (moved == cells)
+}
+
+fn is_edit(source: Str, from: Str, to: Str) -> Bool {
+  if not source.contains(from) { panic("the sample has no {from}") }
+  digest(read(:markdown, source)) != digest(read(:markdown, source.replace(from, to)))
+}
+
+test is_edit {
+  "|a|\n|-|\n|Updated 3 May 2026|", "|Updated 3 May 2026|", "| Updated 4 May 2026 |" => false
+  "> |a|b|\n> |:-|-:|\n> |<s>c</s>||", "|:-|-:|", "| :---- | --: |" => false
+  "|a|b|\n|-|-|\n|[c](d.md)|![](e.jpg)|", ")|", ") |"      => false
+  "|a|b|\n|c|d|", "|c|", "| c |"                           => false
+  "a|b\n-|-\nc|d e\nf|g", "d e\nf", "d\ne f"               => true
+  "|a|b|\n|-|-|\n|-|c|", "|-|c", "|--|c"                   => true
+  "|a|b|\n|-|-|", "|-|-|", "|:-|-|"                        => true
+  "|a|\n|-|\n|b\\|c|", "\\|c", "\\| c"                     => true
+  "a|b", "|", " | "                                        => true
+  "```\n|a|\n|-|\n```", "|-|", "|--|"                      => true
+  "    |a|\n    |-|", "|a|", "| a |"                       => true
+  "---\ntitle: Fair # a\n---", "# a", "# b"                => false
+  "---\nimage: a.jpg\n---", ".jpg", ".jpg # a"             => false
+  "---\nsummary: A fair\n---", "A fair", ">-\n  A\n  fair" => false
+  "---\ntags: [a,b]\n---", "[a,b]", "[\n  a, # c\n  b,\n]" => false
+  "+++\na = \"\"\"\nb c\n\"\"\"\n+++", "b c", "b \\\n  c"  => false
+  "+++\na = 1#b\n+++", "#b", "#c"                          => false
+  "---\ntitle: 'Tis the fair\ndate: 2026-05-03\n---", "05-03", "06-09" => false
+  "---\ntitle: Fair#1\n---", "#1", "#2"                    => true
+  "---\ntitle: \"A \\\" #1\"\n---", "#1", "#2"             => true
+  "---\ntitle: 'Ann''s #1'\n---", "#1", "#2"               => true
+  "---\nlinks:\n  - /a#b\n---", "#b", "#c"                 => true
+  "---\ntags:\n  - a\n  - b\n---", "a\n  - b", "a - b"     => true
+  "---\na:\n  b: 1\n  c: 2\n---", "\n  c", " c"            => true
+  "---\nsummary: >\n  Who won? Ann, see\n  results.png\n---", "Ann", "Bob" => true
+}
+
+// Each has a value at @, whose later lines begin with `indent`. A `~` is a place for a comment.
+table Style | source: Str                                     | indent: Str | may_have_hash: Bool {
+  folded    | "---\n~\nsummary: > ~\n  @\n~\ntitle: A ~\n---" | "  "        | true
+  literal   | "---\nevent: ~\n  text: |-\n    @\n  ~\n---"    | "    "      | true
+  in_list   | "---\nnews:\n- text: >\n    @\n  n: 1 ~\n---"   | "    "      | true
+  quoted    | "---\nsummary: \"@\" ~\n~\n---"                 | "  "        | true
+  single    | "---\nsummary: ~\n  '@' ~\n---"                 | "  "        | true
+  plain     | "---\nsummary: @ ~\n  ~\ntitle: A\n---"         | "  "        | false
+  below     | "---\nsummary:\n  ~\n  @ ~\n---"                | "  "        | false
+  item      | "---\nnews:\n  - @ ~\n  - B\n---"               | "    "      | false
+  flow      | "---\nnews: [\"@\", ~\n  B]\n---"               | "  "        | true
+  toml      | "+++\n~\n[event] ~\ntext = '''\n@''' ~\n+++"    | ""          | true
+}
+
+// Each bit of `breaks` says whether a space is a line break.
+fn settings_digest(style: Style, value: Str, breaks: u16, comment: Str) -> Digest {
+  var wrapped = ""
+  for at, word in value.words().list() {
+    if at > 0 {
+      wrapped.add(if (breaks >> at) & 1 == 1 { "\n{style.indent}" } else { " " })
+    }
+
+    wrapped.add(word)
+  }
+
+  digest(read(:markdown, style.source.replace("~", comment).replace("@", wrapped)))
+}
+
+test "each word of a setting's value counts, and its wrapping and comments don't" (
+  style: Style,
+  breaks: u16,
+) {
+  value = "Open 9 on Monday, from 9:30 for 9{if style.may_have_hash { " # 9 #9 days" } else { "" }}"
+  original = settings_digest(style, value, 0, "")
+  for comment in ["", "# A note", "#image: \"a.jpg", "# lastmod = ['2026"] {
+    expect settings_digest(style, value, breaks, comment) == original
+    parts = value.split('9').list()
+    for at in 1..parts.size {
+      changed = parts[..at].join("9") + "8" + parts[at..].join("9")
+      expect settings_digest(style, changed, breaks, comment) != original
+    }
+  }
+}
