@@ -21,6 +21,7 @@ None.
 15. If no name was ever given, nothing is ignored, and the report doesn't mention names.
 16. Archiving both pages together, unchanged, never parts them or loses their waiting change.
 17. Once a mistaken name is dropped, it hides no edit outside its part.
+18. Neither padding a Markdown table, nor front matter's comments or wrapping, puts a page behind or clears a waiting change.
 
 ## Other rules
 - The trees have to be separate folders. Each is named by its real path from the folder that holds both, and records made for other names are refused.
@@ -44,7 +45,7 @@ None.
 - If nothing was waiting, an edit to both pages leaves them in step: nothing checks that they say the same.
 - A waiting change is cleared by `settle`, by undoing it, or when a survey finds that just the partner has changed. Unless it was settled, a pair that this leaves in step is listed once under "Back in step". A partner doesn't catch up by becoming a stand-in, or by going back to what it said before that.
 - A page that's put back as it was when the pair was last in step counts as unchanged. So after an edit to both pages, putting the partner back brings back "changed earlier, but … hasn't", and putting the changed page back leaves the partner ahead.
-- A top-level `date` or `dyddiad` is ignored whatever its value is, and so are `lastmod`, `updated` and the like at any level, even if the value has other words.
+- A top-level `date` or `dyddiad` is ignored whatever its value is, and so are `lastmod`, `updated` and the like at any level, even if the value has other words. Inside another setting's value, such a line is only ignored if it has nothing but a date.
 - The row and column that words are in are contents in an HTML table, and so are the rows and columns that a cell spans. So an empty row above them is an edit.
 - Which words and pictures are struck out is contents, unless they're in a stamp.
 - A `<footer>` is the site's unless it's in a `<main>`, `<article>`, `<section>`, `<aside>`, `<blockquote>`, `<figure>`, `<details>`, `<dialog>` or `<fieldset>`. A tooltip and `<ol start>` aren't contents.
@@ -62,6 +63,6 @@ None.
 - `changes PAGE` prints "No changes are waiting." if the page has no partner, or its pair is in step or left out.
 - Paragraphs and a list's items that were only split or joined aren't shown, even beside a passage that was edited. Headings and HTML rows aren't split or joined.
 - A Markdown table's row is shown as it's written, and the rule under its heading isn't shown. An HTML row has all that's in its cells, apart from any table, whose rows are passages of their own. A cell with words is shown once, however many columns it spans.
-- A redirect is shown as a `link:`. A picture is shown without its query, and as `~~/a.jpg~~` if it's struck out. A setting's key is shown in small letters, without `_` or `-`.
+- A redirect is shown as a `link:`. A picture is shown without its query, and as `~~/a.jpg~~` if it's struck out. A setting is shown on one line, with its key in small letters and without `_` or `-`.
 - The text of every surveyed page is kept, with its ignored parts, since any of them may be edited next. An earlier version is kept while a pair, a former pair or a page's waiting change could be compared with it, now or with other names, even if the page has gone. Each survey and decision drops the rest, and only warns if it can't.
 - A file of text that's damaged is left as it is, and stops surveys, and any `changes` or dry run with new names that needs it. If it's removed, the next survey keeps its pages' present text again.

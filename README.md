@@ -132,6 +132,17 @@ No rule can recognize every stamp, and this one has limits:
 - If wrapping moves a stamp to or from the start of a line, and any stamp on the page changes before the next survey, the page counts as changed.
 - If wrapping does that to a stamp on a page with a waiting change, and the stamp has a new date since that change began, `changes` shows it as text.
 
+## Formatting Markdown
+These aren't contents, so changing them is no edit, and `changes` doesn't show them:
+- The spaces around a table's cells, and the number of dashes in its rule. Moving words to another cell is an edit.
+- Comments in front matter. As in YAML and TOML, a `#` doesn't begin one inside quotes or under `>` or `|`, and nor does it inside a word in YAML. Words after such a `#` count.
+- The wrapping of front matter's values, whether they're plain, quoted, in brackets or under `>` or `|`.
+
+The limits:
+- `title: Issue #412` has the value "Issue" and a comment, so a new number is missed. Put such a value in quotes.
+- A table has a rule, or rows that begin and end with a bar. One in code is only text.
+- Other formatting is an edit, such as a rule's colons, new bars at the start of rows, another order of settings, or a list in brackets that becomes one with dashes.
+
 ## Stubs
 A page of at most 40 words is a stub if its partner is far longer, which means **more than 4 times as many words, plus 20**. So a page of 10 words is a stub beside one of 61, and a page of 40 beside one of 181. Words are runs of letters in the text and the headings: numbers and stamps don't count, and "mae'r" is two.
 

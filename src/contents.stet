@@ -44,10 +44,14 @@ pub fn Source.parse(self, ignored: Ignored) -> Document {
 
 // Takes those out of a page that has been parsed.
 pub fn of(take page: Document) -> Document {
+  for edit block in page.blocks {
+    if block.is_markdown_table { block = markdown.evened(block) }
+  }
+
   texts = page.blocks.map(block => stamps.without_stamps(block.text))
   strikes = page.blocks.map(block => struck_without_stamps(block))
   has_stamps = texts.sum(text => text.size) < page.blocks.sum(block => block.text.size)
-  if has_stamps or not page.idle_details.is_empty() {
+  if has_stamps or not page.idle_details.is_empty() or not page.undated_details.is_empty() {
     for edit block in page.blocks { block.text = block.text.replace("\n", " ") }
     page.digest_with_stamps = digest(page)
   }
@@ -55,6 +59,7 @@ pub fn of(take page: Document) -> Document {
   for at, text in take texts { page.blocks[at].text = text }
   for at, struck in take strikes { page.blocks[at].struck = struck }
   page.blocks.retain(block => not block.text.is_empty())
+  for at, detail in replace(edit page.undated_details, Map()) { page.details[at] = detail }
   for at in reverse 0..page.details.size {
     if page.idle_details.swap_remove(at) { _ = page.details.remove(at) }
   }

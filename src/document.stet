@@ -14,7 +14,9 @@ pub data Block {
   heading_level: Int? = none,
   unlinked_text: Text = "",  // the part of the text that isn't in a link
   cell: Cell? = none,
-  row: Int? = none,  // the cell's, counted through all of the page's tables
+  row: Int? = none,               // the cell's, counted through all of the page's tables
+  is_in_paragraph: Bool = false,  // Markdown's code isn't
+  is_markdown_table: Bool = false,
 
   // How many times each byte of the text is struck out, not counting spaces. Empty if none is.
   struck: List<Int> = [],
@@ -25,7 +27,9 @@ pub data Document {
   details: List<Text> = [],  // contents outside the text, such as a title or a picture's alt text
   // the positions of any details that aren't contents after all. They're taken out with the stamps
   idle_details: Set<Int> = Set(),
-  strike_notes: Set<Int> = Set(),  // and of those that only say that a picture is struck out
+  undated_details: Map<Int, Text> = Map(),  // what's left of those that are only partly contents
+  // the positions of those that only say that a picture is struck out
+  strike_notes: Set<Int> = Set(),
   pictures: List<Text> = [],
   struck_pictures: Set<Int> = Set(),
   // where front matter's details and pictures begin, since they're listed after the text's
@@ -110,6 +114,7 @@ type Reader {
   block: Block = Block {},
   is_in_link: Bool = false,
   open_strikes: Int = 0,
+  open_paragraphs: Int = 0,
   tables: Tables = Tables.new(),
 }
 
@@ -224,6 +229,7 @@ fn Reader.start(edit self, tag: html.Tag, is_in_contents: Bool) {
     else => if appearance.separates_words(tag.name) {
       @end_block()
       @tables.start(tag)
+      if tag.name == "p" { @open_paragraphs += 1 }
       if heading_level(tag.name) is some(level) { @block.heading_level = level }
     }
   }
@@ -235,6 +241,7 @@ fn Reader.end(edit self, name: Str, is_in_contents: Bool) {
   if heading_level(name) is not none { @block.heading_level = none }
   if not is_in_contents { return }
   if name is "del" | "s" | "strike" and @open_strikes > 0 { @open_strikes -= 1 }
+  if name == "p" and @open_paragraphs > 0 { @open_paragraphs -= 1 }
   @tables.end(name)
 }
 
@@ -256,7 +263,7 @@ fn Reader.mark(edit self, text: Str) {
 
 pub fn is_space(byte: u8) -> Bool { byte is ' ' | '\n' }
 
-fn size_without_spaces(text: Str) -> Size { text.bytes.count(byte => not is_space(byte)) }
+pub fn size_without_spaces(text: Str) -> Size { text.bytes.count(byte => not is_space(byte)) }
 
 fn Reader.end_block(edit self) {
   text = tidy_lines(@block.text)
@@ -276,7 +283,8 @@ fn Reader.end_block(edit self) {
 
   unlinked_text = tidy(block.unlinked_text)
   (cell, row) = (@tables.cell(), @tables.row())
-  @document.blocks.push(Block { ..block, text, unlinked_text, cell, row })
+  is_in_paragraph = @open_paragraphs > 0
+  @document.blocks.push(Block { ..block, text, unlinked_text, cell, row, is_in_paragraph })
 }
 
 // Evens out spacing, and the two ways that Unicode has to write a letter such as ŵ.

@@ -23,7 +23,7 @@ test "a page's headings, pictures and links are found" {
   expect page == Document {
     blocks: [
       Block { text: "The fair", heading_level: 2, unlinked_text: "The fair" },
-      Block { text: "See the map.", unlinked_text: "See ." },
+      Block { text: "See the map.", unlinked_text: "See .", is_in_paragraph: true },
     ],
     details: ["The fair", "A stall"],
     pictures: ["fair.jpg"],

@@ -2,18 +2,31 @@
 // emphasis and the like stay as they're written.
 import html
 import ./dates
-import ./document { Document }
+import ./document { Block, Document, size_without_spaces }
+import ./front_matter { Setting }
 import ./stamps
 
 pub fn read(source: Str) -> Document {
+  var page =
+    read_with(source, (lines, is_toml) => front_matter.settings(lines, is_toml, only_dates))
+  for edit block in page.blocks {
+    is_code = not block.is_in_paragraph and block.heading_level is none
+    block.is_markdown_table =
+      not is_code and block.row is none and table_rows(block.text) is not none
+  }
+
+  page
+}
+
+fn read_with(source: Str, settings_in: fn([Str], Bool) -> List<Setting>) -> Document {
   lines = source.trim_prefix("\u{feff}").lines()
   body_start = front_matter_size(lines)
   var page = document.from_html(to_html(lines[body_start..]))
   if body_start >= 2 {
     (page.first_setting, page.first_setting_picture) = (page.details.size, page.pictures.size)
     var nesting = Nesting { is_toml: lines[0].starts_with("+++") }
-    for line in lines[1..body_start - 1] {
-      if not line.is_blank() { read_setting(edit page, line, nesting.pass(line)) }
+    for setting in settings_in(lines[1..body_start - 1], nesting.is_toml) {
+      read_setting(edit page, setting, nesting.pass(setting.line))
     }
   }
 
@@ -63,23 +76,52 @@ const date_keys: List<Text> = [
   "updated", "updatedat", "lastupdate", "lastupdated", "pubdate", "publishdate", "diweddarwyd",
 ]
 
-fn read_setting(edit page: Document, line: Str, is_top_level: Bool) {
-  at = line.find_in(ascii_set(":=")) else return page.add_detail(line)
+// Returns the key as it's shown, and the value.
+pub fn key_and_value(line: Str) -> (Text, Str)? {
+  at = try line.find_in(ascii_set(":="))
   key = line[..at].trim().lower_ascii().replace("_", "").replace("-", "")
-  value = line[at + 1..].trim_chars(ascii_set(" \t'\""))
+  (key, line[at + 1..].trim_chars(ascii_set(" \t'\"")))
+}
+
+// A key that begins a list's item has a space before it.
+fn is_dating(key: Str, value: Str) -> Bool {
+  (stamps.is_dating_key(key) or date_keys.has(key.trim())) and dates.is_only_date(value)
+}
+
+fn only_dates(line: Str) -> Bool {
+  key_and_value(line.trim_end().trim_suffix(",")) is some((key, value)) and is_dating(key, value)
+}
+
+fn read_setting(edit page: Document, setting: Setting, is_top_level: Bool) {
+  if setting.kind == :phrase { return add_setting(edit page, setting, is_idle: false) }
+  (key, value) = key_and_value(setting.line) else return page.add_detail(setting.line)
   if date_keys.has(key) { return }
   if is_top_level and key is "date" | "dyddiad" {
     page.date = copy value
   } else if key == "redirectto" {
     page.redirect = copy value
-  } else if document.is_picture(value) {
+  } else if document.is_picture(value) and setting.kind != :question {
     page.pictures.push(value)
   } else {
-    // A key that begins a list's item has a space before it.
-    is_dating =
-      (stamps.is_dating_key(key) or date_keys.has(key.trim())) and dates.is_only_date(value)
-    if is_dating and key.contains("published") and page.date is none { page.date = copy value }
-    page.add_detail("{key}: {value}", is_idle: is_dating)
+    is_idle = is_dating(key, value)
+    if is_idle and key.contains("published") and page.date is none { page.date = copy value }
+    add_setting(edit page, setting, is_idle)
+  }
+}
+
+fn add_setting(edit page: Document, setting: Setting, is_idle: Bool) {
+  if setting.without_dates is some(line) and not is_idle {
+    page.undated_details[page.details.size] = document.tidy(detail_of(line, setting.kind))
+  }
+
+  page.add_detail(detail_of(setting.line, setting.kind), is_idle)
+}
+
+fn detail_of(line: Str, kind: front_matter.Kind) -> Text {
+  if kind != :phrase and key_and_value(line) is some((key, value)) {
+    "{key}: {value}"
+  } else {
+    line
   }
 }
 
@@ -88,11 +130,7 @@ fn read_setting(edit page: Document, line: Str, is_top_level: Bool) {
 pub fn table_rows(text: Str) -> List<(Int, Int)>? {
   if not text.has('|') { return none }
   lines = text.split('\n').list()
-  rule = lines[1..].find_where(line => is_rule(line)).map(heading => heading + 1)
-  first_row = try (rule.map(at => at - 1) else lines.find_where(line => is_in_bars(line)))
-
-  // Bars at the ends of rows tell them from the lines that a <br> makes.
-  has_outer_bars = lines[rule else first_row].starts_with("|")
+  Table { rule, first_row, has_outer_bars } = try Table.of(lines)
   var rows = List<(Int, Int)>(), start = 0
   for at, line in lines {
     end = start + line.size
@@ -108,6 +146,53 @@ pub fn table_rows(text: Str) -> List<(Int, Int)>? {
   }
 
   rows
+}
+
+// Bars at the ends of rows tell them from the lines that a <br> makes.
+data Table { rule: Int?, first_row: Int, has_outer_bars: Bool }
+
+fn Table.of(lines: [Str]) -> Table? {
+  rule = lines[1..].find_where(line => is_rule(line)).map(heading => heading + 1)
+  first_row = try (rule.map(at => at - 1) else lines.find_where(line => is_in_bars(line)))
+  Table { rule, first_row, has_outer_bars: lines[rule else first_row].starts_with("|") }
+}
+
+// Gives a table one spelling, with the same rows. Each has a space around its cells and a bar at
+// its end, and the rule has three dashes for each column.
+pub fn evened(block: Block) -> Block {
+  lines = block.text.split('\n').list()
+  table = Table.of(lines) else panic("the block is a table")
+  var even = List<Text>(), struck = List<Int>(), next = 0
+  for at, line in lines {
+    var row = if at < table.first_row { copy line } else { padded(line) }
+    if at == table.rule {
+      row = " {row} ".split('-').filter(part => not part.is_empty()).join("---").trim()
+    }
+
+    if at >= table.first_row
+        and not table.has_outer_bars
+        and row.has('|')
+        and not row.ends_with("|") {
+      row.add(" |")
+    }
+
+    if not block.struck.is_empty() {
+      (had, has) = (size_without_spaces(line), size_without_spaces(row))
+      struck.extend(block.struck[next..next + min(had, has)])
+      struck.grow_by(max(has - had, 0), 0)
+      next += had
+    }
+
+    even.push(row)
+  }
+
+  Block { ..block, text: even.join("\n"), struck }
+}
+
+// A bar that has a backslash before it is part of its cell.
+pub fn padded(row: Str) -> Text {
+  parts = row.split_text("\\|").map(part => part.replace("|", " | "))
+  document.tidy(parts.join("\\|"))
 }
 
 // Such as "|---|:-:|", under a table's heading.

@@ -18,9 +18,12 @@ pub data Passage {
   // If it has any stamps, or some come just after it. Fresh wrapping can turn a stamp into text, or
   // back, and this tells that from an edit.
   with_stamps: Text? = none,
+
+  // A Markdown table's row is compared with even padding, but shown with its own if that differs.
+  as_padded: Text? = none,
 }
 
-pub fn Passage.line(self) -> Text { @kind.line(@text) }
+pub fn Passage.line(self) -> Text { @kind.line(@as_padded else @text) }
 pub fn Passage.written(self) -> Str { @with_stamps else @text }
 
 // `page` has to have its stamps and line breaks still.
@@ -34,7 +37,7 @@ pub fn of(format: Format, page: Document) -> List<Passage> {
 
     for block in blocks {
       if format == :markdown and markdown.table_rows(block.text) is some(rows) {
-        for passage in passages_in(block, rows) { add(edit passages, passage) }
+        for passage in markdown_rows_of(block, rows) { add(edit passages, passage) }
       } else {
         add(edit passages, passage_of(block))
       }
@@ -64,6 +67,20 @@ fn kind_of(block: Block) -> Kind {
 fn passage_of(block: Block) -> Passage {
   if not block.struck.is_empty() { return passages_in(block, [(0, block.text.size)])[0] }
   Passage.new(kind_of(block), stamps.without_stamps(block.text), block.text.replace("\n", " "))
+}
+
+fn markdown_rows_of(block: Block, rows: [(Int, Int)]) -> List<Passage> {
+  own = passages_in(block, rows)
+  if not block.is_markdown_table { return own }
+  even = markdown.evened(block)
+  var passages = passages_in(even, markdown.table_rows(even.text) else panic("it's still a table"))
+  for at, edit passage in passages {
+    // Padding can decide where a stamp begins and ends.
+    has_same_words = own[at].with_stamps is none and passage.with_stamps is none
+    if has_same_words and own[at].text != passage.text { passage.as_padded = copy own[at].text }
+  }
+
+  passages
 }
 
 // Returns a passage for each of these stretches of the block's text.

@@ -35,6 +35,14 @@ test markdown_rows {
   "Home | News |\nSport"                      => ["Home | News | Sport"]
 }
 
+test "a row that's only padded afresh is the same passage" {
+  texts = ["a|b\n-|-\nc|<s>d</s>", "a  | b\n---|---\nc | <s>d</s>"].map(source => {
+    of(:markdown, contents.parse(:markdown, source)).map(passage => copy passage.text)
+  })
+
+  expect texts[0] == texts[1]
+}
+
 expect lines(:html, "<p>| a |\n| b |") == ["| a | | b |"]
 
 test "a passage knows its stamps, and those that follow it" {

@@ -43,7 +43,7 @@ pub fn Version.of(format: Format, page: Document) -> Version {
 
   details = from_the_top(page.first_setting, page.details.size)
     .filter(at => not page.idle_details.has(at) and not page.strike_notes.has(at))
-    .map(at => copy page.details[at])
+    .map(at => copy (page.undated_details.get(at) else page.details[at]))
 
   var links = page.links.map(address => evened(address))
   if page.redirect is some(address) { links.insert(0, evened(address)) }
