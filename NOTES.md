@@ -21,7 +21,7 @@ None.
 15. If no name was ever given, nothing is ignored, and the report doesn't mention names.
 16. Archiving both pages together, unchanged, never parts them or loses their waiting change.
 17. Once a mistaken name is dropped, it hides no edit outside its part.
-18. Neither padding a Markdown table, nor front matter's comments or wrapping, puts a page behind or clears a waiting change.
+18. Neither padding a Markdown table, nor front matter's comments or wrapping, nor the upgrade to these rules with the pages untouched, puts a page behind or clears a waiting change.
 
 ## Other rules
 - The trees have to be separate folders. Each is named by its real path from the folder that holds both, and records made for other names are refused.
@@ -57,7 +57,7 @@ None.
 - The copy is the page that's in the wrong language for its tree. If that can't be told, both pages are listed as having the same text. So are exact copies that have any word in their text, or several in a title, an alt text or a setting.
 - A pair with a stand-in is reported as untranslated, and not also as changed. If the pair has never been a translation or been settled, replacing the stand-in doesn't put the original behind, even if it's removed first, or was a far shorter page that had no partner yet. If it has, the pages are compared with what they were when last in step, as if the stand-in had never been there.
 - `confirm`, `reject` and `settle` act on the pages as last surveyed. Confirming doesn't clear a waiting change, and a settled copy or stub is reported again when either page changes.
-- `changes` compares a page as last surveyed with the version that its waiting change started from, and a partner that may not have caught up with its version when they were last in step. It waits for a survey that's running.
+- `changes` compares a page as last surveyed with the version that its waiting change started from, and a partner that may not have caught up with its version when they were last in step. It waits for a survey that's running, and so does a dry run.
 - `changes` doesn't judge stand-ins afresh after a `confirm`. Until the next survey, a page is a stand-in just if the last one took it for one.
 - A stamp that has a new date, and has also been wrapped into the middle of a line, is shown as text, since a survey takes those words for contents. A stamp that was only wrapped isn't shown.
 - `changes PAGE` prints "No changes are waiting." if the page has no partner, or its pair is in step or left out.
@@ -65,4 +65,4 @@ None.
 - A Markdown table's row is shown as it's written, and the rule under its heading isn't shown. An HTML row has all that's in its cells, apart from any table, whose rows are passages of their own. A cell with words is shown once, however many columns it spans.
 - A redirect is shown as a `link:`. A picture is shown without its query, and as `~~/a.jpg~~` if it's struck out. A setting is shown on one line, with its key in small letters and without `_` or `-`.
 - The text of every surveyed page is kept, with its ignored parts, since any of them may be edited next. An earlier version is kept while a pair, a former pair or a page's waiting change could be compared with it, now or with other names, even if the page has gone. Each survey and decision drops the rest, and only warns if it can't.
-- A file of text that's damaged is left as it is, and stops surveys, and any `changes` or dry run with new names that needs it. If it's removed, the next survey keeps its pages' present text again.
+- A file of text that's damaged is left as it is, and stops surveys, and any `changes` or dry run that needs it. If it's removed, the next survey keeps its pages' present text again.

@@ -174,7 +174,13 @@ On a made-up archive of 55,000 pages, a survey takes a few seconds and about 380
 ## Upgrading
 Older records still open, but an older twinpages can't read them once they're saved again. A change that they had already lost stays lost.
 
-A page that's now read differently may count as changed once. That can happen if it has an HTML table, words that are struck out, a section's `<footer>`, an event's `date`, markup in code, or other text that was taken for markup or for a stamp. If both pages of a pair do, any waiting change stays. If just one does, it can put its partner behind or clear a waiting change, and either way it can hide a new edit. So run a survey just before upgrading, and check "Back in step" in the first one after.
+Records from when Markdown's formatting was contents are carried over by the first survey. It puts no untouched page behind, and clears no waiting change, even one that was only formatting, so `settle` that. A pair that's now seen to have a copy under a note is listed as a copy. The limits:
+- Until that survey, `changes` still shows front matter's comments and wrapping.
+- A page that has been reformatted since the last survey is compared with its kept text. It counts as changed if there's none, or if it has also moved. An edit to nothing but its layout, such as a rule's colons, is missed.
+- That text has no indents or opening quotes. So `# A note` is taken for a comment there, even if it ended a value, and `#note` isn't. `changes` may show such a comment, a picture that was commented out, or one beside a setting that has changed.
+- A stub's vague link is only noticed by a survey with this version. If the stub is filled in before one, or has been settled, `reject` its pair.
+
+With still older records, a page that's now read differently may count as changed once. That can happen if it has an HTML table, words that are struck out, a section's `<footer>`, an event's `date`, markup in code, or other text that was taken for markup or for a stamp. If both pages of a pair do, any waiting change stays. If just one does, it can put its partner behind or clear a waiting change, and either way it can hide a new edit. So run a survey just before upgrading, and check "Back in step" in the first one after.
 
 Older records have no text, so a change that's already waiting is listed by `changes` but can't be shown. Edits made after the first survey with this version can be, unless they add to such a change.
 

@@ -3,13 +3,15 @@ import printf
 import ./addresses { Place }
 import ./differences
 import ./editing { Refusal }
-import ./ignoring { Ignored }
+import ./ignoring
+import ./older_markdown
 import ./older_texts
 import ./pairing { Pair }
 import ./records { Records }
 import ./report { Names }
 import ./sides { Side }
 import ./texts { Key }
+import ./upgrading
 import ./versions { Version }
 
 // A pair whose page on `side` is ahead.
@@ -87,19 +89,30 @@ pub fn show(folder: Path, records: Records, page: Str?) -> Text {
   kept = texts.find(folder, keys)
   names = Names { trees: records.trees }
   sections = dues.map(due => {
-    due.sides_shown().map(side => due.section(side, names, kept, records.ignored)).join("")
+    due.sides_shown().map(side => due.section(side, names, kept, records)).join("")
   })
 
   sections.join("\n")
 }
 
-fn Due.section(self, side: Side, names: Names, kept: Map<Key, Version>, ignored: Ignored) -> Text {
+fn Due.section(self, side: Side, names: Names, kept: Map<Key, Version>, records: Records) -> Text {
+  ignored = records.ignored
   page = names.page(side, @pair.pages.on(side))
   partner = names.page(side.other(), @pair.pages.on(side.other()))
   [earlier, latest] = @compared(side)
   lines: List<Text> = if kept.get(earlier) is some(before) and kept.get(latest) is some(after) {
     is_older = before.html is none and ignoring.mark_of(earlier.digest) != ignored.mark()
-    (one, other) = if is_older {
+    (one, other) = if upgrading.is_older(records, earlier)
+        and before.html is none
+        and after.html is none {
+      updated = if upgrading.is_older(records, latest) {
+        before
+      } else {
+        older_markdown.with_settings_of(after, before)
+      }
+
+      (older_markdown.with_even_rows(updated), older_markdown.with_even_rows(after))
+    } else if is_older {
       older_texts.to_compare(before, after, ignored)
     } else {
       (before.to_show(ignored), after.to_show(ignored))

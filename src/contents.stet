@@ -26,23 +26,35 @@ pub fn read(format: Format, bytes: [u8]) -> Document { of(parse(format, bytes)) 
 pub fn parse(format: Format, bytes: [u8]) -> Document { Source.of(format, bytes).parse(Ignored {}) }
 
 // A page that can be read with any names. Only HTML has parts to ignore.
-pub type Source = html(Markup) | plain(Document)
+pub type Source = html(Markup) | markdown(Document, written: Text) | plain(Document)
 
 pub fn Source.of(format: Format, bytes: [u8]) -> Source {
   match format {
     :html => :html(Markup.of(decode(bytes)))
-    :markdown => :plain(markdown.read(decode(bytes)))
+    :markdown => {
+      written = decode(bytes)
+      :markdown(markdown.read(written), written)
+    }
   }
 }
 
 pub fn Source.parse(self, ignored: Ignored) -> Document {
   match self {
     :html(page) => document.from_markup(page, ignored)
+    :markdown(page, _) | :plain(page) => page
+  }
+}
+
+// Returns none for HTML, which those rules read in the same way.
+pub fn Source.parse_by_older_rules(self) -> Document? {
+  match self {
+    :html(_) => none
+    :markdown(_, written) => markdown.read_by_older_rules(written)
     :plain(page) => page
   }
 }
 
-// Takes those out of a page that has been parsed.
+// Takes its stamps and line breaks out of a page that has been parsed, and evens out its tables.
 pub fn of(take page: Document) -> Document {
   for edit block in page.blocks {
     if block.is_markdown_table { block = markdown.evened(block) }
@@ -90,7 +102,7 @@ fn decode(bytes: [u8]) -> Text {
 
 // Digests are saved. A change to what goes into them makes a page look edited, which can clear a
 // change that's waiting for its translator. To leave something out without that, keep it in
-// `digest_with_stamps`.
+// `digest_with_stamps`, or see upgrading.stet.
 pub fn digest(page: Document) -> Digest {
   var hash = sha256.Sha256.new()
   var cell: Cell? = none

@@ -5,12 +5,17 @@ import ./versions { Version }
 
 // The lines may have control characters.
 pub fn between(before: Version, after: Version) -> List<Text> {
+  lines = in_contents(before, after)
+  if lines.is_empty() { ["Only its layout has changed."] } else { lines }
+}
+
+pub fn in_contents(before: Version, after: Version) -> List<Text> {
   var lines = in_text(before.passages, after.passages)
   elsewhere = in_list("link", before.links, after.links)
     + in_list("picture", before.pictures, after.pictures)
     + in_list("detail", before.details, after.details)
   if not elsewhere.is_empty() { lines += ["Elsewhere:"] + elsewhere }
-  if lines.is_empty() { ["Only its layout has changed."] } else { lines }
+  lines
 }
 
 fn in_text(before: [Passage], after: [Passage]) -> List<Text> {

@@ -158,12 +158,9 @@ fn run_survey(
   }
 
   if is_dry_run {
-    // New names need the text that goes with the records, which another run could drop.
-    _lock = if given is not none and io.exists(folder) {
-      some(io.lock("{folder}/", shared: true))
-    } else {
-      none
-    }
+    // New names and older rules need the text that goes with the records, which another run could
+    // drop.
+    _lock = if io.exists(folder) { some(io.lock("{folder}/", shared: true)) } else { none }
 
     return survey_from(records.load(folder), roots, given, folder, keeps_text: false).1
   }
@@ -191,14 +188,14 @@ fn survey_from(
   if earlier.trees != roots.names { fail Mistake.other_trees(earlier.trees) }
   earlier.check_counts()
   plan = Rereading.new(earlier, given)
-  trees.Reading { site, skipped, entries, aliases, around } =
+  trees.Reading { site, skipped, entries, aliases, lookalikes, around } =
     roots.read(plan, with_texts: keeps_text)
-  found = plan.find(aliases, folder)
+  found = plan.find(aliases, lookalikes, folder)
   mistaken = plan.find_mistakes(aliases, site, around, folder)
 
   // A page's present text goes last, and so replaces any earlier one with the same digest.
   if keeps_text { texts.keep(folder, found.entries + entries) }
-  outcome = survey.run(site, plan.follow(found.new, mistaken, site))
+  outcome = survey.run(site, plan.follow(found, mistaken, site))
   (outcome.records, report.of_survey(site, outcome.findings, skipped, plan.ignored))
 }
 

@@ -6,6 +6,8 @@ import server/scenarios {
   remove_file, run_command, write_file,
 }
 import ./addresses { Place }
+import ./contents
+import ./markdown
 import ./versions
 
 const welsh = "cy/newyddion/ffair.md"
@@ -2957,4 +2959,116 @@ test "formatting Markdown puts no page behind, clears no change and isn't shown"
       == if is_waiting { behind("en/bus.md", "cy/bws.md", " earlier") } else { all_well }
     expect changes_shown() == if is_waiting { new_child_fare } else { none_waiting }
   })
+}
+
+// Leaves the records as they'd be if formatting had been contents. `known` has all of their
+// versions.
+fn use_older_rules(known: [(Place, Text)]) {
+  forget("has_older_rules")
+  for name in shelves() { remove_file(name) }
+  var by_name = Map<Text, OlderShelf>()
+  for (place, source) in known {
+    page = markdown.read_by_older_rules(source)
+    digest = contents.digest(contents.of(page))
+    replace_in(".twinpages/records.json", contents.digest(contents.read(:markdown, source)), digest)
+    edit shelf = by_name.get_or_insert(texts.shelf_for(digest), OlderShelf {})
+    shelf.by_digest.get_or_insert(digest, Map())[place] =
+      bytes.encode(versions.Version.of(:markdown, page))
+  }
+
+  for name, shelf in by_name {
+    write_file(".twinpages/page-texts/{name}", bytes.encode(shelf))
+  }
+}
+
+test "the older rules give the digests that the last release saved" {
+  digests = [bus_cy, bus_en].map(
+    source => contents.digest(contents.of(markdown.read_by_older_rules(source)))
+  )
+  expect digests == ["371ebb40d3c17d7506a694f2bd16e98c", "21f8a6af68eb0be5710b1f142bb99e70"]
+}
+
+const at_bws = Place { side: :left, path: "bws.md" }
+const at_bus = Place { side: :right, path: "bus.md" }
+
+// Runs a scene on older records, with a new fare waiting in English.
+fn with_older_buses(scene: fn()) {
+  scenarios.run(main, autostart: false, () => {
+    write_file("cy/bws.md", bus_cy)
+    write_file("en/bus.md", bus_en)
+    _ = surveyed()
+    replace_in("en/bus.md", "£1.20", "£1.50")
+    _ = surveyed()
+    use_older_rules([(at_bws, bus_cy), (at_bus, bus_en), (at_bus, text_of("en/bus.md"))])
+    scene()
+  })
+}
+
+test "older records keep a change through formatting, and it can still be undone" with scenarios {
+  set_time_limit(120s)
+  with_older_buses(() => {
+    expect changes_shown() == new_child_fare
+    waiting = behind("en/bus.md", "cy/bws.md", " earlier")
+    if each(false, true) { expect surveyed() == waiting }
+    format_buses()
+    option = each("", "--ignore sidebar")
+    for how in ["{option} --dry-run", option] { expect without_names(surveyed(how)) == waiting }
+    expect changes_shown() == new_child_fare
+    replace_in("en/bus.md", "£1.50", "£1.20")
+    expect without_names(surveyed()) == caught_up("en/bus.md", "cy/bws.md")
+    expect not is_kept("£1.50")
+  })
+}
+
+test "and through a move or a missing page" with scenarios {
+  with_older_buses(() => {
+    decide("confirm cy/bws.md en/bus.md")
+    move_file("cy/bws.md", "aside")
+    if each(false, true) { _ = surveyed() }
+    move_file("aside", "cy/old.md")
+    move_file("en/bus.md", "en/old.md")
+    write_file("en/bus.md", roof_story[1])
+    expect surveyed()[2..] == behind("en/old.md", "cy/old.md", " earlier")
+    expect changes_shown().lines()[1..] == new_child_fare.lines()[1..]
+  })
+}
+
+test "an edit counts in the first survey after older records" with scenarios {
+  with_older_buses(() => {
+    (from, to) = each(("£1.20", "£1.50"), ("yn mynd", "yn dod"), ("sgwâr\n---", "sgwâr\n  #1\n---"))
+    replace_in("cy/bws.md", from, to)
+    expect surveyed() == caught_up("cy/bws.md", "en/bus.md")
+  })
+}
+
+test "a change that they have waiting stays, even if it was only formatting" with scenarios {
+  scenarios.run(main, autostart: false, () => {
+    (plain, noted) = ("---\ntitle: Bus\n---\nOne", "---\n# A note\ntitle: Bus\n---\nOne")
+    write_file("cy/bws.md", "Un")
+    write_file("en/bus.md", plain)
+    _ = surveyed()
+    decide("confirm cy/bws.md en/bus.md")
+    append("en/bus.md", "more")
+    _ = surveyed()
+    stood_in = contents.digest(contents.read(:markdown, text_of("en/bus.md")))
+    use_older_rules([(at_bws, "Un"), (at_bus, plain)])
+    replace_in(
+      ".twinpages/records.json",
+      stood_in,
+      contents.digest(contents.of(markdown.read_by_older_rules(noted))),
+    )
+    write_file("en/bus.md", noted)
+    for _ in 0..2 {
+      expect surveyed() == behind("en/bus.md", "cy/bws.md", " earlier")
+    }
+  })
+}
+
+test "whatever fails, an upgrade comes with all of its digests and text, or not at all"
+    with scenarios {
+  set_time_limit(120s)
+  with_older_buses(() => check_all_or_nothing("survey cy en", reads: [
+    "changes",
+    "survey cy en --dry-run",
+  ]))
 }

@@ -21,6 +21,7 @@ pub data Records {
   ignored_earlier: List<Ignored> = [],  // other names that some of the digests were made with
   masked: Parted = Parted {},  // the pairs with a stand-in, as they'd be if the names are a mistake
   has_older_rules: Bool = false,  // an older release made the last survey
+  has_older_markdown: Bool = false,  // some of the digests that it made are still needed
 }
 
 pub fn Records.new(take trees: Both<Text>) -> Records {
@@ -47,6 +48,7 @@ data Saved {
   ignored_earlier: List<Ignored> = [],
   masked: Parted = Parted {},
   has_older_rules: Bool = true,
+  has_older_markdown: Bool = false,
 
   // This isn't a `version`, since a type with an earlier one can't be proved to read back.
   knows_translations: Bool = false,
@@ -92,6 +94,7 @@ fn Saved.of(records: Records) -> Saved {
     ignored_earlier: records.ignored_earlier,
     masked: records.masked,
     has_older_rules: records.has_older_rules,
+    has_older_markdown: records.has_older_markdown,
     knows_translations: true,
     knows_changes: true,
   }
@@ -141,6 +144,7 @@ spec fn Saved.describes(self, records: Records) -> Bool {
     and @ignored_earlier == records.ignored_earlier
     and @masked == records.masked
     and @has_older_rules == records.has_older_rules
+    and @has_older_markdown == records.has_older_markdown
     and @lists(records.pairing)
 }
 
@@ -212,6 +216,7 @@ fn Saved.into_records(take self) -> Records {
     ignored_earlier: @ignored_earlier,
     masked: @masked,
     has_older_rules: @has_older_rules,
+    has_older_markdown: @has_older_markdown,
   }
 }
 
@@ -225,6 +230,7 @@ pub spec fn Records.is_same(self, other: Records) -> Bool {
     and @ignored_earlier == other.ignored_earlier
     and @masked == other.masked
     and @has_older_rules == other.has_older_rules
+    and @has_older_markdown == other.has_older_markdown
     and (every left: PagePath {
       @pairing.by_left.get(left) == other.pairing.by_left.get(left)
     })

@@ -14,6 +14,7 @@ import ./sides { Both, Side }
 import ./site { Site }
 import ./stand_ins { StandIns }
 import ./texts { Entry, Key }
+import ./upgrading { Lookalike, Upgrade }
 import ./versions { Version }
 
 // What a page comes to with some names. `words` covers its stamps too, so wrapping can't change it.
@@ -35,21 +36,25 @@ pub data Alias {
 pub type Rereading {
   pub readonly records: read Records,
   pub readonly ignored: Ignored,
-  outdated: List<Key>,     // the versions whose digests were made with other names
+  pub readonly upgrade: Upgrade,  // for the versions whose digests were made by older rules
+  outdated: List<Key>,  // the versions whose digests were made with other names
   earlier: List<Ignored>,  // and those names
-  either: Ignored?,        // the old names and the new, if this survey changes them
-  masked: Set<Place>,      // and then, the pages of the pairs that the old ones may have masked
+  either: Ignored?,  // the old names and the new, if this survey changes them
+  masked: Set<Place>,  // and then, the pages of the pairs that the old ones may have masked
 }
 
 // Every digest was made with the records' present names, and by this release's rules.
 pub spec fn is_up_to_date(records: Records) -> Bool {
-  records.ignored_earlier.is_empty() and not records.has_older_rules
+  records.ignored_earlier.is_empty()
+    and not records.has_older_rules
+    and not records.has_older_markdown
 }
 
 // And the names stay as they were.
 pub spec fn Rereading.is_idle(self) -> Bool {
   @ignored == @records.ignored
     and is_up_to_date(@records)
+    and @upgrade.versions.is_empty()
     and @earlier.is_empty()
     and @outdated.is_empty()
     and @either is none
@@ -68,7 +73,11 @@ pub fn Rereading.new(records: Records, given: Ignored?) -> Rereading {
     for digest, pages in needs.of(records).by_digest {
       if ignoring.mark_of(digest) == mark { continue }
       marks.add(ignoring.mark_of(digest))
-      for page in pages { outdated.push(Key { digest, page }) }
+      for page in pages {
+        if not upgrading.is_older(records, Key { digest, page }) {
+          outdated.push(Key { digest, page })
+        }
+      }
     }
   }
 
@@ -81,7 +90,7 @@ pub fn Rereading.new(records: Records, given: Ignored?) -> Rereading {
     }
   }
 
-  Rereading { records, ignored, outdated, earlier, either, masked }
+  Rereading { records, ignored, upgrade: Upgrade.new(records), outdated, earlier, either, masked }
 }
 
 // Returns none if the page is as it was last surveyed, or no digest is out of date.
@@ -101,16 +110,40 @@ fn Rereading.last_digest(self, page: Place) -> read Digest? {
 }
 
 // `entries` has the text for the new digests that no page of the site has.
-pub data Found { new: NewDigestsByPage, entries: List<Entry> = [] }
+pub data Found {
+  new: NewDigestsByPage,
+  entries: List<Entry> = [],
+  has_older_markdown: Bool = false,
+}
+
+pub spec fn Found.is_empty(self) -> Bool {
+  @new.left.is_empty() and @new.right.is_empty() and not @has_older_markdown
+}
 
 fn Found.add(edit self, key: Key, digest: Digest) {
   @new.on(key.page.side).get_or_insert(key.page.path, NewDigests {}).by_old[key.digest] = digest
 }
 
+pub fn Rereading.find(
+  self,
+  aliases: Map<Place, Alias>,
+  lookalikes: Map<Place, Lookalike>,
+  folder: Path,
+) -> Found {
+  claim if succeeds and @is_idle() { result.is_empty() }
+
+  var found = @find_outdated(aliases, folder)
+  upgraded = @upgrade.find(lookalikes, @ignored.mark(), folder)
+  for key, digest in upgraded.new { found.add(key, digest) }
+  found.entries.extend(upgraded.entries)
+  found.has_older_markdown = upgraded.has_flagged
+  found
+}
+
 // A version is looked for in the site, and then in the text that's kept in `folder`. One that's in
 // neither stays out of date, and later surveys look for it in the pages that have changed.
-pub fn Rereading.find(self, aliases: Map<Place, Alias>, folder: Path) -> Found {
-  claim if succeeds and @is_idle() { result.new.left.is_empty() and result.new.right.is_empty() }
+fn Rereading.find_outdated(self, aliases: Map<Place, Alias>, folder: Path) -> Found {
+  claim if succeeds and @is_idle() { result.is_empty() }
 
   // A version may have moved to any page that didn't have it before.
   var arrived = Map<(Side, Digest), Digest>()
@@ -207,12 +240,7 @@ pub fn Rereading.find_mistakes(
 }
 
 // Returns the records for the survey to start from.
-pub fn Rereading.follow(
-  self,
-  new: NewDigestsByPage,
-  mistaken: [Both<PagePath>],
-  site: Site,
-) -> Records {
+pub fn Rereading.follow(self, found: Found, mistaken: [Both<PagePath>], site: Site) -> Records {
   spec before = @records.pairing
   claim result.ignored == @ignored and result.trees == @records.trees
   claim result.pairing.keeps_decisions(before)
@@ -233,16 +261,20 @@ pub fn Rereading.follow(
   claim if @ignored == @records.ignored
       and not @records.has_older_rules
       and mistaken.is_empty()
-      and new.left.is_empty()
-      and new.right.is_empty() {
+      and found.is_empty() {
     result.pairing.keeps_pairs(before)
   }
 
-  claim if @is_idle() and mistaken.is_empty() and new.left.is_empty() and new.right.is_empty() {
-    result.is_same(@records)
+  claim if @is_idle() and mistaken.is_empty() and found.is_empty() { result.is_same(@records) }
+
+  new = found.new
+  var next = Records {
+    ..@records,
+    ignored: @ignored,
+    ignored_earlier: @earlier,
+    has_older_markdown: found.has_older_markdown,
   }
 
-  var next = Records { ..@records, ignored: @ignored, ignored_earlier: @earlier }
   next.pairing.reread(new)
   for _, edit pair in next.parted.pairs { pair = pair.reread(new) }
   for _, edit pair in next.masked.pairs { pair = pair.reread(new) }

@@ -326,6 +326,7 @@ fn compare(site: Site, earlier: Records) -> Outcome {
       ignored: earlier.ignored,
       ignored_earlier: earlier.ignored_earlier,
       masked,
+      has_older_markdown: earlier.has_older_markdown,
     },
   }
 }

@@ -13,6 +13,7 @@ import ./rereading { Alias, Rereading }
 import ./sides { Both, Side }
 import ./site { Page, Site, Tree }
 import ./texts { Entry, Key }
+import ./upgrading { Lookalike }
 import ./versions { Version }
 
 // The trees are the same folder, or one is inside the other.
@@ -58,6 +59,7 @@ pub data Reading {
   skipped: List<Place>,
   entries: List<Entry>,
   aliases: Map<Place, Alias>,
+  lookalikes: Map<Place, Lookalike>,
   around: Addresses,
 }
 
@@ -67,7 +69,7 @@ pub fn Roots.read(self, plan: Rereading, with_texts: Bool) -> Reading {
   paths = sides.both(side => listings.on(side).pages.map(file => copy file.path))
   around = Addresses.new(@names, paths, @identify_pictures(listings))
   (ignored, mark) = (plan.ignored, plan.ignored.mark())
-  var entries = List<Entry>(), aliases = Map<Place, Alias>()
+  var entries = List<Entry>(), aliases = Map<Place, Alias>(), lookalikes = Map<Place, Lookalike>()
   site = sides.both(side => {
     results = cores.map(listings.on(side).pages, file => {
       place = Place { side, path: file.path }
@@ -76,12 +78,14 @@ pub fn Roots.read(self, plan: Rereading, with_texts: Bool) -> Reading {
       page = Page.of(place, contents.of(source.parse(ignored)), around, mark)
       entry = version.map(text => Entry.new(Key { digest: page.digest, page: place }, text))
       alias = plan.alias_of(place, page.digest, source)
-      (page, entry, alias)
+      lookalike = plan.upgrade.look_at(place, page.digest, source)
+      (page, entry, alias, lookalike)
     })
 
     var pages = List<Page>()
-    for (page, entry, alias) in take results {
+    for (page, entry, alias, lookalike) in take results {
       if take alias is some(found) { aliases[Place { side, path: page.path }] = found }
+      if take lookalike is some(found) { lookalikes[Place { side, path: page.path }] = found }
       pages.push(page)
       if take entry is some(text) { entries.push(text) }
     }
@@ -89,7 +93,7 @@ pub fn Roots.read(self, plan: Rereading, with_texts: Bool) -> Reading {
     Tree.new(@names.on(side), pages)
   })
 
-  Reading { site, skipped, entries, aliases, around }
+  Reading { site, skipped, entries, aliases, lookalikes, around }
 }
 
 fn Roots.source_of(self, side: Side, file: PageFile) -> Source {

@@ -1,0 +1,161 @@
+// Older rules took Markdown's formatting for contents, and so gave some pages other digests. This
+// keeps that from counting as a change. Each version that a survey can find in the site gets its
+// present digest. Any other is flagged, and later surveys look for it in the pages that change.
+import cores
+import ./addresses { Place }
+import ./contents { Source }
+import ./history { Digest }
+import ./ignoring
+import ./needs
+import ./older_markdown
+import ./records { Records }
+import ./sides { Side }
+import ./texts { Entry, Key }
+
+const flag = "*"
+
+pub fn is_flagged(digest: Digest) -> Bool { ignoring.unmarked(digest).ends_with(flag) }
+fn hash_of(digest: Digest) -> Str { ignoring.unmarked(digest).trim_suffix(flag) }
+
+// Whether this version's digest and text were made by the older rules.
+pub fn is_older(records: Records, key: Key) -> Bool {
+  is_flagged(key.digest)
+    or (records.has_older_rules and contents.format_of(key.page.path) == :markdown)
+}
+
+// `versions` has all such versions of each page.
+pub data Upgrade { records: read Records, versions: Map<Place, List<Digest>> = Map() }
+
+pub fn Upgrade.new(records: Records) -> Upgrade {
+  claim if not records.has_older_rules and not records.has_older_markdown {
+    result.versions.is_empty()
+  }
+
+  var upgrade = Upgrade { records }
+  if not records.has_older_rules and not records.has_older_markdown { return upgrade }
+  for digest, pages in needs.of(records).by_digest {
+    for page in pages {
+      if is_older(records, Key { digest, page }) {
+        upgrade.versions.get_or_insert(page, []).push(digest)
+      }
+    }
+  }
+
+  upgrade
+}
+
+// A page of the site, with its present digest and what the older rules make of it.
+pub data Lookalike {
+  digest: Digest,
+  hash: Text,
+  hash_with_stamps: Text,
+  // if it's none of its page's versions, but may be one reformatted
+  text: older_markdown.Readings?,
+}
+
+// Returns none if the page is no Markdown, or can't have become an older version.
+pub fn Upgrade.look_at(self, page: Place, digest: Digest, source: Source) -> Lookalike? {
+  if @versions.is_empty() { return none }
+  is_unchanged = @last_digest(page) is some(last) and hash_of(last) == hash_of(digest)
+  if is_unchanged and not @records.has_older_rules { return none }
+
+  parsed = try source.parse_by_older_rules()
+  older = contents.of(parsed)
+  hash = contents.digest(older)
+  is_unknown = @versions.get(page) is some(own) and not own.any(known => hash_of(known) == hash)
+  Lookalike {
+    digest,
+    hash_with_stamps: older.digest_with_stamps else copy hash,
+    hash,
+    text: if is_unknown { older_markdown.Readings.of(parsed, source) } else { none },
+  }
+}
+
+fn Upgrade.last_digest(self, page: Place) -> read Digest? {
+  @records.last_survey.on(page.side).digests.get(page.path)
+}
+
+// `entries` has the text for the flagged digests that are new.
+pub data Found {
+  new: Map<Key, Digest> = Map(),
+  entries: List<Entry> = [],
+  has_flagged: Bool = false,
+}
+
+// `mark` is for the names that this survey ignores.
+pub fn Upgrade.find(self, site: Map<Place, Lookalike>, mark: Str, folder: Path) -> Found {
+  claim if succeeds and @versions.is_empty() { result.new.is_empty() and not result.has_flagged }
+
+  if @versions.is_empty() { return Found {} }
+  present = @find_in_site(site, folder)
+  var found = Found {}, to_copy = List<Key>()
+  for page, digests in @versions {
+    latest = present.get(Key { digest: copy (@last_digest(page) else ""), page })
+    for digest in digests {
+      key = Key { digest, page }
+
+      // A waiting change stays, even if it was only formatting.
+      if present.get(key) is some(new) and (new != latest or digest == @last_digest(page)) {
+        if new != digest { found.new[key] = new }
+        continue
+      }
+
+      found.has_flagged = true
+      flagged = "{hash_of(digest)}{flag}{mark}"
+      if flagged == digest { continue }
+      found.new[key] = flagged
+      to_copy.push(key)
+    }
+  }
+
+  for key, version in texts.find(folder, to_copy) {
+    found.entries.push(Entry.new(Key { digest: found.new[key], page: key.page }, version))
+  }
+
+  found
+}
+
+// Returns the present digest of each version that's in the site, even if it has moved or has been
+// formatted afresh.
+fn Upgrade.find_in_site(self, site: Map<Place, Lookalike>, folder: Path) -> Map<Key, Digest> {
+  var by_hash = Map<(Side, Text), Digest>()
+  for page, own in site { by_hash[(page.side, own.hash)] = own.digest }
+  var present = Map<Key, Digest>(), unsure = List<Key>()
+  for page, digests in @versions {
+    for digest in digests {
+      key = Key { digest, page }
+      own = site.get(page)
+      if own is some(now) and @is_same(key, now) {
+        present[key] = now.digest
+      } else if by_hash.get((page.side, copy hash_of(digest))) is some(moved) {
+        present[key] = moved
+      } else if own is some(now) and now.text is not none {
+        unsure.push(key)
+      }
+    }
+  }
+
+  shelves = unsure.group_by(key => texts.shelf_for(key.digest)).values()
+  reformatted = cores.map(shelves, keys => {
+    kept = texts.find(folder, keys)
+    keys.filter(key => {
+      kept.get(key) is some(version)
+        and site[key.page].text is some(now)
+        and now.says_same_as(version)
+    })
+  })
+
+  for keys in reformatted {
+    for key in keys { present[key] = site[key.page].digest }
+  }
+
+  present
+}
+
+// As in any survey, the last version may have been wrapped afresh.
+fn Upgrade.is_same(self, key: Key, now: Lookalike) -> Bool {
+  with_stamps = @records.last_survey.on(key.page.side).digests_with_stamps.get(key.page.path)
+  now.hash == hash_of(key.digest)
+    or (@last_digest(key.page) == key.digest
+      and now.hash_with_stamps == hash_of(with_stamps else key.digest))
+}
