@@ -72,11 +72,17 @@ pub fn History.forget_translation(edit self) {
   if @translated == @seen and not @is_settled { self = History { agreed: @seen, seen: @seen } }
 }
 
+// It has the same pages and settling, and the same one is ahead if they've been a translation.
+pub spec fn History.keeps_change(self, earlier: History) -> Bool {
+  @seen == earlier.seen
+    and @is_settled == earlier.is_settled
+    and if earlier.translated is not none and earlier.ahead() is some(side) { @ahead() == side }
+}
+
 // Takes over the history that the pair would have had, if names hadn't made a page of it look like
 // a stand-in. That never undoes a settling, or clears a change that's waiting.
 pub fn History.unmask(edit self, other: History) {
-  claim @seen == old @seen and @is_settled == old @is_settled
-  claim if old @translated is not none and (old self).ahead() is some(side) { @ahead() == side }
+  claim @keeps_change(old self)
 
   if @is_settled or other.is_settled or other.seen != @seen { return }
   if @translated is none or @ahead() is none or @ahead() == other.ahead() { self = other }

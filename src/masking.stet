@@ -67,14 +67,14 @@ pub fn Renaming.find_mistakes(
   self,
   folder: Path,
   as_before: fn(Place) -> Document?,
-) -> List<Both<PagePath>> {
+) -> Set<Both<PagePath>> {
   pairs = @records.masked.pairs.values()
   keys = pairs.flat_map(pair => Side.all.flat_map(side => {
     [pair.history.agreed, pair.history.seen].map(digests => key_of(pair, side, digests))
   }))
 
   kept = texts.find(folder, keys)
-  pairs.filter_map(pair => {
+  Set.of(pairs.filter_map(pair => {
     (agreed, old_names) = (pair.history.agreed, @records.ignored)
     before = try @pages_of(pair, agreed, old_names, kept)
     after = try @pages_of(pair, agreed, @ignored, kept)
@@ -89,7 +89,7 @@ pub fn Renaming.find_mistakes(
     is_first_translation =
       not @has_stand_in(now) and Side.all.any(side => @was_real(side, before, after))
     if is_first_translation { none } else { copy pair.pages }
-  })
+  }))
 }
 
 fn key_of(pair: Pair, side: Side, digests: Both<Digest>) -> Key {
@@ -134,16 +134,19 @@ fn Renaming.was_real(self, side: Side, before: Both<Page>, after: Both<Page>) ->
 }
 
 // Gives each of those pairs its other history, even if it has been parted.
-pub fn lift(edit records: Records, mistaken: [Both<PagePath>]) {
+pub fn lift(edit records: Records, mistaken: Set<Both<PagePath>>) {
   claim records.pairing.keeps_decisions(old records.pairing)
-  claim every left: PagePath {
-    records.pairing.by_left.has(left) == (old records.pairing).by_left.has(left)
+  claim every left, _ in records.pairing.by_left { (old records.pairing).by_left.has(left) }
+  claim every left, was in (old records.pairing).by_left {
+    records.pairing.by_left.get(left) is some(pair)
+      and pair.pages == was.pages
+      and pair.standing == was.standing
+      and if mistaken.has(was.pages) { pair.history.keeps_change(was.history) } else { pair == was }
   }
 
-  var lifted = Map<Both<PagePath>, Pair>()
-  for pages in mistaken {
-    pair = copy (records.masked.pairs.get(pages) else panic("only a masked pair is mistaken"))
-    lifted[pages] = pair
+  var lifted = copy records.masked.pairs
+  lifted.retain((pages, _) => mistaken.has(pages))
+  for pages, pair in lifted {
     if records.pairing.get(pages) is not none { continue }
     edit former = records.parted.pairs.get_or_insert(pages, pair)
     former.history.unmask(pair.history)

@@ -3,35 +3,38 @@ import ./contents
 import ./document { Document }
 import ./history { Digest }
 import ./ignoring
-import ./pairing { PagePath, Pair, Pairing }
+import ./pairing { PagePath, Pairing }
 import ./records { Records }
 import ./sides { Both, Side }
 import ./site { Site, Tree, has_both }
 
-// Neither page is at its path as it was last seen, and both are at others.
-pub spec fn is_elsewhere(site: Site, pair: Pair) -> Bool {
-  every side: Side {
-    digest = pair.history.seen.on(side)
-    site.on(side).page(pair.pages.on(side))?.digest != digest
-      and any page in site.on(side).pages { page.digest == digest }
-  }
+// The contents that the page last had aren't at `path`, but are at another.
+spec fn is_elsewhere(site: Site, known: Records, side: Side, path: PagePath) -> Bool {
+  last_digest(known, side, path) is some(digest)
+    and site.on(side).page(path)?.digest != digest
+    and any other: PagePath { site.on(side).page(other)?.digest == digest }
 }
 
-// There's a page at both of the pair's paths, and the pair hasn't left them to others.
-pub spec fn stays(site: Site, pair: Pair) -> Bool {
-  has_both(site, pair.pages) and not is_elsewhere(site, pair)
+pub spec fn is_archived(site: Site, known: Records, pages: Both<PagePath>) -> Bool {
+  opaque
+  is_elsewhere(site, known, :left, pages.left) and is_elsewhere(site, known, :right, pages.right)
 }
 
-// The page that `known` had at `path` has left it, alone or with its partner.
-spec fn has_left(site: Site, known: Pairing, side: Side, path: PagePath) -> Bool {
+// There's a page at both paths, and the pair hasn't left them to others.
+pub spec fn stays(site: Site, known: Records, pages: Both<PagePath>) -> Bool {
+  has_both(site, pages) and not is_archived(site, known, pages)
+}
+
+// The page that was at `path` has left it empty, or has been archived with its partner.
+spec fn has_left(site: Site, known: Records, side: Side, path: PagePath) -> Bool {
   not site.on(side).ids.has(path)
-    or (known.pair_of(side, path) is some(pair) and is_elsewhere(site, pair))
+    or (known.pairing.pair_of(side, path) is some(pair) and is_archived(site, known, pair.pages))
 }
 
-// Each page has the path that it had in `known`, or has left that for one that the site has now.
+// Each page has the path that it had, or has left that for one that the site has now.
 pub spec fn may_become(
   site: Site,
-  known: Pairing,
+  known: Records,
   was: Both<PagePath>,
   now: Both<PagePath>,
 ) -> Bool {
@@ -42,23 +45,23 @@ pub spec fn may_become(
 }
 
 // Every pair and rejection of `earlier` is still there, though perhaps under new paths.
-pub spec fn carries(site: Site, earlier: Pairing, now: Pairing) -> Bool {
+pub spec fn carries(site: Site, known: Records, earlier: Pairing, now: Pairing) -> Bool {
   (every _, was in earlier.by_left {
     any _, pair in now.by_left {
-      may_become(site, earlier, was.pages, pair.pages)
+      may_become(site, known, was.pages, pair.pages)
         and pair.standing == was.standing
         and pair.history == was.history
     }
   })
     and every was in earlier.rejected {
-      any pages in now.rejected { may_become(site, earlier, was, pages) }
+      any pages in now.rejected { may_become(site, known, was, pages) }
     }
 }
 
 // What's known of a pair that's still where it was is left alone.
 spec fn leaves_present(site: Site, earlier: Records, now: Records) -> Bool {
   every left, was in earlier.pairing.by_left {
-    if stays(site, was) {
+    if stays(site, earlier, was.pages) {
       now.pairing.by_left.get(left) == was and every side: Side {
         path = was.pages.on(side)
         now.last_survey.on(side).digests.get(path) == earlier.last_survey.on(side).digests.get(path)
@@ -75,37 +78,70 @@ spec fn leaves_present(site: Site, earlier: Records, now: Records) -> Bool {
 type Paths = Map<PagePath, PagePath>
 
 pub fn follow(edit records: Records, site: Site) {
-  spec origin = old records
-  claim carries(site, origin.pairing, records.pairing) and records.trees == origin.trees
-  claim leaves_present(site, origin, records)
+  spec known = old records
+  claim carries(site, known, known.pairing, records.pairing) and records.trees == known.trees
+  claim leaves_present(site, known, records)
 
   found = sides.both(side => find(records, side, site.on(side)))
-  together = moved_together(records, found)
+  together = moved_together(records, site, found)
+  moves = sides.both(side => to_follow(records, site, side, found.on(side), together))
   for side in Side.all {
-    invariant carries(site, origin.pairing, records.pairing) and records.trees == origin.trees
+    invariant carries(site, known, known.pairing, records.pairing) and records.trees == known.trees
+    invariant leaves_present(site, known, records)
 
-    // A page that turns up alone may be a backup, unless its old path is empty.
-    var moved =
-      Map.of(together, pages => (copy pages.on(side), copy found.on(side)[pages.on(side)]))
-    for from, to in found.on(side) {
-      if not site.on(side).ids.has(from) and not records.last_survey.on(side).digests.has(to) {
-        moved[from] = to
-      }
-    }
-
+    moved = moves.on(side)
     records.parted.rename(side, moved)
     records.masked.rename(side, moved)
     records.leads.rename(side, moved)
     for from, to in moved {
-      invariant carries(site, origin.pairing, records.pairing) and records.trees == origin.trees
-      invariant leaves_present(site, origin, records)
+      invariant carries(site, known, known.pairing, records.pairing)
+        and records.trees == known.trees
+      invariant leaves_present(site, known, records)
 
-      follow_one(edit records, side, from, to)
+      follow_one(edit records, site, proof_only(known), side, from, to)
     }
   }
 }
 
-fn follow_one(edit records: Records, side: Side, from: PagePath, to: PagePath) {
+// A page that's `found` without its partner may be a backup, unless its old path is empty.
+fn to_follow(
+  records: Records,
+  site: Site,
+  side: Side,
+  found: Paths,
+  together: [Both<PagePath>],
+) -> Paths {
+  proved require every _, to in found { site.on(side).ids.has(to) }
+  proved require every pages in together { has_left(site, records, side, pages.on(side)) }
+  claim every from, to in result {
+    has_left(site, records, side, from) and site.on(side).ids.has(to)
+  }
+
+  var moved = Map<PagePath, PagePath>()
+  for pages in together { moved[pages.on(side)] = found[pages.on(side)] }
+  for from, to in found {
+    if not site.on(side).ids.has(from) and not records.last_survey.on(side).digests.has(to) {
+      moved[from] = to
+    }
+  }
+
+  moved
+}
+
+fn follow_one(
+  edit records: Records,
+  site: Site,
+  known: ProofOnly<Records>,
+  side: Side,
+  from: PagePath,
+  to: PagePath,
+) {
+  proved require has_left(site, known, side, from) and site.on(side).ids.has(to)
+  proved require leaves_present(site, known, records)
+  claim carries(site, known, old records.pairing, records.pairing)
+    and records.trees == old records.trees
+  claim leaves_present(site, known, records)
+
   if not records.pairing.rename(side, from, to) { return }
   edit snapshot = records.last_survey.on(side)
   if snapshot.digests.swap_remove(from) is some(digest) { snapshot.digests[to] = digest }
@@ -115,7 +151,15 @@ fn follow_one(edit records: Records, side: Side, from: PagePath, to: PagePath) {
 
 // Returns the pairs whose pages have both been `found` at new paths, whatever has taken their old
 // ones. A pair may take the paths that another has left, and then comes after it.
-fn moved_together(records: Records, found: Both<Paths>) -> List<Both<PagePath>> {
+fn moved_together(records: Records, site: Site, found: Both<Paths>) -> List<Both<PagePath>> {
+  proved require every side: Side {
+    every from, _ in found.on(side) { is_elsewhere(site, records, side, from) }
+  }
+
+  claim every pages in result {
+    records.pairing.get(pages) is not none and is_archived(site, records, pages)
+  }
+
   if found.left.is_empty() { return [] }
   var taken = sides.both(side => {
     Set.of(
@@ -130,12 +174,17 @@ fn moved_together(records: Records, found: Both<Paths>) -> List<Both<PagePath>> 
   var to_try = found.left.keys().map(from => (Side.left, copy from))
   var moved = List<Both<PagePath>>()
   while to_try.pop() is some((end, from)) {
+    invariant every pages in moved {
+      records.pairing.get(pages) is not none and is_archived(site, records, pages)
+    }
+
     pages = (records.pairing.pair_of(end, from) else continue).pages
     can_move = Side.all.all(side => {
       found.on(side).get(pages.on(side)) is some(to) and not taken.on(side).has(to)
     })
 
     if not can_move { continue }
+    prove is_archived(site, records, pages) by { unfold is_archived(site, records, pages) }
     moved.push(pages)
     for side in Side.all {
       taken.on(side).add(found.on(side)[pages.on(side)])

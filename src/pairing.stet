@@ -359,18 +359,47 @@ pub fn Pairing.reread(edit self, new: NewDigestsByPage) {
 }
 
 pub fn Pairing.forget_translations(edit self, is_mistaken: fn(Pair) -> Bool) {
+  claim @keeps_decisions(old self)
+  claim every left, _ in @by_left { (old @by_left).has(left) }
+  claim every left, was in old @by_left {
+    @by_left.get(left) is some(pair)
+      and pair.pages == was.pages
+      and pair.standing == was.standing
+      and pair.history.seen == was.history.seen
+      and pair.history.is_settled == was.history.is_settled
+      and pair.history.ahead() == was.history.ahead()
+  }
+
   for _, edit pair in @by_left {
     if is_mistaken(pair) { pair.history.forget_translation() }
   }
 }
 
 pub fn Pairing.unmask(edit self, others: Map<Both<PagePath>, Pair>) {
+  claim @keeps_decisions(old self)
+  claim every left, _ in @by_left { (old @by_left).has(left) }
+  claim every left, was in old @by_left {
+    @by_left.get(left) is some(pair)
+      and pair.pages == was.pages
+      and pair.standing == was.standing
+      and if others.has(was.pages) { pair.history.keeps_change(was.history) } else { pair == was }
+  }
+
   for _, edit pair in @by_left {
     if others.get(pair.pages) is some(other) { pair.history.unmask(other.history) }
   }
 }
 
 pub fn Pairing.note_guesses(edit self, stub_of: fn(Pair) -> Side?) {
+  claim @keeps_decisions(old self)
+  claim every left, _ in @by_left { (old @by_left).has(left) }
+  claim every left, was in old @by_left {
+    @by_left.get(left) is some(pair)
+      and pair.pages == was.pages
+      and pair.standing == was.standing
+      and pair.history == was.history
+  }
+
   for _, edit pair in @by_left { pair.guessed_by = stub_of(pair) }
 }
 

@@ -228,10 +228,10 @@ pub fn Rereading.find_mistakes(
   site: Site,
   around: Addresses,
   folder: Path,
-) -> List<Both<PagePath>> {
+) -> Set<Both<PagePath>> {
   claim if succeeds and @is_idle() { result.is_empty() }
 
-  if @either is none or @masked.is_empty() { return [] }
+  if @either is none or @masked.is_empty() { return Set() }
   judge = StandIns.find(site)
   Renaming { records: @records, ignored: @ignored, judge, around }.find_mistakes(
     folder,
@@ -240,7 +240,7 @@ pub fn Rereading.find_mistakes(
 }
 
 // Returns the records for the survey to start from.
-pub fn Rereading.follow(self, found: Found, mistaken: [Both<PagePath>], site: Site) -> Records {
+pub fn Rereading.follow(self, found: Found, mistaken: Set<Both<PagePath>>, site: Site) -> Records {
   spec before = @records.pairing
   claim result.ignored == @ignored and result.trees == @records.trees
   claim result.pairing.keeps_decisions(before)
@@ -267,7 +267,6 @@ pub fn Rereading.follow(self, found: Found, mistaken: [Both<PagePath>], site: Si
 
   claim if @is_idle() and mistaken.is_empty() and found.is_empty() { result.is_same(@records) }
 
-  new = found.new
   var next = Records {
     ..@records,
     ignored: @ignored,
@@ -275,17 +274,25 @@ pub fn Rereading.follow(self, found: Found, mistaken: [Both<PagePath>], site: Si
     has_older_markdown: found.has_older_markdown,
   }
 
-  next.pairing.reread(new)
-  for _, edit pair in next.parted.pairs { pair = pair.reread(new) }
-  for _, edit pair in next.masked.pairs { pair = pair.reread(new) }
-  next.leads.reread(new, next.last_survey)
-  for side in Side.all {
-    for path, edit digest in next.last_survey.on(side).digests {
-      if new.on(side).get(path) is some(own) { digest = own.of(digest) }
-    }
+  if not (found.new.left.is_empty() and found.new.right.is_empty()) { renew(edit next, found.new) }
+  prove every left, was in before.by_left {
+    next.pairing.by_left.get(left) is some(pair)
+      and pair.pages == was.pages
+      and pair.standing == was.standing
+      and pair.history.survives_rereading(was.history)
+      and (pair.history.translated is none) == (was.history.translated is none)
   }
 
   if not mistaken.is_empty() { masking.lift(edit next, mistaken) }
+
+  prove every left, was in before.by_left {
+    next.pairing.by_left.get(left) is some(pair)
+      and pair.pages == was.pages
+      and pair.standing == was.standing
+      and (pair.history.survives_rereading(was.history)
+        or (mistaken.has(was.pages)
+          and (was.history.ahead() is none or was.history.translated is none)))
+  }
 
   // A sidebar can make a copy or a stub pass for a translation, and so could a note under older
   // rules. Its first real one mustn't then put the original behind.
@@ -299,4 +306,22 @@ pub fn Rereading.follow(self, found: Found, mistaken: [Both<PagePath>], site: Si
   }
 
   next
+}
+
+fn renew(edit records: Records, new: NewDigestsByPage) {
+  claim records.pairing.keeps_decisions(old records.pairing)
+  claim every left: PagePath {
+    records.pairing.by_left.get(left)
+      == (old records.pairing).by_left.get(left).map(was => was.reread(new))
+  }
+
+  records.pairing.reread(new)
+  for _, edit pair in records.parted.pairs { pair = pair.reread(new) }
+  for _, edit pair in records.masked.pairs { pair = pair.reread(new) }
+  records.leads.reread(new, records.last_survey)
+  for side in Side.all {
+    for path, edit digest in records.last_survey.on(side).digests {
+      if new.on(side).get(path) is some(own) { digest = own.of(digest) }
+    }
+  }
 }

@@ -59,7 +59,7 @@ spec fn has_left_partner(site: Site, side: Side, pair: Pair) -> Bool {
 // Both pages are there, and each is as it was last seen or has only been wrapped afresh.
 spec fn says_nothing_new(site: Site, earlier: Records, pair: Pair) -> Bool {
   contents = contents_of(site, pair)
-  moves.stays(site, pair)
+  moves.stays(site, earlier, pair.pages)
     and (contents.left == pair.history.seen.left or is_rewrapped(site, earlier, :left, pair))
     and (contents.right == pair.history.seen.right or is_rewrapped(site, earlier, :right, pair))
 }
@@ -85,14 +85,13 @@ pub fn run(site: Site, take earlier: Records) -> Outcome {
   claim every _, was in before.pairing.by_left {
     if was.standing == :confirmed {
       any _, pair in after.by_left {
-        pair.standing == :confirmed
-          and moves.may_become(site, before.pairing, was.pages, pair.pages)
+        pair.standing == :confirmed and moves.may_become(site, before, was.pages, pair.pages)
       }
     }
   }
 
   claim every was in before.pairing.rejected {
-    any pages in after.rejected { moves.may_become(site, before.pairing, was, pages) }
+    any pages in after.rejected { moves.may_become(site, before, was, pages) }
   }
 
   // Each translation is remembered with its waiting change, and a stand-in never takes its place.
@@ -102,7 +101,7 @@ pub fn run(site: Site, take earlier: Records) -> Outcome {
 
   claim every _, was in before.pairing.by_left {
     if after.get(was.pages) is some(pair)
-        and moves.stays(site, was)
+        and moves.stays(site, before, was.pages)
         and not is_translation(site, was.pages)
         and not is_either_rewrapped(site, before, was) {
       pair.history.translated == was.history.translated
@@ -113,7 +112,7 @@ pub fn run(site: Site, take earlier: Records) -> Outcome {
   claim every _, was in before.pairing.by_left {
     every side: Side {
       if has_left_partner(site, side, was)
-          and moves.stays(site, was)
+          and moves.stays(site, before, was.pages)
           and not is_either_rewrapped(site, before, was) {
         result.findings.has_ahead(side, was.pages)
           and after.get(was.pages)?.history.translated == was.history.translated
@@ -126,7 +125,7 @@ pub fn run(site: Site, take earlier: Records) -> Outcome {
     every side: Side {
       if was.history.is_edited_again(side, contents_of(site, was))
           and is_translation(site, was.pages)
-          and moves.stays(site, was)
+          and moves.stays(site, before, was.pages)
           and not is_either_rewrapped(site, before, was)
           and after.get(was.pages) is not none {
         result.findings.has_ahead(side, was.pages)
@@ -147,7 +146,7 @@ pub fn run(site: Site, take earlier: Records) -> Outcome {
 
   // Only fresh wrapping can have touched a pair whose pages are still in place.
   prove every left, was in before.pairing.by_left {
-    if moves.stays(site, was) {
+    if moves.stays(site, before, was.pages) {
       moved.pairing.by_left.get(left) == was and every side: Side {
         wrapping.rewrapped(moved.last_survey.on(side), site.on(side), was.pages.on(side))
           == wrapping.rewrapped(before.last_survey.on(side), site.on(side), was.pages.on(side))
@@ -156,7 +155,7 @@ pub fn run(site: Site, take earlier: Records) -> Outcome {
   }
 
   prove every left, was in before.pairing.by_left {
-    if moves.stays(site, was) and not is_either_rewrapped(site, before, was) {
+    if moves.stays(site, before, was.pages) and not is_either_rewrapped(site, before, was) {
       earlier.pairing.by_left.get(left) == was
     }
   }
@@ -194,15 +193,7 @@ pub fn run(site: Site, take earlier: Records) -> Outcome {
     }
   }
 
-  // A sure pair lasts, so its changed page is ahead, and a page that's ahead is reported.
-  prove every _, pair in outcome.records.pairing.by_left {
-    if pair.history.ahead() is some(side) and is_translation(site, pair.pages) {
-      outcome.findings.has_ahead(side, pair.pages)
-    }
-  } by {
-    unfold outcome.findings.are_true_of(StandIns.find(site), outcome.records.pairing)
-  }
-
+  // A sure pair lasts, so its changed page is ahead, and is reported.
   prove every left, was in earlier.pairing.by_left {
     if (was.standing == :confirmed or was.is_matched_translation())
         and was.history.translated is not none
@@ -251,6 +242,11 @@ fn compare(site: Site, earlier: Records) -> Outcome {
   claim result.can_show_changes()
   claim pairing_after.keeps_decisions(earlier.pairing) and result.records.trees == earlier.trees
   claim result.records.ignored == earlier.ignored
+  claim every _, pair in pairing_after.by_left {
+    if pair.history.ahead() is some(side) and is_translation(site, pair.pages) {
+      result.findings.has_ahead(side, pair.pages)
+    }
+  }
 
   // A sure pair that has been a translation lasts while it's one, however its pages are rewritten.
   claim every _, was in earlier.pairing.by_left {
@@ -313,6 +309,7 @@ fn compare(site: Site, earlier: Records) -> Outcome {
   parted.observe(earlier.last_survey, last_survey, survey.stand_ins)
   masked = masking.observe(earlier, pairing, last_survey, survey.stand_ins)
   found = findings.of(survey.stand_ins, earlier, pairing)
+  proof findings.lists_changes(found, survey.stand_ins, pairing)
   leads.update_parted(earlier, pairing, parted)
   leads.update(earlier.pairing, pairing)
   Outcome {

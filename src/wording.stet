@@ -96,7 +96,7 @@ const english_words: Set<Text> = Set.of([
 ])
 
 // How many of those a text has.
-data Tally { welsh: Int = 0, english: Int = 0 }
+data Tally { welsh: Size = 0, english: Size = 0 }
 
 fn Tally.of(words: [Str]) -> Tally {
   Tally {
@@ -120,10 +120,8 @@ pub fn Body.language(self) -> Language? { @tally.language() }
 
 // The language of the words that it adds to a body that it repeats.
 pub fn Body.language_beyond(self, other: Body) -> Language? {
-  Tally {
-    welsh: @tally.welsh - other.tally.welsh,
-    english: @tally.english - other.tally.english,
-  }.language()
+  welsh = try Size.of(@tally.welsh - other.tally.welsh)
+  Tally { welsh, english: try Size.of(@tally.english - other.tally.english) }.language()
 }
 
 // Whether it has all of the other's words in their order, and no more of its own than a stub has.
