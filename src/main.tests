@@ -2872,6 +2872,21 @@ test "so it is after a partner has caught up with a page that has come to look l
   })
 }
 
+test "so it is if the name is in older records, or the partner is in Markdown" with scenarios {
+  scenarios.run(main, autostart: false, () => {
+    write_touched(0, [[0, 0, 0], [0, 0, 0]])
+    partner = each(fair_page, "en/fair.md")
+    if partner != fair_page { move_file(fair_page, partner) }
+    expect surveyed("--ignore part")[1..] == placeholder(ffair_page, partner)
+    if each(false, true) {
+      for field in ["masked", "has_older_rules"] { forget(field) }
+    }
+
+    replace_in(ffair_page, "Bala 0", "Bala 1")
+    expect surveyed("--ignore ''") == behind(ffair_page, partner)
+  })
+}
+
 test "a masked edit outlasts a move, other names and a rejection, but not a settling"
     with scenarios {
   scenarios.run(main, autostart: false, () => {

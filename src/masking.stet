@@ -21,9 +21,7 @@ pub fn observe(earlier: Records, pairing: Pairing, now: Both<Snapshot>, judge: S
   var masked = copy earlier.masked
   masked.pairs.retain((pages, _) => earlier.pairing.get(pages)?.history.is_settled != true)
   for _, pair in pairing.by_left {
-    if now.left.may_stand_in(pair.pages.left) or now.right.may_stand_in(pair.pages.right) {
-      add(edit masked, earlier.pairing.get(pair.pages) else pair)
-    }
+    if has_stand_in(pair, now) { add(edit masked, earlier.pairing.get(pair.pages) else pair) }
   }
 
   // The name may also have taken away the evidence for a pair.
@@ -46,6 +44,21 @@ pub fn observe(earlier: Records, pairing: Pairing, now: Both<Snapshot>, judge: S
   masked
 }
 
+// The last survey has given no such history to a pair of older records, or to one confirmed since.
+pub fn as_last_surveyed(records: Records) -> Parted {
+  var masked = copy records.masked
+  if records.ignored.names.is_empty() { return masked }
+  for _, pair in records.pairing.by_left {
+    if has_stand_in(pair, records.last_survey) { add(edit masked, pair) }
+  }
+
+  masked
+}
+
+fn has_stand_in(pair: Pair, survey: Both<Snapshot>) -> Bool {
+  survey.left.may_stand_in(pair.pages.left) or survey.right.may_stand_in(pair.pages.right)
+}
+
 fn add(edit masked: Parted, pair: Pair) {
   if masked.pairs.has(pair.pages) { return }
   var history = pair.history
@@ -53,10 +66,11 @@ fn add(edit masked: Parted, pair: Pair) {
   masked.pairs[pair.pages] = Pair { ..pair, history }
 }
 
-// A survey that replaces the records' names with `ignored`.
+// A survey that replaces the names that are ignored.
 pub data Renaming {
-  records: read Records,
-  ignored: read Ignored,
+  masked: read Parted,
+  old_names: read Ignored,
+  new_names: read Ignored,
   judge: read StandIns,
   around: read Addresses,
 }
@@ -68,26 +82,26 @@ pub fn Renaming.find_mistakes(
   folder: Path,
   as_before: fn(Place) -> Document?,
 ) -> Set<Both<PagePath>> {
-  pairs = @records.masked.pairs.values()
+  pairs = @masked.pairs.values()
   keys = pairs.flat_map(pair => Side.all.flat_map(side => {
     [pair.history.agreed, pair.history.seen].map(digests => key_of(pair, side, digests))
   }))
 
   kept = texts.find(folder, keys)
   Set.of(pairs.filter_map(pair => {
-    (agreed, old_names) = (pair.history.agreed, @records.ignored)
-    before = try @pages_of(pair, agreed, old_names, kept)
-    after = try @pages_of(pair, agreed, @ignored, kept)
-    if not @has_stand_in(before) or @has_stand_in(after) { return none }
+    agreed = pair.history.agreed
+    before = try @pages_of(pair, agreed, @old_names, kept)
+    after = try @pages_of(pair, agreed, @new_names, kept)
+    if not @falls_short(before) or @falls_short(after) { return none }
 
-    var now = @pages_of(pair, pair.history.seen, old_names, kept) else copy before
+    var now = @pages_of(pair, pair.history.seen, @old_names, kept) else copy before
     for side in Side.all {
       place = Place { side, path: pair.pages.on(side) }
       if as_before(place) is some(page) { now.on(side) = Page.of(place, page, @around) }
     }
 
     is_first_translation =
-      not @has_stand_in(now) and Side.all.any(side => @was_real(side, before, after))
+      not @falls_short(now) and Side.all.any(side => @was_real(side, before, after))
     if is_first_translation { none } else { copy pair.pages }
   }))
 }
@@ -117,7 +131,7 @@ fn Renaming.page_of(self, key: Key, ignored: Ignored, kept: Map<Key, Version>) -
   Page.of(key.page, contents.of(document.from_markup(markup, ignored)), @around)
 }
 
-fn Renaming.has_stand_in(self, pages: Both<Page>) -> Bool {
+fn Renaming.falls_short(self, pages: Both<Page>) -> Bool {
   Side.all.any(side => @judge.form(side, pages.on(side), pages.on(side.other())) is not none)
 }
 

@@ -9,6 +9,7 @@ import ./ignoring { Ignored }
 import ./masking { Renaming }
 import ./needs
 import ./pairing { NewDigestsByPage, PagePath }
+import ./parted { Parted }
 import ./records { Records }
 import ./sides { Both, Side }
 import ./site { Site }
@@ -37,10 +38,11 @@ pub type Rereading {
   pub readonly records: read Records,
   pub readonly ignored: Ignored,
   pub readonly upgrade: Upgrade,  // for the versions whose digests were made by older rules
-  outdated: List<Key>,  // the versions whose digests were made with other names
-  earlier: List<Ignored>,  // and those names
-  either: Ignored?,  // the old names and the new, if this survey changes them
-  masked: Set<Place>,  // and then, the pages of the pairs that the old ones may have masked
+  outdated: List<Key>,            // the versions whose digests were made with other names
+  earlier: List<Ignored>,         // and those names
+  either: Ignored?,               // the old names and the new, if this survey changes them
+  masked: Parted,                 // the pairs that the old ones may have masked
+  masked_pages: Set<Place>,       // and their pages, if it changes them
 }
 
 // Every digest was made with the records' present names, and by this release's rules.
@@ -58,6 +60,7 @@ pub spec fn Rereading.is_idle(self) -> Bool {
     and @earlier.is_empty()
     and @outdated.is_empty()
     and @either is none
+    and identical(@masked, @records.masked)
 }
 
 // Without `given`, the names stay as they were.
@@ -83,14 +86,24 @@ pub fn Rereading.new(records: Records, given: Ignored?) -> Rereading {
 
   earlier = others.filter(names => marks.has(names.mark()))
   either = if records.ignored.mark() == mark { none } else { some(records.ignored.plus(ignored)) }
-  var masked = Set<Place>()
+  var masked = copy records.masked, masked_pages = Set<Place>()
   if either is not none {
-    for pages, _ in records.masked.pairs {
-      for side in Side.all { masked.add(Place { side, path: pages.on(side) }) }
+    masked = masking.as_last_surveyed(records)
+    for pages, _ in masked.pairs {
+      for side in Side.all { masked_pages.add(Place { side, path: pages.on(side) }) }
     }
   }
 
-  Rereading { records, ignored, upgrade: Upgrade.new(records), outdated, earlier, either, masked }
+  Rereading {
+    records,
+    ignored,
+    upgrade: Upgrade.new(records),
+    outdated,
+    earlier,
+    either,
+    masked,
+    masked_pages,
+  }
 }
 
 // Returns none if the page is as it was last surveyed, or no digest is out of date.
@@ -101,7 +114,11 @@ pub fn Rereading.alias_of(self, page: Place, digest: Digest, source: Source) -> 
   Alias {
     digest,
     fingerprints: tried.map(names => Fingerprint.of(source, names)),
-    as_before: if @masked.has(page) { contents.of(source.parse(@records.ignored)) } else { none },
+    as_before: if @masked_pages.has(page) {
+      contents.of(source.parse(@records.ignored))
+    } else {
+      none
+    },
   }
 }
 
@@ -231,12 +248,15 @@ pub fn Rereading.find_mistakes(
 ) -> Set<Both<PagePath>> {
   claim if succeeds and @is_idle() { result.is_empty() }
 
-  if @either is none or @masked.is_empty() { return Set() }
+  if @either is none or @masked_pages.is_empty() { return Set() }
   judge = StandIns.find(site)
-  Renaming { records: @records, ignored: @ignored, judge, around }.find_mistakes(
-    folder,
-    page => copy (try aliases.get(page)).as_before,
-  )
+  Renaming {
+    masked: @masked,
+    old_names: @records.ignored,
+    new_names: @ignored,
+    judge,
+    around,
+  }.find_mistakes(folder, page => copy (try aliases.get(page)).as_before)
 }
 
 // Returns the records for the survey to start from.
@@ -271,6 +291,7 @@ pub fn Rereading.follow(self, found: Found, mistaken: Set<Both<PagePath>>, site:
     ..@records,
     ignored: @ignored,
     ignored_earlier: @earlier,
+    masked: @masked,
     has_older_markdown: found.has_older_markdown,
   }
 
