@@ -169,7 +169,7 @@ The limits:
 ## How pages are paired
 Two pages score for the pictures, numbers, names and heading structure that they share, and for links to each other. A clue counts for less the more pages have it. A high score with no close rival makes a sure pair. Sure pairs then teach which folders correspond, and vouch for the pages that they link to or from, round after round. What's left is paired as uncertain if it's plausible.
 
-On a made-up archive of 55,000 pages, a survey takes a few seconds and about 380 MB, or up to twice as long if it changes the names, and the other commands take under a third of a second, including `changes` with 50 pairs waiting. It's sure of 82% of the true pairs and of no wrong ones, and offers nearly all the rest as uncertain. It hasn't been tried on a real paper's archive.
+On a made-up archive of 55,000 pages, a survey takes a few seconds and about 470 MB, or up to twice as long if it changes the names, and the other commands take under a third of a second, including `changes` with 50 pairs waiting. It's sure of 82% of the true pairs and of no wrong ones, and offers nearly all the rest as uncertain. It hasn't been tried on a real paper's archive.
 
 ## Upgrading
 Older records still open, but an older twinpages can't read them once they're saved again. A change that they had already lost stays lost.

@@ -28,15 +28,15 @@ const sample_size = 64
 
 pub fn Wording.of(page: Document) -> Wording {
   texts = page.blocks.map(block => unicode.lower(block.text))
-  var words = List<Str>(), body = Body { words: [], tally: Tally {} }, tally = Tally {}
+  var words = List<Str>(), hashes = List<u16>(), in_body = Tally {}, tally = Tally {}
   for at, text in texts {
     own = clues.words_in(text)
     counted = Tally.of(own)
     words.extend(own)
     tally.add(counted)
     if page.blocks[at].heading_level is not none { continue }
-    for word in own { body.words.push(u16.wrap(xxh.xxh64(word))) }
-    body.tally.add(counted)
+    for word in own { hashes.push(u16.wrap(xxh.xxh64(word))) }
+    in_body.add(counted)
   }
 
   has_prose = page.blocks.any(block => {
@@ -52,7 +52,7 @@ pub fn Wording.of(page: Document) -> Wording {
     has_caption: page.details.any(detail => is_caption(detail)),
     is_bare: not has_prose and page.pictures.is_empty(),
     is_apology: words.size <= most_words_in_stub and has_apology(texts.join(" ")),
-    body,
+    body: Body { words: copy hashes[..], tally: in_body },  // with no spare room
   }
 }
 

@@ -117,3 +117,12 @@ for names in ["sidebar", "promo,sidebar"]:
     assert run("survey", *TREES, "--ignore", names)["Changed on one side only"] == waiting
     assert subprocess.check_output([os.environ["PROGRAM"], "changes"], text=True, timeout=30) == shown
 assert run("survey", *TREES, "--ignore", "")["Changed on one side only"] == waiting
+
+# Pairs that are archived keep their changes, though other pages take their old paths.
+archived = set()
+for line in waiting:
+    for page in re.findall(r"\S+\.html", line):
+        write(page.replace(".html", "-old.html"), Path(page).read_text())
+        write(page, f"<h1>{word()}</h1>")
+    archived.add(line.replace(".html", "-old.html"))
+assert run("survey", *TREES)["Changed on one side only"] == archived

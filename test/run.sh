@@ -60,6 +60,8 @@ repeat '<table><td rowspan=9>x' > cy/tables.html
 repeat '<section><footer>x' > cy/sections.html
 repeat '[a](b c "d") ' > cy/titles.md
 repeat '<pre>\n' > cy/raw.md
+{ echo ---; repeat 'a: ["\n'; repeat '  - # b\n'; echo ---; } > cy/settings.md
+{ echo '|-|'; echo '|-|'; repeat '|<s>a</s>||\n'; } > cy/rows.md
 timeout 60 "$PROGRAM" survey cy en > out
 expect_line 'cy/struck.html'
 { repeat '<div id=x><b class=x>'; repeat '</i></b></div>'; } > cy/nested.html
