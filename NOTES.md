@@ -1,7 +1,8 @@
 # Notes
 
 ## Open questions about the spec
-None.
+- **Is `#412` in `title: Issue #412` part of the value?** It's taken that it isn't, as in YAML, whose readers never see it. In quotes, or under `>` or `|`, it is.
+- **Is a short story "filled in" if it's still far shorter than the page that its stub linked to?** It's taken that it isn't, since it can't be told from a reworded stub. It's listed as a placeholder for that page.
 
 ## Rules that must always hold
 1. No page has more than one partner.
@@ -54,6 +55,7 @@ None.
 - A link's query is contents and a picture's isn't. So `minutes.pdf?v=20260609` is an edit, and a picture's `image.php?id=28` isn't.
 - Both pages of a pair can be stubs, as a 35-word apology and its 3-word partner are. Both are listed.
 - A page that comes back from being a stand-in is a change if the pair was ever a translation or was settled, unless its partner has changed too. So a Welsh page that's withdrawn and then translated afresh leaves the English listed as behind, until an editor settles it.
+- A page that's both a copy and a short apology is listed as a copy.
 - The copy is the page that's in the wrong language for its tree. If that can't be told, both pages are listed as having the same text. So are exact copies that have any word in their text, or several in a title, an alt text or a setting.
 - A pair with a stand-in is reported as untranslated, and not also as changed. If the pair has never been a translation or been settled, replacing the stand-in doesn't put the original behind, even if it's removed first, or was a far shorter page that had no partner yet. If it has, the pages are compared with what they were when last in step, as if the stand-in had never been there.
 - `confirm`, `reject` and `settle` act on the pages as last surveyed. Confirming doesn't clear a waiting change, and a settled copy or stub is reported again when either page changes.
@@ -62,7 +64,7 @@ None.
 - A stamp that has a new date, and has also been wrapped into the middle of a line, is shown as text, since a survey takes those words for contents. A stamp that was only wrapped isn't shown.
 - `changes PAGE` prints "No changes are waiting." if the page has no partner, or its pair is in step or left out.
 - Paragraphs and a list's items that were only split or joined aren't shown, even beside a passage that was edited. Headings and HTML rows aren't split or joined.
-- A Markdown table's row is shown as it's written, and the rule under its heading isn't shown. An HTML row has all that's in its cells, apart from any table, whose rows are passages of their own. A cell with words is shown once, however many columns it spans.
+- A Markdown table's row is shown as it's written, or with even padding if it has a stamp, and the rule under its heading isn't shown. An HTML row has all that's in its cells, apart from any table, whose rows are passages of their own. A cell with words is shown once, however many columns it spans.
 - A redirect is shown as a `link:`. A picture is shown without its query, and as `~~/a.jpg~~` if it's struck out. A setting is shown on one line, with its key in small letters and without `_` or `-`.
 - The text of every surveyed page is kept, with its ignored parts, since any of them may be edited next. An earlier version is kept while a pair, a former pair or a page's waiting change could be compared with it, now or with other names, even if the page has gone. Each survey and decision drops the rest, and only warns if it can't.
 - A file of text that's damaged is left as it is, and stops surveys, and any `changes` or dry run that needs it. If it's removed, the next survey keeps its pages' present text again.

@@ -195,18 +195,18 @@ With records from before `--ignore`, the first survey that names a part counts a
 Older records don't say when a change was found, so it goes to any new partner that hasn't changed since the upgrade.
 
 ## What's proved, and what's only tested
-A survey reduces each page's contents to a fingerprint, and a page "changes" when its fingerprint does. The proofs start from those fingerprints and the pages' word counts, and end at the lists that go into the report. **Reading the pages is only tested**, so no proof says that an edit is noticed, or that a stamp or an ignored part is left out. The report's wording is only tested too.
+A survey reduces each page's contents to a fingerprint, and a page "changes" when its fingerprint does. The proofs start from those fingerprints and the pages' word counts, and end at the lists that go into the report. **Reading the pages is only tested**, so no proof says that an edit is noticed, or that a stamp, an ignored part or Markdown's formatting is left out. The report's wording is only tested too.
 
 Below, a page is *ahead* if it has changed and its partner hasn't caught up. A pair is *in step* if neither is ahead, which doesn't mean that they say the same. A *stand-in* is a link, copy or placeholder, and a pair with none is a *translation*.
 
 Proved, about editors' decisions:
 - No page is in two pairs, and no pair is on the list of rejections.
-- A confirmed pair stays until it's rejected, and a rejection stays until those very pages are confirmed. Either can get a new path, but only for a page that has left its old one.
+- A confirmed pair stays until it's rejected, and a rejection stays until those very pages are confirmed. Either can get a new path, but only for a page that has left its old one empty, or has turned up elsewhere along with its partner.
 - A decision that's accepted is carried out and saved. It makes no other pair or rejection, and leaves other pairs as they were, except an unconfirmed one that loses a page to a confirmation. Confirming pages that are already a pair keeps their waiting change. Reading the pages' names, and accepting a valid decision, are only tested.
 - Whatever is saved is loaded again, with every pair, former pair, waiting change, rejection and name to ignore. Each command saves just what it made of the records that it loaded, and a dry run saves nothing.
 
-Proved, about changes. These are for one survey of a pair that stays a pair, with both pages at their old paths. They don't cover what a change of `--ignore` does to the records first.
-- If just one page of a confirmed or matched pair differs from when they were last a translation in step, it's listed as changed, whatever stood in for either page in between. While either is still a stand-in, that's listed instead.
+Proved, about changes. These are for one survey of a pair that stays a pair, with a page at both of its old paths, unless it has been archived. They don't cover what a change of `--ignore`, or an upgrade, does to the records first.
+- If just one page of a confirmed or matched pair differs from when they were last a translation in step, it's listed as changed, whatever stood in for either page in between. While either is still a stand-in, that's listed instead. This leaves out a pair that rests on a stub's vague link.
 - In a translation, a page with a waiting change stays listed if it's edited again, whatever its partner did in the same survey, unless the edit undoes the change.
 - If neither page has changed, the same page is ahead as before, or neither is.
 - A page is only put ahead if it has just changed, if it alone differs from their last translation, or if its partner is put back to a version that lacked its change.
@@ -219,15 +219,15 @@ Proved, about moves and wrapping:
 
 Proved, about names to ignore:
 - A survey saves the names that it's given, or else those that it loaded, and a decision leaves them as they were. Reading the option is only tested.
-- If no name was ever given, a survey starts from the records just as they were loaded.
-- New names give the versions in the records new fingerprints. That step makes no pair, parts none, and keeps every decision.
-- After that step, a page that was ahead still is, unless either page now matches a version from when they were in step. A pair that was in step still is, unless it has changed while a page was missing, a stand-in or parted from its partner.
+- If no name was ever given, a survey starts from the records just as they were loaded, unless they still have fingerprints from an older release.
+- New names, or an upgrade, give the versions in the records new fingerprints. That step makes no pair, parts none, and keeps every decision.
+- After that step, a page that was ahead still is, unless either page now matches a version from when they were in step. A pair that was in step still is, unless it has changed while a page was missing, a stand-in or parted from its partner. If the old names had made one page look like a stand-in, only the first of those is proved, and only if the pair is still known as a translation.
 
-It's only tested that the new fingerprints are right, and so that changing the names puts no page behind. And if a new name makes a page look like a stand-in, even by mistake, a pair in step can forget that it was a translation. An edit to that page can then go unlisted, even after the name is dropped.
+It's only tested that the new fingerprints are right, and so that changing the names, or upgrading, puts no page behind. So is telling a mistaken name from a real stub, and finding the edits that it hid.
 
 Proved, about what a survey lists:
 - A page is listed as untranslated just if it has no partner, its partner has gone, or it's judged to be a stand-in for its partner and isn't settled.
-- A page of at most 40 words with a far longer partner is always judged to be a stand-in. So is at least one page of a pair that have exactly the same contents, with words in their text. Spotting any other stand-in is only tested, and a copy can be missed if it has a Welsh note or template around it.
+- A page of at most 40 words with a far longer partner is always judged to be a stand-in. So is at least one page of a pair that have exactly the same contents, with words in their text. Spotting any other stand-in, such as a copy under a note, is only tested.
 - If a pair has both its pages, it's listed if it's uncertain. A page of it that's ahead is listed too, unless one of the two is listed as a stand-in. No other page is listed as changed on one side.
 
 Proved, about `changes`:
@@ -239,8 +239,8 @@ Proved, about `changes`:
 Checked at run time: the program can write only in the records' folder, and refuses to put that inside a tree. Records that give a page two partners are refused as damaged.
 
 Only tested:
-- Which pages are paired.
-- That a move is noticed, that a pair waits for a page that's missing or a stand-in, and that a change outlasts a missing page.
+- Which pages are paired, including a stub that's filled in.
+- That a move or an archived pair is noticed, that a pair waits for a page that's missing or a stand-in, and that a change outlasts a missing page.
 - That a change outlasts a time when its pages aren't a pair.
 - The history that a new pair starts with or takes over, including the change that a page brings to a new partner.
 - Which pairs of older records were translations, and which of their changes are waiting.
