@@ -85,19 +85,6 @@ pub spec fn Findings.are_true_of(self, stand_ins: StandIns, pairing: Pairing) ->
     }
 }
 
-pub proof fn lists_changes(found: Findings, stand_ins: StandIns, pairing: Pairing) {
-  require found.are_true_of(stand_ins, pairing)
-  claim every _, pair in pairing.by_left {
-    if pair.history.ahead() is some(side)
-        and has_both(stand_ins.site, pair.pages)
-        and not stand_ins.is_untranslated(pair.pages) {
-      found.has_ahead(side, pair.pages)
-    }
-  }
-
-  unfold found.are_true_of(stand_ins, pairing)
-}
-
 pub fn of(stand_ins: StandIns, earlier: Records, pairing: Pairing) -> Findings {
   spec site = stand_ins.site
   claim result.are_true_of(stand_ins, pairing)

@@ -86,7 +86,6 @@ pub fn follow(edit records: Records, site: Site) {
   together = moved_together(records, site, found)
   moves = sides.both(side => to_follow(records, site, side, found.on(side), together))
   for side in Side.all {
-    invariant carries(site, known, known.pairing, records.pairing) and records.trees == known.trees
     invariant leaves_present(site, known, records)
 
     moved = moves.on(side)
@@ -94,10 +93,6 @@ pub fn follow(edit records: Records, site: Site) {
     records.masked.rename(side, moved)
     records.leads.rename(side, moved)
     for from, to in moved {
-      invariant carries(site, known, known.pairing, records.pairing)
-        and records.trees == known.trees
-      invariant leaves_present(site, known, records)
-
       follow_one(edit records, site, proof_only(known), side, from, to)
     }
   }

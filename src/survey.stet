@@ -282,12 +282,6 @@ fn compare(site: Site, earlier: Records) -> Outcome {
   pairing.note_guesses(pair => guesses.stub_of(pair, earlier, survey.stand_ins, survey.matcher))
   last_survey = sides.both(side => survey.snapshot(side, pairing))
   spec paired = pairing
-  prove every _, pair in paired.by_left {
-    if has_both(site, pair.pages) and not is_translation(site, pair.pages) {
-      last_survey.left.may_stand_in(pair.pages.left)
-        or last_survey.right.may_stand_in(pair.pages.right)
-    }
-  }
 
   pairing.observe(sides.both(side => survey.in_hindsight(side, pairing)), last_survey)
   prove every left, pair in paired.by_left {
@@ -309,7 +303,6 @@ fn compare(site: Site, earlier: Records) -> Outcome {
   parted.observe(earlier.last_survey, last_survey, survey.stand_ins)
   masked = masking.observe(earlier, pairing, last_survey, survey.stand_ins)
   found = findings.of(survey.stand_ins, earlier, pairing)
-  proof findings.lists_changes(found, survey.stand_ins, pairing)
   leads.update_parted(earlier, pairing, parted)
   leads.update(earlier.pairing, pairing)
   Outcome {
