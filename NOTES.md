@@ -2,6 +2,7 @@
 
 ## Open questions about the spec
 - **Is `#412` in `title: Issue #412` part of the value?** It's taken that it isn't, as in YAML, whose readers never see it. In quotes, or under `>` or `|`, it is.
+- **Does archiving keep an uncertain pair together?** It's taken that such a pair is still worked out afresh, as at every survey, so its new folders may part it. Its waiting change comes back if it's paired again.
 - **Is a short story "filled in" if it's still far shorter than the page that its stub linked to?** It's taken that it isn't, since it can't be told from a reworded stub. It's listed as a placeholder for that page.
 
 ## Rules that must always hold
@@ -20,7 +21,7 @@
 13. Once a survey has remembered a name, a later edit inside that part never puts a page behind while the name stays.
 14. Adding or dropping a name never, by itself, puts a page behind or clears a waiting change.
 15. If no name was ever given, nothing is ignored, and the report doesn't mention names.
-16. Archiving both pages together, unchanged, never parts them or loses their waiting change.
+16. Archiving both pages together, unchanged, never parts a sure pair or loses a waiting change.
 17. Once a mistaken name is dropped, it hides no edit outside its part.
 18. Neither padding a Markdown table, nor front matter's comments or wrapping, nor the upgrade to these rules with the pages untouched, puts a page behind or clears a waiting change.
 

@@ -23,11 +23,12 @@ pub fn stub_of(pair: Pair, earlier: Records, judge: StandIns, matcher: Matcher) 
     was?.standing != :matched or (earlier.has_older_rules and pair.history.translated is none)
   if not is_new { return none }
   ids = try site.ids_of(judge.site, pair.pages)
-  stub = try Side.all.first_where(side => {
+  stubs = Side.all.filter(side => {
     judge.site.on(side).pages[ids.on(side)].switches.any(link => link.page == ids.on(side.other()))
       and judge.is_stub(side, pair.pages)
   })
 
+  stub = try stubs.min_by(side => judge.site.on(side).pages[ids.on(side)].wording.word_count)
   if has_plain_link(judge.site, pair.pages) or matcher.are_alike(ids) { none } else { stub }
 }
 
