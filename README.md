@@ -221,7 +221,7 @@ Proved, about names to ignore:
 - A survey saves the names that it's given, or else those that it loaded, and a decision leaves them as they were. Reading the option is only tested.
 - If no name was ever given, a survey starts from the records just as they were loaded, unless they still have fingerprints from an older release.
 - New names, or an upgrade, give the versions in the records new fingerprints. That step makes no pair, parts none, and keeps every decision.
-- After that step, a page that was ahead still is, unless either page now matches a version from when they were in step. A pair that was in step still is, unless it has changed while a page was missing, a stand-in or parted from its partner. If the old names had made one page look like a stand-in, only the first of those is proved, and only if the pair is still known as a translation.
+- After that step, a page that was ahead still is, unless either page now matches a version from when they were in step. A pair that was in step still is, unless it has changed while a page was missing, a stand-in or parted from its partner. If the old names had made one page look like a stand-in, only the first of those is proved, and only for a change that was already waiting.
 
 It's only tested that the new fingerprints are right, and so that changing the names, or upgrading, puts no page behind. So is telling a mistaken name from a real stub, and finding the edits that it hid.
 

@@ -72,11 +72,16 @@ pub fn History.forget_translation(edit self) {
   if @translated == @seen and not @is_settled { self = History { agreed: @seen, seen: @seen } }
 }
 
-// It has the same pages and settling, and the same one is ahead if they've been a translation.
+// The page that's ahead is the one whose change was last waiting.
+pub fn History.has_waiting_change(self) -> Bool {
+  @ahead() is some(side) and @waiting?.side == side
+}
+
+// It has the same pages and settling, and the same one is ahead if its change was waiting.
 pub spec fn History.keeps_change(self, earlier: History) -> Bool {
   @seen == earlier.seen
     and @is_settled == earlier.is_settled
-    and if earlier.translated is not none and earlier.ahead() is some(side) { @ahead() == side }
+    and if earlier.has_waiting_change() { @ahead() == earlier.ahead() }
 }
 
 // Takes over the history that the pair would have had, if names hadn't made a page of it look like
@@ -85,7 +90,7 @@ pub fn History.unmask(edit self, other: History) {
   claim @keeps_change(old self)
 
   if @is_settled or other.is_settled or other.seen != @seen { return }
-  if @translated is none or @ahead() is none or @ahead() == other.ahead() { self = other }
+  if not @has_waiting_change() or @ahead() == other.ahead() { self = other }
 }
 
 // Forgets whatever has been agreed since the pair was last a translation.

@@ -2872,7 +2872,21 @@ test "so it is after a partner has caught up with a page that has come to look l
   })
 }
 
-test "so it is if the name is in older records, or the partner is in Markdown" with scenarios {
+test "a partner that has caught up with a masked edit isn't ahead" with scenarios {
+  scenarios.run(main, autostart: false, () => {
+    write_touched(0, [[0, 0, 0], [0, 0, 0]])
+    _ = surveyed()
+    for (welsh_edits, english_edits) in [(1, 0), (1, 1), (2, 1), (2, 2)] {
+      write_touched(0, [[welsh_edits, 0, 0], [english_edits, 0, 0]])
+      _ = surveyed("--ignore part")
+    }
+
+    expect surveyed("--ignore ''") == all_well
+  })
+}
+
+test "a masked edit is found if the name is in older records, or the partner is in Markdown"
+    with scenarios {
   scenarios.run(main, autostart: false, () => {
     write_touched(0, [[0, 0, 0], [0, 0, 0]])
     partner = each(fair_page, "en/fair.md")

@@ -273,8 +273,7 @@ pub fn Rereading.follow(self, found: Found, mistaken: Set<Both<PagePath>>, site:
       and pair.pages == was.pages
       and pair.standing == was.standing
       and (pair.history.survives_rereading(was.history)
-        or (mistaken.has(was.pages)
-          and (was.history.ahead() is none or was.history.translated is none)))
+        or (mistaken.has(was.pages) and not was.history.has_waiting_change()))
   }
 
   // With the same names and no new digests, every pair is just as it was.
@@ -301,7 +300,7 @@ pub fn Rereading.follow(self, found: Found, mistaken: Set<Both<PagePath>>, site:
       and pair.pages == was.pages
       and pair.standing == was.standing
       and pair.history.survives_rereading(was.history)
-      and (pair.history.translated is none) == (was.history.translated is none)
+      and pair.history.waiting?.side == was.history.waiting?.side
   }
 
   if not mistaken.is_empty() { masking.lift(edit next, mistaken) }
@@ -311,8 +310,7 @@ pub fn Rereading.follow(self, found: Found, mistaken: Set<Both<PagePath>>, site:
       and pair.pages == was.pages
       and pair.standing == was.standing
       and (pair.history.survives_rereading(was.history)
-        or (mistaken.has(was.pages)
-          and (was.history.ahead() is none or was.history.translated is none)))
+        or (mistaken.has(was.pages) and not was.history.has_waiting_change()))
   }
 
   // A sidebar can make a copy or a stub pass for a translation, and so could a note under older
