@@ -3101,3 +3101,95 @@ test "whatever fails, an upgrade comes with all of its digests and text, or not 
     "survey cy en --dry-run",
   ]))
 }
+
+test "an editor's round, from a dry run to the changes, keeps to the records that are named"
+    with scenarios {
+  scenarios.run(main, autostart: false, () => {
+    settings = "ticket_price: 5\nlastmod: 2026-05-03\n---"
+    write_file(
+      welsh,
+      "---\ntitle: Y ffair\n{settings}\n# Y ffair\n\n![](/ffair.jpg) Daeth 250 o bobl.\n",
+    )
+    write_file(
+      english,
+      "---\ntitle: The fair\n{settings}\n# The fair\n\n![](/ffair.jpg) There were 250 people.\n",
+    )
+    write_file(bws, "# Y bws\n\nDim bws yfory.\n")
+    write_file(bus, "# The bus\n\nNo bus tomorrow.\n")
+    for page in ["cy/enwau.md", "en/names.md"] {
+      write_file(page, "Ann Jones, Huw Parry, Siân Owen\n")
+    }
+
+    first_report = """
+      Surveyed cy/ (3 pages) and en/ (3 pages).
+
+      Untranslated pages (2)
+        cy/enwau.md has the same text as en/names.md
+        en/names.md has the same text as cy/enwau.md
+
+      Uncertain pairs (1)
+        cy/newyddion/bws.md and en/news/bus.md
+
+      """
+
+    expect run_command("survey cy en --dry-run --records kept")
+      == CommandResult { stdout: first_report }
+    expect run_command("pairs --records kept")
+      == failure(1, "there are no records here yet: run a survey first")
+    expect run_command("survey en cy --records kept") == CommandResult { stdout: first_report }
+    expect run_command("reject {bus} {bws} --records kept")
+      == CommandResult { stdout: "Rejected.\n" }
+    expect run_command("pairs --records kept") == CommandResult {
+      stdout: """
+        Pairs in cy/ and en/.
+
+        Matched (2)
+          cy/enwau.md and en/names.md
+          cy/newyddion/ffair.md and en/news/fair.md
+
+        Folder names (1)
+          newyddion and news
+
+        Rejected (1)
+          cy/newyddion/bws.md and en/news/bus.md
+
+        """,
+    }
+
+    expect run_command("settle {bws} {bus} --records kept")
+      == failure(1, "those pages aren't a pair: confirm them first")
+
+    replace_in(english, "price: 5", "price: 8")
+    replace_in(english, "05-03", "05-09")
+    replace_in(english, "![](/ffair.jpg)", "<del>![](/ffair.jpg)</del>")
+    expect run_command("survey cy en --records kept") == CommandResult {
+      stdout: """
+        Surveyed cy/ (3 pages) and en/ (3 pages).
+
+        Untranslated pages (4)
+          cy/enwau.md has the same text as en/names.md
+          cy/newyddion/bws.md
+          en/names.md has the same text as cy/enwau.md
+          en/news/bus.md
+
+        Changed on one side only (1)
+          en/news/fair.md changed, but cy/newyddion/ffair.md hasn't
+
+        """,
+    }
+
+    expect run_command("changes --records kept") == CommandResult {
+      stdout: """
+        Changes to en/news/fair.md, for cy/newyddion/ffair.md
+          Elsewhere:
+          - picture: /ffair.jpg
+          + picture: ~~/ffair.jpg~~
+          - detail: ticketprice: 5
+          + detail: ticketprice: 8
+
+        """,
+    }
+
+    expect read_file(".twinpages/records.json") is none
+  })
+}
