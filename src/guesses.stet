@@ -19,8 +19,7 @@ pub fn stub_of(pair: Pair, earlier: Records, judge: StandIns, matcher: Matcher) 
   }
 
   // Older records don't say what made a pair.
-  is_new =
-    was?.standing != :matched or (earlier.has_older_rules and pair.history.translated is none)
+  is_new = was?.standing != :matched or (earlier.is_before_v8 and pair.history.translated is none)
   if not is_new { return none }
   ids = try site.ids_of(judge.site, pair.pages)
   stubs = Side.all.filter(side => {

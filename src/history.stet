@@ -62,6 +62,7 @@ pub fn History.settle(edit self) {
   self = History { agreed: @seen, seen: @seen, is_settled: true, translated: @seen, waiting: none }
 }
 
+// For records from before v3.
 pub fn History.take_for_translation(edit self) { @translated = @agreed }
 
 // For pages that were taken for a translation in step just as they are, but turn out not to be one.

@@ -30,7 +30,7 @@ pub fn Ignored.plus(self, other: Ignored) -> Ignored {
 }
 
 // A digest ends in a mark for the names that it was made with, so one that's out of date is never
-// taken for another version's. No names make no mark, as in older records.
+// taken for another version's. No names make no mark, as before v7.
 pub fn Ignored.mark(self) -> Text {
   if @names.is_empty() { "" } else { "/{xxh.xxh64(@names.sorted().join(",")).hex(16)}" }
 }

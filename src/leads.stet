@@ -1,5 +1,5 @@
 // Keeps each waiting change with its page as well as its pair, so that it isn't lost along with a
-// wrong partner. Surveys are numbered from 0, and all those in older records count as survey 0.
+// wrong partner. Surveys are numbered from 0.
 import json { Json }
 import ./history { Digest, History }
 import ./pairing { NewDigestsByPage, PagePath, Pair, Pairing, Snapshot }
@@ -20,21 +20,6 @@ pub data Leads {
 }
 
 pub Leads is Json
-
-// For older records, in which every change is taken to be newer than every page. A parted pair's
-// may have been dealt with beside a later partner, if that's a sure one.
-pub fn Leads.recalled(pairing: Pairing, parted: Parted) -> Leads {
-  var leads = Leads { next_survey: 1 }
-  for pages, pair in parted.pairs {
-    for side in Side.all {
-      standing = pairing.pair_of(side, pages.on(side))?.standing
-      if standing is none | some(:uncertain) { leads.note(side, pair) }
-    }
-  }
-
-  leads.update(pairing, pairing)
-  leads
-}
 
 pub fn Leads.unchanged_since(self, side: Side, page: Str) -> Int {
   @arrivals.on(side).get(page) else 0
@@ -91,7 +76,8 @@ pub fn Leads.update_parted(edit self, earlier: Records, pairing: Pairing, parted
   }
 }
 
-fn Leads.note(edit self, side: Side, pair: Pair) {
+// Takes in the change that the page on `side` has waiting, if it has one.
+pub fn Leads.note(edit self, side: Side, pair: Pair) {
   if not pair.history.is_waiting(side) { return }
   (page, agreed) = (pair.pages.on(side), pair.history.agreed.on(side))
   if @by_page.on(side).get(page)?.agreed == agreed { return }

@@ -44,7 +44,8 @@ pub fn observe(earlier: Records, pairing: Pairing, now: Both<Snapshot>, judge: S
   masked
 }
 
-// The last survey has given no such history to a pair of older records, or to one confirmed since.
+// The last survey has given no such history to a pair that has been confirmed since, or to any pair
+// if it was before v8.
 pub fn as_last_surveyed(records: Records) -> Parted {
   var masked = copy records.masked
   if records.ignored.names.is_empty() { return masked }

@@ -256,25 +256,6 @@ pub fn Pair.observe_apart(
   @history.observe(Sighting { ..@sighting(before, now), is_translation: false, stand_ins })
 }
 
-// For older records. What was agreed is taken for a translation, unless it's known to be a
-// stand-in.
-pub fn Pair.recall_translation(edit self, last_survey: Both<Snapshot>) {
-  has_agreed_stand_in = Side.all.any(side => {
-    last_survey.on(side).stand_ins.has(@pages.on(side)) and @history.ahead() != side
-  })
-
-  if not has_agreed_stand_in or @history.is_settled { @history.take_for_translation() }
-}
-
-// For older records, which don't say whether a page is ahead by a change or as a stand-in.
-pub fn Pair.recall_change(edit self, last_survey: Both<Snapshot>) {
-  claim @pages == old @pages and @standing == old @standing
-  claim @history.ahead() == (old @history).ahead()
-
-  stand_ins = @stand_ins_in(last_survey)
-  if not stand_ins.left and not stand_ins.right { @history.note_change() }
-}
-
 // One of the pages to be confirmed is already in this other confirmed pair.
 pub data AlreadyConfirmed { pages: Both<PagePath> }
 

@@ -6,6 +6,8 @@ import ./history { History }
 import ./ignoring { Ignored }
 import ./leads { Leads }
 import ./needs
+import ./older/before_v3
+import ./older/before_v5
 import ./pairing { PagePath, Pair, Pairing, Snapshot }
 import ./parted { Parted }
 import ./sides { Both, Side }
@@ -20,8 +22,10 @@ pub data Records {
   ignored: Ignored = Ignored {},
   ignored_earlier: List<Ignored> = [],  // other names that some of the digests were made with
   masked: Parted = Parted {},  // the pairs with a stand-in, as they'd be if the names are a mistake
-  has_older_rules: Bool = false,  // an older release made the last survey
-  has_older_markdown: Bool = false,  // some of the digests that it made are still needed
+
+  // Both of these are false once the records are up to date. See older/releases.stet.
+  is_before_v8: Bool = false,         // a release before v8 made the last survey
+  has_flagged_digests: Bool = false,  // a later survey left some digests as that one made them
 }
 
 pub fn Records.new(take trees: Both<Text>) -> Records {
@@ -37,25 +41,31 @@ pub fn Records.history_of(self, pages: Both<PagePath>) -> History? {
   History.in_step(Both { left, right })
 }
 
+// The layout of records.json. Each default is for the releases that didn't save that field, which
+// older/releases.stet lists.
 data Saved {
   trees: Both<Text>,
   pairs: List<Pair>,
   rejected: List<Both<PagePath>>,
   last_survey: Both<Snapshot>,
   parted: Parted = Parted {},
-  leads: Leads? = none,  // older records have none
+  leads: Leads? = none,  // since v5
   ignored: Ignored = Ignored {},
   ignored_earlier: List<Ignored> = [],
   masked: Parted = Parted {},
-  has_older_rules: Bool = true,
-  has_older_markdown: Bool = false,
+  is_before_v8: Bool = true,
+  has_flagged_digests: Bool = false,
 
-  // This isn't a `version`, since a type with an earlier one can't be proved to read back.
-  knows_translations: Bool = false,
-  knows_changes: Bool = false,
+  // These aren't a `version`, since a type with an earlier one can't be proved to read back.
+  knows_translations: Bool = false,  // since v3
+  knows_changes: Bool = false,       // since v5
 }
 
-Saved is Json { is_saved = true }
+Saved is Json {
+  is_saved = true
+  is_before_v8 as "has_older_rules"
+  has_flagged_digests as "has_older_markdown"
+}
 
 pub data Damaged { reason: Text }
 
@@ -93,8 +103,8 @@ fn Saved.of(records: Records) -> Saved {
     ignored: records.ignored,
     ignored_earlier: records.ignored_earlier,
     masked: records.masked,
-    has_older_rules: records.has_older_rules,
-    has_older_markdown: records.has_older_markdown,
+    is_before_v8: records.is_before_v8,
+    has_flagged_digests: records.has_flagged_digests,
     knows_translations: true,
     knows_changes: true,
   }
@@ -143,8 +153,8 @@ spec fn Saved.describes(self, records: Records) -> Bool {
     and @ignored == records.ignored
     and @ignored_earlier == records.ignored_earlier
     and @masked == records.masked
-    and @has_older_rules == records.has_older_rules
-    and @has_older_markdown == records.has_older_markdown
+    and @is_before_v8 == records.is_before_v8
+    and @has_flagged_digests == records.has_flagged_digests
     and @lists(records.pairing)
 }
 
@@ -196,16 +206,16 @@ fn Saved.into_records(take self) -> Records {
   }
 
   if not @knows_translations {
-    for edit pair in @pairs { pair.recall_translation(@last_survey) }
+    for edit pair in @pairs { before_v3.recall_translation(edit pair, @last_survey) }
   }
 
   if not @knows_changes {
-    for edit pair in @pairs { pair.recall_change(@last_survey) }
-    for _, edit pair in @parted.pairs { pair.recall_change(@last_survey) }
+    for edit pair in @pairs { before_v5.recall_change(edit pair, @last_survey) }
+    for _, edit pair in @parted.pairs { before_v5.recall_change(edit pair, @last_survey) }
   }
 
   pairing = @pairing()
-  leads = @leads else Leads.recalled(pairing, @parted)
+  leads = @leads else before_v5.recall_leads(pairing, @parted)
   Records {
     trees: @trees,
     last_survey: @last_survey,
@@ -215,8 +225,8 @@ fn Saved.into_records(take self) -> Records {
     ignored: @ignored,
     ignored_earlier: @ignored_earlier,
     masked: @masked,
-    has_older_rules: @has_older_rules,
-    has_older_markdown: @has_older_markdown,
+    is_before_v8: @is_before_v8,
+    has_flagged_digests: @has_flagged_digests,
   }
 }
 
@@ -229,8 +239,8 @@ pub spec fn Records.is_same(self, other: Records) -> Bool {
     and @ignored == other.ignored
     and @ignored_earlier == other.ignored_earlier
     and @masked == other.masked
-    and @has_older_rules == other.has_older_rules
-    and @has_older_markdown == other.has_older_markdown
+    and @is_before_v8 == other.is_before_v8
+    and @has_flagged_digests == other.has_flagged_digests
     and (every left: PagePath {
       @pairing.by_left.get(left) == other.pairing.by_left.get(left)
     })

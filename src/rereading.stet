@@ -48,8 +48,8 @@ pub type Rereading {
 // Every digest was made with the records' present names, and by this release's rules.
 pub spec fn is_up_to_date(records: Records) -> Bool {
   records.ignored_earlier.is_empty()
-    and not records.has_older_rules
-    and not records.has_older_markdown
+    and not records.is_before_v8
+    and not records.has_flagged_digests
 }
 
 // And the names stay as they were.
@@ -130,11 +130,11 @@ fn Rereading.last_digest(self, page: Place) -> read Digest? {
 pub data Found {
   new: NewDigestsByPage,
   entries: List<Entry> = [],
-  has_older_markdown: Bool = false,
+  has_flagged_digests: Bool = false,
 }
 
 pub spec fn Found.is_empty(self) -> Bool {
-  @new.left.is_empty() and @new.right.is_empty() and not @has_older_markdown
+  @new.left.is_empty() and @new.right.is_empty() and not @has_flagged_digests
 }
 
 fn Found.add(edit self, key: Key, digest: Digest) {
@@ -153,7 +153,7 @@ pub fn Rereading.find(
   upgraded = @upgrade.find(lookalikes, @ignored.mark(), folder)
   for key, digest in upgraded.new { found.add(key, digest) }
   found.entries.extend(upgraded.entries)
-  found.has_older_markdown = upgraded.has_flagged
+  found.has_flagged_digests = upgraded.has_flagged
   found
 }
 
@@ -278,7 +278,7 @@ pub fn Rereading.follow(self, found: Found, mistaken: Set<Both<PagePath>>, site:
 
   // With the same names and no new digests, every pair is just as it was.
   claim if @ignored == @records.ignored
-      and not @records.has_older_rules
+      and not @records.is_before_v8
       and mistaken.is_empty()
       and found.is_empty() {
     result.pairing.keeps_pairs(before)
@@ -291,7 +291,7 @@ pub fn Rereading.follow(self, found: Found, mistaken: Set<Both<PagePath>>, site:
     ignored: @ignored,
     ignored_earlier: @earlier,
     masked: @masked,
-    has_older_markdown: found.has_older_markdown,
+    has_flagged_digests: found.has_flagged_digests,
   }
 
   if not (found.new.left.is_empty() and found.new.right.is_empty()) { renew(edit next, found.new) }
@@ -315,7 +315,7 @@ pub fn Rereading.follow(self, found: Found, mistaken: Set<Both<PagePath>>, site:
 
   // A sidebar can make a copy or a stub pass for a translation, and so could a note under older
   // rules. Its first real one mustn't then put the original behind.
-  if @records.has_older_rules or @ignored.names.any(name => not @records.ignored.names.has(name)) {
+  if @records.is_before_v8 or @ignored.names.any(name => not @records.ignored.names.has(name)) {
     judge = StandIns.find(site)
     next.pairing.forget_translations(pair => {
       Side.all.all(

@@ -316,7 +316,7 @@ fn compare(site: Site, earlier: Records) -> Outcome {
       ignored: earlier.ignored,
       ignored_earlier: earlier.ignored_earlier,
       masked,
-      has_older_markdown: earlier.has_older_markdown,
+      has_flagged_digests: earlier.has_flagged_digests,
     },
   }
 }

@@ -412,7 +412,7 @@ test "older records don't say what paired a stub, so that's judged again" {
   stub = site_of("{linked}\ncy/a.md: [x](https://lottery.example/about)")
   var saved = run(stub, Records.new(Both { left: "cy", right: "en" })).records
   saved.pairing.note_guesses(_ => none)
-  saved = run(stub, Records { ..saved, has_older_rules: true }).records
+  saved = run(stub, Records { ..saved, is_before_v8: true }).records
   filled = run(site_of("{linked}\ncy/a.md: {"mae yn y z ".repeat(10)}"), saved)
   expect filled.findings.untranslated.size == 2
 }

@@ -20,19 +20,19 @@ fn hash_of(digest: Digest) -> Str { ignoring.unmarked(digest).trim_suffix(flag) 
 // Whether this version's digest and text were made by the older rules.
 pub fn is_older(records: Records, key: Key) -> Bool {
   is_flagged(key.digest)
-    or (records.has_older_rules and contents.format_of(key.page.path) == :markdown)
+    or (records.is_before_v8 and contents.format_of(key.page.path) == :markdown)
 }
 
 // `versions` has all such versions of each page.
 pub data Upgrade { records: read Records, versions: Map<Place, List<Digest>> = Map() }
 
 pub fn Upgrade.new(records: Records) -> Upgrade {
-  claim if not records.has_older_rules and not records.has_older_markdown {
+  claim if not records.is_before_v8 and not records.has_flagged_digests {
     result.versions.is_empty()
   }
 
   var upgrade = Upgrade { records }
-  if not records.has_older_rules and not records.has_older_markdown { return upgrade }
+  if not records.is_before_v8 and not records.has_flagged_digests { return upgrade }
   for digest, pages in needs.of(records).by_digest {
     for page in pages {
       if is_older(records, Key { digest, page }) {
@@ -57,7 +57,7 @@ pub data Lookalike {
 pub fn Upgrade.look_at(self, page: Place, digest: Digest, source: Source) -> Lookalike? {
   if @versions.is_empty() { return none }
   is_unchanged = @last_digest(page) is some(last) and hash_of(last) == hash_of(digest)
-  if is_unchanged and not @records.has_older_rules { return none }
+  if is_unchanged and not @records.is_before_v8 { return none }
 
   parsed = try source.parse_by_older_rules()
   older = contents.of(parsed)

@@ -15,7 +15,7 @@ pub data Version {
   details: List<Text> = [],
 
   // An HTML page is kept as this alone, since the names may have changed by the time it's shown.
-  // Older records have the lists instead.
+  // One from before v7 has the lists instead.
   html: Abridged? = none,
 }
 

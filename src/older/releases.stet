@@ -1,0 +1,15 @@
+// Records that any release saved still open. This folder has the code that's only for those of
+// earlier releases, so nothing in it runs on records that are up to date. A module called before_vN
+// is for the records of every release before vN. In order, the releases were the first to save:
+//
+// v1  Pairs, rejections, and each page's digest.
+// v2  Digests with stamps. Earlier records need no code for that.
+// v3  When each pair was last a translation. Earlier records have no `knows_translations`.
+// v4  Parted pairs. Earlier records need no code for that.
+// v5  Which changes are waiting, and each page's lead. Earlier records have no `knows_changes` and
+//     no `leads`.
+// v6  Pages' text. Earlier records need no code for that.
+// v7  Names to ignore, and HTML pages' markup. An earlier version's text has no `html`.
+// v8  Markdown's digests and text without its formatting, which pairs are guesses, masked pairs,
+//     and copies under a note as stand-ins. Earlier records have no `has_older_rules`, which is
+//     read as `is_before_v8`. This is the present release.
