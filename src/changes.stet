@@ -3,15 +3,12 @@ import printf
 import ./addresses { Place }
 import ./differences
 import ./editing { Refusal }
-import ./ignoring
-import ./older_markdown
-import ./older_texts
+import ./older/releases
 import ./pairing { Pair }
 import ./records { Records }
 import ./report { Names }
 import ./sides { Side }
 import ./texts { Key }
-import ./upgrading
 import ./versions { Version }
 
 // A pair whose page on `side` is ahead.
@@ -96,28 +93,12 @@ pub fn show(folder: Path, records: Records, page: Str?) -> Text {
 }
 
 fn Due.section(self, side: Side, names: Names, kept: Map<Key, Version>, records: Records) -> Text {
-  ignored = records.ignored
   page = names.page(side, @pair.pages.on(side))
   partner = names.page(side.other(), @pair.pages.on(side.other()))
   [earlier, latest] = @compared(side)
   lines: List<Text> = if kept.get(earlier) is some(before) and kept.get(latest) is some(after) {
-    is_older = before.html is none and ignoring.mark_of(earlier.digest) != ignored.mark()
-    (one, other) = if upgrading.is_older(records, earlier)
-        and before.html is none
-        and after.html is none {
-      updated = if upgrading.is_older(records, latest) {
-        before
-      } else {
-        older_markdown.with_settings_of(after, before)
-      }
-
-      (older_markdown.with_even_rows(updated), older_markdown.with_even_rows(after))
-    } else if is_older {
-      older_texts.to_compare(before, after, ignored)
-    } else {
-      (before.to_show(ignored), after.to_show(ignored))
-    }
-
+    (one, other) = releases.to_compare(records, earlier, before, latest, after)
+      else (before.to_show(records.ignored), after.to_show(records.ignored))
     differences.between(one, other)
   } else {
     ["Its earlier text wasn't kept."]

@@ -45,15 +45,6 @@ pub fn Source.parse(self, ignored: Ignored) -> Document {
   }
 }
 
-// Returns none for HTML, which those rules read in the same way.
-pub fn Source.parse_by_older_rules(self) -> Document? {
-  match self {
-    :html(_) => none
-    :markdown(_, written) => markdown.read_by_older_rules(written)
-    :plain(page) => page
-  }
-}
-
 // Takes its stamps and line breaks out of a page that has been parsed, and evens out its tables.
 pub fn of(take page: Document) -> Document {
   for edit block in page.blocks {
@@ -102,7 +93,7 @@ fn decode(bytes: [u8]) -> Text {
 
 // Digests are saved. A change to what goes into them makes a page look edited, which can clear a
 // change that's waiting for its translator. To leave something out without that, keep it in
-// `digest_with_stamps`, or see upgrading.stet.
+// `digest_with_stamps`, or see older/before_v8.stet.
 pub fn digest(page: Document) -> Digest {
   var hash = sha256.Sha256.new()
   var cell: Cell? = none

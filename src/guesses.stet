@@ -3,6 +3,7 @@
 // which lasts until the stub is filled in.
 import ./addresses
 import ./matching { Matcher }
+import ./older/before_v8
 import ./pairing { PagePath, Pair }
 import ./records { Records }
 import ./sides { Both, Side }
@@ -18,8 +19,7 @@ pub fn stub_of(pair: Pair, earlier: Records, judge: StandIns, matcher: Matcher) 
     return if has_plain_link(judge.site, pair.pages) { none } else { side }
   }
 
-  // Older records don't say what made a pair.
-  is_new = was?.standing != :matched or (earlier.is_before_v8 and pair.history.translated is none)
+  is_new = was?.standing != :matched or before_v8.may_have_missed_guess(earlier, pair)
   if not is_new { return none }
   ids = try site.ids_of(judge.site, pair.pages)
   stubs = Side.all.filter(side => {

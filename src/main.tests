@@ -7,7 +7,7 @@ import server/scenarios {
 }
 import ./addresses { Place }
 import ./contents
-import ./markdown
+import ./older/before_v8_markdown
 import ./versions
 
 const welsh = "cy/newyddion/ffair.md"
@@ -2997,7 +2997,7 @@ fn use_older_rules(known: [(Place, Text)]) {
   for name in shelves() { remove_file(name) }
   var by_name = Map<Text, OlderShelf>()
   for (place, source) in known {
-    page = markdown.read_by_older_rules(source)
+    page = before_v8_markdown.read(source)
     digest = contents.digest(contents.of(page))
     replace_in(".twinpages/records.json", contents.digest(contents.read(:markdown, source)), digest)
     edit shelf = by_name.get_or_insert(texts.shelf_for(digest), OlderShelf {})
@@ -3011,9 +3011,8 @@ fn use_older_rules(known: [(Place, Text)]) {
 }
 
 test "the older rules give the digests that the last release saved" {
-  digests = [bus_cy, bus_en].map(
-    source => contents.digest(contents.of(markdown.read_by_older_rules(source)))
-  )
+  digests =
+    [bus_cy, bus_en].map(source => contents.digest(contents.of(before_v8_markdown.read(source))))
   expect digests == ["371ebb40d3c17d7506a694f2bd16e98c", "21f8a6af68eb0be5710b1f142bb99e70"]
 }
 
@@ -3084,7 +3083,7 @@ test "a change that they have waiting stays, even if it was only formatting" wit
     replace_in(
       ".twinpages/records.json",
       stood_in,
-      contents.digest(contents.of(markdown.read_by_older_rules(noted))),
+      contents.digest(contents.of(before_v8_markdown.read(noted))),
     )
     write_file("en/bus.md", noted)
     for _ in 0..2 {

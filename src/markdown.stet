@@ -18,14 +18,7 @@ pub fn read(source: Str) -> Document {
   page
 }
 
-// Reads it as older releases did, when formatting was contents.
-pub fn read_by_older_rules(source: Str) -> Document {
-  read_with(source, (lines, _) => {
-    lines.filter(line => not line.is_blank()).map(line => Setting { line })
-  })
-}
-
-fn read_with(source: Str, settings_in: fn([Str], Bool) -> List<Setting>) -> Document {
+pub fn read_with(source: Str, settings_in: fn([Str], Bool) -> List<Setting>) -> Document {
   lines = source.trim_prefix("\u{feff}").lines()
   body_start = front_matter_size(lines)
   var page = document.from_html(to_html(lines[body_start..]))

@@ -8,6 +8,7 @@ import ./history { Digest, NewDigests }
 import ./ignoring { Ignored }
 import ./masking { Renaming }
 import ./needs
+import ./older/before_v8 { Lookalike, Upgrade }
 import ./pairing { NewDigestsByPage, PagePath }
 import ./parted { Parted }
 import ./records { Records }
@@ -15,7 +16,6 @@ import ./sides { Both, Side }
 import ./site { Site }
 import ./stand_ins { StandIns }
 import ./texts { Entry, Key }
-import ./upgrading { Lookalike, Upgrade }
 import ./versions { Version }
 
 // What a page comes to with some names. `words` covers its stamps too, so wrapping can't change it.
@@ -77,7 +77,7 @@ pub fn Rereading.new(records: Records, given: Ignored?) -> Rereading {
       if ignoring.mark_of(digest) == mark { continue }
       marks.add(ignoring.mark_of(digest))
       for page in pages {
-        if not upgrading.is_older(records, Key { digest, page }) {
+        if not before_v8.has_formatting(records, Key { digest, page }) {
           outdated.push(Key { digest, page })
         }
       }
@@ -313,9 +313,10 @@ pub fn Rereading.follow(self, found: Found, mistaken: Set<Both<PagePath>>, site:
         or (mistaken.has(was.pages) and not was.history.has_waiting_change()))
   }
 
-  // A sidebar can make a copy or a stub pass for a translation, and so could a note under older
-  // rules. Its first real one mustn't then put the original behind.
-  if @records.is_before_v8 or @ignored.names.any(name => not @records.ignored.names.has(name)) {
+  // A sidebar can make a copy or a stub pass for a translation. Its first real one mustn't then put
+  // the original behind.
+  has_new_name = @ignored.names.any(name => not @records.ignored.names.has(name))
+  if has_new_name or before_v8.may_have_missed_copies(@records) {
     judge = StandIns.find(site)
     next.pairing.forget_translations(pair => {
       Side.all.all(

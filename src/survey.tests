@@ -407,7 +407,7 @@ test "a stub that anything else paired keeps its partner when it's filled in" {
   }
 }
 
-test "older records don't say what paired a stub, so that's judged again" {
+test "records from before v8 don't say what paired a stub, so that's judged again" {
   linked = "en/about.md: # A|{"is in the x ".repeat(10)}|## B"
   stub = site_of("{linked}\ncy/a.md: [x](https://lottery.example/about)")
   var saved = run(stub, Records.new(Both { left: "cy", right: "en" })).records

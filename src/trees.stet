@@ -8,12 +8,12 @@ import xxh
 import ./addresses { Addresses, Place }
 import ./contents { Format, Source }
 import ./document { Document }
+import ./older/before_v8 { Lookalike }
 import ./pairing { PagePath }
 import ./rereading { Alias, Rereading }
 import ./sides { Both, Side }
 import ./site { Page, Site, Tree }
 import ./texts { Entry, Key }
-import ./upgrading { Lookalike }
 import ./versions { Version }
 
 // The trees are the same folder, or one is inside the other.

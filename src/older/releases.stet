@@ -1,5 +1,5 @@
 // Records that any release saved still open. This folder has the code that's only for those of
-// earlier releases, so nothing in it runs on records that are up to date. A module called before_vN
+// earlier releases, and it does nothing to records that are up to date. A module called before_vN
 // is for the records of every release before vN. In order, the releases were the first to save:
 //
 // v1  Pairs, rejections, and each page's digest.
@@ -13,3 +13,36 @@
 // v8  Markdown's digests and text without its formatting, which pairs are guesses, masked pairs,
 //     and copies under a note as stand-ins. Earlier records have no `has_older_rules`, which is
 //     read as `is_before_v8`. This is the present release.
+import ../ignoring
+import ../records { Records }
+import ../texts { Key }
+import ../versions { Version }
+import ./before_v7
+import ./before_v8
+import ./before_v8_markdown
+
+// Returns two kept versions of a page in a form that can be compared, or none if they need nothing
+// done for an earlier release.
+pub fn to_compare(
+  records: Records,
+  earlier: Key,
+  before: Version,
+  latest: Key,
+  after: Version,
+) -> (Version, Version)? {
+  if before.html is not none { return none }
+  if before_v8.has_formatting(records, earlier) and after.html is none {
+    return before_v8_markdown.to_compare(
+      before,
+      after,
+      are_both_older: before_v8.has_formatting(records, latest),
+    )
+  }
+
+  // Text without markup is only in the way once the names have changed.
+  if ignoring.mark_of(earlier.digest) != records.ignored.mark() {
+    return before_v7.to_compare(before, after, records.ignored)
+  }
+
+  none
+}

@@ -1,15 +1,38 @@
-// Older rules kept a Markdown page's text with its rows' padding, and with a detail for each line
-// of its front matter. This lets that be compared with a later version's, apart from formatting.
-import ./contents { Source }
-import ./differences
-import ./document { Document }
-import ./front_matter
-import ./ignoring { Ignored }
-import ./markdown
-import ./passages { Passage }
-import ./versions { Version }
+// Releases before v8 kept a Markdown page's text with its rows' padding, and with a detail for each
+// line of its front matter. This reads a page as they did, and lets their text be compared with a
+// later version's, apart from formatting.
+import ../contents { Source }
+import ../differences
+import ../document { Document }
+import ../front_matter { Setting }
+import ../ignoring { Ignored }
+import ../markdown
+import ../passages { Passage }
+import ../versions { Version }
 
-// A page of the site, with the details and pictures that the older rules would have kept for it.
+// Reads a page as those releases did, when its formatting was contents.
+pub fn read(source: Str) -> Document {
+  markdown.read_with(source, (lines, _) => {
+    lines.filter(line => not line.is_blank()).map(line => Setting { line })
+  })
+}
+
+// Returns none for HTML, which they read as it's read today.
+pub fn parse(source: Source) -> Document? {
+  match source {
+    :html(_) => none
+    :markdown(_, written) => read(written)
+    :plain(page) => page
+  }
+}
+
+// Returns the two versions for `changes` to compare.
+pub fn to_compare(earlier: Version, later: Version, are_both_older: Bool) -> (Version, Version) {
+  updated = if are_both_older { earlier } else { with_settings_of(later, earlier) }
+  (with_even_rows(updated), with_even_rows(later))
+}
+
+// A page of the site, with the details and pictures that those releases would have kept for it.
 pub type Readings { present: Version, details: List<Text>, pictures: List<Text> }
 
 pub fn Readings.of(by_older_rules: Document, source: Source) -> Readings {
@@ -29,7 +52,7 @@ pub fn Readings.says_same_as(self, earlier: Version) -> Bool {
 }
 
 // There's no telling which of its passages are rows, so both versions have all their bars evened.
-pub fn with_even_rows(version: Version) -> Version {
+fn with_even_rows(version: Version) -> Version {
   passages = version.passages.map(passage => {
     line = passage.as_padded else passage.text
     if not line.has('|') { return copy passage }
@@ -41,7 +64,7 @@ pub fn with_even_rows(version: Version) -> Version {
 }
 
 // Gives `earlier` each of the later version's settings that it has the lines for, and no comments.
-pub fn with_settings_of(later: Version, earlier: Version) -> Version {
+fn with_settings_of(later: Version, earlier: Version) -> Version {
   (had, has) = (Set.of(earlier.details), Set.of(later.details))
   new = later.details.filter(detail => not had.has(detail))
   lines = earlier.details.map(text => Line.of(text))

@@ -1,6 +1,6 @@
-// What `changes` shows between front matter that the older rules kept, and its later version.
+// What `changes` shows between front matter that was kept before v8, and its later version.
 fn shown(before: Str, after: Str) -> List<Text> {
-  earlier = Version.of(:markdown, markdown.read_by_older_rules("---\n{before}\n---"))
+  earlier = Version.of(:markdown, read("---\n{before}\n---"))
   later = Version.of(:markdown, markdown.read("---\n{after}\n---"))
   differences.in_contents(with_settings_of(later, earlier), later)
     .filter(line => line != "Elsewhere:")

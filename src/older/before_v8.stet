@@ -1,29 +1,40 @@
-// Older rules took Markdown's formatting for contents, and so gave some pages other digests. This
-// keeps that from counting as a change. Each version that a survey can find in the site gets its
-// present digest. Any other is flagged, and later surveys look for it in the pages that change.
+// Releases before v8 differ from today's in three ways that the next survey has to allow for. They
+// took a copy under a note for a translation, and didn't say which pairs were guesses. They also
+// took Markdown's formatting for contents, and so gave some pages other digests.
 import cores
-import ./addresses { Place }
-import ./contents { Source }
-import ./history { Digest }
-import ./ignoring
-import ./needs
-import ./older_markdown
-import ./records { Records }
-import ./sides { Side }
-import ./texts { Entry, Key }
+import ../addresses { Place }
+import ../contents { Source }
+import ../history { Digest }
+import ../ignoring
+import ../needs
+import ../pairing { Pair }
+import ../records { Records }
+import ../sides { Side }
+import ../texts { Entry, Key }
+import ./before_v8_markdown
+
+// Whether a pair that the records have as a translation may have a copy under a note.
+pub fn may_have_missed_copies(records: Records) -> Bool { records.is_before_v8 }
+
+// Whether the pair may be a guess, though the records don't say so.
+pub fn may_have_missed_guess(records: Records, pair: Pair) -> Bool {
+  records.is_before_v8 and pair.history.translated is none
+}
 
 const flag = "*"
 
 pub fn is_flagged(digest: Digest) -> Bool { ignoring.unmarked(digest).ends_with(flag) }
 fn hash_of(digest: Digest) -> Str { ignoring.unmarked(digest).trim_suffix(flag) }
 
-// Whether this version's digest and text were made by the older rules.
-pub fn is_older(records: Records, key: Key) -> Bool {
+// Whether this version's digest and text were made when Markdown's formatting was contents.
+pub fn has_formatting(records: Records, key: Key) -> Bool {
   is_flagged(key.digest)
     or (records.is_before_v8 and contents.format_of(key.page.path) == :markdown)
 }
 
-// `versions` has all such versions of each page.
+// Keeps those digests from counting as a change. Each such version that a survey can find in the
+// site gets its present digest. Any other is flagged, and later surveys look for it in the pages
+// that change. `versions` has them all, for each page.
 pub data Upgrade { records: read Records, versions: Map<Place, List<Digest>> = Map() }
 
 pub fn Upgrade.new(records: Records) -> Upgrade {
@@ -35,7 +46,7 @@ pub fn Upgrade.new(records: Records) -> Upgrade {
   if not records.is_before_v8 and not records.has_flagged_digests { return upgrade }
   for digest, pages in needs.of(records).by_digest {
     for page in pages {
-      if is_older(records, Key { digest, page }) {
+      if has_formatting(records, Key { digest, page }) {
         upgrade.versions.get_or_insert(page, []).push(digest)
       }
     }
@@ -50,7 +61,7 @@ pub data Lookalike {
   hash: Text,
   hash_with_stamps: Text,
   // if it's none of its page's versions, but may be one reformatted
-  text: older_markdown.Readings?,
+  text: before_v8_markdown.Readings?,
 }
 
 // Returns none if the page is no Markdown, or can't have become an older version.
@@ -59,7 +70,7 @@ pub fn Upgrade.look_at(self, page: Place, digest: Digest, source: Source) -> Loo
   is_unchanged = @last_digest(page) is some(last) and hash_of(last) == hash_of(digest)
   if is_unchanged and not @records.is_before_v8 { return none }
 
-  parsed = try source.parse_by_older_rules()
+  parsed = try before_v8_markdown.parse(source)
   older = contents.of(parsed)
   hash = contents.digest(older)
   is_unknown = @versions.get(page) is some(own) and not own.any(known => hash_of(known) == hash)
@@ -67,7 +78,7 @@ pub fn Upgrade.look_at(self, page: Place, digest: Digest, source: Source) -> Loo
     digest,
     hash_with_stamps: older.digest_with_stamps else copy hash,
     hash,
-    text: if is_unknown { older_markdown.Readings.of(parsed, source) } else { none },
+    text: if is_unknown { before_v8_markdown.Readings.of(parsed, source) } else { none },
   }
 }
 

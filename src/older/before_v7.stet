@@ -1,8 +1,8 @@
-// Older records kept an HTML page's text without its markup, so no part can be taken out of it. It
-// has to be compared with the whole of the later page.
-import ./alignment { Piece, Stretch }
-import ./ignoring { Ignored }
-import ./versions { Version }
+// Records from before v7 have an HTML page's text without its markup, so no part can be taken out
+// of it. It has to be compared with the whole of the later page.
+import ../alignment { Piece, Stretch }
+import ../ignoring { Ignored }
+import ../versions { Version }
 
 // Returns the two versions to compare. The earlier one gets the later one's numbers wherever that
 // has the same line in an ignored part, so that a new issue number isn't shown.

@@ -1,5 +1,5 @@
-import ./contents { Source }
-import ./differences
+import ../contents { Source }
+import ../differences
 
 fn shown(before: Str, after: Str) -> Text {
   ignored = Ignored { names: ["x"] }
