@@ -69,7 +69,7 @@ test "an abridged page reads as the whole one does, with its own names or none" 
   for names in [ignored, Ignored {}] { expect reading_of(kept, names) == reading_of(page, names) }
 }
 
-test "it can be read with other names too" {
+test "an abridged page can be read with other names" {
   page = Markup.of("""
     <div id=top><nav><a class=promo href=/>Home</a></nav></div>
     <h1>Fair <b class=promo>Buy!</b></h1><div id=sidebar>Issue 412<p class=promo>Buy!</p></div>
@@ -93,7 +93,7 @@ test "an ignored part reads the same if it's outside a <main>, or has one" {
   expect reading_of(Abridged.of(page, ignored).markup(), ignored) == reading_of(page, ignored)
 }
 
-test "it has no words or links that are never contents" {
+test "an abridged page has no words or links that are never contents" {
   page = Markup.of("<!-- A --><script>B</script><nav><a id=c href=d>E</a></nav><p style=f>G")
   expect Abridged.of(page, Ignored {}) == Abridged {
     steps: [

@@ -83,7 +83,10 @@ test "every word that differs is shown, in as few pieces as will do" (one: Sketc
   expect count_shown(before, after, places(before, after)) == fewest_shown(before, after)
 }
 
-test "none is hidden if there's no time to try every match" (one: Sketch, other: Sketch) {
+test "no word that differs is hidden if there's no time to try every match" (
+  one: Sketch,
+  other: Sketch,
+) {
   (before, after) = (drawn(one), drawn(other))
   expect count_shown(before, after, places(before, after, most_tries: 1))
     >= fewest_shown(before, after)

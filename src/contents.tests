@@ -133,7 +133,7 @@ test "a setting that dates the page isn't contents, however its key is put toget
   }
 }
 
-test "any other setting is" {
+test "a setting that doesn't just date the page is contents" {
   setting =
     each("event_date: @ June 2026", "on: 2026-06-@", "revised_fare: @", "revised: Bus @ is off")
   digests = ["14", "28"].map(n => digest(read(:markdown, "---\n{setting.replace("@", n)}\n---")))
@@ -272,7 +272,7 @@ test "the row and column that words are in are contents, and how a table is writ
   expect is_same == (moved == cells)
 }
 
-test "so are the cells that words span, and any table around theirs" {
+test "the cells that words span are contents, and so is any table around theirs" {
   (from, to) = each(
     ("<table><tr><td>a", "<table><tr><td colspan=2>a"),
     ("<table><tr><td>a<tr><td>", "<table><tr><td rowspan=2>a<tr>"),
@@ -287,7 +287,7 @@ test "so are the cells that words span, and any table around theirs" {
   expect digest(read(:html, from)) != digest(read(:html, to))
 }
 
-test "a stamp in a cell, and a table around a page's contents, aren't" {
+test "a stamp in a cell, and a table around a page's contents, aren't contents" {
   page = each("<table><td>Bala<td>Updated @ May 2026", "<table><td colspan=@><td><main>Bala</main>")
   expect digest(read(:html, page.replace("@", "3"))) == digest(read(:html, page.replace("@", "4")))
 }
@@ -320,7 +320,7 @@ test "which words are struck out is contents, and how that's written isn't" (
   }
 }
 
-test "so is a strike on part of a word, on a picture, or after one that's never closed" {
+test "a strike counts on part of a word, on a picture, or after one that's never closed" {
   (from, to) = each(
     ("<s>£5</s>8", "<s>£58</s>"),
     ("<s>a</s><img src=a.jpg>", "<s>a<img src=a.jpg></s>"),

@@ -62,7 +62,7 @@ test "a stamp that's only wrapped into a line, or out of one, isn't shown" {
   expect in_markdown("£5|{before}", "£8|{after}") == "- £5|+ £8"
 }
 
-test "a new date in the middle of a line is" {
+test "a new date in the middle of a line is shown" {
   expect in_markdown("Ann\nUpdated 3 May 2026", "Ann Updated 9 May 2026")
     == "- Ann|+ Ann Updated 9 May 2026"
 }

@@ -14,9 +14,12 @@ const welsh = "cy/newyddion/ffair.md"
 const english = "en/news/fair.md"
 const all_well: List<Text> = ["Nothing needs attention."]
 
+// Runs a scene on a simulated machine, with an empty disk.
+fn with_no_pages(scene: fn()) { scenarios.run(main, autostart: false, scene) }
+
 // Runs a scene on a small paper that has been translated in full.
 fn with_paper(scene: fn()) {
-  scenarios.run(main, autostart: false, () => {
+  with_no_pages(() => {
     write_file(welsh, "# Y ffair\n\n![](/ffair.jpg) Daeth 250 o bobl.")
     write_file(english, "# The fair\n\n![](/ffair.jpg) There were 250 people.")
     scene()
@@ -302,27 +305,30 @@ test "a decision that can't be carried out is refused" with scenarios {
   })
 }
 
-const hall = "# The hall\n\nThe hall was built in 1908 for £1,250, and it will be open on Saturday."
-const neuadd = "# Y neuadd\n\nCodwyd y neuadd yn 1908 am £1,250, a bydd ar agor ddydd Sadwrn."
+const hall_story = [
+  "# Y neuadd\n\nCodwyd y neuadd yn 1908 am £1,250, a bydd ar agor ddydd Sadwrn.",
+  "# The hall\n\nThe hall was built in 1908 for £1,250, and it will be open on Saturday.",
+]
 
 // Adds an English page, and enough Welsh to show which tree is which.
 fn add_hall() {
   append(welsh, "Roedd y ffair yn y neuadd.")
-  write_file("en/news/hall.md", hall)
+  write_file("en/news/hall.md", hall_story[1])
 }
 
 test "a stand-in is untranslated, and translating it leaves the original up to date"
     with scenarios {
   with_paper(() => {
     add_hall()
-    (source, wording) = each((hall, "a copy of"), ("[English](/en/news/hall)", "just a link to"))
+    (source, wording) =
+      each((hall_story[1], "a copy of"), ("[English](/en/news/hall)", "just a link to"))
     write_file("cy/neuadd.md", source)
     expected: List<Text> = ["Untranslated pages (1)", "cy/neuadd.md is {wording} en/news/hall.md"]
     expect surveyed() == expected
     append("en/news/hall.md", "Come!")
     expect surveyed() == expected
 
-    write_file("cy/neuadd.md", neuadd)
+    write_file("cy/neuadd.md", hall_story[0])
     expect surveyed()[0] == "Back in step (1)"
     append("cy/neuadd.md", "Dewch!")
     expect surveyed() == behind("cy/neuadd.md", "en/news/hall.md")
@@ -332,9 +338,9 @@ test "a stand-in is untranslated, and translating it leaves the original up to d
 test "a real translation takes the place of a copy" with scenarios {
   with_paper(() => {
     add_hall()
-    write_file("cy/hall.md", hall)
+    write_file("cy/hall.md", hall_story[1])
     _ = surveyed()
-    write_file("cy/newyddion/neuadd.md", neuadd)
+    write_file("cy/newyddion/neuadd.md", hall_story[0])
     expect surveyed() == ["Untranslated pages (1)", "cy/hall.md is a copy of en/news/hall.md"]
     expect run_command("pairs").stdout.contains("cy/newyddion/neuadd.md and en/news/hall.md")
   })
@@ -343,7 +349,7 @@ test "a real translation takes the place of a copy" with scenarios {
 test "an editor can accept a copy, until either page changes" with scenarios {
   with_paper(() => {
     add_hall()
-    write_file("cy/hall.md", hall)
+    write_file("cy/hall.md", hall_story[1])
     reported = surveyed()
     decide("settle cy/hall.md en/news/hall.md")
     expect surveyed() == all_well
@@ -496,11 +502,10 @@ test "whatever fails, the records are the old ones or the new ones" with scenari
   })
 }
 
-const fair_cy =
-  "# Y ffair\n\n![](/ffair.jpg) Daeth 250 o bobl i'r ffair ac mae £1,340 wedi ei godi.\n\n"
-
-const fair_en =
-  "# The fair\n\n![](/ffair.jpg) There were 250 people at the fair and £1,340 was raised.\n\n"
+const fair_to_stamp = [
+  "# Y ffair\n\n![](/ffair.jpg) Daeth 250 o bobl i'r ffair ac mae £1,340 wedi ei godi.\n\n",
+  "# The fair\n\n![](/ffair.jpg) There were 250 people at the fair and £1,340 was raised.\n\n",
+]
 
 fn replace_in(path: Str, from: Str, to: Str) {
   expect text_of(path).contains(from)
@@ -509,23 +514,11 @@ fn replace_in(path: Str, from: Str, to: Str) {
 
 // Runs a scene on a paper that has been surveyed once, and has stamps in several styles.
 fn with_stamped_paper(scene: fn()) {
-  scenarios.run(main, autostart: false, () => {
-    write_file("cy/ffair.md", "{fair_cy}Diweddarwyd ddiwethaf: 3 Ion 2026\n")
-    write_file("en/fair.md", "{fair_en}Last updated Jan. 3, 2026\n")
-    write_file(
-      "cy/bws.html",
-      """
-        <h1>Y bws</h1><img src="/bws.jpg"><p>Mae bws 67 yn gadael am 8.15 ac yn costio £2.40.</p>
-        <p>Ffoniwch Ann<br>Diweddarwyd 3 Mai 2026</p>
-        """,
-    )
-    write_file(
-      "en/bus.html",
-      """
-        <h1>The bus</h1><img src="/bws.jpg"><p>The 67 bus leaves at 8.15 and the fare is £2.40.</p>
-        <p>Call Ann<br>Last updated 3 May 2026</p>
-        """,
-    )
+  with_no_pages(() => {
+    write_file("cy/ffair.md", "{fair_to_stamp[0]}Diweddarwyd ddiwethaf: 3 Ion 2026\n")
+    write_file("en/fair.md", "{fair_to_stamp[1]}Last updated Jan. 3, 2026\n")
+    write_file(bus_cy, "{bus_story[0]}\n<p>Ffoniwch Ann<br>Diweddarwyd 3 Mai 2026</p>")
+    write_file(bus_en, "{bus_story[1]}\n<p>Call Ann<br>Last updated 3 May 2026</p>")
     write_file(
       "cy/cor.md",
       """
@@ -578,7 +571,7 @@ fn with_stamped_paper(scene: fn()) {
 test "a new stamp isn't an edit" with scenarios {
   with_stamped_paper(() => {
     replace_in("en/fair.md", "Jan. 3", "Feb. 9")
-    replace_in("cy/bws.html", "3 Mai", "9 Medi")
+    replace_in(bus_cy, "3 Mai", "9 Medi")
     replace_in("en/hall.md", "Mon, 4 May 2026 at 10:15 a.m.", "Tue, 9 June 2026 at 3:15 p.m.")
     expect surveyed() == all_well
   })
@@ -642,7 +635,7 @@ test "a stamp that's wrapped into a line is contents from then on" with scenario
 }
 
 // These were saved before "3 Ion 2026" was read as a date, and without any digests with stamps.
-const older_records = """
+const records_from_v1 = """
   \{"trees": \{"left": "cy", "right": "en"}, "rejected": [],
   "pairs": [\{"pages": \{"left": "ffair.md", "right": "fair.md"}, "standing": "matched", "history": \{
     "agreed": \{"left": "b3cd0476f714302e0e62de5a8c024b76", "right": "ae0a815b519a0fdc9f97be7999f55f92"},
@@ -653,9 +646,9 @@ const older_records = """
     "right": \{"digests": \{"fair.md": "426de50504573743e3706c63d1a1a930"}, "stand_ins": []}}}
   """
 
-test "older records still open, and keep their waiting change" with scenarios {
-  scenarios.run(main, autostart: false, () => {
-    write_file(".twinpages/records.json", older_records)
+test "records from v1 still open, and keep their waiting change" with scenarios {
+  with_no_pages(() => {
+    write_file(".twinpages/records.json", records_from_v1)
     expect changes_shown() == "Changes to en/fair.md, for cy/ffair.md\n{not_kept}"
     write_file(
       "cy/ffair.md",
@@ -669,64 +662,60 @@ test "older records still open, and keep their waiting change" with scenarios {
   })
 }
 
-const rugby = "# Bala 24, Bethesda 17\n\n![](/rygbi.jpg)\n\n"
+const rugby_top = "# Bala 24, Bethesda 17\n\n![](/rygbi.jpg)\n\n"
 
-const report_en = """
-  The first team lost at Bala on Saturday, and they will have to win the last of their matches to
-  stay in the division. The forwards were strong in the first half, but the wind was against them
-  after the break and the home side made the most of it.
-
-  The coach said that he was proud of the young players, who were called up at short notice.
-  Training is on Tuesday as usual, and there will be a bus to the next match for anyone who wants to
-  come and cheer.
+const rugby_story = [
   """
+    Collodd y tîm cyntaf yn y Bala ddydd Sadwrn, ac mae'n rhaid iddynt ennill eu gêm olaf i aros yn yr
+    adran. Roedd y blaenwyr yn gryf yn yr hanner cyntaf, ond roedd y gwynt yn eu herbyn ar ôl yr egwyl
+    a manteisiodd y tîm cartref ar hynny.
 
-const report_cy = """
-  Collodd y tîm cyntaf yn y Bala ddydd Sadwrn, ac mae'n rhaid iddynt ennill eu gêm olaf i aros yn yr
-  adran. Roedd y blaenwyr yn gryf yn yr hanner cyntaf, ond roedd y gwynt yn eu herbyn ar ôl yr egwyl
-  a manteisiodd y tîm cartref ar hynny.
-
-  Dywedodd yr hyfforddwr ei fod yn falch o'r chwaraewyr ifanc, a gafodd eu galw ar fyr rybudd. Mae'r
-  ymarfer nos Fawrth fel arfer, a bydd bws i'r gêm nesaf i bawb sydd am ddod i gefnogi.
+    Dywedodd yr hyfforddwr ei fod yn falch o'r chwaraewyr ifanc, a gafodd eu galw ar fyr rybudd. Mae'r
+    ymarfer nos Fawrth fel arfer, a bydd bws i'r gêm nesaf i bawb sydd am ddod i gefnogi.
+    """,
   """
+    The first team lost at Bala on Saturday, and they will have to win the last of their matches to
+    stay in the division. The forwards were strong in the first half, but the wind was against them
+    after the break and the home side made the most of it.
+
+    The coach said that he was proud of the young players, who were called up at short notice.
+    Training is on Tuesday as usual, and there will be a bus to the next match for anyone who wants to
+    come and cheer.
+    """,
+]
 
 fn placeholder(page: Str, partner: Str) -> List<Text> {
   ["Untranslated pages (1)", "{page} is just a placeholder for {partner}"]
 }
 
-const rugby_translated: List<Text> = [
-  "Back in step (1)",
-  "cy/rygbi.md changed, and is taken to match en/rugby.md",
-]
-
 test "a page that says it isn't translated is a placeholder until it is" with scenarios {
-  scenarios.run(main, autostart: false, () => {
+  with_no_pages(() => {
     excuse = each(
       "Nid yw'r dudalen hon ar gael yn Gymraeg.",
       "Cyfieithiad Cymraeg i ddilyn.",
       "Yn dod yn fuan.",
     )
 
-    write_file("cy/rygbi.md", rugby + excuse)
-    write_file("en/rugby.md", rugby + report_en)
+    write_file("cy/rygbi.md", rugby_top + excuse)
+    write_file("en/rugby.md", rugby_top + rugby_story[1])
     expect surveyed() == placeholder("cy/rygbi.md", "en/rugby.md")
-    write_file("cy/rygbi.md", rugby + report_cy)
-    expect surveyed() == rugby_translated
+    write_file("cy/rygbi.md", rugby_top + rugby_story[0])
+    expect surveyed() == caught_up("cy/rygbi.md", "en/rugby.md")
   })
 }
 
-test "an English page can be a placeholder too, and two short pages are a pair" with scenarios {
+test "an English page can be a placeholder, and two short pages are a pair" with scenarios {
   with_paper(() => {
-    write_file("cy/rygbi.md", rugby + report_cy)
-    write_file("en/rugby.md", rugby + "Coming soon.")
+    write_file("cy/rygbi.md", rugby_top + rugby_story[0])
+    write_file("en/rugby.md", rugby_top + "Coming soon.")
     expect surveyed() == placeholder("en/rugby.md", "cy/rygbi.md")
   })
 }
 
 test "an editor can settle a page that's short on purpose" with scenarios {
   with_paper(() => {
-    write_file("cy/rygbi.md", rugby + "Colli eto.")
-    write_file("en/rugby.md", rugby + report_en)
+    write_file("cy/rygbi.md", rugby_top + "Colli eto.")
+    write_file("en/rugby.md", rugby_top + rugby_story[1])
     expect surveyed() == placeholder("cy/rygbi.md", "en/rugby.md")
     decide("settle cy/rygbi.md en/rugby.md")
     for _ in 0..2 { expect surveyed() == all_well }
@@ -738,32 +727,33 @@ test "an editor can settle a page that's short on purpose" with scenarios {
 test "translating a placeholder that had no partner leaves the original up to date" with scenarios {
   with_paper(() => {
     write_file("cy/rygbi.md", "Yn dod yn fuan.")
-    write_file("en/rugby.md", rugby + report_en)
+    write_file("en/rugby.md", rugby_top + rugby_story[1])
     expect surveyed() == ["Untranslated pages (2)", "cy/rygbi.md", "en/rugby.md"]
     if each(false, true) { decide("confirm cy/rygbi.md en/rugby.md") }
-    write_file("cy/rygbi.md", rugby + report_cy)
-    expect surveyed() == rugby_translated
+    write_file("cy/rygbi.md", rugby_top + rugby_story[0])
+    expect surveyed() == caught_up("cy/rygbi.md", "en/rugby.md")
   })
 }
 
-test "so does removing a placeholder before its translation arrives, under any name"
+test "a placeholder can be removed before its translation arrives, and the original isn't behind"
     with scenarios {
   with_paper(() => {
-    write_file("cy/rygbi.md", rugby + "Cyfieithiad i ddilyn.")
-    write_file("en/rugby.md", rugby + report_en)
+    write_file("cy/rygbi.md", rugby_top + "Cyfieithiad i ddilyn.")
+    write_file("en/rugby.md", rugby_top + rugby_story[1])
     _ = surveyed()
     remove_file("cy/rygbi.md")
     for _ in 0..each(0, 2) { _ = surveyed() }
-    (path, expected) = each(("cy/rygbi.md", rugby_translated), ("cy/bala.md", all_well))
-    write_file(path, rugby + report_cy)
+    (path, expected) =
+      each(("cy/rygbi.md", caught_up("cy/rygbi.md", "en/rugby.md")), ("cy/bala.md", all_well))
+    write_file(path, rugby_top + rugby_story[0])
     expect surveyed() == expected
   })
 }
 
 test "a placeholder is listed with its partner, and not with a page that it's like" with scenarios {
   with_paper(() => {
-    write_file("cy/rygbi.md", rugby + "Coming soon.")
-    write_file("en/rugby.md", rugby + report_en)
+    write_file("cy/rygbi.md", rugby_top + "Coming soon.")
+    write_file("en/rugby.md", rugby_top + rugby_story[1])
     write_file("en/table.md", "# Bala, Bethesda\n\nComing soon.")
     _ = surveyed()
     decide("confirm cy/rygbi.md en/rugby.md")
@@ -776,8 +766,8 @@ const rugby_pages = [("cy/rygbi.md", "en/rugby.md"), ("en/rugby.md", "cy/rygbi.m
 // Runs a scene on a paper with two long pages, which have been surveyed as a translation.
 fn with_long_pair(scene: fn()) {
   with_paper(() => {
-    write_file("cy/rygbi.md", "{rugby}{report_cy}\n\n14 Mehefin")
-    write_file("en/rugby.md", "{rugby}{report_en}\n\n14 June")
+    write_file("cy/rygbi.md", "{rugby_top}{rugby_story[0]}\n\n14 Mehefin")
+    write_file("en/rugby.md", "{rugby_top}{rugby_story[1]}\n\n14 June")
     expect surveyed() == all_well
     scene()
   })
@@ -808,7 +798,7 @@ test "a change still waits after its partner has been a stand-in" with scenarios
   })
 }
 
-test "so it does if there was no telling which page was the copy" with scenarios {
+test "a change still waits after there was no telling which page was the copy" with scenarios {
   with_paper(() => {
     original = text_of(welsh)
     _ = surveyed()
@@ -829,7 +819,7 @@ test "a page that comes back from being a stub can catch up" with scenarios {
     replace_in("en/rugby.md", "14", "28")
     _ = surveyed()
     write_file("cy/rygbi.md", original.replace("14", "28"))
-    expect surveyed() == rugby_translated
+    expect surveyed() == caught_up("cy/rygbi.md", "en/rugby.md")
     expect surveyed() == all_well
   })
 }
@@ -859,37 +849,38 @@ fn forget(field: Str) {
 }
 
 // Rewrites the records as they were before they said which changes were waiting.
-fn forget_changes() {
+fn downgrade_before_v5() {
   for field in ["waiting", "knows_changes", "leads"] { forget(field) }
 }
 
-// And before they said which pairs had been translations.
-fn make_records_older() {
-  forget_changes()
+// Rewrites the records as they were before they said which pairs had been translations.
+fn downgrade_before_v3() {
+  downgrade_before_v5()
   for field in ["translated", "knows_translations"] { forget(field) }
 }
 
-test "older records keep a change through a stub too" with scenarios {
+test "records from before v3 keep a change through a stub" with scenarios {
   with_long_pair(() => {
     original = text_of("en/rugby.md")
     is_upgraded_first = each(false, true)
-    if is_upgraded_first { make_records_older() }
+    if is_upgraded_first { downgrade_before_v3() }
     write_file("en/rugby.md", "The fair is postponed.")
     _ = surveyed()
-    if not is_upgraded_first { make_records_older() }
+    if not is_upgraded_first { downgrade_before_v3() }
     write_file("en/rugby.md", original.replace("14", "28"))
     expect surveyed() == behind("en/rugby.md", "cy/rygbi.md")
   })
 }
 
-test "and a stub that they never saw translated isn't taken for a translation" with scenarios {
+test "a stub in records from before v3 isn't taken for a translation if it never was one"
+    with scenarios {
   with_paper(() => {
-    write_file("cy/rygbi.md", rugby + "Yn dod yn fuan.")
-    write_file("en/rugby.md", rugby + report_en)
+    write_file("cy/rygbi.md", rugby_top + "Yn dod yn fuan.")
+    write_file("en/rugby.md", rugby_top + rugby_story[1])
     _ = surveyed()
-    make_records_older()
-    write_file("cy/rygbi.md", rugby + report_cy)
-    expect surveyed() == rugby_translated
+    downgrade_before_v3()
+    write_file("cy/rygbi.md", rugby_top + rugby_story[0])
+    expect surveyed() == caught_up("cy/rygbi.md", "en/rugby.md")
   })
 }
 
@@ -924,13 +915,13 @@ test "a stub that comes back changed under another name is ahead" with scenarios
 
 test "a stand-in is still known for one while its original is missing" with scenarios {
   with_paper(() => {
-    write_file("cy/rygbi.md", rugby + each("Yn dod yn fuan.", report_en))
-    write_file("en/rugby.md", rugby + report_en)
+    write_file("cy/rygbi.md", rugby_top + each("Yn dod yn fuan.", rugby_story[1]))
+    write_file("en/rugby.md", rugby_top + rugby_story[1])
     append(welsh, "Roedd y ffair yn y neuadd.")
     expect surveyed()[0] == "Untranslated pages (1)"
     move_file("en/rugby.md", "aside")
     _ = surveyed()
-    write_file("cy/rygbi.md", rugby + report_cy)
+    write_file("cy/rygbi.md", rugby_top + rugby_story[0])
     if each(false, true) { _ = surveyed() }
     move_file("aside", "en/rugby.md")
     expect not surveyed().has("Changed on one side only (1)")
@@ -939,11 +930,11 @@ test "a stand-in is still known for one while its original is missing" with scen
 
 test "a stub that's translated while its original is missing can then get ahead" with scenarios {
   with_paper(() => {
-    write_file("cy/rygbi.md", rugby + "Yn dod yn fuan.")
-    write_file("en/rugby.md", rugby + report_en)
+    write_file("cy/rygbi.md", rugby_top + "Yn dod yn fuan.")
+    write_file("en/rugby.md", rugby_top + rugby_story[1])
     _ = surveyed()
     move_file("en/rugby.md", "aside")
-    write_file("cy/rygbi.md", rugby + report_cy)
+    write_file("cy/rygbi.md", rugby_top + rugby_story[0])
     _ = surveyed()
     append("cy/rygbi.md", "Mwy.")
     is_back_as_stub = each(false, true)
@@ -983,14 +974,13 @@ data PairModel {
 // Each write has a new stamp. Two short pages would be a pair, so a stand-in needs a full partner.
 fn PairModel.put(edit self, at: Int, shape: Shape) {
   if shape is not :full(_) and @shapes[1 - at] is not :full(_) { return }
-  reports = [report_cy, report_en]
   @shapes[at] = shape
   @writes += 1
   text = match shape {
-    :full(version) => "{reports[at]}\n\nBala {version + 1}"
+    :full(version) => "{rugby_story[at]}\n\nBala {version + 1}"
     :stub => "Yn dod yn fuan."
     :link => "[Bala](/{@paths[1 - at]})"
-    :copied => copy reports[1 - at]
+    :copied => copy rugby_story[1 - at]
     :missing => {
       if read_file(@paths[at]) is not none { remove_file(@paths[at]) }
       return
@@ -998,7 +988,7 @@ fn PairModel.put(edit self, at: Int, shape: Shape) {
   }
 
   @texts[at] = text
-  write_file(@paths[at], "{rugby}{text}\n\nUpdated {@writes} May 2027")
+  write_file(@paths[at], "{rugby_top}{text}\n\nUpdated {@writes} May 2027")
 }
 
 fn PairModel.is_translated(self) -> Bool { @shapes.all(shape => shape is :full(_)) }
@@ -1129,48 +1119,51 @@ test "changes agree with a simple model through stand-ins, removals and moves" (
   })
 }
 
-const bws = "cy/newyddion/bws.md"
-const bus = "en/news/bus.md"
+const uncertain_cy = "cy/newyddion/bws.md"
+const uncertain_en = "en/news/bus.md"
 
 // Runs a scene on a paper with an uncertain pair, whose English page is ahead.
 fn with_uncertain_pair(scene: fn()) {
   with_paper(() => {
-    write_file(bws, "# Y bws\n\nDim bws yfory.")
-    write_file(bus, "# The bus\n\nNo bus tomorrow.")
+    write_file(uncertain_cy, "# Y bws\n\nDim bws yfory.")
+    write_file(uncertain_en, "# The bus\n\nNo bus tomorrow.")
     _ = surveyed()
-    replace_in(bus, "tomorrow", "today")
-    expect surveyed() == ["Uncertain pairs (1)", "{bws} and {bus}"] + behind(bus, bws)
+    replace_in(uncertain_en, "tomorrow", "today")
+    expect surveyed()
+      == ["Uncertain pairs (1)", "{uncertain_cy} and {uncertain_en}"]
+        + behind(uncertain_en, uncertain_cy)
     scene()
   })
 }
 
 test "an uncertain pair that's dropped for a while keeps its waiting change" with scenarios {
   with_uncertain_pair(() => {
-    original = text_of(bws)
+    original = text_of(uncertain_cy)
     rival = "en/news/art.md"
     match each(0..3) {
-      0 => remove_file(bws)
-      1 => write_file(bws, "")
+      0 => remove_file(uncertain_cy)
+      1 => write_file(uncertain_cy, "")
       else => write_file(rival, "# Art\n\nA show.")
     }
 
     expect surveyed()[0].starts_with("Untranslated pages")
     if read_file(rival) is not none { remove_file(rival) }
-    write_file(bws, original)
-    expect surveyed()[2..] == behind(bus, bws, " earlier")
+    write_file(uncertain_cy, original)
+    expect surveyed()[2..] == behind(uncertain_en, uncertain_cy, " earlier")
   })
 }
 
-test "so it does if its own edit parts it, and an editor then confirms it" with scenarios {
+test "an uncertain pair keeps its change if its own edit parts it, and it's then confirmed"
+    with scenarios {
   with_uncertain_pair(() => {
-    append(bus, "## Later\n\nIt is back on Monday.")
-    expect surveyed() == ["Untranslated pages (2)", bws, bus]
-    decide("confirm {bws} {bus}")
-    expect surveyed() == behind(bus, bws, " earlier")
+    append(uncertain_en, "## Later\n\nIt is back on Monday.")
+    expect surveyed() == ["Untranslated pages (2)", uncertain_cy, uncertain_en]
+    decide("confirm {uncertain_cy} {uncertain_en}")
+    expect surveyed() == behind(uncertain_en, uncertain_cy, " earlier")
   })
 }
 
-test "so does a pair that's rejected by mistake" with scenarios {
+test "a pair that's rejected by mistake keeps its waiting change" with scenarios {
   with_paper(() => {
     _ = surveyed()
     append(english, "More.")
@@ -1213,7 +1206,7 @@ test "a change still waits if an editor pairs a page with its partner's successo
   })
 }
 
-test "so it does if the successor left a stub, or a survey finds it after a rejection"
+test "a change still waits if the partner's successor left a stub, and is paired after a rejection"
     with scenarios {
   with_long_pair(() => {
     decide("confirm cy/rygbi.md en/rugby.md")
@@ -1243,7 +1236,7 @@ type Steps = List<Step> where it.size <= 12
 // Two pages are the same distance apart whether or not they're a pair. A page's version is the
 // number of times that it has been edited.
 data PartingModel {
-  paths: [Text; 2] = [bws, bus],
+  paths: [Text; 2] = [uncertain_cy, uncertain_en],
   versions: [Int; 2] = [0, 1],
   seen: [Int; 2] = [0, 1],
   in_step: [Int; 2] = [0, 0],
@@ -1340,17 +1333,19 @@ test "changes agree with a simple model however a pair is parted and made again"
 test "a stand-in's pair doesn't hold on to a page that translates something else" with scenarios {
   with_paper(() => {
     append(welsh, "Roedd y ffair yn y neuadd.")
-    front_page = "{hall}\n\nThe paper is for all of us in the valley, and it comes out monthly."
+    front_page =
+      "{hall_story[1]}\n\nThe paper is for all of us in the valley, and it comes out monthly."
     write_file("en/index.md", front_page)
-    write_file("en/rugby.md", rugby + report_en)
+    write_file("en/rugby.md", rugby_top + rugby_story[1])
     write_file("cy/rygbi.md", each("[English](/en/)", front_page))
     expect surveyed()[1].ends_with(" en/index.md")
-    write_file("cy/rygbi.md", rugby + report_cy)
-    expect surveyed() == ["Untranslated pages (1)", "en/index.md"] + rugby_translated
+    write_file("cy/rygbi.md", rugby_top + rugby_story[0])
+    expect surveyed()
+      == ["Untranslated pages (1)", "en/index.md"] + caught_up("cy/rygbi.md", "en/rugby.md")
   })
 }
 
-test "a link is just a link beside a short page too" with scenarios {
+test "a link is just a link even beside a short page" with scenarios {
   with_paper(() => {
     (link, remark) = each(
       ("# Y neuadd\n\n![](/hall.jpg) [English](/en/hall)", "![](/hall.jpg)"),
@@ -1359,7 +1354,7 @@ test "a link is just a link beside a short page too" with scenarios {
     )
 
     write_file("cy/neuadd.md", link)
-    write_file("en/hall.md", "{hall} {remark}")
+    write_file("en/hall.md", "{hall_story[1]} {remark}")
     expect surveyed() == ["Untranslated pages (1)", "cy/neuadd.md is just a link to en/hall.md"]
   })
 }
@@ -1413,7 +1408,7 @@ test "a newer date in front matter isn't an edit, and doesn't clear one" with sc
 }
 
 // These were saved when "last_edited" was contents, with a change waiting on the English page.
-const records_with_dates = """
+const records_from_v3 = """
   \{"trees": \{"left": "cy", "right": "en"}, "rejected": [], "knows_translations": true,
   "pairs": [\{"pages": \{"left": "a.md", "right": "b.md"}, "standing": "matched", "history": \{
     "agreed": \{"left": "b71b10bcd0bab9cc5222d627373cc4ad", "right": "a19962936231900f1815d675bde8fa51"},
@@ -1423,9 +1418,10 @@ const records_with_dates = """
     "right": \{"digests": \{"b.md": "1afc51c9f74fc468094cedb2179693c2"}}}}
   """
 
-test "records that had such a date in their digests keep their waiting change" with scenarios {
-  scenarios.run(main, autostart: false, () => {
-    write_file(".twinpages/records.json", records_with_dates)
+test "records from v3 keep their waiting change, though their digests had front matter's dates"
+    with scenarios {
+  with_no_pages(() => {
+    write_file(".twinpages/records.json", records_from_v3)
     write_file("cy/a.md", "---\nlast_edited: 2026-05-03\n---\nUn")
     write_file("en/b.md", "---\nlast_edited: 2026-05-03\n---\nOne more")
     expect surveyed() == behind("en/b.md", "cy/a.md", " earlier")
@@ -1434,7 +1430,7 @@ test "records that had such a date in their digests keep their waiting change" w
 
 test "a new icon in a menu isn't an edit" with scenarios {
   with_stamped_paper(() => {
-    append("en/bus.html", "<nav><svg><title>Twitter</title></svg></nav>")
+    append(bus_en, "<nav><svg><title>Twitter</title></svg></nav>")
     expect surveyed() == all_well
   })
 }
@@ -1445,7 +1441,7 @@ test "an edit counts even in text that looks like markup" with scenarios {
       ("en/fair.md", "cy/ffair.md", "It is free for children under\n12. Adults pay £2."),
       ("en/fair.md", "cy/ffair.md", "[Ann]: I told all 12 of them \"no\""),
       ("en/fair.md", "cy/ffair.md", "Children <under 12 years> go free."),
-      ("en/bus.html", "cy/bws.html", "<blockquote>Handy<footer>Ann, aged 12</footer></blockquote>"),
+      (bus_en, bus_cy, "<blockquote>Handy<footer>Ann, aged 12</footer></blockquote>"),
     )
 
     append(page, text)
@@ -1470,10 +1466,10 @@ test "wrapping before a number or inside a link isn't an edit" with scenarios {
 test "a site-wide edit leaves each waiting change, until it's caught up or settled" with scenarios {
   with_stamped_paper(() => {
     append("en/fair.md", "There will be no fair next year.")
-    append("cy/bws.html", "<p>Dim bws ar y Sul.</p>")
+    append(bus_cy, "<p>Dim bws ar y Sul.</p>")
     _ = surveyed()
-    for page in ["cy/ffair.md", "cy/bws.html", "cy/cor.md"] { append(page, "Rhifyn 413") }
-    for page in ["en/fair.md", "en/bus.html", "en/choir.md"] { append(page, "Issue 413") }
+    for page in ["cy/ffair.md", bus_cy, "cy/cor.md"] { append(page, "Rhifyn 413") }
+    for page in ["en/fair.md", bus_en, "en/choir.md"] { append(page, "Issue 413") }
     expect surveyed() == [
       "Changed on one side only (2)",
       "cy/bws.html changed earlier, and en/bus.html may not have caught up",
@@ -1481,8 +1477,7 @@ test "a site-wide edit leaves each waiting change, until it's caught up or settl
     ]
 
     append("cy/ffair.md", "Ni fydd ffair y flwyddyn nesaf.")
-    expect surveyed()
-      == in_doubt("cy/bws.html", "en/bus.html") + caught_up("cy/ffair.md", "en/fair.md")
+    expect surveyed() == in_doubt(bus_cy, bus_en) + caught_up("cy/ffair.md", "en/fair.md")
     decide("settle cy/bws.html en/bus.html")
     expect surveyed() == all_well
   })
@@ -1517,14 +1512,14 @@ test "an edit to both pages never clears a change, whatever the pair goes throug
   })
 }
 
-test "nor does it clear one in older records" with scenarios {
+test "an edit to both pages doesn't clear a change in records from before v5" with scenarios {
   with_paper(() => {
     _ = surveyed()
     append(english, "More.")
     _ = surveyed()
     is_rejected = each(false, true)
     if is_rejected { decide("reject {welsh} {english}") }
-    forget_changes()
+    downgrade_before_v5()
     for page in [welsh, english] { append(page, "413") }
     _ = surveyed()
     if is_rejected { decide("confirm {welsh} {english}") }
@@ -1558,35 +1553,36 @@ test "a change in doubt outlasts a new stamp, fresh wrapping, a move and a stub"
   })
 }
 
-const llifogydd = "cy/newyddion/llifogydd.md"
-const parking = "en/news/parking.md"
-const floods = "en/old/floods.md"
+const floods_cy = "cy/newyddion/llifogydd.md"
+const parking_en = "en/news/parking.md"
+const floods_en = "en/old/floods.md"
 
 // Runs a scene on a paper with a wrong pair, whose Welsh page is ahead.
 fn with_wrong_pair(scene: fn()) {
   with_paper(() => {
-    write_file(llifogydd, "# Llifogydd\n\nRoedd y ffordd ar gau ar ôl y glaw trwm.")
-    write_file(parking, "# Parking\n\nThe council is asking for views on parking.")
-    write_file(floods, "# Floods\n\nThe road was closed.\n\n## Why\n\nThere was heavy rain.")
+    write_file(floods_cy, "# Llifogydd\n\nRoedd y ffordd ar gau ar ôl y glaw trwm.")
+    write_file(parking_en, "# Parking\n\nThe council is asking for views on parking.")
+    write_file(floods_en, "# Floods\n\nThe road was closed.\n\n## Why\n\nThere was heavy rain.")
     _ = surveyed()
-    append(llifogydd, "Mae ar agor eto.")
-    expect surveyed().last_items(2) == behind(llifogydd, parking)
+    append(floods_cy, "Mae ar agor eto.")
+    expect surveyed().last_items(2) == behind(floods_cy, parking_en)
     scene()
   })
 }
 
 test "a page keeps its change when an editor corrects its pair" with scenarios {
   with_wrong_pair(() => {
-    if each(false, true) { decide("reject {llifogydd} {parking}") }
+    if each(false, true) { decide("reject {floods_cy} {parking_en}") }
     for _ in 0..each(0, 2) { _ = surveyed() }
-    decide("confirm {llifogydd} {floods}")
-    expect surveyed() == ["Untranslated pages (1)", parking] + behind(llifogydd, floods, " earlier")
-    append(floods, "It is open again.")
-    expect surveyed()[2..] == caught_up(floods, llifogydd)
+    decide("confirm {floods_cy} {floods_en}")
+    expect surveyed()
+      == ["Untranslated pages (1)", parking_en] + behind(floods_cy, floods_en, " earlier")
+    append(floods_en, "It is open again.")
+    expect surveyed()[2..] == caught_up(floods_en, floods_cy)
   })
 }
 
-test "so it does when a survey corrects it" with scenarios {
+test "a page keeps its change when a survey corrects its pair" with scenarios {
   with_paper(() => {
     write_file("en/letter.md", "Dear editor")
     move_file(english, "aside")
@@ -1606,19 +1602,20 @@ test "so it does when a survey corrects it" with scenarios {
   })
 }
 
-test "the change outlasts the wrong partner's edits, moves, and an upgrade" with scenarios {
+test "a change outlasts a wrong partner's edits, moves, and an upgrade from before v5"
+    with scenarios {
   with_wrong_pair(() => {
     upgraded = each(0..3)  // before the rejection, after it, or never
-    if upgraded == 0 { forget_changes() }
-    decide("reject {llifogydd} {parking}")
-    if upgraded == 1 { forget_changes() }
+    if upgraded == 0 { downgrade_before_v5() }
+    decide("reject {floods_cy} {parking_en}")
+    if upgraded == 1 { downgrade_before_v5() }
     for _ in 0..2 {
-      append(parking, "More.")
+      append(parking_en, "More.")
       _ = surveyed()
     }
 
-    move_file(llifogydd, "cy/llifogydd.md")
-    move_file(floods, "en/floods.md")
+    move_file(floods_cy, "cy/llifogydd.md")
+    move_file(floods_en, "en/floods.md")
     _ = surveyed()
     decide("confirm cy/llifogydd.md en/floods.md")
     expect surveyed()[2..] == behind("cy/llifogydd.md", "en/floods.md", " earlier")
@@ -1627,44 +1624,44 @@ test "the change outlasts the wrong partner's edits, moves, and an upgrade" with
 
 test "a page that's edited between a rejection and a confirmation is ahead" with scenarios {
   with_wrong_pair(() => {
-    decide("settle {llifogydd} {parking}")
-    decide("reject {llifogydd} {parking}")
+    decide("settle {floods_cy} {parking_en}")
+    decide("reject {floods_cy} {parking_en}")
     is_edited = each(false, true)
-    if is_edited { append(llifogydd, "Mwy.") }
+    if is_edited { append(floods_cy, "Mwy.") }
     _ = surveyed()
-    decide("confirm {llifogydd} {floods}")
-    expect surveyed()[2..] == if is_edited { behind(llifogydd, floods, " earlier") } else { [] }
+    decide("confirm {floods_cy} {floods_en}")
+    expect surveyed()[2..] == if is_edited { behind(floods_cy, floods_en, " earlier") } else { [] }
   })
 }
 
 test "a partner that's newer than the change isn't put behind, and nor is one that it's undone for"
     with scenarios {
   with_wrong_pair(() => {
-    if each(false, true) { forget_changes() }
-    decide("reject {llifogydd} {parking}")
+    if each(false, true) { downgrade_before_v5() }
+    decide("reject {floods_cy} {parking_en}")
     match each(0..3) {
-      0 => append(floods, "It is open again.")
-      1 => replace_in(llifogydd, "\n\nMae ar agor eto.", "")
+      0 => append(floods_en, "It is open again.")
+      1 => replace_in(floods_cy, "\n\nMae ar agor eto.", "")
       else => {
-        move_file(floods, "aside")
+        move_file(floods_en, "aside")
         _ = surveyed()
-        move_file("aside", floods)
+        move_file("aside", floods_en)
       }
     }
 
     _ = surveyed()
-    decide("confirm {llifogydd} {floods}")
-    expect surveyed() == ["Untranslated pages (1)", parking]
+    decide("confirm {floods_cy} {floods_en}")
+    expect surveyed() == ["Untranslated pages (1)", parking_en]
   })
 }
 
 test "two pages that each bring a change start in step" with scenarios {
   with_wrong_pair(() => {
-    decide("settle {llifogydd} {parking}")
-    for page in [llifogydd, english] { append(page, "Bala") }
+    decide("settle {floods_cy} {parking_en}")
+    for page in [floods_cy, english] { append(page, "Bala") }
     expect surveyed().has("Changed on one side only (2)")
-    if each(false, true) { forget_changes() }
-    decide("confirm {llifogydd} {english}")
+    if each(false, true) { downgrade_before_v5() }
+    decide("confirm {floods_cy} {english}")
     expect surveyed().all(line => not line.contains("changed"))
   })
 }
@@ -1704,14 +1701,14 @@ test "a new date for an event is an edit, and the page's own isn't" with scenari
 
 test "a change outlasts going back to a wrong partner that was edited meanwhile" with scenarios {
   with_wrong_pair(() => {
-    decide("reject {llifogydd} {parking}")
-    append(parking, "More.")
+    decide("reject {floods_cy} {parking_en}")
+    append(parking_en, "More.")
     _ = surveyed()
-    decide("confirm {llifogydd} {parking}")
-    expect surveyed() == ["Untranslated pages (1)", floods]
-    decide("reject {llifogydd} {parking}")
-    decide("confirm {llifogydd} {floods}")
-    expect surveyed()[2..] == behind(llifogydd, floods, " earlier")
+    decide("confirm {floods_cy} {parking_en}")
+    expect surveyed() == ["Untranslated pages (1)", floods_en]
+    decide("reject {floods_cy} {parking_en}")
+    decide("confirm {floods_cy} {floods_en}")
+    expect surveyed()[2..] == behind(floods_cy, floods_en, " earlier")
   })
 }
 
@@ -1719,7 +1716,7 @@ test "a change outlasts going back to a wrong partner that was edited meanwhile"
 fn check_edit_is_listed(format: Str, markup: Str, from: Str, to: Str) {
   with_stamped_paper(() => {
     (page, partner) = if format == "html" {
-      ("en/bus.html", "cy/bws.html")
+      (bus_en, bus_cy)
     } else {
       ("en/fair.md", "cy/ffair.md")
     }
@@ -1770,15 +1767,15 @@ test "a page with <main> in indented code finds its partner, and its edits are s
 
 test "a change outlasts a wrong pair that it makes too uneven to be a translation" with scenarios {
   with_wrong_pair(() => {
-    decide("settle {llifogydd} {parking}")
-    decide("confirm {llifogydd} {parking}")
-    append(floods, report_en)
+    decide("settle {floods_cy} {parking_en}")
+    decide("confirm {floods_cy} {parking_en}")
+    append(floods_en, rugby_story[1])
     _ = surveyed()
-    append(llifogydd, report_cy)
-    expect surveyed().has("{parking} is just a placeholder for {llifogydd}")
-    decide("reject {llifogydd} {parking}")
-    decide("confirm {llifogydd} {floods}")
-    expect surveyed()[2..] == behind(llifogydd, floods, " earlier")
+    append(floods_cy, rugby_story[0])
+    expect surveyed().has("{parking_en} is just a placeholder for {floods_cy}")
+    decide("reject {floods_cy} {parking_en}")
+    decide("confirm {floods_cy} {floods_en}")
+    expect surveyed()[2..] == behind(floods_cy, floods_en, " earlier")
   })
 }
 
@@ -1818,7 +1815,7 @@ test "a survey keeps its pages' words, unless it's a dry run or it fails" with s
   })
 }
 
-test "their text is never put in a tree, or replaced if damaged" with scenarios {
+test "pages' text is never put in a tree, or replaced if damaged" with scenarios {
   with_paper(() => {
     write_file("page-texts/a.md", "")
     expect run_command("survey cy page-texts --records .")
@@ -1845,68 +1842,70 @@ fn changes_shown(page: Str = "") -> Text {
 
 const none_waiting = "No changes are waiting."
 
-const sample_fair = """
-  # The fair
-
-  ![](/ffair.jpg) There were 250 people at the fair and £1,340 was raised.
-
-  ## Tickets
-
-  Tickets are £5. Children are free.
-
-  Bring a chair.
-
-  - Tea
-  - Cake
-
-  ## Thanks
-
-  The committee is grateful to all. So is the school.
-
-  Last updated: 3 May 2026
+const fair_in_sections = [
   """
+    # Y ffair
 
-const sample_ffair = """
-  # Y ffair
+    ![](/ffair.jpg) Daeth 250 o bobl i'r ffair ac mae £1,340 wedi ei godi.
 
-  ![](/ffair.jpg) Daeth 250 o bobl i'r ffair ac mae £1,340 wedi ei godi.
+    ## Tocynnau
 
-  ## Tocynnau
+    Mae tocynnau yn £5. Mae plant am ddim.
 
-  Mae tocynnau yn £5. Mae plant am ddim.
+    Dewch â chadair.
 
-  Dewch â chadair.
+    - Te
+    - Cacen
 
-  - Te
-  - Cacen
+    ## Diolch
 
-  ## Diolch
+    Mae'r pwyllgor yn diolch i bawb. Mae'r ysgol yn diolch hefyd.
 
-  Mae'r pwyllgor yn diolch i bawb. Mae'r ysgol yn diolch hefyd.
-
-  Diweddarwyd ddiwethaf: 3 Mai 2026
+    Diweddarwyd ddiwethaf: 3 Mai 2026
+    """,
   """
+    # The fair
 
-const sample_bws = """
-  <title>Y bws</title><h1>Y bws</h1><img src=/bws.jpg><p>Mae bws 67 yn gadael am 8.15 ac yn costio
-  £2.40.</p><table><tr><th>Lle<th>Llun<th>Mawrth<tr><td>Gerlan<td>7.30<td></table>
-  <p>Bws a thrên ar y Sul.</p><div class=side>Rhifyn 412</div>
-  """
+    ![](/ffair.jpg) There were 250 people at the fair and £1,340 was raised.
 
-const sample_bus = """
-  <title>The bus</title><h1>The bus</h1><img src=/bws.jpg><p>The 67 bus leaves at 8.15 and the fare
-  is £2.40.</p><table><tr><th>Place<th>Monday<th>Tuesday<tr><td>Gerlan<td>7.30<td></table>
-  <p>Bus and train on Sunday.</p><div class=side>Issue 412</div>
+    ## Tickets
+
+    Tickets are £5. Children are free.
+
+    Bring a chair.
+
+    - Tea
+    - Cake
+
+    ## Thanks
+
+    The committee is grateful to all. So is the school.
+
+    Last updated: 3 May 2026
+    """,
+]
+
+const bus_with_timetable = [
   """
+    <title>Y bws</title>{bus_story[0]}
+    <table><tr><th>Lle<th>Llun<th>Mawrth<tr><td>Gerlan<td>7.30<td></table>
+    <p>Bws a thrên ar y Sul.</p><div class=side>Rhifyn 412</div>
+    """,
+  """
+    <title>The bus</title>{bus_story[1]}
+    <table><tr><th>Place<th>Monday<th>Tuesday<tr><td>Gerlan<td>7.30<td></table>
+    <p>Bus and train on Sunday.</p><div class=side>Issue 412</div>
+    """,
+]
 
 // Runs a scene on a paper of four pairs, each of which has a change that a survey has found.
 fn with_four_changes(scene: fn()) {
-  scenarios.run(main, autostart: false, () => {
+  with_no_pages(() => {
     for (path, text) in [
-      ("cy/ffair.md", sample_ffair),
-      ("en/fair.md", sample_fair),
-      ("cy/bws.html", sample_bws),
-      ("en/bus.html", sample_bus),
+      ("cy/ffair.md", fair_in_sections[0]),
+      ("en/fair.md", fair_in_sections[1]),
+      (bus_cy, bus_with_timetable[0]),
+      (bus_en, bus_with_timetable[1]),
       (
         "cy/cor.md",
         "# Y côr\n\n![](/cor.jpg) Mae 48 yn y côr ac mae 315 o [docynnau](/tickets-2026.pdf) ar werth.",
@@ -1934,9 +1933,9 @@ fn with_four_changes(scene: fn()) {
       ("en/fair.md", "- Cake", "- Cake\n- Ice cream"),
       ("en/fair.md", "all. So is the school.", "all.\n\nSo is the school.\n\n![](/band.jpg)"),
       ("en/fair.md", "3 May", "9 May"),
-      ("cy/bws.html", "bws</title>", "bws newydd</title>"),
-      ("cy/bws.html", "<td>7.30<td>", "<td><td>7.30"),
-      ("cy/bws.html", "Bws a", "<s>Bws a</s>"),
+      (bus_cy, "bws</title>", "bws newydd</title>"),
+      (bus_cy, "<td>7.30<td>", "<td><td>7.30"),
+      (bus_cy, "Bws a", "<s>Bws a</s>"),
       ("cy/cor.md", "# Y côr", "# Y côr meibion"),
       ("cy/cor.md", "2026", "2027"),
       ("en/hall.html", "<table>", "<table><tr><td><td>"),
@@ -1992,11 +1991,11 @@ test "edits add up or drop out, and a partner in doubt has its own shown" with s
       replace_in("en/fair.md", from, to)
     }
 
-    for page in ["cy/bws.html", "en/bus.html"] { replace_in(page, "412", "413") }
+    for page in [bus_cy, bus_en] { replace_in(page, "412", "413") }
     replace_in("en/choir.md", "# The", "# The male voice")
     replace_in("en/choir.md", "2026", "2027")
-    expect surveyed()[1] == in_doubt("cy/bws.html", "en/bus.html")[1]
-    expect changes_shown(each("en/bus.html", "./cy/bws.html")) == """
+    expect surveyed()[1] == in_doubt(bus_cy, bus_en)[1]
+    expect changes_shown(each(bus_en, "./cy/bws.html")) == """
       Changes to cy/bws.html, for en/bus.html
         Under "Y bws":
         - | Gerlan | 7.30 |
@@ -2108,7 +2107,7 @@ test "whatever fails, a survey loses no text that a change needs" with scenarios
   })
 }
 
-test "nor does a command that runs beside another" with scenarios {
+test "a command that runs beside another loses no text that a change needs" with scenarios {
   set_time_limit(120s)
   with_paper(() => {
     prepare_second_edit()
@@ -2120,18 +2119,18 @@ test "a change is shown from its start for a new partner, as soon as that's conf
     with scenarios {
   with_wrong_pair(() => {
     if each(false, true) {
-      decide("reject {llifogydd} {parking}")
+      decide("reject {floods_cy} {parking_en}")
       expect changes_shown() == none_waiting
     }
 
-    append(llifogydd, "Diolch.")
+    append(floods_cy, "Diolch.")
     _ = surveyed()
-    page = each(llifogydd, "cy/llifogydd.md")
-    if page != llifogydd { move_file(llifogydd, page) }
+    page = each(floods_cy, "cy/llifogydd.md")
+    if page != floods_cy { move_file(floods_cy, page) }
     _ = surveyed()
-    decide("confirm {page} {floods}")
+    decide("confirm {page} {floods_en}")
     expect changes_shown() == """
-      Changes to {page}, for {floods}
+      Changes to {page}, for {floods_en}
         Under "Llifogydd":
         + Mae ar agor eto.
         + Diolch.
@@ -2177,13 +2176,13 @@ test "no new date is shown beside a change, and nor is a stamp that's only wrapp
 
 const not_kept = "  Its earlier text wasn't kept."
 
-test "older records show each waiting change, as far as its text was kept" with scenarios {
+test "records from before v6 show each waiting change, as far as its text was kept" with scenarios {
   with_paper(() => {
     _ = surveyed()
     append(english, "More.")
     _ = surveyed()
     for shelf in shelves() { remove_file(shelf) }
-    if each(false, true) { make_records_older() }
+    if each(false, true) { downgrade_before_v3() }
     title = "Changes to {english}, for {welsh}"
     expect changes_shown() == "{title}\n{not_kept}"
 
@@ -2206,21 +2205,24 @@ const sidebars = [
   "<div id=sidebar><div><img src=/clawr-412.jpg alt=Cover></div><p>Issue 412 is in the shops and it is <a href=/issue-412.pdf>on the web</a> too.</p></div>",
 ]
 
-const bws_page = "cy/bws.html"
-const bus_page = "en/bus.html"
+const bus_cy = "cy/bws.html"
+const bus_en = "en/bus.html"
+
+const bus_story = [
+  "<h1>Y bws</h1><img src=/bws.jpg><p>Mae bws 67 yn gadael am 8.15 ac yn costio £2.40.</p>",
+  "<h1>The bus</h1><img src=/bws.jpg><p>The 67 bus leaves at 8.15 and the fare is £2.40.</p>",
+]
+
 const quarry = "<h1>The quarry</h1><img src=/streic.jpg><p>The great strike began in 1900 and it was three years before the men went back to the quarry.</p>"
 
 // Runs a scene on a paper whose template has no <main>, once that has been surveyed.
 fn with_sidebars(scene: fn()) {
-  scenarios.run(main, autostart: false, () => {
+  with_no_pages(() => {
     write_file(
-      bws_page,
-      "{sidebars[0]}<h1>Y bws</h1><img src=/bws.jpg><p>Mae bws 67 yn gadael am 8.15 ac yn costio £2.40.</p><div class=promotion>Mae plant yn talu £1.</div>\n",
+      bus_cy,
+      "{sidebars[0]}{bus_story[0]}<div class=promotion>Mae plant yn talu £1.</div>\n",
     )
-    write_file(
-      bus_page,
-      "{sidebars[1]}<h1>The bus</h1><img src=/bws.jpg><p>The 67 bus leaves at 8.15 and the fare is £2.40.</p><div class=promotion>Children pay £1.</div>\n",
-    )
+    write_file(bus_en, "{sidebars[1]}{bus_story[1]}<div class=promotion>Children pay £1.</div>\n")
     write_file(
       "cy/neuadd.html",
       "<h1>Y neuadd</h1><img src=/neuadd.jpg><p>Mae lle i 180 yn y neuadd ac mae yno ers 1911.</p>{sidebars[0]}\n",
@@ -2242,8 +2244,8 @@ fn add_quarry() {
 
 fn new_issue(from: Str, to: Str) {
   for page in [
-    bws_page,
-    bus_page,
+    bus_cy,
+    bus_en,
     "cy/neuadd.html",
     "en/hall.html",
     "cy/chwarel.html",
@@ -2276,11 +2278,10 @@ test "named parts aren't contents, and the names are remembered until they're re
       """
 
     new_issue("412", "413")
-    replace_in(bus_page, "£2.40", "£2.60")
-    replace_in(bus_page, "£1.", "£2.")
+    replace_in(bus_en, "£2.40", "£2.60")
+    replace_in(bus_en, "£1.", "£2.")
     replace_in("en/hall.html", "£20", "£22")
-    expect surveyed()
-      == while_ignoring("sidebar, promo", copied_quarry + behind(bus_page, bws_page))
+    expect surveyed() == while_ignoring("sidebar, promo", copied_quarry + behind(bus_en, bus_cy))
     expect changes_shown() == """
       Changes to en/bus.html, for cy/bws.html
         Under "The bus":
@@ -2290,7 +2291,7 @@ test "named parts aren't contents, and the names are remembered until they're re
         + Children pay £2.
       """
 
-    decide("settle {bws_page} {bus_page}")
+    decide("settle {bus_cy} {bus_en}")
     expect surveyed("--ignore adverts,sidebar") == while_ignoring("adverts, sidebar", copied_quarry)
     expect run_command("survey cy en --ignore 'promo,side bar'")
       == failure(2, "--ignore takes names without spaces, and with one comma between each two")
@@ -2347,31 +2348,31 @@ const new_fare = """
 test "a change outlasts new names or comes with them, and can still be undone" with scenarios {
   with_sidebars(() => {
     option = before_new_names()
-    replace_in(bus_page, "£2.40", "£2.60")
+    replace_in(bus_en, "£2.40", "£2.60")
     when = each("", " earlier")
     if when != "" { _ = surveyed() }
     for how in ["{option} --dry-run", option] {
-      expect without_names(surveyed(how)) == behind(bus_page, bws_page, when)
+      expect without_names(surveyed(how)) == behind(bus_en, bus_cy, when)
     }
 
     expect changes_shown() == new_fare
-    replace_in(bus_page, "£2.60", "£2.40")
-    expect without_names(surveyed()) == caught_up(bus_page, bws_page)
+    replace_in(bus_en, "£2.60", "£2.40")
+    expect without_names(surveyed()) == caught_up(bus_en, bus_cy)
   })
 }
 
 test "a new name takes its part out of a change that was already waiting" with scenarios {
   with_sidebars(() => {
-    replace_in(bus_page, "£2.40", "£2.60")
+    replace_in(bus_en, "£2.40", "£2.60")
     _ = surveyed()
     new_issue("412", "413")
-    if each(false, true) { expect surveyed() == in_doubt(bus_page, bws_page) }
-    expect surveyed("--ignore sidebar")[1..] == behind(bus_page, bws_page, " earlier")
+    if each(false, true) { expect surveyed() == in_doubt(bus_en, bus_cy) }
+    expect surveyed("--ignore sidebar")[1..] == behind(bus_en, bus_cy, " earlier")
     expect changes_shown() == new_fare
   })
 }
 
-test "a change that was all in that part stays listed, in case the name is a mistake"
+test "a change that was all in a newly named part stays listed, in case the name is a mistake"
     with scenarios {
   with_sidebars(() => {
     replace_in("en/hall.html", "£20", "£22")
@@ -2397,26 +2398,26 @@ test "an edit doesn't count in a part that the survey starts or stops ignoring" 
 test "a page that's away while the names change comes back unchanged" with scenarios {
   with_sidebars(() => {
     option = before_new_names()
-    text = text_of(bus_page)
+    text = text_of(bus_en)
     is_missing = each(false, true)
-    if is_missing { remove_file(bus_page) } else { write_file(bus_page, "English only") }
+    if is_missing { remove_file(bus_en) } else { write_file(bus_en, "English only") }
     if each(false, true) { _ = surveyed() }
     _ = surveyed(option)
-    write_file(bus_page, text)
+    write_file(bus_en, text)
     if option == "--ignore sidebar" { new_issue("412", "413") }
     expect without_names(surveyed())
-      == if is_missing { all_well } else { caught_up(bus_page, bws_page) }
+      == if is_missing { all_well } else { caught_up(bus_en, bus_cy) }
   })
 }
 
 test "a page keeps its confirmation if it moves as the names change" with scenarios {
   with_sidebars(() => {
     option = before_new_names()
-    decide("confirm {bws_page} {bus_page}")
-    replace_in(bus_page, "412", "413")
-    move_file(bus_page, "en/coach.html")
+    decide("confirm {bus_cy} {bus_en}")
+    replace_in(bus_en, "412", "413")
+    move_file(bus_en, "en/coach.html")
     expect without_names(surveyed(option)) == all_well
-    expect run_command("pairs").stdout.contains("Confirmed (1)\n  {bws_page} and en/coach.html\n")
+    expect run_command("pairs").stdout.contains("Confirmed (1)\n  {bus_cy} and en/coach.html\n")
   })
 }
 
@@ -2433,9 +2434,9 @@ test "new names leave a Markdown page's change as it was, however it's wrapped" 
 }
 
 fn prepare_new_names() {
-  replace_in(bus_page, "£2.40", "£2.50")
+  replace_in(bus_en, "£2.40", "£2.50")
   _ = surveyed()
-  replace_in(bus_page, "£2.50", "£2.60")
+  replace_in(bus_en, "£2.50", "£2.60")
 }
 
 test "whatever fails, new names come with all of their digests and text, or not at all"
@@ -2450,11 +2451,11 @@ test "whatever fails, new names come with all of their digests and text, or not 
   })
 }
 
-test "so they do beside another command" with scenarios {
+test "new names come with all of their digests and text beside another command" with scenarios {
   set_time_limit(120s)
   with_sidebars(() => {
     prepare_new_names()
-    other = each("survey cy en --ignore promo --dry-run", "settle {bws_page} {bus_page}")
+    other = each("survey cy en --ignore promo --dry-run", "settle {bus_cy} {bus_en}")
     check_concurrent("survey cy en --ignore sidebar", other, reads: ["changes"])
   })
 }
@@ -2473,21 +2474,21 @@ test "translating a copy that a sidebar had hidden leaves the original up to dat
 
 test "a name that makes a page look like a stub doesn't lose its change" with scenarios {
   with_sidebars(() => {
-    replace_in(bus_page, "<img src=/bws.jpg>", "<div id=story><img src=/bws.jpg>")
-    append(bus_page, "</div>")
+    replace_in(bus_en, "<img src=/bws.jpg>", "<div id=story><img src=/bws.jpg>")
+    append(bus_en, "</div>")
     expect surveyed() == all_well
-    replace_in(bus_page, "The bus", "The late bus")
+    replace_in(bus_en, "The bus", "The late bus")
     if each(false, true) { _ = surveyed() }
-    expect surveyed("--ignore sidebar,story")[1..] == placeholder(bus_page, bws_page)
-    expect surveyed("--ignore sidebar")[1..] == behind(bus_page, bws_page, " earlier")
+    expect surveyed("--ignore sidebar,story")[1..] == placeholder(bus_en, bus_cy)
+    expect surveyed("--ignore sidebar")[1..] == behind(bus_en, bus_cy, " earlier")
   })
 }
 
 data OlderShelf { by_digest: Map<Text, Map<Place, List<u8>>> = Map() }
 OlderShelf is Bytes
 
-// Leaves the records as the last release would have.
-fn forget_markup() {
+// Rewrites the records as they were before they had names to ignore, or pages' markup.
+fn downgrade_before_v7() {
   forget("ignored")
   forget("ignored_earlier")
   for name in shelves() {
@@ -2504,37 +2505,37 @@ fn forget_markup() {
   }
 }
 
-test "older records keep their change through new names, and show it without issue numbers"
+test "records from before v7 keep a change through new names, and show it without issue numbers"
     with scenarios {
   with_sidebars(() => {
-    replace_in(bus_page, "£2.40", "£2.60")
+    replace_in(bus_en, "£2.40", "£2.60")
     _ = surveyed()
-    forget_markup()
-    expect surveyed("--ignore sidebar")[1..] == behind(bus_page, bws_page, " earlier")
+    downgrade_before_v7()
+    expect surveyed("--ignore sidebar")[1..] == behind(bus_en, bus_cy, " earlier")
     expect changes_shown() == new_fare
     if each(false, true) {
       new_issue("412", "413")
-      expect surveyed()[1..] == behind(bus_page, bws_page, " earlier")
+      expect surveyed()[1..] == behind(bus_en, bus_cy, " earlier")
       expect changes_shown() == new_fare
     } else {
-      replace_in(bus_page, "£2.60", "£2.40")
-      expect surveyed()[1..] == caught_up(bus_page, bws_page)
+      replace_in(bus_en, "£2.60", "£2.40")
+      expect surveyed()[1..] == caught_up(bus_en, bus_cy)
     }
   })
 }
 
 test "a missing page comes back unchanged after new names, even without its markup" with scenarios {
   with_sidebars(() => {
-    move_file(bus_page, "aside")
+    move_file(bus_en, "aside")
     _ = surveyed()
     if each(false, true) {
-      forget_markup()
+      downgrade_before_v7()
     } else {
       for shelf in shelves() { remove_file(shelf) }
     }
 
     for names in ["sidebar", "promo,sidebar"] { _ = surveyed("--ignore {names}") }
-    move_file("aside", each(bus_page, "en/coach.html"))
+    move_file("aside", each(bus_en, "en/coach.html"))
     expect surveyed() == while_ignoring("promo, sidebar")
   })
 }
@@ -2548,7 +2549,7 @@ fn is_ignored(region: Region, names: Choice) -> Bool { region != :story and name
 
 // Each region has a number, which an edit makes higher than any so far.
 fn write_regions(numbers: [[Int; 3]; 2]) {
-  for at, page in [bws_page, bus_page] {
+  for at, page in [bus_cy, bus_en] {
     words = ["mae yn y", "is in the"][at]
     write_file(
       page,
@@ -2562,11 +2563,11 @@ fn write_regions(numbers: [[Int; 3]; 2]) {
 }
 
 test "changes agree with a simple model however the names change" (acts: Acts) with scenarios {
-  scenarios.run(main, autostart: false, () => {
+  with_no_pages(() => {
     var numbers = [[0; 3]; 2], names: Choice = [false, false], ahead: Int? = none
     write_regions(numbers)
     _ = surveyed()
-    decide("confirm {bws_page} {bus_page}")
+    decide("confirm {bus_cy} {bus_en}")
     var last = numbers, agreed = numbers
     for step, act in acts + [:survey(none)] {
       if act is :edit_in(region, in_welsh) {
@@ -2575,7 +2576,7 @@ test "changes agree with a simple model however the names change" (acts: Acts) w
       }
 
       if act is :settle {
-        decide("settle {bws_page} {bus_page}")
+        decide("settle {bus_cy} {bus_en}")
         (ahead, agreed) = (none, last)
       }
 
@@ -2599,7 +2600,7 @@ test "changes agree with a simple model however the names change" (acts: Acts) w
       expect report.has("Ignoring: {list.join(", ")}") == not list.is_empty()
       expect report.has("Changed on one side only (1)") == (ahead is not none)
       at = ahead else continue
-      expect report[report.size - 1].starts_with("{[bws_page, bus_page][at]} changed")
+      expect report[report.size - 1].starts_with("{[bus_cy, bus_en][at]} changed")
       shown = changes_shown()
       expect not list.any(name => shown.contains(name))
       expect shown.contains("+ story {["mae yn y", "is in the"][at]}")
@@ -2623,7 +2624,7 @@ const june = ["cy/mehefin.md", "en/june.md"]
 
 // Runs a scene on a paper whose latest story has a new price waiting in English.
 fn with_june_waiting(scene: fn()) {
-  scenarios.run(main, autostart: false, () => {
+  with_no_pages(() => {
     write_file(latest[0], "# Mehefin\n\n![](/cor.jpg) {choir_story[0]}\n\nMae'r tocynnau yn £5.\n")
     write_file(latest[1], "# June\n\n![](/cor.jpg) {choir_story[1]}\n\nTickets are £5.\n")
     expect surveyed() == all_well
@@ -2678,7 +2679,7 @@ const apology = """
 const copied_fair: List<Text> = ["Untranslated pages (1)", "cy/ffair.md is a copy of en/fair.md"]
 
 test "a copy under an apology is a copy, until it's translated" with scenarios {
-  scenarios.run(main, autostart: false, () => {
+  with_no_pages(() => {
     // Without these, only the apology shows which tree is Welsh.
     if each(true, false) {
       for at in 0..2 { write_july(at) }
@@ -2692,9 +2693,9 @@ test "a copy under an apology is a copy, until it's translated" with scenarios {
   })
 }
 
-test "nor does its translation put the original behind if older records took it for one"
+test "translating a copy that records from before v8 had missed leaves the original up to date"
     with scenarios {
-  scenarios.run(main, autostart: false, () => {
+  with_no_pages(() => {
     write_file("en/fair.md", "# The fair\n\n![](/f.jpg) {fair_story[1]}\n")
     write_file("cy/ffair.md", "# Y ffair\n\n{apology}\n\n![](/f.jpg) {fair_story[1]}\n")
     _ = surveyed()
@@ -2720,7 +2721,7 @@ const about_us = """
   """
 
 test "a stub's link to another site, or to a front page, makes no lasting pair" with scenarios {
-  scenarios.run(main, autostart: false, () => {
+  with_no_pages(() => {
     (page, sentence) = each(
       ("en/about.md", "Cawsom grant gan [y Loteri](https://lottery.example/about)."),
       ("en/index.md", "Cyfieithiad i ddilyn. [English](/en/)"),
@@ -2738,28 +2739,25 @@ test "a stub's link to another site, or to a front page, makes no lasting pair" 
   })
 }
 
-const ffair_page = "cy/ffair.html"
-const fair_page = "en/fair.html"
+const fair_cy = "cy/ffair.html"
+const fair_en = "en/fair.html"
 
 test "an edit outside a part that was named by mistake is listed once the name is dropped"
     with scenarios {
-  scenarios.run(main, autostart: false, () => {
+  with_no_pages(() => {
     write_file(
-      ffair_page,
+      fair_cy,
       "<h1>Ffair 14 Mehefin</h1><img src=/f.jpg><div id=stori>{fair_story[0]}</div>",
     )
-    write_file(
-      fair_page,
-      "<h1>Fair 14 June</h1><img src=/f.jpg><div id=story>{fair_story[1]}</div>",
-    )
+    write_file(fair_en, "<h1>Fair 14 June</h1><img src=/f.jpg><div id=story>{fair_story[1]}</div>")
     expect surveyed() == all_well
-    listed = while_ignoring("stori", placeholder(ffair_page, fair_page))
+    listed = while_ignoring("stori", placeholder(fair_cy, fair_en))
     expect surveyed("--ignore stori") == listed
-    replace_in(ffair_page, "14 Mehefin", "21 Mehefin")
+    replace_in(fair_cy, "14 Mehefin", "21 Mehefin")
     when = each(" earlier", "")
     if when != "" { expect surveyed() == listed }
     for how in ["--dry-run", ""] {
-      expect surveyed("--ignore '' {how}") == behind(ffair_page, fair_page, when)
+      expect surveyed("--ignore '' {how}") == behind(fair_cy, fair_en, when)
     }
 
     expect changes_shown().lines()[1..] == ["  - # Ffair 14 Mehefin", "  + # Ffair 21 Mehefin"]
@@ -2768,7 +2766,7 @@ test "an edit outside a part that was named by mistake is listed once the name i
 
 test "a real stub's first translation leaves its original up to date, whenever its name is dropped"
     with scenarios {
-  scenarios.run(main, autostart: false, () => {
+  with_no_pages(() => {
     stub = each(
       "Cyfieithiad i ddilyn.",
       "Yn dod yn fuan.",
@@ -2778,13 +2776,13 @@ test "a real stub's first translation leaves its original up to date, whenever i
     tops =
       [0, 1].map(at => "<div id=sidebar>{roof_story[at]} {choir_story[at]}</div><img src=/f.jpg>")
     for at in 0..2 { write_july(at) }
-    write_file(ffair_page, "{tops[0]}<p>{stub}")
-    write_file(fair_page, "{tops[1]}<p>{fair_story[1]}")
+    write_file(fair_cy, "{tops[0]}<p>{stub}")
+    write_file(fair_en, "{tops[1]}<p>{fair_story[1]}")
     expect surveyed() == all_well
     expect surveyed("--ignore sidebar")[1] == "Untranslated pages (1)"
-    write_file(ffair_page, "{tops[0]}<p>{fair_story[0]}")
+    write_file(fair_cy, "{tops[0]}<p>{fair_story[0]}")
     report = surveyed(each("", "--ignore ''"))
-    expect without_names(report) == caught_up(ffair_page, fair_page)
+    expect without_names(report) == caught_up(fair_cy, fair_en)
     expect surveyed("--ignore ''") == all_well
   })
 }
@@ -2794,7 +2792,7 @@ type Spell = List<(Touch?, Touch?)> where it.size <= 4  // each survey's edits, 
 
 // The page at `at` has its story in the part that will be named, and the other has an empty one.
 fn write_touched(at: Int, counts: [[Int; 3]; 2]) {
-  for tree, page in [ffair_page, fair_page] {
+  for tree, page in [fair_cy, fair_en] {
     [heading, sentences, inside] = counts[tree]
     (in_part, below) = if tree == at { (fair_story[tree], "") } else { ("", fair_story[tree]) }
     added = ["Mae'r ffair yn y neuadd eleni. ", "The fair is in the hall this year. "][tree]
@@ -2813,11 +2811,11 @@ test "once a mistaken name is dropped, each page is ahead that would have been w
   last: (Touch?, Touch?),
 ) with scenarios {
   set_time_limit(120s)
-  scenarios.run(main, autostart: false, () => {
+  with_no_pages(() => {
     var counts = [[0; 3]; 2], ahead: Int? = none, is_disputed = false
     write_touched(Int(tree), counts)
     _ = surveyed(if is_named_from_start { "--ignore part" } else { "" })
-    decide("confirm {ffair_page} {fair_page}")
+    decide("confirm {fair_cy} {fair_en}")
     var report = List<Text>()
     for step, (left, right) in [earlier, (none, none)] + spell + [last] {
       var edited = List<Int>()
@@ -2853,27 +2851,26 @@ test "once a mistaken name is dropped, each page is ahead that would have been w
     if is_disputed { return }
     expect report.has("Changed on one side only (1)") == (ahead is not none)
     if ahead is some(at) {
-      expect report[1].starts_with("{[ffair_page, fair_page][at]} changed")
+      expect report[1].starts_with("{[fair_cy, fair_en][at]} changed")
     }
   })
 }
 
-test "so it is after a partner has caught up with a page that has come to look like a stub"
-    with scenarios {
-  scenarios.run(main, autostart: false, () => {
+test "a masked edit is found after the partner has caught up with an earlier one" with scenarios {
+  with_no_pages(() => {
     write_touched(0, [[0, 0, 0], [0, 0, 0]])
     expect surveyed() == all_well
     write_touched(0, [[0, 1, 0], [0, 0, 0]])
     _ = surveyed("--ignore part")
     write_touched(0, [[0, 1, 0], [0, 1, 0]])
-    expect surveyed()[1..] == placeholder(ffair_page, fair_page)
+    expect surveyed()[1..] == placeholder(fair_cy, fair_en)
     write_touched(0, [[1, 1, 0], [0, 1, 0]])
-    expect surveyed("--ignore ''") == behind(ffair_page, fair_page)
+    expect surveyed("--ignore ''") == behind(fair_cy, fair_en)
   })
 }
 
 test "a partner that has caught up with a masked edit isn't ahead" with scenarios {
-  scenarios.run(main, autostart: false, () => {
+  with_no_pages(() => {
     write_touched(0, [[0, 0, 0], [0, 0, 0]])
     _ = surveyed()
     for (welsh_edits, english_edits) in [(1, 0), (1, 1), (2, 1), (2, 2)] {
@@ -2885,72 +2882,73 @@ test "a partner that has caught up with a masked edit isn't ahead" with scenario
   })
 }
 
-test "a masked edit is found if the name is in older records, or the partner is in Markdown"
+test "a masked edit is found if the name was given before v8, or the partner is in Markdown"
     with scenarios {
-  scenarios.run(main, autostart: false, () => {
+  with_no_pages(() => {
     write_touched(0, [[0, 0, 0], [0, 0, 0]])
-    partner = each(fair_page, "en/fair.md")
-    if partner != fair_page { move_file(fair_page, partner) }
-    expect surveyed("--ignore part")[1..] == placeholder(ffair_page, partner)
+    partner = each(fair_en, "en/fair.md")
+    if partner != fair_en { move_file(fair_en, partner) }
+    expect surveyed("--ignore part")[1..] == placeholder(fair_cy, partner)
     if each(false, true) {
       for field in ["masked", "has_older_rules"] { forget(field) }
     }
 
-    replace_in(ffair_page, "Bala 0", "Bala 1")
-    expect surveyed("--ignore ''") == behind(ffair_page, partner)
+    replace_in(fair_cy, "Bala 0", "Bala 1")
+    expect surveyed("--ignore ''") == behind(fair_cy, partner)
   })
 }
 
 test "a masked edit outlasts a move, other names and a rejection, but not a settling"
     with scenarios {
-  scenarios.run(main, autostart: false, () => {
+  with_no_pages(() => {
     write_touched(0, [[0, 0, 0], [0, 0, 0]])
     _ = surveyed()
     _ = surveyed("--ignore part")
     write_touched(0, [[1, 0, 0], [0, 0, 0]])
     _ = surveyed("--ignore promo,part")
-    page = each(ffair_page, "cy/2027.html")
+    page = each(fair_cy, "cy/2027.html")
     decision = each("", "settle", "reject")
-    if decision != "" { decide("{decision} {ffair_page} {fair_page}") }
-    if page != ffair_page { move_file(ffair_page, page) }
+    if decision != "" { decide("{decision} {fair_cy} {fair_en}") }
+    if page != fair_cy { move_file(fair_cy, page) }
     if each(false, true) { _ = surveyed() }
     _ = surveyed("--ignore promo")
-    if decision == "reject" { decide("confirm {page} {fair_page}") }
+    if decision == "reject" { decide("confirm {page} {fair_en}") }
     expect surveyed()[1..]
-      == if decision == "settle" { all_well } else { behind(page, fair_page, " earlier") }
+      == if decision == "settle" { all_well } else { behind(page, fair_en, " earlier") }
   })
 }
 
-const bus_en = """
-  ---
-  summary: >
-    The bus goes from
-    the square
-  ---
-  # The bus
-
-  ![](/bws.jpg) The 67 bus is back, and it will leave from the square at 8.15.
-
-  |Who|Fare|
-  |---|---|
-  |Children|£1.20|
+const unformatted = [
   """
+    ---
+    # nodyn
+    summary: >
+      Mae'r bws yn mynd
+      o'r sgwâr
+    ---
+    # Y bws
 
-const bus_cy = """
-  ---
-  # nodyn
-  summary: >
-    Mae'r bws yn mynd
-    o'r sgwâr
-  ---
-  # Y bws
+    ![](/bws.jpg) Mae bws 67 yn ôl, ac mae yn gadael y sgwâr am 8.15.
 
-  ![](/bws.jpg) Mae bws 67 yn ôl, ac mae yn gadael y sgwâr am 8.15.
-
-  |Pwy|Pris|
-  |---|---|
-  |Plant|£1.20|
+    |Pwy|Pris|
+    |---|---|
+    |Plant|£1.20|
+    """,
   """
+    ---
+    summary: >
+      The bus goes from
+      the square
+    ---
+    # The bus
+
+    ![](/bws.jpg) The 67 bus is back, and it will leave from the square at 8.15.
+
+    |Who|Fare|
+    |---|---|
+    |Children|£1.20|
+    """,
+]
 
 const formattings = [
   ("# nodyn", "# nodyn arall"),
@@ -2963,9 +2961,9 @@ const formattings = [
   ("|Who|Fare|\n|---|---|", "| Who | Fare |\n|-----|-----|"),
 ]
 
-fn format_buses() {
+fn format_one_page() {
   (from, to) = each(formattings)
-  replace_in(if bus_cy.contains(from) { "cy/bws.md" } else { "en/bus.md" }, from, to)
+  replace_in(if unformatted[0].contains(from) { "cy/bws.md" } else { "en/bus.md" }, from, to)
 }
 
 const new_child_fare = """
@@ -2976,23 +2974,23 @@ const new_child_fare = """
   """
 
 test "formatting Markdown puts no page behind, clears no change and isn't shown" with scenarios {
-  scenarios.run(main, autostart: false, () => {
-    write_file("cy/bws.md", bus_cy)
-    write_file("en/bus.md", bus_en)
+  with_no_pages(() => {
+    write_file("cy/bws.md", unformatted[0])
+    write_file("en/bus.md", unformatted[1])
     expect surveyed() == all_well
     is_waiting = each(true, false)
     if is_waiting { replace_in("en/bus.md", "£1.20", "£1.50") }
     _ = surveyed()
-    format_buses()
+    format_one_page()
     expect surveyed()
       == if is_waiting { behind("en/bus.md", "cy/bws.md", " earlier") } else { all_well }
     expect changes_shown() == if is_waiting { new_child_fare } else { none_waiting }
   })
 }
 
-// Leaves the records as they'd be if formatting had been contents. `known` has all of their
-// versions.
-fn use_older_rules(known: [(Place, Text)]) {
+// Rewrites the records as they were when Markdown's formatting was contents. `known` has all of
+// their versions.
+fn downgrade_before_v8(known: [(Place, Text)]) {
   forget("has_older_rules")
   for name in shelves() { remove_file(name) }
   var by_name = Map<Text, OlderShelf>()
@@ -3010,35 +3008,39 @@ fn use_older_rules(known: [(Place, Text)]) {
   }
 }
 
-test "the older rules give the digests that the last release saved" {
-  digests =
-    [bus_cy, bus_en].map(source => contents.digest(contents.of(before_v8_markdown.read(source))))
+test "Markdown that's read as it was before v8 has the digests that v7 saved" {
+  digests = unformatted.map(source => contents.digest(contents.of(before_v8_markdown.read(source))))
   expect digests == ["371ebb40d3c17d7506a694f2bd16e98c", "21f8a6af68eb0be5710b1f142bb99e70"]
 }
 
 const at_bws = Place { side: :left, path: "bws.md" }
 const at_bus = Place { side: :right, path: "bus.md" }
 
-// Runs a scene on older records, with a new fare waiting in English.
-fn with_older_buses(scene: fn()) {
-  scenarios.run(main, autostart: false, () => {
-    write_file("cy/bws.md", bus_cy)
-    write_file("en/bus.md", bus_en)
+// Runs a scene on records from before v8, with a new fare waiting in English.
+fn with_fare_waiting_before_v8(scene: fn()) {
+  with_no_pages(() => {
+    write_file("cy/bws.md", unformatted[0])
+    write_file("en/bus.md", unformatted[1])
     _ = surveyed()
     replace_in("en/bus.md", "£1.20", "£1.50")
     _ = surveyed()
-    use_older_rules([(at_bws, bus_cy), (at_bus, bus_en), (at_bus, text_of("en/bus.md"))])
+    downgrade_before_v8([
+      (at_bws, unformatted[0]),
+      (at_bus, unformatted[1]),
+      (at_bus, text_of("en/bus.md")),
+    ])
     scene()
   })
 }
 
-test "older records keep a change through formatting, and it can still be undone" with scenarios {
+test "records from before v8 keep a change through formatting, and it can still be undone"
+    with scenarios {
   set_time_limit(120s)
-  with_older_buses(() => {
+  with_fare_waiting_before_v8(() => {
     expect changes_shown() == new_child_fare
     waiting = behind("en/bus.md", "cy/bws.md", " earlier")
     if each(false, true) { expect surveyed() == waiting }
-    format_buses()
+    format_one_page()
     option = each("", "--ignore sidebar")
     for how in ["{option} --dry-run", option] { expect without_names(surveyed(how)) == waiting }
     expect changes_shown() == new_child_fare
@@ -3048,8 +3050,8 @@ test "older records keep a change through formatting, and it can still be undone
   })
 }
 
-test "and through a move or a missing page" with scenarios {
-  with_older_buses(() => {
+test "records from before v8 keep a change through a move or a missing page" with scenarios {
+  with_fare_waiting_before_v8(() => {
     decide("confirm cy/bws.md en/bus.md")
     move_file("cy/bws.md", "aside")
     if each(false, true) { _ = surveyed() }
@@ -3061,16 +3063,17 @@ test "and through a move or a missing page" with scenarios {
   })
 }
 
-test "an edit counts in the first survey after older records" with scenarios {
-  with_older_buses(() => {
+test "an edit counts in the first survey of records from before v8" with scenarios {
+  with_fare_waiting_before_v8(() => {
     (from, to) = each(("£1.20", "£1.50"), ("yn mynd", "yn dod"), ("sgwâr\n---", "sgwâr\n  #1\n---"))
     replace_in("cy/bws.md", from, to)
     expect surveyed() == caught_up("cy/bws.md", "en/bus.md")
   })
 }
 
-test "a change that they have waiting stays, even if it was only formatting" with scenarios {
-  scenarios.run(main, autostart: false, () => {
+test "a change that's waiting in records from before v8 stays, even if it was only formatting"
+    with scenarios {
+  with_no_pages(() => {
     (plain, noted) = ("---\ntitle: Bus\n---\nOne", "---\n# A note\ntitle: Bus\n---\nOne")
     write_file("cy/bws.md", "Un")
     write_file("en/bus.md", plain)
@@ -3079,7 +3082,7 @@ test "a change that they have waiting stays, even if it was only formatting" wit
     append("en/bus.md", "more")
     _ = surveyed()
     stood_in = contents.digest(contents.read(:markdown, text_of("en/bus.md")))
-    use_older_rules([(at_bws, "Un"), (at_bus, plain)])
+    downgrade_before_v8([(at_bws, "Un"), (at_bus, plain)])
     replace_in(
       ".twinpages/records.json",
       stood_in,
@@ -3092,10 +3095,10 @@ test "a change that they have waiting stays, even if it was only formatting" wit
   })
 }
 
-test "whatever fails, an upgrade comes with all of its digests and text, or not at all"
+test "whatever fails, an upgrade to v8 comes with all of its digests and text, or not at all"
     with scenarios {
   set_time_limit(120s)
-  with_older_buses(() => check_all_or_nothing("survey cy en", reads: [
+  with_fare_waiting_before_v8(() => check_all_or_nothing("survey cy en", reads: [
     "changes",
     "survey cy en --dry-run",
   ]))
@@ -3103,7 +3106,7 @@ test "whatever fails, an upgrade comes with all of its digests and text, or not 
 
 test "an editor's round, from a dry run to the changes, keeps to the records that are named"
     with scenarios {
-  scenarios.run(main, autostart: false, () => {
+  with_no_pages(() => {
     settings = "ticket_price: 5\nlastmod: 2026-05-03\n---"
     write_file(
       welsh,
@@ -3113,8 +3116,8 @@ test "an editor's round, from a dry run to the changes, keeps to the records tha
       english,
       "---\ntitle: The fair\n{settings}\n# The fair\n\n![](/ffair.jpg) There were 250 people.\n",
     )
-    write_file(bws, "# Y bws\n\nDim bws yfory.\n")
-    write_file(bus, "# The bus\n\nNo bus tomorrow.\n")
+    write_file(uncertain_cy, "# Y bws\n\nDim bws yfory.\n")
+    write_file(uncertain_en, "# The bus\n\nNo bus tomorrow.\n")
     for page in ["cy/enwau.md", "en/names.md"] {
       write_file(page, "Ann Jones, Huw Parry, Siân Owen\n")
     }
@@ -3136,7 +3139,7 @@ test "an editor's round, from a dry run to the changes, keeps to the records tha
     expect run_command("pairs --records kept")
       == failure(1, "there are no records here yet: run a survey first")
     expect run_command("survey en cy --records kept") == CommandResult { stdout: first_report }
-    expect run_command("reject {bus} {bws} --records kept")
+    expect run_command("reject {uncertain_en} {uncertain_cy} --records kept")
       == CommandResult { stdout: "Rejected.\n" }
     expect run_command("pairs --records kept") == CommandResult {
       stdout: """
@@ -3155,7 +3158,7 @@ test "an editor's round, from a dry run to the changes, keeps to the records tha
         """,
     }
 
-    expect run_command("settle {bws} {bus} --records kept")
+    expect run_command("settle {uncertain_cy} {uncertain_en} --records kept")
       == failure(1, "those pages aren't a pair: confirm them first")
 
     replace_in(english, "price: 5", "price: 8")

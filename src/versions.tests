@@ -19,7 +19,7 @@ test "a Markdown page's other contents are in its order, without any that only d
   expect version.details == ["title: The fair", "A stall"]
 }
 
-test "so are an HTML page's, without its menus" {
+test "an HTML page's other contents are in its order, without its menus" {
   version = read(:html, """
     <title>The
     fair</title><nav><a href=/><svg><title>Home</title></svg></a></nav>
