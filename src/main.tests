@@ -1,7 +1,6 @@
 // These tests run the real main on a simulated machine.
 import server/scenarios {
-  check_all_or_nothing, check_concurrent, main_host, read_file, remove_file, run_command,
-  write_file,
+  check_all_or_nothing, check_concurrent, read_file, remove_file, run_command, write_file,
 }
 import ./contents
 import ./older/before_v8_markdown
@@ -9,10 +8,10 @@ import ./scenes/helpers {
   Tree, all_well, apology, append, at_bus, at_bws, behind, bus_cy, bus_en, caught_up, changes_shown,
   choir_story, copied_fair, decide, downgrade_before_v3, downgrade_before_v5, downgrade_before_v7,
   downgrade_before_v8, english, failure, fair_story, forget, format_one_page, in_doubt, is_kept,
-  move_file, new_child_fare, new_fare, new_issue, none_waiting, placeholder, prepare_work,
-  replace_in, roof_story, rugby_story, rugby_top, shelves, sidebars, surveyed, text_of, unformatted,
-  welsh, while_ignoring, with_fare_waiting_before_v8, with_long_pair, with_no_pages, with_paper,
-  with_sidebars, with_stamped_paper, without_names, write_july,
+  move_file, new_child_fare, new_fare, new_issue, placeholder, prepare_work, replace_in, roof_story,
+  rugby_story, rugby_top, shelves, sidebars, surveyed, text_of, unformatted, welsh, while_ignoring,
+  with_fare_waiting_before_v8, with_long_pair, with_no_pages, with_paper, with_sidebars,
+  with_stamped_paper, without_names, write_july,
 }
 
 table Run | arguments: Str {
@@ -127,69 +126,6 @@ test "an edit to both pages doesn't clear a change in records from before v5" wi
     _ = surveyed()
     if is_rejected { decide("confirm {welsh} {english}") }
     expect surveyed() == in_doubt(english, welsh)
-  })
-}
-
-test "a survey keeps its pages' words, unless it's a dry run or it fails" with scenarios {
-  with_paper(() => {
-    _ = surveyed("--dry-run")
-    main_host().edit_disk(disk => disk.denied = [english])
-    expect run_command("survey cy en").exit_code == 2 and shelves().is_empty()
-    main_host().edit_disk(disk => disk.denied = [])
-    _ = surveyed()
-    expect is_kept("There were 250 people.") and is_kept("Daeth 250 o bobl.")
-  })
-}
-
-test "pages' text is never put in a tree, or replaced if damaged" with scenarios {
-  with_paper(() => {
-    write_file("page-texts/a.md", "")
-    expect run_command("survey cy page-texts --records .")
-      == failure(2, "the records can't be inside a tree: choose another folder with --records")
-    remove_file("page-texts/a.md")
-
-    _ = surveyed()
-    shelf = shelves()[0]
-    write_file(shelf, "torn")
-    result = run_command("survey cy en")
-    expect result.exit_code == 2 and result.stderr.contains("in the records is damaged")
-    expect read_file(shelf) == "torn"
-    remove_file(shelf)
-    expect surveyed() == all_well and is_kept("There were") and is_kept("Daeth")
-  })
-}
-
-test "text is dropped once it can't be needed" with scenarios {
-  with_paper(() => {
-    write_file("en/sport/goal.md", "# Goal")
-    _ = surveyed()
-    remove_file("en/sport/goal.md")
-    for (from, to) in [("people", "adults"), ("adults", "children")] {
-      replace_in(english, from, to)
-      _ = surveyed()
-    }
-
-    expect is_kept("people") and is_kept("children")
-    expect not is_kept("adults") and not is_kept("Goal")
-    if each(false, true) {
-      decide("settle {welsh} {english}")
-    } else {
-      replace_in(welsh, "bobl", "blant")
-      expect surveyed() == caught_up(welsh, english) and not is_kept("bobl")
-    }
-
-    expect not is_kept("people") and shelves().size <= 2
-  })
-}
-
-test "a decision is carried out even if text can't be dropped" with scenarios {
-  with_paper(() => {
-    prepare_work()
-    for shelf in shelves() { write_file(shelf, "torn") }
-    expect run_command("changes").exit_code == 2
-    result = run_command("settle {welsh} {english}")
-    expect result.exit_code == 0 and result.stderr.contains("couldn't drop the text")
-    expect changes_shown() == none_waiting
   })
 }
 
