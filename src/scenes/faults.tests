@@ -1,9 +1,11 @@
-// These tests run the real main on a simulated machine.
+// Crashes, failing disks and commands that run at the same time.
 import server/scenarios { check_all_or_nothing, check_concurrent }
-import ./scenes/helpers {
+import ./helpers {
   bus_cy, bus_en, prepare_work, replace_in, surveyed, welsh, with_fare_waiting_before_v8,
   with_paper, with_sidebars,
 }
+
+with scenarios
 
 table Run | arguments: Str {
   survey  | "survey cy en"
@@ -13,8 +15,7 @@ table Run | arguments: Str {
   settle  | "settle cy/newyddion/ffair.md en/news/fair.md"
 }
 
-test "two commands at once act as if one ran after the other" (first: Run, second: Run)
-    with scenarios {
+test "two commands at once act as if one ran after the other" (first: Run, second: Run) {
   set_time_limit(120s)
   with_paper(() => {
     prepare_work()
@@ -22,7 +23,7 @@ test "two commands at once act as if one ran after the other" (first: Run, secon
   })
 }
 
-test "whatever fails, the records are the old ones or the new ones" with scenarios {
+test "whatever fails, the records are the old ones or the new ones" {
   set_time_limit(120s)
   command = each(Run.all)
   with_paper(() => {
@@ -37,7 +38,7 @@ fn prepare_second_edit() {
   replace_in(welsh, "Mwy.", "Llai.")
 }
 
-test "whatever fails, a survey loses no text that a change needs" with scenarios {
+test "whatever fails, a survey loses no text that a change needs" {
   set_time_limit(120s)
   with_paper(() => {
     prepare_second_edit()
@@ -45,7 +46,7 @@ test "whatever fails, a survey loses no text that a change needs" with scenarios
   })
 }
 
-test "a command that runs beside another loses no text that a change needs" with scenarios {
+test "a command that runs beside another loses no text that a change needs" {
   set_time_limit(120s)
   with_paper(() => {
     prepare_second_edit()
@@ -59,8 +60,7 @@ fn prepare_new_names() {
   replace_in(bus_en, "£2.50", "£2.60")
 }
 
-test "whatever fails, new names come with all of their digests and text, or not at all"
-    with scenarios {
+test "whatever fails, new names come with all of their digests and text, or not at all" {
   set_time_limit(120s)
   with_sidebars(() => {
     prepare_new_names()
@@ -71,7 +71,7 @@ test "whatever fails, new names come with all of their digests and text, or not 
   })
 }
 
-test "new names come with all of their digests and text beside another command" with scenarios {
+test "new names come with all of their digests and text beside another command" {
   set_time_limit(120s)
   with_sidebars(() => {
     prepare_new_names()
@@ -80,8 +80,7 @@ test "new names come with all of their digests and text beside another command" 
   })
 }
 
-test "whatever fails, an upgrade to v8 comes with all of its digests and text, or not at all"
-    with scenarios {
+test "whatever fails, an upgrade to v8 comes with all of its digests and text, or not at all" {
   set_time_limit(120s)
   with_fare_waiting_before_v8(() => check_all_or_nothing("survey cy en", reads: [
     "changes",
