@@ -57,7 +57,7 @@ fn tag_of(element: Element) -> Str {
 fn reading_of(page: Markup, ignored: Ignored) -> (Version, Text, Text?) {
   parsed = document.from_markup(page, ignored)
   read = contents.of(parsed)
-  (Version.of(:html, parsed), contents.digest(read), read.digest_with_stamps)
+  (Version.of(:html, parsed), contents.digest(read), read.full_digest)
 }
 
 test "an abridged page reads as the whole one does, with its own names or none" (

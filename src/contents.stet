@@ -1,8 +1,8 @@
 // Says what counts as a page's contents, and so what counts as a change.
 import codec
 import sha256
+import ./digests { Digest, Fingerprint }
 import ./document { Block, Document, is_space }
-import ./history { Digest }
 import ./ignoring { Ignored }
 import ./markdown
 import ./markup { Markup }
@@ -56,7 +56,7 @@ pub fn of(take page: Document) -> Document {
   has_stamps = texts.sum(text => text.size) < page.blocks.sum(block => block.text.size)
   if has_stamps or not page.idle_details.is_empty() or not page.undated_details.is_empty() {
     for edit block in page.blocks { block.text = block.text.replace("\n", " ") }
-    page.digest_with_stamps = digest(page)
+    page.full_digest = digest(page)
   }
 
   for at, text in take texts { page.blocks[at].text = text }
@@ -91,9 +91,14 @@ fn decode(bytes: [u8]) -> Text {
   text
 }
 
+// `mark` is for the names that the page was read with.
+pub fn fingerprint(page: Document, mark: Str) -> Fingerprint {
+  Fingerprint { digest: digest(page), full: page.full_digest }.with_mark(mark)
+}
+
 // Digests are saved. A change to what goes into them makes a page look edited, which can clear a
 // change that's waiting for its translator. To leave something out without that, keep it in
-// `digest_with_stamps`, or see older/before_v8.stet.
+// `full_digest`, or see older/before_v8.stet.
 pub fn digest(page: Document) -> Digest {
   var hash = sha256.Sha256.new()
   var cell: Cell? = none

@@ -3,7 +3,7 @@
 import html
 import unicode
 import html/appearance
-import ./history { Digest }
+import ./digests { Digest }
 import ./ignoring { Ignored }
 import ./markup { Markup, Visibility }
 import ./tables { Cell, Tables }
@@ -40,7 +40,7 @@ pub data Document {
   redirect: Text? = none,
   // from front matter. It helps to pair the page, but isn't part of its contents
   date: Text? = none,
-  digest_with_stamps: Digest? = none,  // if any stamps or idle details have been taken out
+  full_digest: Digest? = none,  // if any stamps or idle details have been taken out
 }
 
 pub fn Document.add_detail(edit self, text: Str, is_idle: Bool = false) {

@@ -1,10 +1,8 @@
 // Decides whether one page of a pair has left the other behind. It sees only digests of the pages'
 // contents, so no file time can affect it.
 import json { Json }
+import ./digests { Digest }
 import ./sides { Both, Side }
-
-// Stands for a page's contents. Pages that say the same thing have the same digest.
-pub type Digest = Text
 
 // A change to the page on `side` since `agreed`. `partner` is the last version of the other page
 // that wasn't a stand-in, and isn't taken to have the change.

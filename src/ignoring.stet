@@ -1,7 +1,6 @@
 // The names that editors give for the parts of their template that aren't contents.
 import json { Json }
 import xxh
-import ./history { Digest }
 
 // Ids and classes, in the order given.
 pub data Ignored { names: List<Text> = [] }
@@ -29,19 +28,12 @@ pub fn Ignored.plus(self, other: Ignored) -> Ignored {
   Ignored { names: Set.of(@names + other.names).keys() }
 }
 
-// A digest ends in a mark for the names that it was made with, so one that's out of date is never
-// taken for another version's. No names make no mark, as before v7.
+// Stands for the names in a digest. No names make no mark, as before v7.
 pub fn Ignored.mark(self) -> Text {
-  if @names.is_empty() { "" } else { "/{xxh.xxh64(@names.sorted().join(",")).hex(16)}" }
+  if @names.is_empty() { "" } else { xxh.xxh64(@names.sorted().join(",")).hex(16) }
 }
-
-pub fn unmarked(digest: Digest) -> Str { digest.cut('/').0 }
-pub fn mark_of(digest: Digest) -> Str { digest[unmarked(digest).size..] }
 
 test "the names' order doesn't affect their mark" {
   mark = parse("a,b").mark()
   expect mark == parse("b,a").mark() and mark != parse("ab").mark()
-  expect mark_of("12ef{mark}") == mark
-    and unmarked("12ef{mark}") == "12ef"
-    and mark_of("12ef") == ""
 }

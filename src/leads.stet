@@ -1,7 +1,7 @@
 // Keeps each waiting change with its page as well as its pair, so that it isn't lost along with a
 // wrong partner. Surveys are numbered from 0.
 import json { Json }
-import ./history { Digest, History }
+import ./digests { Digest }
 import ./pairing { NewDigestsByPage, PagePath, Pair, Pairing, Snapshot }
 import ./parted { Parted }
 import ./records { Records }

@@ -3,8 +3,9 @@
 // translation, and takes that over if new names show that it was one.
 import ./addresses { Addresses, Place }
 import ./contents
+import ./digests { Digest }
 import ./document { Document }
-import ./history { Digest, Sighting }
+import ./history { Sighting }
 import ./ignoring { Ignored }
 import ./pairing { PagePath, Pair, Pairing, Snapshot }
 import ./parted { Parted }

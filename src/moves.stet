@@ -1,8 +1,7 @@
 // Carries a page's partner and its history along when the page is moved or renamed.
 import ./contents
+import ./digests { Digest }
 import ./document { Document }
-import ./history { Digest }
-import ./ignoring
 import ./pairing { PagePath, Pairing }
 import ./records { Records }
 import ./sides { Both, Side }
@@ -66,8 +65,8 @@ spec fn leaves_present(site: Site, earlier: Records, now: Records) -> Bool {
         path = was.pages.on(side)
         now.last_survey.on(side).digests.get(path) == earlier.last_survey.on(side).digests.get(path)
           and identical(
-            now.last_survey.on(side).digests_with_stamps,
-            earlier.last_survey.on(side).digests_with_stamps,
+            now.last_survey.on(side).full_digests,
+            earlier.last_survey.on(side).full_digests,
           )
       }
     }
@@ -230,7 +229,7 @@ fn find(records: Records, side: Side, tree: Tree) -> Paths {
   empty = contents.digest(Document {})
   Map.of_pairs(tree.pages.filter_map(page => {
     // All empty pages look alike.
-    is_distinct = counts[page.digest] == 1 and ignoring.unmarked(page.digest) != empty
+    is_distinct = counts[page.digest] == 1 and digests.hash_of(page.digest) != empty
     some([from]) = had.get(page.digest) else return none
     is_moved = is_distinct and tree.page(from)?.digest != page.digest
     if is_moved { (copy from, copy page.path) } else { none }

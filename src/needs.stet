@@ -1,6 +1,6 @@
 // Works out which versions of pages may yet have to be shown, or read again with other names.
 import ./addresses { Place }
-import ./history { Digest }
+import ./digests { Digest }
 import ./pairing { Pair }
 import ./records { Records }
 import ./sides { Side }

@@ -1,7 +1,8 @@
 // The pairs of pages, and what editors have decided about them. Every change to a pair goes through
 // this module, so its claims hold whatever the matching proposes.
 import json { Json }
-import ./history { Digest, History, NewDigests, Sighting, changed_alone }
+import ./digests { Digest, Fingerprint }
+import ./history { History, NewDigests, Sighting, changed_alone }
 import ./sides { Both, Side }
 
 // A page's path below its tree, such as news/fair.md.
@@ -157,13 +158,17 @@ pub fn Pairing.renewed(self, proposals: [Pair]) -> Pairing {
 // What a survey saw of one tree.
 pub data Snapshot {
   digests: Map<PagePath, Digest> = Map(),
-  digests_with_stamps: Map<PagePath, Digest> = Map(),  // for the pages that had any
+  full_digests: Map<PagePath, Digest> = Map(),  // for the pages whose fingerprints had one
   stand_ins: Set<PagePath> = Set(),  // the pages that were only links, copies or placeholders
   same_text: Set<PagePath> = Set(),  // those that may have been a copy or its original
   short_pages: Map<PagePath, Int> = Map(),  // the word counts of those that could be stubs
 }
 
-pub Snapshot is Json
+pub Snapshot is Json { full_digests as "digests_with_stamps" }
+
+pub fn Snapshot.fingerprint(self, page: Str) -> Fingerprint? {
+  Fingerprint { digest: try @digests.get(page), full: copy @full_digests.get(page) }
+}
 
 pub fn Snapshot.may_stand_in(self, page: Str) -> Bool {
   @stand_ins.has(page) or @same_text.has(page)

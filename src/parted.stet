@@ -2,7 +2,7 @@
 // they're paired again. An uncertain pair comes and goes with its neighbors, and an editor may undo
 // a rejection.
 import json { Json }
-import ./history { Digest }
+import ./digests { Digest }
 import ./pairing { PagePath, Pair, Pairing, Snapshot }
 import ./sides { Both, Side }
 import ./stand_ins { StandIns }

@@ -3,8 +3,9 @@
 import cores
 import ./addresses { Addresses, Place }
 import ./contents { Source }
+import ./digests { Digest, Fingerprint }
 import ./document { Document }
-import ./history { Digest, NewDigests }
+import ./history { NewDigests }
 import ./ignoring { Ignored }
 import ./masking { Renaming }
 import ./needs
@@ -18,13 +19,8 @@ import ./stand_ins { StandIns }
 import ./texts { Entry, Key }
 import ./versions { Version }
 
-// What a page comes to with some names. `words` covers its stamps too, so wrapping can't change it.
-pub data Fingerprint { digest: Digest, words: Digest }
-
-fn Fingerprint.of(source: Source, ignored: Ignored) -> Fingerprint {
-  (page, mark) = (contents.of(source.parse(ignored)), ignored.mark())
-  digest = contents.digest(page)
-  Fingerprint { digest: digest + mark, words: (page.digest_with_stamps else digest) + mark }
+fn fingerprint_with(ignored: Ignored, source: Source) -> Fingerprint {
+  contents.fingerprint(contents.of(source.parse(ignored)), ignored.mark())
 }
 
 // A page of the site, with its present digest and its fingerprints with other names.
@@ -74,8 +70,8 @@ pub fn Rereading.new(records: Records, given: Ignored?) -> Rereading {
   var outdated = List<Key>(), marks = Set<Text>()
   if not others.is_empty() {
     for digest, pages in needs.of(records).by_digest {
-      if ignoring.mark_of(digest) == mark { continue }
-      marks.add(ignoring.mark_of(digest))
+      if digests.mark_of(digest) == mark { continue }
+      marks.add(digests.mark_of(digest))
       for page in pages {
         if not before_v8.has_formatting(records, Key { digest, page }) {
           outdated.push(Key { digest, page })
@@ -113,7 +109,7 @@ pub fn Rereading.alias_of(self, page: Place, digest: Digest, source: Source) -> 
   if @either is some(names) { tried.push_unique(names) }
   Alias {
     digest,
-    fingerprints: tried.map(names => Fingerprint.of(source, names)),
+    fingerprints: tried.map(names => fingerprint_with(names, source)),
     as_before: if @masked_pages.has(page) {
       contents.of(source.parse(@records.ignored))
     } else {
@@ -207,13 +203,13 @@ fn Rereading.reread(
   alias: read Alias?,
   either: Ignored,
 ) -> (Digest, Entry?)? {
-  var digest = ignoring.unmarked(key.digest) + @ignored.mark()
+  var digest = digests.remade(key.digest, @ignored.mark())
   if kept is some(version) and version.html is some(page) {
     source = Source.html(page.markup())
 
     // An edit doesn't count if either the old names or the new ones leave it out.
-    if digest_if_same(alias, Fingerprint.of(source, either)) is some(same) { return (same, none) }
-    digest = Fingerprint.of(source, @ignored).digest
+    if digest_if_same(alias, fingerprint_with(either, source)) is some(same) { return (same, none) }
+    digest = fingerprint_with(@ignored, source).digest
   } else if contents.format_of(key.page.path) != :markdown {
     return none
   }
@@ -223,18 +219,18 @@ fn Rereading.reread(
 
 // The records only have the words of the version that was last surveyed.
 fn Rereading.fingerprint_of(self, key: Key) -> Fingerprint {
-  words = @records.last_survey.on(key.page.side).digests_with_stamps.get(key.page.path)
-  is_last = @last_digest(key.page) == key.digest
-  Fingerprint {
-    digest: key.digest,
-    words: if is_last { words else key.digest } else { key.digest },
+  last = @records.last_survey.on(key.page.side).fingerprint(key.page.path)
+  if last is some(own) and own.digest == key.digest {
+    own
+  } else {
+    Fingerprint { digest: key.digest }
   }
 }
 
 fn digest_if_same(page: read Alias?, version: Fingerprint) -> Digest? {
   alias = try page
   is_same =
-    alias.fingerprints.any(own => own.digest == version.digest or own.words == version.words)
+    alias.fingerprints.any(own => own.digest == version.digest or own.has_same_words(version))
   if is_same { alias.digest } else { none }
 }
 

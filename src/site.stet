@@ -2,8 +2,8 @@
 import ./addresses { Addresses, PageId, Place, Target }
 import ./clues { Clue }
 import ./contents
+import ./digests { Digest, Fingerprint }
 import ./document { Document }
-import ./history { Digest }
 import ./pairing { PagePath }
 import ./sides { Both }
 import ./wording { Wording }
@@ -14,7 +14,7 @@ pub data Switch { page: PageId, names_host: Bool }
 pub data Page {
   path: PagePath,
   digest: Digest,
-  digest_with_stamps: Digest?,  // if it has any
+  full_digest: Digest?,  // if its fingerprint has one
   clues: List<Clue>,
   outline: Text,
   wording: Wording,
@@ -23,6 +23,8 @@ pub data Page {
   redirect: PageId?,           // a page of the other tree that readers are sent straight on to
   switches: List<Switch>,      // wherever they are on the page
 }
+
+pub fn Page.fingerprint(self) -> Fingerprint { Fingerprint { digest: @digest, full: @full_digest } }
 
 // The pages are sorted by path, and a PageId is a position among them.
 pub type Tree {
@@ -67,10 +69,11 @@ pub fn Page.of(at: Place, source: Document, around: Addresses, mark: Str = "") -
 
   // An earlier version may be read after its page has gone.
   if around.page_at(at) is some(own) { ends.add(own) }
+  Fingerprint { digest, full } = contents.fingerprint(source, mark)
   Page {
     path: at.path,
-    digest: contents.digest(source) + mark,
-    digest_with_stamps: source.digest_with_stamps.map(digest => digest + mark),
+    digest,
+    full_digest: full,
     clues: clues.on_page(at.path, source, pictures)
       + ends.map(target => Clue.of(:switch, "{target.side.name} {target.page}", 30)),
     outline: clues.outline(source),

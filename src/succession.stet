@@ -1,6 +1,7 @@
 // Passes a page's waiting change on to its new pair, and a pair's history on to a page that takes
 // the place of one of its own, whether it's a survey or an editor that makes the new pair.
-import ./history { Digest, History }
+import ./digests { Digest }
+import ./history { History }
 import ./leads { Leads }
 import ./pairing { PagePath, Pair }
 import ./records { Records }

@@ -1,9 +1,10 @@
 // One survey of the site: pairs its pages, starting from what's already known.
 import ./addresses { Target }
 import ./changes
+import ./digests { Digest }
 import ./findings { Findings }
 import ./guesses
-import ./history { Digest, History, changed_alone }
+import ./history { History, changed_alone }
 import ./masking
 import ./matching { Matcher }
 import ./moves
@@ -420,7 +421,7 @@ fn Survey.snapshot(self, side: Side, pairing: Pairing) -> Snapshot {
     }
 
     snapshot.digests[page.path] = page.digest
-    if page.digest_with_stamps is some(digest) { snapshot.digests_with_stamps[page.path] = digest }
+    if page.full_digest is some(digest) { snapshot.full_digests[page.path] = digest }
     words = page.wording.word_count
     if words <= wording.most_words_in_stub { snapshot.short_pages[page.path] = words }
 

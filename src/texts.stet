@@ -6,7 +6,7 @@ import cores
 import file_changes
 import io
 import ./addresses { Place }
-import ./history { Digest }
+import ./digests { Digest }
 import ./needs { Needs }
 import ./versions { Version }
 

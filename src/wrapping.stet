@@ -1,6 +1,6 @@
 // Keeps fresh wrapping from counting as a change. A stamp may begin a line, so wrapping alone can
 // turn words into a stamp or back, and give the page another digest.
-import ./history { Digest, History }
+import ./digests { Digest }
 import ./pairing { PagePath, Pair, Snapshot }
 import ./records { Records }
 import ./sides { Side }
@@ -10,8 +10,7 @@ import ./site { Site, Tree }
 pub spec fn rewrapped(last: Snapshot, tree: Tree, path: PagePath) -> Digest? {
   page = try tree.page(path)
   digest = try last.digests.get(path)
-  has_same_words =
-    (last.digests_with_stamps.get(path) else digest) == (page.digest_with_stamps else page.digest)
+  has_same_words = (last.full_digests.get(path) else digest) == (page.full_digest else page.digest)
   if has_same_words and digest != page.digest { page.digest } else { none }
 }
 
@@ -57,7 +56,7 @@ fn follow_on(side: Side, edit records: Records, tree: Tree) {
       records.last_survey.on(side.other()),
       (old records.last_survey).on(side.other()),
     )
-    invariant identical(records.last_survey.on(side).digests_with_stamps, last.digests_with_stamps)
+    invariant identical(records.last_survey.on(side).full_digests, last.full_digests)
     invariant every path, id in tree.ids {
       id < at or records.last_survey.on(side).digests.get(path) == last.digests.get(path)
     }
@@ -69,10 +68,9 @@ fn follow_on(side: Side, edit records: Records, tree: Tree) {
     }
 
     edit snapshot = records.last_survey.on(side)
-    last_digest = snapshot.digests.get(page.path) else continue
-    if last_digest == page.digest { continue }
-    last_words = snapshot.digests_with_stamps.get(page.path) else last_digest
-    if last_words != (page.digest_with_stamps else page.digest) { continue }
+    if snapshot.digests.get(page.path) == page.digest { continue }
+    surveyed = snapshot.fingerprint(page.path) else continue
+    if not surveyed.has_same_words(page.fingerprint()) { continue }
     snapshot.digests[page.path] = page.digest
     records.pairing.replace_digest(side, page.path, page.digest)
     new_digests[page.path] = page.digest

@@ -4,8 +4,7 @@
 import cores
 import ../addresses { Place }
 import ../contents { Source }
-import ../history { Digest }
-import ../ignoring
+import ../digests { Digest, Fingerprint, hash_of, is_flagged }
 import ../needs
 import ../pairing { Pair }
 import ../records { Records }
@@ -20,11 +19,6 @@ pub fn may_have_missed_copies(records: Records) -> Bool { records.is_before_v8 }
 pub fn may_have_missed_guess(records: Records, pair: Pair) -> Bool {
   records.is_before_v8 and pair.history.translated is none
 }
-
-const flag = "*"
-
-pub fn is_flagged(digest: Digest) -> Bool { ignoring.unmarked(digest).ends_with(flag) }
-fn hash_of(digest: Digest) -> Str { ignoring.unmarked(digest).trim_suffix(flag) }
 
 // Whether this version's digest and text were made when Markdown's formatting was contents.
 pub fn has_formatting(records: Records, key: Key) -> Bool {
@@ -58,8 +52,7 @@ pub fn Upgrade.new(records: Records) -> Upgrade {
 // A page of the site, with its present digest and what the older rules make of it.
 pub data Lookalike {
   digest: Digest,
-  hash: Text,
-  hash_with_stamps: Text,
+  older: Fingerprint,
   // if it's none of its page's versions, but may be one reformatted
   text: before_v8_markdown.Readings?,
 }
@@ -71,13 +64,12 @@ pub fn Upgrade.look_at(self, page: Place, digest: Digest, source: Source) -> Loo
   if is_unchanged and not @records.is_before_v8 { return none }
 
   parsed = try before_v8_markdown.parse(source)
-  older = contents.of(parsed)
-  hash = contents.digest(older)
-  is_unknown = @versions.get(page) is some(own) and not own.any(known => hash_of(known) == hash)
+  older = contents.fingerprint(contents.of(parsed), mark: "")
+  is_unknown =
+    @versions.get(page) is some(own) and not own.any(known => hash_of(known) == older.digest)
   Lookalike {
     digest,
-    hash_with_stamps: older.digest_with_stamps else copy hash,
-    hash,
+    older,
     text: if is_unknown { before_v8_markdown.Readings.of(parsed, source) } else { none },
   }
 }
@@ -100,9 +92,9 @@ pub fn Upgrade.find(self, site: Map<Place, Lookalike>, mark: Str, folder: Path) 
   if @versions.is_empty() { return Found {} }
   present = @find_in_site(site, folder)
   var found = Found {}, to_copy = List<Key>()
-  for page, digests in @versions {
+  for page, own_versions in @versions {
     latest = present.get(Key { digest: copy (@last_digest(page) else ""), page })
-    for digest in digests {
+    for digest in own_versions {
       key = Key { digest, page }
 
       // A waiting change stays, even if it was only formatting.
@@ -112,7 +104,7 @@ pub fn Upgrade.find(self, site: Map<Place, Lookalike>, mark: Str, folder: Path) 
       }
 
       found.has_flagged = true
-      flagged = "{hash_of(digest)}{flag}{mark}"
+      flagged = digests.remade(digest, mark, has_flag: true)
       if flagged == digest { continue }
       found.new[key] = flagged
       to_copy.push(key)
@@ -130,10 +122,10 @@ pub fn Upgrade.find(self, site: Map<Place, Lookalike>, mark: Str, folder: Path) 
 // formatted afresh.
 fn Upgrade.find_in_site(self, site: Map<Place, Lookalike>, folder: Path) -> Map<Key, Digest> {
   var by_hash = Map<(Side, Text), Digest>()
-  for page, own in site { by_hash[(page.side, own.hash)] = own.digest }
+  for page, own in site { by_hash[(page.side, own.older.digest)] = own.digest }
   var present = Map<Key, Digest>(), unsure = List<Key>()
-  for page, digests in @versions {
-    for digest in digests {
+  for page, own_versions in @versions {
+    for digest in own_versions {
       key = Key { digest, page }
       own = site.get(page)
       if own is some(now) and @is_same(key, now) {
@@ -165,8 +157,9 @@ fn Upgrade.find_in_site(self, site: Map<Place, Lookalike>, folder: Path) -> Map<
 
 // As in any survey, the last version may have been wrapped afresh.
 fn Upgrade.is_same(self, key: Key, now: Lookalike) -> Bool {
-  with_stamps = @records.last_survey.on(key.page.side).digests_with_stamps.get(key.page.path)
-  now.hash == hash_of(key.digest)
-    or (@last_digest(key.page) == key.digest
-      and now.hash_with_stamps == hash_of(with_stamps else key.digest))
+  last = @records.last_survey.on(key.page.side).fingerprint(key.page.path)
+  now.older.digest == hash_of(key.digest)
+    or (last is some(own)
+      and own.digest == key.digest
+      and now.older.has_same_words(own.with_mark("")))
 }

@@ -13,7 +13,7 @@
 // v8  Markdown's digests and text without its formatting, which pairs are guesses, masked pairs,
 //     and copies under a note as stand-ins. Earlier records have no `has_older_rules`, which is
 //     read as `is_before_v8`. This is the present release.
-import ../ignoring
+import ../digests
 import ../records { Records }
 import ../texts { Key }
 import ../versions { Version }
@@ -40,7 +40,7 @@ pub fn to_compare(
   }
 
   // Text without markup is only in the way once the names have changed.
-  if ignoring.mark_of(earlier.digest) != records.ignored.mark() {
+  if digests.mark_of(earlier.digest) != records.ignored.mark() {
     return before_v7.to_compare(before, after, records.ignored)
   }
 
