@@ -2,6 +2,8 @@
 import io
 import json { Json }
 import system
+import ./addresses { Place }
+import ./digests { Digest, Fingerprint }
 import ./history { History }
 import ./ignoring { Ignored }
 import ./leads { Leads }
@@ -11,7 +13,7 @@ import ./older/before_v5
 import ./pairing { PagePath, Pair, Pairing, Snapshot }
 import ./parted { Parted }
 import ./sides { Both, Side }
-import ./texts
+import ./texts { Key }
 
 pub data Records {
   trees: Both<Text>,
@@ -39,6 +41,16 @@ pub fn Records.history_of(self, pages: Both<PagePath>) -> History? {
   left = try @last_survey.left.digests.get(pages.left)
   right = try @last_survey.right.digests.get(pages.right)
   History.in_step(Both { left, right })
+}
+
+pub fn Records.surveyed_digest(self, page: Place) -> read Digest? {
+  @last_survey.on(page.side).digests.get(page.path)
+}
+
+// Returns none unless the last survey saw this version, since no other's full digest is kept.
+pub fn Records.surveyed_fingerprint(self, version: Key) -> Fingerprint? {
+  if @surveyed_digest(version.page) != version.digest { return none }
+  @last_survey.on(version.page.side).fingerprint(version.page.path)
 }
 
 // The layout of records.json. Each default is for the releases that didn't save that field, which

@@ -1,18 +1,18 @@
 // Keeps new names from counting as a change. They give each page another digest, so before a survey
 // compares anything, the records are made to know each version by the one that it would have now.
-import cores
 import ./addresses { Addresses, Place }
 import ./contents { Source }
 import ./digests { Digest, Fingerprint }
 import ./document { Document }
-import ./history { NewDigests }
 import ./ignoring { Ignored }
 import ./masking { Renaming }
 import ./needs
-import ./older/before_v8 { Lookalike, Upgrade }
-import ./pairing { NewDigestsByPage, PagePath }
+import ./older/before_v8 { Upgrade }
+import ./older/before_v8_markdown { Readings }
+import ./pairing { PagePath }
 import ./parted { Parted }
 import ./records { Records }
+import ./renewal { Alias, Renewal }
 import ./sides { Both, Side }
 import ./site { Site }
 import ./stand_ins { StandIns }
@@ -21,13 +21,6 @@ import ./versions { Version }
 
 fn fingerprint_with(ignored: Ignored, source: Source) -> Fingerprint {
   contents.fingerprint(contents.of(source.parse(ignored)), ignored.mark())
-}
-
-// A page of the site, with its present digest and its fingerprints with other names.
-pub data Alias {
-  digest: Digest,
-  fingerprints: List<Fingerprint>,
-  as_before: Document?,  // its contents with the old names, if they may have masked its pair
 }
 
 pub type Rereading {
@@ -102,15 +95,16 @@ pub fn Rereading.new(records: Records, given: Ignored?) -> Rereading {
   }
 }
 
-// Returns none if the page is as it was last surveyed, or no digest is out of date.
-pub fn Rereading.alias_of(self, page: Place, digest: Digest, source: Source) -> Alias? {
-  if @outdated.is_empty() or @last_digest(page) == digest { return none }
+// Returns none if the page is as it was last surveyed, or no digest is out of date. The reading is
+// its contents with the old names, if they may have masked its pair.
+pub fn Rereading.alias_of(self, page: Place, digest: Digest, source: Source) -> Alias<Document>? {
+  if @outdated.is_empty() or @records.surveyed_digest(page) == digest { return none }
   var tried = copy @earlier
   if @either is some(names) { tried.push_unique(names) }
   Alias {
     digest,
     fingerprints: tried.map(names => fingerprint_with(names, source)),
-    as_before: if @masked_pages.has(page) {
+    reading: if @masked_pages.has(page) {
       contents.of(source.parse(@records.ignored))
     } else {
       none
@@ -118,78 +112,55 @@ pub fn Rereading.alias_of(self, page: Place, digest: Digest, source: Source) -> 
   }
 }
 
-fn Rereading.last_digest(self, page: Place) -> read Digest? {
-  @records.last_survey.on(page.side).digests.get(page.path)
-}
-
-// `entries` has the text for the new digests that no page of the site has.
-pub data Found {
-  new: NewDigestsByPage,
-  entries: List<Entry> = [],
-  has_flagged_digests: Bool = false,
-}
-
-pub spec fn Found.is_empty(self) -> Bool {
-  @new.left.is_empty() and @new.right.is_empty() and not @has_flagged_digests
-}
-
-fn Found.add(edit self, key: Key, digest: Digest) {
-  @new.on(key.page.side).get_or_insert(key.page.path, NewDigests {}).by_old[key.digest] = digest
-}
-
 pub fn Rereading.find(
   self,
-  aliases: Map<Place, Alias>,
-  lookalikes: Map<Place, Lookalike>,
+  aliases: Map<Place, Alias<Document>>,
+  lookalikes: Map<Place, Alias<Readings>>,
   folder: Path,
-) -> Found {
+) -> Renewal {
   claim if succeeds and @is_idle() { result.is_empty() }
 
   var found = @find_outdated(aliases, folder)
-  upgraded = @upgrade.find(lookalikes, @ignored.mark(), folder)
-  for key, digest in upgraded.new { found.add(key, digest) }
-  found.entries.extend(upgraded.entries)
-  found.has_flagged_digests = upgraded.has_flagged
+  @upgrade.find(edit found, lookalikes, @ignored.mark(), folder)
   found
 }
 
 // A version is looked for in the site, and then in the text that's kept in `folder`. One that's in
 // neither stays out of date, and later surveys look for it in the pages that have changed.
-fn Rereading.find_outdated(self, aliases: Map<Place, Alias>, folder: Path) -> Found {
+fn Rereading.find_outdated(self, aliases: Map<Place, Alias<Document>>, folder: Path) -> Renewal {
   claim if succeeds and @is_idle() { result.is_empty() }
 
   // A version may have moved to any page that didn't have it before.
   var arrived = Map<(Side, Digest), Digest>()
   for page, alias in aliases {
     for print in alias.fingerprints {
-      if @last_digest(page) != print.digest { arrived[(page.side, print.digest)] = alias.digest }
+      if @records.surveyed_digest(page) != print.digest {
+        arrived[(page.side, print.digest)] = alias.digest
+      }
     }
   }
 
-  var found = Found { new: sides.both(_ => Map<PagePath, NewDigests>()) }, absent = List<Key>()
+  var found = Renewal {}, absent = List<Key>()
   for key in @outdated {
-    own = digest_if_same(aliases.get(key.page), @fingerprint_of(key))
-    match own else arrived.get((key.page.side, key.digest)) {
-      some(digest) => found.add(key, digest)
-      none => absent.push(key)
+    version = @records.surveyed_fingerprint(key) else Fingerprint { digest: key.digest }
+    if aliases.get(key.page) is some(own) and own.matches(version) {
+      found.add(key, own.digest)
+    } else if arrived.get((key.page.side, key.digest)) is some(digest) {
+      found.add(key, digest)
+    } else {
+      absent.push(key)
     }
   }
 
   either = @either else return found
-  shelves = absent.group_by(key => texts.shelf_for(key.digest)).values()
-  results = cores.map(shelves, keys => {
-    kept = texts.find(folder, keys)
-    keys.filter_map(key => {
-      (digest, entry) = try @reread(key, kept.get(key), aliases.get(key.page), either)
-      (copy key, digest, entry)
-    })
+  results = renewal.judge_kept(folder, absent, (key, kept) => {
+    (digest, entry) = try @reread(key, kept, aliases.get(key.page), either)
+    (copy key, digest, entry)
   })
 
-  for on_shelf in take results {
-    for (key, digest, entry) in take on_shelf {
-      found.add(key, digest)
-      if take entry is some(text) { found.entries.push(text) }
-    }
+  for (key, digest, entry) in take results {
+    found.add(key, digest)
+    if take entry is some(text) { found.entries.push(text) }
   }
 
   found
@@ -200,7 +171,7 @@ fn Rereading.reread(
   self,
   key: Key,
   kept: read Version?,
-  alias: read Alias?,
+  alias: read Alias<Document>?,
   either: Ignored,
 ) -> (Digest, Entry?)? {
   var digest = digests.remade(key.digest, @ignored.mark())
@@ -208,7 +179,10 @@ fn Rereading.reread(
     source = Source.html(page.markup())
 
     // An edit doesn't count if either the old names or the new ones leave it out.
-    if digest_if_same(alias, fingerprint_with(either, source)) is some(same) { return (same, none) }
+    if alias is some(own) and own.matches(fingerprint_with(either, source)) {
+      return (own.digest, none)
+    }
+
     digest = fingerprint_with(@ignored, source).digest
   } else if contents.format_of(key.page.path) != :markdown {
     return none
@@ -217,27 +191,10 @@ fn Rereading.reread(
   (digest, kept.map(version => Entry.new(Key { digest, page: key.page }, version)))
 }
 
-// The records only have the words of the version that was last surveyed.
-fn Rereading.fingerprint_of(self, key: Key) -> Fingerprint {
-  last = @records.last_survey.on(key.page.side).fingerprint(key.page.path)
-  if last is some(own) and own.digest == key.digest {
-    own
-  } else {
-    Fingerprint { digest: key.digest }
-  }
-}
-
-fn digest_if_same(page: read Alias?, version: Fingerprint) -> Digest? {
-  alias = try page
-  is_same =
-    alias.fingerprints.any(own => own.digest == version.digest or own.has_same_words(version))
-  if is_same { alias.digest } else { none }
-}
-
 // Returns the pairs that only the old names kept from being translations.
 pub fn Rereading.find_mistakes(
   self,
-  aliases: Map<Place, Alias>,
+  aliases: Map<Place, Alias<Document>>,
   site: Site,
   around: Addresses,
   folder: Path,
@@ -252,11 +209,16 @@ pub fn Rereading.find_mistakes(
     new_names: @ignored,
     judge,
     around,
-  }.find_mistakes(folder, page => copy (try aliases.get(page)).as_before)
+  }.find_mistakes(folder, page => copy (try aliases.get(page)).reading)
 }
 
 // Returns the records for the survey to start from.
-pub fn Rereading.follow(self, found: Found, mistaken: Set<Both<PagePath>>, site: Site) -> Records {
+pub fn Rereading.follow(
+  self,
+  found: Renewal,
+  mistaken: Set<Both<PagePath>>,
+  site: Site,
+) -> Records {
   spec before = @records.pairing
   claim result.ignored == @ignored and result.trees == @records.trees
   claim result.pairing.keeps_decisions(before)
@@ -290,7 +252,10 @@ pub fn Rereading.follow(self, found: Found, mistaken: Set<Both<PagePath>>, site:
     has_flagged_digests: found.has_flagged_digests,
   }
 
-  if not (found.new.left.is_empty() and found.new.right.is_empty()) { renew(edit next, found.new) }
+  if not (found.new.left.is_empty() and found.new.right.is_empty()) {
+    renewal.apply(edit next, found.new)
+  }
+
   prove every left, was in before.by_left {
     next.pairing.by_left.get(left) is some(pair)
       and pair.pages == was.pages
@@ -322,22 +287,4 @@ pub fn Rereading.follow(self, found: Found, mistaken: Set<Both<PagePath>>, site:
   }
 
   next
-}
-
-fn renew(edit records: Records, new: NewDigestsByPage) {
-  claim records.pairing.keeps_decisions(old records.pairing)
-  claim every left: PagePath {
-    records.pairing.by_left.get(left)
-      == (old records.pairing).by_left.get(left).map(was => was.reread(new))
-  }
-
-  records.pairing.reread(new)
-  for _, edit pair in records.parted.pairs { pair = pair.reread(new) }
-  for _, edit pair in records.masked.pairs { pair = pair.reread(new) }
-  records.leads.reread(new, records.last_survey)
-  for side in Side.all {
-    for path, edit digest in records.last_survey.on(side).digests {
-      if new.on(side).get(path) is some(own) { digest = own.of(digest) }
-    }
-  }
 }

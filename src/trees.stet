@@ -8,9 +8,10 @@ import xxh
 import ./addresses { Addresses, Place }
 import ./contents { Format, Source }
 import ./document { Document }
-import ./older/before_v8 { Lookalike }
+import ./older/before_v8_markdown { Readings }
 import ./pairing { PagePath }
-import ./rereading { Alias, Rereading }
+import ./renewal { Alias }
+import ./rereading { Rereading }
 import ./sides { Both, Side }
 import ./site { Page, Site, Tree }
 import ./texts { Entry, Key }
@@ -58,8 +59,8 @@ pub data Reading {
   site: Site,
   skipped: List<Place>,
   entries: List<Entry>,
-  aliases: Map<Place, Alias>,
-  lookalikes: Map<Place, Lookalike>,
+  aliases: Map<Place, Alias<Document>>,
+  lookalikes: Map<Place, Alias<Readings>>,
   around: Addresses,
 }
 
@@ -69,7 +70,9 @@ pub fn Roots.read(self, plan: Rereading, with_texts: Bool) -> Reading {
   paths = sides.both(side => listings.on(side).pages.map(file => copy file.path))
   around = Addresses.new(@names, paths, @identify_pictures(listings))
   (ignored, mark) = (plan.ignored, plan.ignored.mark())
-  var entries = List<Entry>(), aliases = Map<Place, Alias>(), lookalikes = Map<Place, Lookalike>()
+  var entries = List<Entry>()
+  var aliases = Map<Place, Alias<Document>>()
+  var lookalikes = Map<Place, Alias<Readings>>()
   site = sides.both(side => {
     results = cores.map(listings.on(side).pages, file => {
       place = Place { side, path: file.path }
@@ -78,7 +81,7 @@ pub fn Roots.read(self, plan: Rereading, with_texts: Bool) -> Reading {
       page = Page.of(place, contents.of(source.parse(ignored)), around, mark)
       entry = version.map(text => Entry.new(Key { digest: page.digest, page: place }, text))
       alias = plan.alias_of(place, page.digest, source)
-      lookalike = plan.upgrade.look_at(place, page.digest, source)
+      lookalike = plan.upgrade.alias_of(place, page.digest, source)
       (page, entry, alias, lookalike)
     })
 

@@ -1,16 +1,16 @@
 // Releases before v8 differ from today's in three ways that the next survey has to allow for. They
 // took a copy under a note for a translation, and didn't say which pairs were guesses. They also
 // took Markdown's formatting for contents, and so gave some pages other digests.
-import cores
 import ../addresses { Place }
 import ../contents { Source }
-import ../digests { Digest, Fingerprint, hash_of, is_flagged }
+import ../digests { Digest, hash_of, is_flagged }
 import ../needs
 import ../pairing { Pair }
 import ../records { Records }
+import ../renewal { Alias, Renewal }
 import ../sides { Side }
 import ../texts { Entry, Key }
-import ./before_v8_markdown
+import ./before_v8_markdown { Readings }
 
 // Whether a pair that the records have as a translation may have a copy under a note.
 pub fn may_have_missed_copies(records: Records) -> Bool { records.is_before_v8 }
@@ -49,117 +49,103 @@ pub fn Upgrade.new(records: Records) -> Upgrade {
   upgrade
 }
 
-// A page of the site, with its present digest and what the older rules make of it.
-pub data Lookalike {
-  digest: Digest,
-  older: Fingerprint,
-  // if it's none of its page's versions, but may be one reformatted
-  text: before_v8_markdown.Readings?,
-}
-
-// Returns none if the page is no Markdown, or can't have become an older version.
-pub fn Upgrade.look_at(self, page: Place, digest: Digest, source: Source) -> Lookalike? {
+// Returns none if the page is no Markdown, or can't have become an older version. The alias has a
+// reading if the page is none of its own versions, but may be one that has been formatted afresh.
+pub fn Upgrade.alias_of(self, page: Place, digest: Digest, source: Source) -> Alias<Readings>? {
   if @versions.is_empty() { return none }
-  is_unchanged = @last_digest(page) is some(last) and hash_of(last) == hash_of(digest)
+  is_unchanged = @records.surveyed_digest(page) is some(last) and hash_of(last) == hash_of(digest)
   if is_unchanged and not @records.is_before_v8 { return none }
 
   parsed = try before_v8_markdown.parse(source)
   older = contents.fingerprint(contents.of(parsed), mark: "")
   is_unknown =
     @versions.get(page) is some(own) and not own.any(known => hash_of(known) == older.digest)
-  Lookalike {
+  Alias {
     digest,
-    older,
-    text: if is_unknown { before_v8_markdown.Readings.of(parsed, source) } else { none },
+    fingerprints: [older],
+    reading: if is_unknown { Readings.of(parsed, source) } else { none },
   }
 }
 
-fn Upgrade.last_digest(self, page: Place) -> read Digest? {
-  @records.last_survey.on(page.side).digests.get(page.path)
-}
+// Adds the new digests to `found`. `mark` is for the names that this survey ignores.
+pub fn Upgrade.find(
+  self,
+  edit found: Renewal,
+  aliases: Map<Place, Alias<Readings>>,
+  mark: Str,
+  folder: Path,
+) {
+  claim if succeeds and @versions.is_empty() { identical(found, old found) }
 
-// `entries` has the text for the flagged digests that are new.
-pub data Found {
-  new: Map<Key, Digest> = Map(),
-  entries: List<Entry> = [],
-  has_flagged: Bool = false,
-}
-
-// `mark` is for the names that this survey ignores.
-pub fn Upgrade.find(self, site: Map<Place, Lookalike>, mark: Str, folder: Path) -> Found {
-  claim if succeeds and @versions.is_empty() { result.new.is_empty() and not result.has_flagged }
-
-  if @versions.is_empty() { return Found {} }
-  present = @find_in_site(site, folder)
-  var found = Found {}, to_copy = List<Key>()
+  if @versions.is_empty() { return }
+  present = @find_in_site(aliases, folder)
+  var to_copy = List<Key>()
   for page, own_versions in @versions {
-    latest = present.get(Key { digest: copy (@last_digest(page) else ""), page })
+    latest = present.get(Key { digest: copy (@records.surveyed_digest(page) else ""), page })
     for digest in own_versions {
       key = Key { digest, page }
 
       // A waiting change stays, even if it was only formatting.
-      if present.get(key) is some(new) and (new != latest or digest == @last_digest(page)) {
-        if new != digest { found.new[key] = new }
+      if present.get(key) is some(new)
+          and (new != latest or digest == @records.surveyed_digest(page)) {
+        if new != digest { found.add(key, new) }
         continue
       }
 
-      found.has_flagged = true
-      flagged = digests.remade(digest, mark, has_flag: true)
-      if flagged == digest { continue }
-      found.new[key] = flagged
+      found.has_flagged_digests = true
+      if flagged(digest, mark) == digest { continue }
+      found.add(key, flagged(digest, mark))
       to_copy.push(key)
     }
   }
 
   for key, version in texts.find(folder, to_copy) {
-    found.entries.push(Entry.new(Key { digest: found.new[key], page: key.page }, version))
+    found.entries.push(
+      Entry.new(Key { digest: flagged(key.digest, mark), page: key.page }, version)
+    )
   }
-
-  found
 }
+
+fn flagged(digest: Digest, mark: Str) -> Digest { digests.remade(digest, mark, has_flag: true) }
 
 // Returns the present digest of each version that's in the site, even if it has moved or has been
 // formatted afresh.
-fn Upgrade.find_in_site(self, site: Map<Place, Lookalike>, folder: Path) -> Map<Key, Digest> {
+fn Upgrade.find_in_site(
+  self,
+  aliases: Map<Place, Alias<Readings>>,
+  folder: Path,
+) -> Map<Key, Digest> {
   var by_hash = Map<(Side, Text), Digest>()
-  for page, own in site { by_hash[(page.side, own.older.digest)] = own.digest }
+  for page, alias in aliases {
+    for older in alias.fingerprints { by_hash[(page.side, older.digest)] = alias.digest }
+  }
+
   var present = Map<Key, Digest>(), unsure = List<Key>()
   for page, own_versions in @versions {
     for digest in own_versions {
       key = Key { digest, page }
-      own = site.get(page)
+      own = aliases.get(page)
       if own is some(now) and @is_same(key, now) {
         present[key] = now.digest
       } else if by_hash.get((page.side, copy hash_of(digest))) is some(moved) {
         present[key] = moved
-      } else if own is some(now) and now.text is not none {
+      } else if own is some(now) and now.reading is not none {
         unsure.push(key)
       }
     }
   }
 
-  shelves = unsure.group_by(key => texts.shelf_for(key.digest)).values()
-  reformatted = cores.map(shelves, keys => {
-    kept = texts.find(folder, keys)
-    keys.filter(key => {
-      kept.get(key) is some(version)
-        and site[key.page].text is some(now)
-        and now.says_same_as(version)
-    })
+  reformatted = renewal.judge_kept(folder, unsure, (key, kept) => {
+    if (try aliases[key.page].reading).says_same_as(try kept) { copy key } else { none }
   })
 
-  for keys in reformatted {
-    for key in keys { present[key] = site[key.page].digest }
-  }
-
+  for key in reformatted { present[key] = aliases[key.page].digest }
   present
 }
 
-// As in any survey, the last version may have been wrapped afresh.
-fn Upgrade.is_same(self, key: Key, now: Lookalike) -> Bool {
-  last = @records.last_survey.on(key.page.side).fingerprint(key.page.path)
-  now.older.digest == hash_of(key.digest)
-    or (last is some(own)
-      and own.digest == key.digest
-      and now.older.has_same_words(own.with_mark("")))
+// As in any survey, the last version may have been wrapped afresh. No names affect Markdown, so
+// marks are left out.
+fn Upgrade.is_same(self, key: Key, now: Alias<Readings>) -> Bool {
+  if @records.surveyed_fingerprint(key) is some(last) { return now.matches(last.with_mark("")) }
+  now.fingerprints.any(older => older.digest == hash_of(key.digest))
 }
