@@ -5,9 +5,9 @@ import system
 import ./changes
 import ./editing { Decision, Refusal }
 import ./ignoring { Ignored }
+import ./preparing { Preparation }
 import ./records { Records }
 import ./report
-import ./rereading { Rereading }
 import ./sides { Both }
 import ./survey
 import ./texts
@@ -123,11 +123,11 @@ fn run_survey(
   claim before survey.run(_, earlier) {
     last records.load(from) returned saved
       and from == folder
-      and last Rereading.follow(plan, _, _, _) returned reread
+      and last Preparation.follow(plan, _, _, _) returned reread
       and identical(earlier, reread)
       and if saved is some(was) {
         identical(plan.records, was)
-          and if given is none and rereading.is_up_to_date(was) { earlier.is_same(was) }
+          and if given is none and preparing.is_up_to_date(was) { earlier.is_same(was) }
       }
   }
 
@@ -158,7 +158,7 @@ fn run_survey(
   }
 
   if is_dry_run {
-    // New names and older rules need the text that goes with the records, which another run could
+    // New names and an upgrade need the text that goes with the records, which another run could
     // drop.
     _lock = if io.exists(folder) { some(io.lock("{folder}/", shared: true)) } else { none }
 
@@ -187,16 +187,16 @@ fn survey_from(
   earlier = saved else Records.new(roots.names)
   if earlier.trees != roots.names { fail Mistake.other_trees(earlier.trees) }
   earlier.check_counts()
-  plan = Rereading.new(earlier, given)
-  trees.Reading { site, skipped, entries, aliases, lookalikes, around } =
+  plan = Preparation.new(earlier, given)
+  trees.Reading { site, skipped, entries, aliases, around } =
     roots.read(plan, with_texts: keeps_text)
-  found = plan.find(aliases, lookalikes, folder)
-  mistaken = plan.find_mistakes(aliases, site, around, folder)
+  found = plan.find(aliases, folder)
+  mistaken = plan.names.find_mistakes(aliases.for_names, site, around, folder)
 
   // A page's present text goes last, and so replaces any earlier one with the same digest.
   if keeps_text { texts.keep(folder, found.entries + entries) }
   outcome = survey.run(site, plan.follow(found, mistaken, site))
-  (outcome.records, report.of_survey(site, outcome.findings, skipped, plan.ignored))
+  (outcome.records, report.of_survey(site, outcome.findings, skipped, plan.names.ignored))
 }
 
 fn complain(exit_code: u8, message: Str) -> u8 {

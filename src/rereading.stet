@@ -1,5 +1,5 @@
-// Keeps new names from counting as a change. They give each page another digest, so before a survey
-// compares anything, the records are made to know each version by the one that it would have now.
+// Keeps new names to ignore from counting as a change. They give each page another digest, so this
+// finds the one that each version in the records would have now.
 import ./addresses { Addresses, Place }
 import ./contents { Source }
 import ./digests { Digest, Fingerprint }
@@ -7,8 +7,6 @@ import ./document { Document }
 import ./ignoring { Ignored }
 import ./masking { Renaming }
 import ./needs
-import ./older/before_v8 { Upgrade }
-import ./older/before_v8_markdown { Readings }
 import ./pairing { PagePath }
 import ./parted { Parted }
 import ./records { Records }
@@ -26,36 +24,28 @@ fn fingerprint_with(ignored: Ignored, source: Source) -> Fingerprint {
 pub type Rereading {
   pub readonly records: read Records,
   pub readonly ignored: Ignored,
-  pub readonly upgrade: Upgrade,  // for the versions whose digests were made by older rules
-  outdated: List<Key>,            // the versions whose digests were made with other names
-  earlier: List<Ignored>,         // and those names
-  either: Ignored?,               // the old names and the new, if this survey changes them
-  masked: Parted,                 // the pairs that the old ones may have masked
-  masked_pages: Set<Place>,       // and their pages, if it changes them
+  outdated: List<Key>,                  // the versions whose digests were made with other names
+  pub readonly earlier: List<Ignored>,  // and those names
+  either: Ignored?,                     // the old names and the new, if this survey changes them
+  pub readonly masked: Parted,          // the pairs that the old ones may have masked
+  masked_pages: Set<Place>,             // and their pages, if it changes them
 }
 
-// Every digest was made with the records' present names, and by this release's rules.
-pub spec fn is_up_to_date(records: Records) -> Bool {
-  records.ignored_earlier.is_empty()
-    and not records.is_before_v8
-    and not records.has_flagged_digests
-}
-
-// And the names stay as they were.
+// The names stay as they were, and every digest was made with them.
 pub spec fn Rereading.is_idle(self) -> Bool {
   @ignored == @records.ignored
-    and is_up_to_date(@records)
-    and @upgrade.versions.is_empty()
+    and @records.ignored_earlier.is_empty()
     and @earlier.is_empty()
     and @outdated.is_empty()
     and @either is none
     and identical(@masked, @records.masked)
 }
 
-// Without `given`, the names stay as they were.
-pub fn Rereading.new(records: Records, given: Ignored?) -> Rereading {
+// Without `given`, the names stay as they were. It leaves alone the versions that `is_upgraded`
+// picks.
+pub fn Rereading.new(records: Records, given: Ignored?, is_upgraded: fn(Key) -> Bool) -> Rereading {
   claim identical(result.records, records) and result.ignored == (given else records.ignored)
-  claim if given is none and is_up_to_date(records) { result.is_idle() }
+  claim if given is none and records.ignored_earlier.is_empty() { result.is_idle() }
 
   ignored = given else records.ignored
   mark = ignored.mark()
@@ -66,9 +56,8 @@ pub fn Rereading.new(records: Records, given: Ignored?) -> Rereading {
       if digests.mark_of(digest) == mark { continue }
       marks.add(digests.mark_of(digest))
       for page in pages {
-        if not before_v8.has_formatting(records, Key { digest, page }) {
-          outdated.push(Key { digest, page })
-        }
+        key = Key { digest, page }
+        if not is_upgraded(key) { outdated.push(key) }
       }
     }
   }
@@ -83,16 +72,11 @@ pub fn Rereading.new(records: Records, given: Ignored?) -> Rereading {
     }
   }
 
-  Rereading {
-    records,
-    ignored,
-    upgrade: Upgrade.new(records),
-    outdated,
-    earlier,
-    either,
-    masked,
-    masked_pages,
-  }
+  Rereading { records, ignored, outdated, earlier, either, masked, masked_pages }
+}
+
+pub fn Rereading.adds_name(self) -> Bool {
+  @ignored.names.any(name => not @records.ignored.names.has(name))
 }
 
 // Returns none if the page is as it was last surveyed, or no digest is out of date. The reading is
@@ -112,22 +96,9 @@ pub fn Rereading.alias_of(self, page: Place, digest: Digest, source: Source) -> 
   }
 }
 
-pub fn Rereading.find(
-  self,
-  aliases: Map<Place, Alias<Document>>,
-  lookalikes: Map<Place, Alias<Readings>>,
-  folder: Path,
-) -> Renewal {
-  claim if succeeds and @is_idle() { result.is_empty() }
-
-  var found = @find_outdated(aliases, folder)
-  @upgrade.find(edit found, lookalikes, @ignored.mark(), folder)
-  found
-}
-
 // A version is looked for in the site, and then in the text that's kept in `folder`. One that's in
 // neither stays out of date, and later surveys look for it in the pages that have changed.
-fn Rereading.find_outdated(self, aliases: Map<Place, Alias<Document>>, folder: Path) -> Renewal {
+pub fn Rereading.find(self, aliases: Map<Place, Alias<Document>>, folder: Path) -> Renewal {
   claim if succeeds and @is_idle() { result.is_empty() }
 
   // A version may have moved to any page that didn't have it before.
@@ -210,81 +181,4 @@ pub fn Rereading.find_mistakes(
     judge,
     around,
   }.find_mistakes(folder, page => copy (try aliases.get(page)).reading)
-}
-
-// Returns the records for the survey to start from.
-pub fn Rereading.follow(
-  self,
-  found: Renewal,
-  mistaken: Set<Both<PagePath>>,
-  site: Site,
-) -> Records {
-  spec before = @records.pairing
-  claim result.ignored == @ignored and result.trees == @records.trees
-  claim result.pairing.keeps_decisions(before)
-
-  // New names make no pair and part none. They clear no waiting change, and put no page ahead
-  // unless the old ones had masked its pair.
-  claim every left, _ in result.pairing.by_left { before.by_left.has(left) }
-  claim every left, was in before.by_left {
-    result.pairing.by_left.get(left) is some(pair)
-      and pair.pages == was.pages
-      and pair.standing == was.standing
-      and (pair.history.survives_rereading(was.history)
-        or (mistaken.has(was.pages) and not was.history.has_waiting_change()))
-  }
-
-  // With the same names and no new digests, every pair is just as it was.
-  claim if @ignored == @records.ignored
-      and not @records.is_before_v8
-      and mistaken.is_empty()
-      and found.is_empty() {
-    result.pairing.keeps_pairs(before)
-  }
-
-  claim if @is_idle() and mistaken.is_empty() and found.is_empty() { result.is_same(@records) }
-
-  var next = Records {
-    ..@records,
-    ignored: @ignored,
-    ignored_earlier: @earlier,
-    masked: @masked,
-    has_flagged_digests: found.has_flagged_digests,
-  }
-
-  if not (found.new.left.is_empty() and found.new.right.is_empty()) {
-    renewal.apply(edit next, found.new)
-  }
-
-  prove every left, was in before.by_left {
-    next.pairing.by_left.get(left) is some(pair)
-      and pair.pages == was.pages
-      and pair.standing == was.standing
-      and pair.history.survives_rereading(was.history)
-      and pair.history.waiting?.side == was.history.waiting?.side
-  }
-
-  if not mistaken.is_empty() { masking.lift(edit next, mistaken) }
-
-  prove every left, was in before.by_left {
-    next.pairing.by_left.get(left) is some(pair)
-      and pair.pages == was.pages
-      and pair.standing == was.standing
-      and (pair.history.survives_rereading(was.history)
-        or (mistaken.has(was.pages) and not was.history.has_waiting_change()))
-  }
-
-  // A sidebar can make a copy or a stub pass for a translation. Its first real one mustn't then put
-  // the original behind.
-  has_new_name = @ignored.names.any(name => not @records.ignored.names.has(name))
-  if has_new_name or before_v8.may_have_missed_copies(@records) {
-    judge = StandIns.find(site)
-    next.pairing.forget_translations(pair => {
-      Side.all.all(
-        side => site.on(side).page(pair.pages.on(side))?.digest == pair.history.seen.on(side)
-      ) and judge.is_untranslated(pair.pages)
-    })
-  }
-
-  next
 }

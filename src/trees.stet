@@ -8,10 +8,8 @@ import xxh
 import ./addresses { Addresses, Place }
 import ./contents { Format, Source }
 import ./document { Document }
-import ./older/before_v8_markdown { Readings }
 import ./pairing { PagePath }
-import ./renewal { Alias }
-import ./rereading { Rereading }
+import ./preparing { Aliases, Preparation }
 import ./sides { Both, Side }
 import ./site { Page, Site, Tree }
 import ./texts { Entry, Key }
@@ -59,20 +57,17 @@ pub data Reading {
   site: Site,
   skipped: List<Place>,
   entries: List<Entry>,
-  aliases: Map<Place, Alias<Document>>,
-  lookalikes: Map<Place, Alias<Readings>>,
+  aliases: Aliases,
   around: Addresses,
 }
 
-pub fn Roots.read(self, plan: Rereading, with_texts: Bool) -> Reading {
+pub fn Roots.read(self, plan: Preparation, with_texts: Bool) -> Reading {
   var listings = sides.both(side => list(@folders.on(side)))
   skipped = @add_linked_pages(edit listings)
   paths = sides.both(side => listings.on(side).pages.map(file => copy file.path))
   around = Addresses.new(@names, paths, @identify_pictures(listings))
-  (ignored, mark) = (plan.ignored, plan.ignored.mark())
-  var entries = List<Entry>()
-  var aliases = Map<Place, Alias<Document>>()
-  var lookalikes = Map<Place, Alias<Readings>>()
+  (ignored, mark) = (plan.names.ignored, plan.names.ignored.mark())
+  var entries = List<Entry>(), aliases = Aliases {}
   site = sides.both(side => {
     results = cores.map(listings.on(side).pages, file => {
       place = Place { side, path: file.path }
@@ -80,15 +75,12 @@ pub fn Roots.read(self, plan: Rereading, with_texts: Bool) -> Reading {
       version = if with_texts { some(Version.to_keep(source, ignored)) } else { none }
       page = Page.of(place, contents.of(source.parse(ignored)), around, mark)
       entry = version.map(text => Entry.new(Key { digest: page.digest, page: place }, text))
-      alias = plan.alias_of(place, page.digest, source)
-      lookalike = plan.upgrade.alias_of(place, page.digest, source)
-      (page, entry, alias, lookalike)
+      (page, entry, plan.aliases_of(place, page.digest, source))
     })
 
     var pages = List<Page>()
-    for (page, entry, alias, lookalike) in take results {
-      if take alias is some(found) { aliases[Place { side, path: page.path }] = found }
-      if take lookalike is some(found) { lookalikes[Place { side, path: page.path }] = found }
+    for (page, entry, own) in take results {
+      aliases.add(Place { side, path: page.path }, own)
       pages.push(page)
       if take entry is some(text) { entries.push(text) }
     }
@@ -96,7 +88,7 @@ pub fn Roots.read(self, plan: Rereading, with_texts: Bool) -> Reading {
     Tree.new(@names.on(side), pages)
   })
 
-  Reading { site, skipped, entries, aliases, lookalikes, around }
+  Reading { site, skipped, entries, aliases, around }
 }
 
 fn Roots.source_of(self, side: Side, file: PageFile) -> Source {
