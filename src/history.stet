@@ -124,17 +124,30 @@ pub fn History.with_digest(self, side: Side, digest: Digest) -> History {
     or (@is_in_doubt() and digest == @agreed.on(side))
     or (@translated is some(last) and last != @agreed and last.on(side) == digest)
 
-  var agreed = @agreed, seen = @seen, translated = @translated, waiting = @waiting
-  if edit waiting is some(change) {
-    if change.agreed.on(side) == seen.on(side) { change.agreed.on(side) = digest }
-    if change.side != side and change.partner == seen.on(side) { change.partner = digest }
-  }
+  @with_digests((own, known) => if own == side and known == @seen.on(side) {
+    digest
+  } else {
+    known
+  })
+}
 
-  if edit translated is some(last) and last.on(side) == seen.on(side) { last.on(side) = digest }
-  if agreed.on(side) == seen.on(side) { agreed.on(side) = digest }
-  seen.on(side) = digest
+// Replaces each digest that it has with the one that `new` gives, for the page on that side.
+inline fn History.with_digests(self, new: fn(Side, Digest) -> Digest) -> History {
+  seen = each_new(@seen, new)
+  translated = @translated.map(last => each_new(last, new))
+  var agreed = each_new(@agreed, new)
   if translated is some(last) and shares_a_page(seen, last) { agreed = last }
+  waiting = @waiting.map(change => Waiting {
+    side: change.side,
+    agreed: each_new(change.agreed, new),
+    partner: new(change.side.other(), change.partner),
+  })
+
   History { agreed, seen, is_settled: @is_settled, translated, waiting }
+}
+
+inline fn each_new(digests: Both<Digest>, new: fn(Side, Digest) -> Digest) -> Both<Digest> {
+  Both { left: new(:left, digests.left), right: new(:right, digests.right) }
 }
 
 // The digests that one page's versions have once they're read with other names, by their old ones.
@@ -145,14 +158,6 @@ pub fn NewDigests.of(self, digest: Digest) -> Digest { copy (@by_old.get(digest)
 // An earlier version keeps its digest if it could otherwise not be told from the `latest`.
 pub fn NewDigests.apart_from(self, latest: Digest, digest: Digest) -> Digest {
   if digest != latest and @of(digest) == @of(latest) { digest } else { @of(digest) }
-}
-
-fn History.new_digest(self, side: Side, digest: Digest, new: NewDigests) -> Digest {
-  if @ahead() == side { new.apart_from(@seen.on(side), digest) } else { new.of(digest) }
-}
-
-fn History.new_digests(self, digests: Both<Digest>, new: Both<NewDigests>) -> Both<Digest> {
-  sides.both(side => @new_digest(side, digests.on(side), new.on(side)))
 }
 
 // A page that was ahead still is, unless it now has a digest that was agreed earlier. Pages that
@@ -173,17 +178,10 @@ pub fn History.reread(self, new: Both<NewDigests>) -> History {
   claim result.survives_rereading(self)
   claim if new.left.by_old.is_empty() and new.right.by_old.is_empty() { result == self }
 
-  seen = @new_digests(@seen, new)
-  translated = @translated.map(last => @new_digests(last, new))
-  var agreed = @new_digests(@agreed, new)
-  if translated is some(last) and shares_a_page(seen, last) { agreed = last }
-  waiting = @waiting.map(change => Waiting {
-    side: change.side,
-    agreed: @new_digests(change.agreed, new),
-    partner: @new_digest(change.side.other(), change.partner, new.on(change.side.other())),
+  @with_digests((side, digest) => {
+    own = new.on(side)
+    if @ahead() == side { own.apart_from(@seen.on(side), digest) } else { own.of(digest) }
   })
-
-  History { agreed, seen, is_settled: @is_settled, translated, waiting }
 }
 
 // Both pages have changed, but one did first, and the other may not have caught up.

@@ -1,5 +1,6 @@
 // Keeps fresh wrapping from counting as a change. A stamp may begin a line, so wrapping alone can
-// turn words into a stamp or back, and give the page another digest.
+// turn words into a stamp or back, and give the page another digest. Unlike renewal.stet, this
+// renews only the version that was last surveyed, and needs nothing read again.
 import ./digests { Digest }
 import ./pairing { PagePath, Pair, Snapshot }
 import ./records { Records }
