@@ -3,11 +3,12 @@ import codec
 import sha256
 import ./digests { Digest, Fingerprint }
 import ./document { Block, Document, is_space }
+import ./html_tables { Cell }
 import ./ignoring { Ignored }
 import ./markdown
+import ./markdown_tables
 import ./markup { Markup }
 import ./stamps
-import ./tables { Cell }
 
 pub type Format = html | markdown
 
@@ -48,7 +49,7 @@ pub fn Source.parse(self, ignored: Ignored) -> Document {
 // Takes its stamps and line breaks out of a page that has been parsed, and evens out its tables.
 pub fn of(take page: Document) -> Document {
   for edit block in page.blocks {
-    if block.is_markdown_table { block = markdown.evened(block) }
+    if block.is_markdown_table { block = markdown_tables.evened(block) }
   }
 
   texts = page.blocks.map(block => stamps.without_stamps(block.text))

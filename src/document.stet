@@ -4,9 +4,9 @@ import html
 import unicode
 import html/appearance
 import ./digests { Digest }
+import ./html_tables { Cell, Tables }
 import ./ignoring { Ignored }
 import ./markup { Markup, Visibility }
-import ./tables { Cell, Tables }
 
 // A heading, or a run of text such as a paragraph, a list's item or a table's cell.
 pub data Block {

@@ -1,7 +1,7 @@
 // Sets a page's text out as translators are shown it, with a line for each passage.
 import ./contents { Format }
 import ./document { Block, Document, is_space }
-import ./markdown
+import ./markdown_tables
 import ./stamps
 
 // Only running text, such as a paragraph or a list's item, can be split or joined.
@@ -36,7 +36,7 @@ pub fn of(format: Format, page: Document) -> List<Passage> {
     }
 
     for block in blocks {
-      if format == :markdown and markdown.table_rows(block.text) is some(rows) {
+      if format == :markdown and markdown_tables.rows_in(block.text) is some(rows) {
         for passage in markdown_rows_of(block, rows) { add(edit passages, passage) }
       } else {
         add(edit passages, passage_of(block))
@@ -72,8 +72,9 @@ fn passage_of(block: Block) -> Passage {
 fn markdown_rows_of(block: Block, rows: [(Int, Int)]) -> List<Passage> {
   own = passages_in(block, rows)
   if not block.is_markdown_table { return own }
-  even = markdown.evened(block)
-  var passages = passages_in(even, markdown.table_rows(even.text) else panic("it's still a table"))
+  even = markdown_tables.evened(block)
+  var passages =
+    passages_in(even, markdown_tables.rows_in(even.text) else panic("it's still a table"))
   for at, edit passage in passages {
     // Padding can decide where a stamp begins and ends.
     has_same_words = own[at].with_stamps is none and passage.with_stamps is none

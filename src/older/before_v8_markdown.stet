@@ -7,6 +7,7 @@ import ../document { Document }
 import ../front_matter { Setting }
 import ../ignoring { Ignored }
 import ../markdown
+import ../markdown_tables
 import ../passages { Passage }
 import ../versions { Version }
 
@@ -56,8 +57,8 @@ fn with_even_rows(version: Version) -> Version {
   passages = version.passages.map(passage => {
     line = passage.as_padded else passage.text
     if not line.has('|') { return copy passage }
-    with_stamps = passage.with_stamps.map(text => markdown.padded(text))
-    Passage { kind: passage.kind, text: markdown.padded(line), with_stamps, as_padded: line }
+    with_stamps = passage.with_stamps.map(text => markdown_tables.padded(text))
+    Passage { kind: passage.kind, text: markdown_tables.padded(line), with_stamps, as_padded: line }
   })
 
   Version { ..version, passages }

@@ -9,10 +9,15 @@ pub data Cell { row: Int, column: Int, width: Int, layout: u64 }
 
 pub fn Cell.key(self) -> Text { "{@row} {@column} {@width} {@layout}" }
 
-type Table { last: Cell, row_in_page: Int = 0, is_in_row: Bool = false, is_in_cell: Bool = false }
+type OpenTable {
+  last: Cell,
+  row_in_page: Int = 0,
+  is_in_row: Bool = false,
+  is_in_cell: Bool = false,
+}
 
 // The tables that the reader is in, outermost first.
-pub type Tables { open: List<Table> = [], row_count: Int = 0 }
+pub type Tables { open: List<OpenTable> = [], row_count: Int = 0 }
 
 pub fn Tables.new() -> Tables { Tables {} }
 
@@ -33,7 +38,7 @@ const widest_cell = 1000
 pub fn Tables.start(edit self, tag: html.Tag) {
   if tag.name == "table" {
     layout = xxh.xxh64(@cell()?.key() else "")
-    return @open.push(Table { last: Cell { row: 0, column: 0, width: 0, layout } })
+    return @open.push(OpenTable { last: Cell { row: 0, column: 0, width: 0, layout } })
   }
 
   if @open.is_empty() or tag.name is not "tr" | "td" | "th" { return }
