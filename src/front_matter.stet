@@ -1,5 +1,22 @@
-// Puts each setting of YAML or TOML front matter on one line, without its comments, so that it
-// reads the same however it's wrapped. What isn't valid in either is kept as it is.
+// Reads the YAML or TOML front matter of a Markdown page. First each setting is put on one line,
+// without its comments, so that it reads the same however it's wrapped. What isn't valid in either
+// language is kept as it is. Then each is taken for a detail, a picture, a redirect or a date.
+import ./dates
+import ./document { Document }
+import ./stamps
+
+// The lines between its two fences.
+pub data FrontMatter { lines: [Str], is_toml: Bool }
+
+pub fn FrontMatter.at_top_of(page: [Str]) -> FrontMatter? {
+  fence = (try page.first()).trim_end()
+  if fence is not "---" | "+++" { return none }
+  size = try page[1..].find_where(line => line.trim_end() == fence)
+  FrontMatter { lines: page[1..1 + size], is_toml: fence == "+++" }
+}
+
+// Includes the fences.
+pub fn FrontMatter.size(self) -> Int { @lines.size + 2 }
 
 // Prose can look like other things. A list's item such as "- Open 9-5, from 9:30" is a `phrase`
 // with no key, and "Who won? See a.png" is a `question`, and no picture with a query.
@@ -13,8 +30,8 @@ pub data Setting {
 
 const blank = ascii_set(" \t")
 
-// `is_date` is asked about each of a value's later lines.
-pub fn settings(lines: [Str], is_toml: Bool, is_date: fn(Str) -> Bool) -> List<Setting> {
+pub fn FrontMatter.settings(self) -> List<Setting> {
+  (lines, is_toml) = (@lines, @is_toml)
   var found = List<Setting>(), at = 0
   while at < lines.size {
     first = lines[at]
@@ -26,7 +43,7 @@ pub fn settings(lines: [Str], is_toml: Bool, is_date: fn(Str) -> Bool) -> List<S
     while lines.get(at) is some(line) and value.goes_on_to(line, head) {
       start = value.text.size
       value.add(line)
-      if is_date(line) and start < value.text.size { dates.push((start, value.text.size)) }
+      if only_dates(line) and start < value.text.size { dates.push((start, value.text.size)) }
       at += 1
     }
 
@@ -229,4 +246,99 @@ fn Value.pass_bare(edit self, rest: [u8]) -> Int {
   @has_begun = true
   if byte == ',' and @depth > 0 { @needs_space = true }
   size
+}
+
+// Adds its settings to the page, once those have been found.
+pub fn FrontMatter.add_to(self, edit page: Document, settings: [Setting]) {
+  (page.first_setting, page.first_setting_picture) = (page.details.size, page.pictures.size)
+  var nesting = Nesting { is_toml: @is_toml }
+  for setting in settings { read_setting(edit page, setting, nesting.pass(setting.line)) }
+}
+
+// How far the front matter has got from its top level.
+type Nesting {
+  is_toml: Bool,
+  top_indent: Int? = none,  // the first setting's
+  is_under_heading: Bool = false,
+  is_in_array: Bool = false,   // the line above leads on to an item
+  is_in_string: Bool = false,  // between TOML's triple quotes
+}
+
+// Takes in a line, and returns whether it's at the top level.
+fn Nesting.pass(edit self, line: Str) -> Bool {
+  was_in_string = @is_in_string
+  if @is_toml and (line.count("\"\"\"") + line.count("'''")) % 2 == 1 {
+    @is_in_string = not @is_in_string
+  }
+
+  // Releases before v8 left comments in their settings, and saved digests depend on this cut.
+  setting = line.cut('#').0.trim()
+  if was_in_string or setting.is_empty() { return false }
+  indent = line.skip(0, ascii_set(" \t"))
+  top_indent = @top_indent else indent
+  @top_indent = top_indent
+  may_be_heading = if @is_toml { not @is_in_array } else { indent <= top_indent }
+  if may_be_heading and setting.starts_with("[") and setting.ends_with("]") {
+    @is_under_heading = true
+  }
+
+  @is_in_array = setting.ends_with("[") or setting.ends_with(",")
+  not @is_under_heading and indent <= top_indent
+}
+
+// Front matter that dates the page whatever its value is, in lower case and without _ or -.
+const date_keys: List<Text> = [
+  "lastmod", "modified", "lastmodified", "lastmodifiedat", "datemodified", "modifieddate",
+  "updated", "updatedat", "lastupdate", "lastupdated", "pubdate", "publishdate", "diweddarwyd",
+]
+
+// Returns the key as it's shown, and the value. This is looser than `key_end`, which has to agree
+// with YAML and TOML on where a setting ends. Any : or = will do here, and saved digests depend on
+// that.
+pub fn key_and_value(line: Str) -> (Text, Str)? {
+  at = try line.find_in(ascii_set(":="))
+  key = line[..at].trim().lower_ascii().replace("_", "").replace("-", "")
+  (key, line[at + 1..].trim_chars(ascii_set(" \t'\"")))
+}
+
+// A key that begins a list's item has a space before it.
+fn is_dating(key: Str, value: Str) -> Bool {
+  (stamps.is_dating_key(key) or date_keys.has(key.trim())) and dates.is_only_date(value)
+}
+
+fn only_dates(line: Str) -> Bool {
+  key_and_value(line.trim_end().trim_suffix(",")) is some((key, value)) and is_dating(key, value)
+}
+
+fn read_setting(edit page: Document, setting: Setting, is_top_level: Bool) {
+  if setting.kind == :phrase { return add_setting(edit page, setting, is_idle: false) }
+  (key, value) = key_and_value(setting.line) else return page.add_detail(setting.line)
+  if date_keys.has(key) { return }
+  if is_top_level and key is "date" | "dyddiad" {
+    page.date = copy value
+  } else if key == "redirectto" {
+    page.redirect = copy value
+  } else if document.is_picture(value) and setting.kind != :question {
+    page.pictures.push(value)
+  } else {
+    is_idle = is_dating(key, value)
+    if is_idle and key.contains("published") and page.date is none { page.date = copy value }
+    add_setting(edit page, setting, is_idle)
+  }
+}
+
+fn add_setting(edit page: Document, setting: Setting, is_idle: Bool) {
+  if setting.without_dates is some(line) and not is_idle {
+    page.undated_details[page.details.size] = document.tidy(detail_of(line, setting.kind))
+  }
+
+  page.add_detail(detail_of(setting.line, setting.kind), is_idle)
+}
+
+fn detail_of(line: Str, kind: Kind) -> Text {
+  if kind != :phrase and key_and_value(line) is some((key, value)) {
+    "{key}: {value}"
+  } else {
+    line
+  }
 }

@@ -4,7 +4,7 @@
 import ../contents { Source }
 import ../differences
 import ../document { Document }
-import ../front_matter { Setting }
+import ../front_matter { FrontMatter, Setting }
 import ../ignoring { Ignored }
 import ../markdown
 import ../markdown_tables
@@ -13,8 +13,8 @@ import ../versions { Version }
 
 // Reads a page as those releases did, when its formatting was contents.
 pub fn read(source: Str) -> Document {
-  markdown.read_with(source, (lines, _) => {
-    lines.filter(line => not line.is_blank()).map(line => Setting { line })
+  markdown.read_with(source, front => {
+    front.lines.filter(line => not line.is_blank()).map(line => Setting { line })
   })
 }
 
@@ -105,7 +105,8 @@ fn Line.of(text: Str) -> Line {
   end = text.find_bytes("\" #") else text.find_bytes("' #") else text.find_bytes(" # ")
   kept = text[..end else text.size]
   if kept.has('#') { return Line { text, bare: kept } }
-  Line { text, bare: front_matter.settings([kept], false, _ => false).first()?.line else "" }
+  settings = FrontMatter { lines: [kept], is_toml: false }.settings()
+  Line { text, bare: settings.first()?.line else "" }
 }
 
 // Its comment may have kept a picture or a date from being recognized.
@@ -149,6 +150,6 @@ fn after(text: Str, line: Str) -> Str? {
   (rest, start) = (text.trim_start_chars(joints), line.trim_chars(joints))
   if rest.strip_prefix(start) is some(left) { return left }
   ((key, value), (own_key, own_value)) =
-    (try markdown.key_and_value(rest), try markdown.key_and_value(start))
+    (try front_matter.key_and_value(rest), try front_matter.key_and_value(start))
   if document.tidy(key) == document.tidy(own_key) { value.strip_prefix(own_value) } else { none }
 }
