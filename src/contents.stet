@@ -21,13 +21,12 @@ pub fn format_of(name: Str) -> Format? {
   }
 }
 
-pub fn read(format: Format, bytes: [u8]) -> Document { of(parse(format, bytes)) }
-
-// Returns the page with its stamps and line breaks.
-pub fn parse(format: Format, bytes: [u8]) -> Document { Source.of(format, bytes).parse(Ignored {}) }
-
 // A page that can be read with any names. Only HTML has parts to ignore.
-pub type Source = html(Markup) | markdown(Document, written: Text) | plain(Document)
+pub type Source =
+  | html(Markup)
+  | markdown(Document, written: Text)
+  // an address in the other tree. It's read as a page that redirects there
+  | symbolic_link(to: Text)
 
 pub fn Source.of(format: Format, bytes: [u8]) -> Source {
   match format {
@@ -39,10 +38,12 @@ pub fn Source.of(format: Format, bytes: [u8]) -> Source {
   }
 }
 
+// Returns the page with its stamps and line breaks.
 pub fn Source.parse(self, ignored: Ignored) -> Document {
   match self {
     :html(page) => document.from_markup(page, ignored)
-    :markdown(page, _) | :plain(page) => page
+    :markdown(page, _) => page
+    :symbolic_link(address) => Document { redirect: address }
   }
 }
 

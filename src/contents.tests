@@ -1,3 +1,5 @@
+import ./sample { read }
+
 const markdown_page = """
   ---
   title: The fair

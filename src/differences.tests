@@ -1,9 +1,10 @@
 import ./contents { Format }
+import ./sample
 
 fn shown(format: Format, before: Str, after: Str) -> List<Text> {
   between(
-    Version.of(format, contents.parse(format, before)),
-    Version.of(format, contents.parse(format, after)),
+    Version.of(format, sample.parse(format, before)),
+    Version.of(format, sample.parse(format, after)),
   )
 }
 

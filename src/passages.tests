@@ -1,5 +1,7 @@
+import ./sample
+
 fn lines(format: Format, source: Str) -> List<Text> {
-  of(format, contents.parse(format, source)).map(passage => passage.line())
+  of(format, sample.parse(format, source)).map(passage => passage.line())
 }
 
 test lines {
@@ -37,7 +39,7 @@ test markdown_rows {
 
 test "a row that's only padded afresh is the same passage" {
   texts = ["a|b\n-|-\nc|<s>d</s>", "a  | b\n---|---\nc | <s>d</s>"].map(source => {
-    of(:markdown, contents.parse(:markdown, source)).map(passage => copy passage.text)
+    of(:markdown, sample.parse(:markdown, source)).map(passage => copy passage.text)
   })
 
   expect texts[0] == texts[1]
@@ -46,7 +48,7 @@ test "a row that's only padded afresh is the same passage" {
 expect lines(:html, "<p>| a |\n| b |") == ["| a | | b |"]
 
 test "a passage knows its stamps, and those that follow it" {
-  page = contents.parse(:markdown, "Un\nUpdated 3 May 2026\n\nRevised 4 May 2026\n\nDau")
+  page = sample.parse(:markdown, "Un\nUpdated 3 May 2026\n\nRevised 4 May 2026\n\nDau")
   expect of(:markdown, page) == [
     Passage { kind: :running, text: "Un", with_stamps: "Un Updated 3 May 2026 Revised 4 May 2026" },
     Passage { kind: :running, text: "Dau" },
@@ -84,6 +86,6 @@ fn bare_words(text: Str) -> List<Text> {
 
 test "the passages have just the words that are contents" (format: Format, pieces: List<u8>) {
   source = pieces.map(at => markup[Int(at) % markup.size]).join("")
-  expect of(format, contents.parse(format, source)).flat_map(passage => bare_words(passage.text))
-    == contents.read(format, source).blocks.flat_map(block => bare_words(block.text))
+  expect of(format, sample.parse(format, source)).flat_map(passage => bare_words(passage.text))
+    == sample.read(format, source).blocks.flat_map(block => bare_words(block.text))
 }

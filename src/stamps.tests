@@ -1,6 +1,7 @@
 // Tries the rule for stamps on whole pages. The spellings are listed afresh here, so that a word
 // that's missing from the code is noticed.
 import ./contents
+import ./sample
 
 const labels_with_last: List<Text> = [
   "Last updated",
@@ -102,7 +103,7 @@ table Setting   | format: contents.Format | page: Str {
 }
 
 fn Setting.digest(self, stamp: Str) -> Text {
-  contents.digest(contents.read(@format, @page.replace("#", "15").replace("@", stamp)))
+  contents.digest(sample.read(@format, @page.replace("#", "15").replace("@", stamp)))
 }
 
 test "a label and a date are a stamp just if there's a year, or the label says last" (
@@ -120,7 +121,7 @@ test "a stamp never hides the numbers around it" (stamp: Stamp) {
     for at in 1..pieces.size {
       digests = [15, 16].map(number => {
         page = "{pieces[..at].join("15")}{number}{pieces[at..].join("15")}"
-        contents.digest(contents.read(setting.format, page.replace("@", stamp.text())))
+        contents.digest(sample.read(setting.format, page.replace("@", stamp.text())))
       })
 
       expect digests[0] != digests[1]

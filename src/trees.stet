@@ -7,7 +7,7 @@ import system
 import xxh
 import ./addresses { Addresses, Place }
 import ./contents { Format, Source }
-import ./document { Document }
+import ./document
 import ./pairing { PagePath }
 import ./preparing { Aliases, Preparation }
 import ./sides { Both, Side }
@@ -94,7 +94,7 @@ pub fn Roots.read(self, plan: Preparation, with_texts: Bool) -> Reading {
 fn Roots.source_of(self, side: Side, file: PageFile) -> Source {
   match file.origin {
     :file(format) => Source.of(format, @folders.on(side).read(file.path))
-    :link(to) => :plain(Document { redirect: "/{@names.on(to.side)}/{to.path}".percent_encode() })
+    :link(to) => :symbolic_link("/{@names.on(to.side)}/{to.path}".percent_encode())
   }
 }
 

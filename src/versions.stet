@@ -24,7 +24,8 @@ pub Version is Bytes { is_saved = true }
 pub fn Version.to_keep(source: Source, ignored: Ignored) -> Version {
   match source {
     :html(page) => Version { html: Abridged.of(page, ignored) }
-    :markdown(page, _) | :plain(page) => Version.of(:markdown, page)
+    :markdown(page, _) => Version.of(:markdown, page)
+    :symbolic_link(_) => Version.of(:markdown, source.parse(ignored))
   }
 }
 

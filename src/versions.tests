@@ -1,6 +1,6 @@
-fn read(format: Format, source: Str) -> Version {
-  Version.of(format, contents.parse(format, source))
-}
+import ./sample
+
+fn read(format: Format, source: Str) -> Version { Version.of(format, sample.parse(format, source)) }
 
 test "a Markdown page's other contents are in its order, without any that only date it" {
   version = read(:markdown, """

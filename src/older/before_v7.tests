@@ -1,10 +1,11 @@
 import ../contents { Source }
 import ../differences
+import ../sample
 
 fn shown(before: Str, after: Str) -> Text {
   ignored = Ignored { names: ["x"] }
   (earlier, later) = to_compare(
-    Version.of(:html, contents.parse(:html, before)),
+    Version.of(:html, sample.parse(:html, before)),
     Version.to_keep(Source.of(:html, after), ignored),
     ignored,
   )

@@ -23,7 +23,7 @@ pub fn parse(source: Source) -> Document? {
   match source {
     :html(_) => none
     :markdown(_, written) => read(written)
-    :plain(page) => page
+    :symbolic_link(_) => source.parse(Ignored {})
   }
 }
 

@@ -8,6 +8,7 @@ import ../contents
 import ../ignoring { Ignored }
 import ../main
 import ../older/before_v8_markdown
+import ../sample
 import ../texts
 import ../versions
 
@@ -471,7 +472,7 @@ pub fn downgrade_before_v8(known: [(Place, Text)]) {
   for (place, source) in known {
     page = before_v8_markdown.read(source)
     digest = contents.digest(contents.of(page))
-    replace_in(".twinpages/records.json", contents.digest(contents.read(:markdown, source)), digest)
+    replace_in(".twinpages/records.json", contents.digest(sample.read(:markdown, source)), digest)
     edit shelf = by_name.get_or_insert(texts.shelf_for(digest), OlderShelf {})
     shelf.by_digest.get_or_insert(digest, Map())[place] =
       bytes.encode(versions.Version.of(:markdown, page))

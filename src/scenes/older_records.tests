@@ -2,6 +2,7 @@
 import server/scenarios { remove_file, write_file }
 import ../contents
 import ../older/before_v8_markdown
+import ../sample
 import ./helpers {
   apology, append, at_bus, at_bws, behind, bus_cy, bus_en, caught_up, changes_shown, copied_fair,
   decide, downgrade_before_v3, downgrade_before_v5, downgrade_before_v7, downgrade_before_v8,
@@ -227,7 +228,7 @@ test "a change that's waiting in records from before v8 stays, even if it was on
     decide("confirm cy/bws.md en/bus.md")
     append("en/bus.md", "more")
     _ = surveyed()
-    stood_in = contents.digest(contents.read(:markdown, text_of("en/bus.md")))
+    stood_in = contents.digest(sample.read(:markdown, text_of("en/bus.md")))
     downgrade_before_v8([(at_bws, "Un"), (at_bus, plain)])
     replace_in(
       ".twinpages/records.json",
