@@ -552,11 +552,31 @@ test "each word of a setting's value counts, and its wrapping and comments don't
 }
 
 test "details, dates and struck pictures give the digests that v8 saved" {
-  (format, source, saved, saved_in_full) = each(
-    (Format.html, "<title>Fair</title><img src=a alt=A><s><img src=b alt=B><img></s><img src=c alt=C>", "8a516fa54c0366bd904acaf49ec635b4", none),
-    (Format.html, "<nav><svg><title>Home</title></svg></nav><title>Fair</title>", "dc6bf8994412ed155d1dd70b04ccaca7", some("d842860b4b11efcaa1a4f7a248c6d835")),
-    (Format.markdown, "---\ntitle: Fair\nimage: a.jpg\nedited: 2026-05-03\n---\n<s>![B](b.jpg)</s>", "7964923567cf0aaa056f8cecb3c26ebc", some("5837badd17a4cbe041899bdb53d800af")),
-    (Format.markdown, "---\nnote: |\n  Tea\n  updated: 2026-05-03\n---", "50fbf703eff249eeb8fd544dcc7325fb", some("366c96f3ab02f41050cb94df8bac17e4")),
+  (format, source, saved, saved_in_full) = each<(Format, Str, Str, Text?)>(
+    (
+      :html,
+      "<title>Fair</title><img src=a alt=A><s><img src=b alt=B><img></s><img src=c alt=C>",
+      "8a516fa54c0366bd904acaf49ec635b4",
+      none,
+    ),
+    (
+      :html,
+      "<nav><svg><title>Home</title></svg></nav><title>Fair</title>",
+      "dc6bf8994412ed155d1dd70b04ccaca7",
+      "d842860b4b11efcaa1a4f7a248c6d835",
+    ),
+    (
+      :markdown,
+      "---\ntitle: Fair\nimage: a.jpg\nedited: 2026-05-03\n---\n<s>![B](b.jpg)</s>",
+      "7964923567cf0aaa056f8cecb3c26ebc",
+      "5837badd17a4cbe041899bdb53d800af",
+    ),
+    (
+      :markdown,
+      "---\nnote: |\n  Tea\n  updated: 2026-05-03\n---",
+      "50fbf703eff249eeb8fd544dcc7325fb",
+      "366c96f3ab02f41050cb94df8bac17e4",
+    ),
   )
 
   page = read(format, source)
