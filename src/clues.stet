@@ -2,7 +2,7 @@
 import unicode
 import xxh
 import ./addresses
-import ./document { Document }
+import ./contents { Contents }
 
 // Clues of one kind add up to `most` points if two pages share them, and take away up to `doubt` if
 // the pages have different ones. A pair needs 60 to be sure.
@@ -27,7 +27,7 @@ pub fn Clue.of(kind: Kind, text: Str, points: Int) -> Clue {
 }
 
 // `pictures` has a text for each picture, which is the same wherever that picture is used.
-pub fn on_page(path: Str, page: Document, pictures: [Text]) -> List<Clue> {
+pub fn on_page(path: Str, page: Contents, pictures: [Text]) -> List<Clue> {
   var found = Set<Clue>()
   for picture in pictures { found.add(Clue.of(:picture, picture, 50)) }
   for path_of_picture in page.pictures.filter_map(address => addresses.path_in(address)) {
@@ -55,7 +55,7 @@ pub fn on_page(path: Str, page: Document, pictures: [Text]) -> List<Clue> {
 }
 
 // Returns the levels of the page's headings, such as "1223".
-pub fn outline(page: Document) -> Text {
+pub fn outline(page: Contents) -> Text {
   page.blocks.filter_map(block => block.heading_level).map(level => "{level}").join("")
 }
 

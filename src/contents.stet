@@ -2,7 +2,7 @@
 import codec
 import sha256
 import ./digests { Digest, Fingerprint }
-import ./document { Block, Document, is_space }
+import ./document { Block, Document, Extra, is_space }
 import ./html_tables { Cell }
 import ./ignoring { Ignored }
 import ./markdown
@@ -38,7 +38,6 @@ pub fn Source.of(format: Format, bytes: [u8]) -> Source {
   }
 }
 
-// Returns the page with its stamps and line breaks.
 pub fn Source.parse(self, ignored: Ignored) -> Document {
   match self {
     :html(page) => document.from_markup(page, ignored)
@@ -47,8 +46,26 @@ pub fn Source.parse(self, ignored: Ignored) -> Document {
   }
 }
 
-// Takes its stamps and line breaks out of a page that has been parsed, and evens out its tables.
-pub fn of(take page: Document) -> Document {
+// A page without its stamps and line breaks, and with its tables evened out. Front matter's details
+// and pictures come after the others. The last three fields aren't in its digest.
+pub data Contents {
+  blocks: List<Block> = [],
+  details: List<Text> = [],
+  pictures: List<Text> = [],
+  links: List<Text> = [],
+  redirect: Text? = none,
+  outer_links: List<Text> = [],
+  date: Text? = none,
+  full_digest: Digest? = none,  // with all that was taken out, if anything was. See Fingerprint
+}
+
+pub fn of(take parsed: Document) -> Contents {
+  Document { blocks, extras, settings, links, outer_links, redirect, date } = take parsed
+  var all_extras = extras
+  all_extras.append(settings)
+  pictures =
+    all_extras.filter_map(extra => if extra is :picture(address, _) { copy address } else { none })
+  var page = Contents { blocks, pictures, links, redirect, outer_links, date }
   for edit block in page.blocks {
     if block.is_markdown_table { block = markdown_tables.evened(block) }
   }
@@ -56,20 +73,36 @@ pub fn of(take page: Document) -> Document {
   texts = page.blocks.map(block => stamps.without_stamps(block.text))
   strikes = page.blocks.map(block => struck_without_stamps(block))
   has_stamps = texts.sum(text => text.size) < page.blocks.sum(block => block.text.size)
-  if has_stamps or not page.idle_details.is_empty() or not page.undated_details.is_empty() {
+  if has_stamps or all_extras.any(extra => extra is :idle_detail(_) | :dated_detail(_, _)) {
     for edit block in page.blocks { block.text = block.text.replace("\n", " ") }
+    page.details = details_in(all_extras, is_full: true)
     page.full_digest = digest(page)
   }
 
   for at, text in take texts { page.blocks[at].text = text }
   for at, struck in take strikes { page.blocks[at].struck = struck }
   page.blocks.retain(block => not block.text.is_empty())
-  for at, detail in replace(edit page.undated_details, Map()) { page.details[at] = detail }
-  for at in reverse 0..page.details.size {
-    if page.idle_details.swap_remove(at) { _ = page.details.remove(at) }
+  page.details = details_in(all_extras, is_full: false)
+  page
+}
+
+fn details_in(extras: [Extra], is_full: Bool) -> List<Text> {
+  var details = List<Text>(), picture_count = 0
+  for extra in extras {
+    match extra {
+      :detail(text) => details.push(text)
+      :dated_detail(text, without_dates) => details.push(if is_full { text } else { without_dates })
+      :idle_detail(text) => if is_full { details.push(text) }
+      :picture(address, is_struck) => {
+        if address is not none { picture_count += 1 }
+
+        // This is how saved digests have a strike. Its number is also a clue to the page's partner.
+        if is_struck { details.push("struck: {picture_count}") }
+      }
+    }
   }
 
-  page
+  details
 }
 
 fn struck_without_stamps(block: Block) -> List<Int> {
@@ -94,14 +127,14 @@ fn decode(bytes: [u8]) -> Text {
 }
 
 // `mark` is for the names that the page was read with.
-pub fn fingerprint(page: Document, mark: Str) -> Fingerprint {
+pub fn fingerprint(page: Contents, mark: Str) -> Fingerprint {
   Fingerprint { digest: digest(page), full: page.full_digest }.with_mark(mark)
 }
 
 // Digests are saved. A change to what goes into them makes a page look edited, which can clear a
 // change that's waiting for its translator. To leave something out without that, keep it in
-// `full_digest`, or see older/before_v8.stet.
-pub fn digest(page: Document) -> Digest {
+// the full digest, or see older/before_v8.stet.
+pub fn digest(page: Contents) -> Digest {
   var hash = sha256.Sha256.new()
   var cell: Cell? = none
   for block in page.blocks {

@@ -3,7 +3,6 @@
 import html
 import unicode
 import html/appearance
-import ./digests { Digest }
 import ./html_tables { Cell, Tables }
 import ./ignoring { Ignored }
 import ./markup { Markup, Visibility }
@@ -22,31 +21,28 @@ pub data Block {
   struck: List<Int> = [],
 }
 
+// Something that a page has outside its text.
+pub type Extra =
+  | detail(Text)  // such as a title, a picture's alt text or a setting
+  | dated_detail(Text, without_dates: Text)  // a setting, some of whose lines only date the page
+  | idle_detail(Text)  // a setting that only dates it, or a menu's icon, and so isn't contents
+  | picture(address: Text?, is_struck: Bool)  // only one that's struck out may have no address
+
+// A page as it was parsed, with its stamps and line breaks. contents.stet takes those out.
 pub data Document {
   blocks: List<Block> = [],
-  details: List<Text> = [],  // contents outside the text, such as a title or a picture's alt text
-  // the positions of any details that aren't contents after all. They're taken out with the stamps
-  idle_details: Set<Int> = Set(),
-  undated_details: Map<Int, Text> = Map(),  // what's left of those that are only partly contents
-  // the positions of those that only say that a picture is struck out
-  strike_notes: Set<Int> = Set(),
-  pictures: List<Text> = [],
-  struck_pictures: Set<Int> = Set(),
-  // where front matter's details and pictures begin, since they're listed after the text's
-  first_setting: Int = 0,
-  first_setting_picture: Int = 0,
+  extras: List<Extra> = [],    // in the page's order
+  settings: List<Extra> = [],  // those in its front matter
   links: List<Text> = [],
   outer_links: List<Text> = [],  // in the menus and the head, where language switches often are
   redirect: Text? = none,
   // from front matter. It helps to pair the page, but isn't part of its contents
   date: Text? = none,
-  full_digest: Digest? = none,  // if any stamps or idle details have been taken out
 }
 
-pub fn Document.add_detail(edit self, text: Str, is_idle: Bool = false) {
+pub fn add_detail(edit extras: List<Extra>, text: Str, is_idle: Bool = false) {
   if text.is_blank() { return }
-  if is_idle { @idle_details.add(@details.size) }
-  @details.push(tidy(text))
+  extras.push(if is_idle { :idle_detail(tidy(text)) } else { :detail(tidy(text)) })
 }
 
 // Where in the page the reader has got to.
@@ -137,7 +133,8 @@ pub fn from_markup(page: Markup, ignored: Ignored) -> Document {
       :start(tag) => reader.start(tag, position.is_in_contents())
       :end(name) => reader.end(name, position.is_in_contents())
       // A page's own title is in its head, but an icon's is wherever the icon is.
-      :text(text) if position.is_in("title") => reader.document.add_detail(
+      :text(text) if position.is_in("title") => add_detail(
+        edit reader.document.extras,
         text,
         is_idle: position.is_in("svg") and not position.is_in_contents(),
       )
@@ -209,16 +206,9 @@ fn Reader.start(edit self, tag: html.Tag, is_in_contents: Bool) {
   if not is_in_contents { return }
   match tag.name {
     "img" => {
-      if tag.get("src") is some(address) {
-        if @open_strikes > 0 { @document.struck_pictures.add(@document.pictures.size) }
-        @document.pictures.push(address)
-      }
-
-      if tag.get("alt") is some(description) { @document.add_detail(description) }
-      if @open_strikes > 0 {
-        @document.strike_notes.add(@document.details.size)
-        @document.add_detail("struck: {@document.pictures.size}")
-      }
+      if tag.get("alt") is some(description) { add_detail(edit @document.extras, description) }
+      (address, is_struck) = (tag.get("src"), @open_strikes > 0)
+      if address is not none or is_struck { @document.extras.push(:picture(address, is_struck)) }
     }
     "iframe" | "video" | "audio" | "source" | "embed" => {
       if tag.get("src") is some(address) { @document.links.push(address) }

@@ -25,8 +25,7 @@ test "a page's headings, pictures and links are found" {
       Block { text: "The fair", heading_level: 2, unlinked_text: "The fair" },
       Block { text: "See the map.", unlinked_text: "See .", is_in_paragraph: true },
     ],
-    details: ["The fair", "A stall"],
-    pictures: ["fair.jpg"],
+    extras: [:detail("The fair"), :detail("A stall"), :picture("fair.jpg", is_struck: false)],
     links: ["map.html", "film"],
     outer_links: ["/cy/ffair", "/"],
     redirect: "/new",
@@ -64,7 +63,8 @@ test texts_without_promo {
 }
 
 test "a picture has no end tag, so it's only ignored inside another element" {
-  expect without_promo("<img id=promo src=a></img><b id=promo><img src=b></b>").pictures == ["a"]
+  expect without_promo("<img id=promo src=a></img><b id=promo><img src=b></b>").extras
+    == [:picture("a", is_struck: false)]
 }
 
 test "an ignored part's links are kept as a menu's are" {

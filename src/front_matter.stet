@@ -250,7 +250,6 @@ fn Value.pass_bare(edit self, rest: [u8]) -> Int {
 
 // Adds its settings to the page, once those have been found.
 pub fn FrontMatter.add_to(self, edit page: Document, settings: [Setting]) {
-  (page.first_setting, page.first_setting_picture) = (page.details.size, page.pictures.size)
   var nesting = Nesting { is_toml: @is_toml }
   for setting in settings { read_setting(edit page, setting, nesting.pass(setting.line)) }
 }
@@ -312,14 +311,15 @@ fn only_dates(line: Str) -> Bool {
 
 fn read_setting(edit page: Document, setting: Setting, is_top_level: Bool) {
   if setting.kind == :phrase { return add_setting(edit page, setting, is_idle: false) }
-  (key, value) = key_and_value(setting.line) else return page.add_detail(setting.line)
+  (key, value) =
+    key_and_value(setting.line) else return document.add_detail(edit page.settings, setting.line)
   if date_keys.has(key) { return }
   if is_top_level and key is "date" | "dyddiad" {
     page.date = copy value
   } else if key == "redirectto" {
     page.redirect = copy value
   } else if document.is_picture(value) and setting.kind != :question {
-    page.pictures.push(value)
+    page.settings.push(:picture(value, is_struck: false))
   } else {
     is_idle = is_dating(key, value)
     if is_idle and key.contains("published") and page.date is none { page.date = copy value }
@@ -328,11 +328,13 @@ fn read_setting(edit page: Document, setting: Setting, is_top_level: Bool) {
 }
 
 fn add_setting(edit page: Document, setting: Setting, is_idle: Bool) {
+  detail = detail_of(setting.line, setting.kind)
   if setting.without_dates is some(line) and not is_idle {
-    page.undated_details[page.details.size] = document.tidy(detail_of(line, setting.kind))
+    without_dates = document.tidy(detail_of(line, setting.kind))
+    page.settings.push(:dated_detail(document.tidy(detail), without_dates))
+  } else {
+    document.add_detail(edit page.settings, detail, is_idle)
   }
-
-  page.add_detail(detail_of(setting.line, setting.kind), is_idle)
 }
 
 fn detail_of(line: Str, kind: Kind) -> Text {

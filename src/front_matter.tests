@@ -12,8 +12,7 @@ test "front matter's dates are kept apart from its contents" {
     """)
 
   expect page == Document {
-    details: ["title: Y Ffair"],
-    pictures: ["ffair.JPG"],
+    settings: [:detail("title: Y Ffair"), :picture("ffair.JPG", is_struck: false)],
     redirect: "/en/fair",
     date: "2026-05-03",
   }
@@ -31,8 +30,11 @@ test "a setting is shown on one line, as it's written" {
     ---
     """)
 
-  expect page.details
-    == ["summary: Open 9-5 on Monday, from 9:30", "hours:", "- Shut 1-2 and at 4:30"]
+  expect page.settings == [
+    :detail("summary: Open 9-5 on Monday, from 9:30"),
+    :detail("hours:"),
+    :detail("- Shut 1-2 and at 4:30"),
+  ]
 }
 
 const setting_pieces = [
@@ -62,6 +64,6 @@ test "no stray mark in front matter hides the next setting" (pieces: List<u8>, i
   page = read("{fence}\n{stray}\ntitle{sign} End\n{fence}")
 
   // Only TOML's triple quotes can take it into their value.
-  expect page.details.last() == "title: End"
+  expect page.settings.last() == :detail("title: End")
     or (is_toml and (stray.contains("'".repeat(3)) or stray.contains("\"\"\"")))
 }

@@ -1,3 +1,5 @@
+import ./sample
+
 // Shows each block, with its level if it's a heading.
 fn blocks(source: Str) -> Text {
   read(source).blocks.map(block => "#".repeat(block.heading_level else 0) + block.text).join("|")
@@ -19,7 +21,7 @@ test blocks {
 }
 
 test "pictures and links are found however they're written" {
-  page = read("""
+  page = sample.read(:markdown, """
     [![Map](map.png "Title")](big_(2).html) [Two][b] [b] ![Three][] <https://four.example/>
     <img src="five.jpg">
 

@@ -2,9 +2,9 @@
 // any names are ignored, each pair with a stand-in also has the history that it would have as a
 // translation, and takes that over if new names show that it was one.
 import ./addresses { Addresses, Place }
-import ./contents
+import ./contents { Contents }
 import ./digests { Digest }
-import ./document { Document }
+import ./document
 import ./history { Sighting }
 import ./ignoring { Ignored }
 import ./pairing { PagePath, Pair, Pairing, Snapshot }
@@ -82,7 +82,7 @@ pub data Renaming {
 pub fn Renaming.find_mistakes(
   self,
   folder: Path,
-  as_before: fn(Place) -> Document?,
+  as_before: fn(Place) -> Contents?,
 ) -> Set<Both<PagePath>> {
   pairs = @masked.pairs.values()
   keys = pairs.flat_map(pair => Side.all.flat_map(side => {

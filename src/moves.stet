@@ -1,7 +1,6 @@
 // Carries a page's partner and its history along when the page is moved or renamed.
-import ./contents
+import ./contents { Contents }
 import ./digests { Digest }
-import ./document { Document }
 import ./pairing { PagePath, Pairing }
 import ./records { Records }
 import ./sides { Both, Side }
@@ -226,7 +225,7 @@ fn find(records: Records, side: Side, tree: Tree) -> Paths {
 
   var counts = Map<Digest, Int>()
   for page in tree.pages { counts.increment(page.digest) }
-  empty = contents.digest(Document {})
+  empty = contents.digest(Contents {})
   Map.of_pairs(tree.pages.filter_map(page => {
     // All empty pages look alike.
     is_distinct = counts[page.digest] == 1 and digests.hash_of(page.digest) != empty

@@ -26,7 +26,6 @@ pub data Passage {
 pub fn Passage.line(self) -> Text { @kind.line(@as_padded else @text) }
 pub fn Passage.written(self) -> Str { @with_stamps else @text }
 
-// `page` has to have its stamps and line breaks still.
 pub fn of(format: Format, page: Document) -> List<Passage> {
   var passages = List<Passage>()
   for blocks in page.blocks.chunks_by(block => block.row) {

@@ -2,9 +2,8 @@
 // were. That happens in two cases: the names to ignore are new (rereading.stet), or the records are
 // an earlier release's (older/before_v8.stet). Otherwise all of this does nothing.
 import ./addresses { Place }
-import ./contents { Source }
+import ./contents { Contents, Source }
 import ./digests { Digest }
-import ./document { Document }
 import ./ignoring { Ignored }
 import ./masking
 import ./older/before_v8 { Upgrade }
@@ -46,7 +45,7 @@ pub fn Preparation.new(records: Records, given: Ignored?) -> Preparation {
 }
 
 // What one page comes to in each of those cases, if it's needed.
-pub data PageAliases { for_names: Alias<Document>?, for_upgrade: Alias<Readings>? }
+pub data PageAliases { for_names: Alias<Contents>?, for_upgrade: Alias<Readings>? }
 
 pub fn Preparation.aliases_of(self, page: Place, digest: Digest, source: Source) -> PageAliases {
   PageAliases {
@@ -57,7 +56,7 @@ pub fn Preparation.aliases_of(self, page: Place, digest: Digest, source: Source)
 
 // Those of the whole site.
 pub data Aliases {
-  for_names: Map<Place, Alias<Document>> = Map(),
+  for_names: Map<Place, Alias<Contents>> = Map(),
   for_upgrade: Map<Place, Alias<Readings>> = Map(),
 }
 

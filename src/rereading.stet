@@ -1,9 +1,8 @@
 // Keeps new names to ignore from counting as a change. They give each page another digest, so this
 // finds the one that each version in the records would have now.
 import ./addresses { Addresses, Place }
-import ./contents { Source }
+import ./contents { Contents, Source }
 import ./digests { Digest, Fingerprint }
-import ./document { Document }
 import ./ignoring { Ignored }
 import ./masking { Renaming }
 import ./needs
@@ -81,7 +80,7 @@ pub fn Rereading.adds_name(self) -> Bool {
 
 // Returns none if the page is as it was last surveyed, or no digest is out of date. The reading is
 // its contents with the old names, if they may have masked its pair.
-pub fn Rereading.alias_of(self, page: Place, digest: Digest, source: Source) -> Alias<Document>? {
+pub fn Rereading.alias_of(self, page: Place, digest: Digest, source: Source) -> Alias<Contents>? {
   if @outdated.is_empty() or @records.surveyed_digest(page) == digest { return none }
   var tried = copy @earlier
   if @either is some(names) { tried.push_unique(names) }
@@ -98,7 +97,7 @@ pub fn Rereading.alias_of(self, page: Place, digest: Digest, source: Source) -> 
 
 // A version is looked for in the site, and then in the text that's kept in `folder`. One that's in
 // neither stays out of date, and later surveys look for it in the pages that have changed.
-pub fn Rereading.find(self, aliases: Map<Place, Alias<Document>>, folder: Path) -> Renewal {
+pub fn Rereading.find(self, aliases: Map<Place, Alias<Contents>>, folder: Path) -> Renewal {
   claim if succeeds and @is_idle() { result.is_empty() }
 
   // A version may have moved to any page that didn't have it before.
@@ -142,7 +141,7 @@ fn Rereading.reread(
   self,
   key: Key,
   kept: read Version?,
-  alias: read Alias<Document>?,
+  alias: read Alias<Contents>?,
   either: Ignored,
 ) -> (Digest, Entry?)? {
   var digest = digests.remade(key.digest, @ignored.mark())
@@ -165,7 +164,7 @@ fn Rereading.reread(
 // Returns the pairs that only the old names kept from being translations.
 pub fn Rereading.find_mistakes(
   self,
-  aliases: Map<Place, Alias<Document>>,
+  aliases: Map<Place, Alias<Contents>>,
   site: Site,
   around: Addresses,
   folder: Path,

@@ -1,6 +1,6 @@
 // Builds pages and sites in memory, for other modules' tests.
 import ./addresses { Addresses, Place }
-import ./contents { Format, Source }
+import ./contents { Contents, Format, Source }
 import ./document { Document }
 import ./ignoring { Ignored }
 import ./sides { Both }
@@ -10,7 +10,7 @@ import ./site { Page, Site, Tree }
 pub fn parse(format: Format, bytes: [u8]) -> Document { Source.of(format, bytes).parse(Ignored {}) }
 
 // Returns just its contents.
-pub fn read(format: Format, bytes: [u8]) -> Document { contents.of(parse(format, bytes)) }
+pub fn read(format: Format, bytes: [u8]) -> Contents { contents.of(parse(format, bytes)) }
 
 // Each line is a page's path, ": " and its source, in which | is a break between paragraphs. The
 // paths begin with the trees' names.

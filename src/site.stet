@@ -1,9 +1,8 @@
 // What a survey knows about the two trees once it has read them.
 import ./addresses { Addresses, PageId, Place, Target }
 import ./clues { Clue }
-import ./contents
+import ./contents { Contents }
 import ./digests { Digest, Fingerprint }
-import ./document { Document }
 import ./pairing { PagePath }
 import ./sides { Both }
 import ./wording { Wording }
@@ -52,7 +51,7 @@ pub fn Tree.new(name: Str, take pages: List<Page>) -> Tree {
 pub fn Tree.page(self, path: Str) -> read Page? { @pages[try @ids.get(path)] }
 
 // `mark` is for the names that `source` was read with.
-pub fn Page.of(at: Place, source: Document, around: Addresses, mark: Str = "") -> Page {
+pub fn Page.of(at: Place, source: Contents, around: Addresses, mark: Str = "") -> Page {
   pictures = source.pictures.map(address => around.picture(at, address))
   var switches = Set<Switch>()
   in_text = targets_of(source.links, at, around, edit switches)

@@ -35,25 +35,22 @@ pub fn Version.to_show(self, ignored: Ignored) -> Version {
   Version.of(:html, document.from_markup(page.markup(), ignored))
 }
 
-// `page` has to have its stamps and line breaks still.
 pub fn Version.of(format: Format, page: Document) -> Version {
-  pictures = from_the_top(page.first_setting_picture, page.pictures.size).map(at => {
-    address = evened(contents.without_query(page.pictures[at]))
-    if page.struck_pictures.has(at) { "~~{address}~~" } else { address }
-  })
-
-  details = from_the_top(page.first_setting, page.details.size)
-    .filter(at => not page.idle_details.has(at) and not page.strike_notes.has(at))
-    .map(at => copy (page.undated_details.get(at) else page.details[at]))
+  var details = List<Text>(), pictures = List<Text>()
+  for extra in page.settings + page.extras {
+    match extra {
+      :detail(text) | :dated_detail(_, text) => details.push(text)
+      :picture(some(address), is_struck) => {
+        shown = evened(contents.without_query(address))
+        pictures.push(if is_struck { "~~{shown}~~" } else { shown })
+      }
+      :idle_detail(_) | :picture(none, _) => {}
+    }
+  }
 
   var links = page.links.map(address => evened(address))
   if page.redirect is some(address) { links.insert(0, evened(address)) }
   Version { passages: passages.of(format, page), links, pictures, details }
-}
-
-// Returns the positions in a list of `size` items, beginning with front matter's.
-fn from_the_top(first_setting: Int, size: Int) -> List<Int> {
-  List.filled_by(size, at => (first_setting + at) % size)
 }
 
 fn evened(address: Str) -> Text { unicode.words(address).join(" ") }

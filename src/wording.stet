@@ -2,7 +2,7 @@
 import unicode
 import xxh
 import ./clues
-import ./document { Document }
+import ./contents { Contents }
 import ./stamps
 
 pub type Language = welsh | english
@@ -26,7 +26,7 @@ pub const most_words_in_stub = 40
 
 const sample_size = 64
 
-pub fn Wording.of(page: Document) -> Wording {
+pub fn Wording.of(page: Contents) -> Wording {
   texts = page.blocks.map(block => unicode.lower(block.text))
   var words = List<Str>(), hashes = List<u16>(), in_body = Tally {}, tally = Tally {}
   for at, text in texts {

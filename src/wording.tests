@@ -1,6 +1,6 @@
-import ./markdown
+import ./sample
 
-fn wording(source: Str) -> Wording { Wording.of(markdown.read(source)) }
+fn wording(source: Str) -> Wording { Wording.of(sample.read(:markdown, source)) }
 fn language(source: Str) -> Language? { wording(source).language }
 
 test language {

@@ -112,13 +112,13 @@ fn Line.of(text: Str) -> Line {
 // Its comment may have kept a picture or a date from being recognized.
 fn add_changed(edit version: Version, line: Line, later: Version) {
   if line.bare.is_empty() { return }
-  page = markdown.read("---\n{line.bare}\n---")
-  if page.pictures is [picture] and line.text.has('#') {
+  settings = markdown.read("---\n{line.bare}\n---").settings
+  if settings is [:picture(some(picture), _)] and line.text.has('#') {
     version.pictures.insert(
       min(later.pictures.find(picture) else 0, version.pictures.size),
       picture,
     )
-  } else if page.idle_details.is_empty() {
+  } else if settings is not [:idle_detail(_)] {
     version.details.push(line.text)
   }
 }
