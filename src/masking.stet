@@ -1,6 +1,7 @@
 // A mistaken name can make a translation look like a stand-in, whose edits don't count. So while
 // any names are ignored, each pair with a stand-in also has the history that it would have as a
 // translation, and takes that over if new names show that it was one.
+import json { Json }
 import ./addresses { Addresses, Place }
 import ./contents { Contents }
 import ./digests { Digest }
@@ -8,7 +9,6 @@ import ./document
 import ./history { Sighting }
 import ./ignoring { Ignored }
 import ./pairing { PagePath, Pair, Pairing, Snapshot }
-import ./parted { Parted }
 import ./records { Records }
 import ./sides { Both, Side }
 import ./site { Page, has_both }
@@ -16,9 +16,14 @@ import ./stand_ins { StandIns }
 import ./texts { Key }
 import ./versions { Version }
 
-// Returns those other histories, once a survey has found `pairing` and seen `now`.
-pub fn observe(earlier: Records, pairing: Pairing, now: Both<Snapshot>, judge: StandIns) -> Parted {
-  if earlier.ignored.names.is_empty() { return Parted {} }
+// The pairs with those other histories. A pair stays here once it has no stand-in, or has been
+// parted, for as long as it could have an edit that a name has hidden.
+pub data Masked { pairs: Map<Both<PagePath>, Pair> = Map() }
+pub Masked is Json
+
+// Returns them as they are once a survey has found `pairing` and seen `now`.
+pub fn observe(earlier: Records, pairing: Pairing, now: Both<Snapshot>, judge: StandIns) -> Masked {
+  if earlier.ignored.names.is_empty() { return Masked {} }
   var masked = copy earlier.masked
   masked.pairs.retain((pages, _) => earlier.pairing.get(pages)?.history.is_settled != true)
   for _, pair in pairing.by_left {
@@ -47,7 +52,7 @@ pub fn observe(earlier: Records, pairing: Pairing, now: Both<Snapshot>, judge: S
 
 // The last survey has given no such history to a pair that has been confirmed since, or to any pair
 // if it was before v8.
-pub fn as_last_surveyed(records: Records) -> Parted {
+pub fn as_last_surveyed(records: Records) -> Masked {
   var masked = copy records.masked
   if records.ignored.names.is_empty() { return masked }
   for _, pair in records.pairing.by_left {
@@ -61,7 +66,7 @@ fn has_stand_in(pair: Pair, survey: Both<Snapshot>) -> Bool {
   survey.left.may_stand_in(pair.pages.left) or survey.right.may_stand_in(pair.pages.right)
 }
 
-fn add(edit masked: Parted, pair: Pair) {
+fn add(edit masked: Masked, pair: Pair) {
   if masked.pairs.has(pair.pages) { return }
   var history = pair.history
   history.observe(Sighting { contents: history.seen })
@@ -69,8 +74,8 @@ fn add(edit masked: Parted, pair: Pair) {
 }
 
 // A survey that replaces the names that are ignored.
-pub data Renaming {
-  masked: read Parted,
+pub data NameChange {
+  masked: read Masked,
   old_names: read Ignored,
   new_names: read Ignored,
   judge: read StandIns,
@@ -79,7 +84,7 @@ pub data Renaming {
 
 // Returns the pairs that only the old names kept from being translations. `as_before` gives a page
 // of the site as those names would have it.
-pub fn Renaming.find_mistakes(
+pub fn NameChange.find_mistakes(
   self,
   folder: Path,
   as_before: fn(Place) -> Contents?,
@@ -112,7 +117,7 @@ fn key_of(pair: Pair, side: Side, digests: Both<Digest>) -> Key {
   Key { digest: digests.on(side), page: Place { side, path: pair.pages.on(side) } }
 }
 
-fn Renaming.pages_of(
+fn NameChange.pages_of(
   self,
   pair: Pair,
   digests: Both<Digest>,
@@ -124,7 +129,7 @@ fn Renaming.pages_of(
 }
 
 // No name affects a Markdown page, so its present text will do.
-fn Renaming.page_of(self, key: Key, ignored: Ignored, kept: Map<Key, Version>) -> Page? {
+fn NameChange.page_of(self, key: Key, ignored: Ignored, kept: Map<Key, Version>) -> Page? {
   if contents.format_of(key.page.path) == :markdown {
     return copy try @judge.site.on(key.page.side).page(key.page.path)
   }
@@ -133,14 +138,14 @@ fn Renaming.page_of(self, key: Key, ignored: Ignored, kept: Map<Key, Version>) -
   Page.of(key.page, contents.of(document.from_markup(markup, ignored)), @around)
 }
 
-fn Renaming.falls_short(self, pages: Both<Page>) -> Bool {
+fn NameChange.falls_short(self, pages: Both<Page>) -> Bool {
   Side.all.any(side => @judge.form(side, pages.on(side), pages.on(side.other())) is not none)
 }
 
 // A sidebar can make a real stand-in pass for a translation. It's then a copy or an apology, or
 // it's still short if it only gets back the words that the names took from it and not from its
 // partner.
-fn Renaming.was_real(self, side: Side, before: Both<Page>, after: Both<Page>) -> Bool {
+fn NameChange.was_real(self, side: Side, before: Both<Page>, after: Both<Page>) -> Bool {
   (page, partner) = (before.on(side), before.on(side.other()))
   form = @judge.form(side, page, partner) else return false
   from_partner = after.on(side.other()).wording.word_count - partner.wording.word_count

@@ -3,6 +3,7 @@ import ./contents { Contents }
 import ./digests { Digest }
 import ./pairing { PagePath, Pairing }
 import ./records { Records }
+import ./revisions
 import ./sides { Both, Side }
 import ./site { Site, Tree, has_both }
 
@@ -87,9 +88,7 @@ pub fn follow(edit records: Records, site: Site) {
     invariant leaves_present(site, known, records)
 
     moved = moves.on(side)
-    records.parted.rename(side, moved)
-    records.masked.rename(side, moved)
-    records.leads.rename(side, moved)
+    revisions.apply(edit records, :moved(side, moved))
     for from, to in moved {
       follow_one(edit records, site, proof_only(known), side, from, to)
     }
@@ -136,6 +135,9 @@ fn follow_one(
   claim leaves_present(site, known, records)
 
   if not records.pairing.rename(side, from, to) { return }
+
+  // The survey needs neither of the snapshot's other fields. It only reads `full_digests` for a
+  // page whose digest has changed, which a moved page's hasn't, and it finds `same_text` afresh.
   edit snapshot = records.last_survey.on(side)
   if snapshot.digests.swap_remove(from) is some(digest) { snapshot.digests[to] = digest }
   if snapshot.short_pages.swap_remove(from) is some(words) { snapshot.short_pages[to] = words }

@@ -2,7 +2,6 @@
 // they're paired again. An uncertain pair comes and goes with its neighbors, and an editor may undo
 // a rejection.
 import json { Json }
-import ./digests { Digest }
 import ./pairing { PagePath, Pair, Pairing, Snapshot }
 import ./sides { Both, Side }
 import ./stand_ins { StandIns }
@@ -31,23 +30,5 @@ pub fn Parted.update(edit self, before: Pairing, now: Pairing) {
 pub fn Parted.observe(edit self, before: Both<Snapshot>, now: Both<Snapshot>, judge: StandIns) {
   for pages, edit pair in @pairs {
     pair.observe_apart(before, now, sides.both(side => judge.is_stand_in(side, pages)))
-  }
-}
-
-// `moved` has the new path for each old one.
-pub fn Parted.rename(edit self, side: Side, moved: Map<PagePath, PagePath>) {
-  @pairs = Map.of_pairs(@pairs.map((pages, pair) => {
-    path = moved.get(pages.on(side)) else pages.on(side)
-    renamed = sides.facing(side, copy path, copy pages.on(side.other()))
-    (renamed, Pair { ..pair, pages: renamed })
-  }))
-}
-
-// `digests` has new ones for pages that haven't changed.
-pub fn Parted.replace_digests(edit self, side: Side, digests: Map<PagePath, Digest>) {
-  for pages, edit pair in @pairs {
-    if digests.get(pages.on(side)) is some(digest) {
-      pair.history = pair.history.with_digest(side, digest)
-    }
   }
 }

@@ -7,6 +7,7 @@ import ./digests { Digest, Fingerprint }
 import ./history { History }
 import ./ignoring { Ignored }
 import ./leads { Leads }
+import ./masking { Masked }
 import ./needs
 import ./older/before_v3
 import ./older/before_v5
@@ -15,6 +16,7 @@ import ./parted { Parted }
 import ./sides { Both, Side }
 import ./texts { Key }
 
+// A new field that holds pages' paths or digests has to be added to revisions.stet and needs.stet.
 pub data Records {
   trees: Both<Text>,
   last_survey: Both<Snapshot>,
@@ -23,7 +25,7 @@ pub data Records {
   leads: Leads = Leads {},
   ignored: Ignored = Ignored {},
   ignored_earlier: List<Ignored> = [],  // other names that some of the digests were made with
-  masked: Parted = Parted {},  // the pairs with a stand-in, as they'd be if the names are a mistake
+  masked: Masked = Masked {},  // the pairs with a stand-in, as they'd be if the names are a mistake
 
   // Both of these are false once the records are up to date. See older/releases.stet.
   is_before_v8: Bool = false,         // a release before v8 made the last survey
@@ -64,7 +66,7 @@ data Saved {
   leads: Leads? = none,  // since v5
   ignored: Ignored = Ignored {},
   ignored_earlier: List<Ignored> = [],
-  masked: Parted = Parted {},
+  masked: Masked = Masked {},
   is_before_v8: Bool = true,
   has_flagged_digests: Bool = false,
 

@@ -7,6 +7,7 @@ import ./digests { Digest, Fingerprint }
 import ./history { NewDigests }
 import ./pairing { NewDigestsByPage, PagePath }
 import ./records { Records }
+import ./revisions
 import ./sides { Both, Side }
 import ./texts { Entry, Key }
 import ./versions { Version }
@@ -62,9 +63,7 @@ pub fn apply(edit records: Records, new: NewDigestsByPage) {
   }
 
   records.pairing.reread(new)
-  for _, edit pair in records.parted.pairs { pair = pair.reread(new) }
-  for _, edit pair in records.masked.pairs { pair = pair.reread(new) }
-  records.leads.reread(new, records.last_survey)
+  revisions.apply(edit records, :renewed(new))
   for side in Side.all {
     for path, edit digest in records.last_survey.on(side).digests {
       if new.on(side).get(path) is some(own) { digest = own.of(digest) }

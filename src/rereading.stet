@@ -4,10 +4,9 @@ import ./addresses { Addresses, Place }
 import ./contents { Contents, Source }
 import ./digests { Digest, Fingerprint }
 import ./ignoring { Ignored }
-import ./masking { Renaming }
+import ./masking { Masked, NameChange }
 import ./needs
 import ./pairing { PagePath }
-import ./parted { Parted }
 import ./records { Records }
 import ./renewal { Alias, Renewal }
 import ./sides { Both, Side }
@@ -26,7 +25,7 @@ pub type Rereading {
   outdated: List<Key>,                  // the versions whose digests were made with other names
   pub readonly earlier: List<Ignored>,  // and those names
   either: Ignored?,                     // the old names and the new, if this survey changes them
-  pub readonly masked: Parted,          // the pairs that the old ones may have masked
+  pub readonly masked: Masked,          // the pairs that the old ones may have masked
   masked_pages: Set<Place>,             // and their pages, if it changes them
 }
 
@@ -173,7 +172,7 @@ pub fn Rereading.find_mistakes(
 
   if @either is none or @masked_pages.is_empty() { return Set() }
   judge = StandIns.find(site)
-  Renaming {
+  NameChange {
     masked: @masked,
     old_names: @records.ignored,
     new_names: @ignored,

@@ -4,6 +4,7 @@
 import ./digests { Digest }
 import ./pairing { PagePath, Pair, Snapshot }
 import ./records { Records }
+import ./revisions
 import ./sides { Side }
 import ./site { Site, Tree }
 
@@ -77,6 +78,5 @@ fn follow_on(side: Side, edit records: Records, tree: Tree) {
     new_digests[page.path] = page.digest
   }
 
-  records.parted.replace_digests(side, new_digests)
-  records.masked.replace_digests(side, new_digests)
+  revisions.apply(edit records, :rewrapped(side, new_digests))
 }
