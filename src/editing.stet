@@ -93,7 +93,7 @@ pub fn decide(edit records: Records, decision: Decision, one: Str, other: Str) {
 
   before = copy records.pairing
   match decision {
-    :confirm => records.pairing.confirm(pages, history_of(records, pages)) catch e {
+    :confirm => records.pairing.confirm(pages, confirmed_history(records, pages)) catch e {
       fail Refusal.taken(full_names(records.trees, e.pages))
     }
     :reject => records.pairing.reject(pages)
@@ -104,25 +104,20 @@ pub fn decide(edit records: Records, decision: Decision, one: Str, other: Str) {
   records.leads.update(before, records.pairing)
 }
 
-// Returns the history of these pages up to the last survey, even if they weren't a pair then.
-fn history_of(records: Records, pages: Both<PagePath>) -> History {
+// No survey has seen a new pair's pages together, so they're compared here as the last one saw
+// them.
+fn confirmed_history(records: Records, pages: Both<PagePath>) -> History {
   claim if records.pairing.get(pages) is some(was) { result == was.history }
 
   if records.pairing.get(pages) is some(pair) { return pair.history }
 
   last_survey = records.last_survey
-  contents = sides.both(side => {
-    copy (last_survey.on(side).digests.get(pages.on(side)) else panic("both pages were surveyed"))
-  })
+  history = Succession.new(records, records.leads).history_for(
+    pages,
+    (side, path) => copy last_survey.on(side).digests.get(path),
+    (side, former) => last_survey.on(side).may_stand_in(former.on(side)),
+  )
 
-  inherited = Succession.new(records, records.leads)
-    .history_for(pages, contents, (side, former) => {
-      last_seen = last_survey.on(side)
-      digest = last_seen.digests.get(former.on(side)) else return :gone
-      if last_seen.may_stand_in(former.on(side)) { :stand_in(digest) } else { :in_place }
-    })
-
-  history = inherited else records.history_of(pages) else History.in_step(contents)
   var pair = Pair { pages, standing: :confirmed, history }
   pair.observe_apart(last_survey, last_survey, pair.stand_ins_in(last_survey))
   pair.history

@@ -170,7 +170,7 @@ fn Findings.add_change(edit self, pair: Pair, earlier: Records) {
   }
 
   pages = pair.pages
-  before = earlier.history_of(pages)
+  before = earlier.surveyed_history(pages)
   changed = Side.all.filter(side => {
     before is some(history) and history.seen.on(side) != pair.history.seen.on(side)
   })

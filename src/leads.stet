@@ -68,7 +68,7 @@ pub fn Leads.update(edit self, before: Pairing, now: Pairing) {
 pub fn Leads.update_parted(edit self, earlier: Records, pairing: Pairing, parted: Parted) {
   for pages, pair in parted.pairs {
     for side in Side.all {
-      was_waiting = earlier.history_of(pages)?.is_waiting(side) == true
+      was_waiting = earlier.surveyed_history(pages)?.is_waiting(side) == true
       has_lasted = pairing.pair_of(side, pages.on(side)) is some(own)
         and earlier.pairing.get(own.pages) is not none
       if not was_waiting and not has_lasted { @note(side, pair) }

@@ -37,7 +37,7 @@ pub fn Records.new(take trees: Both<Text>) -> Records {
 }
 
 // Pages that have never been a pair count as in step at the last survey, if it saw them both.
-pub fn Records.history_of(self, pages: Both<PagePath>) -> History? {
+pub fn Records.surveyed_history(self, pages: Both<PagePath>) -> History? {
   if @pairing.get(pages) is some(pair) { return pair.history }
   if @parted.pairs.get(pages) is some(pair) { return pair.history }
   left = try @last_survey.left.digests.get(pages.left)

@@ -8,7 +8,7 @@ import ./records { Records }
 import ./sides { Both, Side }
 
 // What has become of a page that may have been replaced.
-pub type Fate = gone | stand_in(Digest) | in_place
+type Fate = gone | stand_in(Digest) | in_place
 
 pub type Succession {
   records: read Records,
@@ -26,9 +26,28 @@ pub fn Succession.new(records: Records, leads: Leads) -> Succession {
   Succession { records, leads, last_parted }
 }
 
-// Returns the history that a new pair takes over, if a page brings a change or just one has lost a
-// sure partner. `fate_of` is asked about one page of an earlier pair.
+// Returns the history up to the last survey of two pages that weren't a pair then. `digest_of`
+// gives none for a page that has gone, and `is_stand_in` is asked about one page of an earlier
+// pair.
 pub fn Succession.history_for(
+  self,
+  pages: Both<PagePath>,
+  digest_of: fn(Side, PagePath) -> Digest?,
+  is_stand_in: fn(Side, Both<PagePath>) -> Bool,
+) -> History {
+  contents =
+    sides.both(side => digest_of(side, pages.on(side)) else panic("a new pair's pages exist"))
+  inherited = @inherited(pages, contents, (side, former) => {
+    digest = digest_of(side, former.on(side)) else return :gone
+    if is_stand_in(side, former) { :stand_in(digest) } else { :in_place }
+  })
+
+  inherited else @records.surveyed_history(pages) else History.in_step(contents)
+}
+
+// Returns the history that a new pair takes over, if a page brings a change or just one has lost a
+// sure partner.
+fn Succession.inherited(
   self,
   pages: Both<PagePath>,
   contents: Both<Digest>,
@@ -44,7 +63,7 @@ pub fn Succession.history_for(
     return if brought is [history] { history } else { History.in_step(contents) }
   }
 
-  inherited = Side.all.filter_map(side => {
+  left_to_it = Side.all.filter_map(side => {
     pair = try @last_sure_pair(side, pages.on(side))
     if pair.pages == pages { return none }
     var history = try @history_left_by(side.other(), pair, fate_of(side.other(), pair.pages))
@@ -52,7 +71,7 @@ pub fn Succession.history_for(
     history
   })
 
-  if inherited is [history] { history } else { none }
+  if left_to_it is [history] { history } else { none }
 }
 
 // If a page is renamed in an edit to both, its `former` pair sees just the other one change.

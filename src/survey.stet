@@ -13,7 +13,7 @@ import ./records { Records }
 import ./sides { Both, Side }
 import ./site { Site, has_both }
 import ./stand_ins { StandIns }
-import ./succession { Fate, Succession }
+import ./succession { Succession }
 import ./wording
 import ./wrapping
 
@@ -473,27 +473,20 @@ fn Survey.add_all(
 
   var has_added = false
   for pages in pairs {
-    if pairing.add(Pair { pages, standing, history: @history_of(pages) }) { has_added = true }
+    if pairing.add(Pair { pages, standing, history: @starting_history(pages) }) { has_added = true }
   }
 
   has_added
 }
 
-// Returns the history of these pages up to the last survey, even if they weren't a pair then.
-fn Survey.history_of(self, pages: Both<PagePath>) -> History {
+// Returns the history that this survey compares the pages with.
+fn Survey.starting_history(self, pages: Both<PagePath>) -> History {
   claim if @earlier.pairing.get(pages) is some(was) { result == was.history }
 
   if @earlier.pairing.get(pages) is some(pair) { return pair.history }
-
-  contents = sides.both(side => {
-    copy (@site.on(side).page(pages.on(side)) else panic("a new pair's pages exist")).digest
-  })
-
-  inherited = @succession.history_for(pages, contents, (side, former) => @fate_of(side, former))
-  inherited else @earlier.history_of(pages) else History.in_step(contents)
-}
-
-fn Survey.fate_of(self, side: Side, pages: Both<PagePath>) -> Fate {
-  page = @site.on(side).page(pages.on(side)) else return :gone
-  if @stand_ins.is_stand_in(side, pages) { :stand_in(page.digest) } else { :in_place }
+  @succession.history_for(
+    pages,
+    (side, path) => copy @site.on(side).page(path)?.digest,
+    (side, former) => @stand_ins.is_stand_in(side, former),
+  )
 }

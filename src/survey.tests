@@ -255,7 +255,7 @@ test "a page with any contents at all is followed when it moves" (parts: Parts, 
   trees = Both<Text> { left: "cy", right: "en" }
   var saved = run(site_of("{lines}\nen/b.md: Letter"), Records.new(trees)).records
   pages = Both<Text> { left: "a/a.md", right: "b.md" }
-  saved.pairing.confirm(pages, saved.history_of(pages) else panic("both were surveyed"))
+  saved.pairing.confirm(pages, saved.surveyed_history(pages) else panic("both were surveyed"))
 
   moved = site_of("{lines.replace("cy/a/a.md:", "cy/c.md:")}\nen/b.md: Letter")
   is_followed = run(moved, saved).records.pairing.by_left.get("c.md")?.standing == :confirmed
