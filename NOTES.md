@@ -21,7 +21,7 @@ These are the ones that neither SPEC.md nor README.md gives.
 
 ### The trees and the records
 - The trees have to be separate folders. Each is named by its real path from the folder that holds both, and records made for other names are refused.
-- Pages end in .html, .htm, .md or .markdown. Names that begin with a dot, pipes and devices are ignored. A page that isn't UTF-8 is read as Latin-1.
+- Pages end in .html, .htm, .md or .markdown. Names that begin with a dot, pipes and devices are ignored.
 - If any page, picture or folder can't be read, the survey fails and saves nothing.
 - A symbolic link to a page of the other tree is "just a link". Other symbolic links aren't followed, and are listed unless they're pictures.
 - `changes` and a dry run wait for a survey that's running.
@@ -29,11 +29,9 @@ These are the ones that neither SPEC.md nor README.md gives.
 - A file of text that's damaged is left as it is, and stops surveys, and any `changes` or dry run that needs it. If it's removed, the next survey keeps its pages' present text again.
 
 ### Contents
-- Contents are the words, headings, title, other front matter, links and pictures' addresses. Spacing, HTML styling, comments, scripts, `<nav>`, the site's `<footer>`, ignored parts and anything outside a `<main>` aren't, and nor are the bytes of a picture.
 - A `<footer>` is the site's unless it's in a `<main>`, `<article>`, `<section>`, `<aside>`, `<blockquote>`, `<figure>`, `<details>`, `<dialog>` or `<fieldset>`. A tooltip and `<ol start>` aren't contents.
 - The row and column that words are in are contents in an HTML table, and so are the rows and columns that a cell spans. So an empty row above them is an edit.
 - Which words and pictures are struck out is contents, unless they're in a stamp.
-- A link's query is contents and a picture's isn't. So `minutes.pdf?v=20260609` is an edit, and a picture's `image.php?id=28` isn't.
 - In front matter, a top-level `date` or `dyddiad` is ignored whatever its value is, and so are `lastmod`, `updated` and the like at any level, even if the value has other words. Inside another setting's value, such a line is only ignored if it has nothing but a date.
 - In Markdown, fenced and indented code is text, whatever markup it has. Only a line of at least as many of a fence's marks, and nothing else, closes it. Words in quotes are a link's title only if they follow one address and end the link.
 - In Markdown, a list's numbers are contents unless they count up from 1.
@@ -53,7 +51,6 @@ These are the ones that neither SPEC.md nor README.md gives.
 - `confirm` and `reject` act on the pages as they were last surveyed.
 
 ### Waiting changes
-- If nothing was waiting, an edit to both pages leaves them in step: nothing checks that they say the same.
 - Unless it was settled, a pair that gets in step again is listed once under "Back in step". A partner doesn't catch up by becoming a stand-in, or by going back to what it said before that.
 - A page that's put back as it was when the pair was last in step counts as unchanged. So after an edit to both pages, putting the partner back brings back "changed earlier, but … hasn't", and putting the changed page back leaves the partner ahead.
 - When a page brings its change to a new partner, that partner counts as unchanged after a move, a new stamp or fresh wrapping, but not after being missing for a survey. If both pages bring a change, they start in step. So if different surveys found their changes, just the later one is kept. A partner that arrived between two edits starts in step, though it may lack the second.

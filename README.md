@@ -64,6 +64,11 @@ If the partner did catch up in that edit, `settle` the pair.
 
 A page keeps its waiting change when it gets a new partner, from an editor or a survey, if that partner has been there, unchanged, since the survey before the change was first found. So correcting a wrong pair doesn't lose it, and a fresh translation isn't put behind.
 
+The limits:
+- Nothing checks what an edit says, so any edit to just the partner clears a waiting change. A new issue number in its sidebar does, and naming the sidebar afterwards doesn't bring the change back. So does a page that's surveyed when it's only half uploaded, unless it's short enough to be a stub.
+- If nothing was waiting, an edit to both pages leaves them in step. So a new price on one page is missed if the same survey finds a new issue number on both.
+- Moving and editing both pages at once drops their waiting change. That happens if they go into a deeper folder, and their relative links are mended.
+
 ## Moving and archiving
 A page that's moved unchanged keeps its partner, its waiting change and editors' decisions. If one survey finds both pages of a pair unchanged at new paths, the pair has moved, even if its old paths hold other text. So you can move latest.md to june.md in both trees, and put July's story in its place. The pages at the old paths are new.
 
@@ -73,6 +78,7 @@ The limits:
 - If just one page turns up elsewhere, and its old path is in use, it may be a backup. The pair stays where it was. So archive both pages between the same two surveys.
 - Mending a page's links as it moves is an edit.
 - An uncertain pair is worked out afresh, wherever it is. Confirm it first.
+- A rejection stays at its old paths if new pages take them before a survey has seen the move. It then keeps the new pages apart, and the moved ones may be paired again. It only follows a page that was archived along with its own partner.
 
 ## Ignoring parts of the template
 If a template has no `<main>`, its sidebar counts as contents. Name such parts, with commas between them:
@@ -83,12 +89,15 @@ In an HTML page of either tree, an element is ignored if its id, or one of its c
 
 The records remember the names, and the report's second line lists them. Giving `--ignore` again replaces them, and `--ignore ""` drops them all. A dry run uses the names that it's given, and remembers nothing, so try new names that way first. A name with a space in it, or a comma without a name on each side, is a wrong argument. A name that no page has is fine.
 
-Changing the names puts no page behind by itself, and clears no waiting change. An edit that the same survey finds still counts, unless it's in a part that the old names or the new ones leave out. A waiting change that was all in a part that's now ignored stays listed, in case the name is a mistake, so `settle` it.
+Changing the names puts no page behind by itself, and clears no waiting change. An edit that the same survey finds still counts, unless it's in a part that the old names or the new ones leave out. A waiting change that was all in a part that's now ignored stays listed, in case the name is a mistake, so `settle` it. Until you do, a real edit to its partner is taken for catching up, and isn't listed as a change.
 
 A mistaken name can take in a page's story, so that it's listed as a stub. Edits outside that part aren't lost. Once the name is dropped, the pair is treated as if it had been a translation all along, including any edit that the same survey finds. A real stub's first translation still leaves its original up to date.
 
 The limits:
 - A part runs to its matching end tag. An element that has none is read as if it had no name. That includes an `<img>`, a tag that ends in `/>`, a `<p>` or `<li>` whose end tag is left out, and one that's still open when the `<div>`, cell or other container around it ends.
+- A stray end tag can change where a part ends. An extra `</div>` in a named cell stops the cell from being ignored. An extra `</p>` can close a named `<p>` whose own end tag was left out, and so hide the paragraphs between them.
+- A name that takes in the stories of both pages may give no warning, and edits to them are lost while it's in force.
+- Translating a stub that a sidebar had hidden can put the original behind. That happens if the stub's sidebar changed before it was named, or if the survey that first names it also finds the translation. `settle` the pair.
 - `<html>`, `<body>` and `<main>` are read as usual, whatever their own ids and classes are.
 - Markdown pages are read as usual, including any HTML in them.
 - If a page stops being a stub while the name stays, that's only taken for a real first translation if it was a copy, had a known phrase, or was under half as long as its partner once it's given back the words that the name took from it alone. Otherwise it's listed as changed when the name is dropped. So `settle` a translated stub if only its own page had a long sidebar.
@@ -113,6 +122,23 @@ A page is compared with the version that its change started from, so several edi
 - "Only its layout has changed." means that none of those differ, as with a new empty row, or a change in a part that has since been ignored.
 - "Its earlier text wasn't kept." means that the change began before the records held any text.
 
+## What counts as an edit
+A page's contents are its words, headings, title, other front matter, links and pictures' addresses. Spacing, HTML styling, comments, scripts, `<nav>`, the site's `<footer>`, ignored parts and anything outside a `<main>` aren't contents, and nor are the bytes of a picture.
+
+The limits:
+- Edits go unnoticed in attributes other than a link's `href`, a picture's `src` and `alt`, and the `src` of an `<iframe>`, a `<video>` or the like. That includes `srcset`, `data-src`, `poster`, a button's `value`, a `<meta>` description, and the address in an `<area>`, an `<object>` or a `<frame>`.
+- A picture's query isn't contents, so a new one in `/show.php?file=a.jpg` is missed. A link's is, so `minutes.pdf?v=20260609` is an edit.
+- Edits go unnoticed in a heading above the `<main>`, and in a `<footer>` that has only a `<div>` around it, since that's taken for the site's. So do edits to the page's `<title>` if an icon in its menu has an empty `<title/>`.
+- In Markdown, edits go unnoticed in Hugo's `{{<figure …>}}` if it has no space after `{{<`.
+- They also go unnoticed in some rare Markdown:
+  - a `<footer>` in a quotation that's marked with `>`
+  - paragraphs between a stray `<!--` and a later `-->`
+  - a line such as `[Time]: 7:30`, which is taken for a link's definition even inside a paragraph
+  - the first of two definitions with the same label
+  - a definition whose label differs from its link's in the case of an accented letter, as `[ŵyl]` does from `[Ŵyl]`
+  - the number that a later list starts at, if an earlier list had the number before it.
+- A page that isn't UTF-8 is read as Latin-1. So saving a Windows-1252 page as UTF-8 is an edit if it has curly quotes or dashes.
+
 ## Stamps
 Changing only a stamp, such as "Last updated: Mon, 4 May 2026 at 10:15 a.m.", isn't an edit.
 - A stamp is a label and then a date, with or without a weekday and a time.
@@ -126,8 +152,10 @@ A new date in Markdown's front matter isn't an edit either, if its key is `lastm
 Anything else in the text is contents, such as "Update: 7.30 on Friday", "Revised: 14 June at 7pm" and "Prices will be updated on 1 April 2027". Wrapping a paragraph's lines afresh is no change.
 
 No rule can recognize every stamp, and this one has limits:
+- A label's only other words can be this, the, page, was, last, y, dudalen, tudalen, hon, wedi'i, diwethaf and ddiwethaf. So "Site last updated:", "Date modified:" and "Diweddarwyd y wefan ar" are contents, along with their dates.
+- A time zone such as -0500 is contents, so the change to -0600 is an edit.
 - Other labels and dates are contents, as in "Published 3 May 2026" or "Last updated yesterday". So is a year outside 1900 to 2100, or a date in another paragraph or cell than its label.
-- News in a stamp's shape is missed. In "Update: 14 June 2026 is the new date", only the words after the date count.
+- News in a stamp's shape is missed. In "Update: 14 June 2026 is the new date", only the words after the date count. An event's day is also missed if it's front matter's top-level `date`.
 - A line carries on the sentence above, and so doesn't begin a stamp, if it and the word before it both begin with a small letter. That doesn't apply if the label says "last".
 - If wrapping moves a stamp to or from the start of a line, and any stamp on the page changes before the next survey, the page counts as changed.
 - If wrapping does that to a stamp on a page with a waiting change, and the stamp has a new date since that change began, `changes` shows it as text.
@@ -158,6 +186,8 @@ A link that names a host may lead to another site, and any page may link to a tr
 
 A placeholder isn't recognized if it has more than 40 words, or if its partner is short and its wording is unknown, as with "Gweler y [dudalen Saesneg](…)". Nor is it if its short partner happens to say "English only". One that has too little in common with its original to be paired is listed as untranslated, like any page without a partner.
 
+A real page of at most 40 words is taken for a stub if it happens to have a known phrase, as in "Tickets are only available in the shop". While it's listed as one, no change to its pair is.
+
 ## Copies
 A page is a copy if, headings aside, it has all of its partner's text word for word, that text is in the wrong language for its tree, and it adds at most 40 words, such as an apology. Those may be anywhere in it. Words are counted as they are for stubs, so numbers, capitals and punctuation make no difference. A page is also a copy if it's in the wrong language as a whole, and shares about half of its text with its partner.
 
@@ -165,11 +195,18 @@ The limits:
 - A copy under a longer note can pass for a translation. So can one under any note if it lacks a word of its partner's, as after an edit to the original, or has its paragraphs in another order.
 - A text's language is told from common words such as "the" and "yn". It takes three of them, and four times as many as the other language has.
 - The Welsh tree is the one with the greater share of Welsh pages. If that doesn't settle it, the note's language is taken for its tree's.
+- So the originals can be called the copies if the Welsh tree has no Welsh yet, and the English one has a page in Welsh.
+- A short copy can pass for a translation inside a Welsh template that has no `<main>`, until its sidebar is named.
 
 ## How pages are paired
 Two pages score for the pictures, numbers, names and heading structure that they share, and for links to each other. A clue counts for less the more pages have it. A high score with no close rival makes a sure pair. Sure pairs then teach which folders correspond, and vouch for the pages that they link to or from, round after round. What's left is paired as uncertain if it's plausible.
 
 On a made-up archive of 55,000 pages, a survey takes a few seconds and about 470 MB, or up to twice as long if it changes the names, and the other commands take under a third of a second, including `changes` with 50 pairs waiting. It's sure of 82% of the true pairs and of no wrong ones, and offers nearly all the rest as uncertain. It hasn't been tried on a real paper's archive.
+
+The limits:
+- One clue can be enough for a sure pair. Two unrelated stories are matched if only they have a certain stock photo, or if they have the same file name in corresponding folders. `reject` such a pair.
+- A first survey of 8,000 pairs that are chained by "previous" and "next" links takes about a minute, and 12,000 take two. Later surveys are quick.
+- A first survey of 55,000 pages also takes about a minute if each has 150 names and 30 numbers.
 
 ## Upgrading
 Older records still open, but an older twinpages can't read them once they're saved again. A change that they had already lost stays lost.
