@@ -1,10 +1,19 @@
 # twinpages
 
-Pairs the pages of a Welsh and an English tree whose folders and file names are themselves translated. It tells editors which pages are untranslated, which pairs are uncertain, and where only one side has changed, and shows translators what changed. It reads HTML and Markdown, and never writes in the trees.
+twinpages is for the editors of a website that has a Welsh version and an English one, each in a folder of its own. It works out which page is the translation of which, even if their folders and file names are translated too. It then tells you which pages have no translation, which pairs it isn't sure of, and where one page has changed and the other hasn't. It can also show a translator just what changed.
 
-Build it with `stet build`, and put tmp/main on your PATH as `twinpages`.
+It reads HTML and Markdown, and it never changes your pages. Each of the two folders is called a *tree*, and a run that reads them both is a *survey*.
 
-## Using it
+## Getting started
+Build it in this folder, and put it on your PATH:
+
+    stet build
+    mkdir -p tmp/bin && cp tmp/main tmp/bin/twinpages
+    export PATH="$PWD/tmp/bin:$PATH"
+
+### An example
+In an empty folder, make a small site and survey it:
+
     mkdir -p cy/newyddion en/news
     printf '# Y ffair\n\n![](/ffair.jpg) Daeth 250 o bobl.\n' > cy/newyddion/ffair.md
     printf '# The fair\n\n![](/ffair.jpg) There were 250 people.\n' > en/news/fair.md
@@ -12,11 +21,9 @@ Build it with `stet build`, and put tmp/main on your PATH as `twinpages`.
     printf '# The bus\n\nNo bus tomorrow.\n' > en/news/bus.md
     printf '# The hall\n\nIt is open again.\n' > en/hall.md
     printf '[English](/en/hall)\n' > cy/neuadd.md
-    twinpages survey cy en > /dev/null
-    echo 'Diolch i bawb.' >> cy/newyddion/ffair.md
     twinpages survey cy en
 
-The second survey prints:
+That prints:
 
     Surveyed cy/ (3 pages) and en/ (3 pages).
 
@@ -26,34 +33,86 @@ The second survey prints:
     Uncertain pairs (1)
       cy/newyddion/bws.md and en/news/bus.md
 
+The two pages about the fair share a picture and a number, so they were paired and need no attention. The two about the bus are only a guess. Confirm that they're a pair, add a sentence to the Welsh page about the fair, and survey again:
+
+    twinpages confirm cy/newyddion/bws.md en/news/bus.md
+    echo 'Diolch i bawb.' >> cy/newyddion/ffair.md
+    twinpages survey cy en
+
+That prints:
+
+    Confirmed.
+    Surveyed cy/ (3 pages) and en/ (3 pages).
+
+    Untranslated pages (1)
+      cy/neuadd.md is just a link to en/hall.md
+
     Changed on one side only (1)
       cy/newyddion/ffair.md changed, but en/news/fair.md hasn't
 
-And `twinpages changes` prints:
+A translator can now ask what changed:
+
+    twinpages changes
+
+That prints:
 
     Changes to cy/newyddion/ffair.md, for en/news/fair.md
       Under "Y ffair":
       - Daeth 250 o bobl.
       + Daeth 250 o bobl. Diolch i bawb.
 
-Editors answer with the names in the report, in either order:
+Every survey lists that change until the English page is edited too. If it needs no translating, settle it instead:
 
-    twinpages confirm cy/newyddion/bws.md en/news/bus.md
     twinpages settle cy/newyddion/ffair.md en/news/fair.md
-    twinpages pairs
+
+That prints:
+
+    Settled.
+
+## Commands
+Name pages as the report does, in either order.
 
 | Command | What it does |
 |-|-|
-| `survey TREE TREE` | Reports what needs attention. With `--dry-run`, it remembers nothing. `--ignore NAMES` leaves out parts of the template. |
-| `changes [PAGE]` | Shows each waiting change, or just the one in PAGE's pair. It doesn't read the trees, and saves nothing. |
-| `pairs` | Lists the pairs, and the folder names that it has learned. |
-| `confirm PAGE PAGE` | Keeps the pages as a pair, whatever the evidence. |
-| `reject PAGE PAGE` | Keeps the pages apart. This also undoes a confirmation. |
-| `settle PAGE PAGE` | Says that the pair needs no translating as it was last surveyed, as after a spelling fix or for a deliberate copy or a page that's short on purpose. |
+| `survey TREE TREE` | It reports what needs attention. With `--dry-run`, it remembers nothing. `--ignore NAMES` leaves out parts of the site's template. |
+| `changes [PAGE]` | It shows each waiting change, or just the one in PAGE's pair. It doesn't read the trees, and saves nothing. |
+| `pairs` | It lists the pairs, and the folder names that it has learned. |
+| `confirm PAGE PAGE` | It keeps the pages as a pair, whatever the evidence. |
+| `reject PAGE PAGE` | It keeps the pages apart. This also undoes a confirmation. |
+| `settle PAGE PAGE` | It notes that the pair needs no translating as it was last surveyed. Use it after a spelling fix, or for a page that's a copy or is short on purpose. |
 
-The records are in .twinpages/, or the folder that `--records` names. The exit code is 0 whatever a survey finds, 1 if a command is refused, 2 for a wrong argument or a file that can't be read or saved, and 3 if output was lost.
+The exit code is 0 whatever a survey finds, 1 if a command is refused, 2 for a wrong argument or a file that can't be read or saved, and 3 if output was lost.
 
-**The records hold your pages' words, including ones that have been withdrawn.** So guard them as you would the trees, and don't publish them. The words are in page-texts/ in the records' folder, which takes about as much room as the pages do. It has every page as it was last surveyed, including its ignored parts, and any earlier version that a change could still be compared with. That includes a page that has been deleted, if it had a partner. Each survey and decision drops the rest. To erase them all, remove page-texts/. No pair, decision or waiting change is lost by that, but those changes can no longer be shown.
+What twinpages remembers is called its *records*. They're in .twinpages/, or in the folder that `--records` names. **The records hold your pages' words, including ones that have been withdrawn.** So guard them as you would the trees, and don't publish them.
+
+## What's proved, and what's only tested
+twinpages is written in Stet, whose compiler can prove that a rule holds for every input. These rules are proved:
+- No page has two partners.
+- A pair that you confirm stays until you reject it, and pages that you reject stay apart until you confirm them. A decision may follow its pages to new paths.
+- Whatever a command saves is loaded again as it was, and a dry run saves nothing.
+- A page with no partner is listed as untranslated. So is a very short page with a far longer partner, unless you have settled that pair.
+- If a survey sees that just one page of a sure pair differs from when they were last a translation in step, it lists that page as changed. This is proved if both pages are still in place, are real translations and haven't been wrapped afresh, and if more than a stub's vague link paired them.
+- Each page that a survey lists as changed is among those that `changes` picks.
+
+The rest is only tested, and that includes:
+- Reading a page. No proof says that an edit is noticed, or that a new date is passed over.
+- Carrying pages over to new `--ignore` names, or from an earlier release's records, without taking them for changed.
+- Choosing which pages to pair, noticing that a page has moved, and spotting most copies and placeholders.
+- The wording of the report, and the differences that `changes` prints.
+- Losing nothing in a crash or a power cut, or when two commands run at once.
+
+[The proofs in full](#the-proofs-in-full) gives each rule's exact conditions. To run the proofs and the tests, use `stet prove --thorough` and `stet test --thorough --scripts`.
+
+# Reference
+You don't need the rest of this page to get started. Look here when a report surprises you. It gives each rule, with its known limits.
+
+- Following changes: [Waiting changes](#waiting-changes), [Moving and archiving](#moving-and-archiving), [What changed](#what-changed)
+- Reading pages: [What counts as an edit](#what-counts-as-an-edit), [Stamps](#stamps), [Formatting Markdown](#formatting-markdown), [Ignoring parts of the template](#ignoring-parts-of-the-template)
+- Finding translations: [Stubs](#stubs), [Copies](#copies), [How pages are paired](#how-pages-are-paired)
+- The records: [The text that's kept](#the-text-thats-kept), [Upgrading](#upgrading)
+- [The proofs in full](#the-proofs-in-full)
+
+A page is *ahead*, and its partner is *behind*, if it has changed and its partner hasn't caught up. A pair is *in step* if neither is ahead, which doesn't mean that they say the same. A *stand-in* is a link, copy or placeholder, and a pair with none is a *translation*. A pair is *sure* if you confirmed it, or a survey matched it on good evidence.
 
 ## Waiting changes
 A change stays under "Changed on one side only" until it's undone or settled, or a survey finds that just the partner has changed. If one survey finds that both pages have changed, as after an edit to every page's sidebar, its line becomes:
@@ -78,31 +137,7 @@ The limits:
 - If just one page turns up elsewhere, and its old path is in use, it may be a backup. The pair stays where it was. So archive both pages between the same two surveys.
 - Mending a page's links as it moves is an edit.
 - An uncertain pair is worked out afresh, wherever it is. Confirm it first.
-- A rejection stays at its old paths if new pages take them before a survey has seen the move. It then keeps the new pages apart, and the moved ones may be paired again. It only follows a page that was archived along with its own partner.
-
-## Ignoring parts of the template
-If a template has no `<main>`, its sidebar counts as contents. Name such parts, with commas between them:
-
-    twinpages survey cy en --ignore sidebar,promo
-
-In an HTML page of either tree, an element is ignored if its id, or one of its classes, is exactly one of the names. It and all that's inside it are treated like a `<nav>`. Its words, links and pictures aren't contents, whether for finding changes, showing them, or spotting copies and stubs.
-
-The records remember the names, and the report's second line lists them. Giving `--ignore` again replaces them, and `--ignore ""` drops them all. A dry run uses the names that it's given, and remembers nothing, so try new names that way first. A name with a space in it, or a comma without a name on each side, is a wrong argument. A name that no page has is fine.
-
-Changing the names puts no page behind by itself, and clears no waiting change. An edit that the same survey finds still counts, unless it's in a part that the old names or the new ones leave out. A waiting change that was all in a part that's now ignored stays listed, in case the name is a mistake, so `settle` it. Until you do, a real edit to its partner is taken for catching up, and isn't listed as a change.
-
-A mistaken name can take in a page's story, so that it's listed as a stub. Edits outside that part aren't lost. Once the name is dropped, the pair is treated as if it had been a translation all along, including any edit that the same survey finds. A real stub's first translation still leaves its original up to date.
-
-The limits:
-- A part runs to its matching end tag. An element that has none is read as if it had no name. That includes an `<img>`, a tag that ends in `/>`, a `<p>` or `<li>` whose end tag is left out, and one that's still open when the `<div>`, cell or other container around it ends.
-- A stray end tag can change where a part ends. An extra `</div>` in a named cell stops the cell from being ignored. An extra `</p>` can close a named `<p>` whose own end tag was left out, and so hide the paragraphs between them.
-- A name that takes in the stories of both pages may give no warning, and edits to them are lost while it's in force.
-- Translating a stub that a sidebar had hidden can put the original behind. That happens if the stub's sidebar changed before it was named, or if the survey that first names it also finds the translation. `settle` the pair.
-- `<html>`, `<body>` and `<main>` are read as usual, whatever their own ids and classes are.
-- Markdown pages are read as usual, including any HTML in them.
-- If a page stops being a stub while the name stays, that's only taken for a real first translation if it was a copy, had a known phrase, or was under half as long as its partner once it's given back the words that the name took from it alone. Otherwise it's listed as changed when the name is dropped. So `settle` a translated stub if only its own page had a long sidebar.
-- A page can't catch up while it looks like a stub, and dropping the name doesn't clear the change that's left waiting.
-- An edit is only found again if the two pages were a pair when it was made, and page-texts/ hasn't been removed since.
+- A rejection stays at its old paths if new pages take them before a survey has seen the move. It then keeps the new pages apart, and the moved ones may be paired again. The exception is a page that's archived along with its own partner, whose rejections go with it.
 
 ## What changed
 `changes` covers each pair with a waiting change, in the report's order, as the last survey and any decisions since left it. Pairs with a stand-in or a missing page are left out. PAGE is named as in the report, and may be either page of its pair. It's refused if the last survey didn't find it.
@@ -126,7 +161,7 @@ A page is compared with the version that its change started from, so several edi
 A page's contents are its words, headings, title, other front matter, links and pictures' addresses. Spacing, HTML styling, comments, scripts, `<nav>`, the site's `<footer>`, ignored parts and anything outside a `<main>` aren't contents, and nor are the bytes of a picture.
 
 The limits:
-- Edits go unnoticed in attributes other than a link's `href`, a picture's `src` and `alt`, and the `src` of an `<iframe>`, a `<video>` or the like. That includes `srcset`, `data-src`, `poster`, a button's `value`, a `<meta>` description, and the address in an `<area>`, an `<object>` or a `<frame>`.
+- Edits go unnoticed in most attributes other than a link's `href`, a picture's `src` and `alt`, and the `src` of an `<iframe>`, a `<video>` or the like. That includes `srcset`, `data-src`, `poster`, a button's `value`, a `<meta>` description, and the address in an `<area>`, an `<object>` or a `<frame>`.
 - A picture's query isn't contents, so a new one in `/show.php?file=a.jpg` is missed. A link's is, so `minutes.pdf?v=20260609` is an edit.
 - Edits go unnoticed in a heading above the `<main>`, and in a `<footer>` that has only a `<div>` around it, since that's taken for the site's. So do edits to the page's `<title>` if an icon in its menu has an empty `<title/>`.
 - In Markdown, edits go unnoticed in Hugo's `{{<figure …>}}` if it has no space after `{{<`.
@@ -152,7 +187,7 @@ A new date in Markdown's front matter isn't an edit either, if its key is `lastm
 Anything else in the text is contents, such as "Update: 7.30 on Friday", "Revised: 14 June at 7pm" and "Prices will be updated on 1 April 2027". Wrapping a paragraph's lines afresh is no change.
 
 No rule can recognize every stamp, and this one has limits:
-- A label's only other words can be this, the, page, was, last, y, dudalen, tudalen, hon, wedi'i, diwethaf and ddiwethaf. So "Site last updated:", "Date modified:" and "Diweddarwyd y wefan ar" are contents, along with their dates.
+- A label's only other words can be this, the, page, was, last, y, dudalen, tudalen, hon, wedi'i, diwethaf and ddiwethaf, with a word such as "on" or "ar" before the date. So "Site last updated:", "Date modified:" and "Diweddarwyd y wefan ar" are contents, along with their dates.
 - A time zone such as -0500 is contents, so the change to -0600 is an edit.
 - Other labels and dates are contents, as in "Published 3 May 2026" or "Last updated yesterday". So is a year outside 1900 to 2100, or a date in another paragraph or cell than its label.
 - News in a stamp's shape is missed. In "Update: 14 June 2026 is the new date", only the words after the date count. An event's day is also missed if it's front matter's top-level `date`.
@@ -170,6 +205,30 @@ The limits:
 - `title: Issue #412` has the value "Issue" and a comment, so a new number is missed. Put such a value in quotes.
 - A table has a rule, or rows that begin and end with a bar. One in code is only text.
 - Other formatting is an edit, such as a rule's colons, new bars at the start of rows, another order of settings, or a list in brackets that becomes one with dashes.
+
+## Ignoring parts of the template
+If a template has no `<main>`, its sidebar counts as contents. Name such parts, with commas between them:
+
+    twinpages survey cy en --ignore sidebar,promo
+
+In an HTML page of either tree, an element is ignored if its id, or one of its classes, is exactly one of the names. It and all that's inside it are treated like a `<nav>`. Its words, links and pictures aren't contents, whether for finding changes, showing them, or spotting copies and stubs.
+
+The records remember the names, and the report's second line lists them. Giving `--ignore` again replaces them, and `--ignore ""` drops them all. A dry run uses the names that it's given, and remembers nothing, so try new names that way first. A name with a space in it, or a comma without a name on each side, is a wrong argument. A name that no page has is fine.
+
+Changing the names puts no page behind by itself, and clears no waiting change. An edit that the same survey finds still counts, unless it's in a part that the old names or the new ones leave out. A waiting change that was all in a part that's now ignored stays listed, in case the name is a mistake, so `settle` it. Until you do, a real edit to its partner is taken for catching up, and isn't listed as a change.
+
+A mistaken name can take in a page's story, so that it's listed as a stub. Edits outside that part aren't lost. Once the name is dropped, the pair is treated as if it had been a translation all along, including any edit that the same survey finds. A real stub's first translation still leaves its original up to date.
+
+The limits:
+- A part runs to its matching end tag. An element that has none is read as if it had no name. That includes an `<img>`, a tag that ends in `/>`, a `<p>` or `<li>` whose end tag is left out, and one that's still open when the `<div>`, cell or other container around it ends.
+- A stray end tag can change where a part ends. An extra `</div>` in a named cell stops the cell from being ignored. An extra `</p>` can close a named `<p>` whose own end tag was left out, and so hide the paragraphs between them.
+- A name that takes in the stories of both pages may give no warning, and edits to them are lost while it's in force.
+- Translating a stub that a sidebar had hidden can put the original behind. That happens if the stub's sidebar changed before it was named, or if the survey that first names it also finds the translation. `settle` the pair.
+- `<html>`, `<body>` and `<main>` are read as usual, whatever their own ids and classes are.
+- Markdown pages are read as usual, including any HTML in them.
+- If a page stops being a stub while the name stays, that's only taken for a real first translation if it was a copy, had a known phrase, or was under half as long as its partner once it's given back the words that the name took from it alone. Otherwise it's listed as changed when the name is dropped. So `settle` a translated stub if only its own page had a long sidebar.
+- A page can't catch up while it looks like a stub, and dropping the name doesn't clear the change that's left waiting.
+- An edit is only found again if the two pages were a pair when it was made, and page-texts/ hasn't been removed since.
 
 ## Stubs
 A page of at most 40 words is a stub if its partner is far longer, which means **more than 4 times as many words, plus 20**. So a page of 10 words is a stub beside one of 61, and a page of 40 beside one of 181. Words are runs of letters in the text and the headings: numbers and stamps don't count, and "mae'r" is two.
@@ -208,33 +267,47 @@ The limits:
 - A first survey of 8,000 pairs that are chained by "previous" and "next" links takes about a minute, and 12,000 take two. Later surveys are quick.
 - A first survey of 55,000 pages also takes about a minute if each has 150 names and 30 numbers.
 
-## Upgrading
-Older records still open, but an older twinpages can't read them once they're saved again. A change that they had already lost stays lost.
+## The text that's kept
+Your pages' words are in page-texts/ in the records' folder, which takes about as much room as the pages do. It has every page as it was last surveyed, including its ignored parts, and any earlier version that a change could still be compared with. That includes a page that has been deleted, if it had a partner. Each survey and decision drops the rest.
 
-Records from when Markdown's formatting was contents are carried over by the first survey. It puts no untouched page behind, and clears no waiting change, even one that was only formatting, so `settle` that. A pair that's now seen to have a copy under a note is listed as a copy. The limits:
+To erase them all, remove page-texts/. No pair, decision or waiting change is lost by that, but those changes can no longer be shown.
+
+## Upgrading
+Records from any earlier release still open, but that release can't read them once they're saved again. A change that they had already lost stays lost.
+
+This is the eighth release, v8, and src/older/releases.stet lists them all. Look at your records before you upgrade, to see which of the parts below are about them. If one part is, so are all those above it.
+
+| Your records are from | If | That release was the first to |
+|-|-|-|
+| before v8 | records.json has no `has_older_rules` | pass over Markdown's formatting, and spot a copy under a note |
+| before v7 | records.json has no `ignored` | have `--ignore` |
+| before v6 | no survey ever made page-texts/ | have `changes` |
+| before v5 | records.json has no `leads` | keep a change through an edit to both pages |
+
+### Records from before v8
+The first survey carries them over. It puts no untouched page behind, and clears no waiting change, even one that was only formatting, so `settle` that. A pair that's now seen to have a copy under a note is listed as a copy. The limits:
 - Until that survey, `changes` still shows front matter's comments and wrapping.
 - A page that has been reformatted since the last survey is compared with its kept text. It counts as changed if there's none, or if it has also moved. An edit to nothing but its layout, such as a rule's colons, is missed.
 - That text has no indents or opening quotes. So `# A note` is taken for a comment there, even if it ended a value, and `#note` isn't. `changes` may show such a comment, a picture that was commented out, or one beside a setting that has changed.
-- A stub's vague link is only noticed by a survey with this version. If the stub is filled in before one, or has been settled, `reject` its pair.
+- A stub's vague link is only noticed by a survey with v8. If the stub is filled in before one, or has been settled, `reject` its pair.
 
-With still older records, a page that's now read differently may count as changed once. That can happen if it has an HTML table, words that are struck out, a section's `<footer>`, an event's `date`, markup in code, or other text that was taken for markup or for a stamp. If both pages of a pair do, any waiting change stays. If just one does, it can put its partner behind or clear a waiting change, and either way it can hide a new edit. So run a survey just before upgrading, and check "Back in step" in the first one after.
+### Records from before v7
+The first survey that names a part counts an edit made there since the last one. So run a survey without names first.
 
-Older records have no text, so a change that's already waiting is listed by `changes` but can't be shown. Edits made after the first survey with this version can be, unless they add to such a change.
-
-Older records have no names to ignore, and their text has no markup. So a version that has left the trees by the first survey after upgrading, such as the one that a waiting change started from, can only be compared with the whole page:
+These records have no markup for their text. So a version that has left the trees by the first survey after upgrading, such as the one that a waiting change started from, can only be compared with the whole page:
 - `changes` then shows what differs in an ignored part too, unless that's only a number, as in a new issue's.
-- A page that's put back to such a version, or comes back as it, counts as changed if its ignored part differs.
+- A page that's put back to such a version, or comes back as it, counts as changed if its ignored part differs. That also happens with any records, if page-texts/ was removed before the names changed.
 
-The second also applies if page-texts/ was removed before the names changed.
+### Records from before v6
+These have no text, so a change that's already waiting is listed by `changes` but can't be shown. Edits made after the first survey with v8 can be, unless they add to such a change.
 
-With records from before `--ignore`, the first survey that names a part counts an edit made there since the last one. So run a survey without names first.
+### Records from before v5
+A page that's now read differently may count as changed once. That can happen if it has an HTML table, words that are struck out, a section's `<footer>`, an event's `date`, markup in code, or other text that was taken for markup or for a stamp. If both pages of a pair do, any waiting change stays. If just one does, it can put its partner behind or clear a waiting change, and either way it can hide a new edit. So run a survey just before upgrading, and check "Back in step" in the first one after.
 
-Older records don't say when a change was found, so it goes to any new partner that hasn't changed since the upgrade.
+These records don't say when a change was found, so it goes to any new partner that hasn't changed since the upgrade.
 
-## What's proved, and what's only tested
+## The proofs in full
 A survey reduces each page's contents to a fingerprint, and a page "changes" when its fingerprint does. The proofs start from those fingerprints and the pages' word counts, and end at the lists that go into the report. **Reading the pages is only tested**, so no proof says that an edit is noticed, or that a stamp, an ignored part or Markdown's formatting is left out. The report's wording is only tested too.
-
-Below, a page is *ahead* if it has changed and its partner hasn't caught up. A pair is *in step* if neither is ahead, which doesn't mean that they say the same. A *stand-in* is a link, copy or placeholder, and a pair with none is a *translation*.
 
 Proved, about editors' decisions:
 - No page is in two pairs, and no pair is on the list of rejections.
@@ -256,7 +329,7 @@ Proved, about moves and wrapping:
 
 Proved, about names to ignore:
 - A survey saves the names that it's given, or else those that it loaded, and a decision leaves them as they were. Reading the option is only tested.
-- If no name was ever given, a survey starts from the records just as they were loaded, unless they still have fingerprints from an older release.
+- If no name was ever given, a survey starts from the records just as they were loaded, unless they still have fingerprints from before v8.
 - New names, or an upgrade, give the versions in the records new fingerprints. That step makes no pair, parts none, and keeps every decision.
 - After that step, a page that was ahead still is, unless either page now matches a version from when they were in step. A pair that was in step still is, unless it has changed while a page was missing, a stand-in or parted from its partner. If the old names had made one page look like a stand-in, only the first of those is proved, and only for a change that was already waiting.
 
@@ -280,7 +353,7 @@ Only tested:
 - That a move or an archived pair is noticed, that a pair waits for a page that's missing or a stand-in, and that a change outlasts a missing page.
 - That a change outlasts a time when its pages aren't a pair.
 - The history that a new pair starts with or takes over, including the change that a page brings to a new partner.
-- Which pairs of older records were translations, and which of their changes are waiting.
+- Which pairs were translations in records from before v3, and which changes are waiting in those from before v5.
 - Which changes are listed with "may not have caught up", and that one outlasts an edit to both pages that comes while either is a stand-in or renames one.
 - That a first translation leaves its original up to date, and the list "Back in step".
 - That every word, number, link and picture that differs is shown, in as few passages as will do, and that a new date isn't.
