@@ -187,6 +187,9 @@ fn survey_from(
   earlier = saved else Records.new(roots.names)
   if earlier.trees != roots.names { fail Mistake.other_trees(earlier.trees) }
   earlier.check_counts()
+
+  // Unless the names are new, or the records are an earlier release's, `plan` finds nothing and
+  // leaves the records as they are.
   plan = Preparation.new(earlier, given)
   trees.Reading { site, skipped, entries, aliases, around } =
     roots.read(plan, with_texts: keeps_text)

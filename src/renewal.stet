@@ -25,7 +25,7 @@ pub fn Alias.matches(self, version: Fingerprint) -> Bool {
 pub data Renewal {
   new: NewDigestsByPage = Both { left: Map(), right: Map() },
   entries: List<Entry> = [],
-  has_flagged_digests: Bool = false,  // the records will, as in Records
+  has_flagged_digests: Bool = false,  // some of them are flagged
 }
 
 pub spec fn Renewal.is_empty(self) -> Bool {
